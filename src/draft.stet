@@ -1,0 +1,86 @@
+// The text that's being edited, with its caret and its undo history. The text is kept byte for
+// byte as it was opened, including its line endings.
+import unicode
+
+// `removed` was replaced by `inserted` at the offset `at`, while the caret was at `caret`.
+type Change { at: Size, removed: Text, inserted: Text, caret: Size }
+
+pub type Draft {
+  pub readonly text: Text,
+  pub readonly caret: Size = 0,
+  past: List<Change> = [],
+  undone: List<Change> = [],
+}
+
+pub type Edit = insert(Text) | new_line | delete_before | delete_after | undo | redo
+
+pub fn Draft.new(take text: Text) -> Draft { Draft { text } }
+
+// The caret never splits what a reader sees as one character.
+pub fn Draft.move_to(edit self, offset: Size) {
+  claim @text == old @text
+
+  @caret = unicode.grapheme_start(@text, offset)
+}
+
+// The offset of the character before the caret, or the caret's own at the start of the text.
+pub fn Draft.previous_offset(self) -> Size {
+  if @caret == 0 { 0 } else { unicode.grapheme_start(@text, @caret - 1) }
+}
+
+// The offset past the character at the caret, or the caret's own at the end of the text.
+pub fn Draft.next_offset(self) -> Size { @caret + unicode.first_graphemes(@text[@caret..], 1).size }
+
+pub fn Draft.apply(edit self, action: Edit) {
+  match action {
+    :insert(typed) => @replace(@caret, @caret, @with_own_line_endings(typed))
+    :new_line => @replace(@caret, @caret, @with_own_line_endings("\n"))
+    :delete_before => @replace(@previous_offset(), @caret, "")
+    :delete_after => @replace(@caret, @next_offset(), "")
+    :undo => @undo()
+    :redo => @redo()
+  }
+}
+
+// Terminals paste a line break as CR, and a draft from Windows has CR LF.
+fn Draft.with_own_line_endings(self, typed: Str) -> Text {
+  plain = typed.replace("\r\n", "\n").replace("\r", "\n")
+  if @text.cut('\n').0.ends_with("\r") { plain.replace("\n", "\r\n") } else { plain }
+}
+
+fn Draft.replace(edit self, start: Size, end: Size, inserted: Str) {
+  if start == end and inserted.is_empty() { return }
+
+  change = Change { at: start, removed: @text[start..end], inserted, caret: @caret }
+  @text.replace_range(start, end, inserted)
+  @caret = start + inserted.size
+  @undone.clear()
+  if edit @past.last() is some(last) and continues_word(last, change) {
+    last.inserted.add(inserted)
+  } else {
+    @past.push(change)
+  }
+}
+
+// A word that's typed a key at a time is undone in one step.
+fn continues_word(last: Change, next: Change) -> Bool {
+  last.removed.is_empty()
+    and next.removed.is_empty()
+    and next.at == last.at + last.inserted.size
+    and next.inserted.char_count() == 1
+    and not last.inserted.bytes.any(byte => byte.is_space())
+}
+
+fn Draft.undo(edit self) {
+  change = @past.pop() else return
+  @text.replace_range(change.at, change.at + change.inserted.size, change.removed)
+  @caret = change.caret
+  @undone.push(change)
+}
+
+fn Draft.redo(edit self) {
+  change = @undone.pop() else return
+  @text.replace_range(change.at, change.at + change.removed.size, change.inserted)
+  @caret = change.at + change.inserted.size
+  @past.push(change)
+}

@@ -1,0 +1,44 @@
+fn typed(keys: Str) -> Draft {
+  var draft = Draft("")
+  for key in keys.chars { draft.apply(:insert("{key}")) }
+  draft
+}
+
+test "undo takes back a word at a time, and redo restores it" {
+  var draft = typed("Business Day")
+  draft.apply(:undo)
+  expect draft.text == "Business " and draft.caret == 9
+  draft.apply(:redo)
+  expect draft.text == "Business Day" and draft.caret == 12
+}
+
+test "an accented letter is deleted whole" {
+  var draft = typed("Socie\u{301}")
+  draft.apply(:delete_before)
+  expect draft.text == "Soci"
+}
+
+test "a draft keeps its own line endings" {
+  var windows = Draft("a\r\nb"), unix = Draft("a\nb")
+  windows.apply(:insert("x\ry\n"))
+  unix.apply(:insert("x\ry\r\n"))
+  expect windows.text == "x\r\ny\r\na\r\nb" and unix.text == "x\ny\na\nb"
+
+  windows.apply(:delete_before)
+  expect windows.text == "x\r\nya\r\nb"
+}
+
+test "any edits can be undone, and then redone" (original: Text, steps: List<(u8, Edit)>) {
+  var draft = Draft(original)
+  for (offset, action) in steps {
+    draft.move_to(offset)
+    draft.apply(action)
+  }
+
+  edited = copy draft.text
+  count = draft.past.size
+  for _ in 0..count { draft.apply(:undo) }
+  expect draft.text == original
+  for _ in 0..count { draft.apply(:redo) }
+  expect draft.text == edited
+}

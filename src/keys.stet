@@ -1,0 +1,22 @@
+// What each key asks the desk to do.
+import extra/tui { Event, Key, Mods }
+import ./desk { Command }
+
+pub fn command_for(event: Event) -> Command? {
+  match event {
+    :paste(text) => :change(:insert(text))
+    :key(:char(char), :plain) => :change(:insert("{char}"))
+    :key(key, mods) => bound_command(key, mods)
+    else => none
+  }
+}
+
+table bound_command(key: Key, mods: Mods) -> Command? {
+  :enter     | :plain => :change(:new_line)
+  :tab       | :plain => :change(:insert("\t"))
+  :backspace | :plain => :change(:delete_before)
+  :delete    | :plain => :change(:delete_after)
+  :char('z') | :ctrl  => :change(:undo)
+  :char('y') | :ctrl  => :change(:redo)
+  _          | _      => none
+}

@@ -1,0 +1,42 @@
+// terms
+//
+// An editor for legal drafts, which keeps track of their defined terms.
+import cli
+import io
+import screen_io { ScreenIo }
+import terminal
+import extra/term_ui as ui
+import ./desk { Desk }
+import ./view
+
+// Edits a legal draft, and keeps track of its defined terms.
+data Options is cli.Cli {}
+
+// How long the program has to finish after a signal such as SIGTERM.
+const time_to_stop = 5s
+
+// Takes over the terminal, runs the view until it ends, and then puts the terminal back.
+fn run_on_screen(edit desk: Desk) -> ui.Ending {
+  (ending, received) = terminal.full_screen(time_to_stop, screen => with ScreenIo = screen.io() {
+    ui.run(edit desk, (edit state, edit provider) => with ui.View = edit provider {
+      view.show(edit state)
+    })
+  })
+
+  // If a signal stopped the program, it exits by that signal once main has returned.
+  if received is some(signal) { Signals.exit_with_signal(signal) }
+  ending
+}
+
+fn main() -> u8 {
+  _ = cli.read<Options>("terms") catch e { return cli.report(e) }
+  var desk = Desk("")
+  ending = run_on_screen(edit desk) catch e {
+    return io.report(1, "terms: can't use the terminal: {e}")
+  }
+
+  match ending {
+    :quit => 0
+    :interrupted => 130  // as a shell reports Ctrl-C
+  }
+}
