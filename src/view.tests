@@ -8,3 +8,8 @@ fn screen_after(typed: Str) -> Text {
 }
 
 expect screen_after("Business Dax\x7fy").contains("Business Day")
+
+test "a long paragraph wraps, and scrolls to follow the caret" {
+  screen = screen_after("First " + "the Fund shall pay ".repeat(30) + "last")
+  expect screen.contains("last") and not screen.contains("First")
+}

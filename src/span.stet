@@ -1,0 +1,11 @@
+// A stretch of a text or a list, from `start` up to but not including `end`.
+pub data Span { start: Size, end: Size } where start <= end
+
+pub fn Span.size(self) -> Size { @end - @start }
+
+pub fn Span.has(self, offset: Int) -> Bool { @start <= offset < @end }
+
+// Unlike `has`, this includes the end, where the caret is after a word has been typed.
+pub fn Span.touches(self, offset: Int) -> Bool { @start <= offset <= @end }
+
+pub fn Span.of(self, text: Str) -> Str { text[@start..@end] }
