@@ -1,4 +1,4 @@
-// terms
+// terms [FILE]
 //
 // An editor for legal drafts, which keeps track of their defined terms.
 import cli
@@ -6,37 +6,55 @@ import io
 import screen_io { ScreenIo }
 import terminal
 import extra/term_ui as ui
-import ./desk { Desk }
+import ./app { App }
+import ./storage { DraftFile }
 import ./view
 
 // Edits a legal draft, and keeps track of its defined terms.
-data Options is cli.Cli {}
+data Options { file: cli.File? }
+
+Options is cli.Cli { file as "FILE" }
 
 // How long the program has to finish after a signal such as SIGTERM.
 const time_to_stop = 5s
 
-// Takes over the terminal, runs the view until it ends, and then puts the terminal back.
-fn run_on_screen(edit desk: Desk) -> ui.Ending {
-  (ending, received) = terminal.full_screen(time_to_stop, screen => with ScreenIo = screen.io() {
-    ui.run(edit desk, (edit state, edit provider) => with ui.View = edit provider {
+// A file that's missing is a new draft.
+fn open(named: cli.File?) -> DraftFile? {
+  given = try named
+  var file = DraftFile(given.text(), given.path())
+  file.read() catch io.Error { reason: :missing, .. } {}
+  file
+}
+
+fn run_on_screen(edit app: App) {
+  // The mouse is left to the terminal, so that text can be selected and copied.
+  options = ui.Options { uses_mouse: false }
+  (_, received) = terminal.full_screen(time_to_stop, screen => with ScreenIo = screen.io() {
+    ui.run(edit app, options, (edit state, edit provider) => with ui.View = edit provider {
       view.show(edit state)
     })
   })
 
   // If a signal stopped the program, it exits by that signal once main has returned.
   if received is some(signal) { Signals.exit_with_signal(signal) }
-  ending
+}
+
+// Keeps the work of someone who had no chance to save it, as when the terminal was closed.
+fn rescue_unsaved(app: App) {
+  if app.has_quit or app.is_saved() { return }
+
+  name = storage.rescue(app.desk.draft.text) catch e {
+    Console.print(app.desk.draft.text)
+    return io.print_error("terms: the unsaved draft is printed above, since it can't be kept: {e}")
+  }
+
+  io.print_error("terms: the unsaved draft is in {name}")
 }
 
 fn main() -> u8 {
-  _ = cli.read<Options>("terms") catch e { return cli.report(e) }
-  var desk = Desk("")
-  ending = run_on_screen(edit desk) catch e {
-    return io.report(1, "terms: can't use the terminal: {e}")
-  }
-
-  match ending {
-    :quit => 0
-    :interrupted => 130  // as a shell reports Ctrl-C
-  }
+  options = cli.read<Options>("terms") catch e { return cli.report(e) }
+  var app = App(open(options.file) catch e { return io.report(1, "terms: can't open {e}") })
+  run_on_screen(edit app) catch e { _ = io.report(1, "terms: can't use the terminal: {e}") }
+  rescue_unsaved(app)
+  if app.has_quit { 0 } else { 1 }
 }

@@ -1,38 +1,108 @@
-// These tests run the real main on a fake terminal. Time is simulated, so waiting takes no time.
-import sockets { FakeSignals }
-import system { FakeEnv, FakeLog, FakeStdin, FakeStdout }
-import unix { FakeTerminal }
-
-with Env = FakeEnv.new(),
-  Log = FakeLog.new(),
-  Signals = FakeSignals.new(),
-  Stdin = FakeStdin { input: [], stays_open: true },
-  Stdout, Console = FakeStdout.new(),
-  Terminal = FakeTerminal.new()
-
-test "Ctrl-Q quits, and the terminal is put back" {
-  // If the key were lost, the program would rightly keep running.
-  run_as_written()
-  Stdin.after(1s, "Fund")
-  Stdin.after(2s, "\x11")
-  expect main() == 0 and Terminal.mode is :normal
-  expect Stdout.out.contains("Fund")
+// These tests run the real main on a simulated machine.
+import extra/tui
+import server/scenarios {
+  HostProcess, becomes_true, read_file, run_command, start_command, write_file,
 }
 
-test "Ctrl-C isn't a success" {
-  run_as_written()
-  Stdin.after(1s, "\x03")
-  expect main() == 130
+const ctrl_c = "\x03"
+const open_key = "\x0f"
+const quit = "\x11"
+const save = "\x13"
+const save_as = "\x17"
+
+fn screen(editor: HostProcess) -> Text {
+  var pane = tui.Pane.new(80, 24, 0)
+  _ = pane.push(editor.terminal_output().bytes)
+  pane.frame(0).text()
 }
 
-test "the terminal is put back after SIGTERM" {
-  run_as_written()  // If the signal were lost, the program would rightly keep running.
-  Signals.after(1s, :term)
-  _ = main()
-  expect Terminal.mode is :normal and Signals.exit_signal == :term
+// Types the keys, and waits for the screen to show the text.
+fn press(editor: HostProcess, keys: Str, expected: Str) {
+  editor.type_text(keys)
+  expect becomes_true(5s, () => screen(editor).contains(expected))
 }
 
-test "it says so if there's no terminal" {
-  Terminal.attached = false
-  expect main() == 1 and Log.lines.any(line => line.contains("can't use the terminal"))
+fn start(arguments: Str) -> HostProcess {
+  editor = start_command(arguments, has_terminal: true)
+  press(editor, "", if arguments.is_empty() { "New draft" } else { arguments })
+  editor
+}
+
+test "a draft is saved exactly as it was, apart from the edit" with scenarios {
+  scenarios.run(main, autostart: false, () => {
+    write_file("lpa.txt", "\u{feff}“Fund”\tmeans  \r\nit")
+    editor = start("lpa.txt")
+    press(editor, "\x1b[1;5F.", "(unsaved)")
+    editor.type_text("{quit}s")
+    expect editor.wait_for_exit(5s) == 0
+    expect read_file("lpa.txt") == "\u{feff}“Fund”\tmeans  \r\nit."
+  })
+}
+
+test "a new draft is named when it's saved, and another can be opened" with scenarios {
+  scenarios.run(main, autostart: false, () => {
+    write_file("other.txt", "the other draft")
+    editor = start("")
+    press(editor, "mine{save}../out.txt\r", "within the working folder")
+    press(editor, "\x15other.txt\r", "other.txt already exists")
+    press(editor, "amine.txt\r", "Saved mine.txt")
+    press(editor, "{open_key}absent.txt\r", "Can't open")
+    press(editor, "\x15other.txt\r", "the other draft")
+    press(editor, "{save_as}third.txt\r", "Saved third.txt")
+    expect read_file("mine.txt") == "mine" and read_file("third.txt") == "the other draft"
+  })
+}
+
+test "two editors that save at once don't overwrite each other unasked" with scenarios {
+  scenarios.run(main, autostart: false, () => {
+    editors = [start("lpa.txt"), start("lpa.txt")]
+    for number, editor in editors { editor.type_text("by {number}{save}") }
+    expect becomes_true(5s, () => editors.any(editor => screen(editor).contains("Overwrite?")))
+
+    late = if screen(editors[0]).contains("Overwrite?") { 0 } else { 1 }
+    expect read_file("lpa.txt") == "by {1 - late}"
+    press(editors[late], "o", "Saved")
+    expect read_file("lpa.txt") == "by {late}"
+  })
+}
+
+test "unsaved work is only discarded on request" with scenarios {
+  scenarios.run(main, autostart: false, () => {
+    editor = start("lpa.txt")
+    press(editor, "work{each(quit, ctrl_c)}", "Unsaved changes")
+    editor.type_text("d")
+    expect editor.wait_for_exit(5s) == 0
+    expect read_file("lpa.txt") is none and read_file("recovered-draft-1.txt") is none
+  })
+}
+
+test "a save that fails doesn't quit" with scenarios {
+  scenarios.run(main, autostart: false, () => {
+    editor = start("lpa.txt")
+    scenarios.main_host().edit_disk(disk => disk.free_bytes = 0)
+    press(editor, "work{quit}s", "Not saved")
+    expect editor.wait_for_exit(1s) is none
+  })
+}
+
+test "unsaved work survives a signal, beside any that was recovered before" with scenarios {
+  scenarios.run(main, autostart: false, () => {
+    write_file("recovered-draft-1.txt", "earlier")
+    editor = start("lpa.txt")
+    press(editor, "work", "work")
+    editor.signal(each(:term, :hup))
+    expect editor.wait_for_exit(10s) is not none
+    expect read_file("recovered-draft-1.txt") == "earlier"
+    expect read_file("recovered-draft-2.txt") == "work"
+  })
+}
+
+test "it says so if the file isn't text, or there's no terminal" with scenarios {
+  scenarios.run(main, autostart: false, () => {
+    write_file("lpa.docx", [0x50, 0x4b, 0xff])
+    binary = run_command("lpa.docx")
+    expect binary.exit_code == 1 and binary.stderr.contains("can't open")
+    piped = run_command("")
+    expect piped.exit_code == 1 and piped.stderr.contains("can't use the terminal")
+  })
 }

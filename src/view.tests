@@ -1,9 +1,9 @@
 // A Session runs the view with no terminal.
 
 fn screen_after(typed: Str) -> Text {
-  var desk = Desk(""), session = ui.Session.new((40, 10))
+  var app = App(none), session = ui.Session.new((40, 10))
   session.send_keys(typed)
-  frame = session.render((edit provider) => with ui.View = edit provider { show(edit desk) })
+  frame = session.render((edit provider) => with ui.View = edit provider { show(edit app) })
   frame.text()
 }
 

@@ -29,10 +29,12 @@ fn main() {
   :started(child) = exec.start(program, options) else panic("it didn't start")
   terminal = Exec.stream(child, :input) else panic("it has no terminal")
   var screen = tui.Pane.new(80, 24, 0)
-  _ = terminal.next()
+  wait_for(terminal, edit screen, "New draft")
   terminal.add("Fund".bytes)
   wait_for(terminal, edit screen, "Fund")
   terminal.add("\x11".bytes)
+  wait_for(terminal, edit screen, "Unsaved changes")
+  terminal.add("d".bytes)
 
   // Read to the end, since it can't end while the terminal's buffer is full.
   while tasks.limit_waits(10s, () => terminal.next()) is not none {}

@@ -1,0 +1,87 @@
+// The desk together with its file, and the questions that opening, saving and quitting ask.
+import io
+import ./desk { Desk }
+import ./storage { DraftFile }
+
+// The ways of leaving a draft.
+pub type Departure = quit | open_another
+
+pub type Dialog = unsaved(Departure) | open | save_as | overwrite(DraftFile)
+
+pub data App {
+  desk: Desk,
+  file: DraftFile?,
+  dialog: Dialog? = none,
+  // What's been typed in a dialog.
+  answer: Text = "",
+  // A message that's shown until the next key.
+  notice: Text = "",
+  has_quit: Bool = false,
+}
+
+const outside_folder = "Give a name within the working folder, such as drafts/lpa.txt."
+
+pub fn App.new(take file: DraftFile?) -> App { App { desk: Desk(file?.contents else ""), file } }
+
+pub fn App.is_saved(self) -> Bool { @desk.draft.text == (@file?.contents else "") }
+
+pub fn App.ask(edit self, take dialog: Dialog) {
+  @dialog = dialog
+  @answer.clear()
+}
+
+pub fn App.leave(edit self, departure: Departure) {
+  if @is_saved() { @leave_anyway(departure) } else { @ask(:unsaved(departure)) }
+}
+
+pub fn App.leave_anyway(edit self, departure: Departure) {
+  match departure {
+    :quit => @has_quit = true
+    :open_another => @ask(:open)
+  }
+}
+
+pub fn App.save_and_leave(edit self, departure: Departure) {
+  @save()
+  if @is_saved() { @leave_anyway(departure) }
+}
+
+pub fn App.open(edit self, name: Str) {
+  var file = DraftFile.named(name) else return @say(outside_folder)
+  file.read() catch e { return @say("Can't open {e.unquoted()}") }
+  self = App(file)
+}
+
+pub fn App.save(edit self) {
+  if @file is some(file) { @save_to(file) } else { @ask(:save_as) }
+}
+
+pub fn App.save_as(edit self, name: Str) {
+  @save_to(DraftFile.named(name) else return @say(outside_folder))
+}
+
+fn App.save_to(edit self, take file: DraftFile) {
+  file.save(@desk.draft.text) catch e {
+    return if e.reason is :changed { @ask(:overwrite(file)) } else { @report_unsaved(e) }
+  }
+
+  @report_saved(file)
+}
+
+pub fn App.overwrite(edit self, take file: DraftFile) {
+  file.overwrite(@desk.draft.text) catch e { return @report_unsaved(e) }
+  @report_saved(file)
+}
+
+fn App.report_saved(edit self, take file: DraftFile) {
+  @say("Saved {file.name}.")
+  @file = file
+  @dialog = none
+}
+
+fn App.report_unsaved(edit self, failure: io.Error) {
+  @say("Not saved: {failure.unquoted()}")
+  @dialog = none
+}
+
+fn App.say(edit self, message: Str) { @notice = message }
