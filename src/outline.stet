@@ -1,0 +1,90 @@
+// The sections of a draft, and how far each extends.
+import ./clauses { Clause }
+import ./headings { Number, Rank }
+import ./span { Span }
+
+// A section includes those nested in it. It's implied if it has no line of its own, as Section 4
+// doesn't in a draft that goes from 3.9 to 4.1.
+pub data Section { number: Number, label: Text, span: Span, is_implied: Bool }
+
+// Each section comes before those that are nested in it.
+pub type Outline { sections: List<Section> }
+
+pub fn Outline.new(clauses: [Clause], text_size: Size) -> Outline {
+  var sections = List<Section>(), open = List<Size>()
+  for clause in clauses {
+    :numbered(number) = clause.opening else continue
+    while open.last() is some(last) and not encloses(sections[last].number, number) {
+      sections[last].span = Span { start: sections[last].span.start, end: clause.span.start }
+      _ = open.pop()
+    }
+
+    for level in levels(number) {
+      if open.any(each => sections[each].number == level) { continue }
+
+      outermost = open.first().map(first => sections[first].number)
+      label = if outermost is some(outer) and outer.rank is :attachment {
+        "{outer.title}, {level.title}"
+      } else {
+        level.title
+      }
+
+      span = Span { start: clause.span.start, end: text_size }
+      open.push(sections.size)
+      sections.push(Section { number: level, label, span, is_implied: level != number })
+    }
+  }
+
+  Outline { sections }
+}
+
+pub fn encloses(outer: Number, inner: Number) -> Bool {
+  Int(outer.rank) < Int(inner.rank)
+    or (outer.rank is :section and inner.rank is :section and inner.key.starts_with("{outer.key}."))
+}
+
+// For 4.2.1, these are 4, 4.2 and 4.2.1.
+fn levels(number: Number) -> List<Number> {
+  var found = List<Number>()
+  for at, byte in number.key.bytes {
+    if byte == '.' and number.rank is :section {
+      found.push(headings.section_number(number.key[..at]))
+    }
+  }
+
+  found + [number]
+}
+
+// The sections that an offset is in, from the outermost. The end of the text is in the last one.
+pub fn Outline.around(self, offset: Size) -> List<Section> {
+  before = @sections[..@sections.partition_point(section => section.span.start <= offset)]
+  innermost = before.last() else return []
+  before.filter(section => section.span.end >= innermost.span.end)
+}
+
+// What "this Section" or "this Article" means at an offset.
+pub fn Outline.enclosing(self, rank: Rank, offset: Size) -> Section? {
+  try @around(offset).first_where(section => section.number.rank == rank and not section.is_implied)
+}
+
+// What a reference at an offset points to. Numbering may start again, as in a Schedule, so the
+// section in the nearest surroundings is taken, and otherwise the first.
+pub fn Outline.referred_to(self, number: Number, offset: Size) -> Section? {
+  matching = @sections.filter(
+    section => section.number.rank == number.rank and section.number.key == number.key
+  )
+  for _, outer in reverse @around(offset) {
+    if matching.first_where(section => outer.span.has(section.span.start)) is some(near) {
+      return near
+    }
+  }
+
+  try matching.first()
+}
+
+// Says where a clause is, as in "Section 4.2(a)".
+pub fn Outline.label(self, clause: Clause) -> Text {
+  before = @sections.partition_point(section => section.span.start <= clause.span.start)
+  place = if before == 0 { "Preamble" } else { @sections[before - 1].label }
+  if clause.opening is :item(marker) { "{place}{marker}" } else { place }
+}
