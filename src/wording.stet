@@ -1,0 +1,210 @@
+// Recognizes the ways that a sentence gives a term its meaning. Spans here are positions among the
+// draft's tokens.
+import ./headings
+import ./span { Span }
+import ./tokens { Token, after_phrase, is_at }
+
+// A term that's stated comes before its meaning: “Fund” means Acme LP. One that's inline comes
+// after it: Acme LP (the “Fund”).
+pub type Style = stated | inline
+
+// `lead` is what comes before the term in its sentence. A stated term's meaning is taken here to
+// end with the sentence, or at the next term that's stated in it.
+pub data Naming { style: Style, name: Span, lead: Span, meaning: Span }
+
+const plain_verbs: [Str; 4] = ["means", "mean", "shall mean", "is defined as"]
+
+// These stay in the meaning, which would be misread without them.
+const borrowing_verbs: [Str; 5] = [
+  "has the meaning",
+  "has the same meaning",
+  "have the meanings",
+  "have the meaning",
+  "is defined in",
+]
+
+const open_verbs: [Str; 3] = ["includes", "include", "refers to"]
+
+pub fn namings(draft: [Token], sentence: Span) -> List<Naming> {
+  words = draft[..sentence.end]
+  var found = List<Naming>(), brackets = List<Size>(), at = sentence.start
+
+  // An inline term's meaning goes back no further than the term before it.
+  var floor = sentence.start
+  while at < sentence.end {
+    lead = Span { start: sentence.start, end: at }
+    if statement_at(words, lead) is some((names, meaning_start)) {
+      end_last_statement(edit found, words, at)
+      meaning = Span { start: meaning_start, end: sentence.end }
+      for name in names { found.push(Naming { style: :stated, name, lead, meaning }) }
+      (at, floor) = (meaning_start, meaning_start)
+    } else if quoted_at(words, at) is some((name, end)) and is_inline(words, at, end, brackets) {
+      // In (each a “Limited Partner” and, with the Manager, the “Parties”), the second term takes
+      // in what's said of the first.
+      bracket = brackets.last() else at
+      is_first = not (found.last() is some(last) and last.name.start > bracket)
+      meaning = Span { start: min(floor, bracket), end: if is_first { bracket } else { at } }
+      found.push(Naming { style: :inline, name, lead, meaning })
+      at = end
+    } else {
+      if words[at].text == "(" { brackets.push(at) }
+      if words[at].text == ")"
+          and brackets.pop() is some(bracket)
+          and found.last() is some(last)
+          and last.style is :inline
+          and last.name.start > bracket {
+        floor = skip(words, at + 1, [",", ";", "and"])
+      }
+
+      at += 1
+    }
+  }
+
+  found
+}
+
+fn skip(words: [Token], from: Size, unwanted: [Str]) -> Size {
+  var at = from
+  while is_at(words, at, unwanted) { at += 1 }
+  at
+}
+
+fn end_last_statement(edit found: List<Naming>, words: [Token], next: Size) {
+  var end = next
+  while is_at(words, end - 1, [",", ";", "and", "where", "the", "term"]) { end -= 1 }
+  for edit naming in found {
+    if naming.style is :stated and naming.meaning.end > next {
+      naming.meaning = Span { start: naming.meaning.start, end: max(end, naming.meaning.start) }
+    }
+  }
+}
+
+// Returns a capitalized name in quotes, and the position after its closing quote.
+fn quoted_at(words: [Token], at: Size) -> (Span, Size)? {
+  closer = match (try words.get(at)).text {
+    "“" | "\"" => ["”", "\""]
+    "‘" | "'" => ["’", "'"]
+    else => return none
+  }
+
+  first = try words.get(at + 1)
+  is_opening = words[at].gap is not :joined or is_at(words, at - 1, ["(", "["])
+  if not is_opening or not first.is_word or first.is_lowercase() { return none }
+
+  var close = at + 2
+  while not is_at(words, close, closer) or is_apostrophe(words, close) {
+    if close >= words.size or words[close].is_one_of(["“", "‘"]) { return none }
+    close += 1
+  }
+
+  var end = close
+  if is_at(words, end - 1, [","])
+      or (is_at(words, end - 1, ["."]) and not is_at(words, end - 3, ["."])) {
+    end -= 1
+  }
+
+  if end - at > 4 and after_phrase(words, end - 3, ["( s )"]) is not none { end -= 3 }
+  if words[at + 1..end].any(word => word.is_capitalized()) {
+    (Span { start: at + 1, end }, close + 1)
+  } else {
+    none
+  }
+}
+
+fn is_apostrophe(words: [Token], at: Size) -> Bool {
+  words.get(at + 1) is some(next) and next.is_word and next.gap is :joined
+}
+
+// If terms are stated after `lead`, returns their names and where their meaning starts.
+fn statement_at(words: [Token], lead: Span) -> (List<Span>, Size)? {
+  is_first =
+    lead.size() == 0 or words[lead.end].begins_line() or is_at(words, lead.end - 1, [",", ";", ":"])
+  (name, after_name) = quoted_at(words, lead.end)
+    else return if is_first { unquoted_statement(words, lead.end) } else { none }
+
+  var names: List<Span> = [name], end = after_name
+  while quoted_at(words, skip(words, end, [",", "and", "or", "the", "/"])) is some((other, after)) {
+    names.push(other)
+    end = after
+  }
+
+  verb = skip(words, end, [","])
+  if after_phrase(words, verb, plain_verbs) is some(after) {
+    return (names, skip(words, after, [",", ":"]))
+  }
+
+  if is_first and is_at(words, end, [":"]) { return (names, end + 1) }
+
+  may_be_qualified = is_first or is_at(words, lead.end - 1, ["term", "and", "the", "a", "an"])
+  is_stated = is_borrowing(words, verb)
+    or after_phrase(words, skip(words, verb, ["shall"]), open_verbs) is not none
+    or (may_be_qualified and is_qualified(words, verb))
+  if is_stated { (names, verb) } else { none }
+}
+
+// Whether the words at `at` are like "has the meaning given in".
+pub fn is_borrowing(words: [Token], at: Size) -> Bool {
+  after_phrase(words, skip(words, at, ["shall"]), borrowing_verbs) is not none
+}
+
+// Whether the words at `at` are like those after the term in: “Affiliate” of a Person means.
+fn is_qualified(words: [Token], at: Size) -> Bool {
+  if not is_at(words, at, ["(", "as", "at", "for", "in", "of", "on", "solely", "when", "with"]) {
+    return false
+  }
+
+  var depth = 0
+  for position in at..words.size {
+    if words[position].text == "(" { depth += 1 }
+    if words[position].text == ")" { depth -= 1 }
+    if depth < 0 or words[position].is_one_of([";", "“", "\"", "‘"]) { return false }
+    if is_defining_verb(words, position) { return true }
+  }
+
+  false
+}
+
+// "Means" is also a noun, as in "by electronic means".
+fn is_defining_verb(words: [Token], at: Size) -> Bool {
+  is_noun =
+    is_at(words, at - 1, ["any", "by", "electronic", "other"]) or is_at(words, at + 1, ["of"])
+  is_borrowing(words, at)
+    or (after_phrase(words, at, ["means", "shall mean"]) is not none and not is_noun)
+}
+
+// A term that was in bold has no quotes once the draft is plain text: Business Day means a weekday.
+fn unquoted_statement(words: [Token], at: Size) -> (List<Span>, Size)? {
+  if not words[at].is_capitalized()
+      or words[at].is_one_of(["a", "it", "such", "that", "the", "this", "which"]) {
+    return none
+  }
+
+  var end = at + 1
+  while words.get(end) is some(word)
+      and headings.suits_title(word)
+      and (word.is_word or word.is_one_of(["-", "'", "’", "&"])) {
+    end += 1
+  }
+
+  if words[end - 1].is_lowercase() or not is_defining_verb(words, end) { return none }
+
+  (
+    [Span { start: at, end }],
+    skip(words, after_phrase(words, end, plain_verbs) else end, [",", ":"]),
+  )
+}
+
+// Whether the quotes from `at` to `end` name what came before them.
+fn is_inline(words: [Token], at: Size, end: Size, brackets: [Size]) -> Bool {
+  before = if is_at(words, at - 1, ["a", "an", "the", "this"]) { at - 2 } else { at - 1 }
+  if is_at(words, before, ["as"])
+      and is_at(words, before - 1, ["to", "herein", "known", "collectively"]) {
+    return true
+  }
+
+  is_introduced = before < at - 1 or is_at(words, before, [
+    "(", ",", "and", "or", "called", "collectively", "each", "hereinafter", "together",
+  ])
+  is_closed = is_at(words, end, [")", ",", ";", "and", "or"]) or is_at(words, end - 2, [","])
+  not brackets.is_empty() and is_introduced and is_closed
+}

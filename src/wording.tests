@@ -1,0 +1,41 @@
+// Returns each term in a sentence, with its meaning.
+fn read(sentence: Str) -> Text {
+  words = tokens.split(sentence)
+  namings(words, Span { start: 0, end: words.size })
+    .map(naming => {
+      name = tokens.spelling(words[naming.name.start..naming.name.end])
+      "{name}={tokens.spelling(words[naming.meaning.start..naming.meaning.end])}"
+    })
+    .join("|")
+}
+
+test "a term is stated in any kind of quotes, or in none" {
+  term =
+    each("“Business Day”", "\"Business Day\"", "'Business Day,'", "‘Business Day’", "Business Day")
+  expect read("{term} {each("means", "shall mean")} a weekday.") == "Business Day=a weekday."
+}
+
+expect read("The term “1940 Act” has the meaning in law.") == "1940 Act=has the meaning in law."
+expect read("“Person” includes a trust.") == "Person=includes a trust."
+expect read("“Investor(s)”: a buyer.") == "Investor=a buyer."
+expect read("'Manager's Fee' means 2%.") == "Manager's Fee=2%."
+
+expect read("“Affiliate” of a Person means its parent.")
+  == "Affiliate=of a Person means its parent."
+
+expect read("“Dollars” or “USD” means money.") == "Dollars=money.|USD=money."
+expect read("“Cost” means price; and “Gain” means profit.") == "Cost=price|Gain=profit."
+
+expect read("Acme LP (the “Fund”) and Bolt Ltd (“Manager”) agree.")
+  == "Fund=Acme LP|Manager=Bolt Ltd"
+
+expect read("Buyers (each an “Investor” and, with us, the “Parties”) agree.")
+  == "Investor=Buyers|Parties=Buyers (each an “Investor” and, with us, the"
+
+expect read("That sum is referred to as the “Reserve.”") == "Reserve=That sum is referred to as the"
+
+expect read("Mark it “Private” and send it by electronic means.") == ""
+expect read("It is risky (see “Risk Factors”).") == ""
+expect read("This means that it pays.") == ""
+expect read("Electronic means of delivery will do.") == ""
+expect read("“control” means power.") == ""
