@@ -1,0 +1,188 @@
+// Finds a draft's definitions: each term, how far its meaning runs, and where it holds.
+import ./clauses { Clause }
+import ./headings
+import ./outline { Outline }
+import ./scopes { Scope, Setting }
+import ./span { Span }
+import ./tokens { Token, follows_period, is_at }
+import ./wording { Naming }
+
+// `name_span` and `meaning` are spans of the draft. A signpost only says that its term is defined
+// elsewhere in the draft: “Fund” has the meaning given in Section 2.
+pub data Definition {
+  name: Text,
+  name_span: Span,
+  meaning: Span,
+  clause: Size,
+  scope: Scope,
+  is_signpost: Bool,
+}
+
+// A draft, and the terms that each of its clauses names.
+type Reader {
+  words: [Token],
+  clauses: [Clause],
+  outline: read Outline,
+  namings: List<List<Naming>>,
+}
+
+// Returns the definitions in the order that they're written.
+pub fn find(words: [Token], clauses: [Clause], outline: Outline) -> List<Definition> {
+  namings = clauses.map(
+    clause => sentences(words, clause.body).flat_map(sentence => wording.namings(words, sentence))
+  )
+  reader = Reader { words, clauses, outline, namings }
+  var found = List<Definition>(), lead_in: (Clause, Scope)? = none
+  for at, clause in clauses {
+    if lead_in is some((leader, _)) and not reader.is_listed_under(leader, at) { lead_in = none }
+
+    inherited = lead_in?.1 else :general
+    for naming in namings[at] { found.push(reader.definition(at, naming, inherited)) }
+    if reader.lead_in_scope(at) is some(scope) { lead_in = (clause, scope) }
+  }
+
+  found
+}
+
+pub fn sentences(words: [Token], body: Span) -> List<Span> {
+  var found = List<Span>(), start = body.start
+  for end in body.start + 1..=body.end {
+    if end == body.end or follows_period(words, end) {
+      found.push(Span { start, end })
+      start = end
+    }
+  }
+
+  found
+}
+
+fn Reader.definition(self, at: Size, naming: Naming, inherited: Scope) -> Definition {
+  name = @words[naming.name.start..naming.name.end]
+  name_span = tokens.extent(name)
+  meaning = @words[naming.meaning.start..@meaning_end(at, naming)]
+  label = @outline.label(@clauses[at])
+  paragraph = tokens.extent(@words[@clauses[at].tokens.start..@list_end(at)])
+  scope = @own_scope(naming, Setting { outline: @outline, paragraph, label })
+  Definition {
+    name: tokens.spelling(name),
+    name_span,
+    meaning: if meaning.is_empty() {
+      Span { start: name_span.end, end: name_span.end }
+    } else {
+      tokens.extent(meaning)
+    },
+    clause: at,
+    scope: scope else inherited,
+    is_signpost: wording.is_borrowing(meaning, 0) and points_inward(meaning),
+  }
+}
+
+fn Reader.own_scope(self, naming: Naming, setting: Setting) -> Scope? {
+  meaning = @words[naming.meaning.start..naming.meaning.end]
+  if naming.style is :stated {
+    unbracketed = meaning[if is_at(meaning, 0, ["("]) { 1 } else { 0 }..]
+    if (scopes.at_start(unbracketed, setting) else scopes.at_end(meaning, setting)) is some(scope) {
+      return scope
+    }
+  }
+
+  scopes.among(@words[naming.lead.start..naming.lead.end], setting)
+}
+
+// Whether a meaning points to a part of this draft, and not to a statute or another document.
+fn points_inward(meaning: [Token]) -> Bool {
+  for at, word in meaning {
+    if word.is_one_of(["preamble", "recitals", "introduction", "above", "below"]) { return true }
+    if headings.named_number(meaning, at) is not none {
+      of = meaning[at..].find_where(later => later.text == "of") else return true
+      return is_at(meaning, at + of + 1, ["this"])
+        or headings.named_number(meaning, at + of + 1) is not none
+    }
+  }
+
+  false
+}
+
+// Whether a term is stated at the start of its sentence, as in a list of definitions.
+fn Reader.opens_sentence(self, naming: Naming) -> Bool {
+  naming.style is :stated
+    and @words[naming.lead.start..naming.lead.end].all(word => word.is_one_of(["the", "term"]))
+}
+
+fn Reader.is_entry(self, at: Size) -> Bool {
+  @namings[at].first() is some(first)
+    and first.lead.start == @clauses[at].body.start
+    and @opens_sentence(first)
+}
+
+// An entry in a list of definitions has its whole paragraph as its meaning. A definition among
+// other provisions has only its sentence. Either takes in a list that completes it.
+fn Reader.meaning_end(self, at: Size, naming: Naming) -> Size {
+  if naming.style is :inline { return naming.meaning.end }
+
+  var end = naming.meaning.end
+  if @is_entry(at) and @opens_sentence(naming) {
+    next = @namings[at].first_where(
+      other => other.style is :stated
+        and other.name.start >= end
+        and (other.lead.start < end or @opens_sentence(other))
+    )
+    end = if next is some(other) { max(other.lead.start, end) } else { @clauses[at].tokens.end }
+  }
+
+  if end == @clauses[at].tokens.end { @list_end(at) } else { end }
+}
+
+// The position after a clause and the clauses that complete its last sentence.
+fn Reader.list_end(self, at: Size) -> Size {
+  var last = at
+  if not is_at(@words, @clauses[at].tokens.end - 1, ["."]) {
+    while last + 1 < @clauses.size and @completes(at, last + 1) { last += 1 }
+  }
+
+  @clauses[last].tokens.end
+}
+
+fn Reader.completes(self, leader: Size, at: Size) -> Bool {
+  clause = @clauses[at]
+  if @is_entry(at) { return false }
+
+  match clause.opening {
+    :numbered(_) | :item(_) => is_nested(@clauses[leader], clause)
+    :plain => @words[clause.tokens.start].is_lowercase()
+      or is_at(@words, clause.tokens.start - 1, [":", "means"])
+  }
+}
+
+// Whether a numbered clause or an item is below `leader`, and isn't the next one at its level.
+fn is_nested(leader: Clause, clause: Clause) -> Bool {
+  match (leader.opening, clause.opening) {
+    (:numbered(outer), :numbered(inner)) => outline.encloses(outer, inner)
+    (_, :numbered(_)) => false
+    (:item(outer), :item(inner)) => not clauses.is_next_marker(outer, inner)
+    else => true
+  }
+}
+
+// The scope that a clause gives to a list of definitions below it: "In this Section:".
+fn Reader.lead_in_scope(self, at: Size) -> Scope? {
+  clause = @clauses[at]
+  last = try sentences(@words, clause.body).last()
+  sentence = @words[last.start..last.end]
+  introduces = is_at(sentence, sentence.size - 1, [":", "—"])
+    or sentence.any(word => word.is_one_of(["meanings", "definitions"]))
+  if not introduces or @is_entry(at) { return none }
+
+  label = @outline.label(clause)
+  paragraph = tokens.extent(@words[clause.tokens.start..@list_end(at)])
+  scopes.among(sentence, Setting { outline: @outline, paragraph, label })
+}
+
+fn Reader.is_listed_under(self, leader: Clause, at: Size) -> Bool {
+  clause = @clauses[at]
+  if clause.opening is :plain {
+    @is_entry(at) or @words[clause.tokens.start].is_lowercase()
+  } else {
+    is_nested(leader, clause)
+  }
+}

@@ -1,0 +1,71 @@
+fn definitions_in(text: Str) -> List<Definition> {
+  words = tokens.split(text)
+  parts = clauses.split(words)
+  find(words, parts, Outline(parts, text.size))
+}
+
+fn meanings(text: Str) -> Text {
+  definitions_in(text).map(found => "{found.name}={found.meaning.of(text)}").join("|")
+}
+
+fn limits(text: Str) -> Text {
+  definitions_in(text)
+    .map(found => if found.scope is :limited(label, _) {
+      "{found.name} in {label}"
+    } else {
+      found.name
+    })
+    .join("|")
+}
+
+test "an entry has its whole paragraph, and any other definition has its sentence" {
+  expect meanings("“Fee” means 2%. It is net.\nIt is paid.") == "Fee=2%. It is net."
+  expect meanings("“Fee” means 2%. “Cost” means price.") == "Fee=2%.|Cost=price."
+  expect meanings("“Fee” means 2%\n“Cost” means price") == "Fee=2%|Cost=price"
+  expect meanings("4.1 It pays. “Fee” means 2%. The Fee is due.") == "Fee=2%."
+  expect meanings("“Fee” means") == "Fee="
+}
+
+test "a meaning takes in the list that completes it, and no more" {
+  expect meanings("“Cause” means:\n(a) fraud; or\n(b) theft,\n\nif proved.\n\nIt ends.")
+    == "Cause=(a) fraud; or\n(b) theft,\n\nif proved."
+  expect meanings("(a) “Cause” means:\n(i) fraud;\n(b) It ends.") == "Cause=(i) fraud;"
+  expect meanings("1.1 “Cause” means:\n1.1.1 fraud.\n1.2 It ends.") == "Cause=1.1.1 fraud."
+}
+
+test "a limit may come before the term, after it, or after its meaning" {
+  sentence = each(
+    "In this Section, “Fee” means 2%.",
+    "“Fee”, for purposes of this Section 4, means 2%.",
+    "“Fee” means, in this Section, 2%.",
+    "“Fee” means 2% for purposes of this Section only.",
+    "It pays 2% (for purposes of this Section, the “Fee”).",
+  )
+  expect limits("4. Fees\n{sentence}") == "Fee in Section 4"
+}
+
+test "a meaning that only mentions a section is general" {
+  meaning = each(
+    "the sum set in this Section",
+    "notice given for purposes of Section 4",
+    "2% except for purposes of this Section",
+  )
+  expect limits("4. Fees\n“Fee” means {meaning}.") == "Fee"
+}
+
+test "a lead-in limits the list below it, and nothing after that" {
+  text =
+    "4. Fees\n4.1 In this Section:\n“Fee” means 2%;\n(a) “Rate” means 3%.\n4.2 “Cost” means price."
+  expect limits(text) == "Fee in Section 4|Rate in Section 4|Cost"
+}
+
+test "a signpost points into this draft" {
+  signposts = [
+    "Section 2",
+    "the preamble",
+    "Section 2 of this Agreement",
+    "Section 2 of the Code",
+    "the Act",
+  ].map(place => definitions_in("“Fund” has the meaning given in {place}.")[0].is_signpost)
+  expect signposts == [true, true, true, false, false]
+}
