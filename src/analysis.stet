@@ -1,0 +1,102 @@
+// What a draft says about its terms. It's worked out afresh from the text after each edit.
+import ./clauses { Clause }
+import ./definitions { Definition }
+import ./forms
+import ./lexicon { Lexicon }
+import ./outline { Outline }
+import ./precedence { Match }
+import ./span { Span }
+import ./tokens { Token }
+
+// A place where a term is written. A heading only names a term, and doesn't rely on it.
+pub data Use { span: Span, clause: Size, definition: Size, is_in_heading: Bool }
+
+// Clauses and definitions are known by their positions in these lists, which are all in the
+// draft's order. A stray is a use outside the section that the term is defined for.
+pub data Analysis {
+  text: Text,
+  clauses: List<Clause>,
+  outline: Outline,
+  definitions: List<Definition>,
+  uses: List<Use>,
+  strays: List<Use>,
+}
+
+pub fn Analysis.new(text: Str) -> Analysis {
+  words = tokens.split(text)
+  parts = clauses.split(words)
+  sections = Outline(parts, text.size)
+  written = definitions.find(words, parts, sections)
+  is_name = mark_names(words, written)
+  defined = without_repeats(written)
+  terms = Lexicon(defined)
+
+  var uses = List<Use>(), strays = List<Use>()
+  for number, clause in parts {
+    (start, end) = (clause.tokens.start, clause.tokens.end)
+    matches = terms.matches(words[start..end], is_name[start..end])
+    for found in matches.uses { uses.push(use_of(found, words[start..end], number, clause)) }
+    for found in matches.strays {
+      strays.push(use_of(found, words[start..end], number, clause))
+    }
+  }
+
+  Analysis { text, clauses: parts, outline: sections, definitions: defined, uses, strays }
+}
+
+fn use_of(found: Match, words: [Token], number: Size, clause: Clause) -> Use {
+  Use {
+    span: tokens.extent(words[found.words.start..found.words.end]),
+    clause: number,
+    definition: found.definition,
+    is_in_heading: clause.tokens.start + found.words.end <= clause.body.start,
+  }
+}
+
+fn mark_names(words: [Token], written: [Definition]) -> List<Bool> {
+  var is_name = List.filled(words.size, false)
+  for definition in written {
+    start = words.partition_point(word => word.start < definition.name_span.start)
+    end = words.partition_point(word => word.start < definition.name_span.end)
+    is_name[start..end].fill(true)
+  }
+
+  is_name
+}
+
+// Leaves out a signpost to a definition that's there, and the plural in “Unit” or “Units” means.
+fn without_repeats(written: [Definition]) -> List<Definition> {
+  var given = Set<Text>(), kept = List<Definition>()
+  for definition in written {
+    if not definition.is_signpost {
+      given.extend(forms.inflections(forms.name_key(definition.name)))
+    }
+  }
+
+  for definition in written {
+    key = forms.name_key(definition.name)
+    is_answered = definition.is_signpost and definition.scope is :general and given.has(key)
+    is_twin = kept.last() is some(last)
+      and last.meaning.start == definition.meaning.start
+      and forms.inflections(key).has(forms.name_key(last.name))
+    if not is_answered and not is_twin { kept.push(definition) }
+  }
+
+  kept
+}
+
+// The uses that overlap a span.
+pub fn Analysis.uses_in(self, span: Span) -> [Use] {
+  rest = @uses[@uses.partition_point(use => use.span.end <= span.start)..]
+  rest[..rest.partition_point(use => use.span.start < span.end)]
+}
+
+// The term at the caret: its definition, and where it's written. That may be in the definition.
+pub fn Analysis.term_at(self, caret: Size) -> (Size, Span)? {
+  if @uses.last_where(use => use.span.touches(caret)) is some(use) {
+    return (use.definition, use.span)
+  }
+
+  number = try @definitions.find_where(definition => definition.name_span.touches(caret))
+  (number, @definitions[number].name_span)
+}

@@ -1,0 +1,52 @@
+// Returns each use as it's written, with the meaning that it has.
+fn readings(text: Str) -> Text {
+  found = Analysis(text)
+  found.uses
+    .map(use => "{use.span.of(text)}={found.definitions[use.definition].meaning.of(text)}")
+    .join(" ")
+}
+
+test "plurals, possessives and capitals are uses, and lower case isn't" {
+  expect readings("“Fund” means a.\nFunds, the Fund’s, THE FUND, a fund, Funding.")
+    == "Funds=a. Fund=a. FUND=a."
+  expect readings("“Business Day” means a.\nOn a Business\r\n  Day.") == "Business\r\n  Day=a."
+  expect readings("“Articles” means a.\nSee Article IV.") == ""
+}
+
+test "the longest term wins" {
+  terms = "“Net Asset” means a.\n“Net Asset Value” means b.\n“Asset Value Report Date” means c.\n"
+  expect readings("{terms}Net Assets and Net Asset Values.") == "Net Assets=a. Net Asset Values=b."
+  expect readings("{terms}The Net Asset Value Report Date.") == "Asset Value Report Date=c."
+}
+
+test "a plural that has its own definition keeps it" {
+  expect readings("“Security” means a.\n“Securities” means b.\nSecurity for Securities.")
+    == "Security=a. Securities=b."
+}
+
+test "a section's own definition holds throughout it, and only there" {
+  text = """
+    1. “Day” means a.
+    2. One Day.
+    2.1 In this Section, “Day” means b.
+    2.2 Two Days.
+    20. One Day.
+    """
+  expect readings(text) == "Day=b. Days=b. Day=a."
+}
+
+test "outside its section, a term is a stray, and a shorter one applies" {
+  text = "1. “Day” means a.\n2. In this Section, “Day Count” means b.\n3. The Day Count is set."
+  expect readings(text) == "Day=a."
+  expect Analysis(text).strays.map(stray => stray.span.of(text)) == ["Day Count"]
+}
+
+test "a signpost, or a plural beside its singular, isn't a second definition" {
+  text = "Buyers (each a “Partner” and together the “Partners”).\n“Partner” has the meaning given above.\nPartners pay."
+  expect Analysis(text).definitions.size == 1 and readings(text) == "Partners=Buyers"
+}
+
+test "any text can be read, and its uses are in order" (text: Text) {
+  uses = Analysis(text).uses
+  for at in 1..uses.size { expect uses[at - 1].span.end <= uses[at].span.start }
+}

@@ -1,0 +1,72 @@
+// Looks up the words of a clause among the defined terms.
+import ./definitions { Definition }
+import ./forms
+import ./headings
+import ./precedence { Match, Meaning }
+import ./span { Span }
+import ./tokens { Token }
+
+// Each form of each term has its meanings. So that a search knows when to stop, the first words of
+// a form are keys too, and may have no meanings.
+pub type Lexicon { meanings: Map<Text, List<Meaning>> }
+
+// A stray is a term that's written outside the section that defines it.
+pub data Matches { uses: List<Match>, strays: List<Match> }
+
+pub fn Lexicon.new(defined: [Definition]) -> Lexicon {
+  var meanings = Map<Text, List<Meaning>>()
+  for number, definition in defined {
+    own = forms.name_key(definition.name)
+    for key in forms.all(own) {
+      for end, byte in key.bytes {
+        if byte == ' ' { _ = meanings.get_or_insert(key[..end], []) }
+      }
+
+      meaning = Meaning {
+        definition: number,
+        limit: definition.scope.limit(),
+        is_exact: key == own,
+      }
+
+      meanings.get_or_insert(key, []).push(meaning)
+    }
+  }
+
+  Lexicon { meanings }
+}
+
+// `is_name` marks the words that name a term in its definition, and so aren't a use of any.
+pub fn Lexicon.matches(self, words: [Token], is_name: [Bool]) -> Matches {
+  var governed = List<Match>(), strays = List<Match>(), key = ""
+  for start, first in words {
+    if first.is_lowercase() { continue }
+
+    key.clear()
+    for last in start..words.size {
+      if is_name[last] { break }
+      forms.add_to_key(edit key, words[last])
+      meanings = @meanings.get(key) else break
+
+      // "Article IV" is no use of the term "Articles".
+      if meanings.is_empty()
+          or (last == start and headings.named_number(words, start) is not none) {
+        continue
+      }
+
+      span = Span { start, end: last + 1 }
+      match precedence.governing(meanings, first.start) {
+        some(meaning) => governed.push(Match { words: span, definition: meaning.definition })
+        none => strays.push(Match { words: span, definition: meanings[0].definition })
+      }
+    }
+  }
+
+  // A term has no meaning outside its section, so it doesn't displace a shorter one there.
+  uses = precedence.longest(governed, words.size).sorted_by(found => found.words.start)
+  if not strays.is_empty() {
+    winners = Set.of(precedence.longest(governed + strays, words.size))
+    strays.retain(stray => winners.has(stray))
+  }
+
+  Matches { uses, strays }
+}
