@@ -1,3 +1,5 @@
+import ./samples
+
 // Returns each use as it's written, with the meaning that it has.
 fn readings(text: Str) -> Text {
   found = Analysis(text)
@@ -46,7 +48,7 @@ test "a signpost, or a plural beside its singular, isn't a second definition" {
   expect Analysis(text).definitions.size == 1 and readings(text) == "Partners=Buyers"
 }
 
-test "any text can be read, and its uses are in order" (text: Text) {
-  uses = Analysis(text).uses
+test "any text can be read, and its uses are in order" (noise: Text, choices: List<u8>) {
+  uses = Analysis(samples.draft_of(choices) + noise).uses
   for at in 1..uses.size { expect uses[at - 1].span.end <= uses[at].span.start }
 }

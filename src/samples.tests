@@ -1,0 +1,14 @@
+// Drafts for tests.
+
+// Random text seldom defines anything, so generated drafts are made of the pieces of real ones.
+const pieces: List<Text> = [
+  "\n", "\n\n", "\r\n", " ", ". ", ", ", ";", ":", "(", ")", "“", "”", "\"", "'", "-", "[", "]",
+  "Fund", "Funds ", "Fee ", "Fund Fee ", "Société ", "the ", "of ", "and ", "this ", "L.P.", "Act ",
+  "\n1. ", "\n1.1 ", "\n2. ", "\nArticle I\n", "\nSchedule A\n", "\n(a) ", "Section ", "1",
+  "\n“Fund” means ", "\n“Fee” means ", "“Fund Fee” means ", " means ", "(the “Fee”)",
+  " has the meaning ", "In this Section, ", "for purposes of ", "\n\n[Names: ",
+]
+
+pub fn draft_of(choices: [u8]) -> Text {
+  choices.map(choice => pieces[choice % pieces.size][..]).join("")
+}
