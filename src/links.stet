@@ -1,0 +1,212 @@
+// Which definitions lean on which, and the chains that this makes. Definitions are just numbers
+// here: `targets[n]` has those that definition n mentions.
+import graph
+
+pub type Links { pub readonly targets: List<List<Size>> }
+  where targets.all(row => row.all(target => target < targets.size))
+
+pub fn Links.new(take targets: List<List<Size>>) -> Links {
+  require targets.all(row => row.all(target => target < targets.size))
+  claim result.targets == targets
+
+  Links { targets }
+}
+
+// Each definition in a chain leans on the next.
+pub spec fn Links.is_chain(self, chain: [Size]) -> Bool {
+  chain.size >= 1
+    and (every each in chain { each < @targets.size })
+    and every at in 1..chain.size { @targets[chain[at - 1]].has(chain[at]) }
+}
+
+// A circle is a chain that comes back to where it started.
+pub spec fn Links.is_circle(self, chain: [Size], start: Int) -> Bool {
+  @is_chain(chain) and chain.size >= 2 and chain[0] == start and chain[chain.size - 1] == start
+}
+
+// The definitions that are reached from the first one, nearest first. `parents[n]` is the position
+// in `reached` of the one that `reached[n]` was reached from.
+pub data Search { reached: List<Size>, parents: List<Size> }
+
+spec fn Links.is_search(self, search: Search) -> Bool {
+  search.reached.size == search.parents.size
+    and search.reached.size >= 1
+    and (every each in search.reached { each < @targets.size })
+    and every at in 1..search.reached.size {
+      search.parents[at] < at
+        and @targets[search.reached[search.parents[at]]].has(search.reached[at])
+    }
+}
+
+// Follows every link from `start`, apart from those that lead to a group below `lowest`.
+fn Links.search(self, start: Size, groups: [Size], lowest: Size) -> Search {
+  require start < @targets.size, groups.size == @targets.size
+  claim @is_search(result) and result.reached[0] == start
+  claim every source in result.reached {
+    every target in @targets[source] { groups[target] < lowest or result.reached.has(target) }
+  }
+
+  var search = Search { reached: [start], parents: [0] }, seen = Set<Size>(), next = 0
+  seen.add(start)
+  while next < search.reached.size {
+    invariant 0 <= next <= search.reached.size and @is_search(search) and search.reached[0] == start
+    invariant every each in seen { search.reached.has(each) }
+    invariant every at in 0..next {
+      every target in @targets[search.reached[at]] { groups[target] < lowest or seen.has(target) }
+    }
+
+    source = search.reached[next]
+    for done, target in @targets[source] {
+      invariant next < search.reached.size and search.reached[next] == source
+      invariant @is_search(search) and search.reached[0] == start
+      invariant every each in seen { search.reached.has(each) }
+      invariant every at in 0..next {
+        every other in @targets[search.reached[at]] { groups[other] < lowest or seen.has(other) }
+      }
+
+      invariant every other in @targets[source][..done] {
+        groups[other] < lowest or seen.has(other)
+      }
+
+      if groups[target] < lowest or seen.has(target) { continue }
+      seen.add(target)
+      search.reached.push(target)
+      search.parents.push(next)
+    }
+
+    next += 1
+  }
+
+  search
+}
+
+// The chain from the start of a search to the definition at one of its positions.
+pub fn Links.chain_to(self, search: Search, position: Size) -> List<Size> {
+  require position < search.reached.size
+  claim if @is_search(search) {
+    @is_chain(result)
+      and result[0] == search.reached[0]
+      and result[result.size - 1] == search.reached[position]
+  }
+
+  var backward: List<Size> = [search.reached[position]], at = position
+  while at > 0 {
+    invariant backward.size >= 1 and backward[0] == search.reached[position]
+    invariant at < search.reached.size and backward[backward.size - 1] == search.reached[at]
+    invariant if @is_search(search) {
+      (every each in backward { each < @targets.size })
+        and every step in 1..backward.size { @targets[backward[step]].has(backward[step - 1]) }
+    }
+
+    at = search.parents[at]
+    backward.push(search.reached[at])
+  }
+
+  backward.reversed()
+}
+
+// No link leads to a higher group, so a circle can't leave the group that it starts in.
+spec fn Links.is_grouped(self, groups: [Size]) -> Bool {
+  groups.size == @targets.size and every source in 0..@targets.size {
+    every target in @targets[source] { groups[target] <= groups[source] }
+  }
+}
+
+// Groups the definitions that lean on each other. This keeps a search for a circle short.
+fn Links.groups(self) -> List<Size> {
+  claim @is_grouped(result)
+
+  components = graph.Graph
+    .of(@targets, (edges, row) => for target in row { edges.add(target) })
+    .strongly_connected_components()
+  groups: List<Size> = components.labels.map(label => Int(label))
+  for source, row in @targets {
+    if row.any(target => groups[target] > groups[source]) {
+      panic("components are in dependency order")
+    }
+  }
+
+  groups
+}
+
+proof fn Links.descends(self, groups: [Size], chain: [Size], from: Int, to: Int) {
+  require @is_grouped(groups), @is_chain(chain), 0 <= from <= to < chain.size
+  claim groups[chain[to]] <= groups[chain[from]]
+
+  if from < to { @descends(groups, chain, from, to - 1) }
+}
+
+// A search has followed a chain as far as that stays in the groups that it was allowed.
+proof fn Links.follows(self, reached: [Size], groups: [Size], lowest: Int, chain: [Size], to: Int) {
+  require groups.size == @targets.size,
+    @is_chain(chain),
+    0 <= to < chain.size,
+    reached.has(chain[0])
+  require every each in reached { each < @targets.size }
+  require every each in chain { groups[each] >= lowest }
+  require every source in reached {
+    every target in @targets[source] { groups[target] < lowest or reached.has(target) }
+  }
+
+  claim reached.has(chain[to])
+
+  if to > 0 { @follows(reached, groups, lowest, chain, to - 1) }
+}
+
+// A shortest circle through a definition.
+fn Links.circle_through(self, start: Size, groups: [Size]) -> List<Size>? {
+  require start < @targets.size
+  proved require @is_grouped(groups)
+  claim if result is some(circle) { @is_circle(circle, start) }
+  claim if result is none {
+    every chain: [Size] { not @is_circle(chain, start) }
+  }
+
+  search = @search(start, groups, groups[start])
+  prove every chain: [Size] {
+    if @is_circle(chain, start) { search.reached.has(chain[chain.size - 2]) }
+  } by {
+    prove every at in 0..chain.size { groups[chain[at]] >= groups[start] } by {
+      @descends(groups, chain, at, chain.size - 1)
+    }
+
+    @follows(search.reached, groups, groups[start], chain, chain.size - 2)
+  }
+
+  last = try search.reached.find_where(source => @targets[source].has(start))
+  var circle = @chain_to(search, last)
+  circle.push(start)
+  circle
+}
+
+// Returns enough circles to show every definition that's on one.
+pub fn Links.circles(self) -> List<List<Size>> {
+  // No chain is made up, or has a step left out.
+  claim every circle in result { circle.size >= 2 and @is_circle(circle, circle[0]) }
+
+  // However a definition comes back to itself, it's in one of them.
+  claim every start in 0..@targets.size {
+    (any circle in result { circle.has(start) })
+      or every chain: [Size] { not @is_circle(chain, start) }
+  }
+
+  groups = @groups()
+  var circles = List<List<Size>>(), shown = Set<Size>()
+  for start in 0..@targets.size {
+    invariant every circle in circles { circle.size >= 2 and @is_circle(circle, circle[0]) }
+    invariant every each in shown {
+      any circle in circles { circle.has(each) }
+    }
+
+    invariant every earlier in 0..start {
+      shown.has(earlier) or every chain: [Size] { not @is_circle(chain, earlier) }
+    }
+
+    if shown.has(start) { continue }
+    circle = @circle_through(start, groups) else continue
+    shown.extend(circle)
+    circles.push(circle)
+  }
+
+  circles
+}
