@@ -3,7 +3,9 @@ import ./clauses { Clause }
 import ./definitions { Definition }
 import ./forms
 import ./lexicon { Lexicon }
+import ./names_note
 import ./outline { Outline }
+import ./phrases
 import ./precedence { Match }
 import ./span { Span }
 import ./tokens { Token }
@@ -30,11 +32,15 @@ pub fn Analysis.new(text: Str) -> Analysis {
   is_name = mark_names(words, written)
   defined = without_repeats(written)
   terms = Lexicon(defined)
+  listed = names_note.listed(words, parts)
 
   var uses = List<Use>(), strays = List<Use>()
   for number, clause in parts {
     (start, end) = (clause.tokens.start, clause.tokens.end)
-    matches = terms.matches(words[start..end], is_name[start..end])
+    if names_note.is_note(words[start..end]) { continue }
+
+    names = proper_names(words[start..end], terms, listed)
+    matches = terms.matches(words[start..end], is_name[start..end], names)
     for found in matches.uses { uses.push(use_of(found, words[start..end], number, clause)) }
     for found in matches.strays {
       strays.push(use_of(found, words[start..end], number, clause))
@@ -42,6 +48,13 @@ pub fn Analysis.new(text: Str) -> Analysis {
   }
 
   Analysis { text, clauses: parts, outline: sections, definitions: defined, uses, strays }
+}
+
+fn proper_names(words: [Token], terms: Lexicon, listed: Set<Text>) -> List<Span> {
+  phrases.capitalized(words).filter_map(run => {
+    if listed.has(forms.key(words[run.start..run.end])) { return run }
+    phrases.proper_name(words, run, key => terms.has(key))
+  })
 }
 
 fn use_of(found: Match, words: [Token], number: Size, clause: Clause) -> Use {

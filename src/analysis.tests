@@ -48,6 +48,13 @@ test "a signpost, or a plural beside its singular, isn't a second definition" {
   expect Analysis(text).definitions.size == 1 and readings(text) == "Partners=Buyers"
 }
 
+test "a term within a proper name isn't a use" {
+  expect readings("“Fund” means Acme Fund, L.P., and not Bolt Fund.\n\n[Names: Bolt Fund]") == ""
+  expect readings("“Advisers Act” means the Advisers Act of 1940.") == ""
+  expect readings("“Investment Company Act” means a.\nThe Investment Company Act applies.")
+    == "Investment Company Act=a."
+}
+
 test "any text can be read, and its uses are in order" (noise: Text, choices: List<u8>) {
   uses = Analysis(samples.draft_of(choices) + noise).uses
   for at in 1..uses.size { expect uses[at - 1].span.end <= uses[at].span.start }

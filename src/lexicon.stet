@@ -35,8 +35,13 @@ pub fn Lexicon.new(defined: [Definition]) -> Lexicon {
   Lexicon { meanings }
 }
 
-// `is_name` marks the words that name a term in its definition, and so aren't a use of any.
-pub fn Lexicon.matches(self, words: [Token], is_name: [Bool]) -> Matches {
+pub fn Lexicon.has(self, key: Str) -> Bool {
+  @meanings.get(key) is some(meanings) and not meanings.is_empty()
+}
+
+// `is_name` marks the words that name a term in its definition, and so aren't a use of any. Nor is
+// a part of one of the `proper_names`, which are in order.
+pub fn Lexicon.matches(self, words: [Token], is_name: [Bool], proper_names: [Span]) -> Matches {
   var governed = List<Match>(), strays = List<Match>(), key = ""
   for start, first in words {
     if first.is_lowercase() { continue }
@@ -54,6 +59,8 @@ pub fn Lexicon.matches(self, words: [Token], is_name: [Bool]) -> Matches {
       }
 
       span = Span { start, end: last + 1 }
+      if is_part_of_one(span, proper_names) { continue }
+
       match precedence.governing(meanings, first.start) {
         some(meaning) => governed.push(Match { words: span, definition: meaning.definition })
         none => strays.push(Match { words: span, definition: meanings[0].definition })
@@ -69,4 +76,9 @@ pub fn Lexicon.matches(self, words: [Token], is_name: [Bool]) -> Matches {
   }
 
   Matches { uses, strays }
+}
+
+fn is_part_of_one(part: Span, names: [Span]) -> Bool {
+  name = names.get(names.partition_point(each => each.start <= part.start) - 1) else return false
+  part.end <= name.end and part != name
 }

@@ -1,0 +1,25 @@
+// A drafting note lists the phrases that counsel has said are names and not terms:
+//
+//     [Names: Delaware; New York]
+//
+// It's kept in the draft, so that it's saved, shared and undone along with everything else.
+import ./clauses { Clause }
+import ./forms
+import ./tokens { Token, after_phrase }
+
+pub fn is_note(words: [Token]) -> Bool { after_phrase(words, 0, ["[ names :"]) is not none }
+
+// The keys of the names in a draft's notes.
+pub fn listed(words: [Token], clauses: [Clause]) -> Set<Text> {
+  var keys = Set<Text>()
+  for clause in clauses {
+    note = words[clause.tokens.start..clause.tokens.end]
+    if not is_note(note) { continue }
+
+    for name in note[3..].split_where(word => word.is_one_of([";", "]"])) {
+      keys.extend(forms.inflections(forms.key(name)))
+    }
+  }
+
+  keys
+}

@@ -1,0 +1,100 @@
+// Finds the capitalized phrases in a sentence, and tells which of them are proper names. Spans here
+// are positions among the tokens that are given.
+import ./forms
+import ./headings
+import ./span { Span }
+import ./tokens { Token, after_phrase, is_at }
+
+// These are only capitalized because they begin a sentence.
+const openers = Set.of<Text>(words_of("""
+  a after all although among an and another any as at because before between both but by despite
+  during each either every except following for from however if in it its neither no none nor
+  not nothing notwithstanding of on once only or other our pending prior provided pursuant since so
+  some subject such that the their then there these they this those to under unless until upon we
+  when whenever where whereas whether which while with within without you your
+  """))
+
+// These are always capitalized, and need no definition.
+const common_names = Set.of<Text>(words_of("""
+  January February March April May June July August September October November December
+  Monday Tuesday Wednesday Thursday Friday Saturday Sunday Saturdays Sundays
+  Section Sections Subsection Clause Clauses Article Paragraph Schedule Schedules Exhibit Exhibits
+  Annex Appendix Preamble Recitals
+  """))
+
+const company_endings: [Str; 14] = [
+  "L . P", "L . L . C", "LP", "LLC", "LLP", "Ltd", "Inc", "Corp", "plc", "GmbH", "SCSp", "S . A",
+  "N . A", "N . V",
+]
+
+fn words_of(text: Str) -> List<Text> { text.words().map(word => copy word) }
+
+// Returns each run of capitalized words, without a word such as "Each" that opens it.
+pub fn capitalized(words: [Token]) -> List<Span> {
+  var runs = List<Span>(), at = 0
+  while at < words.size {
+    if headings.named_number(words, at) is not none {
+      at += 2
+    } else if can_be_in_run(words, at) and not is_opener(words[at]) {
+      run = Span { start: at, end: run_end(words, at) }
+      runs.push(run)
+      at = run.end
+    } else {
+      at += 1
+    }
+  }
+
+  runs
+}
+
+fn is_opener(word: Token) -> Bool { openers.has(word.text.lower_ascii()) }
+
+fn can_be_in_run(words: [Token], at: Size) -> Bool {
+  words.get(at) is some(word) and word.is_capitalized() and not common_names.has(word.text)
+}
+
+fn run_end(words: [Token], start: Size) -> Size {
+  var end = start + 1
+  loop {
+    // The periods of "U.S. Person" are part of it.
+    is_initial = words[end - 1].text.size == 1 and is_at(words, end, ["."])
+    if can_be_in_run(words, end) {
+      end += 1
+    } else if is_at(words, end, ["-", "&"])
+        and can_be_in_run(words, end + 1)
+        and (words[end].gap is :joined or words[end].text == "&") {
+      end += 2
+    } else if is_initial
+        and (is_at(words, end - 2, ["."]) and end - 2 > start
+          or (can_be_in_run(words, end + 1) and words[end + 1].gap is :joined)) {
+      end += 1
+    } else {
+      return end
+    }
+  }
+}
+
+// If a run is the name of a company or a statute, returns all of that name. The "Fund" in "Acme
+// Fund, L.P." isn't a use of that term. `is_term` says whether a key is a defined term's, as "LP"
+// may be.
+pub fn proper_name(words: [Token], run: Span, is_term: fn(Str) -> Bool) -> Span? {
+  after_comma = if is_at(words, run.end, [","]) { run.end + 1 } else { run.end }
+  for start in run.start + 1..=after_comma {
+    end = after_phrase(words, start, company_endings) else continue
+    is_last = end >= run.end or (end + 1 == run.end and words[end].text == ".")
+    if is_last and not is_term(forms.key(words[start..end])) {
+      return Span { start: run.start, end: max(end, run.end) }
+    }
+  }
+
+  last = words[run.end - 1].text
+  if last == "Limited" and run.size() > 1 { return run }
+  if last is not "Act" | "Code" { return none }
+
+  year = if is_at(words, run.end, ["of"]) { run.end + 1 } else { run.end }
+  if words.get(year) is some(number) and number.is_number() and number.text.size == 4 {
+    return Span { start: run.start, end: year + 1 }
+  }
+
+  if run.size() >= 3 { run } else { none }
+}
