@@ -3,6 +3,7 @@ import ./clauses { Clause }
 import ./definitions { Definition }
 import ./forms
 import ./lexicon { Lexicon }
+import ./missing { Missing, Sighting }
 import ./names_note
 import ./outline { Outline }
 import ./phrases
@@ -22,6 +23,7 @@ pub data Analysis {
   definitions: List<Definition>,
   uses: List<Use>,
   strays: List<Use>,
+  missing: List<Missing>,
 }
 
 pub fn Analysis.new(text: Str) -> Analysis {
@@ -29,25 +31,42 @@ pub fn Analysis.new(text: Str) -> Analysis {
   parts = clauses.split(words)
   sections = Outline(parts, text.size)
   written = definitions.find(words, parts, sections)
-  is_name = mark_names(words, written)
+  var is_known = mark_names(words, written)
   defined = without_repeats(written)
   terms = Lexicon(defined)
   listed = names_note.listed(words, parts)
 
-  var uses = List<Use>(), strays = List<Use>()
+  var uses = List<Use>(), strays = List<Use>(), sightings = List<Sighting>()
   for number, clause in parts {
     (start, end) = (clause.tokens.start, clause.tokens.end)
     if names_note.is_note(words[start..end]) { continue }
 
     names = proper_names(words[start..end], terms, listed)
-    matches = terms.matches(words[start..end], is_name[start..end], names)
+    matches = terms.matches(words[start..end], is_known[start..end], names)
     for found in matches.uses { uses.push(use_of(found, words[start..end], number, clause)) }
     for found in matches.strays {
       strays.push(use_of(found, words[start..end], number, clause))
     }
+
+    for known in names + (matches.uses + matches.strays).map(found => found.words) {
+      is_known[start + known.start..start + known.end].fill(true)
+    }
+
+    for sentence in definitions.sentences(words, clause.body) {
+      (first, last) = (sentence.start, sentence.end)
+      sightings.append(missing.sightings(words[first..last], is_known[first..last], number))
+    }
   }
 
-  Analysis { text, clauses: parts, outline: sections, definitions: defined, uses, strays }
+  Analysis {
+    text,
+    clauses: parts,
+    outline: sections,
+    definitions: defined,
+    uses,
+    strays,
+    missing: missing.gather(sightings, listed),
+  }
 }
 
 fn proper_names(words: [Token], terms: Lexicon, listed: Set<Text>) -> List<Span> {

@@ -1,0 +1,97 @@
+// Finds the capitalized phrases that look like terms, but have no definition.
+import ./forms
+import ./phrases
+import ./span { Span }
+import ./tokens { Token, is_at }
+
+pub data Phrase { name: Text, key: Text, span: Span, clause: Size }
+
+// Any word has a capital at the start of a sentence, so a phrase there is in doubt. `rest` is such
+// a phrase without its first word, if that's undefined too.
+pub data Sighting { phrase: Phrase, is_in_doubt: Bool, rest: Phrase? }
+
+// `phrase` is where it first appears, and `spans` has everywhere that it does.
+pub data Missing { phrase: Phrase, spans: List<Span> }
+
+// `is_known` marks the words that are part of a defined term or a proper name.
+pub fn sightings(sentence: [Token], is_known: [Bool], clause: Size) -> List<Sighting> {
+  // Capitals tell nothing where every word has them.
+  if not sentence.any(word => word.is_lowercase()) { return [] }
+
+  joined_by_of(sentence, is_known).filter_map(run => {
+    phrase = try undefined(sentence, is_known, run, clause)
+    is_first =
+      is_at(sentence, run.start - 1, [":"]) or not sentence[..run.start].any(word => word.is_word)
+    is_in_doubt = is_first
+      and not is_known[run.start]
+      and sentence[run.start].text.bytes.any(byte => byte is 'a'..='z')
+    has_rest = is_in_doubt and run.size() > 1 and sentence[run.start + 1].is_capitalized()
+    rest = if has_rest {
+      undefined(sentence, is_known, Span { start: run.start + 1, end: run.end }, clause)
+    } else {
+      none
+    }
+
+    Sighting { phrase, is_in_doubt, rest }
+  })
+}
+
+// "Event of Default" is one phrase, but "Notice of Fees" is two if "Fee" is a term.
+fn joined_by_of(sentence: [Token], is_known: [Bool]) -> List<Span> {
+  var runs = List<Span>()
+  for run in phrases.capitalized(sentence) {
+    of = run.start - 1
+    if edit runs.last() is some(last)
+        and last.end == of
+        and sentence[of].text == "of"
+        and (is_known[of] or not (is_known[of - 1] or is_known[of + 1])) {
+      last = Span { start: last.start, end: run.end }
+    } else {
+      runs.push(run)
+    }
+  }
+
+  runs
+}
+
+fn undefined(sentence: [Token], is_known: [Bool], run: Span, clause: Size) -> Phrase? {
+  words = sentence[run.start..run.end]
+  is_label = words is [only]
+    and (only.text.size == 1 or only.text.bytes.all(byte => byte is 'I' | 'V' | 'X'))
+  if is_label or is_known[run.start..run.end].all(known => known) { return none }
+
+  Phrase { name: tokens.spelling(words), key: forms.key(words), span: tokens.extent(words), clause }
+}
+
+// Settles the doubts by how each phrase is written elsewhere, and groups singulars with plurals.
+// `names` has the keys of the phrases to leave out.
+pub fn gather(all: [Sighting], names: Set<Text>) -> List<Missing> {
+  var certain = copy names
+  for sighting in all {
+    if not sighting.is_in_doubt and not certain.has(sighting.phrase.key) {
+      certain.extend(forms.inflections(sighting.phrase.key))
+    }
+  }
+
+  var found = List<Missing>(), positions = Map<Text, Size>()
+  for sighting in all {
+    phrase = settle(sighting, certain) else continue
+    if names.has(phrase.key) { continue }
+
+    if positions.get(phrase.key) is some(position) {
+      found[position].spans.push(phrase.span)
+    } else {
+      for key in forms.inflections(phrase.key) { _ = positions.get_or_insert(key, found.size) }
+      found.push(Missing { phrase, spans: [phrase.span] })
+    }
+  }
+
+  found
+}
+
+fn settle(sighting: Sighting, certain: Set<Text>) -> Phrase? {
+  if certain.has(sighting.phrase.key) { return sighting.phrase }
+
+  rest = try sighting.rest
+  if certain.has(rest.key) { rest } else { sighting.phrase }
+}

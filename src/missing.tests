@@ -1,0 +1,27 @@
+import ./analysis { Analysis }
+
+fn missing_in(text: Str) -> Text {
+  Analysis("“Fee” means a.\n\n{text}").missing
+    .map(each => "{each.phrase.name} {each.spans.size}")
+    .join("|")
+}
+
+expect missing_in("It pays on a Payment Date, or on two Payment Dates.") == "Payment Date 2"
+
+expect missing_in("It pays after an Event of Default, with a Notice of Fees.")
+  == "Event of Default 1|Notice 1"
+
+expect missing_in("It pays the Fee Offset under ERISA.") == "Fee Offset 1|ERISA 1"
+
+test "a capital that begins a sentence isn't enough" {
+  expect missing_in("Payments are due. Accrued Fees are too. Each Fee is.") == ""
+  expect missing_in("Payments are due. It makes a Payment.") == "Payments 2"
+  expect missing_in("Carried Interest is due.") == "Carried Interest 1"
+  expect missing_in("Unpaid Carried Interest is still Carried Interest.") == "Carried Interest 2"
+}
+
+test "headings, references, dates and names aren't missing" {
+  expect missing_in("4. Payment Terms\n4.1 Due Date. It pays by 1 March, under Section 5.") == ""
+  expect missing_in("IT IS NOT REGISTERED. It pays Acme Capital LLC.") == ""
+  expect missing_in("It is in the State of Delaware.\n\n[Names: State of Delaware; Ohio]") == ""
+}
