@@ -3,6 +3,7 @@ import ./clauses { Clause }
 import ./definitions { Definition }
 import ./forms
 import ./lexicon { Lexicon }
+import ./links { Links }
 import ./missing { Missing, Sighting }
 import ./names_note
 import ./outline { Outline }
@@ -24,6 +25,8 @@ pub data Analysis {
   uses: List<Use>,
   strays: List<Use>,
   missing: List<Missing>,
+  links: Links,
+  circles: List<List<Size>>,
 }
 
 pub fn Analysis.new(text: Str) -> Analysis {
@@ -58,6 +61,7 @@ pub fn Analysis.new(text: Str) -> Analysis {
     }
   }
 
+  links = Links(mentions(text, defined, uses, sightings))
   Analysis {
     text,
     clauses: parts,
@@ -66,7 +70,32 @@ pub fn Analysis.new(text: Str) -> Analysis {
     uses,
     strays,
     missing: missing.gather(sightings, listed),
+    circles: links.circles(),
+    links,
   }
+}
+
+// For each definition, those that its meaning leans on.
+fn mentions(
+  text: Str,
+  defined: [Definition],
+  uses: [Use],
+  sightings: [Sighting],
+) -> List<List<Size>> {
+  List.filled_by(defined.size, number => {
+    leaned_on = overlapping(uses, defined[number].meaning)
+      .filter(use => use.definition != number or not only_names(text, use.span, sightings))
+    Set.of(leaned_on.map(use => use.definition)).keys()
+  })
+}
+
+// A term that's written in its own meaning may only be naming the thing that it stands for, as in
+// "this Agreement" or "Acme Fund". That isn't circular.
+fn only_names(text: Str, term: Span, sightings: [Sighting]) -> Bool {
+  before = sightings.partition_point(sighting => sighting.phrase.span.start <= term.start)
+  is_in_phrase =
+    sightings.get(before - 1) is some(sighting) and term.end <= sighting.phrase.span.end
+  is_in_phrase or text[..term.start].trim_end().last_bytes(4).equals_no_case_ascii("this")
 }
 
 fn proper_names(words: [Token], terms: Lexicon, listed: Set<Text>) -> List<Span> {
@@ -117,10 +146,21 @@ fn without_repeats(written: [Definition]) -> List<Definition> {
   kept
 }
 
-// The uses that overlap a span.
-pub fn Analysis.uses_in(self, span: Span) -> [Use] {
-  rest = @uses[@uses.partition_point(use => use.span.end <= span.start)..]
+fn overlapping(uses: [Use], span: Span) -> [Use] {
+  rest = uses[uses.partition_point(use => use.span.end <= span.start)..]
   rest[..rest.partition_point(use => use.span.start < span.end)]
+}
+
+pub fn Analysis.uses_in(self, span: Span) -> [Use] { overlapping(@uses, span) }
+
+// How often each term is used, apart from in headings.
+pub fn Analysis.use_counts(self) -> List<Size> {
+  var counts: List<Size> = List.filled(@definitions.size, 0)
+  for use in @uses {
+    if not use.is_in_heading { counts[use.definition] += 1 }
+  }
+
+  counts
 }
 
 // The term at the caret: its definition, and where it's written. That may be in the definition.
@@ -132,3 +172,21 @@ pub fn Analysis.term_at(self, caret: Size) -> (Size, Span)? {
   number = try @definitions.find_where(definition => definition.name_span.touches(caret))
   (number, @definitions[number].name_span)
 }
+
+// A definition's term, with its section if it's limited to one.
+pub fn Analysis.title(self, number: Size) -> Text {
+  definition = @definitions[number]
+  if definition.scope is :limited(label, _) {
+    "{definition.name} ({label})"
+  } else {
+    definition.name
+  }
+}
+
+pub fn Analysis.chain_text(self, chain: [Size]) -> Text {
+  chain.map(number => @title(number)).join(" → ")
+}
+
+pub fn Analysis.place(self, clause: Size) -> Text { @outline.label(@clauses[clause]) }
+
+pub fn Analysis.place_of(self, definition: Size) -> Text { @place(@definitions[definition].clause) }

@@ -1,0 +1,2 @@
+// An item in the glossary or one of the other lists, and the place in the draft that it leads to.
+pub data Entry { title: Text, lines: List<Text>, offset: Size }

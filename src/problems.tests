@@ -1,0 +1,50 @@
+fn listed(text: Str) -> List<Text> {
+  terms = Analysis(text)
+  find(terms).map(problem => {
+    entry = problem.entry(terms)
+    "{entry.title} | {entry.lines.join(" ")}"
+  })
+}
+
+expect listed("") == []
+expect listed("1. “Fee” means 2%.\n2. It pays the Fees.") == []
+
+test "a circle is shown with its whole chain, through plurals and lists" {
+  text = "“Fee” means 2% of Value.\n“Value” means:\n(a) cash; less\n(b) Costs.\n“Cost” means a Fee."
+  expect listed(text) == ["Circular: Fee | Fee → Value → Cost → Fee"]
+}
+
+test "a section's own meaning can make a circle, or break one" {
+  expect listed("1. In this Section, “Day” means a Day. It pays each Day.")
+    == ["Circular: Day (Section 1) | Day (Section 1) → Day (Section 1)"]
+  expect listed("1. “Fee” means Cost.\n2. “Cost” means a Fee. In this Section, “Fee” means 2%.")
+    == ["Unused: Fee | Defined in Section 1, but never used."]
+}
+
+test "a term isn't circular for naming the thing that it stands for" {
+  expect listed("“Agreement” means this Agreement.\nIt signs the Agreement.") == []
+  expect listed("Acme Fund (the “Fund”) is formed. The Fund pays.") == []
+}
+
+test "a heading doesn't use a term" {
+  expect listed("1. “Fee” means 2%.\n2. Fees")
+    == ["Unused: Fee | Defined in Section 1, but never used."]
+}
+
+test "each other kind of problem says where it is" {
+  text = """
+    1. “Fee” means 2%.
+    2. “Fee” means 3%.
+    3. In this Section, “Rate” means 4%. The Rate is fixed.
+    4. In Section 9, “Cost” means price.
+    5. “Gain” has the meaning given in Section 3.
+    6. It pays the Fee at the Rate on a Due Date, and on all later Due Dates.
+    """
+  expect listed(text) == [
+    "Missing: Due Date | Not defined, but used 2 times, first in Section 6.",
+    "Out of its section: Rate (Section 3) | Not defined elsewhere, but used in Section 6.",
+    "Defined twice: Fee | Defined in Section 2, and first in Section 1, which governs.",
+    "Unknown section: Cost | Defined in Section 4 for “Section 9”, which isn't one section of this draft.",
+    "Missing: Gain | Defined in Section 5 only by pointing to a definition that isn't there.",
+  ]
+}
