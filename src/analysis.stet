@@ -183,6 +183,10 @@ pub fn Analysis.title(self, number: Size) -> Text {
   }
 }
 
+pub fn Analysis.circle_of(self, definition: Size) -> read List<Size>? {
+  @circles.first_where(circle => circle.has(definition))
+}
+
 pub fn Analysis.chain_text(self, chain: [Size]) -> Text {
   chain.map(number => @title(number)).join(" → ")
 }

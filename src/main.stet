@@ -1,4 +1,4 @@
-// terms [FILE]
+// terms [--report] [FILE]
 //
 // An editor for legal drafts, which keeps track of their defined terms.
 import cli
@@ -7,11 +7,15 @@ import screen_io { ScreenIo }
 import terminal
 import extra/term_ui as ui
 import ./app { App }
+import ./report
 import ./storage { DraftFile }
 import ./view
 
 // Edits a legal draft, and keeps track of its defined terms.
-data Options { file: cli.File? }
+data Options {
+  file: cli.File?,
+  report: Bool,  // print FILE's glossary and problems, and don't edit it
+} where not report or file is not none, "--report needs a FILE"
 
 Options is cli.Cli { file as "FILE" }
 
@@ -51,8 +55,16 @@ fn rescue_unsaved(app: App) {
   io.print_error("terms: the unsaved draft is in {name}")
 }
 
+fn print_report(path: Path) -> u8 {
+  text = io.read_text(path) catch e { return io.report(1, "terms: can't open {e}") }
+  io.write_stdout(report.of(text)) catch e { return io.report(1, "terms: can't print: {e}") }
+  0
+}
+
 fn main() -> u8 {
   options = cli.read<Options>("terms") catch e { return cli.report(e) }
+  if options.report and options.file is some(file) { return print_report(file.path()) }
+
   var app = App(open(options.file) catch e { return io.report(1, "terms: can't open {e}") })
   run_on_screen(edit app) catch e { _ = io.report(1, "terms: can't use the terminal: {e}") }
   rescue_unsaved(app)

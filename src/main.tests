@@ -106,3 +106,24 @@ test "it says so if the file isn't text, or there's no terminal" with scenarios 
     expect piped.exit_code == 1 and piped.stderr.contains("can't use the terminal")
   })
 }
+
+test "a report has the glossary and the problems" with scenarios {
+  scenarios.run(main, autostart: false, () => {
+    write_file("lpa.txt", "1. “Fee” means 2%.")
+    expect run_command("--report lpa.txt").stdout == """
+      GLOSSARY (1)
+
+      Fee
+          2%.
+          Defined in Section 1. 0 uses.
+
+      PROBLEMS (1)
+
+      Unused: Fee
+          Defined in Section 1, but never used.
+
+      """
+    expect run_command("--report absent.txt").exit_code == 1
+    expect run_command("--report").exit_code == 2
+  })
+}

@@ -1,0 +1,26 @@
+// The glossary and the problems as plain text, to send to a colleague.
+import printf
+import ./analysis { Analysis }
+import ./entry { Entry }
+import ./glossary
+import ./problems
+
+pub fn of(text: Str) -> Text {
+  terms = Analysis(text)
+  definitions = glossary.headwords(terms).map(headword => headword.entry(terms))
+  faults = problems.find(terms).map(problem => problem.entry(terms))
+  "{part("GLOSSARY", definitions)}\n{part("PROBLEMS", faults)}"
+}
+
+// The draft may have come from the other side, so it mustn't be able to control a terminal.
+fn part(heading: Str, entries: [Entry]) -> Text {
+  var text = "{heading} ({entries.size})\n"
+  for entry in entries {
+    text.add("\n{printf.replace_control_chars(entry.title)}\n")
+    for line in entry.lines { text.add("    {printf.replace_control_chars(line)}\n") }
+  }
+
+  text
+}
+
+expect not of("“Fee” means \x1b[2J.").has('\x1b')
