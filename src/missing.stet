@@ -58,7 +58,8 @@ fn undefined(sentence: [Token], is_known: [Bool], run: Span, clause: Size) -> Ph
   words = sentence[run.start..run.end]
   is_label = words is [only]
     and (only.text.size == 1 or only.text.bytes.all(byte => byte is 'I' | 'V' | 'X'))
-  if is_label or is_known[run.start..run.end].all(known => known) { return none }
+  is_covered = every at in run.start..run.end { is_known[at] or not sentence[at].is_word }
+  if is_label or is_covered { return none }
 
   Phrase { name: tokens.spelling(words), key: forms.key(words), span: tokens.extent(words), clause }
 }
