@@ -81,25 +81,29 @@ fn Links.search(self, start: Size, groups: [Size], lowest: Size) -> Search {
 }
 
 // The chain from the start of a search to the definition at one of its positions.
-pub fn Links.chain_to(self, search: Search, position: Size) -> List<Size> {
-  require position < search.reached.size
-  claim if @is_search(search) {
-    @is_chain(result)
-      and result[0] == search.reached[0]
-      and result[result.size - 1] == search.reached[position]
+pub fn Search.chain_to(self, position: Size) -> List<Size> {
+  require position < @reached.size
+  claim result.size >= 1
+    and result[0] == @reached[0]
+    and result[result.size - 1] == @reached[position]
+  claim every links: Links {
+    if links.is_search(self) { links.is_chain(result) }
   }
 
-  var backward: List<Size> = [search.reached[position]], at = position
+  var backward: List<Size> = [@reached[position]], at = position
   while at > 0 {
-    invariant backward.size >= 1 and backward[0] == search.reached[position]
-    invariant at < search.reached.size and backward[backward.size - 1] == search.reached[at]
-    invariant if @is_search(search) {
-      (every each in backward { each < @targets.size })
-        and every step in 1..backward.size { @targets[backward[step]].has(backward[step - 1]) }
+    invariant backward.size >= 1 and backward[0] == @reached[position]
+    invariant at < @reached.size and backward[backward.size - 1] == @reached[at]
+    invariant every links: Links {
+      if links.is_search(self) {
+        (every each in backward { each < links.targets.size }) and every step in 1..backward.size {
+          links.targets[backward[step]].has(backward[step - 1])
+        }
+      }
     }
 
-    at = search.parents[at]
-    backward.push(search.reached[at])
+    at = @parents[at]
+    backward.push(@reached[at])
   }
 
   backward.reversed()
@@ -174,7 +178,7 @@ fn Links.circle_through(self, start: Size, groups: [Size]) -> List<Size>? {
   }
 
   last = try search.reached.find_where(source => @targets[source].has(start))
-  var circle = @chain_to(search, last)
+  var circle = search.chain_to(last)
   circle.push(start)
   circle
 }
@@ -209,4 +213,61 @@ pub fn Links.circles(self) -> List<List<Size>> {
   }
 
   circles
+}
+
+// The same links, each the other way round.
+fn Links.reversed(self) -> Links {
+  claim result.targets.size == @targets.size
+  claim every source in 0..@targets.size {
+    every target in @targets[source] { result.targets[target].has(source) }
+  }
+
+  var sources: List<List<Size>> = List.filled(@targets.size, [])
+  for source, row in @targets {
+    invariant sources.size == @targets.size
+    invariant every earlier in 0..source {
+      every target in @targets[earlier] { sources[target].has(earlier) }
+    }
+
+    for done, target in row {
+      invariant sources.size == @targets.size
+      invariant every earlier in 0..source {
+        every other in @targets[earlier] { sources[other].has(earlier) }
+      }
+
+      invariant every other in row[..done] { sources[other].has(source) }
+
+      sources[target].push(source)
+    }
+  }
+
+  Links(sources)
+}
+
+// Whatever leans on one of these definitions is among them.
+pub spec fn Links.is_closed(self, found: [Size]) -> Bool {
+  every source in 0..@targets.size {
+    every target in @targets[source] {
+      if found.has(target) { found.has(source) }
+    }
+  }
+}
+
+// A definition, and all that lean on it, directly or not.
+pub fn Links.dependents(self, changed: Size) -> Search {
+  require changed < @targets.size
+  claim result.reached.has(changed) and @is_closed(result.reached)
+
+  @reversed().search(changed, List.filled(@targets.size, 0), 0)
+}
+
+pub proof fn Links.holds_chain(self, found: [Size], chain: [Size], from: Int) {
+  require @is_closed(found),
+    @is_chain(chain),
+    found.has(chain[chain.size - 1]),
+    0 <= from < chain.size
+  claim found.has(chain[from])
+  decreases chain.size - from
+
+  if from < chain.size - 1 { @holds_chain(found, chain, from + 1) }
 }

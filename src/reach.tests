@@ -1,0 +1,29 @@
+const draft = """
+  1. “Day” means a weekday.
+  2. “Date” means the last Day.
+  3. “Fee” means 2% on each Date.
+  4. It pays the Fee:
+  (a) in cash; and
+  (b) with the Fee for the whole of the quarter before, within two Days.
+  5. In this Section, “Day” means any day. It waits a Day.
+  """
+
+fn reached(changed: Size) -> List<Text> {
+  terms = Analysis(draft)
+  found = find(terms, changed)
+  List.filled_by(found.contacts.size, at => {
+    entry = found.entry(at, terms)
+    "{entry.title} | {entry.lines.join(" | ")}"
+  })
+}
+
+test "a general meaning reaches through other definitions, but not into a section with its own" {
+  expect reached(0) == [
+    "Section 2 | 2. “Date” means the last Day.",
+    "Section 3 | 3. “Fee” means 2% on each Date. | Through Date → Day",
+    "Section 4 | 4. It pays the Fee: | Through Fee → Date → Day",
+    "Section 4(b) | …quarter before, within two Days.",
+  ]
+}
+
+expect reached(3) == ["Section 5 | …means any day. It waits a Day."]
