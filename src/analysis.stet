@@ -30,6 +30,8 @@ pub data Analysis {
 }
 
 pub fn Analysis.new(text: Str) -> Analysis {
+  claim result.text == text
+
   words = tokens.split(text)
   parts = clauses.split(words)
   sections = Outline(parts, text.size)

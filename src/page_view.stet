@@ -1,8 +1,11 @@
 // Draws the draft.
 import extra/term_ui as ui
-import extra/tui { Frame, Style }
+import extra/tui { Frame, StyledRange }
 import ./desk { Desk }
+import ./marks
 import ./rows
+import ./span { Span }
+import ./styles
 
 pub fn show(edit desk: Desk) {
   ui.with_size((columns, height) => {
@@ -15,11 +18,21 @@ pub fn show(edit desk: Desk) {
 fn draw(edit frame: Frame, desk: Desk) {
   text = desk.draft.text[..]
   visible = desk.page.visible_rows(text)
+  ranges = term_styles(desk, visible)
   for position, row in visible {
-    frame.put_row(0, position, [tui.Run { text: row.of(text), style: Style {} }])
+    frame.put_row(0, position, tui.styled_runs(row.of(text), ranges, row.start))
   }
 
   caret_row = rows.position_of(visible, desk.draft.caret)
   caret_column = rows.column_of(text, visible[caret_row], desk.draft.caret)
   frame.cursor = (min(caret_column, desk.page.columns), caret_row)
+}
+
+fn term_styles(desk: Desk, visible: [Span]) -> List<StyledRange> {
+  area = Span { start: visible[0].start, end: visible[visible.size - 1].end }
+  marks.within(desk.terms.value, area).map(mark => StyledRange {
+    start: mark.span.start,
+    end: mark.span.end,
+    style: styles.of_mark(mark.kind),
+  })
 }

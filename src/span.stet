@@ -9,3 +9,5 @@ pub fn Span.has(self, offset: Int) -> Bool { @start <= offset < @end }
 pub fn Span.touches(self, offset: Int) -> Bool { @start <= offset <= @end }
 
 pub fn Span.of(self, text: Str) -> Str { text[@start..@end] }
+
+pub fn Span.overlaps(self, other: Span) -> Bool { @start < other.end and other.start < @end }

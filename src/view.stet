@@ -1,13 +1,12 @@
 // Lays out the screen, and passes on the keys.
 import extra/term_ui as ui
-import extra/tui { Style }
 import ./app { App }
+import ./clauses
 import ./dialogs
+import ./entry
 import ./keys
 import ./page_view
-
-const bar_style = Style { reverse: true }
-const notice_style = Style { color: :yellow, bold: true }
+import ./styles
 
 pub fn show(edit app: App) {
   ui.intercept_keys(_ => {
@@ -25,12 +24,31 @@ pub fn show(edit app: App) {
 
 fn title_bar(app: App) {
   name = app.file?.name else "New draft"
-  ui.row(padding: (1, 0), style: bar_style, () => {
-    ui.label(if app.is_saved() { name } else { "{name} (unsaved)" }, style: bar_style, width: :fill)
+  terms = app.desk.terms.value
+  ui.row(gap: 3, padding: (1, 0), style: styles.bar, () => {
+    ui.label(
+      if app.is_saved() { name } else { "{name} (unsaved)" },
+      style: styles.bar,
+      width: :fill,
+    )
+    if clauses.position_at(terms.clauses, app.desk.draft.caret) is some(clause) {
+      ui.label(terms.place(clause), style: styles.bar)
+    }
+
+    ui.label(terms.definitions.size.with_noun("definition", "definitions"), style: styles.bar)
+    ui.label(app.desk.problems.value.size.with_noun("problem", "problems"), style: styles.bar)
   })
 }
 
-fn status_line(app: App) { ui.label(app.notice, style: notice_style) }
+// Shows a notice if there is one, and otherwise the meaning of the term at the caret.
+fn status_line(app: App) {
+  if not app.notice.is_empty() { return ui.label(app.notice, style: styles.notice) }
+
+  terms = app.desk.terms.value
+  (number, _) = terms.term_at(app.desk.draft.caret) else return ui.label("")
+  meaning = entry.flatten(terms.definitions[number].meaning.of(terms.text))
+  ui.label("{terms.title(number)}: {meaning}", style: styles.hint)
+}
 
 fn handle_keys(edit app: App) {
   ui.on_event(event => {
