@@ -1,6 +1,6 @@
 // The desk together with its file, and the questions that opening, saving and quitting ask.
 import io
-import ./desk { Desk }
+import ./desk { Command, Desk }
 import ./storage { DraftFile }
 
 // The ways of leaving a draft.
@@ -24,6 +24,10 @@ const outside_folder = "Give a name within the working folder, such as drafts/lp
 pub fn App.new(take file: DraftFile?) -> App { App { desk: Desk(file?.contents else ""), file } }
 
 pub fn App.is_saved(self) -> Bool { @desk.draft.text == (@file?.contents else "") }
+
+pub fn App.apply(edit self, command: Command) {
+  @desk.apply(command) catch refusal { @say(refusal.message) }
+}
 
 pub fn App.ask(edit self, take dialog: Dialog) {
   @dialog = dialog

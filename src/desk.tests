@@ -25,7 +25,7 @@ expect after_moving("a\nb\nc\nd\ne", [:page_down, :page_down, :page_up]) == "a\n
 test "the caret is always on the page" (text: Text, commands: List<Command>) {
   var desk = small_desk(text)
   for command in commands {
-    desk.apply(command)
+    desk.apply(command) catch _ {}
     row = rows.below(desk.draft.text, desk.draft.caret, 0, 10)
     expect desk.page.visible_rows(desk.draft.text).has(row)
   }

@@ -30,5 +30,8 @@ table bound_command(key: Key, mods: Mods) -> Command? {
   :end       | :plain        => :move(:row_end)
   :home      | :ctrl         => :move(:draft_start)
   :end       | :ctrl         => :move(:draft_end)
+  :char('u') | :ctrl         => :unfold
+  :char('b') | :ctrl         => :fold
+  :escape    | :plain        => :close
   _          | _             => none
 }

@@ -39,6 +39,16 @@ test "a draft is saved exactly as it was, apart from the edit" with scenarios {
   })
 }
 
+test "unfolding leaves nothing to save" with scenarios {
+  scenarios.run(main, autostart: false, () => {
+    write_file("lpa.txt", "“Fee” means 2%.\nIt pays a Fee")
+    editor = start("lpa.txt")
+    press(editor, "\x1b[1;5F\x15", "Fee ⟦2%⟧")
+    press(editor, save, "Saved")
+    expect read_file("lpa.txt") == "“Fee” means 2%.\nIt pays a Fee"
+  })
+}
+
 test "a new draft is named when it's saved, and another can be opened" with scenarios {
   scenarios.run(main, autostart: false, () => {
     write_file("other.txt", "the other draft")

@@ -1,6 +1,7 @@
 // How things look. Terms differ by more than their colors, for a terminal that has none.
-import extra/tui { Style }
+import extra/tui { Color, Style }
 import ./marks { Kind }
+import ./unfolding { Piece }
 
 pub const bar = Style { reverse: true }
 pub const notice = Style { color: :yellow, bold: true }
@@ -12,4 +13,20 @@ pub table of_mark(kind: Kind) -> Style {
   :local_use    => Style { color: :green, underline: true, italic: true }
   :circular_use => Style { color: :magenta, underline: true, bold: true }
   :undefined    => Style { color: :red, bold: true, italic: true }
+}
+
+const level_colors: [Color; 3] = [:yellow, :green, :cyan]
+
+pub fn of_piece(piece: Piece) -> Style {
+  style = Style {
+    color: level_colors[(piece.level - 1).floor_mod(level_colors.size)],
+    italic: true,
+  }
+
+  match piece.role {
+    :wording => style
+    :term => Style { ..style, underline: true }
+    :bracket => Style { ..style, italic: false, bold: true }
+    :circle => Style { color: :magenta, bold: true }
+  }
 }

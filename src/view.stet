@@ -45,6 +45,14 @@ fn status_line(app: App) {
   if not app.notice.is_empty() { return ui.label(app.notice, style: styles.notice) }
 
   terms = app.desk.terms.value
+  if app.desk.reading is some(shown) {
+    levels = shown.unfolding.levels.with_noun("level", "levels")
+    return ui.label(
+      "{terms.title(shown.unfolding.root)} is unfolded {levels}, for reading only.",
+      style: styles.hint,
+    )
+  }
+
   (number, _) = terms.term_at(app.desk.draft.caret) else return ui.label("")
   meaning = entry.flatten(terms.definitions[number].meaning.of(terms.text))
   ui.label("{terms.title(number)}: {meaning}", style: styles.hint)
@@ -57,7 +65,7 @@ fn handle_keys(edit app: App) {
       :key(:char('w'), :ctrl) => app.ask(:save_as)
       :key(:char('o'), :ctrl) => app.leave(:open_another)
       :key(:char('q' | 'c'), :ctrl) => app.leave(:quit)
-      else => app.desk.apply(keys.command_for(event) else return false)
+      else => app.apply(keys.command_for(event) else return false)
     }
 
     true

@@ -24,3 +24,30 @@ test "a term is recognized as it's typed" {
   expect frame.text().contains("Section 2   1 definition   0 problems")
   expect frame.text().contains("Fee: 2%.")
 }
+
+const draft_end = "\x1b[1;5F"
+const page_down = "\x1b[6~"
+const unfold = "\x15"
+const fold = "\x02"
+
+const fees = "1. “Fee” means 2% of Value.\n2. “Value” means cash.\n3. It pays a Fee"
+
+test "a term unfolds in place, a level at a time, and folds again" {
+  expect screen_after(fees, draft_end + unfold).contains("3. It pays a Fee ⟦2% of Value⟧")
+  expect screen_after(fees, draft_end + unfold.repeat(2)).contains("a Fee ⟦2% of Value ⟦cash⟧⟧")
+  expect screen_after(fees, draft_end + unfold.repeat(3)).contains("nothing more to unfold")
+  expect screen_after(fees, draft_end + unfold.repeat(2) + fold).contains("⟦2% of Value⟧")
+  expect not screen_after(fees, draft_end + unfold + fold).contains("⟦")
+  expect screen_after(fees, unfold).contains("Put the caret on a defined term")
+}
+
+test "typing folds a term, and none of its meaning is left behind" {
+  screen = screen_after(fees, "{draft_end}{unfold}s now")
+  expect screen.contains("3. It pays a Fees now") and not screen.contains("⟦")
+}
+
+test "an unfolding that's taller than the screen scrolls" {
+  text = "“Fee” means {"a lot and ".repeat(100)}more.\nIt pays a Fee"
+  expect screen_after(text, draft_end + unfold).contains("It pays a Fee ⟦a lot")
+  expect screen_after(text, draft_end + unfold + page_down).contains("more⟧")
+}
