@@ -1,0 +1,64 @@
+// The three lists that can be shown beside the draft. Their entries are only written out when
+// they're on the screen.
+import text_search
+import ./analysis { Analysis }
+import ./entry { Entry }
+import ./glossary { Headword }
+import ./problems { Problem }
+import ./reach { Reach }
+
+// A definition is known here by its title, since its number changes as the draft is edited.
+pub type Topic = glossary | problems | reach(Text)
+
+// `lost` is the reach of a definition that has since been removed.
+pub type Listing = glossary(List<Headword>) | problems(List<Problem>) | reach(Reach) | lost
+
+pub fn Listing.new(topic: Topic, terms: Analysis) -> Listing {
+  match topic {
+    :glossary => :glossary(glossary.headwords(terms))
+    :problems => :problems(problems.find(terms))
+    :reach(title) => {
+      for number in 0..terms.definitions.size {
+        if terms.title(number) == title { return :reach(reach.find(terms, number)) }
+      }
+
+      :lost
+    }
+  }
+}
+
+pub fn Listing.size(self) -> Size {
+  match self {
+    :glossary(headwords) => headwords.size
+    :problems(found) => found.size
+    :reach(found) => found.contacts.size
+    :lost => 0
+  }
+}
+
+pub fn Listing.entry(self, at: Size, terms: Analysis) -> Entry {
+  match self {
+    :glossary(headwords) => headwords[at].entry(terms)
+    :problems(found) => found[at].entry(terms)
+    :reach(found) => found.entry(at, terms)
+    :lost => panic("an empty list has no entries")
+  }
+}
+
+pub fn Listing.when_empty(self) -> Str {
+  match self {
+    :glossary(_) => "Nothing is defined yet. Try: \"Business Day\" means a weekday."
+    :problems(_) => "There's nothing to settle."
+    :reach(_) => "No clause relies on this definition."
+    :lost => "The draft no longer has this definition."
+  }
+}
+
+// The glossary's first entry that begins with a letter.
+pub fn Listing.find_initial(self, letter: Char, terms: Analysis) -> Size? {
+  :glossary(headwords) = self else return none
+  initial = text_search.fold("{letter}")
+  headwords.find_where(
+    headword => text_search.fold(terms.definitions[headword.definition].name).starts_with(initial)
+  )
+}
