@@ -175,6 +175,14 @@ pub fn Analysis.term_at(self, caret: Size) -> (Size, Span)? {
   (number, @definitions[number].name_span)
 }
 
+// The definition of the term at the caret, or else the one that the caret is in.
+pub fn Analysis.definition_at(self, caret: Size) -> Size? {
+  @term_at(caret)?.0 else @definitions.find_last_where(
+    definition => definition.meaning.touches(caret)
+      or (definition.name_span.start <= caret < definition.meaning.start)
+  )
+}
+
 // A definition's term, with its section if it's limited to one.
 pub fn Analysis.title(self, number: Size) -> Text {
   definition = @definitions[number]

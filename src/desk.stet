@@ -1,8 +1,10 @@
 // The draft and the way that it's being looked at. There are no ports here.
 import ./analysis { Analysis }
 import ./draft { Draft, Edit }
+import ./listing { Topic }
 import ./page { Extent, Motion, Page }
-import ./problems { Problem }
+import ./pane { Pane }
+import ./problems
 import ./reading { Reading }
 import ./unfolding { Unfolding }
 
@@ -10,14 +12,27 @@ import ./unfolding { Unfolding }
 pub type Desk {
   pub readonly draft: Draft,
   pub readonly terms: Frozen<Analysis>,
-  pub readonly problems: Frozen<List<Problem>>,
+  pub readonly problem_count: Size,
   pub readonly page: Page = Page {},
   pub readonly reading: Frozen<Reading>? = none,
+  pub readonly pane: Pane? = none,
 }
   // What's shown about the terms is never left over from an earlier text.
   claim @terms.text == @draft.text
 
-pub type Command = change(Edit) | move(Motion) | unfold | fold | close
+pub type Command =
+  | change(Edit)
+  | move(Motion)
+  | unfold
+  | fold
+  | go_to_definition
+  | show_glossary
+  | show_problems
+  | show_reach
+  | switch_focus
+  | select_initial(Char)
+  | go_to_selected
+  | close
 
 // Why a command did nothing.
 pub table Refusal | message: Str {
@@ -27,7 +42,7 @@ pub table Refusal | message: Str {
 
 pub fn Desk.new(take text: Text) -> Desk {
   terms = Analysis(text)
-  Desk { draft: Draft(text), problems: Frozen.of(problems.find(terms)), terms: Frozen.of(terms) }
+  Desk { draft: Draft(text), problem_count: problems.find(terms).size, terms: Frozen.of(terms) }
 }
 
 pub fn Desk.apply(edit self, command: Command) {
@@ -42,7 +57,16 @@ pub fn Desk.apply(edit self, command: Command) {
     :move(motion) => @move(motion)
     :unfold => @unfold()
     :fold => @fold()
-    :close => @reading = none
+    :go_to_definition => @go_to(@terms.definitions[@definition_at_caret()].name_span.start)
+    :show_glossary => @show(:glossary)
+    :show_problems => @show(:problems)
+    :show_reach => @show(:reach(@terms.title(@definition_at_caret())))
+    :switch_focus => if edit @pane is some(pane) { pane.has_focus = not pane.has_focus }
+    :select_initial(letter) => @select_initial(letter)
+    :go_to_selected => if @pane is some(pane) and pane.selected_entry(@terms.value) is some(entry) {
+      @go_to(entry.offset)
+    }
+    :close => if @reading is none { @pane = none } else { @reading = none }
   }
 
   @page.follow(@draft)
@@ -51,12 +75,14 @@ pub fn Desk.apply(edit self, command: Command) {
 fn Desk.change(edit self, action: Edit) {
   @draft.apply(action)
   @terms = Frozen.of(Analysis(@draft.text))
-  @problems = Frozen.of(problems.find(@terms.value))
+  @problem_count = problems.find(@terms.value).size
+  if edit @pane is some(pane) { pane.refresh(@terms.value) }
   @page.goal_column = none
   @reading = none
 }
 
 fn Desk.move(edit self, motion: Motion) {
+  if edit @pane is some(pane) and pane.has_focus { return pane.move(motion, @terms.value) }
   if edit @reading is some(shown) and shown.edit_value(reading => reading.scroll(motion)) { return }
 
   @reading = none
@@ -72,6 +98,8 @@ fn Desk.unfold(edit self) {
     (root, term) = @terms.term_at(@draft.caret) else fail Refusal.no_term
     @read(Unfolding(root, term))
   }
+
+  @focus_draft()
 }
 
 fn Desk.fold(edit self) {
@@ -81,6 +109,43 @@ fn Desk.fold(edit self) {
 
 fn Desk.read(edit self, take unfolding: Unfolding) {
   @reading = Frozen.of(Reading(unfolding, @terms.value, @page))
+}
+
+pub fn Desk.is_in_pane(self) -> Bool { @pane is some(pane) and pane.has_focus }
+
+fn Desk.focus_draft(edit self) {
+  if edit @pane is some(pane) { pane.has_focus = false }
+}
+
+fn Desk.definition_at_caret(self) -> Size {
+  @terms.definition_at(@draft.caret) else fail Refusal.no_term
+}
+
+// The key that opens a list goes back to it from the draft, and closes it from within.
+fn Desk.show(edit self, take topic: Topic) {
+  if edit @pane is some(pane) and pane.topic == topic {
+    if pane.has_focus { @pane = none } else { pane.has_focus = true }
+  } else {
+    @pane = Pane(topic, @terms.value)
+  }
+}
+
+fn Desk.select_initial(edit self, letter: Char) {
+  edit pane = @pane else return
+  if pane.listing.find_initial(letter, @terms.value) is some(position) {
+    pane.select(position, @terms.value)
+  }
+}
+
+fn Desk.go_to(edit self, offset: Size) {
+  @reading = none
+  @focus_draft()
+  @draft.move_to(offset)
+  @page.center_on_caret(@draft)
+}
+
+pub fn Desk.resize_pane(edit self, columns: Extent, height: Extent) {
+  if edit @pane is some(pane) { pane.resize(columns, height, @terms.value) }
 }
 
 pub fn Desk.resize(edit self, columns: Extent, height: Extent) {

@@ -2,20 +2,36 @@
 import extra/tui { Event, Key, Mods }
 import ./desk { Command }
 
-pub fn command_for(event: Event) -> Command? {
+pub fn command_for(event: Event, is_in_pane: Bool) -> Command? {
+  // Keys that are meant for a list never end up in the draft.
+  claim if is_in_pane and result is some(:change(action)) { action is :undo | :redo }
+
   match event {
-    :paste(text) => :change(:insert(text))
-    :key(:char(char), :plain) => :change(:insert("{char}"))
+    :paste(text) if not is_in_pane => :change(:insert(text))
+    :key(key, :plain) if is_in_pane => pane_command(key) else bound_command(key, :plain)
+    :key(key, :plain) => typing_command(key) else bound_command(key, :plain)
     :key(key, mods) => bound_command(key, mods)
     else => none
   }
 }
 
+table typing_command(key: Key) -> Command? {
+  :char(char) => :change(:insert("{char}"))
+  :enter      => :change(:new_line)
+  :tab        => :change(:insert("\t"))
+  :backspace  => :change(:delete_before)
+  :delete     => :change(:delete_after)
+  _           => none
+}
+
+table pane_command(key: Key) -> Command? {
+  :char(letter) => :select_initial(letter)
+  :enter        => :go_to_selected
+  :tab          => :switch_focus
+  _             => none
+}
+
 table bound_command(key: Key, mods: Mods) -> Command? {
-  :enter     | :plain        => :change(:new_line)
-  :tab       | :plain        => :change(:insert("\t"))
-  :backspace | :plain        => :change(:delete_before)
-  :delete    | :plain        => :change(:delete_after)
   :char('z') | :ctrl         => :change(:undo)
   :char('y') | :ctrl         => :change(:redo)
   :left      | :plain        => :move(:left)
@@ -32,6 +48,11 @@ table bound_command(key: Key, mods: Mods) -> Command? {
   :end       | :ctrl         => :move(:draft_end)
   :char('u') | :ctrl         => :unfold
   :char('b') | :ctrl         => :fold
+  :char('d') | :ctrl         => :go_to_definition
+  :char('g') | :ctrl         => :show_glossary
+  :char('p') | :ctrl         => :show_problems
+  :char('r') | :ctrl         => :show_reach
+  :char('t') | :ctrl         => :switch_focus
   :escape    | :plain        => :close
   _          | _             => none
 }

@@ -70,6 +70,12 @@ pub fn Page.follow(edit self, draft: Draft) {
   @top = max(rows.above(draft.text, nearest, 0, @columns).start, highest.start)
 }
 
+// After a jump, this shows the caret with some of the text on each side of it.
+pub fn Page.center_on_caret(edit self, draft: Draft) {
+  @goal_column = none
+  @top = rows.above(draft.text, draft.caret, @height / 3, @columns).start
+}
+
 pub fn Page.visible_rows(self, text: Str) -> List<Span> {
   rows.downward(text, @top, @height - 1, @columns)
 }

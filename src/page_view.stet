@@ -14,12 +14,13 @@ pub fn show(edit desk: Desk) {
   ui.with_size((columns, height) => {
     // The last column is for the caret, after a full row.
     desk.resize(max(columns - 1, 1), max(height, 1))
+    caret: Size? = if desk.is_in_pane() { none } else { desk.draft.caret }
     ui.canvas((edit frame) => if desk.reading is some(shown) {
       draw(
         edit frame,
         shown.text,
         shown.page,
-        desk.draft.caret,
+        caret,
         area => reading_styles(shown.value, desk.terms.value, area),
       )
     } else {
@@ -27,7 +28,7 @@ pub fn show(edit desk: Desk) {
         edit frame,
         desk.draft.text,
         desk.page,
-        desk.draft.caret,
+        caret,
         area => term_styles(desk.terms.value, area),
       )
     })
@@ -38,7 +39,7 @@ fn draw(
   edit frame: Frame,
   text: Str,
   page: Page,
-  caret: Size,
+  shown_caret: Size?,
   styles_in: fn(Span) -> List<StyledRange>,
 ) {
   visible = page.visible_rows(text)
@@ -48,7 +49,7 @@ fn draw(
     frame.put_row(0, position, tui.styled_runs(row.of(text), ranges, row.start))
   }
 
-  if area.touches(caret) {
+  if shown_caret is some(caret) and area.touches(caret) {
     position = rows.position_of(visible, caret)
     frame.cursor = (min(rows.column_of(text, visible[position], caret), page.columns), position)
   }

@@ -5,6 +5,7 @@ import ./unfolding { Piece }
 
 pub const bar = Style { reverse: true }
 pub const notice = Style { color: :yellow, bold: true }
+pub const muted = Style { dim: true }
 pub const hint = Style { color: :cyan }
 
 pub table of_mark(kind: Kind) -> Style {

@@ -2,11 +2,16 @@
 import extra/term_ui as ui
 import ./app { App }
 import ./clauses
+import ./desk { Desk }
 import ./dialogs
 import ./entry
 import ./keys
 import ./page_view
+import ./pane_view
 import ./styles
+
+// On a narrower screen, a list goes below the draft and not beside it.
+const columns_for_two = 100
 
 pub fn show(edit app: App) {
   ui.intercept_keys(_ => {
@@ -15,11 +20,23 @@ pub fn show(edit app: App) {
   })
 
   title_bar(app)
-  page_view.show(edit app.desk)
+  workspace(edit app.desk)
   status_line(app)
   handle_keys(edit app)
   if app.dialog is some(dialog) { dialogs.show(edit app, dialog) }
   if app.has_quit { ui.quit() }
+}
+
+fn workspace(edit desk: Desk) {
+  ui.with_size((columns, _) => if columns >= columns_for_two {
+    ui.row(height: :fill, () => {
+      page_view.show(edit desk)
+      pane_view.show(edit desk, :percent(40), :fill)
+    })
+  } else {
+    page_view.show(edit desk)
+    pane_view.show(edit desk, :fill, :percent(50))
+  })
 }
 
 fn title_bar(app: App) {
@@ -36,7 +53,7 @@ fn title_bar(app: App) {
     }
 
     ui.label(terms.definitions.size.with_noun("definition", "definitions"), style: styles.bar)
-    ui.label(app.desk.problems.value.size.with_noun("problem", "problems"), style: styles.bar)
+    ui.label(app.desk.problem_count.with_noun("problem", "problems"), style: styles.bar)
   })
 }
 
@@ -65,7 +82,7 @@ fn handle_keys(edit app: App) {
       :key(:char('w'), :ctrl) => app.ask(:save_as)
       :key(:char('o'), :ctrl) => app.leave(:open_another)
       :key(:char('q' | 'c'), :ctrl) => app.leave(:quit)
-      else => app.apply(keys.command_for(event) else return false)
+      else => app.apply(keys.command_for(event, app.desk.is_in_pane()) else return false)
     }
 
     true

@@ -1,6 +1,5 @@
 // A Session runs the view with no terminal.
 import extra/tui { Frame }
-import ./desk { Desk }
 
 fn frame_after(text: Str, typed: Str, size: (Int, Int) = (70, 12)) -> Frame {
   var app = App { desk: Desk(text), file: none }, session = ui.Session.new(size)
@@ -50,4 +49,31 @@ test "an unfolding that's taller than the screen scrolls" {
   text = "“Fee” means {"a lot and ".repeat(100)}more.\nIt pays a Fee"
   expect screen_after(text, draft_end + unfold).contains("It pays a Fee ⟦a lot")
   expect screen_after(text, draft_end + unfold + page_down).contains("more⟧")
+}
+
+const down = "\x1b[B"
+const go_to_definition = "\x04"
+const glossary = "\x07"
+const problems = "\x10"
+const reach = "\x12"
+
+// The draft with a list beside it.
+fn wide_after(text: Str, typed: Str) -> Text { frame_after(text, typed, (120, 20)).text() }
+
+test "the glossary leads to a definition, and letters don't reach the draft" {
+  screen = frame_after(fees, "{glossary}v\rNet ", each((120, 20), (60, 24))).text()
+  expect screen.contains("Glossary (2)") and screen.contains("2. “Net Value” means cash.")
+  expect not wide_after(fees, glossary + glossary).contains("Glossary (")
+}
+
+test "a problem goes away as it's settled" {
+  expect wide_after(fees, "{draft_end} at Cost.{problems}").contains("Missing: Cost")
+  expect wide_after(fees, "{draft_end} at Cost.{problems}\t\r“Cost” means price.")
+    .contains("nothing to settle")
+}
+
+test "a definition's reach stays open while its clauses are visited" {
+  screen = wide_after(fees, "{draft_end}{go_to_definition}{down}{reach}{down}\rfixed ")
+  expect screen.contains("Value reaches 2 clauses") and screen.contains("Through Fee → Value")
+  expect screen.contains("3. It pays a fixed Fee")
 }
