@@ -2,6 +2,7 @@
 import ./analysis { Analysis }
 import ./draft { Draft, Edit }
 import ./listing { Topic }
+import ./names_note
 import ./page { Extent, Motion, Page }
 import ./pane { Pane }
 import ./problems
@@ -22,6 +23,7 @@ pub type Desk {
 
 pub type Command =
   | change(Edit)
+  | mark_as_name
   | move(Motion)
   | unfold
   | fold
@@ -37,6 +39,7 @@ pub type Command =
 // Why a command did nothing.
 pub table Refusal | message: Str {
   no_term         | "Put the caret on a defined term first."
+  no_missing_term | "Choose a missing term first, in the draft or in the list of problems."
   fully_unfolded  | "There's nothing more to unfold."
 }
 
@@ -47,13 +50,14 @@ pub fn Desk.new(take text: Text) -> Desk {
 
 pub fn Desk.apply(edit self, command: Command) {
   // Only an edit changes the draft.
-  claim command is :change(_) or @draft.text == old @draft.text
+  claim command is :change(_) | :mark_as_name or @draft.text == old @draft.text
 
   // Unfolding doesn't even move the caret, or leave anything to undo.
   claim if command is :unfold | :fold | :close { identical(@draft, old @draft) }
 
   match command {
-    :change(action) => @change(action)
+    :change(action) => @change((edit draft) => draft.apply(action))
+    :mark_as_name => @mark_as_name()
     :move(motion) => @move(motion)
     :unfold => @unfold()
     :fold => @fold()
@@ -72,8 +76,22 @@ pub fn Desk.apply(edit self, command: Command) {
   @page.follow(@draft)
 }
 
-fn Desk.change(edit self, action: Edit) {
-  @draft.apply(action)
+fn Desk.mark_as_name(edit self) {
+  place = if @pane is some(pane) and pane.has_focus {
+    pane.selected_entry(@terms.value)?.offset
+  } else {
+    @draft.caret
+  }
+
+  missing = @terms.missing.first_where(
+    each => place is some(offset) and each.spans.any(span => span.touches(offset))
+  ) else fail Refusal.no_missing_term
+  (at, addition) = names_note.addition(@draft.text, @terms.clauses, missing.phrase.name)
+  @change((edit draft) => draft.insert_at(at, addition))
+}
+
+fn Desk.change(edit self, action: fn(edit Draft)) {
+  action(edit @draft)
   @terms = Frozen.of(Analysis(@draft.text))
   @problem_count = problems.find(@terms.value).size
   if edit @pane is some(pane) { pane.refresh(@terms.value) }

@@ -42,6 +42,14 @@ pub fn Draft.apply(edit self, action: Edit) {
   }
 }
 
+// Adds text somewhere else, and leaves the caret with the words that it was at.
+pub fn Draft.insert_at(edit self, offset: Size, addition: Str) {
+  inserted = @with_own_line_endings(addition)
+  caret = if @caret > offset { @caret + inserted.size } else { @caret }
+  @replace(offset, offset, inserted)
+  @caret = caret
+}
+
 // Terminals paste a line break as CR, and a draft from Windows has CR LF.
 fn Draft.with_own_line_endings(self, typed: Str) -> Text {
   plain = typed.replace("\r\n", "\n").replace("\r", "\n")

@@ -23,3 +23,13 @@ pub fn listed(words: [Token], clauses: [Clause]) -> Set<Text> {
 
   keys
 }
+
+// Returns what to insert in a draft to list one more name, and where.
+pub fn addition(text: Str, clauses: [Clause], name: Str) -> (Size, Text) {
+  note = clauses.last_where(
+    clause => clause.span.of(text).ends_with("]") and is_note(tokens.split(clause.span.of(text)))
+  )
+  if note is some(found) { return (found.span.end - 1, "; {name}") }
+
+  (text.size, "{if text.ends_with("\n") { "\n" } else { "\n\n" }}[Names: {name}]\n")
+}
