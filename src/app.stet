@@ -6,7 +6,7 @@ import ./storage { DraftFile }
 // The ways of leaving a draft.
 pub type Departure = quit | open_another
 
-pub type Dialog = unsaved(Departure) | open | save_as | overwrite(DraftFile)
+pub type Dialog = unsaved(Departure) | open | save_as | find | help | overwrite(DraftFile)
 
 pub data App {
   desk: Desk,
@@ -14,6 +14,7 @@ pub data App {
   dialog: Dialog? = none,
   // What's been typed in a dialog.
   answer: Text = "",
+  last_query: Text = "",
   // A message that's shown until the next key.
   notice: Text = "",
   has_quit: Bool = false,
@@ -32,6 +33,13 @@ pub fn App.apply(edit self, command: Command) {
 pub fn App.ask(edit self, take dialog: Dialog) {
   @dialog = dialog
   @answer.clear()
+}
+
+// An empty query repeats the last one.
+pub fn App.find(edit self, query: Str) {
+  if not query.is_empty() { @last_query = query }
+  @dialog = none
+  @apply(:find(@last_query))
 }
 
 pub fn App.leave(edit self, departure: Departure) {

@@ -1,4 +1,5 @@
 // The draft and the way that it's being looked at. There are no ports here.
+import text_search
 import ./analysis { Analysis }
 import ./draft { Draft, Edit }
 import ./listing { Topic }
@@ -25,6 +26,7 @@ pub type Command =
   | change(Edit)
   | mark_as_name
   | move(Motion)
+  | find(Text)
   | unfold
   | fold
   | go_to_definition
@@ -40,6 +42,7 @@ pub type Command =
 pub table Refusal | message: Str {
   no_term         | "Put the caret on a defined term first."
   no_missing_term | "Choose a missing term first, in the draft or in the list of problems."
+  not_found       | "That isn't in the draft."
   fully_unfolded  | "There's nothing more to unfold."
 }
 
@@ -59,6 +62,7 @@ pub fn Desk.apply(edit self, command: Command) {
     :change(action) => @change((edit draft) => draft.apply(action))
     :mark_as_name => @mark_as_name()
     :move(motion) => @move(motion)
+    :find(query) => @find(query)
     :unfold => @unfold()
     :fold => @fold()
     :go_to_definition => @go_to(@terms.definitions[@definition_at_caret()].name_span.start)
@@ -105,6 +109,13 @@ fn Desk.move(edit self, motion: Motion) {
 
   @reading = none
   @draft.move_to(@page.destination(@draft, motion))
+}
+
+// Goes to the next match, and starts again from the top after the last.
+fn Desk.find(edit self, query: Str) {
+  starts = text_search.find_all(@draft.text, query).map(found => found.start)
+  next = starts.first_where(start => start > @draft.caret) else starts.first()
+  @go_to(next else fail Refusal.not_found)
 }
 
 fn Desk.unfold(edit self) {

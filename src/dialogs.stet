@@ -1,7 +1,36 @@
 // The boxes that ask a question.
 import extra/term_ui as ui
+import extra/tui
 import ./app { App, Departure, Dialog }
+import ./marks { Kind }
 import ./storage { DraftFile }
+import ./styles
+
+const key_list = """
+  Ctrl-U  Unfold the term at the caret, and again for the next level
+  Ctrl-B  Fold back one level (Esc folds them all)
+  Ctrl-D  Go to the term's definition
+  Ctrl-R  List the clauses that the definition reaches
+  Ctrl-G  Glossary            Ctrl-P  Problems
+  Ctrl-T  Switch between the draft and the list (Esc closes it)
+  Ctrl-N  Mark a missing term as a name, which needs no definition
+  Ctrl-F  Find                Ctrl-Z  Undo       Ctrl-Y  Redo
+  Ctrl-S  Save                Ctrl-W  Save as    Ctrl-O  Open
+  Ctrl-Q  Quit
+
+  Define a term in any of these ways:
+    "Business Day" means a weekday.
+    For purposes of this Section, "Business Day" means any day.
+    Harbor GP LLC (the "Manager")
+
+  """
+
+const legend: List<(Text, Kind)> = [
+  ("General term", :general_use),
+  ("A section's own", :local_use),
+  ("Circular", :circular_use),
+  ("Missing", :undefined),
+]
 
 pub fn show(edit app: App, dialog: Dialog) {
   match dialog {
@@ -9,7 +38,21 @@ pub fn show(edit app: App, dialog: Dialog) {
     :overwrite(file) => overwrite(edit app, file)
     :open => if ask_for_text(edit app, "Open") is some(name) { app.open(name) }
     :save_as => if ask_for_text(edit app, "Save as") is some(name) { app.save_as(name) }
+    :find => if ask_for_text(edit app, "Find", app.last_query) is some(query) { app.find(query) }
+    :help => help(edit app)
   }
+}
+
+fn help(edit app: App) {
+  ui.dialog("help", "Defined Terms Desk", width: :fixed(72), () => {
+    for line in key_list.lines() { ui.label(line) }
+    ui.styled_text(
+      legend
+        .map(((text, kind)) => tui.Run { text, style: styles.of_mark(kind) })
+        .flat_map(run => [run, tui.Run { text: "  " }])
+    )
+    finish(edit app)
+  })
 }
 
 fn unsaved(edit app: App, departure: Departure) {
@@ -37,10 +80,10 @@ fn overwrite(edit app: App, file: DraftFile) {
 }
 
 // Returns the answer when Enter is pressed.
-fn ask_for_text(edit app: App, title: Str) -> Text? {
+fn ask_for_text(edit app: App, title: Str, placeholder: Str = "") -> Text? {
   var answer: Text? = none
   ui.dialog(title, title, () => {
-    if ui.text_input("answer", edit app.answer) { answer = app.answer }
+    if ui.text_input("answer", edit app.answer, placeholder) { answer = app.answer }
     finish(edit app)
   })
 

@@ -22,6 +22,7 @@ pub fn show(edit app: App) {
   title_bar(app)
   workspace(edit app.desk)
   status_line(app)
+  ui.label(key_hints(app.desk), style: styles.muted)
   handle_keys(edit app)
   if app.dialog is some(dialog) { dialogs.show(edit app, dialog) }
   if app.has_quit { ui.quit() }
@@ -75,9 +76,27 @@ fn status_line(app: App) {
   ui.label("{terms.title(number)}: {meaning}", style: styles.hint)
 }
 
+fn key_hints(desk: Desk) -> Str {
+  if desk.pane is some(pane) and pane.has_focus {
+    match pane.topic {
+      :glossary => "↑↓ choose  A-Z jump  Enter go there  ^T draft  Esc close"
+      :problems => "↑↓ choose  Enter go there  ^N it's a name  ^T draft  Esc close"
+      :reach(_) => "↑↓ choose  Enter go there  ^T draft  Esc close"
+    }
+  } else if desk.reading is not none {
+    "^U unfold further  ^B fold back  ↑↓ scroll  Esc fold all"
+  } else if desk.pane is not none {
+    "F1 help  ^T list  Esc close list  ^U unfold  ^R reach  ^S save  ^Q quit"
+  } else {
+    "F1 help  ^U unfold  ^R reach  ^G glossary  ^P problems  ^S save  ^Q quit"
+  }
+}
+
 fn handle_keys(edit app: App) {
   ui.on_event(event => {
     match event {
+      :key(:function(1), _) => app.ask(:help)
+      :key(:char('f'), :ctrl) => app.ask(:find)
       :key(:char('s'), :ctrl) => app.save()
       :key(:char('w'), :ctrl) => app.ask(:save_as)
       :key(:char('o'), :ctrl) => app.leave(:open_another)

@@ -77,3 +77,15 @@ test "a definition's reach stays open while its clauses are visited" {
   expect screen.contains("Value reaches 2 clauses") and screen.contains("Through Fee → Value")
   expect screen.contains("3. It pays a fixed Fee")
 }
+
+test "a search goes to each match in turn, and starts again" {
+  find = "\x06"
+  expect screen_after(fees, "{find}value\r{find}\r*").contains("“*Value” means")
+  expect screen_after(fees, "{draft_end}{find}value\r*").contains("2% of *Value")
+  expect screen_after(fees, "{find}cost\r").contains("That isn't in the draft.")
+}
+
+test "the help fits a standard terminal" {
+  screen = frame_after("", "\x1bOP", (80, 24)).text()
+  expect screen.contains("Ctrl-U") and screen.contains("Missing") and screen.contains("cancel")
+}
