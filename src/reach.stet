@@ -80,7 +80,14 @@ pub fn Reach.entry(self, at: Size, terms: Analysis) -> Entry {
     lines.push("Through {terms.chain_text(@search.chain_to(contact.position).reversed())}")
   }
 
-  Entry { title: terms.place(contact.use.clause), lines, offset: contact.use.span.start }
+  Entry { title: title(terms, contact.use), lines, offset: contact.use.span.start }
+}
+
+// Hundreds of definitions may share one section's number, so a clause in one is known by its term.
+fn title(terms: Analysis, use: Use) -> Text {
+  place = terms.place(use.clause)
+  within = terms.definitions.last_where(definition => definition.meaning.has(use.span.start))
+  if within is some(definition) { "{place}, in “{definition.name}”" } else { place }
 }
 
 // The words around a use.

@@ -19,8 +19,8 @@ fn reached(changed: Size) -> List<Text> {
 
 test "a general meaning reaches through other definitions, but not into a section with its own" {
   expect reached(0) == [
-    "Section 2 | 2. “Date” means the last Day.",
-    "Section 3 | 3. “Fee” means 2% on each Date. | Through Date → Day",
+    "Section 2, in “Date” | 2. “Date” means the last Day.",
+    "Section 3, in “Fee” | 3. “Fee” means 2% on each Date. | Through Date → Day",
     "Section 4 | 4. It pays the Fee: | Through Fee → Date → Day",
     "Section 4(b) | …quarter before, within two Days.",
   ]
