@@ -63,7 +63,8 @@ pub fn Analysis.new(text: Str) -> Analysis {
     }
   }
 
-  links = Links(mentions(text, defined, uses, sightings))
+  uses.retain(use => not only_names(text, use.span, defined[use.definition]))
+  links = Links(mentions(defined, uses))
   Analysis {
     text,
     clauses: parts,
@@ -78,26 +79,24 @@ pub fn Analysis.new(text: Str) -> Analysis {
 }
 
 // For each definition, those that its meaning leans on.
-fn mentions(
-  text: Str,
-  defined: [Definition],
-  uses: [Use],
-  sightings: [Sighting],
-) -> List<List<Size>> {
-  List.filled_by(defined.size, number => {
-    leaned_on = overlapping(uses, defined[number].meaning)
-      .filter(use => use.definition != number or not only_names(text, use.span, sightings))
-    Set.of(leaned_on.map(use => use.definition)).keys()
-  })
+fn mentions(defined: [Definition], uses: [Use]) -> List<List<Size>> {
+  defined.map(
+    definition => Set.of(overlapping(uses, definition.meaning).map(use => use.definition)).keys()
+  )
 }
 
-// A term that's written in its own meaning may only be naming the thing that it stands for, as in
-// "this Agreement" or "Acme Fund". That isn't circular.
-fn only_names(text: Str, term: Span, sightings: [Sighting]) -> Bool {
-  before = sightings.partition_point(sighting => sighting.phrase.span.start <= term.start)
-  is_in_phrase =
-    sightings.get(before - 1) is some(sighting) and term.end <= sighting.phrase.span.end
-  is_in_phrase or text[..term.start].trim_end().last_bytes(4).equals_no_case_ascii("this")
+// A term that's written in its own meaning may only be part of the name of the thing that it stands
+// for: “Agreement” means this Partnership Agreement, or Acme Fund (the “Fund”).
+fn only_names(text: Str, term: Span, definition: Definition) -> Bool {
+  if not definition.meaning.has(term.start) { return false }
+
+  before = tokens.split(text[definition.meaning.start..term.start])
+  title = before.find_last_where(
+    word => word.is_one_of(["this"]) or not (word.is_capitalized() or word.is_one_of(["and", "of"]))
+  )
+  follows_this = title is some(at) and before[at].is_one_of(["this"])
+  is_named_after = definition.name_span.start > term.start
+  follows_this or (is_named_after and phrases.capitalized(before).last()?.end == before.size)
 }
 
 fn proper_names(words: [Token], terms: Lexicon, listed: Set<Text>) -> List<Span> {

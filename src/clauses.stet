@@ -28,7 +28,11 @@ fn clause_from(words: [Token], start: Size) -> Clause {
   while end < words.size {
     if words[end].begins_line() {
       ends_heading = end == after_caption and after_caption > after_opening
-      if ends_heading or begins_clause(words, end, is_wrapped) { break }
+      if ends_heading
+          or begins_clause(words, end, is_wrapped or fills_first_line(words, start, end)) {
+        break
+      }
+
       if end > after_caption and not follows_pause(words, end) { is_wrapped = true }
     }
 
@@ -77,6 +81,14 @@ fn caption_end(words: [Token], opening: Opening, at: Size) -> Size {
     :item(_) => if words.get(end) is some(next) and not next.begins_line() { end } else { at }
     :plain => at
   }
+}
+
+// A draft that's wrapped by hand has blank lines between its paragraphs, and lines about as wide
+// as a page. That's all there is to go by if a paragraph's first line ends with a sentence.
+fn fills_first_line(words: [Token], start: Size, end: Size) -> Bool {
+  start > 0
+    and words[start].gap is :blank_line
+    and 60 <= tokens.extent(words[start..end]).size() <= 100
 }
 
 // In a paragraph that's wrapped, a line may end with a sentence, or begin with a number, by chance.

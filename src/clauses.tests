@@ -16,5 +16,7 @@ expect bodies("ARTICLE I\nSection 1.1 It pays.") == "|It pays."
 test "a wrapped paragraph is one clause, wherever its lines end" {
   expect bodies("It pays under\nSection 4.2. The rest is kept.\nIt is\n(a) due.")
     == "It pays under Section 4.2. The rest is kept. It is (a) due."
+  line = "It pays all that is due from it on the last day of each calendar quarter."
+  expect bodies("First.\n\n{line}\nIt keeps the rest.") == "First.|{line} It keeps the rest."
   expect bodies("It pays.\nIt keeps the rest.") == "It pays.|It keeps the rest."
 }

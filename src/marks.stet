@@ -37,7 +37,7 @@ fn kind_of_use(terms: Analysis, definition: Size) -> Kind {
 }
 
 test "each kind of term has its mark" {
-  text = "1. “Fee” means a Fee. “Day” means a.\n2. In this Section, “Rate” means a Day at the Rate Cap.\n3. It has a Rate."
+  text = "1. “Fee” means a Fee. “Day” means a.\n2. In this Section, “Rate” means a Day. It has a Rate Cap.\n3. It has a Rate."
   marks =
     within(Analysis(text), Span { start: 0, end: text.size }).sorted_by(mark => mark.span.start)
   expect marks.map(mark => "{mark.span.of(text)} {mark.kind.name}").join(", ")

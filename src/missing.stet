@@ -1,4 +1,5 @@
 // Finds the capitalized phrases that look like terms, but have no definition.
+import unicode
 import ./forms
 import ./phrases
 import ./span { Span }
@@ -22,9 +23,7 @@ pub fn sightings(sentence: [Token], is_known: [Bool], clause: Size) -> List<Sigh
     phrase = try undefined(sentence, is_known, run, clause)
     is_first =
       is_at(sentence, run.start - 1, [":"]) or not sentence[..run.start].any(word => word.is_word)
-    is_in_doubt = is_first
-      and not is_known[run.start]
-      and sentence[run.start].text.bytes.any(byte => byte is 'a'..='z')
+    is_in_doubt = is_first and not is_known[run.start] and has_small_letters(sentence[run.start])
     has_rest = is_in_doubt and run.size() > 1 and sentence[run.start + 1].is_capitalized()
     rest = if has_rest {
       undefined(sentence, is_known, Span { start: run.start + 1, end: run.end }, clause)
@@ -59,10 +58,13 @@ fn undefined(sentence: [Token], is_known: [Bool], run: Span, clause: Size) -> Ph
   is_label = words is [only]
     and (only.text.size == 1 or only.text.bytes.all(byte => byte is 'I' | 'V' | 'X'))
   is_covered = every at in run.start..run.end { is_known[at] or not sentence[at].is_word }
-  if is_label or is_covered { return none }
+  is_title = words.count(word => word.text.size > 1) > 2 and not words.any(has_small_letters)
+  if is_label or is_title or is_covered { return none }
 
   Phrase { name: tokens.spelling(words), key: forms.key(words), span: tokens.extent(words), clause }
 }
+
+fn has_small_letters(word: Token) -> Bool { word.text.chars.any(char => unicode.is_lower(char)) }
 
 // Settles the doubts by how each phrase is written elsewhere, and groups singulars with plurals.
 // `names` has the keys of the phrases to leave out.

@@ -22,6 +22,7 @@ test "a capital that begins a sentence isn't enough" {
 
 test "headings, references, dates and names aren't missing" {
   expect missing_in("4. Payment Terms\n4.1 Due Date. It pays by 1 March, under Section 5.") == ""
+  expect missing_in("THIS LIMITED PARTNERSHIP AGREEMENT is made today.") == ""
   expect missing_in("IT IS NOT REGISTERED. It pays Acme LLC and Bolt, L.P. today.") == ""
   expect missing_in("It is in the State of Delaware.\n\n[Names: State of Delaware; Ohio]") == ""
 }

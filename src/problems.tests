@@ -23,7 +23,13 @@ test "a section's own meaning can make a circle, or break one" {
 
 test "a term isn't circular for naming the thing that it stands for" {
   expect listed("“Agreement” means this Agreement.\nIt signs the Agreement.") == []
+  expect listed("“Agreement” means this Amended and Restated Agreement.").last()
+    == "Unused: Agreement | Defined in Preamble, but never used."
   expect listed("Acme Fund (the “Fund”) is formed. The Fund pays.") == []
+}
+
+test "a term is circular even if it comes back inside an undefined phrase" {
+  expect listed("“Value” means the Value Asset.")[0] == "Circular: Value | Value → Value"
 }
 
 test "a heading doesn't use a term" {

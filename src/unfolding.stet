@@ -83,8 +83,7 @@ fn Unfolding.add_meaning(self, edit pieces: List<Piece>, terms: Analysis, number
     done = use.span.end
     if @is_opened_at(use, number) {
       @add_meaning(edit pieces, terms, use.definition)
-    } else if @is_within(number, use.definition)
-        and terms.links.targets[number].has(use.definition) {
+    } else if @is_within(number, use.definition) {
       pieces.push(Piece { text: " ↻", level, role: :circle })
     }
   }

@@ -1,5 +1,6 @@
 // A Session runs the view with no terminal.
 import extra/tui { Frame }
+import ./samples
 
 fn frame_after(text: Str, typed: Str, size: (Int, Int) = (70, 12)) -> Frame {
   var app = App { desk: Desk(text), file: none }, session = ui.Session.new(size)
@@ -88,4 +89,45 @@ test "a search goes to each match in turn, and starts again" {
 test "the help fits a standard terminal" {
   screen = frame_after("", "\x1bOP", (80, 24)).text()
   expect screen.contains("Ctrl-U") and screen.contains("Missing") and screen.contains("cancel")
+}
+
+const reading_keys: List<Text> = [
+  unfold,
+  unfold,
+  fold,
+  go_to_definition,
+  glossary,
+  problems,
+  reach,
+  "\x14",
+  down,
+  page_down,
+  draft_end,
+  "\x1b[A",
+  "\x1b[5~",
+  "\x1b[1;5C",
+  "\x1b[1;5D",
+]
+
+const editing_keys: List<Text> = ["\r", "\x7f", "\x1b[3~", "\x0e", "\x1a", "\x19", "F", "“", "\t"]
+
+// Draws the screen after each key, at a size that keeps changing.
+fn draft_after(text: Str, choices: [(u8, u8)], among: [Text]) -> Text {
+  var app = App { desk: Desk(text), file: none }, session = ui.Session.new((80, 24))
+  for (key, size) in choices.first_items(30) {
+    session.resize((size % 128, size % 20))
+    session.send_keys(among[key % among.size])
+    _ = session.render((edit provider) => with ui.View = edit provider { show(edit app) })
+  }
+
+  app.desk.draft.text
+}
+
+test "no keys for reading change the draft" (pieces: List<u8>, choices: List<(u8, u8)>) {
+  text = samples.draft_of(pieces)
+  expect draft_after(text, choices, reading_keys) == text
+}
+
+test "any draft can be edited at any size" (pieces: List<u8>, choices: List<(u8, u8)>) {
+  _ = draft_after(samples.draft_of(pieces), choices, reading_keys + editing_keys)
 }
