@@ -44,17 +44,13 @@ fn title_bar(app: App) {
   name = app.file?.name else "New draft"
   terms = app.desk.terms.value
   ui.row(gap: 3, padding: (1, 0), style: styles.bar, () => {
-    ui.label(
-      if app.is_saved() { name } else { "{name} (unsaved)" },
-      style: styles.bar,
-      width: :fill,
-    )
+    ui.label(if app.is_saved() { name } else { "{name} (unsaved)" }, width: :fill)
     if clauses.position_at(terms.clauses, app.desk.draft.caret) is some(clause) {
-      ui.label(terms.place(clause), style: styles.bar)
+      ui.label(terms.place(clause))
     }
 
-    ui.label(terms.definitions.size.with_noun("definition", "definitions"), style: styles.bar)
-    ui.label(app.desk.problem_count.with_noun("problem", "problems"), style: styles.bar)
+    ui.label(terms.definitions.size.with_noun("definition", "definitions"))
+    ui.label(app.desk.problem_count.with_noun("problem", "problems"))
   })
 }
 

@@ -131,3 +131,7 @@ test "no keys for reading change the draft" (pieces: List<u8>, choices: List<(u8
 test "any draft can be edited at any size" (pieces: List<u8>, choices: List<(u8, u8)>) {
   _ = draft_after(samples.draft_of(pieces), choices, reading_keys + editing_keys)
 }
+
+test "the title bar is one unbroken bar" {
+  expect frame_after(fees, "").runs()[0].all(run => run.style == styles.bar)
+}
