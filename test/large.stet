@@ -1,0 +1,79 @@
+// Edits a draft of about 300 pages in the built program, PROGRAM, on a terminal of its own. Its
+// 1,000 definitions are all circular, so a change to any of them reaches every clause.
+import exec
+import io
+import net
+import random
+import settings
+import tasks
+import extra/tui
+
+const words: [Str; 10] = [
+  "Net", "Gross", "Capital", "Fund", "Partner", "Interest", "Closing", "Transfer", "Income", "Tax",
+]
+
+fn term(number: Int) -> Text {
+  "{words[number / 100 % 10]} {words[number / 10 % 10]} {words[number % 10]} Amount"
+}
+
+fn large_draft() -> Text {
+  var rng = random.new(1), text = "1. Definitions"
+  for number in 0..1000 {
+    text.add("\n\n“{term(number)}” means the {term(number + 1)} plus the {term(rng.below(1000))}.")
+  }
+
+  for section in 2..102 {
+    text.add("\n\n{section}. Heading")
+    for number in 1..=20 {
+      text.add("\n\n{section}.{number}")
+      for _ in 0..3 {
+        text.add(" It shall pay the {term(rng.below(1000))}s promptly, and in any event by the Due")
+        text.add(" Date, without any deduction or withholding.")
+      }
+    }
+  }
+
+  text
+}
+
+// Types the keys, and plays the program's output on `screen` until that shows `text`.
+fn press(terminal: net.Conn, edit screen: tui.Pane, keys: Str, text: Str) {
+  start = Clock.monotonic()
+  terminal.add(keys.bytes)
+  while not screen.frame(0).text().contains(text) {
+    output = tasks.limit_waits(30s, () => terminal.next()) catch _ { none }
+    _ = screen.push(output else panic("it didn't show {text}, but {screen.frame(0).text()}"))
+  }
+
+  Console.print("{text}: {(Clock.monotonic() - start).ms()} ms")
+}
+
+fn main() {
+  draft = large_draft()
+  io.save("large.txt", draft)
+
+  program = settings.program("PROGRAM") else panic("PROGRAM isn't set")
+  options = exec.Start {
+    input: :terminal,
+    output: :terminal,
+    rows: 40,
+    columns: 160,
+    input_permit: exec.any_input(),
+  }
+
+  :started(child) = exec.start("{program} large.txt", options) else panic("it didn't start")
+  terminal = Exec.stream(child, :input) else panic("it has no terminal")
+  var screen = tui.Pane.new(160, 40, 0)
+  press(terminal, edit screen, "", "1,000 definitions")
+  press(terminal, edit screen, "\x06net net net\r\x12", "reaches 3,000 clauses")
+  press(terminal, edit screen, "\x15".repeat(40), "nothing more to unfold")
+  press(terminal, edit screen, "\x07", "Glossary (1000)")
+  press(terminal, edit screen, "\t\x1b[1;5F That is the whole.", "That is the whole.")
+  press(terminal, edit screen, "\x13", "Saved")
+  terminal.add("\x11".bytes)
+
+  // Read to the end, since it can't end while the terminal's buffer is full.
+  while tasks.limit_waits(30s, () => terminal.next()) is not none {}
+  if not exec.wait_for_end(child) is :exited(0) { panic("it didn't end cleanly") }
+  if io.read_text("large.txt") != "{draft} That is the whole." { panic("it saved something else") }
+}
