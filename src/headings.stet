@@ -14,12 +14,13 @@ const minor_words: List<Text> = [
 ]
 
 pub fn rank_named(word: Token) -> Rank? {
-  match word.text.lower_ascii() {
-    "schedule" | "exhibit" | "annex" | "appendix" => :attachment
-    "part" => :part
-    "article" => :article
-    "section" | "subsection" | "clause" | "paragraph" | "§" => :section
-    else => none
+  if word.is_one_of(["schedule", "exhibit", "annex", "appendix"]) { return :attachment }
+  if word.is_one_of(["part"]) { return :part }
+  if word.is_one_of(["article"]) { return :article }
+  if word.is_one_of(["section", "subsection", "clause", "paragraph", "§"]) {
+    :section
+  } else {
+    none
   }
 }
 
@@ -30,6 +31,8 @@ pub fn section_number(digits: Str) -> Number {
 // Reads the two tokens of "Section 4.2", "ARTICLE IV" or "Exhibit A".
 pub fn named_number(tokens: [Token], at: Size) -> Number? {
   (word, designator) = (try tokens.get(at), try tokens.get(at + 1))
+  if designator.is_lowercase() { return none }
+
   rank = try rank_named(word)
   if rank is :section {
     return if designator.is_number() { section_number(designator.text) } else { none }

@@ -46,30 +46,36 @@ fn Links.search(self, start: Size, groups: [Size], lowest: Size) -> Search {
     every target in @targets[source] { groups[target] < lowest or result.reached.has(target) }
   }
 
-  var search = Search { reached: [start], parents: [0] }, seen = Set<Size>(), next = 0
-  seen.add(start)
+  var search = Search { reached: [start], parents: [0] }
+  var seen = List.filled(@targets.size, false)
+  var next = 0
+  seen[start] = true
   while next < search.reached.size {
     invariant 0 <= next <= search.reached.size and @is_search(search) and search.reached[0] == start
-    invariant every each in seen { search.reached.has(each) }
+    invariant seen.size == @targets.size and every each in 0..seen.size {
+      if seen[each] { search.reached.has(each) }
+    }
+
     invariant every at in 0..next {
-      every target in @targets[search.reached[at]] { groups[target] < lowest or seen.has(target) }
+      every target in @targets[search.reached[at]] { groups[target] < lowest or seen[target] }
     }
 
     source = search.reached[next]
     for done, target in @targets[source] {
       invariant next < search.reached.size and search.reached[next] == source
       invariant @is_search(search) and search.reached[0] == start
-      invariant every each in seen { search.reached.has(each) }
+      invariant seen.size == @targets.size and every each in 0..seen.size {
+        if seen[each] { search.reached.has(each) }
+      }
+
       invariant every at in 0..next {
-        every other in @targets[search.reached[at]] { groups[other] < lowest or seen.has(other) }
+        every other in @targets[search.reached[at]] { groups[other] < lowest or seen[other] }
       }
 
-      invariant every other in @targets[source][..done] {
-        groups[other] < lowest or seen.has(other)
-      }
+      invariant every other in @targets[source][..done] { groups[other] < lowest or seen[other] }
 
-      if groups[target] < lowest or seen.has(target) { continue }
-      seen.add(target)
+      if groups[target] < lowest or seen[target] { continue }
+      seen[target] = true
       search.reached.push(target)
       search.parents.push(next)
     }

@@ -64,11 +64,13 @@ pub fn Token.end(self) -> Size { @start + @text.size }
 pub fn Token.begins_line(self) -> Bool { @gap is :line_break | :blank_line }
 
 pub fn Token.is_capitalized(self) -> Bool {
-  @text.chars.first() is some(first) and unicode.is_upper(first)
+  @text.chars.first() is some(first)
+    and (first is 'A'..='Z' or (Int(first) >= 0x80 and unicode.is_upper(first)))
 }
 
 pub fn Token.is_lowercase(self) -> Bool {
-  @text.chars.first() is some(first) and unicode.is_lower(first)
+  @text.chars.first() is some(first)
+    and (first is 'a'..='z' or (Int(first) >= 0x80 and unicode.is_lower(first)))
 }
 
 pub fn Token.is_number(self) -> Bool {
@@ -89,7 +91,10 @@ pub fn is_at(tokens: [Token], at: Int, choices: [Str]) -> Bool {
 
 // If the tokens from `at` spell one of the phrases, returns the position after the first that fits.
 pub fn after_phrase(tokens: [Token], at: Size, phrases: [Str]) -> Size? {
+  initial = (try tokens.get(at)).text[0].lower_ascii()
   for phrase in phrases {
+    if phrase[0].lower_ascii() != initial { continue }
+
     var end = at
     is_spelled = phrase.words().all(word => {
       end += 1
