@@ -18,3 +18,47 @@
 5. When I ask what a definition reaches, no clause is left out, however indirectly it's reached.
 6. My work isn't lost: what's saved is exactly what I wrote, and nothing is discarded or
    overwritten without my say.
+
+## Other rules
+### Clauses and sections
+- A section begins at a line such as `4.`, `4.2`, `Section 4.2`, `Article IV`, `Part 2` or
+  `Schedule 1`, and includes its subsections. A contents line with a page number begins none.
+- A clause ends at a blank line, a section number or an item such as `(a)`. It also ends at a line
+  that ends a sentence, unless its paragraph is wrapped over several lines.
+
+### Definitions
+- A term is defined by "means", "has the meaning", "includes", "refers to" or a colon after it, or by
+  quotes in brackets or "referred to as" after its meaning. "Means" needs no quotes. Terms in lower
+  case aren't tracked.
+- A definition that opens a paragraph has the whole paragraph as its meaning, and any other has its
+  sentence. Both take in a list that completes them. One in brackets has the words before it.
+- A limit is "for purposes of", "as used in" or "in", and then this or a numbered Section, Article or
+  Schedule, or this subsection, paragraph or definition. One that introduces a list limits the list.
+  "Section 4.2(a)" is taken as all of 4.2.
+- A limit to several sections, or to one that isn't there, is a problem, and holds nowhere.
+- "Has the meaning given in Section 2" isn't a second definition. It's a problem if the term is
+  defined nowhere else, but the section that it names isn't checked.
+- If a term is defined twice for the same scope, the first governs and the second is a problem.
+
+### Uses
+- A term is matched with its own capitals or all in capitals, in the singular or the plural. A plural
+  that has its own definition keeps that, unless the singular's is for a narrower section.
+- A term's length is counted in words and marks. Of two that are equally long, the earlier wins.
+- Outside its section, a term is a problem, and doesn't displace a shorter one that's defined there.
+- A term in a heading is reached by its definition, but doesn't save it from being unused.
+- A term inside the name of a company or a statute, or inside a name in the note, isn't a use. Nor
+  is one that only names itself: “Agreement” means this Agreement, or Acme Fund (the “Fund”).
+- A capitalized phrase is missing unless it's such a name, a month, a weekday, a cross-reference, a
+  heading or a passage in capitals. One word at the start of a sentence counts only if it's also
+  capitalized in the middle of one.
+- Each circular definition is in at least one chain that's shown. Where circles are tangled, mending
+  one may bring another to light.
+- An unfolding opens each definition once, at the first level where it's met, and marks a circle
+  with ↻. Typing, or moving along the line, folds it.
+
+### Files
+- A draft is UTF-8 text, and keeps its line endings. A name that's typed in the editor has to be
+  within the working folder. One on the command line may be anywhere.
+- If the file has changed since it was opened, saving asks before it overwrites.
+- If the program is stopped by a signal or loses its terminal, unsaved work is kept in
+  `recovered-draft-N.txt` in the working folder. Nothing is kept after a kill or a power cut.

@@ -1,3 +1,68 @@
 # Defined Terms Desk
 
-A terminal editor for legal drafts, which keeps track of capitalized terms and their definitions.
+A terminal editor for legal drafts in plain text. As you type, it recognizes capitalized terms, their
+plurals and their definitions, including those limited to one section. It unfolds any term in place,
+lists every clause that a change to a definition would reach, and keeps a glossary and a list of
+missing, unused and circular terms.
+
+    3.1 The Fund shall pay the Management Fee ⟦1.5% a year of the Net Asset Value ⟦the Asset Value
+    less the Liabilities, on the latest Valuation Date⟧⟧ to the General Partner
+
+## Running it
+
+    stet build                                   # writes tmp/main
+    tmp/main examples/harbor-fund.txt            # a sample with some problems to settle
+    tmp/main                                     # a new draft
+    tmp/main --report examples/harbor-fund.txt   # prints the glossary and the problems
+
+| Key | What it does |
+|-|-|
+| Ctrl-U, Ctrl-B | Unfolds the term at the caret one more level, or folds one back. Esc folds them all |
+| Ctrl-D | Goes to the term's definition |
+| Ctrl-R | Lists the clauses reached by the term at the caret, or by the definition that it's in |
+| Ctrl-G, Ctrl-P | Shows the glossary, or the problems. Enter goes to an entry, and Esc closes the list |
+| Ctrl-T | Switches between the draft and the list, which keeps up as you edit |
+| Ctrl-N | Marks a missing term as a name, by listing it in a `[Names: …]` note in the draft |
+| Ctrl-F, Ctrl-Z, Ctrl-Y | Find, undo and redo |
+| Ctrl-S, Ctrl-W, Ctrl-O, Ctrl-Q | Save, save as, open and quit |
+| F1 | Help |
+
+Definitions can be worded in the usual ways, with straight, curly or single quotes:
+
+    1. "Business Day" means a weekday.
+    2. "Affiliate" of Harbor GP LLC (the "Manager") has the meaning given in the Advisers Act of 1940.
+    3. For purposes of this Section, "Business Day" means any day.
+
+It goes by the conventions of English drafting, which NOTES.md lists, so an unusual wording may not
+be recognized. Each key reads the whole draft again, which takes about 50 ms at 300 pages.
+
+## What's proved
+- Among the terms that were matched in a clause, no two winners overlap, and a match only loses to
+  an overlapping one that's at least as long.
+- Among a term's definitions, a section's own never applies outside its section. Inside, it outranks
+  the general one and that of any larger section.
+- Given which definitions mention which, every circular one is in a chain on the list of problems,
+  and each chain is a real and unbroken circle. That relies on a library's grouping of the
+  definitions, which is checked on every call.
+- Given those mentions and the uses that were found, a definition's reach leaves out no clause.
+- Of the desk's commands, only an edit or marking a name changes the text. Unfolding and folding
+  don't move the caret or add to the undo history either.
+
+## What's only tested
+Reading the draft is only tested: finding its sections, definitions, scopes, plurals and uses, which
+the proofs above take as given. Generated drafts are compared with a plain model for uses, circles,
+unused terms and reach. Missing terms, the glossary, the wording of an unfolding, undo, the keys
+and the screen are tested too. So is saving, with a full disk, a power cut, a signal and two editors
+at once.
+
+## The code
+| Files in src/ | What they do |
+|-|-|
+| tokens, headings, clauses, outline | Find a draft's words, clauses and sections |
+| wording, scopes, definitions | Find its definitions |
+| forms, phrases, names_note, lexicon, precedence, missing | Find its uses and its missing terms |
+| links, analysis | Put those together, with the chains between definitions |
+| glossary, problems, reach, entry, report, unfolding, marks | Say what counsel is shown |
+| draft, rows, page, reading, listing, pane, desk | Hold the editor's state |
+| keys, view, page_view, pane_view, dialogs, styles | Read the keys and draw the screen |
+| storage, app, main | Open and save |
