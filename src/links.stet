@@ -51,25 +51,15 @@ fn Links.search(self, start: Size, groups: [Size], lowest: Size) -> Search {
   var next = 0
   seen[start] = true
   while next < search.reached.size {
-    invariant 0 <= next <= search.reached.size and @is_search(search) and search.reached[0] == start
-    invariant seen.size == @targets.size and every each in 0..seen.size {
-      if seen[each] { search.reached.has(each) }
-    }
-
+    // Every link from a definition that's done has been followed, and in the end they're all done.
     invariant every at in 0..next {
       every target in @targets[search.reached[at]] { groups[target] < lowest or seen[target] }
     }
 
     source = search.reached[next]
     for done, target in @targets[source] {
-      invariant next < search.reached.size and search.reached[next] == source
-      invariant @is_search(search) and search.reached[0] == start
       invariant seen.size == @targets.size and every each in 0..seen.size {
         if seen[each] { search.reached.has(each) }
-      }
-
-      invariant every at in 0..next {
-        every other in @targets[search.reached[at]] { groups[other] < lowest or seen[other] }
       }
 
       invariant every other in @targets[source][..done] { groups[other] < lowest or seen[other] }
@@ -98,7 +88,6 @@ pub fn Search.chain_to(self, position: Size) -> List<Size> {
 
   var backward: List<Size> = [@reached[position]], at = position
   while at > 0 {
-    invariant backward.size >= 1 and backward[0] == @reached[position]
     invariant at < @reached.size and backward[backward.size - 1] == @reached[at]
     invariant every links: Links {
       if links.is_search(self) {
@@ -203,7 +192,6 @@ pub fn Links.circles(self) -> List<List<Size>> {
   groups = @groups()
   var circles = List<List<Size>>(), shown = Set<Size>()
   for start in 0..@targets.size {
-    invariant every circle in circles { circle.size >= 2 and @is_circle(circle, circle[0]) }
     invariant every each in shown {
       any circle in circles { circle.has(each) }
     }
@@ -230,21 +218,7 @@ fn Links.reversed(self) -> Links {
 
   var sources: List<List<Size>> = List.filled(@targets.size, [])
   for source, row in @targets {
-    invariant sources.size == @targets.size
-    invariant every earlier in 0..source {
-      every target in @targets[earlier] { sources[target].has(earlier) }
-    }
-
-    for done, target in row {
-      invariant sources.size == @targets.size
-      invariant every earlier in 0..source {
-        every other in @targets[earlier] { sources[other].has(earlier) }
-      }
-
-      invariant every other in row[..done] { sources[other].has(source) }
-
-      sources[target].push(source)
-    }
+    for target in row { sources[target].push(source) }
   }
 
   Links(sources)

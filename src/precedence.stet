@@ -30,12 +30,7 @@ pub fn governing(meanings: [Meaning], offset: Size) -> Meaning? {
   }
 
   var best: Meaning? = none
-  for at, meaning in meanings {
-    invariant if best is some(chosen) { meanings.has(chosen) and holds_at(chosen, offset) }
-    invariant every earlier in meanings[..at] {
-      if holds_at(earlier, offset) { best is some(chosen) and breadth(chosen) <= breadth(earlier) }
-    }
-
+  for meaning in meanings {
     if meaning.limit is some(section) and not section.has(offset) { continue }
     if best is some(chosen) and not outranks(meaning, chosen) { continue }
     best = meaning
@@ -82,7 +77,6 @@ pub fn longest(matches: [Match], word_count: Size) -> List<Match> {
   ranked = matches.sorted_by(found => found.words.start - found.words.end)
   var winners = List<Match>(), owners: List<Size?> = List.filled(word_count, none)
   for at, found in ranked {
-    invariant owners.size == word_count
     invariant every word in 0..word_count {
       if owners[word] is some(owner) { owner < winners.size and winners[owner].words.has(word) }
     }
@@ -97,7 +91,6 @@ pub fn longest(matches: [Match], word_count: Size) -> List<Match> {
       every j in 0..i { not overlap(winners[i], winners[j]) }
     }
 
-    invariant every winner in winners { matches.has(winner) }
     invariant every winner in winners {
       every later in at..ranked.size { length(winner) >= length(ranked[later]) }
     }

@@ -30,6 +30,9 @@ pub fn find(terms: Analysis, changed: Size) -> Reach {
   }
 
   search = terms.links.dependents(changed)
+
+  // A chain that ends at the changed definition is walked back, a link at a time, within the
+  // search.
   prove every chain: [Size] {
     if terms.links.is_chain(chain) and chain[chain.size - 1] == changed {
       search.reached.has(chain[0])
