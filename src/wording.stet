@@ -157,7 +157,10 @@ fn is_qualified(words: [Token], at: Size) -> Bool {
   for position in at..words.size {
     if words[position].text == "(" { depth += 1 }
     if words[position].text == ")" { depth -= 1 }
-    if depth < 0 or words[position].is_one_of([";", "“", "\"", "‘"]) { return false }
+    if depth < 0 or (depth == 0 and words[position].is_one_of([";", "“", "\"", "‘"])) {
+      return false
+    }
+
     if is_defining_verb(words, position) { return true }
   }
 

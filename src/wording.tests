@@ -23,6 +23,9 @@ expect read("'Manager's Fee' means 2%.") == "Manager's Fee=2%."
 expect read("“Affiliate” of a Person means its parent.")
   == "Affiliate=of a Person means its parent."
 
+expect read("“Affiliate” of Bolt (the “Manager”) means its parent.")
+  .starts_with("Affiliate=of Bolt (the “Manager”) means")
+
 expect read("“Dollars” or “USD” means money.") == "Dollars=money.|USD=money."
 expect read("“Cost” means price; and “Gain” means profit.") == "Cost=price|Gain=profit."
 
