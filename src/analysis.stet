@@ -31,6 +31,7 @@ pub data Analysis {
 
 pub fn Analysis.new(text: Str) -> Analysis {
   claim result.text == text
+  claim result.circles == result.links.circles()
 
   words = tokens.split(text)
   parts = clauses.split(words)
