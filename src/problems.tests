@@ -54,3 +54,15 @@ test "each other kind of problem says where it is" {
     "Missing: Gain | Defined in Section 5 only by pointing to a definition that isn't there.",
   ]
 }
+
+test "an (i) after (h) is the next letter unless (ii) follows it, and likewise (v) and (x)" {
+  (before, marker, letter, numeral) =
+    each(("h", "i", "j", "ii"), ("u", "v", "w", "vi"), ("w", "x", "y", "xi"))
+  earlier = "abcdefghijklmnopqrstuvw".cut_text(before).0 + before
+  items = earlier.char_list().map(each => "({each}) It waits.\n").join("")
+  text = "2. Terms\n{items}({marker}) It pays the Exit Fee.\n"
+  missing = "Missing: Exit Fee | Not defined, but used in Section 2"
+  expect listed(text) == ["{missing}({marker})."]
+  expect listed("{text}({letter}) It ends.") == ["{missing}({marker})."]
+  expect listed("{text}({numeral}) It ends.") == ["{missing}({before})({marker})."]
+}

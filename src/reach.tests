@@ -27,3 +27,24 @@ test "a general meaning reaches through other definitions, but not into a sectio
 }
 
 expect reached(3) == ["Section 5 | …means any day. It waits a Day."]
+
+test "a nested item is cited with the items around it" {
+  terms = Analysis("""
+    1. "Business Day" means a weekday.
+    Section 5.4 Notices.
+    (a) Calls are made on a Business Day.
+    (b) Notice is given on a Business Day, and:
+    (i) a reply is due on the next Business Day; and
+    (ii) it may be sent:
+    (A) by hand on a Business Day; or
+    (B) by post.
+    (c) Payments are made on a Business Day.
+    """)
+  expect find(terms, 0).contacts.map(contact => title(terms, contact.use)) == [
+    "Section 5.4(a)",
+    "Section 5.4(b)",
+    "Section 5.4(b)(i)",
+    "Section 5.4(b)(ii)(A)",
+    "Section 5.4(c)",
+  ]
+}
