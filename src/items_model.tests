@@ -1,0 +1,125 @@
+// Writes a section of nested items from a plan, and compares what's found in it with the plan.
+// Every row of the plan uses "Day" once, so the uses say how each row was read.
+import ./analysis { Analysis }
+
+table Ending | text: Str {
+  period     | "."
+  quoted     | ", or “one.”"
+  semicolon  | "; and"
+  operator   | "; plus"
+  bare       | ""
+}
+
+// These bring a list up to the markers that are both letters and numerals.
+table Run | count: Size {
+  one     | 1
+  two     | 2
+  to_iv   | 4
+  to_h    | 8
+  to_u    | 21
+}
+
+type Depth = Int where 0 <= it <= 4
+
+// Where the first item of a list is written.
+type Start = own_line | after_space | joined
+
+data Step { depth: Depth, run: Run, start: Start, ending: Ending, has_paragraph: Bool }
+
+type Plan = List<Step> where 1 <= it.size <= 8
+
+// `path` has the item's position in each list, from the outermost. A paragraph has no marker, and
+// the path of the item that it's in.
+data Row { path: List<Size>, step: Step, is_paragraph: Bool = false }
+
+fn marker(depth: Size, position: Size) -> Text {
+  units = ["", "i", "ii", "iii", "iv", "v", "vi", "vii", "viii", "ix"]
+  numeral = "x".repeat(position / 10) + units[position % 10]
+  at = (position - 1) % 26
+  letter = "abcdefghijklmnopqrstuvwxyz"[at..at + 1].repeat((position + 25) / 26)
+  names: List<Text> = [letter, numeral, letter.upper_ascii(), "{position}", numeral.upper_ascii()]
+  "({names[depth]})"
+}
+
+fn markers(path: [Size]) -> Text {
+  List.filled_by(path.size, depth => marker(depth, path[depth])).join("")
+}
+
+// Ends the lists below a depth. No reader could tell a lone (i) under (h) from the letter, or a
+// last letter (v) from the numeral after (iv), so such a list gets another item.
+fn end_lists(edit rows: List<Row>, edit path: List<Size>, size: Size) {
+  while path.size > size {
+    while path[path.size - 1] is 1 | 22 | 24 {
+      path[path.size - 1] += 1
+      rows.push(Row { path, step: rows[rows.size - 1].step })
+    }
+
+    _ = path.pop()
+  }
+}
+
+// An item runs to the next of its list, so a paragraph before that one is in it. A paragraph after
+// the last item is in none.
+fn rows_of(plan: Plan) -> List<Row> {
+  var rows = List<Row>(), path = List<Size>()
+  for step in plan {
+    end_lists(edit rows, edit path, step.depth + 1)
+    if path.size <= step.depth {
+      path.push(0)
+    } else if step.has_paragraph {
+      rows.push(Row { path, step, is_paragraph: true })
+    }
+
+    for _ in 0..step.run.count {
+      path[path.size - 1] += 1
+      rows.push(Row { path, step })
+      if path[path.size - 1] >= 30 { break }
+    }
+  }
+
+  end_lists(edit rows, edit path, 0)
+  rows + [Row { path: [], step: plan[0], is_paragraph: true }]
+}
+
+// A row has no words of its own if its first item follows on the same line.
+fn has_words(rows: [Row], at: Size) -> Bool {
+  not (rows.get(at + 1) is some(next)
+    and next.path.size > rows[at].path.size
+    and next.step.start is not :own_line)
+}
+
+fn written(rows: [Row]) -> Text {
+  var text = "1. “Day” means a weekday.\n" + match rows[0].step.start {
+    :own_line => "Section 5.4 Notices.\n"
+    :after_space => "Section 5.4 Notices. "
+    :joined => "5.4"
+  }
+
+  for at, row in rows {
+    if row.is_paragraph {
+      text.add("\nIt waits a Day.\n")
+      continue
+    }
+
+    next = rows[at + 1]
+    text.add(marker(row.path.size - 1, row.path[row.path.size - 1]))
+    if has_words(rows, at) {
+      text.add(" It waits a Day{if next.is_paragraph { "." } else { row.step.ending.text }}\n")
+    } else if next.step.start is :after_space {
+      text.add(" ")
+    }
+  }
+
+  text
+}
+
+fn worded(rows: [Row]) -> List<Row> {
+  List.filled_by(rows.size, at => at).filter(at => has_words(rows, at)).map(at => rows[at])
+}
+
+test "the place that's shown for any words is the item that they were written in" (plan: Plan) {
+  rows = rows_of(plan)
+  terms = Analysis(written(rows))
+  expect terms.uses.map(use => terms.place(use.clause))
+    == worded(rows).map(row => "Section 5.4{markers(row.path)}")
+}
