@@ -1,5 +1,6 @@
 // Divides a draft into clauses. A paragraph may be on one long line, or wrapped over several.
 import ./headings { Number, follows_pause }
+import ./markers
 import ./span { Span }
 import ./tokens { Token, follows_period, is_at }
 
@@ -13,7 +14,7 @@ pub data Clause { opening: Opening, span: Span, tokens: Span, body: Span }
 pub fn split(words: [Token]) -> List<Clause> {
   var clauses = List<Clause>(), start = 0
   while start < words.size {
-    clause = clause_from(words, start)
+    clause = clause_from(words, start, clauses)
     start = clause.tokens.end
     clauses.push(clause)
   }
@@ -21,15 +22,25 @@ pub fn split(words: [Token]) -> List<Clause> {
   clauses
 }
 
-fn clause_from(words: [Token], start: Size) -> Clause {
-  (opening, after_opening) = opening_at(words, start)
+fn clause_from(words: [Token], start: Size, earlier: [Clause]) -> Clause {
+  (opening, after_opening) = opening_at(words, after_repeated_number(words, start, earlier))
   after_caption = caption_end(words, opening, after_opening)
   var end = start + 1, is_wrapped = false
   while end < words.size {
+    // An item may directly follow its section's number or caption, or its parent's marker.
+    may_share_line = match opening {
+      :numbered(_) => end == after_caption
+      :item(_) => end == after_opening
+      :plain => false
+    }
+
+    if may_share_line and markers.at(words, end) is not none { break }
+
     if words[end].begins_line() {
       ends_heading = end == after_caption and after_caption > after_opening
       if ends_heading
-          or begins_clause(words, end, is_wrapped or fills_first_line(words, start, end)) {
+          or begins_clause(words, end, is_wrapped or fills_first_line(words, start, end))
+          or is_in_sequence(words, end, opening, earlier) {
         break
       }
 
@@ -54,12 +65,7 @@ fn opening_at(words: [Token], at: Size) -> (Opening, Size) {
     return (:item(""), at + 1)
   }
 
-  if words[at..] is [open, marker, close, ..]
-      and open.text == "("
-      and close.text == ")"
-      and is_marker(marker) {
-    return (:item("({marker.text})"), at + 3)
-  }
+  if markers.at(words, at) is some(marker) { return (:item(marker), at + markers.size) }
 
   (:plain, at)
 }
@@ -68,9 +74,12 @@ fn is_joined(words: [Token], at: Size) -> Bool {
   words.get(at) is some(token) and token.gap is :joined
 }
 
-fn is_marker(token: Token) -> Bool {
-  token.is_word
-    and (token.text.size <= 2 or token.text.bytes.all(letter => letter is 'i' | 'v' | 'x'))
+// Some drafts give every item its section's number, as in "5.4(b)", which opens no new section.
+fn after_repeated_number(words: [Token], at: Size, earlier: [Clause]) -> Size {
+  (number, end) = headings.heading_at(words, at) else return at
+  is_repeated = is_joined(words, end)
+    and earlier.last_where(clause => clause.opening is :numbered(_))?.opening == :numbered(number)
+  if is_repeated { end } else { at }
 }
 
 // An item only has a caption if more follows it, since "(a) Management Fees." is an item's text.
@@ -97,10 +106,51 @@ fn begins_clause(words: [Token], at: Size, is_wrapped: Bool) -> Bool {
 
   match opening_at(words, at).0 {
     :numbered(_) => follows_pause(words, at) or not leads_to_number(words[at - 1])
-    :item(_) => follows_pause(words, at) or is_at(words, at - 1, [","])
+    :item(_) => follows_pause(words, at) or follows_period(words, at) or is_at(words, at - 1, [","])
     :plain if words[at].is_quote() => follows_pause(words, at)
     :plain => follows_period(words, at) and not is_wrapped
   }
+}
+
+// A list needs no punctuation. So a marker at the start of a line also begins an item if it comes
+// next after an item above it, or is the first of a list that goes on below.
+fn is_in_sequence(words: [Token], at: Size, current: Opening, earlier: [Clause]) -> Bool {
+  marker = markers.at(words, at) else return false
+  if is_reference(words, at) { return false }
+
+  if markers.readings(marker).any(reading => reading.position == 1)
+      and leads_a_list(words, at, marker) {
+    return true
+  }
+
+  if current is not :item(_) { return false }
+  for back in 0..=earlier.size {
+    opening = if back == 0 { current } else { earlier[earlier.size - back].opening }
+    if opening is :numbered(_) or opening == :item(marker) { break }
+    if opening is :item(above) and markers.is_next(above, marker) { return true }
+  }
+
+  false
+}
+
+fn leads_a_list(words: [Token], at: Size, marker: Str) -> Bool {
+  for later in at + 1..words.size {
+    if not words[later].begins_line() { continue }
+
+    (opening, _) = opening_at(words, later)
+    if opening is :numbered(_) or opening == :item(marker) { break }
+    if opening is :item(below) and markers.is_next(marker, below) { return true }
+  }
+
+  false
+}
+
+// Whether a marker is like the last in "under clause (b)" or "under clauses (a) and (b)".
+fn is_reference(words: [Token], at: Size) -> Bool {
+  markers.after_unit(words, at - 1) == at
+    or markers.is_plural_unit(words[at - 1])
+    or (is_at(words, at - 1, ["and", "or", "through"])
+      and markers.at(words, at - 1 - markers.size) is not none)
 }
 
 fn leads_to_number(word: Token) -> Bool {

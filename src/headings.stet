@@ -1,4 +1,5 @@
 // Reads the numbers and captions that begin a draft's sections, and references to those sections.
+import ./markers
 import ./tokens { Token, follows_period, is_at }
 
 // From the outermost to the innermost.
@@ -49,9 +50,9 @@ pub fn named_number(tokens: [Token], at: Size) -> Number? {
 }
 
 // C, D and M are left out, since "Exhibit C" is a letter, and no draft has a hundred Articles.
-fn roman_value(numeral: Str) -> Int? {
+pub fn roman_value(numeral: [u8]) -> Int? {
   var total = 0, previous = 0
-  for letter in numeral.bytes {
+  for letter in numeral {
     value = match letter {
       'I' => 1
       'V' => 5
@@ -89,11 +90,22 @@ pub fn heading_at(tokens: [Token], at: Size) -> (Number, Size)? {
   next = tokens.get(end) else return (number, end)
   opens_text = next.is_capitalized() or next.is_quote() or next.is_one_of(["(", "["])
   continues_list = is_bare and next.is_word and follows_pause(tokens, at)
-  if next.begins_line() or (next.gap is not :joined and (opens_text or continues_list)) {
+  if next.begins_line()
+      or (next.gap is not :joined and (opens_text or continues_list))
+      or (number.key.has('.') and numbers_an_item(tokens, end)) {
     (number, end)
   } else {
     none
   }
+}
+
+// Whether the words after a number are like those in "5.4(a) It pays", and not "5.4(a) applies".
+fn numbers_an_item(tokens: [Token], at: Size) -> Bool {
+  (path, end) = markers.path_at(tokens, at)
+  not path.is_empty()
+    and tokens.get(end) is some(next)
+    and next.gap is not :joined
+    and (next.is_capitalized() or next.is_quote())
 }
 
 // Whether the line before this position stopped as a paragraph or a list's item does.
