@@ -18,6 +18,7 @@
 5. When I ask what a definition reaches, no clause is left out, however indirectly it's reached.
 6. My work isn't lost: what's saved is exactly what I wrote, and nothing is discarded or
    overwritten without my say.
+7. Every place that I'm shown is one that I could cite, and the words are there.
 
 ## Other rules
 ### Clauses and sections
@@ -25,6 +26,15 @@
   `Schedule 1`, and includes its subsections. A contents line with a page number begins none.
 - A clause ends at a blank line, a section number or an item such as `(a)`. It also ends at a line
   that ends a sentence, unless its paragraph is wrapped over several lines.
+- An item begins a line, or directly follows its section's number or caption, or its parent's
+  marker. If the line before has no closing punctuation, the marker has to be in sequence with
+  another item's, and not part of a reference such as "clause (b)". Otherwise it's a wrapped line.
+- An item runs to the next of its list. The last ends where its own items, or a list that it
+  introduces, end. A paragraph is cited by the item that it's in, and so is a bullet.
+- A list that a separate paragraph introduces is wherever that paragraph is. Each definition in a
+  list of them letters its own items afresh, and they're cited by the section, as in 1.1(a).
+- Markers may be skipped. One that goes back in the middle of a sentence starts a nested list, as
+  (x) does.
 
 ### Definitions
 - A term is defined by "means", "has the meaning", "includes", "refers to" or a colon after it, or by

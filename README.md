@@ -33,6 +33,11 @@ Definitions can be worded in the usual ways, with straight, curly or single quot
     2. "Affiliate" of Harbor GP LLC (the "Manager") has the meaning given in the Advisers Act of 1940.
     3. For purposes of this Section, "Business Day" means any day.
 
+An item is cited with the items around it, as in Section 5.4(b)(i)(A). Only the markers show how
+items nest, so an (i) straight after (h) is taken as the next letter unless (ii) follows it, and a
+lone (i) under (h) is cited as a letter. Likewise (v) after (u) is a letter unless (vi) follows, and
+(x) after (w) unless (xi) does. A marker in the middle of a line's text isn't an item.
+
 It goes by the conventions of English drafting, which NOTES.md lists, so an unusual wording may not
 be recognized. Each key reads the whole draft again, which takes about 50 ms at 300 pages.
 
@@ -58,7 +63,7 @@ at once.
 ## The code
 | Files in src/ | What they do |
 |-|-|
-| tokens, headings, clauses, outline | Find a draft's words, clauses and sections |
+| tokens, headings, markers, clauses, items, outline | Find a draft's words, clauses, items and sections |
 | wording, scopes, definitions | Find its definitions |
 | forms, phrases, names_note, lexicon, precedence, missing | Find its uses and its missing terms |
 | links, analysis | Put those together, with the chains between definitions |

@@ -35,7 +35,7 @@ pub fn Analysis.new(text: Str) -> Analysis {
 
   words = tokens.split(text)
   parts = clauses.split(words)
-  sections = Outline(parts, text.size)
+  sections = Outline(words, parts, text.size)
   written = definitions.find(words, parts, sections)
   var is_known = mark_names(words, written)
   defined = without_repeats(written)
@@ -58,7 +58,7 @@ pub fn Analysis.new(text: Str) -> Analysis {
       is_known[start + known.start..start + known.end].fill(true)
     }
 
-    for sentence in definitions.sentences(words, clause.body) {
+    for sentence in clause.sentences(words) {
       (first, last) = (sentence.start, sentence.end)
       sightings.append(missing.sightings(words[first..last], is_known[first..last], number))
     }

@@ -1,8 +1,9 @@
 // Divides a draft into clauses. A paragraph may be on one long line, or wrapped over several.
 import ./headings { Number, follows_pause }
-import ./markers
+import ./markers { Ordinal }
 import ./span { Span }
 import ./tokens { Token, follows_period, is_at }
+import ./wording
 
 // How a clause begins. An item has a marker such as "(a)", or a bullet.
 pub type Opening = numbered(Number) | item(Text) | plain
@@ -116,18 +117,23 @@ fn begins_clause(words: [Token], at: Size, is_wrapped: Bool) -> Bool {
 // next after an item above it, or is the first of a list that goes on below.
 fn is_in_sequence(words: [Token], at: Size, current: Opening, earlier: [Clause]) -> Bool {
   marker = markers.at(words, at) else return false
-  if is_reference(words, at) { return false }
+  not is_reference(words, at)
+    and markers.readings(marker).any(
+      reading => (current is :item(_) and follows_an_item(reading, current, earlier))
+        or (reading.position == 1 and leads_a_list(words, at, marker))
+    )
+}
 
-  if markers.readings(marker).any(reading => reading.position == 1)
-      and leads_a_list(words, at, marker) {
-    return true
-  }
-
-  if current is not :item(_) { return false }
+fn follows_an_item(reading: Ordinal, current: Opening, earlier: [Clause]) -> Bool {
   for back in 0..=earlier.size {
     opening = if back == 0 { current } else { earlier[earlier.size - back].opening }
-    if opening is :numbered(_) or opening == :item(marker) { break }
-    if opening is :item(above) and markers.is_next(above, marker) { return true }
+    if opening is :numbered(_) { break }
+    :item(marker) = opening else continue
+    above = markers.readings(marker)
+    if above.any(each => each.next() == reading) { return true }
+
+    // The list is already past it.
+    if above.last() == reading or above.last() == reading.next() { break }
   }
 
   false
@@ -164,6 +170,31 @@ fn leads_to_number(word: Token) -> Bool {
 fn is_title(words: [Token]) -> Bool {
   words.all(word => headings.suits_title(word) and not word.is_one_of(["\"", "“", "‘"]))
     and not is_at(words, words.size - 1, [".", ",", ";"])
+}
+
+pub fn Clause.sentences(self, words: [Token]) -> List<Span> {
+  var found = List<Span>(), start = @body.start
+  for end in @body.start + 1..=@body.end {
+    if end == @body.end or follows_period(words, end) {
+      found.push(Span { start, end })
+      start = end
+    }
+  }
+
+  found
+}
+
+// An entry opens by stating a term, as in a list of definitions.
+pub fn Clause.is_entry(self, words: [Token]) -> Bool {
+  @sentences(words).first() is some(sentence)
+    and wording.namings(words, sentence).first() is some(first)
+    and first.opens_sentence(words)
+}
+
+pub fn Clause.introduces_list(self, words: [Token]) -> Bool {
+  last = @sentences(words).last() else return false
+  is_at(words, last.end - 1, [":", "—"])
+    or words[last.start..last.end].any(word => word.is_one_of(["meanings", "definitions"]))
 }
 
 // The clause that an offset is in, or else the last one before it.

@@ -4,7 +4,7 @@ import ./headings
 import ./outline { Outline }
 import ./scopes { Scope, Setting }
 import ./span { Span }
-import ./tokens { Token, follows_period, is_at }
+import ./tokens { Token, is_at }
 import ./wording { Naming }
 
 // `name_span` and `meaning` are spans of the draft. A signpost only says that its term is defined
@@ -29,7 +29,7 @@ type Reader {
 // Returns the definitions in the order that they're written.
 pub fn find(words: [Token], clauses: [Clause], outline: Outline) -> List<Definition> {
   namings = clauses.map(
-    clause => sentences(words, clause.body).flat_map(sentence => wording.namings(words, sentence))
+    clause => clause.sentences(words).flat_map(sentence => wording.namings(words, sentence))
   )
   reader = Reader { words, clauses, outline, namings }
   var found = List<Definition>(), lead_in: (Clause, Scope)? = none
@@ -39,18 +39,6 @@ pub fn find(words: [Token], clauses: [Clause], outline: Outline) -> List<Definit
     inherited = lead_in?.1 else :general
     for naming in namings[at] { found.push(reader.definition(at, naming, inherited)) }
     if reader.lead_in_scope(at) is some(scope) { lead_in = (clause, scope) }
-  }
-
-  found
-}
-
-pub fn sentences(words: [Token], body: Span) -> List<Span> {
-  var found = List<Span>(), start = body.start
-  for end in body.start + 1..=body.end {
-    if end == body.end or follows_period(words, end) {
-      found.push(Span { start, end })
-      start = end
-    }
   }
 
   found
@@ -103,29 +91,17 @@ fn points_inward(meaning: [Token]) -> Bool {
   false
 }
 
-// Whether a term is stated at the start of its sentence, as in a list of definitions.
-fn Reader.opens_sentence(self, naming: Naming) -> Bool {
-  naming.style is :stated
-    and @words[naming.lead.start..naming.lead.end].all(word => word.is_one_of(["the", "term"]))
-}
-
-fn Reader.is_entry(self, at: Size) -> Bool {
-  @namings[at].first() is some(first)
-    and first.lead.start == @clauses[at].body.start
-    and @opens_sentence(first)
-}
-
 // An entry in a list of definitions has its whole paragraph as its meaning. A definition among
 // other provisions has only its sentence. Either takes in a list that completes it.
 fn Reader.meaning_end(self, at: Size, naming: Naming) -> Size {
   if naming.style is :inline { return naming.meaning.end }
 
   var end = naming.meaning.end
-  if @is_entry(at) and @opens_sentence(naming) {
+  if @clauses[at].is_entry(@words) and naming.opens_sentence(@words) {
     next = @namings[at].first_where(
       other => other.style is :stated
         and other.name.start >= end
-        and (other.lead.start < end or @opens_sentence(other))
+        and (other.lead.start < end or other.opens_sentence(@words))
     )
     end = if next is some(other) { max(other.lead.start, end) } else { @clauses[at].tokens.end }
   }
@@ -145,7 +121,7 @@ fn Reader.list_end(self, at: Size) -> Size {
 
 fn Reader.completes(self, leader: Size, at: Size) -> Bool {
   clause = @clauses[at]
-  if @is_entry(at) { return false }
+  if clause.is_entry(@words) { return false }
 
   match clause.opening {
     :numbered(_) | :item(_) => is_nested(@clauses[leader], clause)
@@ -167,21 +143,18 @@ fn is_nested(leader: Clause, clause: Clause) -> Bool {
 // The scope that a clause gives to a list of definitions below it: "In this Section:".
 fn Reader.lead_in_scope(self, at: Size) -> Scope? {
   clause = @clauses[at]
-  last = try sentences(@words, clause.body).last()
-  sentence = @words[last.start..last.end]
-  introduces = is_at(sentence, sentence.size - 1, [":", "—"])
-    or sentence.any(word => word.is_one_of(["meanings", "definitions"]))
-  if not introduces or @is_entry(at) { return none }
+  if not clause.introduces_list(@words) or clause.is_entry(@words) { return none }
 
+  last = try clause.sentences(@words).last()
   label = @outline.label(clause)
   paragraph = tokens.extent(@words[clause.tokens.start..@list_end(at)])
-  scopes.among(sentence, Setting { outline: @outline, paragraph, label })
+  scopes.among(@words[last.start..last.end], Setting { outline: @outline, paragraph, label })
 }
 
 fn Reader.is_listed_under(self, leader: Clause, at: Size) -> Bool {
   clause = @clauses[at]
   if clause.opening is :plain {
-    @is_entry(at) or @words[clause.tokens.start].is_lowercase()
+    clause.is_entry(@words) or @words[clause.tokens.start].is_lowercase()
   } else {
     is_nested(leader, clause)
   }

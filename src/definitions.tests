@@ -1,7 +1,7 @@
 fn definitions_in(text: Str) -> List<Definition> {
   words = tokens.split(text)
   parts = clauses.split(words)
-  find(words, parts, Outline(parts, text.size))
+  find(words, parts, Outline(words, parts, text.size))
 }
 
 fn meanings(text: Str) -> Text {

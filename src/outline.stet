@@ -1,16 +1,18 @@
-// The sections of a draft, and how far each extends.
+// The sections and items of a draft, and how far each extends.
 import ./clauses { Clause }
 import ./headings { Number, Rank }
+import ./items { Item }
 import ./span { Span }
+import ./tokens { Token }
 
 // A section includes those nested in it. It's implied if it has no line of its own, as Section 4
 // doesn't in a draft that goes from 3.9 to 4.1.
 pub data Section { number: Number, label: Text, span: Span, is_implied: Bool }
 
 // Each section comes before those that are nested in it.
-pub type Outline { sections: List<Section> }
+pub type Outline { sections: List<Section>, items: List<Item> }
 
-pub fn Outline.new(clauses: [Clause], text_size: Size) -> Outline {
+pub fn Outline.new(words: [Token], clauses: [Clause], text_size: Size) -> Outline {
   var sections = List<Section>(), open = List<Size>()
   for clause in clauses {
     :numbered(number) = clause.opening else continue
@@ -35,7 +37,7 @@ pub fn Outline.new(clauses: [Clause], text_size: Size) -> Outline {
     }
   }
 
-  Outline { sections }
+  Outline { sections, items: items.find(words, clauses) }
 }
 
 pub fn encloses(outer: Number, inner: Number) -> Bool {
@@ -82,9 +84,13 @@ pub fn Outline.referred_to(self, number: Number, offset: Size) -> Section? {
   try matching.first()
 }
 
-// Says where a clause is, as in "Section 4.2(a)".
+// Says where a clause is, as in "Section 4.2(a)(i)".
 pub fn Outline.label(self, clause: Clause) -> Text {
   before = @sections.partition_point(section => section.span.start <= clause.span.start)
   place = if before == 0 { "Preamble" } else { @sections[before - 1].label }
-  if clause.opening is :item(marker) { "{place}{marker}" } else { place }
+  if items.innermost(@items, clause.span.start) is some(at) {
+    place + @items[at].path
+  } else {
+    place
+  }
 }

@@ -1,6 +1,9 @@
 import ./tokens
 
-fn outline_of(text: Str) -> Outline { Outline(clauses.split(tokens.split(text)), text.size) }
+fn outline_of(text: Str) -> Outline {
+  words = tokens.split(text)
+  Outline(words, clauses.split(words), text.size)
+}
 
 // The sections around the first "here".
 fn place_of_here(text: Str) -> Text {

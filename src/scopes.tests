@@ -4,7 +4,8 @@ const draft = "ARTICLE I\n1.1 Terms.\n1.1.1 It is here.\n2. Costs\nSchedule A\n2
 
 // Reads a phrase as if it were written in Section 1.1.1.
 fn scope_of(phrase: Str) -> Text {
-  sections = Outline(clauses.split(tokens.split(draft)), draft.size)
+  words = tokens.split(draft)
+  sections = Outline(words, clauses.split(words), draft.size)
   here = draft.cut_text("here").0.size
   setting = Setting {
     outline: sections,

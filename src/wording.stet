@@ -63,6 +63,11 @@ pub fn namings(draft: [Token], sentence: Span) -> List<Naming> {
   found
 }
 
+// Whether a term is stated at the start of its sentence, as in a list of definitions.
+pub fn Naming.opens_sentence(self, words: [Token]) -> Bool {
+  @style is :stated and words[@lead.start..@lead.end].all(word => word.is_one_of(["the", "term"]))
+}
+
 fn skip(words: [Token], from: Size, unwanted: [Str]) -> Size {
   var at = from
   while is_at(words, at, unwanted) { at += 1 }
