@@ -24,13 +24,28 @@ type Depth = Int where 0 <= it <= 4
 // Where the first item of a list is written.
 type Start = own_line | after_space | joined
 
-data Step { depth: Depth, run: Run, start: Start, ending: Ending, has_paragraph: Bool }
+// How a limit names its item. A number picks any of the items.
+type Naming = this_section | this_clause | this_subsection | section(u8) | clause_of(u8) | absent
+
+// A definition of "Day", and where its limit is written.
+data Limit { naming: Naming, position: Position }
+
+type Position = before | after | lead_in
+
+data Step {
+  depth: Depth,
+  run: Run,
+  start: Start,
+  ending: Ending,
+  has_paragraph: Bool,
+  limit: Limit?,
+}
 
 type Plan = List<Step> where 1 <= it.size <= 8
 
 // `path` has the item's position in each list, from the outermost. A paragraph has no marker, and
 // the path of the item that it's in.
-data Row { path: List<Size>, step: Step, is_paragraph: Bool = false }
+data Row { path: List<Size>, step: Step, is_paragraph: Bool = false, limit: Limit? = none }
 
 fn marker(depth: Size, position: Size) -> Text {
   units = ["", "i", "ii", "iii", "iv", "v", "vi", "vii", "viii", "ix"]
@@ -70,9 +85,9 @@ fn rows_of(plan: Plan) -> List<Row> {
       rows.push(Row { path, step, is_paragraph: true })
     }
 
-    for _ in 0..step.run.count {
+    for count in 0..step.run.count {
       path[path.size - 1] += 1
-      rows.push(Row { path, step })
+      rows.push(Row { path, step, limit: if count == 0 { step.limit } else { none } })
       if path[path.size - 1] >= 30 { break }
     }
   }
@@ -86,6 +101,37 @@ fn has_words(rows: [Row], at: Size) -> Bool {
   not (rows.get(at + 1) is some(next)
     and next.path.size > rows[at].path.size
     and next.step.start is not :own_line)
+}
+
+// The path of the item that a row's limit names. No list is long enough to have the absent one.
+fn target(rows: [Row], row: Row, naming: Naming) -> List<Size> {
+  items = rows.filter(each => not each.is_paragraph)
+  match naming {
+    :this_section | :this_clause => row.path
+    :this_subsection => [row.path[0]]
+    :section(pick) | :clause_of(pick) => items[pick % items.size].path
+    :absent => [52]
+  }
+}
+
+fn definition(rows: [Row], row: Row, limit: Limit) -> Text {
+  path = target(rows, row, limit.naming)
+  own = marker(path.size - 1, path[path.size - 1])
+  reference = match limit.naming {
+    :this_section => "this Section 5.4{markers(path)}"
+    :this_clause => "this clause {own}"
+    :this_subsection => "this subsection"
+    :section(_) | :absent => "Section 5.4{markers(path)}"
+    :clause_of(_) => "clause {own} of Section 5.4{markers(path[..path.size - 1])}"
+  }
+
+  match limit.position {
+    :before => " For purposes of {reference}, “Day” means one."
+    :after if reference.starts_with("this") =>
+      " “Day” means one for the purposes of {reference} only."
+    :after => " “Day” means, in {reference}, one."
+    :lead_in => " In {reference}:\n“Day” means one."
+  }
 }
 
 fn written(rows: [Row]) -> Text {
@@ -104,7 +150,9 @@ fn written(rows: [Row]) -> Text {
     next = rows[at + 1]
     text.add(marker(row.path.size - 1, row.path[row.path.size - 1]))
     if has_words(rows, at) {
-      text.add(" It waits a Day{if next.is_paragraph { "." } else { row.step.ending.text }}\n")
+      if row.limit is some(limit) { text.add(definition(rows, row, limit)) }
+      ends_paragraph = next.is_paragraph or row.limit?.position == :lead_in
+      text.add(" It waits a Day{if ends_paragraph { "." } else { row.step.ending.text }}\n")
     } else if next.step.start is :after_space {
       text.add(" ")
     }
@@ -122,4 +170,25 @@ test "the place that's shown for any words is the item that they were written in
   terms = Analysis(written(rows))
   expect terms.uses.map(use => terms.place(use.clause))
     == worded(rows).map(row => "Section 5.4{markers(row.path)}")
+}
+
+test "a definition governs all of its item, unless a narrower one does, and nothing else" (
+  plan: Plan,
+) {
+  rows = rows_of(plan)
+  terms = Analysis(written(rows))
+
+  // The general definition comes first, and its empty path is around every row.
+  var limits: List<List<Size>> = [[]]
+  for row in worded(rows) {
+    if row.limit is some(limit) { limits.push(target(rows, row, limit.naming)) }
+  }
+
+  expect terms.definitions.size == limits.size
+  expect terms.uses.map(use => Int(use.definition))
+    == worded(rows).filter_map(row => limits.find_min_by(limit => if row.path.starts_with(limit) {
+      -limit.size
+    } else {
+      1
+    }))
 }
