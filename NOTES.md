@@ -19,6 +19,8 @@
 6. My work isn't lost: what's saved is exactly what I wrote, and nothing is discarded or
    overwritten without my say.
 7. Every place that I'm shown is one that I could cite, and the words are there.
+8. A definition limited to an item governs all of that item, unless a narrower one does, and nothing
+   outside it.
 
 ## Other rules
 ### Clauses and sections
@@ -44,8 +46,11 @@
   sentence. Both take in a list that completes them. One in brackets has the words before it.
 - A limit is "for purposes of", "as used in" or "in", and then this or a numbered Section, Article or
   Schedule, or this subsection, paragraph or definition. One that introduces a list limits the list.
-  "Section 4.2(a)" is taken as all of 4.2.
-- A limit to several sections, or to one that isn't there, is a problem, and holds nowhere.
+- A limit may name an item: "Section 5.4(b)(i)", "this clause (b)" or "clause (i) of Section 5.4(b)".
+  A marker alone is the item around it that has that marker, or else the nearest in its section. A
+  bare "this subsection" inside an item is the outermost item around it.
+- A limit to several sections or items, or to one that isn't there, is a problem, and holds nowhere.
+  If two lists in a section have the same markers, only a limit written in one can name its items.
 - "Has the meaning given in Section 2" isn't a second definition. It's a problem if the term is
   defined nowhere else, but the section that it names isn't checked.
 - If a term is defined twice for the same scope, the first governs and the second is a problem.

@@ -1,7 +1,7 @@
 # Defined Terms Desk
 
 A terminal editor for legal drafts in plain text. As you type, it recognizes capitalized terms, their
-plurals and their definitions, including those limited to one section. It unfolds any term in place,
+plurals and their definitions, including those limited to one section or item. It unfolds any term in place,
 lists every clause that a change to a definition would reach, and keeps a glossary and a list of
 missing, unused and circular terms.
 
@@ -32,6 +32,7 @@ Definitions can be worded in the usual ways, with straight, curly or single quot
     1. "Business Day" means a weekday.
     2. "Affiliate" of Harbor GP LLC (the "Manager") has the meaning given in the Advisers Act of 1940.
     3. For purposes of this Section, "Business Day" means any day.
+    (b) For purposes of this clause (b), "Business Day" means a Monday.
 
 An item is cited with the items around it, as in Section 5.4(b)(i)(A). Only the markers show how
 items nest, so an (i) straight after (h) is taken as the next letter unless (ii) follows it, and a

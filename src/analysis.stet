@@ -201,6 +201,6 @@ pub fn Analysis.chain_text(self, chain: [Size]) -> Text {
   chain.map(number => @title(number)).join(" → ")
 }
 
-pub fn Analysis.place(self, clause: Size) -> Text { @outline.label(@clauses[clause]) }
+pub fn Analysis.place(self, clause: Size) -> Text { @outline.label(@clauses[clause].span.start) }
 
 pub fn Analysis.place_of(self, definition: Size) -> Text { @place(@definitions[definition].clause) }

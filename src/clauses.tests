@@ -31,6 +31,7 @@ test "an item may follow its section's number or caption, or its parent's marker
 test "a list needs no punctuation" {
   expect bodies("It pays the sum of\n(a) cash; plus\n(i) notes\n(ii) bills\n(b) land")
     == "It pays the sum of|cash; plus|notes|bills|land"
+  expect bodies("(u) cash:\n(v) notes\n(vi) bills\n(v) land") == "cash:|notes|bills|land"
   expect bodies("It is “due.”\n(c) It pays.") == "It is “due.”|It pays."
 }
 

@@ -48,7 +48,7 @@ fn Reader.definition(self, at: Size, naming: Naming, inherited: Scope) -> Defini
   name = @words[naming.name.start..naming.name.end]
   name_span = tokens.extent(name)
   meaning = @words[naming.meaning.start..@meaning_end(at, naming)]
-  label = @outline.label(@clauses[at])
+  label = @outline.label(@clauses[at].span.start)
   paragraph = tokens.extent(@words[@clauses[at].tokens.start..@list_end(at)])
   scope = @own_scope(naming, Setting { outline: @outline, paragraph, label })
   Definition {
@@ -146,7 +146,7 @@ fn Reader.lead_in_scope(self, at: Size) -> Scope? {
   if not clause.introduces_list(@words) or clause.is_entry(@words) { return none }
 
   last = try clause.sentences(@words).last()
-  label = @outline.label(clause)
+  label = @outline.label(clause.span.start)
   paragraph = tokens.extent(@words[clause.tokens.start..@list_end(at)])
   scopes.among(@words[last.start..last.end], Setting { outline: @outline, paragraph, label })
 }

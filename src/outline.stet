@@ -84,13 +84,51 @@ pub fn Outline.referred_to(self, number: Number, offset: Size) -> Section? {
   try matching.first()
 }
 
-// Says where a clause is, as in "Section 4.2(a)(i)".
-pub fn Outline.label(self, clause: Clause) -> Text {
-  before = @sections.partition_point(section => section.span.start <= clause.span.start)
-  place = if before == 0 { "Preamble" } else { @sections[before - 1].label }
-  if items.innermost(@items, clause.span.start) is some(at) {
-    place + @items[at].path
-  } else {
-    place
+// The items that an offset is in, from the outermost.
+pub fn Outline.items_around(self, offset: Size) -> List<Item> {
+  var found = List<Item>(), next = items.innermost(@items, offset)
+  while next is some(at) {
+    found.insert(0, @items[at])
+    next = @items[at].parent
   }
+
+  found
+}
+
+// The item that's cited by a label, within an area. Several lists in a section may have the same
+// markers, and then only the one in the paragraph that cites it will do.
+pub fn Outline.item_cited(self, label: Str, area: Span, paragraph: Span) -> Item? {
+  rest = @items[@items.partition_point(item => item.span.start < area.start)..]
+  matching = rest[..rest.partition_point(item => item.span.start < area.end)].filter(
+    item => label.ends_with(item.path) and @label(item.span.start) == label
+  )
+  if matching is [only] { return only }
+  try matching.first_where(item => item.span.overlaps(paragraph))
+}
+
+// What "clause (b)" means in a paragraph: the (b) that it's in, or else the nearest one.
+pub fn Outline.item_near(self, path: Str, paragraph: Span) -> Item? {
+  around = @items_around(paragraph.start)
+  if around.last_where(item => item.path.ends_with(path)) is some(own) { return own }
+
+  for _, outer in reverse around {
+    if @item_cited(@label(outer.span.start) + path, outer.span, paragraph) is some(item) {
+      return item
+    }
+  }
+
+  everywhere = Span { start: 0, end: (try @items.last()).span.end }
+  area = @around(paragraph.start).last()?.span else everywhere
+  @item_cited(@section_label(paragraph.start) + path, area, paragraph)
+}
+
+// Says where an offset is, as in "Section 4.2(a)(i)".
+pub fn Outline.label(self, offset: Size) -> Text {
+  path = items.innermost(@items, offset).map(at => @items[at].path) else ""
+  @section_label(offset) + path
+}
+
+fn Outline.section_label(self, offset: Size) -> Text {
+  before = @sections.partition_point(section => section.span.start <= offset)
+  if before == 0 { "Preamble" } else { @sections[before - 1].label }
 }

@@ -1,14 +1,22 @@
 // Reads the phrases that limit a definition, such as "for purposes of this Section".
-import ./headings
+import ./headings { Number }
+import ./items { Item }
+import ./markers
 import ./outline { Outline, Section }
 import ./span { Span }
 import ./tokens { Token, after_phrase, is_at }
 
-// A scope is unknown if its words don't point to one section of the draft.
+// A scope is unknown if its words don't point to one section or item of the draft.
 pub type Scope = general | limited(label: Text, span: Span) | unknown(Text)
 
 // Where a phrase is written. `paragraph` is its clause, with any list that completes that.
 pub data Setting { outline: read Outline, paragraph: Span, label: Str }
+
+// A reference to a section or an item. `path` has any markers, and `end` is the position after
+// them.
+data Citation { number: Number?, path: Text, end: Size }
+
+const joiners: [Str; 5] = ["and", "or", "through", "to", ","]
 
 const purposes: [Str; 4] = [
   "for purposes of",
@@ -49,11 +57,24 @@ pub fn at_start(words: [Token], setting: Setting) -> Scope? {
 
 // A meaning may mention any section, so only "for purposes of this Section" at its end limits it.
 pub fn at_end(meaning: [Token], setting: Setting) -> Scope? {
-  for at in max(meaning.size - 10, 0)..meaning.size {
+  // An item may end with "; and", and the markers of a reference aren't words.
+  end = if is_at(meaning, meaning.size - 1, ["and", "or"]) {
+    meaning.size - 1
+  } else {
+    meaning.size
+  }
+
+  unmarked = List.filled_by(end, at => at).filter(at => not is_in_marker(meaning, at))
+  last = unmarked.last_items(10)
+  for number, at in last {
     reference = after_phrase(meaning, at, purposes) else continue
     is_exception = is_at(meaning, at - 1, ["except", "not", "save", "than"])
     is_last = meaning[reference..].size >= 2
-      and meaning[reference + 2..].all(word => not word.is_lowercase() or word.text == "only")
+      and last[number..].all(
+        later => later < reference + 2
+          or not meaning[later].is_lowercase()
+          or meaning[later].text == "only"
+      )
     if is_at(meaning, reference, ["this"]) and is_last and not is_exception {
       return resolve(meaning[reference..], setting)
     }
@@ -62,23 +83,40 @@ pub fn at_end(meaning: [Token], setting: Setting) -> Scope? {
   none
 }
 
+fn is_in_marker(words: [Token], at: Size) -> Bool {
+  any back in 0..markers.size { markers.at(words, at - back) is not none }
+}
+
+// Reads "Section 5.4", "Section 5.4(b)" or "clause (b)".
+fn citation_at(words: [Token], at: Size) -> Citation? {
+  number = headings.named_number(words, at)
+  (path, end) =
+    markers.path_at(words, if number is none { try markers.after_unit(words, at) } else { at + 2 })
+  if number is none and path.is_empty() { none } else { Citation { number, path, end } }
+}
+
 fn resolve(reference: [Token], setting: Setting) -> Scope? {
   is_this = is_at(reference, 0, ["this"])
   named = reference[if is_this { 1 } else { 0 }..]
   if is_at(named, 0, ["agreement", "deed"]) { return :general }
-  if is_at(named, 0, ["sections", "clauses", "articles"]) or names_another(named) {
+  if names_several(named) {
     if named.any(word => word.text == "Code" or word.text == "Act") { return none }
     return :unknown(tokens.spelling(several_sections(named)))
   }
 
-  if headings.named_number(named, 0) is some(number) {
+  if citation_at(named, 0) is some(cited) {
     // "Section 704 of the Code" says when a term is used, and not where.
-    of = named.find_where(word => word.is_word and word.text.size > 1 and word.is_lowercase())
-      else named.size
-    has_owner = is_at(named, of, ["of"]) and not named[..of].any(word => word.text == ",")
-    owner = if has_owner { resolve(named[of + 1..], setting) } else { :general }
-    from = (try owner).limit()?.start else setting.paragraph.start
-    return within(setting.outline.referred_to(number, from), number.title)
+    rest = named[cited.end..]
+    of = rest.find_where(word => word.is_word and word.text.size > 1 and word.is_lowercase())
+      else rest.size
+    has_owner = is_at(rest, of, ["of"]) and not rest[..of].any(word => word.text == ",")
+    owner = if has_owner { resolve(rest[of + 1..], setting) } else { :general }
+    written = tokens.spelling(named[..cited.end])
+    if has_owner and after_phrase(rest, of + 1, ["the definition"]) is not none and not is_this {
+      return :unknown(written)
+    }
+
+    return cited.scope(if is_this { owner else :general } else { try owner }, written, setting)
   }
 
   if not is_this { return none }
@@ -88,31 +126,86 @@ fn resolve(reference: [Token], setting: Setting) -> Scope? {
 
   unit = try named.first()
   rank = try headings.rank_named(unit)
-  section: Section? = if unit.is_one_of(["subsection"]) {
-    setting.outline.around(setting.paragraph.start).last()
-  } else {
-    setting.outline.enclosing(rank, setting.paragraph.start)
+  here = setting.paragraph.start
+  if not unit.is_one_of(["subsection"]) {
+    return within(setting.outline.enclosing(rank, here), "this {unit.text}")
   }
 
-  within(section, "this {unit.text}")
+  if setting.outline.items_around(here).first() is some(item) { return within_item(item, setting) }
+  within(setting.outline.around(here).last(), "this {unit.text}")
 }
 
-// Whether a reference goes on to a second section, as "Section 4 and Section 5" does.
-fn names_another(named: [Token]) -> Bool {
-  headings.named_number(named, 0) is not none
-    and is_at(named, 2, ["and", "or", "through", "to", ","])
-    and (headings.named_number(named, 3) is not none
-      or (named.get(3) is some(next) and next.is_number()))
+// `owner` is what follows "of", as in "Section 2 of Schedule A" or "clause (i) of Section 5.4(b)".
+fn Citation.scope(self, owner: Scope, written: Str, setting: Setting) -> Scope {
+  if owner is :unknown(_) and not @path.is_empty() { return owner }
+
+  (sections, paragraph) = (setting.outline, setting.paragraph)
+  if @number is some(number) {
+    section = sections.referred_to(number, owner.limit()?.start else paragraph.start)
+    if @path.is_empty() { return within(section, number.title) }
+
+    item = if section is some(found) {
+      sections.item_cited(found.label + @path, found.span, paragraph)
+    } else {
+      none
+    }
+
+    return if item is some(found) {
+      within_item(found, setting)
+    } else {
+      :unknown(number.title + @path)
+    }
+  }
+
+  near = sections.item_near(@path, paragraph)
+  item = if owner is :limited(label, area) {
+    sections.item_cited(label + @path, area, paragraph)
+      else if near is some(found) and area.has(found.span.start) { near } else { none }
+  } else {
+    near
+  }
+
+  if item is some(found) { within_item(found, setting) } else { :unknown(written) }
+}
+
+// Whether a reference goes on to a second place, as "Section 4 and Section 5" and "clause (a) or
+// (b)" do.
+fn names_several(named: [Token]) -> Bool {
+  if is_at(named, 0, ["sections", "clauses", "articles"]) { return true }
+  if markers.at(named, 1) is not none and markers.is_plural_unit(named[0]) { return true }
+
+  first = citation_at(named, 0) else return false
+  if not is_at(named, first.end, joiners) { return false }
+
+  next = first.end + if is_at(named, first.end + 1, ["and", "or"]) { 2 } else { 1 }
+  if citation_at(named, next) is not none or (named.get(next) is some(word) and word.is_number()) {
+    return true
+  }
+
+  // After a comma, a marker may just begin a list of definitions.
+  (path, end) = markers.path_at(named, next)
+  not (first.path.is_empty() or path.is_empty())
+    and (named[next - 1].text != "," or is_at(named, end, joiners))
 }
 
 // The words of a reference to several sections.
 fn several_sections(named: [Token]) -> [Token] {
-  end = named.find_where(
-    word => word.is_quote()
-      or (word.is_lowercase()
-        and not word.is_one_of(["and", "or", "through", "to", "sections", "clauses", "clause"]))
-  ) else named.size
+  var end = 0
+  while named.get(end) is some(word)
+      and not word.is_quote()
+      and (not word.is_lowercase()
+        or word.is_one_of(joiners)
+        or markers.is_plural_unit(word)
+        or markers.after_unit(named, end) is not none
+        or is_in_marker(named, end)) {
+    end += 1
+  }
+
   if is_at(named, end - 1, [","]) { named[..end - 1] } else { named[..end] }
+}
+
+fn within_item(item: Item, setting: Setting) -> Scope {
+  :limited(setting.outline.label(item.span.start), item.span)
 }
 
 fn within(section: Section?, written: Str) -> Scope {
