@@ -69,3 +69,21 @@ test "a signpost points into this draft" {
   ].map(place => definitions_in("“Fund” has the meaning given in {place}.")[0].is_signpost)
   expect signposts == [true, true, true, false, false]
 }
+
+test "a meaning or a lead-in takes in the items below its own, and no others" {
+  expect meanings("(a) It has:\n(i) costs; and\n(ii) “Fee” means 2%;\n(b) It ends.") == "Fee=2%;"
+  expect meanings("(h) “Cause” means:\n(i) fraud; or\n(ii) theft.")
+    == "Cause=(i) fraud; or\n(ii) theft."
+  expect meanings("(a) It ends.\n“Cause” means:\n(i) fraud.\n(b) It pays.") == "Cause=(i) fraud."
+
+  expect limits(
+    "4. Fees\n(a) One:\n(i) In this clause (i):\n(A) “Fee” means 2%.\n(b) “Cost” means price."
+  ) == "Fee in Section 4(a)(i)|Cost"
+  expect limits("4. Fees\n(h) In this clause (h):\n(i) “Fee” means 2%;\n(ii) “Cost” means price.")
+    == "Fee in Section 4(h)|Cost in Section 4(h)"
+}
+
+test "a lead-in still holds after one that's nested in its list" {
+  text = "4. Fees\n(a) In this subsection:\n(i) In this clause (i):\n(A) “Fee” means 2%.\n(ii) “Cost” means price."
+  expect limits(text) == "Fee in Section 4(a)(i)|Cost in Section 4(a)"
+}
