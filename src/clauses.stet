@@ -201,14 +201,3 @@ pub fn Clause.introduces_list(self, words: [Token]) -> Bool {
 pub fn position_at(clauses: [Clause], offset: Size) -> Size? {
   Size.of(clauses.partition_point(clause => clause.span.start <= offset) - 1)
 }
-
-// Whether one item's marker comes straight after another's, as "(b)" does after "(a)".
-pub fn is_next_marker(marker: Str, next: Str) -> Bool {
-  numerals = ["(i)", "(ii)", "(iii)", "(iv)", "(v)", "(vi)", "(vii)", "(viii)", "(ix)", "(x)"]
-  if numerals.find(marker) is some(at) and numerals.get(at + 1) == next { return true }
-
-  match (marker.bytes, next.bytes) {
-    ([_, one, _], [_, other, _]) => Int(other) == Int(one) + 1
-    else => marker.is_empty() and next.is_empty()
-  }
-}

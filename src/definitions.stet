@@ -32,13 +32,12 @@ pub fn find(words: [Token], clauses: [Clause], outline: Outline) -> List<Definit
     clause => clause.sentences(words).flat_map(sentence => wording.namings(words, sentence))
   )
   reader = Reader { words, clauses, outline, namings }
-  var found = List<Definition>(), lead_in: (Clause, Scope)? = none
+  var found = List<Definition>(), lead_ins = List<(Clause, Scope)>()
   for at, clause in clauses {
-    if lead_in is some((leader, _)) and not reader.is_listed_under(leader, at) { lead_in = none }
-
-    inherited = lead_in?.1 else :general
+    lead_ins.retain(lead_in => reader.is_listed_under(lead_in.0, at))
+    inherited = lead_ins.last()?.1 else :general
     for naming in namings[at] { found.push(reader.definition(at, naming, inherited)) }
-    if reader.lead_in_scope(at) is some(scope) { lead_in = (clause, scope) }
+    if reader.lead_in_scope(at) is some(scope) { lead_ins.push((clause, scope)) }
   }
 
   found
@@ -124,19 +123,19 @@ fn Reader.completes(self, leader: Size, at: Size) -> Bool {
   if clause.is_entry(@words) { return false }
 
   match clause.opening {
-    :numbered(_) | :item(_) => is_nested(@clauses[leader], clause)
+    :numbered(_) | :item(_) => @is_nested(@clauses[leader], clause)
     :plain => @words[clause.tokens.start].is_lowercase()
       or is_at(@words, clause.tokens.start - 1, [":", "means"])
   }
 }
 
 // Whether a numbered clause or an item is below `leader`, and isn't the next one at its level.
-fn is_nested(leader: Clause, clause: Clause) -> Bool {
+fn Reader.is_nested(self, leader: Clause, clause: Clause) -> Bool {
   match (leader.opening, clause.opening) {
     (:numbered(outer), :numbered(inner)) => outline.encloses(outer, inner)
     (_, :numbered(_)) => false
-    (:item(outer), :item(inner)) => not clauses.is_next_marker(outer, inner)
-    else => true
+    (:item(outer), :item(inner)) if outer.is_empty() and inner.is_empty() => false
+    else => @outline.items_around(leader.span.start).all(item => item.span.has(clause.span.start))
   }
 }
 
@@ -156,6 +155,6 @@ fn Reader.is_listed_under(self, leader: Clause, at: Size) -> Bool {
   if clause.opening is :plain {
     clause.is_entry(@words) or @words[clause.tokens.start].is_lowercase()
   } else {
-    is_nested(leader, clause)
+    @is_nested(leader, clause)
   }
 }
