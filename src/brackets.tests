@@ -1,0 +1,60 @@
+// Definitions in brackets, as counsel sees them.
+import ./analysis { Analysis }
+import ./problems
+import ./reach
+import ./unfolding { Unfolding }
+
+fn fees(commitment: Str) -> Analysis {
+  Analysis("""
+    1. "Commitment" means {commitment}.
+    2. The fund shall pay an annual fee (the "Management Fee") equal to 2% of Commitments.
+    3. The Management Fee is paid quarterly.
+    """)
+}
+
+fn meanings(terms: Analysis) -> List<Text> {
+  terms.definitions.map(each => "{each.name}={each.meaning.of(terms.text)}")
+}
+
+test "a meaning runs on past its brackets to its rate" {
+  terms = fees("the amount subscribed")
+  found = reach.find(terms, 0)
+  expect found.contacts.map(contact => terms.place(contact.use.clause))
+    == ["Section 2", "Section 3"]
+  expect found.entry(1, terms).lines[1] == "Through Management Fee → Commitment"
+  expect terms.use_counts() == [1, 1] and problems.find(terms).is_empty()
+
+  var unfolding = Unfolding(1, terms.uses[1].span)
+  fee = " ⟦The fund shall pay an annual fee (the \"Management Fee\") equal to 2% of Commitments"
+  expect unfolding.pieces(terms).map(piece => piece.text[..]).join("") == "{fee}⟧"
+  expect unfolding.deepen(terms)
+  expect unfolding.pieces(terms).map(piece => piece.text[..]).join("")
+    == "{fee} ⟦the amount subscribed⟧⟧"
+}
+
+test "a circle may pass through a meaning that runs on" {
+  terms = fees("the amount subscribed less the Management Fee")
+  expect problems.find(terms).map(problem => problem.entry(terms).lines[0])
+    == ["Commitment → Management Fee → Commitment"]
+}
+
+test "any other meaning stops at its brackets" {
+  terms = Analysis("""
+    1. Each holder (a "Partner") shall pay its Drawdown.
+    2. "Drawdown" means a sum due from a Partner.
+    """)
+  expect meanings(terms)[0] == "Partner=Each holder" and problems.find(terms).is_empty()
+}
+
+test "a second name takes its meaning through the closing bracket" {
+  terms = Analysis("""
+    1. The investors listed below (the "Limited Partners" and, together with the General Partner, the "Partners") agree. "General Partner" means the manager.
+    2. The Partners and the Limited Partners vote.
+    """)
+  expect meanings(terms) == [
+    "Limited Partners=The investors listed below",
+    "Partners=The investors listed below (the \"Limited Partners\" and, together with the General Partner, the \"Partners\")",
+    "General Partner=the manager.",
+  ]
+  expect terms.use_counts() == [1, 1, 1] and problems.find(terms).is_empty()
+}
