@@ -15,7 +15,8 @@
 2. A section's own definition outranks the general one within that section, and nowhere else.
 3. Every circular definition is shown with its full chain, and no chain is made up.
 4. Unfolding a term, or any other kind of reading, never changes my draft.
-5. When I ask what a definition reaches, no clause is left out, however indirectly it's reached.
+5. When I ask what a definition reaches, no clause is left out, however indirectly it's reached,
+   and through meanings in brackets too.
 6. My work isn't lost: what's saved is exactly what I wrote, and nothing is discarded or
    overwritten without my say.
 7. Every place that I'm shown is one that I could cite, and the words are there.
@@ -43,7 +44,8 @@
   quotes in brackets or "referred to as" after its meaning. "Means" needs no quotes. Terms in lower
   case aren't tracked.
 - A definition that opens a paragraph has the whole paragraph as its meaning, and any other has its
-  sentence. Both take in a list that completes them. One in brackets has the words before it.
+  sentence. Both take in a list that completes them. One in brackets has the words before it,
+  back to any earlier name in its sentence, and may run on as README.md says.
 - A limit is "for purposes of", "as used in" or "in", and then this or a numbered Section, Article or
   Schedule, or this subsection, paragraph or definition. One that introduces a list limits the list.
 - A limit may name an item: "Section 5.4(b)(i)", "this clause (b)" or "clause (i) of Section 5.4(b)".

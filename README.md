@@ -34,6 +34,15 @@ Definitions can be worded in the usual ways, with straight, curly or single quot
     3. For purposes of this Section, "Business Day" means any day.
     (b) For purposes of this clause (b), "Business Day" means a Monday.
 
+A term in brackets means the words before them, and a second name in the same brackets takes its
+meaning through the closing bracket. Wording can't always show where such a meaning ends, so there's
+one simple rule. If the closing bracket is followed, after an optional comma, by "equal to", "in an
+amount", "at a rate", "at the rate", "calculated", "computed", "determined", "consisting of",
+"commencing" or "beginning", the meaning runs on to the end of its sentence, with any list that
+completes it:
+
+    4. The fund shall pay an annual fee (the "Management Fee") equal to 2% of Commitments.
+
 An item is cited with the items around it, as in Section 5.4(b)(i)(A). Only the markers show how
 items nest, so an (i) straight after (h) is taken as the next letter unless (ii) follows it, and a
 lone (i) under (h) is cited as a letter. Likewise (v) after (u) is a letter unless (vi) follows, and

@@ -4,7 +4,7 @@ import ./headings
 import ./outline { Outline }
 import ./scopes { Scope, Setting }
 import ./span { Span }
-import ./tokens { Token, is_at }
+import ./tokens { Token, follows_period, is_at }
 import ./wording { Naming }
 
 // `name_span` and `meaning` are spans of the draft. A signpost only says that its term is defined
@@ -111,7 +111,8 @@ fn Reader.meaning_end(self, at: Size, naming: Naming) -> Size {
 // The position after a clause and the clauses that complete its last sentence.
 fn Reader.list_end(self, at: Size) -> Size {
   var last = at
-  if not is_at(@words, @clauses[at].tokens.end - 1, ["."]) {
+  end = @clauses[at].tokens.end
+  if not (is_at(@words, end - 1, ["."]) or follows_period(@words, end)) {
     while last + 1 < @clauses.size and @completes(at, last + 1) { last += 1 }
   }
 

@@ -87,3 +87,10 @@ test "a lead-in still holds after one that's nested in its list" {
   text = "4. Fees\n(a) In this subsection:\n(i) In this clause (i):\n(A) “Fee” means 2%.\n(ii) “Cost” means price."
   expect limits(text) == "Fee in Section 4(a)(i)|Cost in Section 4(a)"
 }
+
+test "a meaning in brackets takes in a list only if it runs on into it" {
+  expect meanings("Buyers (the “Investors” and the “Parties”)\n\n(a) pay.")
+    == "Investors=Buyers|Parties=Buyers (the “Investors” and the “Parties”)"
+  expect meanings("A sum (the “Fee”) equal to 2% (net.)\n(a) It is due.")
+    == "Fee=A sum (the “Fee”) equal to 2% (net.)"
+}

@@ -5,8 +5,9 @@ import ./span { Span }
 import ./tokens { Token, after_phrase, is_at }
 
 // A term that's stated comes before its meaning: “Fund” means Acme LP. One that's inline comes
-// after it: Acme LP (the “Fund”).
-pub type Style = stated | inline
+// after it: Acme LP (the “Fund”). One that's embedded has its meaning on both sides: a fee (the
+// “Fee”) equal to 2%.
+pub type Style = stated | inline | embedded
 
 // `lead` is what comes before the term in its sentence. A stated term's meaning is taken here to
 // end with the sentence, or at the next term that's stated in it.
@@ -25,12 +26,21 @@ const borrowing_verbs: [Str; 5] = [
 
 const open_verbs: [Str; 3] = ["includes", "include", "refers to"]
 
+// After a name's brackets, these carry its meaning on to the end of the sentence.
+const sequels: [Str; 10] = [
+  "equal to", "in an amount", "at a rate", "at the rate", "calculated", "computed", "determined",
+  "consisting of", "commencing", "beginning",
+]
+
 pub fn namings(draft: [Token], sentence: Span) -> List<Naming> {
   words = draft[..sentence.end]
   var found = List<Naming>(), brackets = List<Size>(), at = sentence.start
 
   // An inline term's meaning goes back no further than the term before it.
   var floor = sentence.start
+
+  // The positions in `found` of the terms whose brackets are still open.
+  var unclosed = List<Size>()
   while at < sentence.end {
     lead = Span { start: sentence.start, end: at }
     if statement_at(words, lead) is some((names, meaning_start)) {
@@ -44,16 +54,20 @@ pub fn namings(draft: [Token], sentence: Span) -> List<Naming> {
       bracket = brackets.last() else at
       is_first = not (found.last() is some(last) and last.name.start > bracket)
       meaning = Span { start: min(floor, bracket), end: if is_first { bracket } else { at } }
+      if not brackets.is_empty() { unclosed.push(found.size) }
       found.push(Naming { style: :inline, name, lead, meaning })
       at = end
     } else {
       if words[at].text == "(" { brackets.push(at) }
-      if words[at].text == ")"
-          and brackets.pop() is some(bracket)
-          and found.last() is some(last)
-          and last.style is :inline
-          and last.name.start > bracket {
-        floor = skip(words, at + 1, [",", ";", "and"])
+      if words[at].text == ")" and brackets.pop() is some(bracket) {
+        if found.last() is some(last) and last.style is not :stated and last.name.start > bracket {
+          floor = skip(words, at + 1, [",", ";", "and"])
+        }
+
+        while unclosed.last() is some(number) and found[number].name.start > bracket {
+          found[number].close_brackets(words, Span { start: bracket, end: at + 1 })
+          _ = unclosed.pop()
+        }
       }
 
       at += 1
@@ -61,6 +75,17 @@ pub fn namings(draft: [Token], sentence: Span) -> List<Naming> {
   }
 
   found
+}
+
+// Settles where an inline term's meaning ends. `words` end with its sentence.
+fn Naming.close_brackets(edit self, words: [Token], brackets: Span) {
+  next = if is_at(words, brackets.end, [","]) { brackets.end + 1 } else { brackets.end }
+  if after_phrase(words, next, sequels) is not none {
+    @style = :embedded
+    @meaning = Span { start: @meaning.start, end: words.size }
+  } else if @meaning.end > brackets.start {
+    @meaning = Span { start: @meaning.start, end: brackets.end }
+  }
 }
 
 // Whether a term is stated at the start of its sentence, as in a list of definitions.

@@ -33,7 +33,7 @@ expect read("Acme LP (the “Fund”) and Bolt Ltd (“Manager”) agree.")
   == "Fund=Acme LP|Manager=Bolt Ltd"
 
 expect read("Buyers (each an “Investor” and, with us, the “Parties”) agree.")
-  == "Investor=Buyers|Parties=Buyers (each an “Investor” and, with us, the"
+  == "Investor=Buyers|Parties=Buyers (each an “Investor” and, with us, the “Parties”)"
 
 expect read("That sum is referred to as the “Reserve.”") == "Reserve=That sum is referred to as the"
 
@@ -42,3 +42,12 @@ expect read("It is risky (see “Risk Factors”).") == ""
 expect read("This means that it pays.") == ""
 expect read("Electronic means of delivery will do.") == ""
 expect read("“control” means power.") == ""
+
+test "only a name's own brackets decide whether its meaning runs on" {
+  expect read("A sum (less tax (the “Tax”)) equal to 2%.") == "Tax=A sum (less tax"
+  expect read("A sum (the “Fee”, net (of tax)) equal to 2%.")
+    == "Fee=A sum (the “Fee”, net (of tax)) equal to 2%."
+  expect read("A sum (the “Fee”) (net) equal to 2%.") == "Fee=A sum"
+  expect read("A sum (the “Fee”) equal to cash (the “Base”) is due.")
+    == "Fee=A sum (the “Fee”) equal to cash (the “Base”) is due.|Base=equal to cash"
+}
