@@ -58,3 +58,15 @@ test "a second name takes its meaning through the closing bracket" {
   ]
   expect terms.use_counts() == [1, 1, 1] and problems.find(terms).is_empty()
 }
+
+test "a second name that's the first one's plural keeps what it adds" {
+  terms = Analysis("""
+    1. "Manager" means the adviser.
+    2. The buyers (each a "Party" and, together with the Manager, the "Parties") agree.
+    3. Each Party pays.
+    4. The Parties vote.
+    """)
+  expect reach.find(terms, 0).contacts.map(contact => terms.place(contact.use.clause))
+    == ["Section 2", "Section 4"]
+  expect problems.find(terms).is_empty()
+}
