@@ -46,6 +46,8 @@
 - A definition that opens a paragraph has the whole paragraph as its meaning, and any other has its
   sentence. Both take in a list that completes them. One in brackets has the words before it,
   back to any earlier name in its sentence, and may run on as README.md says.
+- A plural beside its singular isn't a second definition, unless it adds a capitalized word:
+  (each a “Party” and, with the Manager, the “Parties”).
 - A limit is "for purposes of", "as used in" or "in", and then this or a numbered Section, Article or
   Schedule, or this subsection, paragraph or definition. One that introduces a list limits the list.
 - A limit may name an item: "Section 5.4(b)(i)", "this clause (b)" or "clause (i) of Section 5.4(b)".

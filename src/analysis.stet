@@ -38,7 +38,7 @@ pub fn Analysis.new(text: Str) -> Analysis {
   sections = Outline(words, parts, text.size)
   written = definitions.find(words, parts, sections)
   var is_known = mark_names(words, written)
-  defined = without_repeats(written)
+  defined = without_repeats(written, words, is_known)
   terms = Lexicon(defined)
   listed = names_note.listed(words, parts)
 
@@ -128,7 +128,7 @@ fn mark_names(words: [Token], written: [Definition]) -> List<Bool> {
 }
 
 // Leaves out a signpost to a definition that's there, and the plural in “Unit” or “Units” means.
-fn without_repeats(written: [Definition]) -> List<Definition> {
+fn without_repeats(written: [Definition], words: [Token], is_name: [Bool]) -> List<Definition> {
   var given = Set<Text>(), kept = List<Definition>()
   for definition in written {
     if not definition.is_signpost {
@@ -142,10 +142,18 @@ fn without_repeats(written: [Definition]) -> List<Definition> {
     is_twin = kept.last() is some(last)
       and last.meaning.start == definition.meaning.start
       and forms.inflections(key).has(forms.name_key(last.name))
+      and not adds_a_term(definition, last, words, is_name)
     if not is_answered and not is_twin { kept.push(definition) }
   }
 
   kept
+}
+
+// In (each a “Party” and, with the Manager, the “Parties”), the plural says more than the singular.
+fn adds_a_term(second: Definition, first: Definition, words: [Token], is_name: [Bool]) -> Bool {
+  start = words.partition_point(word => word.start < first.meaning.end)
+  end = words.partition_point(word => word.start < second.meaning.end)
+  any at in start..end { words[at].is_capitalized() and not is_name[at] }
 }
 
 fn overlapping(uses: [Use], span: Span) -> [Use] {
