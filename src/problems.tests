@@ -66,3 +66,12 @@ test "an (i) after (h) is the next letter unless (ii) follows it, and likewise (
   expect listed("{text}({letter}) It ends.") == ["{missing}({marker})."]
   expect listed("{text}({numeral}) It ends.") == ["{missing}({before})({marker})."]
 }
+
+test "formal words aren't missing terms" {
+  text = """
+    NOW, THEREFORE, the parties agree as follows:
+    1. It pays the NAV.
+    IN WITNESS WHEREOF, the parties have signed.
+    """
+  expect listed(text) == ["Missing: NAV | Not defined, but used in Section 1."]
+}
