@@ -75,3 +75,28 @@ test "formal words aren't missing terms" {
     """
   expect listed(text) == ["Missing: NAV | Not defined, but used in Section 1."]
 }
+
+test "a formal phrase adds no problem to a sentence, and hides none" {
+  phrase =
+    each("NOW, THEREFORE", "NOW THEREFORE", "IN WITNESS WHEREOF", "FOR VALUE RECEIVED", "RESOLVED")
+  rest = each("the Fund pays", "Fund pays", "NAV is due", "it pays the NAV at Cost", "THAT it pays")
+  before = each("", "(a) ", "It is ")
+  terms =
+    "1. In this Section, “Value” means a Fund. It has Value.\n2. “Fund” means one.\n3. Terms\n"
+  expect listed("{terms}{before}{phrase}{each(", ", ": ")}{rest}.")
+    == listed("{terms}{before}so, {rest}.")
+}
+
+test "a formal phrase needs no comma after it" {
+  expect listed(
+    "RESOLVED THAT it pays. {each("FURTHER RESOLVED", "RESOLVED FURTHER")}, that it waits."
+  ) == []
+  expect listed("NOW, THEREFORE, BE IT RESOLVED that it pays.") == []
+  expect listed("FOR VALUE RECEIVED Acme Trust pays.")
+    == ["Missing: Acme Trust | Not defined, but used in Preamble."]
+}
+
+test "the words of a formal phrase may still be missing elsewhere" {
+  word = each("NOW", "WITNESS", "Value Received", "Resolved Claim")
+  expect listed("It pays the {word}.") == ["Missing: {word} | Not defined, but used in Preamble."]
+}
