@@ -70,6 +70,8 @@
 - A capitalized phrase is missing unless it's such a name, a month, a weekday, a cross-reference, a
   heading or a passage in capitals. One word at the start of a sentence counts only if it's also
   capitalized in the middle of one.
+- NOW, THEREFORE (with or without its comma), IN WITNESS WHEREOF, FOR VALUE RECEIVED and RESOLVED
+  (with or without FURTHER) are neither missing nor uses of a term, if they're in capitals.
 - Each circular definition is in at least one chain that's shown. Where circles are tangled, mending
   one may bring another to light.
 - An unfolding opens each definition once, at the first level where it's met, and marks a circle

@@ -100,11 +100,14 @@ fn only_names(text: Str, term: Span, definition: Definition) -> Bool {
   follows_this or (is_named_after and phrases.capitalized(before).last()?.end == before.size)
 }
 
+// A formal phrase counts as a name, since "FOR VALUE RECEIVED" is no use of the term "Value".
 fn proper_names(words: [Token], terms: Lexicon, listed: Set<Text>) -> List<Span> {
-  phrases.capitalized(words).filter_map(run => {
+  names = phrases.capitalized(words).filter_map(run => {
     if listed.has(forms.key(words[run.start..run.end])) { return run }
     phrases.proper_name(words, run, key => terms.has(key))
   })
+
+  (phrases.formal(words) + names).sorted_by(name => name.start)
 }
 
 fn use_of(found: Match, words: [Token], number: Size, clause: Clause) -> Use {

@@ -19,7 +19,9 @@ pub fn sightings(sentence: [Token], is_known: [Bool], clause: Size) -> List<Sigh
   // Capitals tell nothing where every word has them.
   if not sentence.any(word => word.is_lowercase()) { return [] }
 
-  joined_by_of(sentence, is_known).filter_map(run => {
+  formal = phrases.formal(sentence)
+  joined_by_of(sentence, is_known).filter_map(whole => {
+    run = try after_formal_words(sentence, whole, formal)
     phrase = try undefined(sentence, is_known, run, clause)
     is_first =
       is_at(sentence, run.start - 1, [":"]) or not sentence[..run.start].any(word => word.is_word)
@@ -53,13 +55,25 @@ fn joined_by_of(sentence: [Token], is_known: [Bool]) -> List<Span> {
   runs
 }
 
+// Formal words may run into a term, as in "FOR VALUE RECEIVED Borrower promises".
+fn after_formal_words(sentence: [Token], run: Span, formal: [Span]) -> Span? {
+  phrase = formal.last_where(each => each.overlaps(run)) else return run
+  if phrase.end >= run.end or is_title(sentence[run.start..run.end]) { return none }
+
+  rest = try phrases.capitalized(sentence[phrase.end..run.end]).first()
+  Span { start: phrase.end + rest.start, end: run.end }
+}
+
+fn is_title(words: [Token]) -> Bool {
+  words.count(word => word.text.size > 1) > 2 and not words.any(has_small_letters)
+}
+
 fn undefined(sentence: [Token], is_known: [Bool], run: Span, clause: Size) -> Phrase? {
   words = sentence[run.start..run.end]
   is_label = words is [only]
     and (only.text.size == 1 or only.text.bytes.all(byte => byte is 'I' | 'V' | 'X'))
   is_covered = every at in run.start..run.end { is_known[at] or not sentence[at].is_word }
-  is_title = words.count(word => word.text.size > 1) > 2 and not words.any(has_small_letters)
-  if is_label or is_title or is_covered { return none }
+  if is_label or is_title(words) or is_covered { return none }
 
   Phrase { name: tokens.spelling(words), key: forms.key(words), span: tokens.extent(words), clause }
 }

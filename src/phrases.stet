@@ -27,6 +27,11 @@ const company_endings: [Str; 14] = [
   "N . A", "N . V",
 ]
 
+const formal_phrases: [Str; 6] = [
+  "NOW , THEREFORE", "NOW THEREFORE", "IN WITNESS WHEREOF", "FOR VALUE RECEIVED",
+  "RESOLVED FURTHER", "RESOLVED",
+]
+
 fn words_of(text: Str) -> List<Text> { text.words().map(word => copy word) }
 
 // Returns each run of capitalized words, without a word such as "Each" that opens it.
@@ -45,6 +50,22 @@ pub fn capitalized(words: [Token]) -> List<Span> {
   }
 
   runs
+}
+
+// Returns each phrase such as "IN WITNESS WHEREOF". It has to be in capitals, since a "Resolved
+// Claim" may well be a term.
+pub fn formal(words: [Token]) -> List<Span> {
+  var found = List<Span>()
+  for start, word in words {
+    if not word.is_capitalized() { continue }
+
+    end = after_phrase(words, start, formal_phrases) else continue
+    if words[start..end].all(each => each.text == each.text.upper_ascii()) {
+      found.push(Span { start, end })
+    }
+  }
+
+  found
 }
 
 fn is_opener(word: Token) -> Bool { openers.has(word.text.lower_ascii()) }
