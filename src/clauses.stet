@@ -9,8 +9,9 @@ import ./wording
 pub type Opening = numbered(Number) | item(Text) | plain
 
 // `tokens` and `body` are positions among the draft's tokens. The body is what follows the number
-// and the caption, so it's empty in a heading.
-pub data Clause { opening: Opening, span: Span, tokens: Span, body: Span }
+// and the caption, so it's empty in a heading. An entry opens by stating a term, as in a list of
+// definitions.
+pub data Clause { opening: Opening, span: Span, tokens: Span, body: Span, is_entry: Bool }
 
 pub fn split(words: [Token]) -> List<Clause> {
   var clauses = List<Clause>(), start = 0
@@ -52,11 +53,13 @@ fn clause_from(words: [Token], start: Size, earlier: [Clause]) -> Clause {
   }
 
   is_title = opening is :plain and is_title(words[start..end])
+  body = Span { start: if is_title { end } else { min(after_caption, end) }, end }
   Clause {
     opening,
     span: tokens.extent(words[start..end]),
     tokens: Span { start, end },
-    body: Span { start: if is_title { end } else { min(after_caption, end) }, end },
+    body,
+    is_entry: opens_with_term(words, body),
   }
 }
 
@@ -184,11 +187,10 @@ pub fn Clause.sentences(self, words: [Token]) -> List<Span> {
   found
 }
 
-// An entry opens by stating a term, as in a list of definitions.
-pub fn Clause.is_entry(self, words: [Token]) -> Bool {
-  @sentences(words).first() is some(sentence)
-    and wording.namings(words, sentence).first() is some(first)
-    and first.opens_sentence(words)
+fn opens_with_term(words: [Token], body: Span) -> Bool {
+  var end = min(body.start + 1, body.end)
+  while end < body.end and not follows_period(words, end) { end += 1 }
+  wording.opens_with_term(words, Span { start: body.start, end })
 }
 
 pub fn Clause.introduces_list(self, words: [Token]) -> Bool {

@@ -96,7 +96,7 @@ fn Reader.meaning_end(self, at: Size, naming: Naming) -> Size {
   if naming.style is :inline { return naming.meaning.end }
 
   var end = naming.meaning.end
-  if @clauses[at].is_entry(@words) and naming.opens_sentence(@words) {
+  if @clauses[at].is_entry and naming.opens_sentence(@words) {
     next = @namings[at].first_where(
       other => other.style is :stated
         and other.name.start >= end
@@ -121,7 +121,7 @@ fn Reader.list_end(self, at: Size) -> Size {
 
 fn Reader.completes(self, leader: Size, at: Size) -> Bool {
   clause = @clauses[at]
-  if clause.is_entry(@words) { return false }
+  if clause.is_entry { return false }
 
   match clause.opening {
     :numbered(_) | :item(_) => @is_nested(@clauses[leader], clause)
@@ -136,14 +136,14 @@ fn Reader.is_nested(self, leader: Clause, clause: Clause) -> Bool {
     (:numbered(outer), :numbered(inner)) => outline.encloses(outer, inner)
     (_, :numbered(_)) => false
     (:item(outer), :item(inner)) if outer.is_empty() and inner.is_empty() => false
-    else => @outline.items_around(leader.span.start).all(item => item.span.has(clause.span.start))
+    else => @outline.item_at(leader.span.start)?.span.has(clause.span.start) else true
   }
 }
 
 // The scope that a clause gives to a list of definitions below it: "In this Section:".
 fn Reader.lead_in_scope(self, at: Size) -> Scope? {
   clause = @clauses[at]
-  if not clause.introduces_list(@words) or clause.is_entry(@words) { return none }
+  if not clause.introduces_list(@words) or clause.is_entry { return none }
 
   last = try clause.sentences(@words).last()
   label = @outline.label(clause.span.start)
@@ -154,7 +154,7 @@ fn Reader.lead_in_scope(self, at: Size) -> Scope? {
 fn Reader.is_listed_under(self, leader: Clause, at: Size) -> Bool {
   clause = @clauses[at]
   if clause.opening is :plain {
-    clause.is_entry(@words) or @words[clause.tokens.start].is_lowercase()
+    clause.is_entry or @words[clause.tokens.start].is_lowercase()
   } else {
     @is_nested(leader, clause)
   }

@@ -94,3 +94,7 @@ test "a meaning in brackets takes in a list only if it runs on into it" {
   expect meanings("A sum (the “Fee”) equal to 2% (net.)\n(a) It is due.")
     == "Fee=A sum (the “Fee”) equal to 2% (net.)"
 }
+
+test "a sentence that states hundreds of terms is read promptly" {
+  expect definitions_in("“Fund” means RESOLVED\n".repeat(700)).size == 700
+}

@@ -85,8 +85,7 @@ fn Reader.add_item(edit self, at: Size, marker: Str) {
   } else {
     // A new list belongs to the clause that leads into it, or else to the latest item.
     is_led = at > 0 and not follows_period(@words, start)
-    is_in_entry =
-      is_led and @clauses[at - 1].opening is not :item(_) and @clauses[at - 1].is_entry(@words)
+    is_in_entry = is_led and @clauses[at - 1].opening is not :item(_) and @clauses[at - 1].is_entry
     if @open.last() is some(latest) {
       @extend(@open.size, if is_led { at - 1 } else { @found[latest.item].first }, at)
     }
@@ -102,13 +101,13 @@ fn Reader.add_item(edit self, at: Size, marker: Str) {
 fn Reader.add_paragraph(edit self, at: Size) {
   if @open.is_empty() { return }
 
-  is_entry = @clauses[at].is_entry(@words)
-  holder = @open.find_last_where(level => @is_listed_in(@found[level.item], at, is_entry))
+  holder = @open.find_last_where(level => @is_listed_in(@found[level.item], at))
   holders = holder.map(depth => depth + 1) else 0
   @extend(holders, at - 1, at)
 
   // Each definition in a list of them starts its lettering afresh.
-  if is_entry and @open[holders..].find_where(level => level.is_in_entry) is some(depth) {
+  if @clauses[at].is_entry
+      and @open[holders..].find_where(level => level.is_in_entry) is some(depth) {
     @open.truncate(holders + depth)
   }
 }
@@ -121,11 +120,11 @@ fn Reader.extend(edit self, count: Size, from: Size, to: Size) {
 }
 
 // Whether a paragraph is in a list that an item introduces.
-fn Reader.is_listed_in(self, item: Extent, at: Size, is_entry: Bool) -> Bool {
+fn Reader.is_listed_in(self, item: Extent, at: Size) -> Bool {
   if item.last + 1 != at { return false }
   if @clauses[at].opening is :item(_) { return true }
   if not @clauses[item.first].introduces_list(@words) { return false }
-  if is_entry { return @clauses[item.first + 1].is_entry(@words) }
+  if @clauses[at].is_entry { return @clauses[item.first + 1].is_entry }
 
   start = @clauses[at].tokens.start
   @words[start].is_lowercase() or is_at(@words, start - 1, [":", "—", ";", ",", "and", "or"])

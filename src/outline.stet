@@ -84,15 +84,20 @@ pub fn Outline.referred_to(self, number: Number, offset: Size) -> Section? {
   try matching.first()
 }
 
+// The innermost item that an offset is in.
+pub fn Outline.item_at(self, offset: Size) -> read Item? {
+  @items[try items.innermost(@items, offset)]
+}
+
 // The items that an offset is in, from the outermost.
 pub fn Outline.items_around(self, offset: Size) -> List<Item> {
   var found = List<Item>(), next = items.innermost(@items, offset)
   while next is some(at) {
-    found.insert(0, @items[at])
+    found.push(@items[at])
     next = @items[at].parent
   }
 
-  found
+  found.reversed()
 }
 
 // The item that's cited by a label, within an area. Several lists in a section may have the same
@@ -124,8 +129,8 @@ pub fn Outline.item_near(self, path: Str, paragraph: Span) -> Item? {
 
 // Says where an offset is, as in "Section 4.2(a)(i)".
 pub fn Outline.label(self, offset: Size) -> Text {
-  path = items.innermost(@items, offset).map(at => @items[at].path) else ""
-  @section_label(offset) + path
+  place = @section_label(offset)
+  if @item_at(offset) is some(item) { place + item.path } else { place }
 }
 
 fn Outline.section_label(self, offset: Size) -> Text {

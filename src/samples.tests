@@ -5,7 +5,8 @@ const pieces: List<Text> = [
   "\n", "\n\n", "\r\n", " ", ". ", ", ", ";", ":", "(", ")", "“", "”", "\"", "'", "-", "[", "]",
   "Fund", "Funds ", "Fee ", "Fund Fee ", "Société ", "the ", "of ", "and ", "this ", "L.P.", "Act ",
   "\n1. ", "\n1.1 ", "\n2. ", "\nArticle I\n", "\nSchedule A\n", "\n(a) ", "Section ", "1",
-  "\n“Fund” means ", "\n“Fee” means ", "“Fund Fee” means ", " means ", "(the “Fee”)",
+  "\n(h) ", "\n(i) ", "(i)", "\n(ii) ", "\n(b)", "\n• ", "clause ", "1.1", " equal to ",
+  "RESOLVED ", "\n“Fund” means ", "\n“Fee” means ", "“Fund Fee” means ", " means ", "(the “Fee”)",
   " has the meaning ", "In this Section, ", "for purposes of ", "\n\n[Names: ",
 ]
 

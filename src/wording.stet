@@ -24,6 +24,8 @@ const borrowing_verbs: [Str; 5] = [
   "is defined in",
 ]
 
+const term_leads: [Str; 2] = ["the", "term"]
+
 const open_verbs: [Str; 3] = ["includes", "include", "refers to"]
 
 // After a name's brackets, these carry its meaning on to the end of the sentence.
@@ -90,7 +92,16 @@ fn Naming.close_brackets(edit self, words: [Token], brackets: Span) {
 
 // Whether a term is stated at the start of its sentence, as in a list of definitions.
 pub fn Naming.opens_sentence(self, words: [Token]) -> Bool {
-  @style is :stated and words[@lead.start..@lead.end].all(word => word.is_one_of(["the", "term"]))
+  @style is :stated and words[@lead.start..@lead.end].all(word => word.is_one_of(term_leads))
+}
+
+// Whether a sentence's first naming would open it.
+pub fn opens_with_term(draft: [Token], sentence: Span) -> Bool {
+  words = draft[..sentence.end]
+  last = min(skip(words, sentence.start, term_leads), sentence.end - 1)
+  any at in sentence.start..=last {
+    statement_at(words, Span { start: sentence.start, end: at }) is not none
+  }
 }
 
 fn skip(words: [Token], from: Size, unwanted: [Str]) -> Size {
