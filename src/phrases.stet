@@ -57,16 +57,16 @@ pub fn capitalized(words: [Token]) -> List<Span> {
 pub fn formal(words: [Token]) -> List<Span> {
   var found = List<Span>()
   for start, word in words {
-    if not word.is_capitalized() { continue }
+    if not is_in_capitals(word) { continue }
 
     end = after_phrase(words, start, formal_phrases) else continue
-    if words[start..end].all(each => each.text == each.text.upper_ascii()) {
-      found.push(Span { start, end })
-    }
+    if words[start..end].all(is_in_capitals) { found.push(Span { start, end }) }
   }
 
   found
 }
+
+fn is_in_capitals(word: Token) -> Bool { not word.text.bytes.any(byte => byte is 'a'..='z') }
 
 fn is_opener(word: Token) -> Bool { openers.has(word.text.lower_ascii()) }
 
