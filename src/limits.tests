@@ -143,3 +143,12 @@ test "where several lists have the same markers, a limit is to the one that it's
   expect Analysis("{lists}(b) two.\n2. In Section 1(b), “Day” means one.").definitions[2].scope
     == :unknown("Section 1(b)")
 }
+
+test "a limit is kept after a marker in the middle of a line" {
+  definition = "For purposes of this Section 2(a), “Day” means one."
+  expect Analysis("2. Terms\n(a) Days. (i) {definition}").title(0) == "Day (Section 2(a))"
+  expect Analysis("2. It pays. It waits. (a) {definition}").definitions[0].scope
+    == :unknown("Section 2(a)")
+  expect Analysis("2. Notice periods. (a) {definition}\n(b) It ends.").title(0)
+    == "Day (Section 2(a))"
+}
