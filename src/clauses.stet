@@ -31,7 +31,7 @@ fn clause_from(words: [Token], start: Size, earlier: [Clause]) -> Clause {
   while end < words.size {
     // An item may directly follow its section's number or caption, or its parent's marker.
     may_share_line = match opening {
-      :numbered(_) => end == after_caption
+      :numbered(_) => end == after_caption or follows_plain_caption(words, after_opening, end)
       :item(_) => end == after_opening
       :plain => false
     }
@@ -114,6 +114,15 @@ fn begins_clause(words: [Token], at: Size, is_wrapped: Bool) -> Bool {
     :plain if words[at].is_quote() => follows_pause(words, at)
     :plain => follows_period(words, at) and not is_wrapped
   }
+}
+
+// The caption of "5.4 Notice periods. (a) It" reads like a sentence, so it takes a (b) below to
+// show that the marker begins an item.
+fn follows_plain_caption(words: [Token], caption: Size, at: Size) -> Bool {
+  markers.at(words, at) is some(marker)
+    and follows_period(words, at)
+    and (every before in caption + 1..at { not follows_period(words, before) })
+    and leads_a_list(words, at, marker)
 }
 
 // A list needs no punctuation. So a marker at the start of a line also begins an item if it comes

@@ -43,10 +43,22 @@ pub fn Scope.limit(self) -> Span? {
 pub fn among(words: [Token], setting: Setting) -> Scope? {
   for at in reverse 0..words.size {
     stands_alone = at == 0 or is_at(words, at - 1, [",", "(", ";", ":", "and", "but"])
-    if stands_alone and at_start(words[at..], setting) is some(scope) { return scope }
+    if not stands_alone { continue }
+
+    (_, start) = markers.path_at(words, at)
+    if at > 0 and is_one_of_several_places(words, at, start) { continue }
+    if at_start(words[start..], setting) is some(scope) { return scope }
   }
 
   none
+}
+
+// "The sums in clause (a) and in clause (b)" says where things are, and so does "the sums (a) here
+// and (b) in Section 5". `start` is the position after any markers at `at`.
+fn is_one_of_several_places(words: [Token], at: Size, start: Size) -> Bool {
+  cited = citation_at(words, start + 1) else return false
+  is_at(words, start, ["in", "within"])
+    and (start > at or (cited.number is none and is_at(words, at - 1, ["and"])))
 }
 
 pub fn at_start(words: [Token], setting: Setting) -> Scope? {

@@ -38,3 +38,5 @@ expect scope_of("In Section 1.1 and Section 2,") == "unknown: Section 1.1 and Se
 expect scope_of("Except for purposes of Section 2,") == "no limit"
 expect scope_of("As provided in Section 2,") == "no limit"
 expect scope_of("For purposes of Section 704(b) of the Code,") == "no limit"
+expect scope_of("The sums in clause (a) and in clause (b)") == "no limit"
+expect scope_of("The sums (a) here and (b) in Section 2") == "no limit"
