@@ -1,14 +1,15 @@
 # Notes
 
 ## Open questions
-- **Which section is "this Section"?** In a draft numbered 4, 4.1 and 4.2, it's taken to be all of 4.
-  Under an Article, whose sections begin at 4.1, it's 4.1. The glossary says which was taken, and
-  "this Section 4.1" settles it.
-- **Does a section's meaning reach into a general definition that the section uses?** It's taken
-  not to. Words are read where they're written, so a general "Valuation Date" keeps the general
-  "Business Day" even when it's used in a section that has its own.
-- **Is a definition that mentions its own term circular?** It's always reported, even in a later
-  sentence, and even where a section's meaning was meant to build on the general one.
+- **Can an item begin elsewhere in a line?** It's taken not to. So in "(b) Notices. (i) It sends" and
+  in "(a) It pays. (b) It waits", the second marker's words are cited by the first, and a limit that
+  names the second is an unknown section.
+- **Is the paragraph under a last item's caption in that item?** If "(c) Notices." has a line to
+  itself and is the last of its list, the paragraph below is taken to be outside it, like any
+  closing paragraph.
+- **Does a second name in brackets depend on the first?** In (the “Limited Partners” and, with the
+  Manager, the “Partners”), the first name is no use of that term. So whatever its meaning leans on
+  reaches "Partners", but the reach of "Limited Partners" itself doesn't.
 
 ## Rules that must always hold
 1. The longest matching term wins.
@@ -32,6 +33,7 @@
 - An item begins a line, or directly follows its section's number or caption, or its parent's
   marker. If the line before has no closing punctuation, the marker has to be in sequence with
   another item's, and not part of a reference such as "clause (b)". Otherwise it's a wrapped line.
+  A section's first sentence counts as its caption here, if the list goes on below.
 - An item runs to the next of its list. The last ends where its own items, or a list that it
   introduces, end. A paragraph is cited by the item that it's in, and so is a bullet.
 - A list that a separate paragraph introduces is wherever that paragraph is. Each definition in a
@@ -50,6 +52,8 @@
   (each a “Party” and, with the Manager, the “Parties”).
 - A limit is "for purposes of", "as used in" or "in", and then this or a numbered Section, Article or
   Schedule, or this subsection, paragraph or definition. One that introduces a list limits the list.
+- A bare "this Section" is all of 4 in a draft numbered 4, 4.1 and 4.2. Under an Article, whose
+  sections begin at 4.1, it's 4.1. The glossary says which was taken.
 - A limit may name an item: "Section 5.4(b)(i)", "this clause (b)" or "clause (i) of Section 5.4(b)".
   A marker alone is the item around it that has that marker, or else the nearest in its section. A
   bare "this subsection" inside an item is the outermost item around it.
@@ -63,6 +67,10 @@
 - A term is matched with its own capitals or all in capitals, in the singular or the plural. A plural
   that has its own definition keeps that, unless the singular's is for a narrower section.
 - A term's length is counted in words and marks. Of two that are equally long, the earlier wins.
+- Words are read where they're written, so a general "Valuation Date" keeps the general "Business
+  Day" even when it's used in a section that has its own.
+- A definition that mentions its own term is circular, even in a later sentence, and even where a
+  section's meaning was meant to build on the general one.
 - Outside its section, a term is a problem, and doesn't displace a shorter one that's defined there.
 - A term in a heading is reached by its definition, but doesn't save it from being unused.
 - A term inside the name of a company or a statute, or inside a name in the note, isn't a use. Nor

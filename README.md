@@ -46,7 +46,8 @@ completes it:
 An item is cited with the items around it, as in Section 5.4(b)(i)(A). Only the markers show how
 items nest, so an (i) straight after (h) is taken as the next letter unless (ii) follows it, and a
 lone (i) under (h) is cited as a letter. Likewise (v) after (u) is a letter unless (vi) follows, and
-(x) after (w) unless (xi) does. A marker in the middle of a line's text isn't an item.
+(x) after (w) unless (xi) does. An item begins a line, or directly follows its section's number or
+caption, or its parent's marker. Any other marker is just text.
 
 It goes by the conventions of English drafting, which NOTES.md lists, so an unusual wording may not
 be recognized. Each key reads the whole draft again, which takes about 50 ms at 300 pages.
@@ -54,8 +55,8 @@ be recognized. Each key reads the whole draft again, which takes about 50 ms at 
 ## What's proved
 - Among the terms that were matched in a clause, no two winners overlap, and a match only loses to
   an overlapping one that's at least as long.
-- Among a term's definitions, a section's own never applies outside its section. Inside, it outranks
-  the general one and that of any larger section.
+- Among a term's definitions, one that's limited to a section or an item never applies outside the
+  extent that was found for that. Inside, it outranks the general one and that of anything larger.
 - Given which definitions mention which, every circular one is in a chain on the list of problems,
   and each chain is a real and unbroken circle. That relies on a library's grouping of the
   definitions, which is checked on every call.
@@ -64,9 +65,10 @@ be recognized. Each key reads the whole draft again, which takes about 50 ms at 
   don't move the caret or add to the undo history either.
 
 ## What's only tested
-Reading the draft is only tested: finding its sections, definitions, scopes, plurals and uses, which
-the proofs above take as given. Generated drafts are compared with a plain model for uses, circles,
-unused terms and reach. Missing terms, the glossary, the wording of an unfolding, undo, the keys
+Reading the draft is only tested: finding its sections, items, definitions, scopes, plurals and uses,
+which the proofs above take as given. Generated drafts are compared with plain models for uses,
+circles, unused terms and reach, for how nested items are cited and which definition governs each,
+and for where a meaning in brackets ends. Missing terms, the glossary, the wording of an unfolding, undo, the keys
 and the screen are tested too. So is saving, with a full disk, a power cut, a signal and two editors
 at once.
 
