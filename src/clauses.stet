@@ -30,7 +30,7 @@ fn clause_from(words: [Token], start: Size, earlier: [Clause]) -> Clause {
   var end = start + 1, is_wrapped = false
   while end < words.size {
     // An item may directly follow its section's number or caption, or its parent's marker.
-    may_share_line = match opening {
+    may_share_line = words[end].text == "(" and match opening {
       :numbered(_) => end == after_caption or follows_plain_caption(words, after_opening, end)
       :item(_) => end == after_opening
       :plain => false
@@ -202,10 +202,17 @@ fn opens_with_term(words: [Token], body: Span) -> Bool {
   wording.opens_with_term(words, Span { start: body.start, end })
 }
 
+// It's empty in a heading.
+pub fn Clause.last_sentence(self, words: [Token]) -> [Token] {
+  var start = max(@body.end - 1, @body.start)
+  while start > @body.start and not follows_period(words, start) { start -= 1 }
+  words[start..@body.end]
+}
+
 pub fn Clause.introduces_list(self, words: [Token]) -> Bool {
-  last = @sentences(words).last() else return false
-  is_at(words, last.end - 1, [":", "—"])
-    or words[last.start..last.end].any(word => word.is_one_of(["meanings", "definitions"]))
+  last = @last_sentence(words)
+  is_at(last, last.size - 1, [":", "—"])
+    or last.any(word => word.is_one_of(["meanings", "definitions"]))
 }
 
 // The clause that an offset is in, or else the last one before it.

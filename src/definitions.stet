@@ -143,12 +143,11 @@ fn Reader.is_nested(self, leader: Clause, clause: Clause) -> Bool {
 // The scope that a clause gives to a list of definitions below it: "In this Section:".
 fn Reader.lead_in_scope(self, at: Size) -> Scope? {
   clause = @clauses[at]
-  if not clause.introduces_list(@words) or clause.is_entry { return none }
+  if clause.is_entry or not clause.introduces_list(@words) { return none }
 
-  last = try clause.sentences(@words).last()
   label = @outline.label(clause.span.start)
   paragraph = tokens.extent(@words[clause.tokens.start..@list_end(at)])
-  scopes.among(@words[last.start..last.end], Setting { outline: @outline, paragraph, label })
+  scopes.among(clause.last_sentence(@words), Setting { outline: @outline, paragraph, label })
 }
 
 fn Reader.is_listed_under(self, leader: Clause, at: Size) -> Bool {

@@ -143,8 +143,9 @@ fn Reader.list_of(self, ordinal: Ordinal, at: Size, floor: Size) -> Size? {
   depth =
     floor + try @open[floor..].find_last_where(level => level.ordinal.series == ordinal.series)
   latest = @open[depth].ordinal
+  is_first = ordinal.position == 1 or ordinal == markers.readings("(x)")[0]
   is_fresh = ordinal.position < latest.position
-    or (ordinal.position is 1 | 24 and not (ordinal == latest and @shares_line(at + 1)))
+    or (is_first and not (ordinal == latest and @shares_line(at + 1)))
   if is_fresh and not follows_period(@words, @clauses[at].tokens.start) { none } else { depth }
 }
 

@@ -57,7 +57,7 @@ pub fn capitalized(words: [Token]) -> List<Span> {
 pub fn formal(words: [Token]) -> List<Span> {
   var found = List<Span>()
   for start, word in words {
-    if not is_in_capitals(word) { continue }
+    if not (word.text.bytes is ['A'..='Z', 'A'..='Z', ..]) { continue }
 
     end = after_phrase(words, start, formal_phrases) else continue
     if words[start..end].all(is_in_capitals) { found.push(Span { start, end }) }

@@ -70,23 +70,19 @@ pub fn at_start(words: [Token], setting: Setting) -> Scope? {
 // A meaning may mention any section, so only "for purposes of this Section" at its end limits it.
 pub fn at_end(meaning: [Token], setting: Setting) -> Scope? {
   // An item may end with "; and", and the markers of a reference aren't words.
-  end = if is_at(meaning, meaning.size - 1, ["and", "or"]) {
-    meaning.size - 1
-  } else {
-    meaning.size
+  goes_on = is_at(meaning, meaning.size - 1, ["and", "or"])
+  var last = List<Size>()
+  for at in reverse 0..meaning.size - if goes_on { 1 } else { 0 } {
+    if last.size == 10 { break }
+    if not is_in_marker(meaning, at) { last.insert(0, at) }
   }
 
-  unmarked = List.filled_by(end, at => at).filter(at => not is_in_marker(meaning, at))
-  last = unmarked.last_items(10)
-  for number, at in last {
+  for at in last {
     reference = after_phrase(meaning, at, purposes) else continue
     is_exception = is_at(meaning, at - 1, ["except", "not", "save", "than"])
+    tail = last.filter(later => later >= reference + 2).map(later => meaning[later])
     is_last = meaning[reference..].size >= 2
-      and last[number..].all(
-        later => later < reference + 2
-          or not meaning[later].is_lowercase()
-          or meaning[later].text == "only"
-      )
+      and tail.all(word => not word.is_lowercase() or word.text == "only")
     if is_at(meaning, reference, ["this"]) and is_last and not is_exception {
       return resolve(meaning[reference..], setting)
     }
@@ -143,7 +139,10 @@ fn resolve(reference: [Token], setting: Setting) -> Scope? {
     return within(setting.outline.enclosing(rank, here), "this {unit.text}")
   }
 
-  if setting.outline.items_around(here).first() is some(item) { return within_item(item, setting) }
+  if setting.outline.items_around(here).first() is some(outermost) {
+    return within_item(outermost, "this {unit.text}", setting)
+  }
+
   within(setting.outline.around(here).last(), "this {unit.text}")
 }
 
@@ -156,17 +155,9 @@ fn Citation.scope(self, owner: Scope, written: Str, setting: Setting) -> Scope {
     section = sections.referred_to(number, owner.limit()?.start else paragraph.start)
     if @path.is_empty() { return within(section, number.title) }
 
-    item = if section is some(found) {
-      sections.item_cited(found.label + @path, found.span, paragraph)
-    } else {
-      none
-    }
-
-    return if item is some(found) {
-      within_item(found, setting)
-    } else {
-      :unknown(number.title + @path)
-    }
+    found = section else return :unknown(number.title + @path)
+    item = sections.item_cited(found.label + @path, found.span, paragraph)
+    return within_item(item, number.title + @path, setting)
   }
 
   near = sections.item_near(@path, paragraph)
@@ -177,7 +168,7 @@ fn Citation.scope(self, owner: Scope, written: Str, setting: Setting) -> Scope {
     near
   }
 
-  if item is some(found) { within_item(found, setting) } else { :unknown(written) }
+  within_item(item, written, setting)
 }
 
 // Whether a reference goes on to a second place, as "Section 4 and Section 5" and "clause (a) or
@@ -216,8 +207,9 @@ fn several_sections(named: [Token]) -> [Token] {
   if is_at(named, end - 1, [","]) { named[..end - 1] } else { named[..end] }
 }
 
-fn within_item(item: Item, setting: Setting) -> Scope {
-  :limited(setting.outline.label(item.span.start), item.span)
+fn within_item(item: Item?, written: Str, setting: Setting) -> Scope {
+  found = item else return :unknown(written)
+  :limited(setting.outline.label(found.span.start), found.span)
 }
 
 fn within(section: Section?, written: Str) -> Scope {
