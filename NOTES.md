@@ -82,6 +82,8 @@
   (with or without FURTHER) are neither missing nor uses of a term, if they're in capitals.
 - Each circular definition is in at least one chain that's shown. Where circles are tangled, mending
   one may bring another to light.
+- An open reach stays with its definition as the draft is edited, even if another has the same title.
+  If that's renamed or deleted, the list says that it's gone until the name is back in its place.
 - An unfolding opens each definition once, at the first level where it's met, and marks a circle
   with ↻. Typing, or moving along the line, folds it.
 

@@ -80,6 +80,6 @@ at once.
 | forms, phrases, names_note, lexicon, precedence, missing | Find its uses and its missing terms |
 | links, analysis | Put those together, with the chains between definitions |
 | glossary, problems, reach, entry, report, unfolding, marks | Say what counsel is shown |
-| draft, rows, page, reading, listing, pane, desk | Hold the editor's state |
+| draft, rows, page, reading, subject, listing, pane, desk | Hold the editor's state |
 | keys, view, page_view, pane_view, dialogs, styles | Read the keys and draw the screen |
 | storage, app, main | Open and save |

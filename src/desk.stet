@@ -1,13 +1,14 @@
 // The draft and the way that it's being looked at. There are no ports here.
 import text_search
 import ./analysis { Analysis }
-import ./draft { Draft, Edit }
+import ./draft { Draft, Edit, Splice }
 import ./listing { Topic }
 import ./names_note
 import ./page { Extent, Motion, Page }
 import ./pane { Pane }
 import ./problems
 import ./reading { Reading }
+import ./subject { Subject }
 import ./unfolding { Unfolding }
 
 // The desk is copied for each key, so what's large is shared.
@@ -68,7 +69,7 @@ pub fn Desk.apply(edit self, command: Command) {
     :go_to_definition => @go_to(@terms.definitions[@definition_at_caret()].name_span.start)
     :show_glossary => @show(:glossary)
     :show_problems => @show(:problems)
-    :show_reach => @show(:reach(@terms.title(@definition_at_caret())))
+    :show_reach => @show(:reach(Subject(@definition_at_caret(), @terms.value)))
     :switch_focus => if edit @pane is some(pane) { pane.has_focus = not pane.has_focus }
     :select_initial(letter) => @select_initial(letter)
     :go_to_selected => if @pane is some(pane) and pane.selected_entry(@terms.value) is some(entry) {
@@ -94,11 +95,11 @@ fn Desk.mark_as_name(edit self) {
   @change((edit draft) => draft.insert_at(at, addition))
 }
 
-fn Desk.change(edit self, action: fn(edit Draft)) {
-  action(edit @draft)
+fn Desk.change(edit self, action: fn(edit Draft) -> Splice) {
+  splice = action(edit @draft)
   @terms = Frozen.of(Analysis(@draft.text))
   @problem_count = problems.find(@terms.value).size
-  if edit @pane is some(pane) { pane.refresh(@terms.value) }
+  if edit @pane is some(pane) { pane.refresh(splice, @terms.value) }
   @page.goal_column = none
   @reading = none
 }

@@ -1,4 +1,5 @@
 import ./rows
+import ./samples
 
 fn small_desk(text: Str) -> Desk {
   var desk = Desk(text)
@@ -45,4 +46,74 @@ test "the caret is always on the page" (text: Text, commands: List<Command>) {
     row = rows.below(desk.draft.text, desk.draft.caret, 0, 10)
     expect desk.page.visible_rows(desk.draft.text).has(row)
   }
+}
+
+fn listed_titles(desk: Desk) -> List<Text> {
+  listing = desk.pane?.listing else panic("a list is open")
+  List.filled_by(listing.size(), at => listing.entry(at, desk.terms.value).title)
+}
+
+// The draft has the focus, and the caret is at the start of the second "Control"'s meaning.
+fn with_second_reach() -> Desk {
+  var desk = Desk(samples.two_controls)
+  for command in [Command.find("shares"), :show_reach, :switch_focus] { desk.apply(command) }
+  desk
+}
+
+const second_reach: List<Text> = ["Section 1, in “Subsidiary”", "Section 3"]
+
+test "a reach stays with its definition when another like it is written above" {
+  var desk = with_second_reach()
+  desk.apply(:find(each(`"Affiliate"`, `"Subsidiary"`)))
+  desk.apply(
+    :change(
+      :insert(
+        "“Parent” means one in Control. For purposes of this definition, “Control” means cash.\n\n"
+      )
+    )
+  )
+  expect listed_titles(desk) == second_reach
+  for action in [Edit.undo, :redo] {
+    desk.apply(:change(action))
+    expect listed_titles(desk) == second_reach
+  }
+}
+
+test "a reach stays with its definition when its section is renumbered" {
+  var desk = with_second_reach()
+  for command in [Command.move(:draft_start), :change(:delete_after), :change(:insert("4"))] {
+    desk.apply(command)
+  }
+
+  expect listed_titles(desk) == ["Section 4, in “Subsidiary”", "Section 3"]
+  expect desk.pane?.topic is some(:reach(subject))
+    and subject.title == "Control (one paragraph of Section 4)"
+}
+
+test "a deleted definition's reach doesn't pass to another, and an undo brings it back" {
+  var desk = with_second_reach()
+  (start, deletion) =
+    each(("shares", Edit.delete_before), (`, "Control" means s`, Edit.delete_after))
+  desk.apply(:find(start))
+  count = each(10, 12, 30)
+  for _ in 0..count { desk.apply(:change(deletion)) }
+  expect desk.pane?.listing.value is some(:lost)
+
+  for _ in 0..count { desk.apply(:change(:undo)) }
+  expect listed_titles(desk) == second_reach
+}
+
+test "a reach doesn't guess between two definitions that come back together" {
+  var desk = Desk("")
+  desk.apply(:change(:insert(samples.two_controls)))
+  for command in [
+    Command.find(each("votes", "shares")),
+    :show_reach,
+    :change(:undo),
+    :change(:redo),
+  ] {
+    desk.apply(command)
+  }
+
+  expect desk.pane?.listing.value is some(:lost)
 }

@@ -1,6 +1,7 @@
 // The text that's being edited, with its caret and its undo history. The text is kept byte for
 // byte as it was opened, including its line endings.
 import unicode
+import ./span { Span }
 
 // `removed` was replaced by `inserted` at the offset `at`, while the caret was at `caret`.
 type Change { at: Size, removed: Text, inserted: Text, caret: Size }
@@ -13,6 +14,24 @@ pub type Draft {
 }
 
 pub type Edit = insert(Text) | new_line | delete_before | delete_after | undo | redo
+
+// What an edit did: at the offset `at`, it replaced `removed` bytes with `inserted` bytes.
+pub data Splice { at: Size = 0, removed: Size = 0, inserted: Size = 0 }
+
+// Where a span of the old text is now. It takes in whatever was written within it or at its edges.
+pub fn Splice.moved(self, span: Span) -> Span {
+  shift = @inserted - @removed
+  Span {
+    start: if span.start <= @at {
+      span.start
+    } else if span.start < @at + @removed {
+      @at
+    } else {
+      span.start + shift
+    },
+    end: if span.end < @at { span.end } else { max(span.end, @at + @removed) + shift },
+  }
+}
 
 pub fn Draft.new(take text: Text) -> Draft { Draft { text } }
 
@@ -31,7 +50,7 @@ pub fn Draft.previous_offset(self) -> Size {
 // The offset past the character at the caret, or the caret's own at the end of the text.
 pub fn Draft.next_offset(self) -> Size { @caret + unicode.first_graphemes(@text[@caret..], 1).size }
 
-pub fn Draft.apply(edit self, action: Edit) {
+pub fn Draft.apply(edit self, action: Edit) -> Splice {
   match action {
     :insert(typed) => @replace(@caret, @caret, @with_own_line_endings(typed))
     :new_line => @replace(@caret, @caret, @with_own_line_endings("\n"))
@@ -43,11 +62,12 @@ pub fn Draft.apply(edit self, action: Edit) {
 }
 
 // Adds text somewhere else, and leaves the caret with the words that it was at.
-pub fn Draft.insert_at(edit self, offset: Size, addition: Str) {
+pub fn Draft.insert_at(edit self, offset: Size, addition: Str) -> Splice {
   inserted = @with_own_line_endings(addition)
   caret = if @caret > offset { @caret + inserted.size } else { @caret }
-  @replace(offset, offset, inserted)
+  splice = @replace(offset, offset, inserted)
   @caret = caret
+  splice
 }
 
 // Terminals paste a line break as CR, and a draft from Windows has CR LF.
@@ -56,8 +76,8 @@ fn Draft.with_own_line_endings(self, typed: Str) -> Text {
   if @text.cut('\n').0.ends_with("\r") { plain.replace("\n", "\r\n") } else { plain }
 }
 
-fn Draft.replace(edit self, start: Size, end: Size, inserted: Str) {
-  if start == end and inserted.is_empty() { return }
+fn Draft.replace(edit self, start: Size, end: Size, inserted: Str) -> Splice {
+  if start == end and inserted.is_empty() { return Splice {} }
 
   change = Change { at: start, removed: @text[start..end], inserted, caret: @caret }
   @text.replace_range(start, end, inserted)
@@ -68,6 +88,8 @@ fn Draft.replace(edit self, start: Size, end: Size, inserted: Str) {
   } else {
     @past.push(change)
   }
+
+  Splice { at: start, removed: end - start, inserted: inserted.size }
 }
 
 // A word that's typed a key at a time is undone in one step.
@@ -79,16 +101,20 @@ fn continues_word(last: Change, next: Change) -> Bool {
     and not last.inserted.bytes.any(byte => byte.is_space())
 }
 
-fn Draft.undo(edit self) {
-  change = @past.pop() else return
+fn Draft.undo(edit self) -> Splice {
+  change = @past.pop() else return Splice {}
+  splice = Splice { at: change.at, removed: change.inserted.size, inserted: change.removed.size }
   @text.replace_range(change.at, change.at + change.inserted.size, change.removed)
   @caret = change.caret
   @undone.push(change)
+  splice
 }
 
-fn Draft.redo(edit self) {
-  change = @undone.pop() else return
+fn Draft.redo(edit self) -> Splice {
+  change = @undone.pop() else return Splice {}
+  splice = Splice { at: change.at, removed: change.removed.size, inserted: change.inserted.size }
   @text.replace_range(change.at, change.at + change.removed.size, change.inserted)
   @caret = change.at + change.inserted.size
   @past.push(change)
+  splice
 }

@@ -6,9 +6,9 @@ import ./entry { Entry }
 import ./glossary { Headword }
 import ./problems { Problem }
 import ./reach { Reach }
+import ./subject { Subject }
 
-// A definition is known here by its title, since its number changes as the draft is edited.
-pub type Topic = glossary | problems | reach(Text)
+pub type Topic = glossary | problems | reach(Subject)
 
 // `lost` is the reach of a definition that has since been removed.
 pub type Listing = glossary(List<Headword>) | problems(List<Problem>) | reach(Reach) | lost
@@ -17,13 +17,7 @@ pub fn Listing.new(topic: Topic, terms: Analysis) -> Listing {
   match topic {
     :glossary => :glossary(glossary.headwords(terms))
     :problems => :problems(problems.find(terms))
-    :reach(title) => {
-      for number in 0..terms.definitions.size {
-        if terms.title(number) == title { return :reach(reach.find(terms, number)) }
-      }
-
-      :lost
-    }
+    :reach(subject) => :reach(reach.find(terms, subject.definition else return :lost))
   }
 }
 
@@ -50,7 +44,7 @@ pub fn Listing.when_empty(self) -> Str {
     :glossary(_) => "Nothing is defined yet. Try: \"Business Day\" means a weekday."
     :problems(_) => "There's nothing to settle."
     :reach(_) => "No clause relies on this definition."
-    :lost => "The draft no longer has this definition."
+    :lost => "This definition is no longer where it was."
   }
 }
 

@@ -2,6 +2,7 @@
 // circle can be, so moving down scrolls through the rest of an entry before it leaves it.
 import extra/tui
 import ./analysis { Analysis }
+import ./draft { Splice }
 import ./entry { Entry }
 import ./listing { Listing, Topic }
 import ./page { Extent, Motion }
@@ -26,7 +27,9 @@ pub fn Pane.new(take topic: Topic, terms: Analysis) -> Pane {
   Pane { listing: Frozen.of(Listing(topic, terms)), topic }
 }
 
-pub fn Pane.refresh(edit self, terms: Analysis) {
+// `terms` are those of the edited draft.
+pub fn Pane.refresh(edit self, splice: Splice, terms: Analysis) {
+  if @topic is :reach(subject) { @topic = :reach(subject.after(splice, terms)) }
   @listing = Frozen.of(Listing(@topic, terms))
   @select(@selected, terms)
 }

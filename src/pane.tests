@@ -1,3 +1,5 @@
+import ./subject { Subject }
+
 fn small_pane(topic: Topic, terms: Analysis) -> Pane {
   var pane = Pane(topic, terms)
   pane.resize(20, 4, terms)
@@ -22,7 +24,7 @@ test "all of a circle can be read, however long it is" {
 
 test "the selection is always on the screen" (motions: List<Motion>) {
   terms = ring(6)
-  var pane = small_pane(each(Topic.glossary, Topic.reach("T0")), terms)
+  var pane = small_pane(each(Topic.glossary, Topic.reach(Subject(0, terms))), terms)
   for motion in motions {
     pane.move(motion, terms)
     expect pane.visible_rows(terms).any(row => row.entry == pane.selected)
@@ -30,8 +32,8 @@ test "the selection is always on the screen" (motions: List<Motion>) {
 }
 
 test "a list follows the draft as it shrinks" {
-  var pane = small_pane(:reach("T5"), ring(6))
+  var pane = small_pane(:reach(Subject(5, ring(6))), ring(6))
   pane.move(:draft_end, ring(6))
-  pane.refresh(ring(2))
+  pane.refresh(Splice { removed: ring(6).text.size, inserted: ring(2).text.size }, ring(2))
   expect pane.listing.value is :lost and pane.visible_rows(ring(2)).is_empty()
 }

@@ -26,7 +26,7 @@ fn heading(shown: Pane) -> Text {
   match shown.topic {
     :glossary => "Glossary ({count})"
     :problems => "Problems ({count})"
-    :reach(title) => "{title} reaches {count.with_noun("clause", "clauses")}"
+    :reach(subject) => "{subject.title} reaches {count.with_noun("clause", "clauses")}"
   }
 }
 

@@ -13,3 +13,16 @@ const pieces: List<Text> = [
 pub fn draft_of(choices: [u8]) -> Text {
   choices.map(choice => pieces[choice % pieces.size][..]).join("")
 }
+
+// The two definitions of "Control" have the same title, and reach different clauses.
+pub const two_controls = """
+  1. Definitions
+
+  "Affiliate" means one under common Control. For purposes of this definition, "Control" means votes.
+
+  "Subsidiary" means one under its Control. For purposes of this definition, "Control" means shares.
+
+  2. It pays each Affiliate.
+
+  3. It owns each Subsidiary.
+  """

@@ -79,6 +79,15 @@ test "a definition's reach stays open while its clauses are visited" {
   expect screen.contains("3. It pays a fixed Fee")
 }
 
+test "two definitions with the same title each have their own reach" {
+  (first, second) = ("\x06votes\r{reach}", "\x06shares\r{reach}")
+  screen = wide_after(samples.two_controls, each(second, first + second))
+  expect screen.contains("Through Subsidiary") and not screen.contains("Through Affiliate")
+
+  other = wide_after(samples.two_controls, each(first, second + first))
+  expect other.contains("Through Affiliate") and not other.contains("Through Subsidiary")
+}
+
 test "a search goes to each match in turn, and starts again" {
   find = "\x06"
   expect screen_after(fees, "{find}value\r{find}\r*").contains("“*Value” means")
