@@ -75,6 +75,7 @@
 - A term in a heading is reached by its definition, but doesn't save it from being unused.
 - A term inside the name of a company or a statute, or inside a name in the note, isn't a use. Nor
   is one that only names itself: “Agreement” means this Agreement, or Acme Fund (the “Fund”).
+- A `[Names: …]` note begins a clause, and ends at its closing bracket.
 - A capitalized phrase is missing unless it's such a name, a month, a weekday, a cross-reference, a
   heading or a passage in capitals. One word at the start of a sentence counts only if it's also
   capitalized in the middle of one.

@@ -1,6 +1,7 @@
 // Divides a draft into clauses. A paragraph may be on one long line, or wrapped over several.
 import ./headings { Number, follows_pause }
 import ./markers { Ordinal }
+import ./names_note
 import ./span { Span }
 import ./tokens { Token, follows_period, is_at }
 import ./wording
@@ -27,8 +28,12 @@ pub fn split(words: [Token]) -> List<Clause> {
 fn clause_from(words: [Token], start: Size, earlier: [Clause]) -> Clause {
   (opening, after_opening) = opening_at(words, after_repeated_number(words, start, earlier))
   after_caption = caption_end(words, opening, after_opening)
+  is_note = names_note.is_note(words[start..])
   var end = start + 1, is_wrapped = false
   while end < words.size {
+    // A note isn't read for terms, so it mustn't take in what's written after it.
+    if is_note and words[end - 1].text == "]" { break }
+
     // An item may directly follow its section's number or caption, or its parent's marker.
     may_share_line = words[end].text == "(" and match opening {
       :numbered(_) => end == after_caption or follows_plain_caption(words, after_opening, end)

@@ -39,6 +39,24 @@ test "a missing term can be settled as a name, in a note that can be undone" {
   expect desk.problem_count == 1
 }
 
+test "a clause that's typed below the note of names is reached, and the note can still grow" {
+  var desk = Desk("“Fee” means 2% in Ohio")
+  for command in [
+    Command.find("Ohio"),
+    :mark_as_name,
+    :move(:draft_end),
+    :change(:insert("It pays a Fee in Utah")),
+    :mark_as_name,
+    :find("Fee"),
+    :show_reach,
+  ] {
+    desk.apply(command)
+  }
+
+  expect desk.draft.text.ends_with("\n\n[Names: Ohio; Utah]\nIt pays a Fee in Utah")
+  expect listed_titles(desk) == ["Preamble"]
+}
+
 test "the caret is always on the page" (text: Text, commands: List<Command>) {
   var desk = small_desk(text)
   for command in commands {

@@ -100,3 +100,12 @@ test "the words of a formal phrase may still be missing elsewhere" {
   word = each("NOW", "WITNESS", "Value Received", "Resolved Claim")
   expect listed("It pays the {word}.") == ["Missing: {word} | Not defined, but used in Preamble."]
 }
+
+test "what's written straight after a note of names is still read" {
+  gap = each(" ", "\n", "\r\n", "\n\n")
+  expect listed("“Fee” means 2%.\n\n[Names: Ohio]{gap}It pays the Fee in Ohio; Utah waits a Day.")
+    == [
+      "Missing: Utah | Not defined, but used in Preamble.",
+      "Missing: Day | Not defined, but used in Preamble.",
+    ]
+}
