@@ -131,22 +131,34 @@ fn mark_names(words: [Token], written: [Definition]) -> List<Bool> {
 }
 
 // Leaves out a signpost to a definition that's there, and the plural in “Unit” or “Units” means.
+// A limited signpost that may point to another section's own meaning is kept as a definition. So
+// whatever is still a signpost afterwards points to nothing.
 fn without_repeats(written: [Definition], words: [Token], is_name: [Bool]) -> List<Definition> {
-  var given = Set<Text>(), kept = List<Definition>()
+  var given = Set<Text>(), given_locally = Set<Text>(), kept = List<Definition>()
   for definition in written {
-    if not definition.is_signpost {
-      given.extend(forms.inflections(forms.name_key(definition.name)))
-    }
+    if definition.is_signpost { continue }
+
+    keys = forms.inflections(forms.name_key(definition.name))
+    given.extend(keys)
+    if definition.scope is not :general { given_locally.extend(keys) }
   }
 
   for definition in written {
     key = forms.name_key(definition.name)
-    is_answered = definition.is_signpost and definition.scope is :general and given.has(key)
+    is_answered = definition.is_signpost and given.has(key)
+    only_points = is_answered and match definition.scope {
+      :general => true
+      :limited(_, _) => not given_locally.has(key)
+      :unknown(_) => false
+    }
+
     is_twin = kept.last() is some(last)
       and last.meaning.start == definition.meaning.start
       and forms.inflections(key).has(forms.name_key(last.name))
       and not adds_a_term(definition, last, words, is_name)
-    if not is_answered and not is_twin { kept.push(definition) }
+    if only_points or is_twin { continue }
+
+    kept.push(Definition { ..definition, is_signpost: definition.is_signpost and not is_answered })
   }
 
   kept

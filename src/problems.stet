@@ -45,7 +45,7 @@ fn faulty(terms: Analysis) -> List<Problem> {
       problems.push(:unknown_scope(number, written))
     } else if first != number {
       problems.push(:repeated(number, first))
-    } else if definition.is_signpost and definition.scope is :general {
+    } else if definition.is_signpost {
       problems.push(:dead_signpost(number))
     } else if counts[number] == 0 {
       problems.push(:unused(number))

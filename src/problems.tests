@@ -109,3 +109,12 @@ test "what's written straight after a note of names is still read" {
       "Missing: Day | Not defined, but used in Preamble.",
     ]
 }
+
+test "a signpost that's limited to a section still needs a definition to point to" {
+  signpost = "2. In this Section, “Fee” has the meaning given in Section 1. It pays the Fee."
+  expect listed("1. It waits.\n{signpost}") == [
+    "Missing: Fee (Section 2) | Defined in Section 2 only by pointing to a definition that isn't there.",
+  ]
+  expect listed("1. “Fee” means 2%.\n{signpost}") == []
+  expect listed("1. In this Section, “Fee” means 2%. It has a Fee.\n{signpost}") == []
+}

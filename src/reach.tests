@@ -48,3 +48,11 @@ test "a nested item is cited with the items around it" {
     "Section 5.4(c)",
   ]
 }
+
+test "a general meaning reaches a section that only points to it" {
+  terms = Analysis("""
+    1. “Fee” means 2%.
+    2. In this Section, “Fee” has the meaning given in Section 1. It pays the Fee.
+    """)
+  expect find(terms, 0).contacts.map(contact => title(terms, contact.use)) == ["Section 2"]
+}
