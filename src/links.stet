@@ -19,6 +19,13 @@ pub spec fn Links.is_chain(self, chain: [Size]) -> Bool {
     and every at in 1..chain.size { @targets[chain[at - 1]].has(chain[at]) }
 }
 
+// Whether one definition is another, or leans on it through a chain of any length.
+pub spec fn Links.leads(self, from: Int, to: Int) -> Bool {
+  any chain: [Size] {
+    @is_chain(chain) and chain[0] == from and chain[chain.size - 1] == to
+  }
+}
+
 // A circle is a chain that comes back to where it started.
 pub spec fn Links.is_circle(self, chain: [Size], start: Int) -> Bool {
   @is_chain(chain) and chain.size >= 2 and chain[0] == start and chain[chain.size - 1] == start
@@ -35,6 +42,17 @@ spec fn Links.is_search(self, search: Search) -> Bool {
     and every at in 1..search.reached.size {
       search.parents[at] < at
         and @targets[search.reached[search.parents[at]]].has(search.reached[at])
+    }
+}
+
+// In a search against the links, each definition leans on the one that it was reached from.
+pub spec fn Links.is_search_against(self, search: Search) -> Bool {
+  search.reached.size == search.parents.size
+    and search.reached.size >= 1
+    and (every each in search.reached { each < @targets.size })
+    and every at in 1..search.reached.size {
+      search.parents[at] < at
+        and @targets[search.reached[at]].has(search.reached[search.parents[at]])
     }
 }
 
@@ -76,14 +94,18 @@ fn Links.search(self, start: Size, groups: [Size], lowest: Size) -> Search {
   search
 }
 
-// The chain from the start of a search to the definition at one of its positions.
-pub fn Search.chain_to(self, position: Size) -> List<Size> {
+// The way back to the start of a search from the definition at one of its positions.
+pub fn Search.chain_from(self, position: Size) -> List<Size> {
   require position < @reached.size
   claim result.size >= 1
-    and result[0] == @reached[0]
-    and result[result.size - 1] == @reached[position]
+    and result[0] == @reached[position]
+    and result[result.size - 1] == @reached[0]
   claim every links: Links {
-    if links.is_search(self) { links.is_chain(result) }
+    if links.is_search(self) { links.is_chain(result.reversed()) }
+  }
+
+  claim every links: Links {
+    if links.is_search_against(self) { links.is_chain(result) }
   }
 
   var backward: List<Size> = [@reached[position]], at = position
@@ -97,11 +119,15 @@ pub fn Search.chain_to(self, position: Size) -> List<Size> {
       }
     }
 
+    invariant every links: Links {
+      if links.is_search_against(self) { links.is_chain(backward) }
+    }
+
     at = @parents[at]
     backward.push(@reached[at])
   }
 
-  backward.reversed()
+  backward
 }
 
 // No link leads to a higher group, so a circle can't leave the group that it starts in.
@@ -173,7 +199,7 @@ fn Links.circle_through(self, start: Size, groups: [Size]) -> List<Size>? {
   }
 
   last = try search.reached.find_where(source => @targets[source].has(start))
-  var circle = search.chain_to(last)
+  var circle = search.chain_from(last).reversed()
   circle.push(start)
   circle
 }
@@ -216,6 +242,10 @@ fn Links.reversed(self) -> Links {
     every target in @targets[source] { result.targets[target].has(source) }
   }
 
+  claim every target in 0..@targets.size {
+    every source in result.targets[target] { @targets[source].has(target) }
+  }
+
   var sources: List<List<Size>> = List.filled(@targets.size, [])
   for source, row in @targets {
     for target in row { sources[target].push(source) }
@@ -225,7 +255,7 @@ fn Links.reversed(self) -> Links {
 }
 
 // Whatever leans on one of these definitions is among them.
-pub spec fn Links.is_closed(self, found: [Size]) -> Bool {
+spec fn Links.is_closed(self, found: [Size]) -> Bool {
   every source in 0..@targets.size {
     every target in @targets[source] {
       if found.has(target) { found.has(source) }
@@ -236,12 +266,53 @@ pub spec fn Links.is_closed(self, found: [Size]) -> Bool {
 // A definition, and all that lean on it, directly or not.
 pub fn Links.dependents(self, changed: Size) -> Search {
   require changed < @targets.size
-  claim result.reached.has(changed) and @is_closed(result.reached)
+  claim @is_search_against(result) and result.reached[0] == changed
+  claim every each in result.reached { @leads(each, changed) }
+  claim every each in 0..@targets.size {
+    if @leads(each, changed) { result.reached.has(each) }
+  }
 
-  @reversed().search(changed, List.filled(@targets.size, 0), 0)
+  search = @reversed().search(changed, List.filled(@targets.size, 0), 0)
+  prove @is_search_against(search)
+  prove @is_closed(search.reached)
+
+  // Whatever was reached leads back the way that it came.
+  prove every at in 0..search.reached.size { @leads(search.reached[at], changed) } by {
+    @leads_back(search, at)
+  }
+
+  // A chain that ends at the changed definition is walked back, a link at a time, within the
+  // search.
+  prove every chain: [Size] {
+    if @is_chain(chain) and chain[chain.size - 1] == changed { search.reached.has(chain[0]) }
+  } by {
+    @holds_chain(search.reached, chain, 0)
+  }
+
+  search
 }
 
-pub proof fn Links.holds_chain(self, found: [Size], chain: [Size], from: Int) {
+spec fn Search.way_back(self, at: Int) -> [Size] {
+  decreases max(at, 0)
+
+  here = @reached.get(at) else return []
+  parent = @parents.get(at) else return []
+  if parent < at { [here] + @way_back(parent) } else { [here] }
+}
+
+proof fn Links.leads_back(self, search: Search, at: Int) {
+  require @is_search_against(search), 0 <= at < search.reached.size
+
+  spec way = search.way_back(at)
+  claim @is_chain(way) and way.size <= at + 1
+  claim way[0] == search.reached[at] and way[way.size - 1] == search.reached[0]
+
+  decreases at
+
+  if at > 0 { @leads_back(search, search.parents[at]) }
+}
+
+proof fn Links.holds_chain(self, found: [Size], chain: [Size], from: Int) {
   require @is_closed(found),
     @is_chain(chain),
     found.has(chain[chain.size - 1]),

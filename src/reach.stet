@@ -13,34 +13,45 @@ pub data Contact { use: Use, position: Size }
 
 pub data Reach { search: Search, contacts: List<Contact> }
 
+// Whether this is exactly what a change to a definition would reach.
+pub spec fn Reach.is_of(self, changed: Size, terms: Analysis) -> Bool {
+  @leaves_none_out(changed, terms)
+    and @makes_none_up(changed, terms)
+    and @has_true_chains(changed, terms)
+}
+
+// A clause is listed if any chain of definitions, however long, leads from a term in it to the one
+// that's changed.
+pub spec fn Reach.leaves_none_out(self, changed: Size, terms: Analysis) -> Bool {
+  every use in terms.uses {
+    if terms.links.leads(use.definition, changed) {
+      any contact in @contacts { contact.use.clause == use.clause }
+    }
+  }
+}
+
+// A clause is only listed for a term that's in it, and that leads to the one that's changed.
+pub spec fn Reach.makes_none_up(self, changed: Size, terms: Analysis) -> Bool {
+  every contact in @contacts {
+    terms.uses.has(contact.use) and terms.links.leads(contact.use.definition, changed)
+  }
+}
+
+// This is what `Reach.chain` needs.
+pub spec fn Reach.has_true_chains(self, changed: Size, terms: Analysis) -> Bool {
+  terms.links.is_search_against(@search)
+    and @search.reached[0] == changed
+    and every contact in @contacts {
+      @search.reached.get(contact.position) == contact.use.definition
+    }
+}
+
 // Returns a contact for each clause, in the draft's order. It's the clause's most direct one.
 pub fn find(terms: Analysis, changed: Size) -> Reach {
   require changed < terms.links.targets.size
-
-  // A clause is listed if any chain of definitions, however long, leads from a term in it to the
-  // one that's changed.
-  claim every use in terms.uses {
-    every chain: [Size] {
-      if terms.links.is_chain(chain)
-          and chain[0] == use.definition
-          and chain[chain.size - 1] == changed {
-        any contact in result.contacts { contact.use.clause == use.clause }
-      }
-    }
-  }
+  claim result.is_of(changed, terms)
 
   search = terms.links.dependents(changed)
-
-  // A chain that ends at the changed definition is walked back, a link at a time, within the
-  // search.
-  prove every chain: [Size] {
-    if terms.links.is_chain(chain) and chain[chain.size - 1] == changed {
-      search.reached.has(chain[0])
-    }
-  } by {
-    terms.links.holds_chain(search.reached, chain, 0)
-  }
-
   Reach { contacts: contacts_among(terms.uses, search.reached), search }
 }
 
@@ -51,9 +62,14 @@ fn contacts_among(uses: [Use], reached: [Size]) -> List<Contact> {
     }
   }
 
+  claim every contact in result {
+    uses.has(contact.use) and reached.get(contact.position) == contact.use.definition
+  }
+
   var positions = Map<Size, Size>(), contacts = List<Contact>()
   for position, definition in reached {
     invariant every earlier in reached[..position] { positions.has(earlier) }
+    invariant every known, place in positions { reached.get(place) == known }
 
     positions[definition] = position
   }
@@ -76,12 +92,26 @@ fn contacts_among(uses: [Use], reached: [Size]) -> List<Contact> {
   contacts
 }
 
+// The definitions through which a clause is reached, from the term that's written in it.
+fn Reach.chain(self, at: Size) -> List<Size> {
+  require at < @contacts.size
+  claim every terms: Analysis {
+    every changed: Size {
+      if @is_of(changed, terms) {
+        terms.links.is_chain(result)
+          and result[0] == @contacts[at].use.definition
+          and result[result.size - 1] == changed
+      }
+    }
+  }
+
+  @search.chain_from(@contacts[at].position)
+}
+
 pub fn Reach.entry(self, at: Size, terms: Analysis) -> Entry {
   contact = @contacts[at]
   var lines: List<Text> = [quotation(terms, contact.use)]
-  if contact.position > 0 {
-    lines.push("Through {terms.chain_text(@search.chain_to(contact.position).reversed())}")
-  }
+  if contact.position > 0 { lines.push("Through {terms.chain_text(@chain(at))}") }
 
   Entry { title: title(terms, contact.use), lines, offset: contact.use.span.start }
 }
