@@ -17,17 +17,30 @@ pub data Use { span: Span, clause: Size, definition: Size, is_in_heading: Bool }
 
 // Clauses and definitions are known by their positions in these lists, which are all in the
 // draft's order. A stray is a use outside the section that the term is defined for.
-pub data Analysis {
-  text: Text,
-  clauses: List<Clause>,
-  outline: Outline,
-  definitions: List<Definition>,
-  uses: List<Use>,
-  strays: List<Use>,
-  missing: List<Missing>,
-  links: Links,
-  circles: List<List<Size>>,
+pub type Analysis {
+  pub readonly text: Text,
+  pub readonly clauses: List<Clause>,
+  pub readonly outline: Outline,
+  pub readonly definitions: List<Definition>,
+  pub readonly uses: List<Use>,
+  pub readonly strays: List<Use>,
+  pub readonly missing: List<Missing>,
+  pub readonly links: Links,
+  pub readonly circles: List<List<Size>>,
 }
+  claim are_in_order(@uses)
+
+// No words of the draft are part of two uses.
+pub spec fn are_in_order(uses: [Use]) -> Bool {
+  every i in 0..uses.size {
+    every j in 0..i {
+      uses[j].span.end <= uses[i].span.start and uses[j].clause <= uses[i].clause
+    }
+  }
+}
+
+// What's found in the clauses' words.
+data Findings { uses: List<Use> = [], strays: List<Use> = [], sightings: List<Sighting> = [] }
 
 pub fn Analysis.new(text: Str) -> Analysis {
   claim result.text == text
@@ -37,22 +50,52 @@ pub fn Analysis.new(text: Str) -> Analysis {
   parts = clauses.split(words)
   sections = Outline(words, parts, text.size)
   written = definitions.find(words, parts, sections)
-  var is_known = mark_names(words, written)
-  defined = without_repeats(written, words, is_known)
-  terms = Lexicon(defined)
+  is_name = mark_names(words, written)
+  defined = without_repeats(written, words, is_name)
   listed = names_note.listed(words, parts)
 
-  var uses = List<Use>(), strays = List<Use>(), sightings = List<Sighting>()
+  var found = read_clauses(words, parts, Lexicon(defined), listed, is_name)
+  found.uses.retain(use => not only_names(text, use.span, defined[use.definition]))
+  links = Links(mentions(defined, found.uses))
+  Analysis {
+    text,
+    clauses: parts,
+    outline: sections,
+    definitions: defined,
+    uses: take found.uses,
+    strays: take found.strays,
+    missing: missing.gather(found.sightings, listed),
+    circles: links.circles(),
+    links,
+  }
+}
+
+// `is_known` starts with the words that name a term in its definition.
+fn read_clauses(
+  words: [Token],
+  parts: [Clause],
+  terms: Lexicon,
+  listed: Set<Text>,
+  take is_known: List<Bool>,
+) -> Findings {
+  proved require tokens.are_in_order(words) and clauses.are_in_order(parts)
+  claim are_in_order(result.uses)
+
+  var findings = Findings {}
   for number, clause in parts {
+    invariant are_in_order(findings.uses)
+    invariant every use in findings.uses {
+      use.clause < number
+        and every at in parts[use.clause].tokens.end..words.size { use.span.end <= words[at].start }
+    }
+
     (start, end) = (clause.tokens.start, clause.tokens.end)
     if names_note.is_note(words[start..end]) { continue }
 
     names = proper_names(words[start..end], terms, listed)
     matches = terms.matches(words[start..end], is_known[start..end], names)
-    for found in matches.uses { uses.push(use_of(found, words[start..end], number, clause)) }
-    for found in matches.strays {
-      strays.push(use_of(found, words[start..end], number, clause))
-    }
+    findings.uses.append(uses_of(matches.uses, words, number, clause))
+    findings.strays.append(uses_of(matches.strays, words, number, clause))
 
     for known in names + (matches.uses + matches.strays).map(found => found.words) {
       is_known[start + known.start..start + known.end].fill(true)
@@ -60,23 +103,47 @@ pub fn Analysis.new(text: Str) -> Analysis {
 
     for sentence in clause.sentences(words) {
       (first, last) = (sentence.start, sentence.end)
-      sightings.append(missing.sightings(words[first..last], is_known[first..last], number))
+      findings.sightings.append(
+        missing.sightings(words[first..last], is_known[first..last], number)
+      )
     }
   }
 
-  uses.retain(use => not only_names(text, use.span, defined[use.definition]))
-  links = Links(mentions(defined, uses))
-  Analysis {
-    text,
-    clauses: parts,
-    outline: sections,
-    definitions: defined,
-    uses,
-    strays,
-    missing: missing.gather(sightings, listed),
-    circles: links.circles(),
-    links,
+  findings
+}
+
+// `matches` are among the words of one clause.
+fn uses_of(matches: [Match], words: [Token], number: Size, clause: Clause) -> List<Use> {
+  proved require tokens.are_in_order(words)
+  claim if precedence.are_in_order(matches) { are_in_order(result) }
+  claim every use in result {
+    use.clause == number
+      and clause.tokens.start < words.size
+      and words[clause.tokens.start].start <= use.span.start
+      and every at in clause.tokens.end..words.size { use.span.end <= words[at].start }
   }
+
+  own = words[clause.tokens.start..clause.tokens.end]
+  var uses = List<Use>()
+  for done, found in matches {
+    invariant uses.size == done and every i in 0..done {
+      matches[i].words.end <= own.size
+        and uses[i].clause == number
+        and uses[i].span.start == words[clause.tokens.start + matches[i].words.start].start
+        and uses[i].span.end
+          == words[clause.tokens.start + matches[i].words.end - 1].start
+            + words[clause.tokens.start + matches[i].words.end - 1].text.size
+    }
+
+    uses.push(Use {
+      span: tokens.extent(own[found.words.start..found.words.end]),
+      clause: number,
+      definition: found.definition,
+      is_in_heading: clause.tokens.start + found.words.end <= clause.body.start,
+    })
+  }
+
+  uses
 }
 
 // For each definition, those that its meaning leans on.
@@ -108,15 +175,6 @@ fn proper_names(words: [Token], terms: Lexicon, listed: Set<Text>) -> List<Span>
   })
 
   (phrases.formal(words) + names).sorted_by(name => name.start)
-}
-
-fn use_of(found: Match, words: [Token], number: Size, clause: Clause) -> Use {
-  Use {
-    span: tokens.extent(words[found.words.start..found.words.end]),
-    clause: number,
-    definition: found.definition,
-    is_in_heading: clause.tokens.start + found.words.end <= clause.body.start,
-  }
 }
 
 fn mark_names(words: [Token], written: [Definition]) -> List<Bool> {

@@ -14,9 +14,20 @@ pub type Opening = numbered(Number) | item(Text) | plain
 // definitions.
 pub data Clause { opening: Opening, span: Span, tokens: Span, body: Span, is_entry: Bool }
 
+// No token is in two clauses.
+pub spec fn are_in_order(clauses: [Clause]) -> Bool {
+  every i in 0..clauses.size {
+    every j in 0..i { clauses[j].tokens.end <= clauses[i].tokens.start }
+  }
+}
+
 pub fn split(words: [Token]) -> List<Clause> {
+  claim are_in_order(result)
+
   var clauses = List<Clause>(), start = 0
   while start < words.size {
+    invariant are_in_order(clauses) and every earlier in clauses { earlier.tokens.end <= start }
+
     clause = clause_from(words, start, clauses)
     start = clause.tokens.end
     clauses.push(clause)
@@ -26,6 +37,8 @@ pub fn split(words: [Token]) -> List<Clause> {
 }
 
 fn clause_from(words: [Token], start: Size, earlier: [Clause]) -> Clause {
+  claim result.tokens.start == start
+
   (opening, after_opening) = opening_at(words, after_repeated_number(words, start, earlier))
   after_caption = caption_end(words, opening, after_opening)
   is_note = names_note.is_note(words[start..])

@@ -42,6 +42,8 @@ pub fn Lexicon.has(self, key: Str) -> Bool {
 // `is_name` marks the words that name a term in its definition, and so aren't a use of any. Nor is
 // a part of one of the `proper_names`, which are in order.
 pub fn Lexicon.matches(self, words: [Token], is_name: [Bool], proper_names: [Span]) -> Matches {
+  claim precedence.are_in_order(result.uses)
+
   var governed = List<Match>(), strays = List<Match>(), key = ""
   for start, first in words {
     if first.is_lowercase() { continue }

@@ -51,6 +51,12 @@ fn outranks(one: Meaning, other: Meaning) -> Bool {
 // Some words of a clause, by their positions in it, that spell a definition's term.
 pub data Match { words: Span, definition: Size } where words.start < words.end
 
+pub spec fn are_in_order(matches: [Match]) -> Bool {
+  every i in 0..matches.size {
+    every j in 0..i { matches[j].words.end <= matches[i].words.start }
+  }
+}
+
 spec fn overlap(one: Match, other: Match) -> Bool {
   one.words.start < other.words.end and other.words.start < one.words.end
 }

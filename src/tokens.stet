@@ -15,9 +15,22 @@ const abbreviations: List<Text> = [
   "Co", "Corp", "Dr", "Inc", "Ltd", "Mr", "Mrs", "Ms", "No", "Reg", "Sec", "St", "Treas",
 ]
 
+// None is empty, and each ends before the next begins.
+pub spec fn are_in_order(tokens: [Token]) -> Bool {
+  every i in 0..tokens.size {
+    tokens[i].text.size > 0
+      and every j in 0..i { tokens[j].start + tokens[j].text.size <= tokens[i].start }
+  }
+}
+
 pub fn split(text: Str) -> List<Token> {
+  claim are_in_order(result)
+
   var tokens = List<Token>(), rest = text
   loop {
+    invariant are_in_order(tokens) and rest.size <= text.size
+    invariant every earlier in tokens { earlier.start + earlier.text.size <= text.size - rest.size }
+
     (spaces, from_token) = unicode.split_prefix_where(rest, is_blank)
     if from_token.is_empty() { return tokens }
 
