@@ -30,6 +30,31 @@ pub type Analysis {
 }
   claim are_in_order(@uses)
 
+  // The chains are made of the mentions that were found in the meanings: all of them, and no
+  // others.
+  claim are_mentions(@links.targets, @definitions, @uses)
+
+  // No circle is made up, and every definition that comes back to itself is in one.
+  claim @links.are_all_circles(@circles)
+
+// Whether any of a use is written in a span.
+spec fn is_within(use: Use, span: Span) -> Bool {
+  use.span.start < span.end and span.start < use.span.end
+}
+
+pub spec fn are_mentions(targets: [List<Size>], defined: [Definition], uses: [Use]) -> Bool {
+  targets.size == defined.size and every source in 0..defined.size {
+    (every use in uses {
+      if is_within(use, defined[source].meaning) { targets[source].has(use.definition) }
+    })
+      and every target in targets[source] {
+        any use in uses {
+          use.definition == target and is_within(use, defined[source].meaning)
+        }
+      }
+  }
+}
+
 // No words of the draft are part of two uses.
 pub spec fn are_in_order(uses: [Use]) -> Bool {
   every i in 0..uses.size {
@@ -44,7 +69,6 @@ data Findings { uses: List<Use> = [], strays: List<Use> = [], sightings: List<Si
 
 pub fn Analysis.new(text: Str) -> Analysis {
   claim result.text == text
-  claim result.circles == result.links.circles()
 
   words = tokens.split(text)
   parts = clauses.split(words)
@@ -148,6 +172,9 @@ fn uses_of(matches: [Match], words: [Token], number: Size, clause: Clause) -> Li
 
 // For each definition, those that its meaning leans on.
 fn mentions(defined: [Definition], uses: [Use]) -> List<List<Size>> {
+  proved require are_in_order(uses)
+  claim are_mentions(result, defined, uses)
+
   defined.map(
     definition => Set.of(overlapping(uses, definition.meaning).map(use => use.definition)).keys()
   )
@@ -230,6 +257,13 @@ fn adds_a_term(second: Definition, first: Definition, words: [Token], is_name: [
 }
 
 fn overlapping(uses: [Use], span: Span) -> [Use] {
+  proved require are_in_order(uses)
+  claim every use in uses {
+    if is_within(use, span) { result.has(use) }
+  }
+
+  claim every use in result { uses.has(use) and is_within(use, span) }
+
   rest = uses[uses.partition_point(use => use.span.end <= span.start)..]
   rest[..rest.partition_point(use => use.span.start < span.end)]
 }

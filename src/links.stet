@@ -204,16 +204,19 @@ fn Links.circle_through(self, start: Size, groups: [Size]) -> List<Size>? {
   circle
 }
 
+pub spec fn Links.are_all_circles(self, circles: [List<Size>]) -> Bool {
+  // No chain is made up, or has a step left out.
+  (every circle in circles { circle.size >= 2 and @is_circle(circle, circle[0]) })
+    // However a definition comes back to itself, it's in one of them.
+    and every start in 0..@targets.size {
+      (any circle in circles { circle.has(start) })
+        or every chain: [Size] { not @is_circle(chain, start) }
+    }
+}
+
 // Returns enough circles to show every definition that's on one.
 pub fn Links.circles(self) -> List<List<Size>> {
-  // No chain is made up, or has a step left out.
-  claim every circle in result { circle.size >= 2 and @is_circle(circle, circle[0]) }
-
-  // However a definition comes back to itself, it's in one of them.
-  claim every start in 0..@targets.size {
-    (any circle in result { circle.has(start) })
-      or every chain: [Size] { not @is_circle(chain, start) }
-  }
+  claim @are_all_circles(result)
 
   groups = @groups()
   var circles = List<List<Size>>(), shown = Set<Size>()
