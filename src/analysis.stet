@@ -223,13 +223,13 @@ fn without_repeats(written: [Definition], words: [Token], is_name: [Bool]) -> Li
   for definition in written {
     if definition.is_signpost { continue }
 
-    keys = forms.inflections(forms.name_key(definition.name))
+    keys = forms.inflections(definition.key)
     given.extend(keys)
     if definition.scope is not :general { given_locally.extend(keys) }
   }
 
   for definition in written {
-    key = forms.name_key(definition.name)
+    key = definition.key
     is_answered = definition.is_signpost and given.has(key)
     only_points = is_answered and match definition.scope {
       :general => true
@@ -239,7 +239,7 @@ fn without_repeats(written: [Definition], words: [Token], is_name: [Bool]) -> Li
 
     is_twin = kept.last() is some(last)
       and last.meaning.start == definition.meaning.start
-      and forms.inflections(key).has(forms.name_key(last.name))
+      and forms.inflections(key).has(last.key)
       and not adds_a_term(definition, last, words, is_name)
     if only_points or is_twin { continue }
 
@@ -270,10 +270,22 @@ fn overlapping(uses: [Use], span: Span) -> [Use] {
 
 pub fn Analysis.uses_in(self, span: Span) -> [Use] { overlapping(@uses, span) }
 
+pub spec fn Analysis.is_unused(self, number: Int) -> Bool {
+  every use in @uses { use.definition != number or use.is_in_heading }
+}
+
 // How often each term is used, apart from in headings.
 pub fn Analysis.use_counts(self) -> List<Size> {
+  claim result.size == @definitions.size
+  claim every number in 0..result.size { (result[number] == 0) == @is_unused(number) }
+
   var counts: List<Size> = List.filled(@definitions.size, 0)
-  for use in @uses {
+  for done, use in @uses {
+    invariant counts.size == @definitions.size and every number in 0..counts.size {
+      (counts[number] == 0)
+        == every earlier in @uses[..done] { earlier.definition != number or earlier.is_in_heading }
+    }
+
     if not use.is_in_heading { counts[use.definition] += 1 }
   }
 

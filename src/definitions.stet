@@ -1,5 +1,6 @@
 // Finds a draft's definitions: each term, how far its meaning runs, and where it holds.
 import ./clauses { Clause }
+import ./forms
 import ./headings
 import ./outline { Outline }
 import ./scopes { Scope, Setting }
@@ -7,10 +8,12 @@ import ./span { Span }
 import ./tokens { Token, follows_period, is_at }
 import ./wording { Naming }
 
-// `name_span` and `meaning` are spans of the draft. A signpost only says that its term is defined
-// elsewhere in the draft: “Fund” has the meaning given in Section 2.
+// `key` is the name as the lexicon has it. `name_span` and `meaning` are spans of the draft. A
+// signpost only says that its term is defined elsewhere in the draft: “Fund” has the meaning given
+// in Section 2.
 pub data Definition {
   name: Text,
+  key: Text,
   name_span: Span,
   meaning: Span,
   clause: Size,
@@ -45,13 +48,15 @@ pub fn find(words: [Token], clauses: [Clause], outline: Outline) -> List<Definit
 
 fn Reader.definition(self, at: Size, naming: Naming, inherited: Scope) -> Definition {
   name = @words[naming.name.start..naming.name.end]
+  spelling = tokens.spelling(name)
   name_span = tokens.extent(name)
   meaning = @words[naming.meaning.start..@meaning_end(at, naming)]
   label = @outline.label(@clauses[at].span.start)
   paragraph = tokens.extent(@words[@clauses[at].tokens.start..@list_end(at)])
   scope = @own_scope(naming, Setting { outline: @outline, paragraph, label })
   Definition {
-    name: tokens.spelling(name),
+    name: spelling,
+    key: forms.name_key(spelling),
     name_span,
     meaning: if meaning.is_empty() {
       Span { start: name_span.end, end: name_span.end }

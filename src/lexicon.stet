@@ -16,8 +16,7 @@ pub data Matches { uses: List<Match>, strays: List<Match> }
 pub fn Lexicon.new(defined: [Definition]) -> Lexicon {
   var meanings = Map<Text, List<Meaning>>()
   for number, definition in defined {
-    own = forms.name_key(definition.name)
-    for key in forms.all(own) {
+    for key in forms.all(definition.key) {
       for end, byte in key.bytes {
         if byte == ' ' { _ = meanings.get_or_insert(key[..end], []) }
       }
@@ -25,7 +24,7 @@ pub fn Lexicon.new(defined: [Definition]) -> Lexicon {
       meaning = Meaning {
         definition: number,
         limit: definition.scope.limit(),
-        is_exact: key == own,
+        is_exact: key == definition.key,
       }
 
       meanings.get_or_insert(key, []).push(meaning)

@@ -1,7 +1,7 @@
 // The list of things that counsel has to settle.
 import ./analysis { Analysis, Use }
+import ./definitions { Definition }
 import ./entry { Entry }
-import ./forms
 import ./missing { Missing }
 import ./span { Span }
 
@@ -15,16 +15,70 @@ pub type Problem =
   | dead_signpost(Size)
   | unused(Size)
 
+// Whether a problem is about a single definition, and that's this one.
+spec fn Problem.is_about(self, number: Int) -> Bool {
+  self is :unused(own) | :repeated(own, _) | :unknown_scope(own, _) | :dead_signpost(own)
+    and own == number
+}
+
+spec fn is_same_term(one: Definition, other: Definition) -> Bool {
+  one.key == other.key and one.scope.limit() == other.scope.limit()
+}
+
+// Whether what a problem says is true of the draft.
+spec fn Problem.is_real(self, terms: Analysis) -> Bool {
+  match self {
+    :circular(circle) => terms.circles.has(circle)
+    :missing(phrase) => terms.missing.has(phrase)
+    :stray(strays) => strays.size > 0 and every stray in strays { terms.strays.has(stray) }
+    :repeated(later, first) => first < later < terms.definitions.size
+      and is_same_term(terms.definitions[first], terms.definitions[later])
+    :unknown_scope(number, _) => terms.definitions.get(number)?.scope is some(:unknown(_))
+    :dead_signpost(number) => terms.definitions.get(number)?.is_signpost == true
+    :unused(number) => terms.is_unused(number)
+  }
+}
+
+// Whether this is the draft's list of problems, with none left off and none made up.
+pub spec fn are_all(problems: [Problem], terms: Analysis) -> Bool {
+  (every problem in problems { problem.is_real(terms) })
+    and (every circle in terms.circles { problems.has(:circular(circle)) })
+    and has_undefined(problems, terms)
+    and has_faulty(problems, terms, terms.definitions.size)
+}
+
+// Every missing term is listed, and so is every use outside its term's section.
+spec fn has_undefined(problems: [Problem], terms: Analysis) -> Bool {
+  (every phrase in terms.missing { problems.has(:missing(phrase)) })
+    and every stray in terms.strays {
+      stray.is_in_heading
+        or any problem in problems { problem is :stray(strays) and strays.has(stray) }
+    }
+}
+
+// Each of the first `count` definitions is listed if it's unused, or points to nothing. It's only
+// listed once, so that may be for another of its faults.
+spec fn has_faulty(problems: [Problem], terms: Analysis, count: Int) -> Bool {
+  every number, definition in terms.definitions {
+    if number < count
+        and (terms.is_unused(number) or definition.is_signpost or definition.scope is :unknown(_)) {
+      any problem in problems { problem.is_about(number) }
+    }
+  }
+}
+
 // Circles come first, then terms that lack a meaning, and then faults in single definitions.
 pub fn find(terms: Analysis) -> List<Problem> {
-  // Every circle is listed.
-  claim every circle in terms.circles { result.has(:circular(circle)) }
+  claim are_all(result, terms)
 
   circular: List<Problem> = terms.circles.map(circle => :circular(circle))
   circular + undefined(terms) + faulty(terms)
 }
 
 fn undefined(terms: Analysis) -> List<Problem> {
+  claim has_undefined(result, terms)
+  claim every problem in result { problem.is_real(terms) }
+
   var problems: List<Problem> = terms.missing.map(phrase => :missing(phrase))
   for _, strays in terms.strays
       .filter(stray => not stray.is_in_heading)
@@ -36,11 +90,21 @@ fn undefined(terms: Analysis) -> List<Problem> {
 }
 
 fn faulty(terms: Analysis) -> List<Problem> {
+  claim has_faulty(result, terms, terms.definitions.size)
+  claim every problem in result { problem.is_real(terms) }
+
   counts = terms.use_counts()
   var problems = List<Problem>(), firsts = Map<(Text, Span?), Size>()
   for number, definition in terms.definitions {
-    first =
-      firsts.get_or_insert((forms.name_key(definition.name), definition.scope.limit()), number)
+    invariant has_faulty(problems, terms, number)
+    invariant every problem in problems { problem.is_real(terms) }
+    invariant every key, earlier in firsts {
+      earlier < number
+        and terms.definitions[earlier].key == key.0
+        and terms.definitions[earlier].scope.limit() == key.1
+    }
+
+    first = firsts.get_or_insert((definition.key, definition.scope.limit()), number)
     if definition.scope is :unknown(written) {
       problems.push(:unknown_scope(number, written))
     } else if first != number {
