@@ -27,6 +27,9 @@ pub type Analysis {
   pub readonly missing: List<Missing>,
   pub readonly links: Links,
   pub readonly circles: List<List<Size>>,
+  // The undefined phrases that were sighted, and the keys of the names in the note.
+  sightings: ProofOnly<List<Sighting>>,
+  listed: ProofOnly<Set<Text>>,
 }
   claim are_in_order(@uses)
 
@@ -36,6 +39,8 @@ pub type Analysis {
 
   // No circle is made up, and every definition that comes back to itself is in one.
   claim @links.are_all_circles(@circles)
+
+  claim missing.are_all_listed(@sightings, @listed, @missing)
 
 // Whether any of a use is written in a span.
 spec fn is_within(use: Use, span: Span) -> Bool {
@@ -91,6 +96,8 @@ pub fn Analysis.new(text: Str) -> Analysis {
     missing: missing.gather(found.sightings, listed),
     circles: links.circles(),
     links,
+    sightings: proof_only(found.sightings),
+    listed: proof_only(listed),
   }
 }
 

@@ -40,6 +40,8 @@ pub fn name_key(name: Str) -> Text { key(tokens.split(name)) }
 
 // The term's own key, and then its plurals and singulars.
 pub fn inflections(key: Str) -> List<Text> {
+  claim result.size > 0 and result[0] == key
+
   words: List<Text> = key.split(' ').map(word => copy word)
 
   // In "Event of Default", it's the word before the preposition that changes.

@@ -80,18 +80,55 @@ fn undefined(sentence: [Token], is_known: [Bool], run: Span, clause: Size) -> Ph
 
 fn has_small_letters(word: Token) -> Bool { word.text.chars.any(char => unicode.is_lower(char)) }
 
+spec fn is_listed(phrase: Phrase, names: Set<Text>, found: [Missing]) -> Bool {
+  names.has(phrase.key) or any each in found { each.spans.has(phrase.span) }
+}
+
+// A sighting is only let go if it's a name, or if it opens a sentence, has no undefined rest, and
+// was never sighted beyond doubt. Otherwise it's listed, whole or without its first word.
+pub spec fn are_all_listed(all: [Sighting], names: Set<Text>, found: [Missing]) -> Bool {
+  every sighting in all { is_dealt_with(sighting, all, names, found) }
+}
+
+spec fn is_dealt_with(
+  sighting: Sighting,
+  all: [Sighting],
+  names: Set<Text>,
+  found: [Missing],
+) -> Bool {
+  if any other in all {
+    not other.is_in_doubt and other.phrase.key == sighting.phrase.key
+  } {
+    is_listed(sighting.phrase, names, found)
+  } else if sighting.rest is some(rest) {
+    is_listed(sighting.phrase, names, found) or is_listed(rest, names, found)
+  } else {
+    true
+  }
+}
+
 // Settles the doubts by how each phrase is written elsewhere, and groups singulars with plurals.
 // `names` has the keys of the phrases to leave out.
 pub fn gather(all: [Sighting], names: Set<Text>) -> List<Missing> {
+  claim are_all_listed(all, names, result)
+
   var certain = copy names
-  for sighting in all {
+  for done, sighting in all {
+    invariant every earlier in all[..done] {
+      earlier.is_in_doubt or certain.has(earlier.phrase.key)
+    }
+
     if not sighting.is_in_doubt and not certain.has(sighting.phrase.key) {
       certain.extend(forms.inflections(sighting.phrase.key))
     }
   }
 
   var found = List<Missing>(), positions = Map<Text, Size>()
-  for sighting in all {
+  for done, sighting in all {
+    invariant every earlier in all[..done] {
+      if settle(earlier, certain) is some(settled) { is_listed(settled, names, found) }
+    }
+
     phrase = settle(sighting, certain) else continue
     if names.has(phrase.key) { continue }
 
