@@ -311,6 +311,17 @@ pub fn Analysis.term_at(self, caret: Size) -> (Size, Span)? {
 
 // The definition of the term at the caret, or else the one that the caret is in.
 pub fn Analysis.definition_at(self, caret: Size) -> Size? {
+  claim if any use in @uses { use.span.touches(caret) } {
+    any use in @uses { use.span.touches(caret) and result == use.definition }
+  } else if any definition in @definitions { definition.name_span.touches(caret) } {
+    result is some(number) and @definitions[number].name_span.touches(caret)
+  } else if result is some(number) {
+    @definitions[number].meaning.touches(caret)
+      or @definitions[number].name_span.start <= caret < @definitions[number].meaning.start
+  } else {
+    every definition in @definitions { not definition.meaning.touches(caret) }
+  }
+
   @term_at(caret)?.0 else @definitions.find_last_where(
     definition => definition.meaning.touches(caret)
       or (definition.name_span.start <= caret < definition.meaning.start)

@@ -22,6 +22,8 @@ pub type Desk {
 }
   // What's shown about the terms is never left over from an earlier text.
   claim @terms.text == @draft.text
+  claim if @pane is some(pane) { pane.listing.is_of(pane.topic, @terms.value) }
+  claim @problem_count == problems.find(@terms.value).size
 
 pub type Command =
   | change(Edit)
@@ -58,6 +60,23 @@ pub fn Desk.apply(edit self, command: Command) {
 
   // Unfolding doesn't even move the caret, or leave anything to undo.
   claim if command is :unfold | :fold | :close { identical(@draft, old @draft) }
+
+  // The reach that's shown is that of the definition at the caret, whatever others are like it.
+  claim if command is :show_reach {
+    match (old @terms).definition_at(old @draft.caret) {
+      some(number) => succeeds
+        and if @pane is some(pane) {
+          pane.listing.value is :reach(found) and found.is_of(number, @terms.value)
+        } else {
+          // The same key closes it again.
+          (old @pane) is some(pane)
+            and pane.has_focus
+            and pane.topic is :reach(subject)
+            and subject.definition == number
+        }
+      none => fails
+    }
+  }
 
   match command {
     :change(action) => @change((edit draft) => draft.apply(action))

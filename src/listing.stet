@@ -13,7 +13,22 @@ pub type Topic = glossary | problems | reach(Subject)
 // `lost` is the reach of a definition that has since been removed.
 pub type Listing = glossary(List<Headword>) | problems(List<Problem>) | reach(Reach) | lost
 
+// Whether this is the list that a topic asks for, in this draft.
+pub spec fn Listing.is_of(self, topic: Topic, terms: Analysis) -> Bool {
+  match topic {
+    :glossary => self is :glossary(_)
+    :problems => self is :problems(found) and problems.are_all(found, terms)
+    :reach(subject) => if subject.definition is some(number) {
+      self is :reach(found) and found.is_of(number, terms)
+    } else {
+      self is :lost
+    }
+  }
+}
+
 pub fn Listing.new(topic: Topic, terms: Analysis) -> Listing {
+  claim result.is_of(topic, terms)
+
   match topic {
     :glossary => :glossary(glossary.headwords(terms))
     :problems => :problems(problems.find(terms))

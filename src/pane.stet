@@ -24,11 +24,15 @@ pub type Pane {
 pub data Row { text: Text, entry: Size, is_title: Bool }
 
 pub fn Pane.new(take topic: Topic, terms: Analysis) -> Pane {
+  claim result.topic == topic and result.listing.is_of(topic, terms)
+
   Pane { listing: Frozen.of(Listing(topic, terms)), topic }
 }
 
 // `terms` are those of the edited draft.
 pub fn Pane.refresh(edit self, splice: Splice, terms: Analysis) {
+  claim @listing.is_of(@topic, terms)
+
   if @topic is :reach(subject) { @topic = :reach(subject.after(splice, terms)) }
   @listing = Frozen.of(Listing(@topic, terms))
   @select(@selected, terms)
