@@ -32,6 +32,7 @@ pub type Analysis {
   listed: ProofOnly<Set<Text>>,
 }
   claim are_in_order(@uses)
+  claim are_in_scope(@uses, @definitions)
 
   // The chains are made of the mentions that were found in the meanings: all of them, and no
   // others.
@@ -66,6 +67,13 @@ pub spec fn are_in_order(uses: [Use]) -> Bool {
     every j in 0..i {
       uses[j].span.end <= uses[i].span.start and uses[j].clause <= uses[i].clause
     }
+  }
+}
+
+// No words are given a meaning that's limited to some other part of the draft.
+pub spec fn are_in_scope(uses: [Use], defined: [Definition]) -> Bool {
+  every use in uses {
+    use.definition < defined.size and defined[use.definition].holds_at(use.span.start)
   }
 }
 
@@ -111,10 +119,17 @@ fn read_clauses(
 ) -> Findings {
   proved require tokens.are_in_order(words) and clauses.are_in_order(parts)
   claim are_in_order(result.uses)
+  claim every defined: [Definition] {
+    if terms.is_of(defined) { are_in_scope(result.uses, defined) }
+  }
 
   var findings = Findings {}
   for number, clause in parts {
     invariant are_in_order(findings.uses)
+    invariant every defined: [Definition] {
+      if terms.is_of(defined) { are_in_scope(findings.uses, defined) }
+    }
+
     invariant every use in findings.uses {
       use.clause < number
         and every at in parts[use.clause].tokens.end..words.size { use.span.end <= words[at].start }
@@ -147,6 +162,12 @@ fn read_clauses(
 fn uses_of(matches: [Match], words: [Token], number: Size, clause: Clause) -> List<Use> {
   proved require tokens.are_in_order(words)
   claim if precedence.are_in_order(matches) { are_in_order(result) }
+  claim result.size == matches.size and every i, found in matches {
+    clause.tokens.start + found.words.start < words.size
+      and result[i].definition == found.definition
+      and result[i].span.start == words[clause.tokens.start + found.words.start].start
+  }
+
   claim every use in result {
     use.clause == number
       and clause.tokens.start < words.size
@@ -160,6 +181,7 @@ fn uses_of(matches: [Match], words: [Token], number: Size, clause: Clause) -> Li
     invariant uses.size == done and every i in 0..done {
       matches[i].words.end <= own.size
         and uses[i].clause == number
+        and uses[i].definition == matches[i].definition
         and uses[i].span.start == words[clause.tokens.start + matches[i].words.start].start
         and uses[i].span.end
           == words[clause.tokens.start + matches[i].words.end - 1].start

@@ -21,6 +21,15 @@ pub data Definition {
   is_signpost: Bool,
 }
 
+// A limited definition holds only within its extent, and one with an unknown limit holds nowhere.
+pub spec fn Definition.holds_at(self, offset: Int) -> Bool {
+  match @scope {
+    :general => true
+    :limited(_, extent) => extent.start <= offset < extent.end
+    :unknown(_) => false
+  }
+}
+
 // A draft, and the terms that each of its clauses names.
 type Reader {
   words: [Token],

@@ -13,11 +13,41 @@ pub type Lexicon { meanings: Map<Text, List<Meaning>> }
 // A stray is a term that's written outside the section that defines it.
 pub data Matches { uses: List<Match>, strays: List<Match> }
 
+spec fn have_own_limits(meanings: Map<Text, List<Meaning>>, defined: [Definition]) -> Bool {
+  every _, own in meanings {
+    every meaning in own {
+      meaning.definition < defined.size
+        and meaning.limit == defined[meaning.definition].scope.limit()
+    }
+  }
+}
+
+pub spec fn Lexicon.is_of(self, defined: [Definition]) -> Bool {
+  have_own_limits(@meanings, defined)
+}
+
+// Whether each match is to a definition that holds where it's written.
+pub spec fn are_in_scope(matches: [Match], words: [Token], defined: [Definition]) -> Bool {
+  every found in matches {
+    found.definition < defined.size
+      and found.words.start < words.size
+      and defined[found.definition].holds_at(words[found.words.start].start)
+  }
+}
+
 pub fn Lexicon.new(defined: [Definition]) -> Lexicon {
+  claim result.is_of(defined)
+
   var meanings = Map<Text, List<Meaning>>()
   for number, definition in defined {
+    invariant have_own_limits(meanings, defined)
+
     for key in forms.all(definition.key) {
+      invariant have_own_limits(meanings, defined)
+
       for end, byte in key.bytes {
+        invariant have_own_limits(meanings, defined)
+
         if byte == ' ' { _ = meanings.get_or_insert(key[..end], []) }
       }
 
@@ -42,13 +72,24 @@ pub fn Lexicon.has(self, key: Str) -> Bool {
 // a part of one of the `proper_names`, which are in order.
 pub fn Lexicon.matches(self, words: [Token], is_name: [Bool], proper_names: [Span]) -> Matches {
   claim precedence.are_in_order(result.uses)
+  claim every defined: [Definition] {
+    if @is_of(defined) { are_in_scope(result.uses, words, defined) }
+  }
 
   var governed = List<Match>(), strays = List<Match>(), key = ""
   for start, first in words {
+    invariant every defined: [Definition] {
+      if @is_of(defined) { are_in_scope(governed, words, defined) }
+    }
+
     if first.is_lowercase() { continue }
 
     key.clear()
     for last in start..words.size {
+      invariant every defined: [Definition] {
+        if @is_of(defined) { are_in_scope(governed, words, defined) }
+      }
+
       if is_name[last] { break }
       forms.add_to_key(edit key, words[last])
       meanings = @meanings.get(key) else break
