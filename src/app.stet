@@ -26,6 +26,17 @@ pub fn App.new(take file: DraftFile?) -> App { App { desk: Desk(file?.contents e
 
 pub fn App.is_saved(self) -> Bool { @desk.draft.text == (@file?.contents else "") }
 
+// Whether the draft is one that could be left, since its file was last seen to hold the same text.
+spec fn App.is_in_file(self) -> Bool {
+  if @file is some(file) and file.contents is some(contents) {
+    contents == @desk.draft.text
+  } else {
+    @desk.draft.text.size == 0
+  }
+}
+
+spec fn App.is_leaving(self) -> Bool { @has_quit or @dialog is some(:open) }
+
 pub fn App.apply(edit self, command: Command) {
   @desk.apply(command) catch refusal { @say(refusal.message) }
 }
@@ -43,6 +54,9 @@ pub fn App.find(edit self, query: Str) {
 }
 
 pub fn App.leave(edit self, departure: Departure) {
+  // Unsaved work is asked about, and saved work isn't.
+  claim if not (old self).is_leaving() { @is_leaving() == @is_in_file() }
+
   if @is_saved() { @leave_anyway(departure) } else { @ask(:unsaved(departure)) }
 }
 
@@ -54,6 +68,9 @@ pub fn App.leave_anyway(edit self, departure: Departure) {
 }
 
 pub fn App.save_and_leave(edit self, departure: Departure) {
+  claim if not (old self).is_leaving() { @is_leaving() == @is_in_file() }
+  claim @desk.draft.text == old @desk.draft.text
+
   @save()
   if @is_saved() { @leave_anyway(departure) }
 }
@@ -73,6 +90,9 @@ pub fn App.save_as(edit self, name: Str) {
 }
 
 fn App.save_to(edit self, take file: DraftFile) {
+  claim before DraftFile.save(_, text) { text == old @desk.draft.text }
+  claim DraftFile.overwrite never called
+
   file.save(@desk.draft.text) catch e {
     return if e.reason is :changed { @ask(:overwrite(file)) } else { @report_unsaved(e) }
   }

@@ -18,6 +18,7 @@ pub spec fn Reach.is_of(self, changed: Size, terms: Analysis) -> Bool {
   @leaves_none_out(changed, terms)
     and @makes_none_up(changed, terms)
     and @has_true_chains(changed, terms)
+    and are_one_per_clause(@contacts)
 }
 
 // A clause is listed if any chain of definitions, however long, leads from a term in it to the one
@@ -37,7 +38,14 @@ pub spec fn Reach.makes_none_up(self, changed: Size, terms: Analysis) -> Bool {
   }
 }
 
-// This is what `Reach.chain` needs.
+// They're in the draft's order too.
+pub spec fn are_one_per_clause(contacts: [Contact]) -> Bool {
+  every i in 0..contacts.size {
+    every j in 0..i { contacts[j].use.clause < contacts[i].use.clause }
+  }
+}
+
+// The search leads from each contact's term to the one that's changed, as `Reach.chain` needs.
 pub spec fn Reach.has_true_chains(self, changed: Size, terms: Analysis) -> Bool {
   terms.links.is_search_against(@search)
     and @search.reached[0] == changed
@@ -62,6 +70,7 @@ fn contacts_among(uses: [Use], reached: [Size]) -> List<Contact> {
     }
   }
 
+  claim if analysis.are_in_order(uses) { are_one_per_clause(result) }
   claim every contact in result {
     uses.has(contact.use) and reached.get(contact.position) == contact.use.definition
   }
@@ -79,6 +88,11 @@ fn contacts_among(uses: [Use], reached: [Size]) -> List<Contact> {
       if positions.has(earlier.definition) {
         any contact in contacts { contact.use.clause == earlier.clause }
       }
+    }
+
+    invariant if analysis.are_in_order(uses) {
+      are_one_per_clause(contacts)
+        and every contact in contacts { at > 0 and contact.use.clause <= uses[at - 1].clause }
     }
 
     position = positions.get(use.definition) else continue

@@ -22,12 +22,24 @@ pub fn DraftFile.read(edit self) { @contents = io.read_text(@path) }
 
 // Fails with `changed` if the file doesn't hold what it did, so that nobody's work is overwritten.
 pub fn DraftFile.save(edit self, text: Str) {
+  // The text only counts as saved once it's been written in place of what was last read or saved.
+  claim @contents == if succeeds { text } else { old @contents }
+  claim if succeeds { Snapshot.replace_if_unchanged returned _ }
+  claim before Snapshot.replace_if_unchanged(had, _, written) {
+    written == text.bytes and match old @contents {
+      some(contents) => had.bytes is some(bytes) and bytes == contents.bytes
+      none => had.bytes is none
+    }
+  }
+
   expected = Snapshot { bytes: @contents.map(contents => copy contents.bytes) }
   expected.replace_if_unchanged(@path, text)
   @contents = text
 }
 
 pub fn DraftFile.overwrite(edit self, text: Str) {
+  claim @contents == if succeeds { text } else { old @contents }
+
   io.update(@path, _ => copy text.bytes)
   @contents = text
 }
