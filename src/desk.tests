@@ -135,3 +135,30 @@ test "a reach doesn't guess between two definitions that come back together" {
 
   expect desk.pane?.listing.value is some(:lost)
 }
+
+const other_words: List<Text> = [
+  "\n\n“Parent” means one in Control. For purposes of this definition, “Control” means cash.\n\n",
+  "\n\nFor purposes of this paragraph, “Control” means land.\n\n",
+  " ",
+  "\n\n",
+]
+
+type Step = write(place: u8, words: u8) | undo | redo
+type Steps = List<Step> where it.size <= 12
+
+test "no edits around a definition give its reach to another" (steps: Steps) {
+  var desk = with_second_reach()
+  places = ["1. Def", `"Affiliate"`, `"Subsidiary"`, "2. It", "3. It"]
+  for step in steps {
+    match step {
+      :write(place, words) => {
+        desk.apply(:find(places[place % places.size]))
+        desk.apply(:change(:insert(other_words[words % other_words.size])))
+      }
+      :undo => desk.apply(:change(:undo))
+      :redo => desk.apply(:change(:redo))
+    }
+
+    expect listed_titles(desk) == second_reach
+  }
+}

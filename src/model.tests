@@ -1,6 +1,8 @@
 // Writes drafts from a plan, and compares what's found in them with a plain reading of SPEC.md.
 // The model works on the plan and never on the text, and calls none of the code that it checks.
+import text_search
 import ./analysis { Analysis }
+import ./desk { Command, Desk }
 import ./problems
 import ./reach
 
@@ -124,4 +126,75 @@ test "uses, circles, unused terms and reach agree with the model" (unsorted: Pla
       reach.find(terms, number).contacts.map(contact => paragraph_of(terms, contact.use.clause))
     expect reached == everywhere.filter(at => leans_at_all(plan, at, home))
   }
+}
+
+fn is_all_terms(plan: [Paragraph], run: [Word], section: Int) -> Bool {
+  read_run(plan, run, section).sum(at => plan[at].defines?.size else 0) == run.size
+}
+
+test "a run of words is a problem if any of it has no meaning there" (unsorted: Plan) {
+  plan = unsorted.sorted_by(paragraph => paragraph.section)
+  text = with_headings(written(plan))
+  listed = problems.find(Analysis(text))
+  starts = text_search.find_all(text, " or the ").map(found => found.end)
+  runs = plan.flat_map(paragraph => paragraph.wording.map(run => (run, paragraph.section)))
+  for at, (run, section) in runs {
+    (start, end) = (starts[at], starts[at] + spelled(run).size)
+    is_missing = listed.any(
+      problem => problem is :missing(found) and found.spans.any(span => span.start == start)
+    )
+    is_stray = listed.any(
+      problem => problem is :stray(strays) and strays.any(stray => start <= stray.span.start < end)
+    )
+    if is_all_terms(plan, run, section) {
+      expect not is_missing
+    } else {
+      expect is_missing or is_stray
+    }
+  }
+
+  for problem in listed {
+    if problem is :missing(found) { expect found.spans.all(span => starts.has(span.start)) }
+  }
+}
+
+// Scrolls a short pane to its end, and returns the place in each title that came into view.
+fn places_shown(edit desk: Desk) -> List<Text> {
+  desk.resize_pane(60, 3)
+  var places = List<Text>()
+  for _ in 0..desk.terms.clauses.size * 3 {
+    pane = desk.pane else panic("a list is open")
+    for row in pane.visible_rows(desk.terms.value) {
+      if row.is_title { places.push_unique(row.text.cut(',').0) }
+    }
+
+    desk.apply(:move(:down))
+  }
+
+  places
+}
+
+test "Ctrl-R in a definition shows the clauses that the model says it reaches" (
+  unsorted: Plan,
+  pick: u8,
+) {
+  plan = unsorted.sorted_by(paragraph => paragraph.section)
+  everywhere = List.filled_by(plan.size, at => at)
+  homes = everywhere.filter(at => plan[at].defines is not none)
+  if homes.is_empty() { return }
+
+  home = homes[pick % homes.size]
+  var desk = Desk(with_headings(written(plan)))
+  for command in [
+    Command.find("{plan[home].section}.{home + 1} "),
+    :find("“"),
+    :move(:right),
+    :show_reach,
+  ] {
+    desk.apply(command)
+  }
+
+  expect places_shown(edit desk) == everywhere
+    .filter(at => leans_at_all(plan, at, home))
+    .map(at => "Section {plan[at].section}.{at + 1}")
 }
