@@ -41,6 +41,7 @@ pub type Analysis {
   // No circle is made up, and every definition that comes back to itself is in one.
   claim @links.are_all_circles(@circles)
 
+  // No phrase that was sighted is lost on its way to the missing terms.
   claim missing.are_all_listed(@sightings, @listed, @missing)
 
 // Whether any of a use is written in a span.
@@ -125,11 +126,7 @@ fn read_clauses(
 
   var findings = Findings {}
   for number, clause in parts {
-    invariant are_in_order(findings.uses)
-    invariant every defined: [Definition] {
-      if terms.is_of(defined) { are_in_scope(findings.uses, defined) }
-    }
-
+    // The uses so far end before any word of a later clause.
     invariant every use in findings.uses {
       use.clause < number
         and every at in parts[use.clause].tokens.end..words.size { use.span.end <= words[at].start }
@@ -176,27 +173,12 @@ fn uses_of(matches: [Match], words: [Token], number: Size, clause: Clause) -> Li
   }
 
   own = words[clause.tokens.start..clause.tokens.end]
-  var uses = List<Use>()
-  for done, found in matches {
-    invariant uses.size == done and every i in 0..done {
-      matches[i].words.end <= own.size
-        and uses[i].clause == number
-        and uses[i].definition == matches[i].definition
-        and uses[i].span.start == words[clause.tokens.start + matches[i].words.start].start
-        and uses[i].span.end
-          == words[clause.tokens.start + matches[i].words.end - 1].start
-            + words[clause.tokens.start + matches[i].words.end - 1].text.size
-    }
-
-    uses.push(Use {
-      span: tokens.extent(own[found.words.start..found.words.end]),
-      clause: number,
-      definition: found.definition,
-      is_in_heading: clause.tokens.start + found.words.end <= clause.body.start,
-    })
-  }
-
-  uses
+  matches.map(found => Use {
+    span: tokens.extent(own[found.words.start..found.words.end]),
+    clause: number,
+    definition: found.definition,
+    is_in_heading: clause.tokens.start + found.words.end <= clause.body.start,
+  })
 }
 
 // For each definition, those that its meaning leans on.
@@ -309,12 +291,7 @@ pub fn Analysis.use_counts(self) -> List<Size> {
   claim every number in 0..result.size { (result[number] == 0) == @is_unused(number) }
 
   var counts: List<Size> = List.filled(@definitions.size, 0)
-  for done, use in @uses {
-    invariant counts.size == @definitions.size and every number in 0..counts.size {
-      (counts[number] == 0)
-        == every earlier in @uses[..done] { earlier.definition != number or earlier.is_in_heading }
-    }
-
+  for use in @uses {
     if not use.is_in_heading { counts[use.definition] += 1 }
   }
 

@@ -86,10 +86,6 @@ pub fn Lexicon.matches(self, words: [Token], is_name: [Bool], proper_names: [Spa
 
     key.clear()
     for last in start..words.size {
-      invariant every defined: [Definition] {
-        if @is_of(defined) { are_in_scope(governed, words, defined) }
-      }
-
       if is_name[last] { break }
       forms.add_to_key(edit key, words[last])
       meanings = @meanings.get(key) else break

@@ -111,17 +111,6 @@ pub fn Search.chain_from(self, position: Size) -> List<Size> {
   var backward: List<Size> = [@reached[position]], at = position
   while at > 0 {
     invariant at < @reached.size and backward[backward.size - 1] == @reached[at]
-    invariant every links: Links {
-      if links.is_search(self) {
-        (every each in backward { each < links.targets.size }) and every step in 1..backward.size {
-          links.targets[backward[step]].has(backward[step - 1])
-        }
-      }
-    }
-
-    invariant every links: Links {
-      if links.is_search_against(self) { links.is_chain(backward) }
-    }
 
     at = @parents[at]
     backward.push(@reached[at])
@@ -276,8 +265,6 @@ pub fn Links.dependents(self, changed: Size) -> Search {
   }
 
   search = @reversed().search(changed, List.filled(@targets.size, 0), 0)
-  prove @is_search_against(search)
-  prove @is_closed(search.reached)
 
   // Whatever was reached leads back the way that it came.
   prove every at in 0..search.reached.size { @leads(search.reached[at], changed) } by {

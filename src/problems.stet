@@ -44,7 +44,7 @@ pub spec fn are_all(problems: [Problem], terms: Analysis) -> Bool {
   (every problem in problems { problem.is_real(terms) })
     and (every circle in terms.circles { problems.has(:circular(circle)) })
     and has_undefined(problems, terms)
-    and has_faulty(problems, terms, terms.definitions.size)
+    and has_faulty(problems, terms)
 }
 
 // Every missing term is listed, and so is every use outside its term's section.
@@ -56,12 +56,11 @@ spec fn has_undefined(problems: [Problem], terms: Analysis) -> Bool {
     }
 }
 
-// Each of the first `count` definitions is listed if it's unused, or points to nothing. It's only
+// A definition is listed if it's unused, points to nothing or has an unknown limit. It's only
 // listed once, so that may be for another of its faults.
-spec fn has_faulty(problems: [Problem], terms: Analysis, count: Int) -> Bool {
+spec fn has_faulty(problems: [Problem], terms: Analysis) -> Bool {
   every number, definition in terms.definitions {
-    if number < count
-        and (terms.is_unused(number) or definition.is_signpost or definition.scope is :unknown(_)) {
+    if terms.is_unused(number) or definition.is_signpost or definition.scope is :unknown(_) {
       any problem in problems { problem.is_about(number) }
     }
   }
@@ -90,14 +89,12 @@ fn undefined(terms: Analysis) -> List<Problem> {
 }
 
 fn faulty(terms: Analysis) -> List<Problem> {
-  claim has_faulty(result, terms, terms.definitions.size)
+  claim has_faulty(result, terms)
   claim every problem in result { problem.is_real(terms) }
 
   counts = terms.use_counts()
   var problems = List<Problem>(), firsts = Map<(Text, Span?), Size>()
   for number, definition in terms.definitions {
-    invariant has_faulty(problems, terms, number)
-    invariant every problem in problems { problem.is_real(terms) }
     invariant every key, earlier in firsts {
       earlier < number
         and terms.definitions[earlier].key == key.0

@@ -28,7 +28,6 @@ pub fn split(text: Str) -> List<Token> {
 
   var tokens = List<Token>(), rest = text
   loop {
-    invariant are_in_order(tokens) and rest.size <= text.size
     invariant every earlier in tokens { earlier.start + earlier.text.size <= text.size - rest.size }
 
     (spaces, from_token) = unicode.split_prefix_where(rest, is_blank)
