@@ -53,24 +53,47 @@ It goes by the conventions of English drafting, which NOTES.md lists, so an unus
 be recognized. Each key reads the whole draft again, which takes about 50 ms at 300 pages.
 
 ## What's proved
-- Among the terms that were matched in a clause, no two winners overlap, and a match only loses to
-  an overlapping one that's at least as long.
-- Among a term's definitions, one that's limited to a section or an item never applies outside the
-  extent that was found for that. Inside, it outranks the general one and that of anything larger.
-- Given which definitions mention which, every circular one is in a chain on the list of problems,
-  and each chain is a real and unbroken circle. That relies on a library's grouping of the
-  definitions, which is checked on every call.
-- Given those mentions and the uses that were found, a definition's reach leaves out no clause.
-- Of the desk's commands, only an edit or marking a name changes the text. Unfolding and folding
-  don't move the caret or add to the undo history either.
+The proofs start from what was found in the draft, and stop at the list that the pane holds. They
+cover calls that finish, and don't rule out a crash.
+
+- **Longest match.** Among the terms that were matched in a clause, no two winners overlap, and a
+  match only loses to an overlapping one that's at least as long. No two uses in a draft overlap.
+- **Limits.** No use has a definition that's limited to a section or an item, unless it begins within
+  the extent that was found for that. Among the definitions that were looked up for some words, one
+  that holds there outranks the general one and that of anything larger.
+- **Mentions.** One definition leans on another exactly when a use of the other was found in its
+  meaning, wholly or partly. Circles and reach are made of those links, and no others.
+- **Circles.** Every circular definition is in a chain on the list of problems, and each chain is a
+  real and unbroken circle. That relies on a library's grouping of the definitions, which is checked
+  on every call.
+- **Reach.** A clause is listed exactly when a use that was found in it leads to the definition,
+  directly or by any chain. It's listed once, in the draft's order, and with a real chain. Ctrl-R
+  lists the reach of the definition whose use or name is at the caret, or else of one that the caret
+  is in, even if another has the same title.
+- **Unused terms.** A definition for which no use was found, outside headings, is on the list of
+  problems, as unused or for another fault of its own. No other is called unused.
+- **Missing terms.** An undefined phrase that was spotted is on the list, unless it's named in the
+  note, or a capital at the start of a sentence leaves it in doubt. So is each use that was found
+  outside its term's section, apart from in a heading. Spotting those is only tested.
+- **Nothing stale.** An open reach, the list of problems and their count are those of the present
+  text.
+- **Reading.** Of the desk's commands, only an edit or marking a name changes the text. Unfolding and
+  folding don't move the caret or add to the undo history either.
+- **Saving.** Save and Save as pass the draft's exact text to a library, to be written only if the
+  file holds what it last did, or is still absent. It counts as saved only if that succeeds. Quit
+  and Open go ahead unasked only when the draft is as it was last read or saved.
 
 ## What's only tested
-Reading the draft is only tested: finding its sections, items, definitions, scopes, plurals and uses,
-which the proofs above take as given. Generated drafts are compared with plain models for uses,
-circles, unused terms and reach, for how nested items are cited and which definition governs each,
-and for where a meaning in brackets ends. Missing terms, the glossary, the wording of an unfolding, undo, the keys
-and the screen are tested too. So is saving, with a full disk, a power cut, a signal and two editors
-at once.
+Reading the draft is only tested: finding its sections, items, definitions, scopes, meanings,
+plurals, uses and undefined phrases, which the proofs above take as given. Generated drafts are
+compared with plain models for uses, circles, missing and unused terms and reach, for the rows that
+Ctrl-R shows, for how nested items are cited and which definition governs each, and for where a
+meaning in brackets ends. One kind of borrowed meaning is known not to be followed, as the first
+question in NOTES.md says.
+
+That an open reach stays with the same definition through edits is only tested. So are the glossary,
+the wording of the lists and of an unfolding, undo, the keys, the dialogs and the screen. So is the
+writing of the file, with a full disk, a power cut, a signal and two editors at once.
 
 ## The code
 | Files in src/ | What they do |
