@@ -16,7 +16,8 @@ type Extent { marker: Text, first: Size, last: Size, has_next: Bool = false }
 // definition.
 type Level { item: Size, ordinal: Ordinal, is_in_entry: Bool }
 
-// `open` runs from the outermost list, and `depth` is where the latest marker went in it.
+// `open` runs from the outermost list, and `depth` is where the latest marker went in it, or the
+// innermost list that's left if that one has closed.
 type Reader {
   words: [Token],
   clauses: [Clause],
@@ -24,6 +25,7 @@ type Reader {
   open: List<Level> = [],
   depth: Size = 0,
 }
+  claim @open.is_empty() or @depth < @open.size
 
 // Each item comes before those that are nested in it.
 pub fn find(words: [Token], clauses: [Clause]) -> List<Item> {
@@ -109,6 +111,7 @@ fn Reader.add_paragraph(edit self, at: Size) {
   if @clauses[at].is_entry
       and @open[holders..].find_where(level => level.is_in_entry) is some(depth) {
     @open.truncate(holders + depth)
+    @depth = min(@depth, max(@open.size - 1, 0))
   }
 }
 

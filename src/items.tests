@@ -33,6 +33,10 @@ test "one definition's list never runs into another's" {
   ) == "- (a) (b) (b)(i) - (c)"
 }
 
+test "a marker may follow a bullet after a definition's list has closed" {
+  expect paths("(a)||“Fund” means||(i)||“Fund” means||• (i)") == "(a) - (i) - - (i)"
+}
+
 test "markers may be skipped, repeated or used again further in" {
   expect paths("(a) One.|(c) Two.|(c) Three.|(g) Four.|(i) Five.|(j) Six.")
     == "(a) (c) (c) (g) (i) (j)"
