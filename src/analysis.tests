@@ -26,6 +26,11 @@ test "a plural that has its own definition keeps it" {
     == "Security=a. Securities=b."
 }
 
+test "a plural in capitals keeps its own definition too" {
+  expect readings("“Security” means a.\n“Securities” means b.\nTHE SECURITIES ARE NO SECURITY.")
+    == "SECURITIES=b. SECURITY=a."
+}
+
 test "a section's own definition holds throughout it, and only there" {
   text = """
     1. “Day” means a.
