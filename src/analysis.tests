@@ -64,3 +64,25 @@ test "any text can be read, and its uses are in order" (noise: Text, choices: Li
   uses = Analysis(samples.draft_of(choices) + noise).uses
   for at in 1..uses.size { expect uses[at - 1].span.end <= uses[at].span.start }
 }
+
+table Spelling | text: Str {
+  party        | "Party"
+  parties      | "Parties"
+  party_fee    | "Party Fee"
+  party_fees   | "Party Fees"
+  nav          | "Nav"
+  navs         | "Navs"
+  acronym      | "NAV"
+}
+
+type Spellings = List<Spelling> where it.size <= 7
+
+test "a term has its own definition, in capitals too, whatever else is defined" (drawn: Spellings) {
+  names = Set.of(drawn.map(spelling => spelling.text)).keys()
+  glossary = names.map(name => "“{name}” means one.\n").join("")
+  for number, name in names {
+    capitals = name.upper_ascii()
+    terms = Analysis("{glossary}It has {name} or {capitals}.")
+    expect terms.uses.map(use => use.definition) == [number, names.find(capitals) else number]
+  }
+}
