@@ -1,8 +1,9 @@
 // Looks up the words of a clause among the defined terms.
+import unicode
 import ./definitions { Definition }
 import ./forms
 import ./headings
-import ./precedence { Match, Meaning }
+import ./precedence { Fit, Match, Meaning }
 import ./span { Span }
 import ./tokens { Token }
 
@@ -54,7 +55,7 @@ pub fn Lexicon.new(defined: [Definition]) -> Lexicon {
       meaning = Meaning {
         definition: number,
         limit: definition.scope.limit(),
-        is_exact: key == definition.key,
+        fit: fit_of(key, definition.key),
       }
 
       meanings.get_or_insert(key, []).push(meaning)
@@ -62,6 +63,10 @@ pub fn Lexicon.new(defined: [Definition]) -> Lexicon {
   }
 
   Lexicon { meanings }
+}
+
+fn fit_of(form: Str, key: Str) -> Fit {
+  if form == key { :exact } else if form == unicode.upper(key) { :in_capitals } else { :inflected }
 }
 
 pub fn Lexicon.has(self, key: Str) -> Bool {

@@ -2,9 +2,12 @@
 // several overlapping terms they are.
 import ./span { Span }
 
+// How closely some words spell a definition's name, from the closest.
+pub type Fit = exact | in_capitals | inflected
+
 // A definition that some words could refer to. `limit` is the part of the draft that it's limited
-// to, or none if it's general. It's exact if the words are its name, and not its plural, say.
-pub data Meaning { definition: Size, limit: Span?, is_exact: Bool }
+// to, or none if it's general.
+pub data Meaning { definition: Size, limit: Span?, fit: Fit }
 
 spec fn holds_at(meaning: Meaning, offset: Int) -> Bool {
   match meaning.limit {
@@ -13,7 +16,7 @@ spec fn holds_at(meaning: Meaning, offset: Int) -> Bool {
   }
 }
 
-// Returns the meaning that governs at an offset. Among equals, that's the exact one, and then the
+// Returns the meaning that governs at an offset. Among equals, that's the closest fit, and then the
 // first.
 pub fn governing(meanings: [Meaning], offset: Size) -> Meaning? {
   // A section's own definition never leaks out of it, and a term never loses a meaning that it has.
@@ -45,7 +48,7 @@ fn breadth(meaning: Meaning) -> Int {
 
 fn outranks(one: Meaning, other: Meaning) -> Bool {
   breadth(one) < breadth(other)
-    or (breadth(one) == breadth(other) and one.is_exact and not other.is_exact)
+    or (breadth(one) == breadth(other) and Int(one.fit) < Int(other.fit))
 }
 
 // Some words of a clause, by their positions in it, that spell a definition's term.

@@ -1,6 +1,6 @@
-const general = Meaning { definition: 0, limit: none, is_exact: true }
-const in_article = Meaning { definition: 1, limit: Span { start: 10, end: 40 }, is_exact: true }
-const in_section = Meaning { definition: 2, limit: Span { start: 20, end: 30 }, is_exact: false }
+const general = Meaning { definition: 0, limit: none, fit: :exact }
+const in_article = Meaning { definition: 1, limit: Span { start: 10, end: 40 }, fit: :exact }
+const in_section = Meaning { definition: 2, limit: Span { start: 20, end: 30 }, fit: :inflected }
 
 test "the narrowest meaning governs, up to the edges of its section" {
   governors = [9, 10, 19, 20, 29, 30, 39, 40].filter_map(
@@ -11,7 +11,7 @@ test "the narrowest meaning governs, up to the edges of its section" {
 }
 
 test "among equals, an exact name governs, and then the first definition" {
-  expect governing([Meaning { ..general, definition: 5, is_exact: false }, general], 0) == general
+  expect governing([Meaning { ..general, definition: 5, fit: :inflected }, general], 0) == general
   expect governing([general, Meaning { ..general, definition: 5 }], 0) == general
 }
 
