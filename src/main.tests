@@ -86,6 +86,14 @@ test "unsaved work is only discarded on request" with scenarios {
   })
 }
 
+test "Ctrl-C at the question about unsaved work goes back to the draft" with scenarios {
+  scenarios.run(main, autostart: false, () => {
+    editor = start("lpa.txt")
+    press(editor, "work{ctrl_c}", "Unsaved changes")
+    press(editor, "{ctrl_c} on", "work on")
+  })
+}
+
 test "a save that fails doesn't quit" with scenarios {
   scenarios.run(main, autostart: false, () => {
     editor = start("lpa.txt")
