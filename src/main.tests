@@ -94,6 +94,32 @@ test "Ctrl-C at the question about unsaved work goes back to the draft" with sce
   })
 }
 
+test "no control key in any dialog leaves unsaved work" with scenarios {
+  scenarios.run(main, autostart: false, () => {
+    write_file("other.txt", "the other draft")
+    (keys, title) = each(
+      ("\x06", "Find"),
+      ("\x1bOP", "Defined Terms Desk"),
+      (quit, "Unsaved changes"),
+      ("\x0fd", "Open"),
+      (save_as, "Save as"),
+      ("\x17other.txt\r", "Overwrite?"),
+    )
+    editor = start("lpa.txt")
+    for code in u8(1)..=26 {
+      press(editor, "x{keys}", "╭ {title}")
+      editor.type_text("{Char(code)}")
+      expect editor.wait_for_exit(1s) is none
+
+      // Esc closes whatever is still open. With no pause after it, it would be Alt for the next key.
+      editor.type_text("\x1b")
+      expect editor.wait_for_exit(1s) is none and not screen(editor).contains("╭")
+    }
+
+    expect screen(editor).contains("x".repeat(26))
+  })
+}
+
 test "a save that fails doesn't quit" with scenarios {
   scenarios.run(main, autostart: false, () => {
     editor = start("lpa.txt")
