@@ -96,6 +96,7 @@
 ### Files
 - A draft is UTF-8 text, and keeps its line endings. A name that's typed in the editor has to be
   within the working folder. One on the command line may be anywhere.
+- Ctrl-C is Quit in the draft, and cancels a dialog. Ctrl-Z never suspends the program.
 - If the file has changed since it was opened, saving asks before it overwrites.
 - If the program is stopped by a signal or loses its terminal, unsaved work is kept in
   `recovered-draft-N.txt` in the working folder. Nothing is kept after a kill or a power cut.

@@ -92,5 +92,9 @@ fn ask_for_text(edit app: App, title: Str, placeholder: Str = "") -> Text? {
 
 fn finish(edit app: App) {
   if ui.is_pressed(:escape, help: "cancel") { app.dialog = none }
+
+  // Left to the library, Ctrl-C would quit unasked, and Ctrl-Z would suspend the program.
+  if ui.is_pressed(:char('c'), mods: :ctrl) { app.dialog = none }
+  _ = ui.is_pressed(:char('z'), mods: :ctrl)
   ui.key_help()
 }

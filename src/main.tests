@@ -111,7 +111,8 @@ test "no control key in any dialog leaves unsaved work" with scenarios {
       editor.type_text("{Char(code)}")
       expect editor.wait_for_exit(1s) is none
 
-      // Esc closes whatever is still open. With no pause after it, it would be Alt for the next key.
+      // Esc closes whatever is still open. With no pause after it, it would be Alt for the next
+      // key.
       editor.type_text("\x1b")
       expect editor.wait_for_exit(1s) is none and not screen(editor).contains("╭")
     }
