@@ -31,7 +31,10 @@
 ## Other rules
 ### Clauses and sections
 - A section begins at a line such as `4.`, `4.2`, `Section 4.2`, `Article IV`, `Part 2` or
-  `Schedule 1`, and includes its subsections. A contents line with a page number begins none.
+  `Schedule 1`, and includes its subsections.
+- No line of a table of contents begins a section. The table runs from the title "Contents" or "Table
+  of Contents" to the first sentence, or to the first section that it lists. Elsewhere, a contents
+  line is known by a tab or a row of dots before its page number.
 - A clause ends at a blank line, a section number or an item such as `(a)`. It also ends at a line
   that ends a sentence, unless its paragraph is wrapped over several lines.
 - An item begins a line, or directly follows its section's number or caption, or its parent's

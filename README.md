@@ -98,7 +98,7 @@ writing of the file, with a full disk, a power cut, a signal and two editors at 
 ## The code
 | Files in src/ | What they do |
 |-|-|
-| tokens, headings, markers, clauses, items, outline | Find a draft's words, clauses, items and sections |
+| tokens, headings, contents, markers, clauses, items, outline | Find a draft's words, clauses, items and sections |
 | wording, scopes, definitions | Find its definitions |
 | forms, phrases, names_note, lexicon, precedence, missing | Find its uses and its missing terms |
 | links, analysis | Put those together, with the chains between definitions |

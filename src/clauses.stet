@@ -1,4 +1,5 @@
 // Divides a draft into clauses. A paragraph may be on one long line, or wrapped over several.
+import ./contents
 import ./headings { Number, follows_pause }
 import ./markers { Ordinal }
 import ./names_note
@@ -24,11 +25,13 @@ pub spec fn are_in_order(clauses: [Clause]) -> Bool {
 pub fn split(words: [Token]) -> List<Clause> {
   claim are_in_order(result)
 
+  table_of_contents = contents.find(words)
   var clauses = List<Clause>(), start = 0
   while start < words.size {
     invariant are_in_order(clauses) and every earlier in clauses { earlier.tokens.end <= start }
 
-    clause = clause_from(words, start, clauses)
+    var clause = clause_from(words, start, clauses)
+    if table_of_contents is some(lines) and lines.has(start) { clause.opening = :plain }
     start = clause.tokens.end
     clauses.push(clause)
   }

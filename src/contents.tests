@@ -45,7 +45,7 @@ table PageNumber | text: Str {
 
 data Line { is_listed: Bool, page: PageNumber, is_spaced: Bool }
 
-const headings: [Str; 6] = [
+const titles: [Str; 6] = [
   "Article I Terms",
   "1.1 Meanings",
   "Article II Payments",
@@ -57,7 +57,7 @@ const headings: [Str; 6] = [
 test "a table of contents changes no place and no meaning" (lines: [Line; 6], has_preamble: Bool) {
   var draft = if has_preamble { "It is agreed, for a Fee, as follows:\n\n" } else { "" }
   var contents = "{each("TABLE OF CONTENTS", "Contents")}\n"
-  for at, heading in headings {
+  for at, heading in titles {
     draft.add("{heading}\n\nIt pays the Fee.\n\n")
     if at == 0 or lines[at].is_listed {
       contents.add("{heading}{lines[at].page.text}\n{if lines[at].is_spaced { "\n" } else { "" }}")

@@ -9,6 +9,8 @@ pub type Rank = attachment | part | article | section
 // for that Article, "4.2" for a section, and "schedule 1" for a Schedule.
 pub data Number { rank: Rank, key: Text, title: Text }
 
+pub fn Number.is_same_as(self, other: Number) -> Bool { @rank == other.rank and @key == other.key }
+
 const minor_words: List<Text> = [
   "a", "an", "and", "as", "at", "by", "etc", "for", "from", "in", "of", "on", "or", "s", "the",
   "to", "upon", "with",
@@ -68,10 +70,15 @@ pub fn roman_value(numeral: [u8]) -> Int? {
   total
 }
 
+// Reads a number with or without a word such as "Section" before it.
+pub fn number_at(tokens: [Token], at: Size) -> Number? {
+  if tokens[at].is_number() { section_number(tokens[at].text) } else { named_number(tokens, at) }
+}
+
 // If the line that begins at `at` opens a section, returns its number and the position after that.
 pub fn heading_at(tokens: [Token], at: Size) -> (Number, Size)? {
   is_bare = tokens[at].is_number()
-  number = if is_bare { section_number(tokens[at].text) } else { try named_number(tokens, at) }
+  number = try number_at(tokens, at)
   var end = at + if is_bare { 1 } else { 2 }
   has_stop = is_at(tokens, end, [".", ":", "-", "–", "—"]) and not tokens[end].begins_line()
   if has_stop { end += 1 }
@@ -115,7 +122,7 @@ pub fn follows_pause(tokens: [Token], at: Size) -> Bool {
     or (is_at(tokens, at - 1, ["and", "or"]) and is_at(tokens, at - 2, [";", ","]))
 }
 
-fn line_end(tokens: [Token], at: Size) -> Size {
+pub fn line_end(tokens: [Token], at: Size) -> Size {
   at + 1 + (tokens[at + 1..].find_where(token => token.begins_line()) else tokens.size - at - 1)
 }
 

@@ -72,9 +72,7 @@ pub fn Outline.enclosing(self, rank: Rank, offset: Size) -> Section? {
 // What a reference at an offset points to. Numbering may start again, as in a Schedule, so the
 // section in the nearest surroundings is taken, and otherwise the first.
 pub fn Outline.referred_to(self, number: Number, offset: Size) -> Section? {
-  matching = @sections.filter(
-    section => section.number.rank == number.rank and section.number.key == number.key
-  )
+  matching = @sections.filter(section => section.number.is_same_as(number))
   for _, outer in reverse @around(offset) {
     if matching.first_where(section => outer.span.has(section.span.start)) is some(near) {
       return near
