@@ -32,6 +32,8 @@
 ### Clauses and sections
 - A section begins at a line such as `4.`, `4.2`, `Section 4.2`, `Article IV`, `Part 2` or
   `Schedule 1`, and includes its subsections.
+- If the line before stops in the middle of a sentence, a section begins only with the next number in
+  the draft, or with a heading that has its line to itself. A street address begins none.
 - No line of a table of contents begins a section. The table runs from the title "Contents" or "Table
   of Contents" to the first sentence, or to the first section that it lists. Elsewhere, a contents
   line is known by a tab or a row of dots before its page number.

@@ -3,6 +3,7 @@ import ./contents
 import ./headings { Number, follows_pause }
 import ./markers { Ordinal }
 import ./names_note
+import ./phrases
 import ./span { Span }
 import ./tokens { Token, follows_period, is_at }
 import ./wording
@@ -62,7 +63,8 @@ fn clause_from(words: [Token], start: Size, earlier: [Clause]) -> Clause {
     if words[end].begins_line() {
       ends_heading = end == after_caption and after_caption > after_opening
       if ends_heading
-          or begins_clause(words, end, is_wrapped or fills_first_line(words, start, end))
+          or (begins_clause(words, end, is_wrapped or fills_first_line(words, start, end))
+            and not is_wrapped_number(words, end, opening, earlier))
           or is_in_sequence(words, end, opening, earlier) {
         break
       }
@@ -102,8 +104,7 @@ fn is_joined(words: [Token], at: Size) -> Bool {
 // Some drafts give every item its section's number, as in "5.4(b)", which opens no new section.
 fn after_repeated_number(words: [Token], at: Size, earlier: [Clause]) -> Size {
   (number, end) = headings.heading_at(words, at) else return at
-  is_repeated = is_joined(words, end)
-    and earlier.last_where(clause => clause.opening is :numbered(_))?.opening == :numbered(number)
+  is_repeated = is_joined(words, end) and latest_number(earlier) == number
   if is_repeated { end } else { at }
 }
 
@@ -135,6 +136,29 @@ fn begins_clause(words: [Token], at: Size, is_wrapped: Bool) -> Bool {
     :plain if words[at].is_quote() => follows_pause(words, at)
     :plain => follows_period(words, at) and not is_wrapped
   }
+}
+
+// In the middle of a sentence, a line's number may be a year, a sum or a reference. So it takes the
+// next number in the draft, or a heading on a line of its own, to begin a section there.
+fn is_wrapped_number(words: [Token], at: Size, current: Opening, earlier: [Clause]) -> Bool {
+  (number, end) = headings.heading_at(words, at) else return false
+  last = words[at - 1]
+  is_unfinished = last.is_lowercase()
+    or last.text == ","
+    or phrases.is_month(last)
+    or (headings.rank_named(last) is not none and words.get(at - 2)?.is_lowercase() == true)
+  is_unfinished
+    and not follows_pause(words, at)
+    and not headings.has_line_to_itself(words, end)
+    and not number.could_follow(current.number() else latest_number(earlier))
+}
+
+fn Opening.number(self) -> Number? {
+  if self is :numbered(number) { number } else { none }
+}
+
+fn latest_number(earlier: [Clause]) -> Number? {
+  (try earlier.last_where(clause => clause.opening is :numbered(_))).opening.number()
 }
 
 // The caption of "5.4 Notice periods. (a) It" reads like a sentence, so it takes a (b) below to

@@ -16,6 +16,10 @@ const minor_words: List<Text> = [
   "to", "upon", "with",
 ]
 
+const street_words: [Str; 9] = [
+  "avenue", "boulevard", "drive", "lane", "parkway", "plaza", "road", "square", "street",
+]
+
 pub fn rank_named(word: Token) -> Rank? {
   if word.is_one_of(["schedule", "exhibit", "annex", "appendix"]) { return :attachment }
   if word.is_one_of(["part"]) { return :part }
@@ -85,12 +89,14 @@ pub fn heading_at(tokens: [Token], at: Size) -> (Number, Size)? {
   if is_contents_entry(tokens, at) { return none }
 
   // A whole number with no stop needs a caption, or "30 Business Days must pass" would be one.
+  // "55 Water Street" has none either.
   if is_bare and not has_stop and not number.key.has('.') {
     caption = caption_end(tokens, end)
     is_heading = number.key.size <= 2
       and caption > end
       and not tokens[end].begins_line()
       and not is_at(tokens, caption - 1, ["."])
+      and not tokens[end + 1..caption].any(word => word.is_one_of(street_words))
     return if is_heading { (number, end) } else { none }
   }
 
@@ -104,6 +110,36 @@ pub fn heading_at(tokens: [Token], at: Size) -> (Number, Size)? {
   } else {
     none
   }
+}
+
+// Whether a section could be the next, as 4.2.1, 4.3, 5 and 5.1 could after 4.2. Numbering may
+// start again under an Article or a Schedule.
+pub fn Number.could_follow(self, previous: Number?) -> Bool {
+  if @rank is not :section { return false }
+
+  own = counts(@key)
+  before = if previous is some(number) and number.rank is not :attachment {
+    counts(number.key)
+  } else {
+    []
+  }
+
+  if previous?.rank != :section and own.all(count => count <= 1) { return true }
+
+  any level in 0..min(own.size, before.size + 1) {
+    own[..level] == before[..level]
+      and own[level] - 1 == (before.get(level) else 0)
+      and own[level + 1..].all(count => count <= 1)
+  }
+}
+
+// A part that's too large to be a number is left out.
+fn counts(key: Str) -> List<Int> { key.split('.').filter_map(part => part.to_int()) }
+
+// Whether a number that ends at `end` has only a caption after it on its line, as "4.2 Fees" has.
+// "Schedule 1." with its period is the end of a sentence.
+pub fn has_line_to_itself(tokens: [Token], end: Size) -> Bool {
+  tokens[end - 1..line_end(tokens, end - 1)].all(word => suits_title(word) and word.text != ".")
 }
 
 // Whether the words after a number are like those in "5.4(a) It pays", and not "5.4(a) applies".

@@ -14,13 +14,17 @@ const openers = Set.of<Text>(words_of("""
   when whenever where whereas whether which while with within without you your
   """))
 
+const months =
+  words_of("January February March April May June July August September October November December")
+
 // These are always capitalized, and need no definition.
-const common_names = Set.of<Text>(words_of("""
-  January February March April May June July August September October November December
-  Monday Tuesday Wednesday Thursday Friday Saturday Sunday Saturdays Sundays
-  Section Sections Subsection Clause Clauses Article Paragraph Schedule Schedules Exhibit Exhibits
-  Annex Appendix Preamble Recitals
-  """))
+const common_names = Set.of<Text>(
+  months + words_of("""
+    Monday Tuesday Wednesday Thursday Friday Saturday Sunday Saturdays Sundays
+    Section Sections Subsection Clause Clauses Article Paragraph Schedule Schedules Exhibit Exhibits
+    Annex Appendix Preamble Recitals
+    """)
+)
 
 const company_endings: [Str; 14] = [
   "L . P", "L . L . C", "LP", "LLC", "LLP", "Ltd", "Inc", "Corp", "plc", "GmbH", "SCSp", "S . A",
@@ -67,6 +71,8 @@ pub fn formal(words: [Token]) -> List<Span> {
 }
 
 fn is_in_capitals(word: Token) -> Bool { not word.text.bytes.any(byte => byte is 'a'..='z') }
+
+pub fn is_month(word: Token) -> Bool { months.any(month => month == word.text) }
 
 fn is_opener(word: Token) -> Bool { openers.has(word.text.lower_ascii()) }
 
