@@ -98,3 +98,15 @@ test "a meaning in brackets takes in a list only if it runs on into it" {
 test "a sentence that states hundreds of terms is read promptly" {
   expect definitions_in("“Fund” means RESOLVED\n".repeat(700)).size == 700
 }
+
+test "a limit holds after a caption in small letters, and in a proviso" {
+  expect limits("4. Notice periods\nFor purposes of this Section, “Day” means one.")
+    == "Day in Section 4"
+  expect limits("4. “Day” means one; provided that for purposes of this Section, “Day” means two.")
+    == "Day|Day in Section 4"
+}
+
+test "saying where people are listed doesn't limit their name" {
+  expect limits("1. Those named here and in Schedule 1 (the “Investors”) agree.\nSchedule 1")
+    == "Investors"
+}
