@@ -110,3 +110,45 @@ test "saying where people are listed doesn't limit their name" {
   expect limits("1. Those named here and in Schedule 1 (the “Investors”) agree.\nSchedule 1")
     == "Investors"
 }
+
+test "a limit goes to the definition that it leads into, wherever it begins" {
+  (before, general) = each(
+    ("Notice periods\n", ""),
+    ("Despite that, ", ""),
+    ("It waits, and ", ""),
+    ("It waits, except that ", ""),
+    ("It waits; provided, however, that ", ""),
+    ("“Fee” means one; ", "Fee|"),
+    ("“Fee” means one, and ", "Fee|"),
+    ("“Fee” means one, but ", "Fee|"),
+    ("“Fee” means one and, ", "Fee|"),
+    ("“Fee” means one; provided that, ", "Fee|"),
+    ("“Fee” means one, provided further that ", "Fee|"),
+  )
+  phrase =
+    each("for purposes of", "for all purposes of", "solely for purposes of", "as used in", "in")
+  written: Text = if before.ends_with("\n") {
+    phrase[..1].upper_ascii() + phrase[1..]
+  } else {
+    phrase
+  }
+
+  place = each("this Section", "Section 4")
+  expect limits("4. {before}{written} {place}{each(",", "", ", the term")} “Day” means two.")
+    == "{general}Day in Section 4"
+}
+
+test "no list of places in a meaning limits any definition" {
+  places = each(
+    "here and in Schedule 1",
+    "here and in Schedule 1 of this Agreement",
+    "in Section 1, in Section 4 and in Schedule 1",
+    "in Section 1, and in Schedule 1",
+    "here and in Section 1 and Section 4",
+  )
+  naming =
+    each("(the “Fees”) are due", "hereto (together, the “Fees”)", "are referred to as “Fees”")
+  expect limits("1. Terms\n4. The sums set {places} {naming}.\nSchedule 1") == "Fees"
+  expect limits("1. Terms\n4. “Cost” means sums {places}{each(", and", ";")} “Fees” means two.")
+    == "Cost|Fees"
+}
