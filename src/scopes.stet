@@ -18,8 +18,9 @@ data Citation { number: Number?, path: Text, end: Size }
 
 const joiners: [Str; 5] = ["and", "or", "through", "to", ","]
 
-const purposes: [Str; 4] = [
+const purposes: [Str; 5] = [
   "for purposes of",
+  "for all purposes of",
   "for the purposes of",
   "for purpose of",
   "for the purpose of",
@@ -42,8 +43,7 @@ pub fn Scope.limit(self) -> Span? {
 // provided in Section 5" aren't limits.
 pub fn among(words: [Token], setting: Setting) -> Scope? {
   for at in reverse 0..words.size {
-    stands_alone = at == 0 or is_at(words, at - 1, [",", "(", ";", ":", "and", "but"])
-    if not stands_alone { continue }
+    if not (at == 0 or is_at(words, at - 1, [",", "("]) or begins_statement(words, at)) { continue }
 
     (_, start) = markers.path_at(words, at)
     if at > 0 and is_one_of_several_places(words, at, start) { continue }
@@ -53,12 +53,44 @@ pub fn among(words: [Token], setting: Setting) -> Scope? {
   none
 }
 
-// "The sums in clause (a) and in clause (b)" says where things are, and so does "the sums (a) here
-// and (b) in Section 5". `start` is the position after any markers at `at`.
+// Whether something new is said from here, as after "; provided that" or a caption's line.
+fn begins_statement(words: [Token], at: Size) -> Bool {
+  before = if is_at(words, at - 1, [","]) { at - 2 } else { at - 1 }
+  is_proviso = is_at(words, before, ["that"])
+    and is_at(words, before - 1, ["provided", "further", "except", "save", ","])
+  is_proviso
+    or is_at(words, before, [";", ":", "and", "but"])
+    or (words[at].begins_line() and words[at].text is "As" | "For" | "In" | "Only" | "Solely")
+}
+
+// "The sums in clause (a) and in clause (b)" says where things are, and so do "the sums (a) here
+// and (b) in Section 5" and "those named here and in Schedule 1". `start` is the position after any
+// markers at `at`.
 fn is_one_of_several_places(words: [Token], at: Size, start: Size) -> Bool {
-  cited = citation_at(words, start + 1) else return false
-  is_at(words, start, ["in", "within"])
-    and (start > at or (cited.number is none and is_at(words, at - 1, ["and"])))
+  if not is_at(words, start, ["in", "within"]) { return false }
+
+  follows_and = is_at(words, at - 1, ["and"])
+  cited = citation_at(words, start + 1)
+  if cited is some(place) and (start > at or (place.number is none and follows_and)) { return true }
+
+  (follows_and or cited is not none) and not leads_to_term(words[start + 1..])
+}
+
+// Whether only a reference comes before the next term, or before the list of them.
+fn leads_to_term(words: [Token]) -> Bool {
+  end = words.find_where(word => word.is_quote() or word.is_one_of(["following", "unless"]))
+    else words.size
+  not is_at(words, end - 1, ["and"]) and every at in 0..end {
+    is_in_marker(words, at)
+      or words[at].is_capitalized()
+      or words[at].is_number()
+      or words[at].is_one_of(joiners)
+      or words[at].is_one_of([":", "—", "§", "-", "of", "only", "term", "terms", "the", "this"])
+      or words[at].is_one_of(["agreement", "deed", "definition", "sentence"])
+      or headings.rank_named(words[at]) is not none
+      or markers.after_unit(words, at) is not none
+      or markers.is_plural_unit(words[at])
+  }
 }
 
 pub fn at_start(words: [Token], setting: Setting) -> Scope? {
@@ -81,6 +113,11 @@ pub fn at_end(meaning: [Token], setting: Setting) -> Scope? {
     reference = after_phrase(meaning, at, purposes) else continue
     is_exception = is_at(meaning, at - 1, ["except", "not", "save", "than"])
     tail = last.filter(later => later >= reference + 2).map(later => meaning[later])
+
+    // After "; provided that", it leads into the next definition.
+    start = if is_at(meaning, at - 1, ["only", "solely"]) { at - 1 } else { at }
+    if begins_statement(meaning, start) { continue }
+
     is_last = meaning[reference..].size >= 2
       and tail.all(word => not word.is_lowercase() or word.text == "only")
     if is_at(meaning, reference, ["this"]) and is_last and not is_exception {
