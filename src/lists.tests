@@ -32,3 +32,54 @@ test "a list of terms for one definition stays within it" {
     """
   expect strays(text) == ["Control in Section 2"]
 }
+
+table Content   | text: Str {
+  small_letters | "the cash"
+  capital       | "The cash"
+  entry         | "“Base” means cash"
+  aside         | "the cash, where “Base” means cash"
+}
+
+type Contents = List<Content> where 1 <= it.size <= 5
+
+test "a meaning has all of its list, and nothing after it" (contents: Contents, is_marked: Bool) {
+  // With no marker, an entry can't be told from the next definition.
+  is_lettered = is_marked or contents.has(:entry)
+  var list = if is_lettered { each("these:", "these—", "the following.") } else { "these:" }
+  for at, content in contents {
+    marker = if is_lettered { "({"abcde"[at..at + 1]}) " } else { "" }
+    ending = if at + 1 == contents.size {
+      "."
+    } else if at + 2 == contents.size {
+      "; and"
+    } else {
+      ";"
+    }
+
+    list.add("\n\n{marker}{content.text}{ending}")
+  }
+
+  text = "1. Terms\n“Fee” means {list}\n\n{each("“Cost” means price.", "It pays.", "2. Fees")}"
+  expect Analysis(text).definitions[0].meaning.of(text) == list
+}
+
+test "a lead-in's terms hold throughout its list, and not in the next section" {
+  lead_in = each(
+    "In this Section:",
+    "For purposes of this paragraph:",
+    "For purposes of this Section, the following terms apply.",
+    "“Fee” means one. For purposes of this definition:",
+    "“Fee” means one. In this Section:",
+  )
+  list = each(
+    "(a) “Rate” means a Base; and\n(b) “Base” means cash.",
+    "(a) “Rate” means a Base.\n(b) “control” means votes.\n(c) “Base” means cash.",
+    "“Base” means cash.",
+    "“Rate” means a Base.\n“control” means votes.\n“Base” means cash.",
+  )
+
+  // After a definition's own first term, an entry with no marker is the next general one.
+  if lead_in.starts_with("“") and list.starts_with("“Rate") { return }
+
+  expect strays("1. Terms\n{lead_in}\n{list}\n2. It has a Base.") == ["Base in Section 2"]
+}
