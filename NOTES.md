@@ -57,6 +57,8 @@
 - A definition that opens a paragraph has the whole paragraph as its meaning, and any other has its
   sentence. Both take in a list that completes them. One in brackets has the words before it,
   back to any earlier name in its sentence, and may run on as README.md says.
+- A list completes a meaning that's unfinished, or that ends with "the following" or "as follows". If
+  the list has no markers, it ends with its sentence, or at the next definition.
 - A plural beside its singular isn't a second definition, unless it adds a capitalized word:
   (each a “Party” and, with the Manager, the “Parties”).
 - A limit is "for purposes of", "as used in" or "in", and then this or a numbered Section, Article or

@@ -258,6 +258,9 @@ pub fn Clause.introduces_list(self, words: [Token]) -> Bool {
   last = @last_sentence(words)
   is_at(last, last.size - 1, [":", "—"])
     or last.any(word => word.is_one_of(["meanings", "definitions"]))
+    or any at in 0..last.size {
+      is_at(last, at, ["following"]) and is_at(last, at + 1, ["terms"])
+    }
 }
 
 // The clause that an offset is in, or else the last one before it.

@@ -44,12 +44,12 @@ pub fn find(words: [Token], clauses: [Clause], outline: Outline) -> List<Definit
     clause => clause.sentences(words).flat_map(sentence => wording.namings(words, sentence))
   )
   reader = Reader { words, clauses, outline, namings }
-  var found = List<Definition>(), lead_ins = List<(Clause, Scope)>()
-  for at, clause in clauses {
+  var found = List<Definition>(), lead_ins = List<(Size, Scope)>()
+  for at in 0..clauses.size {
     lead_ins.retain(lead_in => reader.is_listed_under(lead_in.0, at))
     inherited = lead_ins.last()?.1 else :general
     for naming in namings[at] { found.push(reader.definition(at, naming, inherited)) }
-    if reader.lead_in_scope(at) is some(scope) { lead_ins.push((clause, scope)) }
+    if reader.lead_in_scope(at) is some(scope) { lead_ins.push((at, scope)) }
   }
 
   found
@@ -126,22 +126,39 @@ fn Reader.meaning_end(self, at: Size, naming: Naming) -> Size {
 fn Reader.list_end(self, at: Size) -> Size {
   var last = at
   end = @clauses[at].tokens.end
-  if not (is_at(@words, end - 1, ["."]) or follows_period(@words, end)) {
+  is_finished = is_at(@words, end - 1, ["."]) or follows_period(@words, end)
+  if not is_finished or @points_below(at) {
     while last + 1 < @clauses.size and @completes(at, last + 1) { last += 1 }
   }
 
   @clauses[last].tokens.end
 }
 
+// Whether a clause ends with a colon, or with words such as "as follows."
+fn Reader.points_below(self, at: Size) -> Bool {
+  end = @clauses[at].tokens.end
+  is_at(@words, end - 1, [":", "—"]) or is_at(@words, end - 2, ["following", "follows"])
+}
+
 fn Reader.completes(self, leader: Size, at: Size) -> Bool {
   clause = @clauses[at]
-  if clause.is_entry { return false }
-
+  start = clause.tokens.start
   match clause.opening {
-    :numbered(_) | :item(_) => @is_nested(@clauses[leader], clause)
-    :plain => @words[clause.tokens.start].is_lowercase()
-      or is_at(@words, clause.tokens.start - 1, [":", "means"])
+    :numbered(_) | :item(_) =>
+      @is_nested(@clauses[leader], clause) and (@points_below(leader) or not clause.is_entry)
+    :plain if clause.is_entry => false
+    :plain => @words[start].is_lowercase()
+      or is_at(@words, start - 1, [":", "means"])
+      or (@points_below(leader) and @continues_unmarked_list(at))
   }
+}
+
+// A paragraph that opens with a quote is an entry, even if its term isn't tracked.
+fn Reader.continues_unmarked_list(self, at: Size) -> Bool {
+  start = @clauses[at].tokens.start
+  @clauses[at - 1].opening is :plain
+    and is_at(@words, start - 1, [";", "and", "or"])
+    and not @words[start].is_quote()
 }
 
 // Whether a numbered clause or an item is below `leader`, and isn't the next one at its level.
@@ -154,21 +171,33 @@ fn Reader.is_nested(self, leader: Clause, clause: Clause) -> Bool {
   }
 }
 
-// The scope that a clause gives to a list of definitions below it: "In this Section:".
+// The scope that a clause gives to a list of definitions below it: "In this Section:". An entry may
+// do that in a later sentence.
 fn Reader.lead_in_scope(self, at: Size) -> Scope? {
   clause = @clauses[at]
-  if clause.is_entry or not clause.introduces_list(@words) { return none }
+  sentence = clause.last_sentence(@words)
+  if not clause.introduces_list(@words)
+      or (clause.is_entry and sentence.size == clause.body.size()) {
+    return none
+  }
 
+  var last = at
+  while last + 1 < @clauses.size and @is_listed_under(at, last + 1) { last += 1 }
+
+  end = max(@list_end(at), @clauses[last].tokens.end)
+  paragraph = tokens.extent(@words[clause.tokens.start..end])
   label = @outline.label(clause.span.start)
-  paragraph = tokens.extent(@words[clause.tokens.start..@list_end(at)])
-  scopes.among(clause.last_sentence(@words), Setting { outline: @outline, paragraph, label })
+  scopes.among(sentence, Setting { outline: @outline, paragraph, label })
 }
 
-fn Reader.is_listed_under(self, leader: Clause, at: Size) -> Bool {
+// Below an entry, the others with no marker are its fellows, apart from one straight after its
+// colon.
+fn Reader.is_listed_under(self, leader: Size, at: Size) -> Bool {
   clause = @clauses[at]
-  if clause.opening is :plain {
-    clause.is_entry or @words[clause.tokens.start].is_lowercase()
-  } else {
-    @is_nested(leader, clause)
-  }
+  if clause.opening is not :plain { return @is_nested(@clauses[leader], clause) }
+
+  first = @words[clause.tokens.start]
+  if not (clause.is_entry or first.is_quote()) { return first.is_lowercase() }
+
+  not @clauses[leader].is_entry or (at == leader + 1 and @points_below(leader))
 }
