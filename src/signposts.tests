@@ -26,3 +26,57 @@ test "a section that borrows another's own meaning depends on it" {
   expect unfolding.pieces(terms).map(piece => piece.text[..]).join("")
     == " ⟦has the meaning given in Section 3 ⟦half the Fee ⟦twice the Rate ↻⟧⟧⟧"
 }
+
+// What a section says of "Rate". Section 1 has the general meaning, and a number picks a section.
+type Stance = silent | own | borrows(u8)
+type Stances = List<Stance> where it.size <= 6
+
+// The section whose words give "Rate" its meaning in another, or none if they go round in a circle.
+fn origin(stances: [Stance], section: Int) -> Int? {
+  var at = section
+  for _ in 0..=stances.size {
+    match stances.get(at - 2) {
+      none | some(:silent) => return 1
+      some(:own) => return at
+      some(:borrows(pick)) => at = lender(stances, at, pick)
+    }
+  }
+
+  none
+}
+
+// Any section but the borrower.
+fn lender(stances: [Stance], section: Int, pick: Int) -> Int {
+  other = pick % stances.size + 1
+  if other < section { other } else { other + 1 }
+}
+
+test "a meaning reaches exactly the sections that have it, however they borrow it" (
+  stances: Stances,
+) {
+  var text = "1. “Rate” means one."
+  for at, stance in stances {
+    text.add(
+      "\n{at + 2}. " + match stance {
+        :silent => ""
+        :own => "In this Section, “Rate” means two. "
+        :borrows(pick) => "In this Section, “Rate” has the meaning given in Section {lender(stances, at + 2, pick)}. "
+      }
+    )
+
+    text.add("It pays the Rate.")
+  }
+
+  terms = Analysis(text)
+  sections = List.filled_by(stances.size, at => at + 2)
+  for number, definition in terms.definitions {
+    if definition.meaning.of(text).starts_with("has") { continue }
+
+    expect reached(terms, number)
+      == sections
+        .filter(at => origin(stances, at).map(home => "Section {home}") == terms.place_of(number))
+        .map(at => "Section {at}")
+  }
+
+  expect terms.circles.is_empty() == sections.all(at => origin(stances, at) is not none)
+}
