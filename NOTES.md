@@ -1,10 +1,6 @@
 # Notes
 
 ## Open questions
-- **Does a reach follow one section's borrowing of another's own meaning?** Say that Section 3 has its
-  own "Rate", and Section 5 says: In this Section, "Rate" has the meaning given in Section 3. Since
-  the section that's named isn't checked, that stands as Section 5's own definition, and no other
-  "Rate" reaches its clauses or makes a circle through it. That falls short of rule 5.
 - **Can an item begin elsewhere in a line?** It's taken not to. So in "(b) Notices. (i) It sends" and
   in "(a) It pays. (b) It waits", the second marker's words are cited by the first, and a limit that
   names the second is an unknown section.
@@ -73,8 +69,9 @@
 - A limit to several sections or items, or to one that isn't there, is a problem, and holds nowhere.
   If two lists in a section have the same markers, only a limit written in one can name its items.
 - "Has the meaning given in Section 2" isn't a second definition. It's a problem if the term is
-  defined nowhere else, but the section that it names isn't checked. If it's limited to a section,
-  and some section has its own meaning, it does stand as a definition: see the first open question.
+  defined nowhere else, but not if it only names the wrong section. One that's limited to a section
+  takes the meaning that's written in the place that it names, or else the one that governs there,
+  the general one or the first. That counts as a use, and reach, circles and unfolding follow it.
 - If a term is defined twice for the same scope, the first governs and the second is a problem.
 
 ### Uses

@@ -62,7 +62,8 @@ cover calls that finish, and don't rule out a crash.
   the extent that was found for that. Among the definitions that were looked up for some words, one
   that holds there outranks the general one and that of anything larger.
 - **Mentions.** One definition leans on another exactly when a use of the other was found in its
-  meaning, wholly or partly. Circles and reach are made of those links, and no others.
+  meaning, wholly or partly, or it was found to borrow the other's meaning. Circles and reach are made
+  of those links, and no others.
 - **Circles.** Every circular definition is in a chain on the list of problems, and each chain is a
   real and unbroken circle. That relies on a library's grouping of the definitions, which is checked
   on every call.
@@ -70,8 +71,8 @@ cover calls that finish, and don't rule out a crash.
   directly or by any chain. It's listed once, in the draft's order, and with a real chain. Ctrl-R
   lists the reach of the definition whose use or name is at the caret, or else of one that the caret
   is in, even if another has the same title.
-- **Unused terms.** A definition for which no use was found, outside headings, is on the list of
-  problems, as unused or for another fault of its own. No other is called unused.
+- **Unused terms.** A definition for which no use outside headings and no borrower was found is on
+  the list of problems, as unused or for another fault of its own. No other is called unused.
 - **Missing terms.** An undefined phrase that was spotted is on the list, unless it's named in the
   note, or a capital at the start of a sentence leaves it in doubt. So is each use that was found
   outside its term's section, apart from in a heading. Spotting those is only tested.
@@ -88,8 +89,7 @@ Reading the draft is only tested: finding its sections, items, definitions, scop
 plurals, uses and undefined phrases, which the proofs above take as given. Generated drafts are
 compared with plain models for uses, circles, missing and unused terms and reach, for the rows that
 Ctrl-R shows, for how nested items are cited and which definition governs each, and for where a
-meaning in brackets ends. One kind of borrowed meaning is known not to be followed, as the first
-question in NOTES.md says.
+meaning in brackets ends. So is which definition a section borrows.
 
 That an open reach stays with the same definition through edits is only tested. So are the glossary,
 the wording of the lists and of an unfolding, undo, the keys, the dialogs and the screen. So is the
@@ -99,7 +99,7 @@ writing of the file, with a full disk, a power cut, a signal and two editors at 
 | Files in src/ | What they do |
 |-|-|
 | tokens, headings, contents, markers, clauses, items, outline | Find a draft's words, clauses, items and sections |
-| wording, scopes, definitions | Find its definitions |
+| wording, scopes, signposts, definitions | Find its definitions |
 | forms, phrases, names_note, lexicon, precedence, missing | Find its uses and its missing terms |
 | links, analysis | Put those together, with the chains between definitions |
 | glossary, problems, reach, entry, report, unfolding, marks | Say what counsel is shown |

@@ -9,6 +9,7 @@ import ./names_note
 import ./outline { Outline }
 import ./phrases
 import ./precedence { Match }
+import ./signposts
 import ./span { Span }
 import ./tokens { Token }
 
@@ -34,8 +35,8 @@ pub type Analysis {
   claim are_in_order(@uses)
   claim are_in_scope(@uses, @definitions)
 
-  // The chains are made of the mentions that were found in the meanings: all of them, and no
-  // others.
+  // The chains are made of the mentions that were found in the meanings, and of the signposts that
+  // were followed: all of them, and no others.
   claim are_mentions(@links.targets, @definitions, @uses)
 
   // No circle is made up, and every definition that comes back to itself is in one.
@@ -54,8 +55,9 @@ pub spec fn are_mentions(targets: [List<Size>], defined: [Definition], uses: [Us
     (every use in uses {
       if is_within(use, defined[source].meaning) { targets[source].has(use.definition) }
     })
+      and (if defined[source].lender is some(lender) { targets[source].has(lender) })
       and every target in targets[source] {
-        any use in uses {
+        defined[source].lender == target or any use in uses {
           use.definition == target and is_within(use, defined[source].meaning)
         }
       }
@@ -89,7 +91,8 @@ pub fn Analysis.new(text: Str) -> Analysis {
   sections = Outline(words, parts, text.size)
   written = definitions.find(words, parts, sections)
   is_name = mark_names(words, written)
-  defined = without_repeats(written, words, is_name)
+  var defined = without_repeats(written, words, is_name)
+  signposts.follow(edit defined)
   listed = names_note.listed(words, parts)
 
   var found = read_clauses(words, parts, Lexicon(defined), listed, is_name)
@@ -186,9 +189,11 @@ fn mentions(defined: [Definition], uses: [Use]) -> List<List<Size>> {
   proved require are_in_order(uses)
   claim are_mentions(result, defined, uses)
 
-  defined.map(
-    definition => Set.of(overlapping(uses, definition.meaning).map(use => use.definition)).keys()
-  )
+  defined.map(definition => {
+    var targets = Set.of(overlapping(uses, definition.meaning).map(use => use.definition)).keys()
+    if definition.lender is some(lender) { targets.push_unique(lender) }
+    targets
+  })
 }
 
 // A term that's written in its own meaning may only be part of the name of the thing that it stands
@@ -226,35 +231,23 @@ fn mark_names(words: [Token], written: [Definition]) -> List<Bool> {
   is_name
 }
 
-// Leaves out a signpost to a definition that's there, and the plural in “Unit” or “Units” means.
-// A limited signpost that may point to another section's own meaning is kept as a definition. So
-// whatever is still a signpost afterwards points to nothing.
+// Leaves out a general signpost to a definition that's there, and the plural in “Unit” or “Units”
+// means.
 fn without_repeats(written: [Definition], words: [Token], is_name: [Bool]) -> List<Definition> {
-  var given = Set<Text>(), given_locally = Set<Text>(), kept = List<Definition>()
+  var given = Set<Text>(), kept = List<Definition>()
   for definition in written {
-    if definition.is_signpost { continue }
-
-    keys = forms.inflections(definition.key)
-    given.extend(keys)
-    if definition.scope is not :general { given_locally.extend(keys) }
+    if definition.signpost is none { given.extend(forms.inflections(definition.key)) }
   }
 
   for definition in written {
     key = definition.key
-    is_answered = definition.is_signpost and given.has(key)
-    only_points = is_answered and match definition.scope {
-      :general => true
-      :limited(_, _) => not given_locally.has(key)
-      :unknown(_) => false
-    }
-
+    only_points =
+      definition.signpost is not none and definition.scope is :general and given.has(key)
     is_twin = kept.last() is some(last)
       and last.meaning.start == definition.meaning.start
       and forms.inflections(key).has(last.key)
       and not adds_a_term(definition, last, words, is_name)
-    if only_points or is_twin { continue }
-
-    kept.push(Definition { ..definition, is_signpost: definition.is_signpost and not is_answered })
+    if not (only_points or is_twin) { kept.push(definition) }
   }
 
   kept
@@ -282,10 +275,11 @@ fn overlapping(uses: [Use], span: Span) -> [Use] {
 pub fn Analysis.uses_in(self, span: Span) -> [Use] { overlapping(@uses, span) }
 
 pub spec fn Analysis.is_unused(self, number: Int) -> Bool {
-  every use in @uses { use.definition != number or use.is_in_heading }
+  (every use in @uses { use.definition != number or use.is_in_heading })
+    and every definition in @definitions { definition.lender != number }
 }
 
-// How often each term is used, apart from in headings.
+// How often each term is used or borrowed, apart from in headings.
 pub fn Analysis.use_counts(self) -> List<Size> {
   claim result.size == @definitions.size
   claim every number in 0..result.size { (result[number] == 0) == @is_unused(number) }
@@ -293,6 +287,10 @@ pub fn Analysis.use_counts(self) -> List<Size> {
   var counts: List<Size> = List.filled(@definitions.size, 0)
   for use in @uses {
     if not use.is_in_heading { counts[use.definition] += 1 }
+  }
+
+  for definition in @definitions {
+    if definition.lender is some(lender) { counts[lender] += 1 }
   }
 
   counts

@@ -1,16 +1,15 @@
 // Finds a draft's definitions: each term, how far its meaning runs, and where it holds.
 import ./clauses { Clause }
 import ./forms
-import ./headings
 import ./outline { Outline }
 import ./scopes { Scope, Setting }
+import ./signposts { Signpost }
 import ./span { Span }
 import ./tokens { Token, follows_period, is_at }
 import ./wording { Naming }
 
 // `key` is the name as the lexicon has it. `name_span` and `meaning` are spans of the draft. A
-// signpost only says that its term is defined elsewhere in the draft: “Fund” has the meaning given
-// in Section 2.
+// signpost's `lender` is the number of the definition whose meaning it takes.
 pub data Definition {
   name: Text,
   key: Text,
@@ -18,8 +17,11 @@ pub data Definition {
   meaning: Span,
   clause: Size,
   scope: Scope,
-  is_signpost: Bool,
+  signpost: Signpost?,
+  lender: Size? = none,
 }
+
+pub fn Definition.points_nowhere(self) -> Bool { @signpost is not none and @lender is none }
 
 // A limited definition holds only within its extent, and one with an unknown limit holds nowhere.
 pub spec fn Definition.holds_at(self, offset: Int) -> Bool {
@@ -62,7 +64,7 @@ fn Reader.definition(self, at: Size, naming: Naming, inherited: Scope) -> Defini
   meaning = @words[naming.meaning.start..@meaning_end(at, naming)]
   label = @outline.label(@clauses[at].span.start)
   paragraph = tokens.extent(@words[@clauses[at].tokens.start..@list_end(at)])
-  scope = @own_scope(naming, Setting { outline: @outline, paragraph, label })
+  setting = Setting { outline: @outline, paragraph, label }
   Definition {
     name: spelling,
     key: forms.name_key(spelling),
@@ -73,8 +75,8 @@ fn Reader.definition(self, at: Size, naming: Naming, inherited: Scope) -> Defini
       tokens.extent(meaning)
     },
     clause: at,
-    scope: scope else inherited,
-    is_signpost: wording.is_borrowing(meaning, 0) and points_inward(meaning),
+    scope: @own_scope(naming, setting) else inherited,
+    signpost: signposts.read(meaning, setting),
   }
 }
 
@@ -88,20 +90,6 @@ fn Reader.own_scope(self, naming: Naming, setting: Setting) -> Scope? {
   }
 
   scopes.among(@words[naming.lead.start..naming.lead.end], setting)
-}
-
-// Whether a meaning points to a part of this draft, and not to a statute or another document.
-fn points_inward(meaning: [Token]) -> Bool {
-  for at, word in meaning {
-    if word.is_one_of(["preamble", "recitals", "introduction", "above", "below"]) { return true }
-    if headings.named_number(meaning, at) is not none {
-      of = meaning[at..].find_where(later => later.text == "of") else return true
-      return is_at(meaning, at + of + 1, ["this"])
-        or headings.named_number(meaning, at + of + 1) is not none
-    }
-  }
-
-  false
 }
 
 // An entry in a list of definitions has its whole paragraph as its meaning. A definition among

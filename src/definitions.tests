@@ -66,7 +66,7 @@ test "a signpost points into this draft" {
     "Section 2 of this Agreement",
     "Section 2 of the Code",
     "the Act",
-  ].map(place => definitions_in("“Fund” has the meaning given in {place}.")[0].is_signpost)
+  ].map(place => definitions_in("“Fund” has the meaning given in {place}.")[0].signpost is not none)
   expect signposts == [true, true, true, false, false]
 }
 

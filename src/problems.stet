@@ -34,7 +34,7 @@ spec fn Problem.is_real(self, terms: Analysis) -> Bool {
     :repeated(later, first) => first < later < terms.definitions.size
       and is_same_term(terms.definitions[first], terms.definitions[later])
     :unknown_scope(number, _) => terms.definitions.get(number)?.scope is some(:unknown(_))
-    :dead_signpost(number) => terms.definitions.get(number)?.is_signpost == true
+    :dead_signpost(number) => terms.definitions.get(number)?.points_nowhere() == true
     :unused(number) => terms.is_unused(number)
   }
 }
@@ -60,7 +60,7 @@ spec fn has_undefined(problems: [Problem], terms: Analysis) -> Bool {
 // listed once, so that may be for another of its faults.
 spec fn has_faulty(problems: [Problem], terms: Analysis) -> Bool {
   every number, definition in terms.definitions {
-    if terms.is_unused(number) or definition.is_signpost or definition.scope is :unknown(_) {
+    if terms.is_unused(number) or definition.points_nowhere() or definition.scope is :unknown(_) {
       any problem in problems { problem.is_about(number) }
     }
   }
@@ -106,7 +106,7 @@ fn faulty(terms: Analysis) -> List<Problem> {
       problems.push(:unknown_scope(number, written))
     } else if first != number {
       problems.push(:repeated(number, first))
-    } else if definition.is_signpost {
+    } else if definition.points_nowhere() {
       problems.push(:dead_signpost(number))
     } else if counts[number] == 0 {
       problems.push(:unused(number))

@@ -140,6 +140,11 @@ fn citation_at(words: [Token], at: Size) -> Citation? {
   if number is none and path.is_empty() { none } else { Citation { number, path, end } }
 }
 
+// The extent of the one section or item that some words begin by naming.
+pub fn extent_cited(reference: [Token], setting: Setting) -> Span? {
+  if resolve(reference, setting) is some(:limited(_, extent)) { extent } else { none }
+}
+
 fn resolve(reference: [Token], setting: Setting) -> Scope? {
   is_this = is_at(reference, 0, ["this"])
   named = reference[if is_this { 1 } else { 0 }..]

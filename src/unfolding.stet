@@ -4,10 +4,11 @@
 //
 // Each definition is opened only once, at the first level where it's met. So an unfolding ends, and
 // is never much longer than the definitions themselves.
-import ./analysis { Analysis, Use }
+import ./analysis { Analysis }
 import ./span { Span }
 
-// A definition that's open. `at` is the offset of the use that it follows, in its parent's meaning.
+// A definition that's open. `at` is the offset of the use that it follows, in its parent's meaning,
+// or the end of that meaning if it's borrowed.
 type Opened { level: Size, parent: Size?, at: Size }
 
 // `term` is where the root is written, and `opened` is keyed by definition.
@@ -34,18 +35,18 @@ pub fn Unfolding.new(root: Size, term: Span) -> Unfolding {
 pub fn Unfolding.deepen(edit self, terms: Analysis) -> Bool {
   before = @opened.size
   for parent in @opened.keys().filter(number => @opened[number].level == @levels) {
-    for use in terms.uses_in(terms.definitions[parent].meaning) {
-      _ = @opened.get_or_insert(use.definition, Opened {
-        level: @levels + 1,
-        parent,
-        at: use.span.start,
-      })
-    }
+    definition = terms.definitions[parent]
+    for use in terms.uses_in(definition.meaning) { @open(use.definition, parent, use.span.start) }
+    if definition.lender is some(lender) { @open(lender, parent, definition.meaning.end) }
   }
 
   if @opened.size == before { return false }
   @levels += 1
   true
+}
+
+fn Unfolding.open(edit self, number: Size, parent: Size, at: Size) {
+  _ = @opened.get_or_insert(number, Opened { level: @levels + 1, parent, at })
 }
 
 // Closes the deepest level, and returns false if that's the only one.
@@ -81,22 +82,32 @@ fn Unfolding.add_meaning(self, edit pieces: List<Piece>, terms: Analysis, number
 
     pieces.push(Piece { text: on_one_line(use.span.of(terms.text)), level, role: :term })
     done = use.span.end
-    if @is_opened_at(use, number) {
-      @add_meaning(edit pieces, terms, use.definition)
-    } else if @is_within(number, use.definition) {
-      pieces.push(Piece { text: " ↻", level, role: :circle })
-    }
+    @add_nested(edit pieces, terms, use.definition, number, use.span.start)
   }
 
   rest = terms.text[done..meaning.end].trim_end_chars(ascii_set(".;,"))
   pieces.push(Piece { text: on_one_line(rest), level, role: :wording })
+  if terms.definitions[number].lender is some(lender) {
+    @add_nested(edit pieces, terms, lender, number, meaning.end)
+  }
+
   pieces.push(Piece { text: "⟧", level, role: :bracket })
 }
 
-fn Unfolding.is_opened_at(self, use: Use, parent: Size) -> Bool {
-  @opened.get(use.definition) is some(opened)
-    and opened.parent == parent
-    and opened.at == use.span.start
+// Adds a definition's meaning if this is where it was opened, or a mark if it closes a circle.
+fn Unfolding.add_nested(
+  self,
+  edit pieces: List<Piece>,
+  terms: Analysis,
+  number: Size,
+  parent: Size,
+  at: Size,
+) {
+  if @opened.get(number) is some(opened) and opened.parent == parent and opened.at == at {
+    @add_meaning(edit pieces, terms, number)
+  } else if @is_within(parent, number) {
+    pieces.push(Piece { text: " ↻", level: @opened[parent].level, role: :circle })
+  }
 }
 
 // Whether one open definition is another, or is shown inside it.
