@@ -80,3 +80,28 @@ test "a meaning reaches exactly the sections that have it, however they borrow i
 
   expect terms.circles.is_empty() == sections.all(at => origin(stances, at) is not none)
 }
+
+test "a term from the tax regulations isn't missing" {
+  text =
+    "“Minimum Gain” has the meaning given in Regulations Section 1.704-2(d).\nIt has Minimum Gain."
+  expect not faults(Analysis(text)).has("Missing: Minimum Gain")
+}
+
+test "a signpost to another definition doesn't displace the meaning that's there" {
+  terms = Analysis("""
+    1. “Base” has the meaning given in the definition of “Fee”.
+    2. “Fee” means half of its Value (the “Base”).
+    3. “Value” means cash.
+    4. It reports the Base.
+    """)
+  expect faults(terms) == [] and reached(terms, terms.definitions.size - 1).has("Section 4")
+}
+
+test "what a signpost adds to a meaning isn't dropped" {
+  terms = Analysis("""
+    1. “Fee” has the meaning given in Section 2, and includes the Bonus.
+    2. It pays a sum (the “Fee”).
+    3. “Bonus” means half of the Fee.
+    """)
+  expect faults(terms).has("Circular: Fee")
+}
