@@ -105,3 +105,59 @@ test "what a signpost adds to a meaning isn't dropped" {
     """)
   expect faults(terms).has("Circular: Fee")
 }
+
+const tails: [Str; 4] = [
+  "",
+  " (Payment of Fees)",
+  ", as of the date hereof",
+  " and includes any sum in lieu of it",
+]
+
+fn with_signpost(place: Str) -> Text {
+  "1. “Rate” has the meaning given in {place}.\n2. It pays the Rate.\n"
+}
+
+test "a signpost into this draft gives way to the real meaning, and is missing without one" {
+  place = each(
+    "Section 3",
+    "Section 3 hereof",
+    "Section 3 of this Agreement",
+    "clause (a) of Section 3",
+    "paragraph 3 of Schedule 1",
+    "the Recitals",
+    "the preamble to this Agreement",
+    "the first paragraph of this Agreement",
+    "the definition of “Fee”",
+    "the definition of Cost of Funds in Section 3",
+  )
+  text = with_signpost(place + each(tails))
+  expect faults(Analysis(text)).has("Missing: Rate")
+
+  terms = Analysis("{text}3. It has a sum (the “Rate”).")
+  expect terms.definitions.map(definition => definition.meaning.of(terms.text)) == ["It has a sum"]
+}
+
+test "a meaning from another document is a definition" {
+  place = each(
+    "Section 3 of the Code",
+    "Section 3(3) of ERISA",
+    "Code Section 3",
+    "Treasury Regulations Section 1.704-2(b)(3)",
+    "Treas. Reg. § 1.704-1",
+    "section 3 of that law",
+    "the preamble to the Credit Agreement",
+    "Schedule 1 to the Deed of Trust",
+    "the definition of “Fee” in the Credit Agreement",
+  )
+  expect not faults(Analysis(with_signpost(place + each(tails)))).has("Missing: Rate")
+}
+
+test "a term that a signpost adds or takes away is followed, or else the two are reported" {
+  change = each("and includes", "but shall exclude", "plus", "less", "except for", "other than")
+  signpost = "“Rate” has the meaning given in Section 3{each(",", ";", "")} {change} a Bonus.\n"
+  real = "3. It has a sum (the “Rate”).\n"
+  ending = "4. “Bonus” means one.\n5. It pays the Rate."
+  first = Analysis("1. {signpost}{real}{ending}")
+  expect reached(first, first.definitions.size - 1).has("Section 5")
+  expect faults(Analysis("{real}3.1 {signpost}{ending}")).has("Defined twice: Rate")
+}
