@@ -72,6 +72,8 @@
   defined nowhere else, but not if it only names the wrong section. One that's limited to a section
   takes the meaning that's written in the place that it names, or else the one that governs there,
   the general one or the first. That counts as a use, and reach, circles and unfolding follow it.
+- If it goes on to add or leave out a capitalized term ("and includes the Bonus"), it is a second
+  definition. So is one that points to a statute or another document, even to "the Agreement".
 - If a term is defined twice for the same scope, the first governs and the second is a problem.
 
 ### Uses

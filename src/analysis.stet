@@ -231,8 +231,8 @@ fn mark_names(words: [Token], written: [Definition]) -> List<Bool> {
   is_name
 }
 
-// Leaves out a general signpost to a definition that's there, and the plural in “Unit” or “Units”
-// means.
+// Leaves out a general signpost that adds nothing to a definition that's there, and the plural in
+// “Unit” or “Units” means.
 fn without_repeats(written: [Definition], words: [Token], is_name: [Bool]) -> List<Definition> {
   var given = Set<Text>(), kept = List<Definition>()
   for definition in written {
@@ -242,7 +242,7 @@ fn without_repeats(written: [Definition], words: [Token], is_name: [Bool]) -> Li
   for definition in written {
     key = definition.key
     only_points =
-      definition.signpost is not none and definition.scope is :general and given.has(key)
+      definition.signpost?.is_qualified == false and definition.scope is :general and given.has(key)
     is_twin = kept.last() is some(last)
       and last.meaning.start == definition.meaning.start
       and forms.inflections(key).has(last.key)

@@ -6,35 +6,75 @@ import ./headings
 import ./markers
 import ./scopes { Setting }
 import ./span { Span }
-import ./tokens { Token, is_at }
+import ./tokens { Token, after_phrase, is_at }
 import ./wording
 
-// `place` is the extent of the section or the item that's named, if the draft has it.
-pub data Signpost { place: Span? }
+// `place` is the extent of the section or the item that's named, if the draft has it. A signpost is
+// qualified if it goes on like "and includes the Bonus".
+pub data Signpost { place: Span?, is_qualified: Bool }
 
+const unnumbered_places: [Str; 6] = [
+  "above", "below", "definition", "introduction", "preamble", "recitals",
+]
+
+const qualifiers: [Str; 10] = [
+  "except", "exclude", "excludes", "excluding", "include", "includes", "including", "less", "plus",
+  "than",
+]
+
+// It's none if the meaning is in a statute or another document.
 pub fn read(meaning: [Token], setting: Setting) -> Signpost? {
-  if not (wording.is_borrowing(meaning, 0) and points_inward(meaning)) { return none }
+  if not wording.is_borrowing(meaning, 0) { return none }
 
-  for at in 0..meaning.size {
-    if headings.named_number(meaning, at) is none and markers.after_unit(meaning, at) is none {
+  end = meaning.find_where(word => word.is_one_of(qualifiers)) else meaning.size
+  is_qualified = meaning[end..].any(word => word.is_capitalized())
+  for at in 0..end {
+    if not begins_place(meaning, at) { continue }
+
+    is_statute = headings.named_number(meaning, at) is not none and follows_title(meaning, at)
+    if is_statute or has_other_owner(meaning[at..end]) { return none }
+
+    return Signpost { place: scopes.extent_cited(meaning[at..end], setting), is_qualified }
+  }
+
+  none
+}
+
+fn begins_place(words: [Token], at: Size) -> Bool {
+  words[at].is_one_of(unnumbered_places)
+    or after_phrase(words, at, ["this agreement", "this deed"]) is not none
+    or headings.named_number(words, at) is not none
+    or (markers.after_unit(words, at) is some(next) and markers.at(words, next) is not none)
+}
+
+// Whether a number is like that of "Code Section 704" or "Treas. Reg. § 1.704".
+fn follows_title(words: [Token], at: Size) -> Bool {
+  before = if is_at(words, at - 1, [".", ","]) { at - 2 } else { at - 1 }
+  words.get(before)?.is_capitalized() == true
+}
+
+// Whether a reference goes on like "of the Code" or "to the Credit Agreement". Brackets may hold a
+// section's caption, and "the definition of" is followed by a term.
+fn has_other_owner(reference: [Token]) -> Bool {
+  var depth = 0, is_in_term = false
+  for at, word in reference {
+    if word.text == "(" { depth += 1 }
+    if word.text == ")" { depth -= 1 }
+    if depth > 0 { continue }
+    if word.is_one_of([",", ";", "and"]) or (at > 0 and tokens.follows_period(reference, at)) {
+      break
+    }
+
+    if word.is_one_of(["definition"]) { is_in_term = true }
+    if not word.is_one_of(["in", "of", "to", "under"]) or (is_in_term and word.text == "of") {
       continue
     }
 
-    return Signpost { place: scopes.extent_cited(meaning[at..], setting) }
-  }
-
-  Signpost { place: none }
-}
-
-// Whether a meaning points to a part of this draft, and not to a statute or another document.
-fn points_inward(meaning: [Token]) -> Bool {
-  for at, word in meaning {
-    if word.is_one_of(["preamble", "recitals", "introduction", "above", "below"]) { return true }
-    if headings.named_number(meaning, at) is not none {
-      of = meaning[at..].find_where(later => later.text == "of") else return true
-      return is_at(meaning, at + of + 1, ["this"])
-        or headings.named_number(meaning, at + of + 1) is not none
-    }
+    is_in_term = false
+    owner = if is_at(reference, at + 1, ["the"]) { at + 2 } else { at + 1 }
+    name = reference.get(owner) else break
+    is_own = name.is_one_of(["this"]) or begins_place(reference, owner)
+    if not is_own and (word.text == "of" or name.is_capitalized()) { return true }
   }
 
   false
