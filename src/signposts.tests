@@ -145,6 +145,8 @@ test "a meaning from another document is a definition" {
     "Treasury Regulations Section 1.704-2(b)(3)",
     "Treas. Reg. § 1.704-1",
     "section 3 of that law",
+    "the Credit Agreement, as in force on the date of this Agreement",
+    "ERISA and not the one in Section 3",
     "the preamble to the Credit Agreement",
     "Schedule 1 to the Deed of Trust",
     "the definition of “Fee” in the Credit Agreement",
