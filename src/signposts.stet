@@ -29,7 +29,10 @@ pub fn read(meaning: [Token], setting: Setting) -> Signpost? {
   end = meaning.find_where(word => word.is_one_of(qualifiers)) else meaning.size
   is_qualified = meaning[end..].any(word => word.is_capitalized())
   for at in 0..end {
-    if not begins_place(meaning, at) { continue }
+    if not begins_place(meaning, at) {
+      if begins_document(meaning, at) { break }
+      continue
+    }
 
     is_statute = headings.named_number(meaning, at) is not none and follows_title(meaning, at)
     if is_statute or has_other_owner(meaning[at..end]) { return none }
@@ -45,6 +48,12 @@ fn begins_place(words: [Token], at: Size) -> Bool {
     or after_phrase(words, at, ["this agreement", "this deed"]) is not none
     or headings.named_number(words, at) is not none
     or (markers.after_unit(words, at) is some(next) and markers.at(words, next) is not none)
+}
+
+// Whether a word is like the last of "in the Code" or "under ERISA".
+fn begins_document(words: [Token], at: Size) -> Bool {
+  before = if is_at(words, at - 1, ["the"]) { at - 2 } else { at - 1 }
+  words[at].is_capitalized() and is_at(words, before, ["in", "under"])
 }
 
 // Whether a number is like that of "Code Section 704" or "Treas. Reg. § 1.704".
