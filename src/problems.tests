@@ -118,3 +118,9 @@ test "a signpost that's limited to a section still needs a definition to point t
   expect listed("1. “Fee” means 2%.\n{signpost}") == []
   expect listed("1. In this Section, “Fee” means 2%. It has a Fee.\n{signpost}") == []
 }
+
+test "a sentence may end with a company's name" {
+  text = "1. It pays Acme, L.P. For purposes of this Section, “Day” means one. It waits a Day.\n2. It ends a Day later."
+  expect listed(text)
+    == ["Out of its section: Day (Section 1) | Not defined elsewhere, but used in Section 2."]
+}
