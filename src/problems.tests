@@ -124,3 +124,17 @@ test "a sentence may end with a company's name" {
   expect listed(text)
     == ["Out of its section: Day (Section 1) | Not defined elsewhere, but used in Section 2."]
 }
+
+test "a sentence is read the same whether or not the company before it ends in a period" {
+  name = each("Acme, L.P.", "Acme L.L.C.", "Acme Inc.", "Acme Ltd.", "Acme Bank, N.A.")
+  next = each(
+    "The Fee is due.",
+    "A Fee is due on a Due Date.",
+    "Each Cost is due.",
+    "In this Section, “Rate” means a Fee. It has a Rate.",
+    "It pays cash (the “Cost”). The Cost is a Fee.",
+  )
+  (before, after) = ("1. It waits. “Fee” means a sum paid to ", "\n2. It has a Rate and a Fee.")
+  expect listed("{before}{name}{each(" ", "\n")}{next}{after}")
+    == listed("{before}Acme LLC. {next}{after}")
+}
