@@ -35,6 +35,7 @@
   line is known by a tab or a row of dots before its page number.
 - A clause ends at a blank line, a section number or an item such as `(a)`. It also ends at a line
   that ends a sentence, unless its paragraph is wrapped over several lines.
+- An abbreviation such as "L.P." ends a sentence only before a word such as "The", "Each" or "For".
 - An item begins a line, or directly follows its section's number or caption, or its parent's
   marker. If the line before has no closing punctuation, the marker has to be in sequence with
   another item's, and not part of a reference such as "clause (b)". Otherwise it's a wrapped line.

@@ -74,6 +74,15 @@ fn is_in_capitals(word: Token) -> Bool { not word.text.bytes.any(byte => byte is
 
 pub fn is_month(word: Token) -> Bool { months.any(month => month == word.text) }
 
+// Whether a word's capital can only mean that it begins a sentence. That of "No. 2" or of a passage
+// in capitals doesn't.
+pub fn opens_sentence(words: [Token], at: Size) -> Bool {
+  word = words.get(at) else return false
+  is_opener(word)
+    and (word.text == "A" or not is_in_capitals(word))
+    and not is_at(words, at + 1, ["."])
+}
+
 fn is_opener(word: Token) -> Bool { openers.has(word.text.lower_ascii()) }
 
 fn can_be_in_run(words: [Token], at: Size) -> Bool {
@@ -85,7 +94,7 @@ fn run_end(words: [Token], start: Size) -> Size {
   loop {
     // The periods of "U.S. Person" are part of it.
     is_initial = words[end - 1].text.size == 1 and is_at(words, end, ["."])
-    if can_be_in_run(words, end) {
+    if can_be_in_run(words, end) and not tokens.follows_period(words, end) {
       end += 1
     } else if is_at(words, end, ["-", "&"])
         and can_be_in_run(words, end + 1)

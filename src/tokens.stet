@@ -1,6 +1,7 @@
 // Splits a draft into words and marks. Everything that reads the draft works on these, so a term
 // is recognized however it's spaced, and even if a line ends in the middle of it.
 import unicode
+import ./phrases
 import ./span { Span }
 
 // What separates a token from the one before it.
@@ -126,7 +127,8 @@ pub fn follows_period(tokens: [Token], at: Size) -> Bool {
 
   last = tokens.get(at - 1) else return false
   period = if last.is_quote() or last.is_one_of([")", "]"]) { at - 2 } else { at - 1 }
-  is_at(tokens, period, [".", "?", "!"]) and not is_abbreviation(tokens, period - 1)
+  is_at(tokens, period, [".", "?", "!"])
+    and (not is_abbreviation(tokens, period - 1) or phrases.opens_sentence(tokens, at))
 }
 
 // This covers both "Inc" and the "P" of "L.P".
