@@ -86,3 +86,10 @@ test "a term has its own definition, in capitals too, whatever else is defined" 
     expect terms.uses.map(use => use.definition) == [number, names.find(capitals) else number]
   }
 }
+
+test "a term may have a word processor's hyphen, or an apostrophe within single quotes" {
+  expect readings("“Investor” means a.\n“Co-Investor” means b.\nIt has a Co\u{2011}Investor.")
+    == "Co\u{2011}Investor=b."
+  expect readings("'Partners' Committee' means a.\nIt has a Partners' Committee.")
+    == "Partners' Committee=a."
+}
