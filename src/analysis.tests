@@ -93,3 +93,24 @@ test "a term may have a word processor's hyphen, or an apostrophe within single 
   expect readings("'Partners' Committee' means a.\nIt has a Partners' Committee.")
     == "Partners' Committee=a."
 }
+
+test "a term is the same however its quotes, hyphens and apostrophes are typed" {
+  (open, close) = each(("“", "”"), ("\"", "\""), ("‘", "’"), ("'", "'"))
+  (name, used) = each(
+    ("Co-Investor", "Co-Investors"),
+    ("Attorney-in-Fact", "Attorneys-in-Fact"),
+    ("Partners' Sub-Committee", "Partners' Sub-Committee"),
+    ("Manager's Fee", "Manager's Fees"),
+  )
+  (written, mention) = (retyped(name), retyped(used))
+  text = "{open}{written}{close} means a.\nIt has the {mention}."
+  expect readings(text) == "{mention}=a."
+}
+
+test "a missing term is one phrase however its hyphen is typed" {
+  expect Analysis("It has the {retyped("Co-Investor")}.").missing.size == 1
+}
+
+fn retyped(term: Str) -> Text {
+  term.replace("-", each("-", "\u{2010}", "\u{2011}")).replace("'", each("'", "’"))
+}
