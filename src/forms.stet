@@ -27,7 +27,7 @@ const endings: List<(Text, Text)> = [
 
 pub fn add_to_key(edit key: Text, word: Token) {
   if not key.is_empty() { key.push(' ') }
-  key.add(if word.text == "’" { "'" } else { word.text })
+  key.add(if word.text == "’" { "'" } else if word.is_hyphen() { "-" } else { word.text })
 }
 
 pub fn key(words: [Token]) -> Text {

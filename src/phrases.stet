@@ -96,7 +96,7 @@ fn run_end(words: [Token], start: Size) -> Size {
     is_initial = words[end - 1].text.size == 1 and is_at(words, end, ["."])
     if can_be_in_run(words, end) and not tokens.follows_period(words, end) {
       end += 1
-    } else if is_at(words, end, ["-", "&"])
+    } else if (words.get(end)?.is_hyphen() == true or is_at(words, end, ["&"]))
         and can_be_in_run(words, end + 1)
         and (words[end].gap is :joined or words[end].text == "&") {
       end += 2

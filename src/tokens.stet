@@ -92,6 +92,9 @@ pub fn Token.is_number(self) -> Bool {
 
 pub fn Token.is_quote(self) -> Bool { not @is_word and quotes.any(quote => quote == @text) }
 
+// A word processor has hyphens of its own, such as one that no line breaks at.
+pub fn Token.is_hyphen(self) -> Bool { @text is "-" | "\u{2010}" | "\u{2011}" }
+
 // Whether it's one of these, ignoring case.
 pub fn Token.is_one_of(self, choices: [Str]) -> Bool {
   choices.any(choice => @text.equals_no_case_ascii(choice))

@@ -152,8 +152,14 @@ fn quoted_at(words: [Token], at: Size) -> (Span, Size)? {
   }
 }
 
+// Whether a mark is like that of "Manager's Fee" or "Partners' Committee".
 fn is_apostrophe(words: [Token], at: Size) -> Bool {
-  words.get(at + 1) is some(next) and next.is_word and next.gap is :joined
+  next = words.get(at + 1) else return false
+  is_after_plural = words[at].is_one_of(["'", "’"]) and words[at - 1].text.ends_with("s")
+  (next.is_word and next.gap is :joined)
+    or (is_after_plural
+      and next.is_capitalized()
+      and after_phrase(words, at + 1, plain_verbs) is none)
 }
 
 // If terms are stated after `lead`, returns their names and where their meaning starts.
@@ -226,7 +232,7 @@ fn unquoted_statement(words: [Token], at: Size) -> (List<Span>, Size)? {
   var end = at + 1
   while words.get(end) is some(word)
       and headings.suits_title(word)
-      and (word.is_word or word.is_one_of(["-", "'", "’", "&"])) {
+      and (word.is_word or word.is_hyphen() or word.is_one_of(["'", "’", "&"])) {
     end += 1
   }
 
