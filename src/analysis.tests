@@ -114,3 +114,7 @@ test "a missing term is one phrase however its hyphen is typed" {
 fn retyped(term: Str) -> Text {
   term.replace("-", each("-", "\u{2010}", "\u{2011}")).replace("'", each("'", "’"))
 }
+
+test "a term within a listed name that has an “of” isn't a use" {
+  expect readings("“Bank” means a.\nIt pays Bank of America.\n\n[Names: Bank of America]") == ""
+}
