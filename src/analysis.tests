@@ -118,3 +118,21 @@ fn retyped(term: Str) -> Text {
 test "a term within a listed name that has an “of” isn't a use" {
   expect readings("“Bank” means a.\nIt pays Bank of America.\n\n[Names: Bank of America]") == ""
 }
+
+table NamePart | text: Str {
+  term         | " Bank"
+  other        | " Ohio"
+  of_term      | " of Bank"
+  of_other     | " of America"
+  of_the       | " of the West"
+  joined       | " and Trust"
+  ampersand    | " & Sons"
+}
+
+type NameParts = List<NamePart> where 1 <= it.size <= 4
+
+test "whatever name is listed, nothing in it is a use or is missing" (parts: NameParts) {
+  name = each("Bank", "First") + parts.map(part => part.text).join("")
+  text = "“Bank” means a.\nIt pays {name}, and a Bank.\n\n[Names: {name}]"
+  expect readings(text) == "Bank=a." and Analysis(text).missing.is_empty()
+}
