@@ -212,10 +212,15 @@ fn only_names(text: Str, term: Span, definition: Definition) -> Bool {
 
 // A formal phrase counts as a name, since "FOR VALUE RECEIVED" is no use of the term "Value".
 fn proper_names(words: [Token], terms: Lexicon, listed: Set<Text>) -> List<Span> {
-  names = phrases.capitalized(words).filter_map(run => {
-    if listed.has(forms.key(words[run.start..run.end])) { return run }
-    phrases.proper_name(words, run, key => terms.has(key))
-  })
+  runs = phrases.capitalized(words)
+  var names = List<Span>()
+  for at, run in runs {
+    if names.last() is some(last) and run.end <= last.end { continue }
+
+    name = names_note.name_from(words, runs[at..], listed)
+      else phrases.proper_name(words, run, key => terms.has(key))
+    if name is some(found) { names.push(found) }
+  }
 
   (phrases.formal(words) + names).sorted_by(name => name.start)
 }

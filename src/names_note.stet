@@ -5,7 +5,10 @@
 // It's kept in the draft, so that it's saved, shared and undone along with everything else.
 import ./clauses { Clause }
 import ./forms
+import ./span { Span }
 import ./tokens { Token, after_phrase }
+
+const joiners: [Str; 4] = ["and", "for", "of", "the"]
 
 pub fn is_note(words: [Token]) -> Bool { after_phrase(words, 0, ["[ names :"]) is not none }
 
@@ -22,6 +25,22 @@ pub fn listed(words: [Token], clauses: [Clause]) -> Set<Text> {
   }
 
   keys
+}
+
+// The longest listed name that begins with the first of some runs of capitalized words. It may go
+// on through others, as "Bank of the West" does.
+pub fn name_from(words: [Token], runs: [Span], keys: Set<Text>) -> Span? {
+  var found: Span? = none
+  for at, run in runs {
+    if at > 0 and not words[runs[at - 1].end..run.start].all(word => word.is_one_of(joiners)) {
+      break
+    }
+
+    name = Span { start: runs[0].start, end: run.end }
+    if keys.has(forms.key(words[name.start..name.end])) { found = name }
+  }
+
+  found
 }
 
 // Returns what to insert in a draft to list one more name, and where.
