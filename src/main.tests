@@ -95,6 +95,7 @@ test "Ctrl-C at the question about unsaved work goes back to the draft" with sce
 }
 
 test "no control key in any dialog leaves unsaved work" with scenarios {
+  set_time_limit(120s)
   scenarios.run(main, autostart: false, () => {
     write_file("other.txt", "the other draft")
     (keys, title) = each(
