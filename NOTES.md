@@ -1,12 +1,29 @@
 # Notes
 
 ## Open questions
+- **Can "1." and "2." number a list inside a section?** They always begin sections. So after “Fee”
+  means the sum of:, such a list isn't in the meaning, a circle through it isn't shown, and the
+  section's own definitions stop there, all without warning. But a "3." could be either.
+- **Where does a definition of several paragraphs end?** A new paragraph with no marker is taken to be
+  outside it, and ends a list such as "In this Section:", so the entries below that are general. Of
+  the unmarked entries under "For purposes of this definition:", only the first is limited.
+- **Which other numberings should begin a section?** "Section 2.01A", "Schedule A-1", "Article One"
+  and a bare "II." don't, so the section above runs on through them, with its own definitions. Nor
+  does a line that ends with a lone CR count as a line.
+- **Does a general signpost make a section's own meaning general?** “Rate” has the meaning given in
+  Section 3 is taken as an index entry. If Section 3 limits it, a use elsewhere is a problem, and
+  isn't in its reach.
+- **Is a short numbered line in capitals a caption?** "2.2 The Fee." and "2. IT SHALL PAY NO FEE." are
+  taken to be, so a term that's only there is called unused.
+- **Should Quit look at the file again?** It doesn't. If the file was deleted or replaced while the
+  draft was unchanged, the editor's copy is let go unasked.
 - **Can an item begin elsewhere in a line?** It's taken not to. So in "(b) Notices. (i) It sends" and
   in "(a) It pays. (b) It waits", the second marker's words are cited by the first, and a limit that
   names the second is an unknown section.
 - **Is the paragraph under a last item's caption in that item?** If "(c) Notices." has a line to
   itself and is the last of its list, the paragraph below is taken to be outside it, like any
-  closing paragraph.
+  closing paragraph. So a definition that's written there "for purposes of this clause (c)" doesn't
+  govern its own paragraph.
 - **Does a second name in brackets depend on the first?** In (the “Limited Partners” and, with the
   Manager, the “Partners”), the first name is no use of that term. So whatever its meaning leans on
   reaches "Partners", but the reach of "Limited Partners" itself doesn't.
@@ -104,7 +121,8 @@
 
 ### Files
 - A draft is UTF-8 text, and keeps its line endings. A name that's typed in the editor has to be
-  within the working folder. One on the command line may be anywhere.
+  within the working folder. One on the command line may be anywhere. A link that leads out of the
+  working folder can't be opened, and a draft that's opened in the editor by a link needs Save as.
 - Ctrl-C is Quit in the draft, and cancels a dialog. Ctrl-Z never suspends the program.
 - If the file has changed since it was opened, saving asks before it overwrites.
 - If the program is stopped by a signal or loses its terminal, unsaved work is kept in

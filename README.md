@@ -62,8 +62,8 @@ cover calls that finish, and don't rule out a crash.
   the extent that was found for that. Among the definitions that were looked up for some words, one
   that holds there outranks the general one and that of anything larger.
 - **Mentions.** One definition leans on another exactly when a use of the other was found in its
-  meaning, wholly or partly, or it was found to borrow the other's meaning. Circles and reach are made
-  of those links, and no others.
+  meaning, wholly or partly, or it was found to borrow the other's meaning. Circles and reach are
+  made of those links, and no others.
 - **Circles.** Every circular definition is in a chain on the list of problems, and each chain is a
   real and unbroken circle. That relies on a library's grouping of the definitions, which is checked
   on every call.
@@ -88,12 +88,15 @@ cover calls that finish, and don't rule out a crash.
 Reading the draft is only tested: finding its sections, items, definitions, scopes, meanings,
 plurals, uses and undefined phrases, which the proofs above take as given. Generated drafts are
 compared with plain models for uses, circles, missing and unused terms and reach, for the rows that
-Ctrl-R shows, for how nested items are cited and which definition governs each, and for where a
-meaning in brackets ends. So is which definition a section borrows.
+Ctrl-R shows, for how nested items are cited and which definition governs each, for where a meaning
+in brackets or with a list ends, and for which meaning a section borrows. A table of contents, and
+where a paragraph's lines end, are tested not to change the sections. The open questions in NOTES.md
+list the drafts that are known to be misread.
 
 That an open reach stays with the same definition through edits is only tested. So are the glossary,
-the wording of the lists and of an unfolding, undo, the keys, the dialogs and the screen. So is the
-writing of the file, with a full disk, a power cut, a signal and two editors at once.
+the wording of the lists and of an unfolding, undo, the keys, the dialogs and the screen, and so
+that no other key ends the program. So is the writing of the file, with a full disk, a power cut, a
+signal and two editors at once, and what's written after "Overwrite?" is answered.
 
 ## The code
 | Files in src/ | What they do |
