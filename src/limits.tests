@@ -1,8 +1,7 @@
 // Definitions that are limited to an item, as counsel sees them.
 import ./analysis { Analysis }
 import ./glossary
-import ./problems
-import ./reach
+import ./shown { faults, headwords, reached }
 import ./unfolding { Unfolding }
 
 fn notices(limit: Str) -> Analysis {
@@ -15,22 +14,6 @@ fn notices(limit: Str) -> Analysis {
     (ii) it may be sent by hand.
     (c) Payments are made on a Business Day.
     """)
-}
-
-fn headwords(terms: Analysis) -> List<Text> {
-  glossary.headwords(terms).map(each => "{each.entry(terms).title}: {each.use_count}")
-}
-
-fn faults(terms: Analysis) -> List<Text> {
-  problems.find(terms).map(problem => {
-    entry = problem.entry(terms)
-    "{entry.title} | {entry.lines.join(" ")}"
-  })
-}
-
-fn reached(terms: Analysis, changed: Size) -> List<Text> {
-  found = reach.find(terms, changed)
-  List.filled_by(found.contacts.size, at => found.entry(at, terms).title)
 }
 
 test "a definition that's limited to an item holds there and below, and nowhere else" {

@@ -1,0 +1,21 @@
+// What counsel is shown of a draft, for tests.
+import ./analysis { Analysis }
+import ./glossary
+import ./problems
+import ./reach
+
+pub fn headwords(terms: Analysis) -> List<Text> {
+  glossary.headwords(terms).map(each => "{each.entry(terms).title}: {each.use_count}")
+}
+
+pub fn faults(terms: Analysis) -> List<Text> {
+  problems.find(terms).map(problem => {
+    entry = problem.entry(terms)
+    "{entry.title} | {entry.lines.join(" ")}"
+  })
+}
+
+pub fn reached(terms: Analysis, changed: Size) -> List<Text> {
+  found = reach.find(terms, changed)
+  List.filled_by(found.contacts.size, at => found.entry(at, terms).title)
+}
