@@ -19,3 +19,8 @@ pub fn reached(terms: Analysis, changed: Size) -> List<Text> {
   found = reach.find(terms, changed)
   List.filled_by(found.contacts.size, at => found.entry(at, terms).title)
 }
+
+// Reads a draft that has a paragraph on each line, with each way of setting them apart.
+pub fn paragraphs(lines: Str) -> Analysis {
+  Analysis(lines.replace("\n", each("\n", "\n\n", "\r\n")))
+}
