@@ -33,6 +33,9 @@ table Ending | text: Str {
   article    | "unless that would breach Article IV"
   section    | "unless that would breach Section 7.2"
   cited      | "under Section 3"
+  lettered   | "unless that would breach Section 409A"
+  hyphenated | "on a form that follows Exhibit B-2"
+  in_words   | "unless that would breach Article Four"
 }
 
 type Endings = List<Ending> where 1 <= it.size <= 5
