@@ -7,9 +7,8 @@
 - **Where does a definition of several paragraphs end?** A new paragraph with no marker is taken to be
   outside it, and ends a list such as "In this Section:", so the entries below that are general. Of
   the unmarked entries under "For purposes of this definition:", only the first is limited.
-- **Which other numberings should begin a section?** "Section 2.01A", "Schedule A-1", "Article One"
-  and a bare "II." don't, so the section above runs on through them, with its own definitions. Nor
-  does a line that ends with a lone CR count as a line.
+- **Should a bare "II." begin a section?** It doesn't. Nor does a line that ends with a lone CR count
+  as a line.
 - **Does a general signpost make a section's own meaning general?** “Rate” has the meaning given in
   Section 3 is taken as an index entry. If Section 3 limits it, a use elsewhere is a problem, and
   isn't in its reach.
@@ -45,6 +44,9 @@
 ### Clauses and sections
 - A section begins at a line such as `4.`, `4.2`, `Section 4.2`, `Article IV`, `Part 2` or
   `Schedule 1`, and includes its subsections.
+- A number may end in one capital letter (2.01A, 2A), that of a Schedule, Exhibit, Annex or Appendix
+  may have hyphens (A-1), and an Article's may be a word from One to Twenty. 2.01A is beside 2.01,
+  and A-1 is beside A. "Article Two", "Article II" and "Article 2" all name the same Article.
 - If the line before stops in the middle of a sentence, a section begins only with the next number in
   the draft, or with a heading that has its line to itself. A street address begins none.
 - No line of a table of contents begins a section. The table runs from the title "Contents" or "Table

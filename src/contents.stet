@@ -16,7 +16,7 @@ pub fn find(words: [Token]) -> Span? {
         return Span { start, end: sentence else at }
       }
     } else if sentence is none {
-      listed = headings.number_at(words, at)
+      listed = headings.number_at(words, at)?.0
     }
 
     if sentence is none and ends_sentence(words[at..end]) { sentence = at }

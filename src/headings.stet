@@ -20,6 +20,11 @@ const street_words: [Str; 9] = [
   "avenue", "boulevard", "drive", "lane", "parkway", "plaza", "road", "square", "street",
 ]
 
+const number_words: [Str; 20] = [
+  "One", "Two", "Three", "Four", "Five", "Six", "Seven", "Eight", "Nine", "Ten", "Eleven", "Twelve",
+  "Thirteen", "Fourteen", "Fifteen", "Sixteen", "Seventeen", "Eighteen", "Nineteen", "Twenty",
+]
+
 pub fn rank_named(word: Token) -> Rank? {
   if word.is_one_of(["schedule", "exhibit", "annex", "appendix"]) { return :attachment }
   if word.is_one_of(["part"]) { return :part }
@@ -35,24 +40,81 @@ pub fn section_number(digits: Str) -> Number {
   Number { rank: :section, key: digits, title: "Section {digits}" }
 }
 
-// Reads the two tokens of "Section 4.2", "ARTICLE IV" or "Exhibit A".
-pub fn named_number(tokens: [Token], at: Size) -> Number? {
-  (word, designator) = (try tokens.get(at), try tokens.get(at + 1))
-  if designator.is_lowercase() { return none }
+// Reads "Section 4.2", "ARTICLE IV" or "Exhibit A-1", and returns the position after it too.
+pub fn named_number(tokens: [Token], at: Size) -> (Number, Size)? {
+  word = try tokens.get(at)
+  if (try tokens.get(at + 1)).is_lowercase() { return none }
 
   rank = try rank_named(word)
+  (designator, end) = try designator_at(tokens, at + 1, rank)
+  if rank is :section { return (section_number(designator.key), end) }
+
+  name = word.text.lower_ascii()
+  key = if rank is :attachment { "{name} {designator.key}" } else { designator.key }
+  (Number { rank, key, title: "{name[..1].upper_ascii()}{name[1..]} {designator.title}" }, end)
+}
+
+// Reads what follows a word such as "Exhibit".
+pub fn designator_at(tokens: [Token], at: Size, rank: Rank) -> (Number, Size)? {
+  word = try tokens.get(at)
   if rank is :section {
-    return if designator.is_number() { section_number(designator.text) } else { none }
+    return if is_numeric(tokens, at) { (section_number(word.text), at + 1) } else { none }
   }
 
-  is_letter = designator.text.size == 1 and designator.is_capitalized()
-  roman = roman_value(designator.text)
-  if not (designator.is_number() or is_letter or roman is not none) { return none }
+  if rank is :article and count_in_words(tokens, at) is some(count) {
+    return (Number { rank, key: "{count}", title: number_words[count - 1] }, at + 1)
+  }
 
-  value: Text = if roman is some(number) { "{number}" } else { designator.text }
-  name = word.text.lower_ascii()
-  key = if rank is :attachment { "{name} {value}" } else { value }
-  Number { rank, key, title: "{name[..1].upper_ascii()}{name[1..]} {designator.text}" }
+  var key = try part_key(tokens, at), title = copy word.text, end = at + 1
+  while rank is :attachment and hyphenated_part(tokens, end) is some(part) {
+    key.add("-{part}")
+    title.add("-{tokens[end + 1].text}")
+    end += 2
+  }
+
+  (Number { rank, key, title }, end)
+}
+
+// Whether a token is like "4", "4.2" or "2.01A". The "2A" of "2A.1" is only part of a number.
+pub fn is_numeric(tokens: [Token], at: Size) -> Bool {
+  word = tokens.get(at) else return false
+  if word.is_number() { return true }
+
+  word.text.bytes is ['0'..='9', .., 'A'..='Z']
+    and without_letter(word.text).bytes.all(byte => byte.is_digit() or byte == '.')
+    and not (tokens[at + 1..] is [stop, next, ..]
+      and stop.text == "."
+      and next.gap is :joined
+      and next.text[0].is_digit())
+}
+
+fn without_letter(key: Str) -> Str {
+  if key.bytes is [.., 'A'..='Z'] { key[..key.size - 1] } else { key }
+}
+
+// "Twenty-One" isn't read, and mustn't be taken for "Twenty".
+fn count_in_words(tokens: [Token], at: Size) -> Int? {
+  count = 1 + try number_words.find_where(word => tokens[at].is_one_of([word]))
+  next = if tokens.get(at + 1)?.is_hyphen() == true { at + 2 } else { at + 1 }
+  goes_on =
+    count == 20 and is_at(tokens, next, number_words[..9]) and not tokens[next].begins_line()
+  if goes_on or tokens[at].is_lowercase() { none } else { count }
+}
+
+// The key of a number, a capital letter or a Roman numeral.
+fn part_key(tokens: [Token], at: Size) -> Text? {
+  word = try tokens.get(at)
+  if roman_value(word.text) is some(value) { return "{value}" }
+
+  is_letter = word.text.size == 1 and word.is_capitalized()
+  if is_letter or is_numeric(tokens, at) { word.text } else { none }
+}
+
+// If the tokens at a position are like the last two of "A-1", returns the key of the second.
+pub fn hyphenated_part(tokens: [Token], at: Int) -> Text? {
+  [hyphen, part] = try tokens.slice(at, at + 2) else return none
+  is_joined = hyphen.is_hyphen() and hyphen.gap is :joined and part.gap is :joined
+  if is_joined { part_key(tokens, at + 1) } else { none }
 }
 
 // C, D and M are left out, since "Exhibit C" is a letter, and no draft has a hundred Articles.
@@ -75,15 +137,15 @@ pub fn roman_value(numeral: [u8]) -> Int? {
 }
 
 // Reads a number with or without a word such as "Section" before it.
-pub fn number_at(tokens: [Token], at: Size) -> Number? {
-  if tokens[at].is_number() { section_number(tokens[at].text) } else { named_number(tokens, at) }
+pub fn number_at(tokens: [Token], at: Size) -> (Number, Size)? {
+  designator_at(tokens, at, :section) else named_number(tokens, at)
 }
 
 // If the line that begins at `at` opens a section, returns its number and the position after that.
 pub fn heading_at(tokens: [Token], at: Size) -> (Number, Size)? {
-  is_bare = tokens[at].is_number()
-  number = try number_at(tokens, at)
-  var end = at + if is_bare { 1 } else { 2 }
+  is_bare = is_numeric(tokens, at)
+  (number, after_number) = try number_at(tokens, at)
+  var end = after_number
   has_stop = is_at(tokens, end, [".", ":", "-", "–", "—"]) and not tokens[end].begins_line()
   if has_stop { end += 1 }
   if is_contents_entry(tokens, at) { return none }
@@ -92,7 +154,7 @@ pub fn heading_at(tokens: [Token], at: Size) -> (Number, Size)? {
   // "55 Water Street" has none either.
   if is_bare and not has_stop and not number.key.has('.') {
     caption = caption_end(tokens, end)
-    is_heading = number.key.size <= 2
+    is_heading = without_letter(number.key).size <= 2
       and caption > end
       and not tokens[end].begins_line()
       and not is_at(tokens, caption - 1, ["."])
@@ -112,8 +174,8 @@ pub fn heading_at(tokens: [Token], at: Size) -> (Number, Size)? {
   }
 }
 
-// Whether a section could be the next, as 4.2.1, 4.3, 5 and 5.1 could after 4.2. Numbering may
-// start again under an Article or a Schedule.
+// Whether a section could be the next, as 4.2.1, 4.2A, 4.3, 5 and 5.1 could after 4.2. Numbering
+// may start again under an Article or a Schedule.
 pub fn Number.could_follow(self, previous: Number?) -> Bool {
   if @rank is not :section { return false }
 
@@ -124,6 +186,7 @@ pub fn Number.could_follow(self, previous: Number?) -> Bool {
     []
   }
 
+  if without_letter(@key) != @key { return not own.is_empty() and before.starts_with(own) }
   if previous?.rank != :section and own.all(count => count <= 1) { return true }
 
   any level in 0..min(own.size, before.size + 1) {
@@ -134,7 +197,9 @@ pub fn Number.could_follow(self, previous: Number?) -> Bool {
 }
 
 // A part that's too large to be a number is left out.
-fn counts(key: Str) -> List<Int> { key.split('.').filter_map(part => part.to_int()) }
+fn counts(key: Str) -> List<Int> {
+  without_letter(key).split('.').filter_map(part => part.to_int())
+}
 
 // Whether a number that ends at `end` has only a caption after it on its line, as "4.2 Fees" has.
 // "Schedule 1." with its period is the end of a sentence.

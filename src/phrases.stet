@@ -42,8 +42,8 @@ fn words_of(text: Str) -> List<Text> { text.words().map(word => copy word) }
 pub fn capitalized(words: [Token]) -> List<Span> {
   var runs = List<Span>(), at = 0
   while at < words.size {
-    if headings.named_number(words, at) is not none {
-      at += 2
+    if headings.named_number(words, at) is some((_, end)) {
+      at = end
     } else if can_be_in_run(words, at) and not is_opener(words[at]) {
       run = Span { start: at, end: run_end(words, at) }
       runs.push(run)

@@ -81,9 +81,9 @@ fn leads_to_term(words: [Token]) -> Bool {
   end = words.find_where(word => word.is_quote() or word.is_one_of(["following", "unless"]))
     else words.size
   not is_at(words, end - 1, ["and"]) and every at in 0..end {
-    is_in_marker(words, at)
+    is_in_suffix(words, at)
       or words[at].is_capitalized()
-      or words[at].is_number()
+      or headings.is_numeric(words, at)
       or words[at].is_one_of(joiners)
       or words[at].is_one_of([":", "—", "§", "-", "of", "only", "term", "terms", "the", "this"])
       or words[at].is_one_of(["agreement", "deed", "definition", "sentence"])
@@ -101,12 +101,12 @@ pub fn at_start(words: [Token], setting: Setting) -> Scope? {
 
 // A meaning may mention any section, so only "for purposes of this Section" at its end limits it.
 pub fn at_end(meaning: [Token], setting: Setting) -> Scope? {
-  // An item may end with "; and", and the markers of a reference aren't words.
+  // An item may end with "; and", and the suffixes of a reference aren't words.
   goes_on = is_at(meaning, meaning.size - 1, ["and", "or"])
   var last = List<Size>()
   for at in reverse 0..meaning.size - if goes_on { 1 } else { 0 } {
     if last.size == 10 { break }
-    if not is_in_marker(meaning, at) { last.insert(0, at) }
+    if not is_in_suffix(meaning, at) { last.insert(0, at) }
   }
 
   for at in last {
@@ -128,16 +128,17 @@ pub fn at_end(meaning: [Token], setting: Setting) -> Scope? {
   none
 }
 
-fn is_in_marker(words: [Token], at: Size) -> Bool {
-  any back in 0..markers.size { markers.at(words, at - back) is not none }
+// Whether a token is in the "(b)" of "Section 5.4(b)", or in the "-1" of "Exhibit A-1".
+fn is_in_suffix(words: [Token], at: Size) -> Bool {
+  (any back in 0..markers.size { markers.at(words, at - back) is not none })
+    or any back in 0..2 { headings.hyphenated_part(words, at - back) is not none }
 }
 
 // Reads "Section 5.4", "Section 5.4(b)" or "clause (b)".
 fn citation_at(words: [Token], at: Size) -> Citation? {
-  number = headings.named_number(words, at)
-  (path, end) =
-    markers.path_at(words, if number is none { try markers.after_unit(words, at) } else { at + 2 })
-  if number is none and path.is_empty() { none } else { Citation { number, path, end } }
+  named = headings.named_number(words, at)
+  (path, end) = markers.path_at(words, named?.1 else try markers.after_unit(words, at))
+  if named is none and path.is_empty() { none } else { Citation { number: named?.0, path, end } }
 }
 
 // The extent of the one section or item that some words begin by naming.
@@ -223,7 +224,12 @@ fn names_several(named: [Token]) -> Bool {
   if not is_at(named, first.end, joiners) { return false }
 
   next = first.end + if is_at(named, first.end + 1, ["and", "or"]) { 2 } else { 1 }
-  if citation_at(named, next) is not none or (named.get(next) is some(word) and word.is_number()) {
+  if citation_at(named, next) is not none or headings.is_numeric(named, next) { return true }
+
+  // After a comma, a capital letter or a word such as "One" may just begin a term.
+  if first.number is some(number)
+      and headings.designator_at(named, next, number.rank) is some((_, after))
+      and (named[next - 1].text != "," or is_at(named, after, joiners)) {
     return true
   }
 
@@ -242,7 +248,7 @@ fn several_sections(named: [Token]) -> [Token] {
         or word.is_one_of(joiners)
         or markers.is_plural_unit(word)
         or markers.after_unit(named, end) is not none
-        or is_in_marker(named, end)) {
+        or is_in_suffix(named, end)) {
     end += 1
   }
 
