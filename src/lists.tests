@@ -83,3 +83,8 @@ test "a lead-in's terms hold throughout its list, and not in the next section" {
 
   expect strays("1. Terms\n{lead_in}\n{list}\n2. It has a Base.") == ["Base in Section 2"]
 }
+
+test "a lead-in that looks like a title still limits its list" {
+  expect strays("1. Terms\n\nIn Section 1:\n\n“Base” means cash.\n\n2. It has a Base.")
+    == ["Base in Section 2"]
+}
