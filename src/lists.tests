@@ -88,3 +88,12 @@ test "a lead-in that looks like a title still limits its list" {
   expect strays("1. Terms\n\nIn Section 1:\n\n“Base” means cash.\n\n2. It has a Base.")
     == ["Base in Section 2"]
 }
+
+test "a lead-in limits its list whatever its capitals, and wherever its line is" {
+  before =
+    each("1. ", "1.\n", "1. Terms\n", "1. Terms\n\n", "1. Terms. ", "1. It pays.\n", "1. (a) ")
+  lead_in =
+    each("In Section 1:", "IN THIS SECTION:", "For Purposes of Section 1—", "In this Section:")
+  list = each("“Base” means cash.", "(i) “Base” means cash.")
+  expect strays("{before}{lead_in}\n{list}\n2. It has a Base.") == ["Base in Section 2"]
+}
