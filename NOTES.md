@@ -78,7 +78,8 @@
 - A plural beside its singular isn't a second definition, unless it adds a capitalized word:
   (each a “Party” and, with the Manager, the “Parties”).
 - A limit is "for purposes of", "as used in" or "in", and then this or a numbered Section, Article or
-  Schedule, or this subsection, paragraph or definition. One that introduces a list limits the list.
+  Schedule, or this subsection, paragraph or definition. One that introduces a list limits the list,
+  even if it's written like a caption.
 - After "and", ";" or "provided that", a limit belongs to the definition that follows. In the middle
   of a sentence, a bare "in Section 5" is a limit only if it leads straight to the term.
 - A bare "this Section" is all of 4 in a draft numbered 4, 4.1 and 4.2. Under an Article, whose

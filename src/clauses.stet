@@ -247,16 +247,25 @@ fn opens_with_term(words: [Token], body: Span) -> Bool {
   wording.opens_with_term(words, Span { start: body.start, end })
 }
 
-// It's empty in a heading.
+// It's empty in a heading, unless that's a lead-in such as "In Article II:".
 pub fn Clause.last_sentence(self, words: [Token]) -> [Token] {
+  if @body.size() == 0 and @ends_with_colon(words) {
+    return words[opening_at(words, @tokens.start).1..@tokens.end]
+  }
+
   var start = max(@body.end - 1, @body.start)
   while start > @body.start and not follows_period(words, start) { start -= 1 }
   words[start..@body.end]
 }
 
+// A dash does the same job.
+pub fn Clause.ends_with_colon(self, words: [Token]) -> Bool {
+  is_at(words, @tokens.end - 1, [":", "—"])
+}
+
 pub fn Clause.introduces_list(self, words: [Token]) -> Bool {
   last = @last_sentence(words)
-  is_at(last, last.size - 1, [":", "—"])
+  @ends_with_colon(words)
     or last.any(word => word.is_one_of(["meanings", "definitions"]))
     or any at in 0..last.size {
       is_at(last, at, ["following"]) and is_at(last, at + 1, ["terms"])
