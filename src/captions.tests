@@ -1,4 +1,5 @@
 // Items that have captions.
+import ./analysis { Analysis }
 import ./shown { faults, headwords, paragraphs, reached }
 
 test "the paragraph under a last item's caption is in that item" {
@@ -27,4 +28,46 @@ test "a circle may pass through the paragraph under a caption in a meaning" {
     2. "Bonus" means half of the Fee.
     """)
   expect faults(terms) == ["Circular: Fee | Fee → Bonus → Fee"]
+}
+
+table Line     | text: Str                              | is_caption: Bool {
+  title        | "Default Interest."                    | true
+  no_period    | "Default interest"                     | true
+  colon        | "Default interest:"                    | true
+  six_words    | "Set-off of a non-U.S. lender's sums." | true
+  seven_words  | "It is due on the first day."          | false
+  with_text    | "Interest. It accrues."                | false
+  small_letter | "default interest."                    | false
+}
+
+test "a last item has all the paragraphs below it just if it and the one before have captions" {
+  (first, last) = (each(Line.all), each(Line.all))
+  gap = each("\n", "\n\n")
+  terms = Analysis("""
+    1. "Rate" means one percent.
+    2. Interest.
+    (a) {first.text}{gap}It pays.
+
+    (b) {last.text}{gap}It waits.
+
+    It pays at the Rate.
+
+    It keeps the Rate.
+    3. It lends at the Rate.
+    """)
+  place = if first.is_caption and last.is_caption { "Section 2(b)" } else { "Section 2" }
+  expect reached(terms, 0) == [place, place, "Section 3"]
+}
+
+test "a meaning has every paragraph in its items, and stops at the next definition" {
+  list = "{each("these:", "the following.")}\n(a) Fixed part.\nIt is ten.\n" + each(
+    "(b) Variable part.\nIt is two.\nIt is net.",
+    "(b) Variable part.\nIt is:\n(i) one; or\n(ii) two.\nIt is net.",
+    "(b) Variable part.\nIt is two.\n(c) The rest.",
+  )
+  next = each("“Cost” means price.", "2. It pays.")
+  text = "1. Terms\n“Fee” means {list}\n{next}"
+  terms = Analysis(text)
+  expect terms.definitions[0].meaning.of(text) == list
+  expect terms.outline.item_at(text.size - 1) is none
 }

@@ -36,6 +36,7 @@ data Step {
   depth: Depth,
   run: Run,
   start: Start,
+  is_short: Bool,
   ending: Ending,
   has_paragraph: Bool,
   limit: Limit?,
@@ -74,7 +75,7 @@ fn end_lists(edit rows: List<Row>, edit path: List<Size>, size: Size) {
 }
 
 // An item runs to the next of its list, so a paragraph before that one is in it. A paragraph after
-// the last item is in none.
+// the last item is in none, unless that has a caption.
 fn rows_of(plan: Plan) -> List<Row> {
   var rows = List<Row>(), path = List<Size>()
   for step in plan {
@@ -93,7 +94,35 @@ fn rows_of(plan: Plan) -> List<Row> {
   }
 
   end_lists(edit rows, edit path, 0)
-  rows + [Row { path: [], step: plan[0], is_paragraph: true }]
+  rows.push(Row { path: [], step: plan[0], is_paragraph: true })
+  for at in 0..rows.size {
+    if rows[at].is_paragraph { rows[at].path = path_of_paragraph(rows, at) }
+  }
+
+  rows
+}
+
+// If a list's last two items each have only a caption on their line, and a paragraph below, then
+// the paragraphs below the last are in it.
+fn path_of_paragraph(rows: [Row], at: Size) -> List<Size> {
+  above = rows[at - 1].path
+  for size in reverse rows[at].path.size + 1..above.size + 1 {
+    last = copy above[..size]
+    if is_captioned(rows, last) and is_captioned(rows, last[..size - 1] + [last[size - 1] - 1]) {
+      return last
+    }
+  }
+
+  rows[at].path
+}
+
+// No lead-in here has more than six words.
+fn is_captioned(rows: [Row], path: [Size]) -> Bool {
+  at = rows.find_where(row => row.path == path) else return false
+  has_words(rows, at) and match rows[at].limit {
+    some(limit) => limit.position is :lead_in
+    none => rows[at].step.is_short and rows[at + 1].is_paragraph
+  }
 }
 
 // A row has no words of its own if its first item follows on the same line.
@@ -152,7 +181,8 @@ fn written(rows: [Row]) -> Text {
     if has_words(rows, at) {
       if row.limit is some(limit) { text.add(definition(rows, row, limit)) }
       ends_paragraph = next.is_paragraph or row.limit?.position == :lead_in
-      text.add(" It waits a Day{if ends_paragraph { "." } else { row.step.ending.text }}\n")
+      text.add(if row.step.is_short { " It waits for one" } else { " It waits for just one" })
+      text.add(" more Day{if ends_paragraph { "." } else { row.step.ending.text }}\n")
     } else if next.step.start is :after_space {
       text.add(" ")
     }
