@@ -19,10 +19,6 @@
 - **Can an item begin elsewhere in a line?** It's taken not to. So in "(b) Notices. (i) It sends" and
   in "(a) It pays. (b) It waits", the second marker's words are cited by the first, and a limit that
   names the second is an unknown section.
-- **Is the paragraph under a last item's caption in that item?** If "(c) Notices." has a line to
-  itself and is the last of its list, the paragraph below is taken to be outside it, like any
-  closing paragraph. So a definition that's written there "for purposes of this clause (c)" doesn't
-  govern its own paragraph.
 - **Does a second name in brackets depend on the first?** In (the “Limited Partners” and, with the
   Manager, the “Partners”), the first name is no use of that term. So whatever its meaning leans on
   reaches "Partners", but the reach of "Limited Partners" itself doesn't.
@@ -61,6 +57,10 @@
   A section's first sentence counts as its caption here, if the list goes on below.
 - An item runs to the next of its list. The last ends where its own items, or a list that it
   introduces, end. A paragraph is cited by the item that it's in, and so is a bullet.
+- If a list's last two items each have only a caption on their line, and a paragraph below, the last
+  has all the paragraphs up to the next item or section. Its own items don't end it, but the next
+  definition does if the list is part of a meaning. Such a caption is one sentence of at most six
+  words, and begins with a capital.
 - A list that a separate paragraph introduces is wherever that paragraph is. Each definition in a
   list of them letters its own items afresh, and they're cited by the section, as in 1.1(a).
 - Markers may be skipped. One that goes back in the middle of a sentence starts a nested list, as
@@ -74,7 +74,8 @@
   sentence. Both take in a list that completes them. One in brackets has the words before it,
   back to any earlier name in its sentence, and may run on as README.md says.
 - A list completes a meaning that's unfinished, or that ends with "the following" or "as follows". If
-  the list has no markers, it ends with its sentence, or at the next definition.
+  the list has no markers, it ends with its sentence, or at the next definition. If it has, the
+  paragraphs in its items are part of the meaning too.
 - A plural beside its singular isn't a second definition, unless it adds a capitalized word:
   (each a “Party” and, with the Manager, the “Parties”).
 - A limit is "for purposes of", "as used in" or "in", and then this or a numbered Section, Article or

@@ -229,6 +229,12 @@ fn is_title(words: [Token]) -> Bool {
     and not is_at(words, words.size - 1, [".", ",", ";"])
 }
 
+// The position after its number or marker, or after both if it has them.
+pub fn Clause.after_opening(self, words: [Token]) -> Size {
+  (written, end) = opening_at(words, @tokens.start)
+  if written is :numbered(_) and @opening is :item(_) { opening_at(words, end).1 } else { end }
+}
+
 pub fn Clause.sentences(self, words: [Token]) -> List<Span> {
   var found = List<Span>(), start = @body.start
   for end in @body.start + 1..=@body.end {
@@ -250,7 +256,7 @@ fn opens_with_term(words: [Token], body: Span) -> Bool {
 // It's empty in a heading, unless that's a lead-in such as "In Article II:".
 pub fn Clause.last_sentence(self, words: [Token]) -> [Token] {
   if @body.size() == 0 and @ends_with_colon(words) {
-    return words[opening_at(words, @tokens.start).1..@tokens.end]
+    return words[@after_opening(words)..@tokens.end]
   }
 
   var start = max(@body.end - 1, @body.start)
@@ -261,6 +267,11 @@ pub fn Clause.last_sentence(self, words: [Token]) -> [Token] {
 // A dash does the same job.
 pub fn Clause.ends_with_colon(self, words: [Token]) -> Bool {
   is_at(words, @tokens.end - 1, [":", "—"])
+}
+
+// Whether it ends with a colon, or with words such as "as follows."
+pub fn Clause.points_below(self, words: [Token]) -> Bool {
+  @ends_with_colon(words) or is_at(words, @tokens.end - 2, ["following", "follows"])
 }
 
 pub fn Clause.introduces_list(self, words: [Token]) -> Bool {

@@ -122,11 +122,7 @@ fn Reader.list_end(self, at: Size) -> Size {
   @clauses[last].tokens.end
 }
 
-// Whether a clause ends with a colon, or with words such as "as follows."
-fn Reader.points_below(self, at: Size) -> Bool {
-  end = @clauses[at].tokens.end
-  is_at(@words, end - 1, [":", "—"]) or is_at(@words, end - 2, ["following", "follows"])
-}
+fn Reader.points_below(self, at: Size) -> Bool { @clauses[at].points_below(@words) }
 
 fn Reader.completes(self, leader: Size, at: Size) -> Bool {
   clause = @clauses[at]
@@ -138,7 +134,13 @@ fn Reader.completes(self, leader: Size, at: Size) -> Bool {
     :plain => @words[start].is_lowercase()
       or is_at(@words, start - 1, [":", "means"])
       or (@points_below(leader) and @continues_unmarked_list(at))
+      or @is_in_item_below(leader, at)
   }
+}
+
+fn Reader.is_in_item_below(self, leader: Size, at: Size) -> Bool {
+  @outline.item_at(@clauses[at].span.start) is some(item)
+    and item.span.start > @clauses[leader].span.start
 }
 
 // A paragraph that opens with a quote is an entry, even if its term isn't tracked.

@@ -256,3 +256,14 @@ pub fn caption_end(tokens: [Token], at: Size) -> Size {
   is_unfinished = tokens[end - 1].is_lowercase() or tokens[end - 1].is_one_of([",", ";"])
   if is_unfinished { at } else { end }
 }
+
+// Whether some words could be a caption in small letters, such as "Default interest." That's one
+// sentence of at most six words, which begins with a capital.
+pub fn is_short_caption(words: [Token]) -> Bool {
+  [first, ..] = words else return false
+  last = words[words.size - 1]
+  first.is_capitalized()
+    and not (last.is_lowercase() and suits_title(last))
+    and (every at in 1..words.size { not follows_period(words, at) })
+    and tokens.spelling(words).words().filter(word => word is not "&" | "-" | "–" | "—").size <= 6
+}

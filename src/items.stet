@@ -1,6 +1,7 @@
 // Arranges a draft's items in lists, and finds how far each extends. Plain text has no indents to
 // trust, so it goes by the markers. Bullets can't be cited, so they count as paragraphs here.
 import ./clauses { Clause }
+import ./headings
 import ./markers { Ordinal }
 import ./span { Span }
 import ./tokens { Token, follows_period, is_at }
@@ -13,8 +14,8 @@ pub data Item { path: Text, span: Span, parent: Size? }
 type Extent { marker: Text, first: Size, last: Size, has_next: Bool = false }
 
 // The latest item of a list that may go on. `is_in_entry` is for a list that completes a
-// definition.
-type Level { item: Size, ordinal: Ordinal, is_in_entry: Bool }
+// definition. An item has the paragraphs below it if both it and the one before are captioned.
+type Level { item: Size, ordinal: Ordinal, is_in_entry: Bool, has_paragraphs: Bool }
 
 // `open` runs from the outermost list, and `depth` is where the latest marker went in it, or the
 // innermost list that's left if that one has closed.
@@ -67,7 +68,7 @@ fn Reader.add_item(edit self, at: Size, marker: Str) {
   floor = if @shares_line(at) and not @open.is_empty() { @depth + 1 } else { 0 }
   ordinal = @reading(at, marker, floor)
   start = @clauses[at].tokens.start
-  var is_in_entry = false
+  var is_in_entry = false, has_paragraphs = false
   if @list_of(ordinal, at, floor) is some(depth) {
     before = @open[depth]
     @depth = depth
@@ -81,13 +82,17 @@ fn Reader.add_item(edit self, at: Size, marker: Str) {
     if ordinal.position > before.ordinal.position {
       @found[before.item].last = at - 1
       @found[before.item].has_next = true
+      has_paragraphs = @is_captioned(at) and @is_captioned(@found[before.item].first)
     }
 
     is_in_entry = before.is_in_entry
   } else {
     // A new list belongs to the clause that leads into it, or else to the latest item.
     is_led = at > 0 and not follows_period(@words, start)
-    is_in_entry = is_led and @clauses[at - 1].opening is not :item(_) and @clauses[at - 1].is_entry
+    is_in_entry = @clauses.get(at - 1) is some(leader)
+      and leader.is_entry
+      and leader.opening is not :item(_)
+      and (is_led or leader.points_below(@words))
     if @open.last() is some(latest) {
       @extend(@open.size, if is_led { at - 1 } else { @found[latest.item].first }, at)
     }
@@ -96,14 +101,16 @@ fn Reader.add_item(edit self, at: Size, marker: Str) {
   }
 
   @open.truncate(@depth)
-  @open.push(Level { item: @found.size, ordinal, is_in_entry })
+  @open.push(Level { item: @found.size, ordinal, is_in_entry, has_paragraphs })
   @found.push(Extent { marker, first: at, last: at })
 }
 
 fn Reader.add_paragraph(edit self, at: Size) {
   if @open.is_empty() { return }
 
-  holder = @open.find_last_where(level => @is_listed_in(@found[level.item], at))
+  holder = @open.find_last_where(
+    level => @is_below_caption(level, at) or @is_listed_in(@found[level.item], at)
+  )
   holders = holder.map(depth => depth + 1) else 0
   @extend(holders, at - 1, at)
 
@@ -120,6 +127,28 @@ fn Reader.extend(edit self, count: Size, from: Size, to: Size) {
   for level in @open[..count] {
     if @found[level.item].last >= from { @found[level.item].last = to }
   }
+}
+
+// Whether an item has only a caption on its line, and a paragraph below. With no period, a caption
+// is in the same clause as that paragraph.
+fn Reader.is_captioned(self, at: Size) -> Bool {
+  clause = @clauses[at]
+  start = clause.after_opening(@words)
+  end = headings.line_end(@words, start - 1)
+  has_paragraph = if end < clause.tokens.end {
+    not @words[end].is_lowercase() or @words[end - 1].is_one_of([".", ":"])
+  } else {
+    end == clause.tokens.end and @clauses.get(at + 1)?.opening == :plain
+  }
+
+  has_paragraph and headings.is_short_caption(@words[start..end])
+}
+
+// The next definition in a list isn't in an item of the one before.
+fn Reader.is_below_caption(self, level: Level, at: Size) -> Bool {
+  level.has_paragraphs
+    and @found[level.item].last + 1 == at
+    and not (level.is_in_entry and @clauses[at].is_entry)
 }
 
 // Whether a paragraph is in a list that an item introduces.
