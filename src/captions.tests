@@ -71,3 +71,16 @@ test "a meaning has every paragraph in its items, and stops at the next definiti
   expect terms.definitions[0].meaning.of(text) == list
   expect terms.outline.item_at(text.size - 1) is none
 }
+
+test "an item may begin after its parent's caption" {
+  terms = paragraphs("""
+    1. "Form" means a letter.
+    2. Taxes.
+    (a) Payments. It sends a Form.
+    (b) Status of {each("lenders", "Lenders")}. (i) For purposes of this clause (i), "Form" means a tax return. It files a Form.
+    (ii) It keeps a Form.
+    """)
+  expect headwords(terms) == ["Form: 2", "Form (Section 2(b)(i)): 1"]
+  expect reached(terms, 0) == ["Section 2(a)", "Section 2(b)(ii)"]
+  expect faults(terms) == []
+}
