@@ -22,7 +22,7 @@ table Run | count: Size {
 type Depth = Int where 0 <= it <= 4
 
 // Where the first item of a list is written.
-type Start = own_line | after_space | joined
+type Start = own_line | after_space | joined | after_title | after_small_letters
 
 // How a limit names its item. A number picks any of the items.
 type Naming = this_section | this_clause | this_subsection | section(u8) | clause_of(u8) | absent
@@ -166,7 +166,8 @@ fn definition(rows: [Row], row: Row, limit: Limit) -> Text {
 fn written(rows: [Row]) -> Text {
   var text = "1. “Day” means a weekday.\n" + match rows[0].step.start {
     :own_line => "Section 5.4 Notices.\n"
-    :after_space => "Section 5.4 Notices. "
+    :after_space | :after_title => "Section 5.4 Notices. "
+    :after_small_letters => "Section 5.4 Notice periods. "
     :joined => "5.4"
   }
 
@@ -183,8 +184,13 @@ fn written(rows: [Row]) -> Text {
       ends_paragraph = next.is_paragraph or row.limit?.position == :lead_in
       text.add(if row.step.is_short { " It waits for one" } else { " It waits for just one" })
       text.add(" more Day{if ends_paragraph { "." } else { row.step.ending.text }}\n")
-    } else if next.step.start is :after_space {
-      text.add(" ")
+    } else {
+      text.add(match next.step.start {
+        :own_line | :joined => ""
+        :after_space => " "
+        :after_title => " Status of Lenders. "
+        :after_small_letters => " Status of lenders. "
+      })
     }
   }
 
