@@ -16,9 +16,6 @@
   taken to be, so a term that's only there is called unused.
 - **Should Quit look at the file again?** It doesn't. If the file was deleted or replaced while the
   draft was unchanged, the editor's copy is let go unasked.
-- **Can an item begin elsewhere in a line?** It's taken not to. So in "(b) Notices. (i) It sends" and
-  in "(a) It pays. (b) It waits", the second marker's words are cited by the first, and a limit that
-  names the second is an unknown section.
 - **Does a second name in brackets depend on the first?** In (the “Limited Partners” and, with the
   Manager, the “Partners”), the first name is no use of that term. So whatever its meaning leans on
   reaches "Partners", but the reach of "Limited Partners" itself doesn't.
@@ -51,10 +48,12 @@
 - A clause ends at a blank line, a section number or an item such as `(a)`. It also ends at a line
   that ends a sentence, unless its paragraph is wrapped over several lines.
 - An abbreviation such as "L.P." ends a sentence only before a word such as "The", "Each" or "For".
-- An item begins a line, or directly follows its section's number or caption, or its parent's
-  marker. If the line before has no closing punctuation, the marker has to be in sequence with
+- An item begins a line, or directly follows its section's number, its parent's marker, or the
+  caption of either. If the line before has no closing punctuation, the marker has to be in sequence with
   another item's, and not part of a reference such as "clause (b)". Otherwise it's a wrapped line.
-  A section's first sentence counts as its caption here, if the list goes on below.
+  A first sentence counts as a caption here, if the list goes on below.
+- After an item's caption, only the first marker of a new list begins an item. So "(a) It pays. (b)
+  It waits" on one line is one item. A sentence that defines a term isn't an item's caption.
 - An item runs to the next of its list. The last ends where its own items, or a list that it
   introduces, end. A paragraph is cited by the item that it's in, and so is a bullet.
 - If a list's last two items each have only a caption on their line, and a paragraph below, the last

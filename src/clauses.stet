@@ -51,10 +51,11 @@ fn clause_from(words: [Token], start: Size, earlier: [Clause]) -> Clause {
     // A note isn't read for terms, so it mustn't take in what's written after it.
     if is_note and words[end - 1].text == "]" { break }
 
-    // An item may directly follow its section's number or caption, or its parent's marker.
+    // An item may directly follow its section's number or its parent's marker, or the caption of
+    // either.
     may_share_line = words[end].text == "(" and match opening {
       :numbered(_) => end == after_caption or follows_plain_caption(words, after_opening, end)
-      :item(_) => end == after_opening
+      :item(own) => end == after_opening or follows_item_caption(words, own, after_opening, end)
       :plain => false
     }
 
@@ -164,10 +165,26 @@ fn latest_number(earlier: [Clause]) -> Number? {
 // The caption of "5.4 Notice periods. (a) It" reads like a sentence, so it takes a (b) below to
 // show that the marker begins an item.
 fn follows_plain_caption(words: [Token], caption: Size, at: Size) -> Bool {
-  markers.at(words, at) is some(marker)
-    and follows_period(words, at)
-    and (every before in caption + 1..at { not follows_period(words, before) })
-    and leads_a_list(words, at, marker)
+  follows_first_sentence(words, caption, at) and next_below(words, at) is not none
+}
+
+// The same goes for an item's caption, but only if the marker is the first of a new list. So "(a)
+// Fees. (b) It waits" is one item, and it takes a (ii) below to nest an (i) in "(h) Fees."
+fn follows_item_caption(words: [Token], parent: Str, caption: Size, at: Size) -> Bool {
+  marker = markers.at(words, at) else return false
+  if parent.is_empty()
+      or not markers.can_be_at(marker, 1)
+      or not follows_first_sentence(words, caption, at)
+      or wording.opens_with_term(words, Span { start: caption, end: at }) {
+    return false
+  }
+
+  (headings.caption_end(words, caption) == at and not markers.is_next(parent, marker))
+    or (next_below(words, at) is some(second) and markers.can_be_at(second, 2))
+}
+
+fn follows_first_sentence(words: [Token], start: Size, at: Size) -> Bool {
+  follows_period(words, at) and every before in start + 1..at { not follows_period(words, before) }
 }
 
 // A list needs no punctuation. So a marker at the start of a line also begins an item if it comes
@@ -177,7 +194,7 @@ fn is_in_sequence(words: [Token], at: Size, current: Opening, earlier: [Clause])
   not is_reference(words, at)
     and markers.readings(marker).any(
       reading => (current is :item(_) and follows_an_item(reading, current, earlier))
-        or (reading.position == 1 and leads_a_list(words, at, marker))
+        or (reading.position == 1 and next_below(words, at) is not none)
     )
 }
 
@@ -196,16 +213,25 @@ fn follows_an_item(reading: Ordinal, current: Opening, earlier: [Clause]) -> Boo
   false
 }
 
-fn leads_a_list(words: [Token], at: Size, marker: Str) -> Bool {
+// The marker that goes on from the one at a position, if it begins a line of the same section
+// before another list has begun in the same way.
+fn next_below(words: [Token], at: Size) -> Text? {
+  marker = try markers.at(words, at)
   for later in at + 1..words.size {
-    if not words[later].begins_line() { continue }
-
-    (opening, _) = opening_at(words, later)
-    if opening is :numbered(_) or opening == :item(marker) { break }
-    if opening is :item(below) and markers.is_next(marker, below) { return true }
+    if words[later].begins_line() {
+      (opening, _) = opening_at(words, later)
+      if opening is :numbered(_) or opening == :item(marker) { break }
+      :item(below) = opening else continue
+      if markers.is_next(marker, below) { return below }
+      if markers.path_at(words, later).0.ends_with(marker) { break }
+    } else if words[later].text == "("
+        and follows_period(words, later)
+        and markers.at(words, later) == marker {
+      break
+    }
   }
 
-  false
+  none
 }
 
 // Whether a marker is like the last in "under clause (b)" or "under clauses (a) and (b)".

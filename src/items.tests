@@ -42,7 +42,7 @@ test "markers may be skipped, repeated or used again further in" {
     == "(a) (c) (c) (g) (i) (j)"
   expect paths("(b) It pays:|(a) one; and|(b) two.|(c) It ends.") == "(b) (b)(a) (b)(b) (c)"
   expect paths("(b) It pays:|(x) one; or|(y) two.|(c) It ends.") == "(b) (b)(x) (b)(y) (c)"
-  expect paths("(h) Fees. (i) One.|(ii) Two.|(i) It ends.") == "(h) (h)(ii) (i)"
+  expect paths("(h) Fees. (i) One.|(ii) Two.|(i) It ends.") == "(h) (h)(i) (h)(ii) (i)"
   expect paths("(a)(i) One.|(a)(ii) Two.|(b) Three.") == "(a) (a)(i) (a)(i) (a)(ii) (b)"
 }
 

@@ -72,6 +72,11 @@ pub fn readings(marker: Str) -> List<Ordinal> {
 
 pub fn Ordinal.next(self) -> Ordinal { Ordinal { ..self, position: @position + 1 } }
 
+// Whether a marker could have this position in its list, counting from 1.
+pub fn can_be_at(marker: Str, position: Int) -> Bool {
+  readings(marker).any(reading => reading.position == position)
+}
+
 // Whether one marker could come straight after another, as "(b)" does after "(a)".
 pub fn is_next(marker: Str, next: Str) -> Bool {
   readings(marker).any(reading => readings(next).has(reading.next()))
