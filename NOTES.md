@@ -1,9 +1,6 @@
 # Notes
 
 ## Open questions
-- **Can "1." and "2." number a list inside a section?** They always begin sections. So after “Fee”
-  means the sum of:, such a list isn't in the meaning, a circle through it isn't shown, and the
-  section's own definitions stop there, all without warning. But a "3." could be either.
 - **Where does a definition of several paragraphs end?** A new paragraph with no marker is taken to be
   outside it, and ends a list such as "In this Section:", so the entries below that are general. Of
   the unmarked entries under "For purposes of this definition:", only the first is limited.
@@ -62,6 +59,10 @@
   words, and begins with a capital.
 - A list that a separate paragraph introduces is wherever that paragraph is. Each definition in a
   list of them letters its own items afresh, and they're cited by the section, as in 1.1(a).
+- Inside a section, a "1." after a colon begins a list if its paragraph ends with a semicolon or a
+  comma, or one word after either. The list takes each next number, through the first entry that
+  ends with a full stop, whether that's in its own paragraph or in an item or a paragraph below it.
+  It completes a meaning as any list does, and its entries are cited like bullets.
 - Markers may be skipped. One that goes back in the middle of a sentence starts a nested list, as
   (x) does.
 

@@ -3,12 +3,14 @@ import ./contents
 import ./headings { Number, follows_pause }
 import ./markers { Ordinal }
 import ./names_note
+import ./numbered_lists
 import ./phrases
 import ./span { Span }
 import ./tokens { Token, follows_period, is_at }
 import ./wording
 
-// How a clause begins. An item has a marker such as "(a)", or a bullet.
+// How a clause begins. An item has a marker such as "(a)". That's empty for a bullet, and for an
+// entry in a numbered list.
 pub type Opening = numbered(Number) | item(Text) | plain
 
 // `tokens` and `body` are positions among the draft's tokens. The body is what follows the number
@@ -28,22 +30,57 @@ pub fn split(words: [Token]) -> List<Clause> {
 
   table_of_contents = contents.find(words)
   var clauses = List<Clause>(), start = 0
+
+  // The number of the latest entry, while a numbered list is open.
+  var listed: Int? = none
   while start < words.size {
     invariant are_in_order(clauses) and every earlier in clauses { earlier.tokens.end <= start }
 
-    var clause = clause_from(words, start, clauses)
+    number = numbered_lists.number_at(words, start, listed)
+    is_listed = number is some(count) and (count > 1 or begins_list(words, start, clauses))
+    if is_listed { listed = number }
+
+    var clause = clause_from(words, start, clauses, listed, is_listed)
     if table_of_contents is some(lines) and lines.has(start) { clause.opening = :plain }
     start = clause.tokens.end
+    if clause.opening is :numbered(_) or numbered_lists.is_after_full_stop(words, start) {
+      listed = none
+    }
+
     clauses.push(clause)
   }
 
   clauses
 }
 
-fn clause_from(words: [Token], start: Size, earlier: [Clause]) -> Clause {
+// Whether the "1." at a position is in a section, and its paragraph leads on to a "2."
+fn begins_list(words: [Token], start: Size, earlier: [Clause]) -> Bool {
+  if latest_number(earlier) is none { return false }
+
+  var end = clause_from(words, start, earlier, 1, true).tokens.end
+  while end < words.size and not words[end].begins_line() {
+    end = clause_from(words, end, earlier, 1, false).tokens.end
+  }
+
+  numbered_lists.leads_on(words[start..end])
+}
+
+// `is_listed` is for the clause that begins with the number `listed`.
+fn clause_from(
+  words: [Token],
+  start: Size,
+  earlier: [Clause],
+  listed: Int?,
+  is_listed: Bool,
+) -> Clause {
   claim result.tokens.start == start
 
-  (opening, after_opening) = opening_at(words, after_repeated_number(words, start, earlier))
+  (opening, after_opening) = if is_listed {
+    (Opening.item(""), start + 2)
+  } else {
+    opening_at(words, after_repeated_number(words, start, earlier))
+  }
+
   after_caption = caption_end(words, opening, after_opening)
   is_note = names_note.is_note(words[start..])
   var end = start + 1, is_wrapped = false
@@ -64,6 +101,7 @@ fn clause_from(words: [Token], start: Size, earlier: [Clause]) -> Clause {
     if words[end].begins_line() {
       ends_heading = end == after_caption and after_caption > after_opening
       if ends_heading
+          or numbered_lists.number_at(words, end, listed) is not none
           or (begins_clause(words, end, is_wrapped or fills_first_line(words, start, end))
             and not is_wrapped_number(words, end, opening, earlier))
           or is_in_sequence(words, end, opening, earlier) {
@@ -217,8 +255,11 @@ fn follows_an_item(reading: Ordinal, current: Opening, earlier: [Clause]) -> Boo
 // before another list has begun in the same way.
 fn next_below(words: [Token], at: Size) -> Text? {
   marker = try markers.at(words, at)
+  var listed: Int? = none
   for later in at + 1..words.size {
-    if words[later].begins_line() {
+    if numbered_lists.number_at(words, later, listed) is some(number) {
+      listed = number
+    } else if words[later].begins_line() {
       (opening, _) = opening_at(words, later)
       if opening is :numbered(_) or opening == :item(marker) { break }
       :item(below) = opening else continue
@@ -255,8 +296,14 @@ fn is_title(words: [Token]) -> Bool {
     and not is_at(words, words.size - 1, [".", ",", ";"])
 }
 
+pub fn Clause.is_in_numbered_list(self, words: [Token]) -> Bool {
+  @opening == :item("") and words[@tokens.start].is_number()
+}
+
 // The position after its number or marker, or after both if it has them.
 pub fn Clause.after_opening(self, words: [Token]) -> Size {
+  if @is_in_numbered_list(words) { return @tokens.start + 2 }
+
   (written, end) = opening_at(words, @tokens.start)
   if written is :numbered(_) and @opening is :item(_) { opening_at(words, end).1 } else { end }
 }

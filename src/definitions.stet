@@ -156,9 +156,16 @@ fn Reader.is_nested(self, leader: Clause, clause: Clause) -> Bool {
   match (leader.opening, clause.opening) {
     (:numbered(outer), :numbered(inner)) => outline.encloses(outer, inner)
     (_, :numbered(_)) => false
-    (:item(outer), :item(inner)) if outer.is_empty() and inner.is_empty() => false
+    (:item(outer), :item(inner))
+      if outer.is_empty() and inner.is_empty() and not @has_other_bullets(leader, clause) => false
     else => @outline.item_at(leader.span.start)?.span.has(clause.span.start) else true
   }
+}
+
+// A bullet may introduce a numbered list, or the other way round.
+fn Reader.has_other_bullets(self, leader: Clause, clause: Clause) -> Bool {
+  leader.points_below(@words)
+    and leader.is_in_numbered_list(@words) != clause.is_in_numbered_list(@words)
 }
 
 // The scope that a clause gives to a list of definitions below it: "In this Section:". An entry may

@@ -1,5 +1,6 @@
 // Arranges a draft's items in lists, and finds how far each extends. Plain text has no indents to
-// trust, so it goes by the markers. Bullets can't be cited, so they count as paragraphs here.
+// trust, so it goes by the markers. Bullets and the entries of numbered lists aren't cited, so they
+// count as paragraphs here.
 import ./clauses { Clause }
 import ./headings
 import ./markers { Ordinal }
