@@ -1,9 +1,7 @@
 # Notes
 
 ## Open questions
-- **Where does a definition of several paragraphs end?** A new paragraph with no marker is taken to be
-  outside it, and ends a list such as "In this Section:", so the entries below that are general. Of
-  the unmarked entries under "For purposes of this definition:", only the first is limited.
+- **Are all the unmarked entries under "For purposes of this definition:" limited?** Only the first is.
 - **Should a bare "II." begin a section?** It doesn't. Nor does a line that ends with a lone CR count
   as a line.
 - **Does a general signpost make a section's own meaning general?** “Rate” has the meaning given in
@@ -43,7 +41,8 @@
   of Contents" to the first sentence, or to the first section that it lists. Elsewhere, a contents
   line is known by a tab or a row of dots before its page number.
 - A clause ends at a blank line, a section number or an item such as `(a)`. It also ends at a line
-  that ends a sentence, unless its paragraph is wrapped over several lines.
+  that ends a sentence, unless its paragraph is wrapped over several lines, and at a colon or a title
+  with an entry below it.
 - An abbreviation such as "L.P." ends a sentence only before a word such as "The", "Each" or "For".
 - An item begins a line, or directly follows its section's number, its parent's marker, or the
   caption of either. If the line before has no closing punctuation, the marker has to be in sequence with
@@ -73,6 +72,15 @@
 - A definition that opens a paragraph has the whole paragraph as its meaning, and any other has its
   sentence. Both take in a list that completes them. One in brackets has the words before it,
   back to any earlier name in its sentence, and may run on as README.md says.
+- In a list of definitions, unmarked paragraphs between two entries are part of the first one's
+  meaning, and don't end the list. That's a list that a colon or a dash introduces, or a section
+  whose caption has "Definitions" or "Defined Terms", in capitals or not. An entry for a term in lower
+  case counts as an entry, and paragraphs after the last entry stay out.
+- So does a paragraph that leads into the second entry, which begins a new list: one that ends with
+  a colon, a comma or "as follows", or says that the following terms apply. A title between two
+  entries stays out too, but doesn't end the list.
+- "This definition" is all of an entry's paragraphs. A later one that says "For purposes of this
+  definition:" doesn't end the list, and is in the meaning if its own entries have markers.
 - A list completes a meaning that's unfinished, or that ends with "the following" or "as follows". If
   the list has no markers, it ends with its sentence, or at the next definition. If it has, the
   paragraphs in its items are part of the meaning too.

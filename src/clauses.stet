@@ -6,7 +6,7 @@ import ./names_note
 import ./numbered_lists
 import ./phrases
 import ./span { Span }
-import ./tokens { Token, follows_period, is_at }
+import ./tokens { Token, after_phrase, follows_period, is_at }
 import ./wording
 
 // How a clause begins. An item has a marker such as "(a)". That's empty for a bullet, and for an
@@ -15,7 +15,7 @@ pub type Opening = numbered(Number) | item(Text) | plain
 
 // `tokens` and `body` are positions among the draft's tokens. The body is what follows the number
 // and the caption, so it's empty in a heading. An entry opens by stating a term, as in a list of
-// definitions.
+// definitions, even if that's in lower case.
 pub data Clause { opening: Opening, span: Span, tokens: Span, body: Span, is_entry: Bool }
 
 // No token is in two clauses.
@@ -101,6 +101,7 @@ fn clause_from(
     if words[end].begins_line() {
       ends_heading = end == after_caption and after_caption > after_opening
       if ends_heading
+          or is_first_entry(words, start, end)
           or numbered_lists.number_at(words, end, listed) is not none
           or (begins_clause(words, end, is_wrapped or fills_first_line(words, start, end))
             and not is_wrapped_number(words, end, opening, earlier))
@@ -121,7 +122,7 @@ fn clause_from(
     span: tokens.extent(words[start..end]),
     tokens: Span { start, end },
     body,
-    is_entry: opens_with_term(words, body),
+    is_entry: opens_with_term(words, start, body),
   }
 }
 
@@ -175,6 +176,14 @@ fn begins_clause(words: [Token], at: Size, is_wrapped: Bool) -> Bool {
     :plain if words[at].is_quote() => follows_pause(words, at)
     :plain => follows_period(words, at) and not is_wrapped
   }
+}
+
+// Whether a line is an entry below a colon, or below a title that begins at `clause`.
+fn is_first_entry(words: [Token], clause: Size, at: Size) -> Bool {
+  if not (is_at(words, at - 1, [":"]) or headings.caption_end(words, clause) == at) { return false }
+
+  (start, end) = (opening_at(words, at).1, headings.line_end(words, at))
+  start < end and opens_with_term(words, at, Span { start, end })
 }
 
 // In the middle of a sentence, a line's number may be a year, a sum or a reference. So it takes the
@@ -320,10 +329,14 @@ pub fn Clause.sentences(self, words: [Token]) -> List<Span> {
   found
 }
 
-fn opens_with_term(words: [Token], body: Span) -> Bool {
+fn opens_with_term(words: [Token], start: Size, body: Span) -> Bool {
   var end = min(body.start + 1, body.end)
   while end < body.end and not follows_period(words, end) { end += 1 }
   wording.opens_with_term(words, Span { start: body.start, end })
+    or wording.opens_with_other_term(
+      words[body.start..end],
+      may_lack_quotes: is_at(words, start - 1, [".", ":"]),
+    )
 }
 
 // It's empty in a heading, unless that's a lead-in such as "In Article II:".
@@ -354,6 +367,27 @@ pub fn Clause.introduces_list(self, words: [Token]) -> Bool {
     or any at in 0..last.size {
       is_at(last, at, ["following"]) and is_at(last, at + 1, ["terms"])
     }
+}
+
+// Whether it leads into what's next. "The following terms apply." does, but not every sentence
+// about definitions.
+pub fn Clause.leads_on(self, words: [Token]) -> Bool {
+  @points_below(words)
+    or is_at(words, @tokens.end - 1, [","])
+    or (@introduces_list(words)
+      and @last_sentence(words).any(word => word.is_one_of(["below", "following", "these"])))
+}
+
+// Whether a paragraph begins another list of definitions, with the entry that's next. One for "this
+// definition" only goes on with the definition above.
+pub fn begins_entries(clauses: [Clause], words: [Token], at: Size) -> Bool {
+  clause = clauses[at]
+  sentence = clause.last_sentence(words)
+  clause.opening is :plain
+    and not clause.is_entry
+    and clauses.get(at + 1)?.is_entry == true
+    and clause.leads_on(words)
+    and every word in 0..sentence.size { after_phrase(sentence, word, ["this definition"]) is none }
 }
 
 // The clause that an offset is in, or else the last one before it.

@@ -1,11 +1,14 @@
 // Finds a draft's definitions: each term, how far its meaning runs, and where it holds.
+part later_paragraphs
+
 import ./clauses { Clause }
 import ./forms
-import ./outline { Outline }
+import ./headings
+import ./outline { Outline, Section }
 import ./scopes { Scope, Setting }
 import ./signposts { Signpost }
 import ./span { Span }
-import ./tokens { Token, follows_period, is_at }
+import ./tokens { Token, after_phrase, follows_period, is_at }
 import ./wording { Naming }
 
 // `key` is the name as the lexicon has it. `name_span` and `meaning` are spans of the draft. A
@@ -32,12 +35,15 @@ pub spec fn Definition.holds_at(self, offset: Int) -> Bool {
   }
 }
 
-// A draft, and the terms that each of its clauses names.
+// A draft, and the terms that each of its clauses names. For an entry with later paragraphs, `ends`
+// has the position after the last, and `entries` leads from each clause below it back to it.
 type Reader {
   words: [Token],
   clauses: [Clause],
   outline: read Outline,
   namings: List<List<Naming>>,
+  ends: Map<Size, Size> = Map(),
+  entries: Map<Size, Size> = Map(),
 }
 
 // Returns the definitions in the order that they're written.
@@ -45,7 +51,9 @@ pub fn find(words: [Token], clauses: [Clause], outline: Outline) -> List<Definit
   namings = clauses.map(
     clause => clause.sentences(words).flat_map(sentence => wording.namings(words, sentence))
   )
-  reader = Reader { words, clauses, outline, namings }
+  var reader = Reader { words, clauses, outline, namings }
+  reader.find_later_paragraphs()
+
   var found = List<Definition>(), lead_ins = List<(Size, Scope)>()
   for at in 0..clauses.size {
     lead_ins.retain(lead_in => reader.is_listed_under(lead_in.0, at))
@@ -63,8 +71,7 @@ fn Reader.definition(self, at: Size, naming: Naming, inherited: Scope) -> Defini
   name_span = tokens.extent(name)
   meaning = @words[naming.meaning.start..@meaning_end(at, naming)]
   label = @outline.label(@clauses[at].span.start)
-  paragraph = tokens.extent(@words[@clauses[at].tokens.start..@list_end(at)])
-  setting = Setting { outline: @outline, paragraph, label }
+  setting = @setting(at, @list_end(at), label)
   Definition {
     name: spelling,
     key: forms.name_key(spelling),
@@ -80,6 +87,19 @@ fn Reader.definition(self, at: Size, naming: Naming, inherited: Scope) -> Defini
   }
 }
 
+// `end` is the position after the clause and its list.
+fn Reader.setting(self, at: Size, end: Size, label: Str) -> Setting {
+  entry = if @clauses[at].is_entry { at } else { @entries.get(at) else at }
+  Setting {
+    outline: @outline,
+    paragraph: tokens.extent(@words[@clauses[at].tokens.start..end]),
+    definition: tokens.extent(
+      @words[@clauses[entry].tokens.start..max(end, @ends.get(entry) else end)]
+    ),
+    label,
+  }
+}
+
 fn Reader.own_scope(self, naming: Naming, setting: Setting) -> Scope? {
   meaning = @words[naming.meaning.start..naming.meaning.end]
   if naming.style is :stated {
@@ -92,8 +112,9 @@ fn Reader.own_scope(self, naming: Naming, setting: Setting) -> Scope? {
   scopes.among(@words[naming.lead.start..naming.lead.end], setting)
 }
 
-// An entry in a list of definitions has its whole paragraph as its meaning. A definition among
-// other provisions has only its sentence. Either takes in a list that completes it.
+// An entry in a list of definitions has its whole paragraph as its meaning, and any later ones. A
+// definition among other provisions has only its sentence. Either takes in a list that completes
+// it.
 fn Reader.meaning_end(self, at: Size, naming: Naming) -> Size {
   if naming.style is :inline { return naming.meaning.end }
 
@@ -104,14 +125,20 @@ fn Reader.meaning_end(self, at: Size, naming: Naming) -> Size {
         and other.name.start >= end
         and (other.lead.start < end or other.opens_sentence(@words))
     )
-    end = if next is some(other) { max(other.lead.start, end) } else { @clauses[at].tokens.end }
+    end = if next is some(other) {
+      max(other.lead.start, end)
+    } else {
+      @ends.get(at) else @clauses[at].tokens.end
+    }
   }
 
   if end == @clauses[at].tokens.end { @list_end(at) } else { end }
 }
 
 // The position after a clause and the clauses that complete its last sentence.
-fn Reader.list_end(self, at: Size) -> Size {
+fn Reader.list_end(self, at: Size) -> Size { @clauses[@last_of_list(at)].tokens.end }
+
+fn Reader.last_of_list(self, at: Size) -> Size {
   var last = at
   end = @clauses[at].tokens.end
   is_finished = is_at(@words, end - 1, ["."]) or follows_period(@words, end)
@@ -119,7 +146,7 @@ fn Reader.list_end(self, at: Size) -> Size {
     while last + 1 < @clauses.size and @completes(at, last + 1) { last += 1 }
   }
 
-  @clauses[last].tokens.end
+  last
 }
 
 fn Reader.points_below(self, at: Size) -> Bool { @clauses[at].points_below(@words) }
@@ -130,7 +157,8 @@ fn Reader.completes(self, leader: Size, at: Size) -> Bool {
   match clause.opening {
     :numbered(_) | :item(_) =>
       @is_nested(@clauses[leader], clause) and (@points_below(leader) or not clause.is_entry)
-    :plain if clause.is_entry => false
+    // A term that isn't tracked has no meaning of its own to keep a formula's words in.
+    :plain if clause.is_entry => @namings[at].is_empty() and is_at(@words, start - 1, [":"])
     :plain => @words[start].is_lowercase()
       or is_at(@words, start - 1, [":", "means"])
       or (@points_below(leader) and @continues_unmarked_list(at))
@@ -182,19 +210,21 @@ fn Reader.lead_in_scope(self, at: Size) -> Scope? {
   while last + 1 < @clauses.size and @is_listed_under(at, last + 1) { last += 1 }
 
   end = max(@list_end(at), @clauses[last].tokens.end)
-  paragraph = tokens.extent(@words[clause.tokens.start..end])
   label = @outline.label(clause.span.start)
-  scopes.among(sentence, Setting { outline: @outline, paragraph, label })
+  scopes.among(sentence, @setting(at, end, label))
 }
 
-// Below an entry, the others with no marker are its fellows, apart from one straight after its
-// colon.
+// Below an entry or its later paragraph, the others with no marker are its fellows, apart from one
+// straight after its colon.
 fn Reader.is_listed_under(self, leader: Size, at: Size) -> Bool {
   clause = @clauses[at]
   if clause.opening is not :plain { return @is_nested(@clauses[leader], clause) }
 
+  if @entries.get(at) is some(entry) and entry > leader { return true }
+
   first = @words[clause.tokens.start]
   if not (clause.is_entry or first.is_quote()) { return first.is_lowercase() }
 
-  not @clauses[leader].is_entry or (at == leader + 1 and @points_below(leader))
+  not (@clauses[leader].is_entry or @entries.has(leader))
+    or (at == leader + 1 and @points_below(leader))
 }

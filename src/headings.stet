@@ -267,3 +267,17 @@ pub fn is_short_caption(words: [Token]) -> Bool {
     and (every at in 1..words.size { not follows_period(words, at) })
     and tokens.spelling(words).words().filter(word => word is not "&" | "-" | "–" | "—").size <= 6
 }
+
+// The caption after a section's number, whether it's a title or a short one. It's empty if there's
+// none.
+pub fn caption_at(words: [Token], at: Size) -> [Token] {
+  var end = caption_end(words, at)
+  if end > at or at == words.size { return words[at..end] }
+
+  end = at + 1
+  while end < words.size and not words[end].begins_line() and not follows_period(words, end) {
+    end += 1
+  }
+
+  words[at..if is_short_caption(words[at..end]) { end } else { at }]
+}

@@ -109,6 +109,10 @@ fn Reader.add_item(edit self, at: Size, marker: Str) {
 fn Reader.add_paragraph(edit self, at: Size) {
   if @open.is_empty() { return }
 
+  if @open.find_last_where(level => @resumes_entries(@found[level.item], at)) is some(depth) {
+    @extend(depth + 1, @found[@open[depth].item].last, at - 1)
+  }
+
   holder = @open.find_last_where(
     level => @is_below_caption(level, at) or @is_listed_in(@found[level.item], at)
   )
@@ -161,6 +165,16 @@ fn Reader.is_listed_in(self, item: Extent, at: Size) -> Bool {
 
   start = @clauses[at].tokens.start
   @words[start].is_lowercase() or is_at(@words, start - 1, [":", "—", ";", ",", "and", "or"])
+}
+
+// Paragraphs between two entries don't end a list of definitions that an item's colon introduces.
+fn Reader.resumes_entries(self, item: Extent, at: Size) -> Bool {
+  @clauses[at].is_entry
+    and item.last + 1 < at
+    and @clauses[item.first].ends_with_colon(@words)
+    and @clauses[item.first + 1].is_entry
+    and @clauses[item.first + 1].opening == @clauses[at].opening
+    and every between in item.last + 1..at { not clauses.begins_entries(@clauses, @words, between) }
 }
 
 fn Reader.shares_line(self, at: Size) -> Bool {

@@ -63,6 +63,7 @@ table Later  | text: Str {
 
 table Statement | text: Str                             | is_tracked: Bool {
   one_line      | "“Term#” means ten."                  | true
+  unquoted      | "Term# means ten."                    | true
   with_list     | "“Term#” means the sum of:\n(x) one; and\n(y) two." | true
   lower_case    | "“control” means votes."              | false
   named         | "The term “person” includes a trust." | false
@@ -104,7 +105,7 @@ test "an entry has all that's above the next, and the list goes on to its last e
 test "entries that have markers or numbers have their later paragraphs too" {
   (first, second) = each(("(a)", "(b)"), ("1.1", "1.2"), ("1.1 Fees.", "1.2 Bonuses."))
   terms = paragraphs("""
-    1. {each("Definitions", "In this Agreement:")}
+    1. {each("Definitions", "In this agreement:")}
     {first} "Fee" means ten.
     It includes the Bonus.
     {second} "Bonus" means half of the Fee.

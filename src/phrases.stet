@@ -83,7 +83,7 @@ pub fn opens_sentence(words: [Token], at: Size) -> Bool {
     and not is_at(words, at + 1, ["."])
 }
 
-fn is_opener(word: Token) -> Bool { openers.has(word.text.lower_ascii()) }
+pub fn is_opener(word: Token) -> Bool { openers.has(word.text.lower_ascii()) }
 
 fn can_be_in_run(words: [Token], at: Size) -> Bool {
   words.get(at) is some(word) and word.is_capitalized() and not common_names.has(word.text)

@@ -10,7 +10,8 @@ import ./tokens { Token, after_phrase, is_at }
 pub type Scope = general | limited(label: Text, span: Span) | unknown(Text)
 
 // Where a phrase is written. `paragraph` is its clause, with any list that completes that.
-pub data Setting { outline: read Outline, paragraph: Span, label: Str }
+// `definition` is the same, with any other paragraphs of the entry that it's in.
+pub data Setting { outline: read Outline, paragraph: Span, definition: Span, label: Str }
 
 // A reference to a section or an item. `path` has any markers, and `end` is the position after
 // them.
@@ -172,7 +173,8 @@ fn resolve(reference: [Token], setting: Setting) -> Scope? {
 
   if not is_this { return none }
   if is_at(named, 0, ["definition", "paragraph", "sentence"]) {
-    return :limited("one paragraph of {setting.label}", setting.paragraph)
+    extent = if is_at(named, 0, ["definition"]) { setting.definition } else { setting.paragraph }
+    return :limited("one paragraph of {setting.label}", extent)
   }
 
   unit = try named.first()

@@ -10,6 +10,7 @@ fn scope_of(phrase: Str) -> Text {
   setting = Setting {
     outline: sections,
     paragraph: Span { start: here, end: here + 4 },
+    definition: Span { start: here, end: here + 4 },
     label: "Section 1.1.1",
   }
 

@@ -1,6 +1,7 @@
 // Recognizes the ways that a sentence gives a term its meaning. Spans here are positions among the
 // draft's tokens.
 import ./headings
+import ./phrases
 import ./span { Span }
 import ./tokens { Token, after_phrase, is_at }
 
@@ -102,6 +103,27 @@ pub fn opens_with_term(draft: [Token], sentence: Span) -> Bool {
   any at in sentence.start..=last {
     statement_at(words, Span { start: sentence.start, end: at }) is not none
   }
+}
+
+// Whether a sentence opens as an entry does, with a term that isn't tracked: “control” means votes,
+// or “Dollars” and “$” mean money.
+pub fn opens_with_other_term(sentence: [Token], may_lack_quotes: Bool) -> Bool {
+  start = after_phrase(sentence, 0, ["the term", "the terms"]) else 0
+  [first, second, ..] = sentence[start..] else return false
+  if first.is_quote() {
+    return not second.is_capitalized() or any at in start..sentence.size {
+      is_defining_verb(sentence, at) or sentence[at].text == "mean"
+    }
+  }
+
+  if not may_lack_quotes { return false }
+
+  for at, word in sentence {
+    if at > 0 and is_defining_verb(sentence, at) { return true }
+    if not word.is_lowercase() or phrases.is_opener(word) { break }
+  }
+
+  false
 }
 
 fn skip(words: [Token], from: Size, unwanted: [Str]) -> Size {
