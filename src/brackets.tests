@@ -2,6 +2,7 @@
 import ./analysis { Analysis }
 import ./problems
 import ./reach
+import ./shown { paragraphs, reached }
 import ./unfolding { Unfolding }
 
 fn fees(commitment: Str) -> Analysis {
@@ -69,4 +70,16 @@ test "a second name that's the first one's plural keeps what it adds" {
   expect reach.find(terms, 0).contacts.map(contact => terms.place(contact.use.clause))
     == ["Section 2", "Section 4"]
   expect problems.find(terms).is_empty()
+}
+
+test "a second name depends on the first, without using it" {
+  terms = paragraphs("""
+    1. The investors (the "Limited Partners" and, with the Manager, the "Partners") agree. "Manager" means the firm.
+    2. The Partners vote.
+    3. The Limited Partners pay.
+    """)
+  expect reached(terms, 0) == ["Section 2", "Section 3"]
+  expect reach.find(terms, 0).entry(0, terms).lines[1] == "Through Partners → Limited Partners"
+  expect reached(terms, 1) == ["Section 2"]
+  expect terms.use_counts() == [1, 1, 1] and problems.find(terms).is_empty()
 }
