@@ -83,3 +83,15 @@ test "a second name depends on the first, without using it" {
   expect reached(terms, 1) == ["Section 2"]
   expect terms.use_counts() == [1, 1, 1] and problems.find(terms).is_empty()
 }
+
+test "a name depends on each earlier one in its own brackets, and on no other" {
+  (text, targets) = each(
+    ("Buyers (the “Aa”, the “Bb” and together the “Cc”) agree.", "[[], [0], [0, 1]]"),
+    ("Buyers (the “Aa”) and sellers (the “Bb” and the “Cc”) agree.", "[[], [], [1]]"),
+    ("A sum (the “Aa”, net of tax (the “Bb”)) is due.", "[[], []]"),
+    ("A sum (the “Aa” and, with tax (the “Bb”), the “Cc”) is due.", "[[], [], [0, 1]]"),
+    ("Buyers (each a “Buyer”, the “Buyers” and, with us, the “Cc”) agree.", "[[], [0]]"),
+    ("Buyers (the “Aa”) are referred to as the “Bb”.", "[[], []]"),
+  )
+  expect "{Analysis(text).links.targets}" == targets
+}

@@ -87,6 +87,11 @@ fn written(plan: Plan) -> (Text, List<Text>) {
 // A term is used after "the", where its name is after a quote.
 fn mentions(text: Str, term: Str) -> Bool { text.contains("the {term}") }
 
+// A second name in brackets depends on the first.
+fn is_second_name(term: Str, first: Str) -> Bool {
+  term.starts_with("Sum") and first == term.replace("Sum", "Fee")
+}
+
 test "a meaning has all of its words, and its reach and circles follow from them" (plan: Plan) {
   (text, meanings) = written(plan)
   all = names(plan)
@@ -97,10 +102,15 @@ test "a meaning has all of its words, and its reach and circles follow from them
     var leaning = List<Text>()
     for _ in all {
       for at, meaning in meanings {
-        if (leaning + [name]).any(term => mentions(meaning, term)) { leaning.push_unique(all[at]) }
+        if (leaning + [name]).any(
+          term => mentions(meaning, term) or is_second_name(all[at], term)
+        ) {
+          leaning.push_unique(all[at])
+        }
       }
     }
 
+    expect terms.use_counts()[changed] == text.count("the {name}")
     expect (terms.circle_of(changed) is not none) == leaning.has(name)
     expect reach.find(terms, changed).contacts
         .map(contact => terms.clauses[contact.use.clause].span.of(text))
