@@ -11,9 +11,6 @@
   taken to be, so a term that's only there is called unused.
 - **Should Quit look at the file again?** It doesn't. If the file was deleted or replaced while the
   draft was unchanged, the editor's copy is let go unasked.
-- **Does a second name in brackets depend on the first?** In (the “Limited Partners” and, with the
-  Manager, the “Partners”), the first name is no use of that term. So whatever its meaning leans on
-  reaches "Partners", but the reach of "Limited Partners" itself doesn't.
 
 ## Rules that must always hold
 1. The longest matching term wins.
@@ -84,6 +81,8 @@
 - A list completes a meaning that's unfinished, or that ends with "the following" or "as follows". If
   the list has no markers, it ends with its sentence, or at the next definition. If it has, the
   paragraphs in its items are part of the meaning too.
+- A later name in brackets depends on each earlier one in them. Reach and circles follow that, but
+  it isn't a use, and an unfolding doesn't open it.
 - A plural beside its singular isn't a second definition, unless it adds a capitalized word:
   (each a “Party” and, with the Manager, the “Parties”).
 - A limit is "for purposes of", "as used in" or "in", and then this or a numbered Section, Article or

@@ -62,8 +62,8 @@ cover calls that finish, and don't rule out a crash.
   the extent that was found for that. Among the definitions that were looked up for some words, one
   that holds there outranks the general one and that of anything larger.
 - **Mentions.** One definition leans on another exactly when a use of the other was found in its
-  meaning, wholly or partly, or it was found to borrow the other's meaning. Circles and reach are
-  made of those links, and no others.
+  meaning, wholly or partly, or it was found to borrow the other's meaning, or to be named after
+  the other within the same brackets. Circles and reach are made of those links, and no others.
 - **Circles.** Every circular definition is in a chain on the list of problems, and each chain is a
   real and unbroken circle. That relies on a library's grouping of the definitions, which is checked
   on every call.

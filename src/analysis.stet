@@ -35,8 +35,8 @@ pub type Analysis {
   claim are_in_order(@uses)
   claim are_in_scope(@uses, @definitions)
 
-  // The chains are made of the mentions that were found in the meanings, and of the signposts that
-  // were followed: all of them, and no others.
+  // The chains are made of the mentions that were found in the meanings, the signposts that were
+  // followed and the names that share brackets: all of them, and no others.
   claim are_mentions(@links.targets, @definitions, @uses)
 
   // No circle is made up, and every definition that comes back to itself is in one.
@@ -56,10 +56,13 @@ pub spec fn are_mentions(targets: [List<Size>], defined: [Definition], uses: [Us
       if is_within(use, defined[source].meaning) { targets[source].has(use.definition) }
     })
       and (if defined[source].lender is some(lender) { targets[source].has(lender) })
+      and (every earlier in defined[source].earlier_names { targets[source].has(earlier) })
       and every target in targets[source] {
-        defined[source].lender == target or any use in uses {
-          use.definition == target and is_within(use, defined[source].meaning)
-        }
+        defined[source].lender == target
+          or defined[source].earlier_names.has(target)
+          or any use in uses {
+            use.definition == target and is_within(use, defined[source].meaning)
+          }
       }
   }
 }
@@ -93,6 +96,7 @@ pub fn Analysis.new(text: Str) -> Analysis {
   is_name = mark_names(words, written)
   var defined = without_repeats(written, words, is_name)
   signposts.follow(edit defined)
+  definitions.link_names(edit defined)
   listed = names_note.listed(words, parts)
 
   var found = read_clauses(words, parts, Lexicon(defined), listed, is_name)
@@ -190,7 +194,8 @@ fn mentions(defined: [Definition], uses: [Use]) -> List<List<Size>> {
   claim are_mentions(result, defined, uses)
 
   defined.map(definition => {
-    var targets = Set.of(overlapping(uses, definition.meaning).map(use => use.definition)).keys()
+    used = overlapping(uses, definition.meaning).map(use => use.definition)
+    var targets = Set.of(used + definition.earlier_names).keys()
     if definition.lender is some(lender) { targets.push_unique(lender) }
     targets
   })

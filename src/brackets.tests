@@ -90,7 +90,7 @@ test "a name depends on each earlier one in its own brackets, and on no other" {
     ("Buyers (the “Aa”) and sellers (the “Bb” and the “Cc”) agree.", "[[], [], [1]]"),
     ("A sum (the “Aa”, net of tax (the “Bb”)) is due.", "[[], []]"),
     ("A sum (the “Aa” and, with tax (the “Bb”), the “Cc”) is due.", "[[], [], [0, 1]]"),
-    ("Buyers (each a “Buyer”, the “Buyers” and, with us, the “Cc”) agree.", "[[], [0]]"),
+    ("They (each a “Buyer”, the “Buyers” and, with us, the “Cc”) agree.", "[[], [0]]"),
     ("Buyers (the “Aa”) are referred to as the “Bb”.", "[[], []]"),
   )
   expect "{Analysis(text).links.targets}" == targets

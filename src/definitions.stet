@@ -12,7 +12,8 @@ import ./tokens { Token, after_phrase, follows_period, is_at }
 import ./wording { Naming }
 
 // `key` is the name as the lexicon has it. `name_span` and `meaning` are spans of the draft. A
-// signpost's `lender` is the number of the definition whose meaning it takes.
+// signpost's `lender` is the number of the definition whose meaning it takes. A name in brackets
+// has the offset of its `bracket`, and leans on the `earlier_names` that are written after that.
 pub data Definition {
   name: Text,
   key: Text,
@@ -22,6 +23,8 @@ pub data Definition {
   scope: Scope,
   signpost: Signpost?,
   lender: Size? = none,
+  bracket: Size?,
+  earlier_names: List<Size> = [],
 }
 
 pub fn Definition.points_nowhere(self) -> Bool { @signpost is not none and @lender is none }
@@ -65,6 +68,15 @@ pub fn find(words: [Token], clauses: [Clause], outline: Outline) -> List<Definit
   found
 }
 
+// Gives each name in brackets its earlier names, once the definitions have their final numbers.
+pub fn link_names(edit defined: List<Definition>) {
+  for number in 0..defined.size {
+    bracket = defined[number].bracket else continue
+    first = defined[..number].partition_point(each => each.name_span.start < bracket)
+    defined[number].earlier_names = List.filled_by(number - first, at => first + at)
+  }
+}
+
 fn Reader.definition(self, at: Size, naming: Naming, inherited: Scope) -> Definition {
   name = @words[naming.name.start..naming.name.end]
   spelling = tokens.spelling(name)
@@ -84,6 +96,7 @@ fn Reader.definition(self, at: Size, naming: Naming, inherited: Scope) -> Defini
     clause: at,
     scope: @own_scope(naming, setting) else inherited,
     signpost: signposts.read(meaning, setting),
+    bracket: naming.bracket.map(position => @words[position].start),
   }
 }
 

@@ -11,8 +11,9 @@ import ./tokens { Token, after_phrase, is_at }
 pub type Style = stated | inline | embedded
 
 // `lead` is what comes before the term in its sentence. A stated term's meaning is taken here to
-// end with the sentence, or at the next term that's stated in it.
-pub data Naming { style: Style, name: Span, lead: Span, meaning: Span }
+// end with the sentence, or at the next term that's stated in it. `bracket` opens the brackets that
+// an inline term is in.
+pub data Naming { style: Style, name: Span, lead: Span, meaning: Span, bracket: Size? = none }
 
 const plain_verbs: [Str; 4] = ["means", "mean", "shall mean", "is defined as"]
 
@@ -58,7 +59,7 @@ pub fn namings(draft: [Token], sentence: Span) -> List<Naming> {
       is_first = not (found.last() is some(last) and last.name.start > bracket)
       meaning = Span { start: min(floor, bracket), end: if is_first { bracket } else { at } }
       if not brackets.is_empty() { unclosed.push(found.size) }
-      found.push(Naming { style: :inline, name, lead, meaning })
+      found.push(Naming { style: :inline, name, lead, meaning, bracket: brackets.last() })
       at = end
     } else {
       if words[at].text == "(" { brackets.push(at) }
