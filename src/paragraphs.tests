@@ -163,3 +163,9 @@ test "“this definition” is all of its paragraphs, and no more" {
   ]
   expect terms.strays.size == 1
 }
+
+test "a paragraph about reasonable means is no entry" {
+  later = "{each("Reasonable", "reasonable")} means are used for the Bonus."
+  text = "1. Definitions\n\n“Fee” means ten.\n\n{later}\n\n“Bonus” means one."
+  expect meaning(Analysis(text), 0) == "ten.\n\n{later}"
+}

@@ -51,3 +51,15 @@ test "only a name's own brackets decide whether its meaning runs on" {
   expect read("A sum (the “Fee”) equal to cash (the “Base”) is due.")
     == "Fee=A sum (the “Fee”) equal to cash (the “Base”) is due.|Base=equal to cash"
 }
+
+test "“means” before a verb is a noun, unless the term has quotes" {
+  verb = each("is", "are", "was", "were", "shall", "will", "may", "must", "include")
+  subject = each("Reasonable", "Commercially Reasonable", "If so, Lawful")
+  expect read("{subject} means {verb} used.") == ""
+  expect read("“Fee” means {verb} used.") == "Fee={verb} used."
+}
+
+test "a meaning may begin with a word that only looks like such a verb" {
+  meaning = each("May 1.", "Will Smith.", "issued shares.", "included costs.")
+  expect read("Start means {meaning}") == "Start={meaning}"
+}
