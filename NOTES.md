@@ -66,6 +66,8 @@
 - A term is defined by "means", "has the meaning", "includes", "refers to" or a colon after it, or by
   quotes in brackets or "referred to as" after its meaning. "Means" needs no quotes. Terms in lower
   case aren't tracked.
+- After a term without quotes, "means" defines nothing if "is", "are", "was", "were", "shall", "will",
+  "may", "must" or "include" follows it in lower case. So Start Date means May 1 is a definition.
 - A definition that opens a paragraph has the whole paragraph as its meaning, and any other has its
   sentence. Both take in a list that completes them. One in brackets has the words before it,
   back to any earlier name in its sentence, and may run on as README.md says.

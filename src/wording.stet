@@ -30,6 +30,10 @@ const term_leads: [Str; 2] = ["the", "term"]
 
 const open_verbs: [Str; 3] = ["includes", "include", "refers to"]
 
+const verbs_after_noun: [Str; 9] = [
+  "is", "are", "was", "were", "shall", "will", "may", "must", "include",
+]
+
 // After a name's brackets, these carry its meaning on to the end of the sentence.
 const sequels: [Str; 10] = [
   "equal to", "in an amount", "at a rate", "at the rate", "calculated", "computed", "determined",
@@ -120,7 +124,7 @@ pub fn opens_with_other_term(sentence: [Token], may_lack_quotes: Bool) -> Bool {
   if not may_lack_quotes { return false }
 
   for at, word in sentence {
-    if at > 0 and is_defining_verb(sentence, at) { return true }
+    if at > 0 and defines_unquoted(sentence, at) { return true }
     if not word.is_lowercase() or phrases.is_opener(word) { break }
   }
 
@@ -245,6 +249,15 @@ fn is_defining_verb(words: [Token], at: Size) -> Bool {
     or (after_phrase(words, at, ["means", "shall mean"]) is not none and not is_noun)
 }
 
+// With no quotes to show that there's a term, it's also a noun in "Reasonable means are used". A
+// capital is no verb's, as in "Start Date means May 1".
+fn defines_unquoted(words: [Token], at: Size) -> Bool {
+  is_subject = is_at(words, at, ["means"])
+    and is_at(words, at + 1, verbs_after_noun)
+    and words[at + 1].is_lowercase()
+  is_defining_verb(words, at) and not is_subject
+}
+
 // A term that was in bold has no quotes once the draft is plain text: Business Day means a weekday.
 fn unquoted_statement(words: [Token], at: Size) -> (List<Span>, Size)? {
   if not words[at].is_capitalized()
@@ -259,7 +272,7 @@ fn unquoted_statement(words: [Token], at: Size) -> (List<Span>, Size)? {
     end += 1
   }
 
-  if words[end - 1].is_lowercase() or not is_defining_verb(words, end) { return none }
+  if words[end - 1].is_lowercase() or not defines_unquoted(words, end) { return none }
 
   (
     [Span { start: at, end }],
