@@ -1,7 +1,7 @@
 // These tests run the real main on a simulated machine.
 import extra/tui
 import server/scenarios {
-  HostProcess, becomes_true, read_file, run_command, start_command, write_file,
+  HostProcess, becomes_true, read_file, read_file_bytes, run_command, start_command, write_file,
 }
 
 const ctrl_c = "\x03"
@@ -36,6 +36,38 @@ test "a draft is saved exactly as it was, apart from the edit" with scenarios {
     editor.type_text("{quit}s")
     expect editor.wait_for_exit(5s) == 0
     expect read_file("lpa.txt") == "\u{feff}“Fund”\tmeans  \r\nit."
+  })
+}
+
+// It has all that an editor might be tempted to tidy.
+const untidy = "\u{feff}1.\t“Fee” means ‘ten’.  \r\n\r\n2. It pays\r\nthe Fee"
+
+// Opens that draft, and types an "s" at its end.
+fn start_untidy() -> HostProcess {
+  write_file("lpa.txt", untidy)
+  editor = start("lpa.txt")
+  press(editor, "\x1b[1;5Fs", "the Fees")
+  editor
+}
+
+test "a draft that overwrites a changed file is exactly as it was written" with scenarios {
+  scenarios.run(main, autostart: false, () => {
+    editor = start_untidy()
+    (name, keys) = each(("lpa.txt", save), ("other.txt", "{save_as}other.txt\r"))
+    write_file(name, "by someone else\n")
+    press(editor, keys, "Overwrite?")
+    press(editor, "o", "Saved")
+    expect read_file_bytes(name) == "{untidy}s".into_bytes()
+  })
+}
+
+test "a draft that's recovered after a signal is exactly as it was written" with scenarios {
+  scenarios.run(main, autostart: false, () => {
+    editor = start_untidy()
+    editor.signal(each(:term, :hup))
+    expect editor.wait_for_exit(10s) is not none
+    expect read_file_bytes("recovered-draft-1.txt") == "{untidy}s".into_bytes()
+    expect read_file_bytes("lpa.txt") == copy untidy.bytes
   })
 }
 
