@@ -82,7 +82,8 @@ cover calls that finish, and don't rule out a crash.
   folding don't move the caret or add to the undo history either.
 - **Saving.** Save and Save as pass the draft's exact text to a library, to be written only if the
   file holds what it last did, or is still absent. It counts as saved only if that succeeds. Quit
-  and Open go ahead unasked only when the draft is as it was last read or saved.
+  and Open go ahead unasked only when the draft is as it was last read or saved. Answering
+  "Overwrite?" passes the exact text too, and so does a recovery, which never replaces a file.
 
 ## What's only tested
 Reading the draft is only tested: finding its sections, items, definitions, scopes, meanings,
@@ -95,8 +96,8 @@ list the drafts that are known to be misread.
 
 That an open reach stays with the same definition through edits is only tested. So are the glossary,
 the wording of the lists and of an unfolding, undo, the keys, the dialogs and the screen, and so
-that no other key ends the program. So is the writing of the file, with a full disk, a power cut, a
-signal and two editors at once, and what's written after "Overwrite?" is answered.
+that no other key ends the program. So is the library's writing of the file, byte for byte, and with
+a full disk, a power cut, a signal and two editors at once.
 
 ## The code
 | Files in src/ | What they do |

@@ -101,6 +101,8 @@ fn App.save_to(edit self, take file: DraftFile) {
 }
 
 pub fn App.overwrite(edit self, take file: DraftFile) {
+  claim before DraftFile.overwrite(_, text) { text == old @desk.draft.text }
+
   file.overwrite(@desk.draft.text) catch e { return @report_unsaved(e) }
   @report_saved(file)
 }

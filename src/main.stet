@@ -45,6 +45,8 @@ fn run_on_screen(edit app: App) {
 
 // Keeps the work of someone who had no chance to save it, as when the terminal was closed.
 fn rescue_unsaved(app: App) {
+  claim before storage.rescue(text) { text == app.desk.draft.text }
+
   if app.has_quit or app.is_saved() { return }
 
   name = storage.rescue(app.desk.draft.text) catch e {

@@ -1,8 +1,10 @@
 // These tests run the real main on a simulated machine.
+import system { FakeDisk }
 import extra/tui
 import server/scenarios {
   HostProcess, becomes_true, read_file, read_file_bytes, run_command, start_command, write_file,
 }
+import ./desk { Desk }
 
 const ctrl_c = "\x03"
 const open_key = "\x0f"
@@ -69,6 +71,42 @@ test "a draft that's recovered after a signal is exactly as it was written" with
     expect read_file_bytes("recovered-draft-1.txt") == "{untidy}s".into_bytes()
     expect read_file_bytes("lpa.txt") == copy untidy.bytes
   })
+}
+
+const awkward: [Str; 14] = [
+  "\u{feff}",
+  "\r\n",
+  "\n",
+  "\r",
+  "\t",
+  " ",
+  "\u{a0}",
+  "“",
+  "’",
+  "\u{2011}",
+  "e\u{301}",
+  "\u{e9}",
+  "\x00",
+  "Fee",
+]
+
+test "whichever way a draft is written, the file has exactly its bytes" (
+  choices: List<u8>,
+  noise: Text,
+  at: u8,
+) with Fs, Disk, FileInfo, FileControl = FakeDisk.new() {
+  var pieces: List<Text> = choices.map(choice => copy awkward[choice % awkward.size])
+  pieces.insert(at % (pieces.size + 1), "x{noise}")
+  text = pieces.join("")
+  var app = App { ..App(none), desk: Desk(text) }
+
+  rescue_unsaved(app)
+  app.save_as("saved.txt")
+  io.save("changed.txt", "by someone else\r\n")
+  app.overwrite(DraftFile("changed.txt", "changed.txt"))
+  for name in ["recovered-draft-1.txt", "saved.txt", "changed.txt"] {
+    expect io.read("./{name}") == copy text.bytes
+  }
 }
 
 test "unfolding leaves nothing to save" with scenarios {

@@ -39,14 +39,29 @@ pub fn DraftFile.save(edit self, text: Str) {
 
 pub fn DraftFile.overwrite(edit self, text: Str) {
   claim @contents == if succeeds { text } else { old @contents }
+  claim if succeeds { io.update returned _ }
+  claim io.update.calls.size <= 1
+  claim never uses files except [io.update]
 
-  io.update(@path, _ => copy text.bytes)
+  io.update(@path, _ => {
+    claim result == text.bytes
+
+    copy text.bytes
+  })
+
   @contents = text
 }
 
 // Keeps unsaved work in a new file in the working folder, and returns that file's name. Only its
 // owner may read it, since the draft may be confidential.
 pub fn rescue(text: Str) -> Text {
+  claim if succeeds { Snapshot.replace_if_unchanged returned _ }
+  claim before Snapshot.replace_if_unchanged(had, _, written) {
+    written == text.bytes and had.bytes is none
+  }
+
+  claim never uses files except [Snapshot.replace_if_unchanged]
+
   absent = Snapshot { bytes: none }
   var number = 1
   loop {
