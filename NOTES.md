@@ -1,16 +1,7 @@
 # Notes
 
 ## Open questions
-- **Are all the unmarked entries under "For purposes of this definition:" limited?** Only the first is.
-- **Should a bare "II." begin a section?** It doesn't. Nor does a line that ends with a lone CR count
-  as a line.
-- **Does a general signpost make a section's own meaning general?** “Rate” has the meaning given in
-  Section 3 is taken as an index entry. If Section 3 limits it, a use elsewhere is a problem, and
-  isn't in its reach.
-- **Is a short numbered line in capitals a caption?** "2.2 The Fee." and "2. IT SHALL PAY NO FEE." are
-  taken to be, so a term that's only there is called unused.
-- **Should Quit look at the file again?** It doesn't. If the file was deleted or replaced while the
-  draft was unchanged, the editor's copy is let go unasked.
+There are none.
 
 ## Rules that must always hold
 1. The longest matching term wins.
@@ -19,11 +10,11 @@
 4. Unfolding a term, or any other kind of reading, never changes my draft.
 5. When I ask what a definition reaches, no clause is left out, however indirectly it's reached,
    and through meanings in brackets too.
-6. My work isn't lost: what's saved is exactly what I wrote, and nothing is discarded or
-   overwritten without my say.
+6. My work isn't lost: whichever way my draft is written to a file, the file holds exactly what I
+   wrote, and nothing is discarded or overwritten without my say.
 7. Every place that I'm shown is one that I could cite, and the words are there.
-8. A definition limited to an item governs all of that item, unless a narrower one does, and nothing
-   outside it.
+8. A definition limited to a section or an item governs all of it, unless a narrower one does, and
+   nothing outside it.
 
 ## Other rules
 ### Clauses and sections

@@ -46,11 +46,42 @@ completes it:
 An item is cited with the items around it, as in Section 5.4(b)(i)(A). Only the markers show how
 items nest, so an (i) straight after (h) is taken as the next letter unless (ii) follows it, and a
 lone (i) under (h) is cited as a letter. Likewise (v) after (u) is a letter unless (vi) follows, and
-(x) after (w) unless (xi) does. An item begins a line, or directly follows its section's number or
-caption, or its parent's marker. Any other marker is just text.
+(x) after (w) unless (xi) does. An item begins a line, or directly follows its section's number, its
+parent's marker or the caption of either. Any other marker is just text.
 
+Each key reads the whole draft again, which takes about 50 ms at 300 pages.
+
+## Limits
 It goes by the conventions of English drafting, which NOTES.md lists, so an unusual wording may not
-be recognized. Each key reads the whole draft again, which takes about 50 ms at 300 pages.
+be recognized. Where a draft can't settle the answer there's one simple rule, which can be wrong
+with no warning:
+
+- **Numberings.** 2.01A, 2A, Exhibit A-1 and Article One to Article Twenty begin sections. A bare
+  "II.", "Article Twenty-One" and "2A.1" don't, so the section above runs on through them, with its
+  own definitions. A line that ends with a lone CR doesn't count as a line.
+- **Captioned items.** The paragraphs below a list's last item are in it, up to the next item or
+  section, if the last two items each have only a caption on their line and a paragraph below. Any
+  sentence of at most six words that begins with a capital passes for such a caption, and a closing
+  paragraph is then taken in too. Under a longer caption, or in a list of one, the paragraphs are
+  outside the item.
+- **Later paragraphs.** Unmarked paragraphs between two entries are part of the first one's meaning,
+  in a list that a colon at the end of a line introduces, or a section whose caption has
+  "Definitions" or "Defined Terms". One that leads into the second entry stays out. So do the last
+  entry's, and any outside such a list, so a circle through those isn't shown.
+- **Numbered lists.** Inside a section, a "1." after a colon begins a list if its paragraph ends with
+  a semicolon or a comma, or one word after either. Otherwise it begins a section. The list takes
+  each next number through the first entry that ends with a full stop, so without one it can take
+  in the next section.
+- **"Means" without quotes** defines nothing before "is", "are", "was", "were", "shall", "will",
+  "may", "must" or "include". Before another verb it still does, as in "Reasonable means exist."
+- **"For purposes of this definition:"** limits only the first of the unmarked entries below it.
+  Letter them to limit them all.
+- **A general signpost** such as "Rate" has the meaning given in Section 3 is only an index entry. If
+  Section 3 limits its meaning, a use elsewhere is a problem, and isn't in its reach.
+- **A short numbered line in capitals,** such as "2.2 The Fee." or "2. IT SHALL PAY NO FEE.", is taken
+  for a caption, so a term that's only there is called unused.
+- **Quit doesn't look at the file again.** If the file was deleted or replaced while the draft was
+  unchanged, the editor's copy is let go unasked.
 
 ## What's proved
 The proofs start from what was found in the draft, and stop at the list that the pane holds. They
@@ -90,9 +121,9 @@ Reading the draft is only tested: finding its sections, items, definitions, scop
 plurals, uses and undefined phrases, which the proofs above take as given. Generated drafts are
 compared with plain models for uses, circles, missing and unused terms and reach, for the rows that
 Ctrl-R shows, for how nested items are cited and which definition governs each, for where a meaning
-in brackets or with a list ends, and for which meaning a section borrows. A table of contents, and
-where a paragraph's lines end, are tested not to change the sections. The open questions in NOTES.md
-list the drafts that are known to be misread.
+in brackets, with a list or with later paragraphs ends, and for which meaning a section borrows. A
+numbered list is compared with the same list in bullets. A table of contents, and where a
+paragraph's lines end, are tested not to change the sections.
 
 That an open reach stays with the same definition through edits is only tested. So are the glossary,
 the wording of the lists and of an unfolding, undo, the keys, the dialogs and the screen, and so
@@ -102,8 +133,8 @@ a full disk, a power cut, a signal and two editors at once.
 ## The code
 | Files in src/ | What they do |
 |-|-|
-| tokens, headings, contents, markers, clauses, items, outline | Find a draft's words, clauses, items and sections |
-| wording, scopes, signposts, definitions | Find its definitions |
+| tokens, headings, contents, markers, numbered_lists, clauses, items, outline | Find a draft's words, clauses, items and sections |
+| wording, scopes, signposts, definitions, later_paragraphs | Find its definitions |
 | forms, phrases, names_note, lexicon, precedence, missing | Find its uses and its missing terms |
 | links, analysis | Put those together, with the chains between definitions |
 | glossary, problems, reach, entry, report, unfolding, marks | Say what counsel is shown |
