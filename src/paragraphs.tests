@@ -133,11 +133,20 @@ test "a paragraph isn't between two entries if the list ends below it" {
     ("1. Definitions", "2. “Rate” means two."),
     ("1.1 Definitions", "1.2 “Rate” means two."),
     ("1. In this Section:", "2. “Rate” means two."),
+    ("ARTICLE I\nSection 1.1 Definitions.\nSection 1.2 Payments.", "“Rate” means two."),
     ("1. Definitions\n(a) Terms.", "(b) Reading.\n“Rate” means two."),
     ("1. It shall:\n(a) pay; and\n(b) wait.", "“Rate” means two."),
     ("1. It pays as the definitions in this agreement say.", "“Rate” means two."),
   )
   expect meaning(paragraphs("{before}\n“Fee” means ten.\nIt pays the Fee.\n{after}"), 0) == "ten."
+}
+
+test "a term that's defined in another's list doesn't take that one's later paragraphs" {
+  lead = each(":", " one.\nFor purposes of this definition:")
+  terms = paragraphs(
+    "1. Definitions\n“Fee” means{lead}\n(a) “Base” means two.\nIt is net.\n“Rate” means three."
+  )
+  expect meaning(terms, 0).ends_with("It is net.") and meaning(terms, 1) == "two."
 }
 
 test "an entry in lower case needs no quotes" {
