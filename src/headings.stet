@@ -271,8 +271,12 @@ pub fn is_short_caption(words: [Token]) -> Bool {
 // The caption after a section's number, whether it's a title or a short one. It's empty if there's
 // none.
 pub fn caption_at(words: [Token], at: Size) -> [Token] {
+  if at == words.size or (words[at].begins_line() and heading_at(words, at) is not none) {
+    return []
+  }
+
   var end = caption_end(words, at)
-  if end > at or at == words.size { return words[at..end] }
+  if end > at { return words[at..end] }
 
   end = at + 1
   while end < words.size and not words[end].begins_line() and not follows_period(words, end) {

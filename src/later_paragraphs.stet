@@ -1,35 +1,40 @@
 // In a list of definitions, the paragraphs between two entries are part of the first.
 part of definitions
 
-// What's between an entry's own list and the next entry, as positions among the clauses. `last` is
-// the last clause that's in its meaning.
-data Interval { clauses: Span, last: Size }
-
 fn Reader.find_later_paragraphs(edit self) {
-  var colons = List<Size>()
+  // The open lists' lead-ins, and the last clauses of the meanings that are still going on.
+  var colons = List<Size>(), meanings = List<Size>()
   for at, clause in @clauses {
     colons.retain(colon => @is_listed_under(colon, at))
-    if clause.is_entry and @interval_below(at) is some(interval) {
-      next = interval.clauses.end
-      if colons.any(colon => @lists_entries(colon, at) and @is_listed_under(colon, next))
-          or @is_in_definitions_section(at, next) {
-        @ends[at] = @clauses[interval.last].tokens.end
-        for later in interval.clauses.start..next { @entries[later] = at }
+    meanings.retain(last => last >= at)
+    if clause.is_entry {
+      var last = @last_of_list(at)
+      if @interval_after(at, last) is some(interval)
+          and meanings.all(outer => interval.next <= outer)
+          and @are_in_one_list(at, interval.next, colons) {
+        for later in last + 1..interval.next { @entries[later] = at }
+        last = interval.last
+        @ends[at] = @clauses[last].tokens.end
       }
+
+      meanings.push(last)
     }
 
     if clause.ends_with_colon(@words) { colons.push(at) }
   }
 }
 
-fn Reader.interval_below(self, entry: Size) -> Interval? {
-  var last = @last_of_list(entry)
-  start = last + 1
-  var at = start
+// `last` is the last clause that's in an entry's meaning, and `next` is the next entry or its
+// lead-in.
+data Interval { last: Size, next: Size }
+
+// It's none unless something comes between the end of an entry's own list and the next entry.
+fn Reader.interval_after(self, entry: Size, own_last: Size) -> Interval? {
+  var last = own_last, at = own_last + 1
   loop {
     clause = try @clauses.get(at)
     if clause.is_entry or clauses.begins_entries(@clauses, @words, at) {
-      return if at > start { Interval { clauses: Span { start, end: at }, last } } else { none }
+      return if at > own_last + 1 { Interval { last, next: at } } else { none }
     }
 
     if clause.opening is not :plain {
@@ -64,8 +69,11 @@ fn Reader.leads_into_entry(self, at: Size) -> Bool {
 }
 
 // An unmarked entry isn't in a colon's list if that was a list of something else.
-fn Reader.lists_entries(self, colon: Size, entry: Size) -> Bool {
-  @clauses[colon + 1].is_entry or @clauses[entry].opening is not :plain
+fn Reader.are_in_one_list(self, first: Size, second: Size, colons: [Size]) -> Bool {
+  colons.any(
+    colon => (@clauses[colon + 1].is_entry or @clauses[first].opening is not :plain)
+      and @is_listed_under(colon, second)
+  ) or @is_in_definitions_section(first, second)
 }
 
 fn Reader.is_in_definitions_section(self, first: Size, second: Size) -> Bool {

@@ -7,8 +7,8 @@ const pieces: List<Text> = [
   "\n1. ", "\n1.1 ", "\n2. ", "\nArticle I\n", "\nSchedule A\n", "\n(a) ", "Section ", "1",
   "\n(h) ", "\n(i) ", "(i)", "\n(ii) ", "\n(b)", "\n• ", "clause ", "1.1", " equal to ",
   "RESOLVED ", "\n“Fund” means ", "\n“Fee” means ", "“Fund Fee” means ", " means ", "(the “Fee”)",
-  " has the meaning ", "In this Section, ", "for purposes of ", "\n\n[Names: ",
-  "\n1.1A ", "\nArticle One", "\nExhibit A-1", ":\n1. cash;", "\n1. Definitions\n", "\n“control” means ",
+  " has the meaning ", "In this Section, ", "for purposes of ", "\n\n[Names: ", "\n1.1A ",
+  "\nArticle One", "\nExhibit A-1", ":\n1. cash;", "\n1. Definitions\n", "\n“control” means ",
 ]
 
 pub fn draft_of(choices: [u8]) -> Text {
