@@ -65,7 +65,8 @@ There are none.
 - In a list of definitions, unmarked paragraphs between two entries are part of the first one's
   meaning, and don't end the list. That's a list that a colon or a dash introduces, or a section
   whose caption has "Definitions" or "Defined Terms", in capitals or not. An entry for a term in lower
-  case counts as an entry, and paragraphs after the last entry stay out.
+  case counts as an entry, as any paragraph does that opens with such a word in quotes. Paragraphs
+  after the last entry stay out.
 - So does a paragraph that leads into the second entry, which begins a new list: one that ends with
   a colon, a comma or "as follows", or says that the following terms apply. A title between two
   entries stays out too, but doesn't end the list.

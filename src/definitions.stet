@@ -167,11 +167,13 @@ fn Reader.points_below(self, at: Size) -> Bool { @clauses[at].points_below(@word
 fn Reader.completes(self, leader: Size, at: Size) -> Bool {
   clause = @clauses[at]
   start = clause.tokens.start
+
+  // An entry in lower case has no meaning of its own to keep its words in.
+  is_untracked = @namings[at].is_empty()
   match clause.opening {
-    :numbered(_) | :item(_) =>
-      @is_nested(@clauses[leader], clause) and (@points_below(leader) or not clause.is_entry)
-    // A term that isn't tracked has no meaning of its own to keep a formula's words in.
-    :plain if clause.is_entry => @namings[at].is_empty() and is_at(@words, start - 1, [":"])
+    :numbered(_) | :item(_) => @is_nested(@clauses[leader], clause)
+      and (@points_below(leader) or not clause.is_entry or is_untracked)
+    :plain if clause.is_entry => is_untracked and is_at(@words, start - 1, [":"])
     :plain => @words[start].is_lowercase()
       or is_at(@words, start - 1, [":", "means"])
       or (@points_below(leader) and @continues_unmarked_list(at))

@@ -17,6 +17,8 @@ test "a circle may pass through the last item of a meaning" {
     ":\n(a) the Base, where:\n(i) “Base” means cash; and\n(b) the Bonus.",
     ":\n\nThe cash; and\n\nThe Bonus.",
     " the following.\n(a) the cash; and\n(b) the Bonus.",
+    "\n(a) “carried interest” paid; and\n(b) the Bonus.",
+    " a and b, where:\n“a” means the Bonus.",
   )
   expect circles("“Fee” means the sum of{list}\n\n“Bonus” means half the Fee.")
     == ["Fee → Bonus → Fee"]
