@@ -33,23 +33,19 @@ There are none.
   with an entry below it.
 - An abbreviation such as "L.P." ends a sentence only before a word such as "The", "Each" or "For".
 - An item begins a line, or directly follows its section's number, its parent's marker, or the
-  caption of either. If the line before has no closing punctuation, the marker has to be in sequence with
-  another item's, and not part of a reference such as "clause (b)". Otherwise it's a wrapped line.
-  A first sentence counts as a caption here, if the list goes on below.
+  caption of either. If the line before has no closing punctuation, the marker has to be in sequence
+  with another item's, and not part of a reference such as "clause (b)". Otherwise it's a wrapped
+  line. A first sentence counts as a caption here, if the list goes on below.
 - After an item's caption, only the first marker of a new list begins an item. So "(a) It pays. (b)
   It waits" on one line is one item. A sentence that defines a term isn't an item's caption.
 - An item runs to the next of its list. The last ends where its own items, or a list that it
   introduces, end. A paragraph is cited by the item that it's in, and so is a bullet.
-- If a list's last two items each have only a caption on their line, and a paragraph below, the last
-  has all the paragraphs up to the next item or section. Its own items don't end it, but the next
-  definition does if the list is part of a meaning. Such a caption is one sentence of at most six
-  words, and begins with a capital.
+- A captioned last item has the paragraphs below it, as README.md says. Its own items don't end it,
+  but the next definition does if the list is part of a meaning.
 - A list that a separate paragraph introduces is wherever that paragraph is. Each definition in a
   list of them letters its own items afresh, and they're cited by the section, as in 1.1(a).
-- Inside a section, a "1." after a colon begins a list if its paragraph ends with a semicolon or a
-  comma, or one word after either. The list takes each next number, through the first entry that
-  ends with a full stop, whether that's in its own paragraph or in an item or a paragraph below it.
-  It completes a meaning as any list does, and its entries are cited like bullets.
+- A numbered list, which README.md describes, completes a meaning as any list does, and its entries
+  are cited like bullets. A full stop ends it even in an item or a paragraph below an entry.
 - Markers may be skipped. One that goes back in the middle of a sentence starts a nested list, as
   (x) does.
 
@@ -57,19 +53,16 @@ There are none.
 - A term is defined by "means", "has the meaning", "includes", "refers to" or a colon after it, or by
   quotes in brackets or "referred to as" after its meaning. "Means" needs no quotes. Terms in lower
   case aren't tracked.
-- After a term without quotes, "means" defines nothing if "is", "are", "was", "were", "shall", "will",
-  "may", "must" or "include" follows it in lower case. So Start Date means May 1 is a definition.
+- Only a verb in lower case makes "means" a noun, so Start Date means May 1 is a definition.
 - A definition that opens a paragraph has the whole paragraph as its meaning, and any other has its
   sentence. Both take in a list that completes them. One in brackets has the words before it,
   back to any earlier name in its sentence, and may run on as README.md says.
-- In a list of definitions, unmarked paragraphs between two entries are part of the first one's
-  meaning, and don't end the list. That's a list that a colon or a dash introduces, or a section
-  whose caption has "Definitions" or "Defined Terms", in capitals or not. An entry for a term in lower
-  case counts as an entry, as any paragraph does that opens with such a word in quotes. Paragraphs
-  after the last entry stay out.
-- So does a paragraph that leads into the second entry, which begins a new list: one that ends with
-  a colon, a comma or "as follows", or says that the following terms apply. A title between two
-  entries stays out too, but doesn't end the list.
+- An entry's later paragraphs, which README.md describes, don't end its list. A dash introduces such
+  a list as a colon does, and a caption may have "definitions" in small letters. An entry for a term
+  in lower case counts as an entry, as any paragraph does that opens with such a word in quotes.
+- A paragraph leads into the next entry if it ends with a colon, a comma or "as follows", or says
+  that the following terms apply. It then begins a new list. A title between two entries stays out
+  of the meaning too, but doesn't end the list.
 - "This definition" is all of an entry's paragraphs. A later one that says "For purposes of this
   definition:" doesn't end the list, and is in the meaning if its own entries have markers.
 - A list completes a meaning that's unfinished, or that ends with "the following" or "as follows". If
