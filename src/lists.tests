@@ -24,6 +24,11 @@ test "a circle may pass through the last item of a meaning" {
     == ["Fee → Bonus → Fee"]
 }
 
+test "a meaning doesn't run on through a closing paragraph to another list" {
+  closing = each("It pays the Fee as follows.", "It pays the Fee.", "It pays the Fee in:")
+  expect circles("“Fee” means:\n(i) one; or\n(ii) two.\n{closing}\n(a) Cash.\n(b) Notes.") == []
+}
+
 test "a list of terms for one definition stays within it" {
   text = """
     1. Terms
