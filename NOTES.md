@@ -67,7 +67,7 @@ There are none.
   definition:" doesn't end the list, and is in the meaning if its own entries have markers.
 - A list completes a meaning that's unfinished, or that ends with "the following" or "as follows". If
   the list has no markers, it ends with its sentence, or at the next definition. If it has, the
-  paragraphs in its items are part of the meaning too.
+  paragraphs between its items, or under its last item's caption, are part of the meaning too.
 - A later name in brackets depends on each earlier one in them. Reach and circles follow that, but
   it isn't a use, and an unfolding doesn't open it.
 - A plural beside its singular isn't a second definition, unless it adds a capitalized word:

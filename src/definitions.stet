@@ -182,8 +182,8 @@ fn Reader.completes(self, leader: Size, at: Size) -> Bool {
 }
 
 fn Reader.is_in_item_below(self, leader: Size, at: Size) -> Bool {
-  @outline.item_at(@clauses[at].span.start) is some(item)
-    and item.span.start > @clauses[leader].span.start
+  @outline.items_around(@clauses[at].span.start)
+    .any(item => item.owns_paragraphs and item.span.start > @clauses[leader].span.start)
 }
 
 // A paragraph that opens with a quote is an entry, even if its term isn't tracked.

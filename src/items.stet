@@ -7,16 +7,18 @@ import ./markers { Ordinal }
 import ./span { Span }
 import ./tokens { Token, follows_period, is_at }
 
-// An item includes those nested in it. `path` has its parents' markers and its own: "(b)(i)".
-pub data Item { path: Text, span: Span, parent: Size? }
+// An item includes those nested in it. `path` has its parents' markers and its own: "(b)(i)". It
+// owns its paragraphs if its list's next item or its caption shows that they're in it.
+pub data Item { path: Text, span: Span, parent: Size?, owns_paragraphs: Bool }
 
 // The clauses that an item is known to have so far. It may gain more, since a paragraph after an
-// item only turns out to be in it when the next item of its list comes.
-type Extent { marker: Text, first: Size, last: Size, has_next: Bool = false }
+// item only turns out to be in it when the next item of its list comes. But it has those below it
+// at once if both it and the item before are captioned.
+type Extent { marker: Text, first: Size, last: Size, has_paragraphs: Bool, has_next: Bool = false }
 
 // The latest item of a list that may go on. `is_in_entry` is for a list that completes a
-// definition. An item has the paragraphs below it if both it and the one before are captioned.
-type Level { item: Size, ordinal: Ordinal, is_in_entry: Bool, has_paragraphs: Bool }
+// definition.
+type Level { item: Size, ordinal: Ordinal, is_in_entry: Bool }
 
 // `open` runs from the outermost list, and `depth` is where the latest marker went in it, or the
 // innermost list that's left if that one has closed.
@@ -51,7 +53,8 @@ pub fn find(words: [Token], clauses: [Clause]) -> List<Item> {
 
     parent = innermost(items, start)
     path = "{parent.map(outer => items[outer].path) else ""}{extent.marker}"
-    items.push(Item { path, span: Span { start, end }, parent })
+    owns_paragraphs = extent.has_next or extent.has_paragraphs
+    items.push(Item { path, span: Span { start, end }, parent, owns_paragraphs })
   }
 
   items
@@ -102,8 +105,8 @@ fn Reader.add_item(edit self, at: Size, marker: Str) {
   }
 
   @open.truncate(@depth)
-  @open.push(Level { item: @found.size, ordinal, is_in_entry, has_paragraphs })
-  @found.push(Extent { marker, first: at, last: at })
+  @open.push(Level { item: @found.size, ordinal, is_in_entry })
+  @found.push(Extent { marker, first: at, last: at, has_paragraphs })
 }
 
 fn Reader.add_paragraph(edit self, at: Size) {
@@ -151,7 +154,7 @@ fn Reader.is_captioned(self, at: Size) -> Bool {
 
 // The next definition in a list isn't in an item of the one before.
 fn Reader.is_below_caption(self, level: Level, at: Size) -> Bool {
-  level.has_paragraphs
+  @found[level.item].has_paragraphs
     and @found[level.item].last + 1 == at
     and not (level.is_in_entry and @clauses[at].is_entry)
 }
