@@ -101,7 +101,7 @@ fn clause_from(
     if words[end].begins_line() {
       ends_heading = end == after_caption and after_caption > after_opening
       if ends_heading
-          or is_first_entry(words, start, end)
+          or is_first_entry(words, opening, start, end)
           or numbered_lists.number_at(words, end, listed) is not none
           or (begins_clause(words, end, is_wrapped or fills_first_line(words, start, end))
             and not is_wrapped_number(words, end, opening, earlier))
@@ -179,8 +179,9 @@ fn begins_clause(words: [Token], at: Size, is_wrapped: Bool) -> Bool {
 }
 
 // Whether a line is an entry below a colon, or below a title that begins at `clause`.
-fn is_first_entry(words: [Token], clause: Size, at: Size) -> Bool {
-  if not (is_at(words, at - 1, [":"]) or headings.caption_end(words, clause) == at) { return false }
+fn is_first_entry(words: [Token], opening: Opening, clause: Size, at: Size) -> Bool {
+  follows_title = opening is :plain and headings.caption_end(words, clause) == at
+  if not (follows_title or is_at(words, at - 1, [":"])) { return false }
 
   (start, end) = (opening_at(words, at).1, headings.line_end(words, at))
   start < end and opens_with_term(words, at, Span { start, end })

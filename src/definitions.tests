@@ -31,6 +31,7 @@ test "a meaning takes in the list that completes it, and no more" {
     == "Cause=(a) fraud; or\n(b) theft,\n\nif proved."
   expect meanings("(a) “Cause” means:\n(i) fraud;\n(b) It ends.") == "Cause=(i) fraud;"
   expect meanings("1.1 “Cause” means:\n1.1.1 fraud.\n1.2 It ends.") == "Cause=1.1.1 fraud."
+  expect meanings("Section 1.1\n“Cause” means:\n1.1.1 fraud.\n1.2 It ends.") == "Cause=1.1.1 fraud."
 }
 
 test "a limit may come before the term, after it, or after its meaning" {
