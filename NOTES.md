@@ -15,6 +15,10 @@ There are none.
 7. Every place that I'm shown is one that I could cite, and the words are there.
 8. A definition limited to a section or an item governs all of it, unless a narrower one does, and
    nothing outside it.
+9. Renaming a definition never changes what my draft means: every use keeps its definition, and
+   nothing else becomes a use unless the preview warned me.
+10. In a rename, only the words that the preview showed change. Every other byte stays.
+11. A refusal or a cancel changes nothing, and one undo gives back exactly the draft that I had.
 
 ## Other rules
 ### Clauses and sections
@@ -113,9 +117,35 @@ There are none.
 - Each circular definition is in at least one chain that's shown. Where circles are tangled, mending
   one may bring another to light.
 - An open reach stays with its definition as the draft is edited, even if another has the same title.
-  If that's renamed or deleted, the list says that it's gone until the name is back in its place.
+  It follows a rename, and its undo. If the name is retyped or deleted, the list says that it's gone
+  until the name is back in its place.
 - An unfolding opens each definition once, at the first level where it's met, and marks a circle
   with ↻. Typing, or moving along the line, folds it.
+
+### Renaming
+- Ctrl-E takes the entry that's chosen in the glossary, or the missing phrase that's chosen in the
+  problems, if that list has the keys. Otherwise it takes the missing phrase at the caret, the
+  definition that Ctrl-R would, or the one whose index entry or plural is at the caret, in that order.
+- An index entry belongs to the definition that a section's signpost to the same place would borrow.
+- A mention of itself changes if it's all of the name after "this". Part of a title stays, as in this
+  Partnership Agreement, this Agreement of Merger and Acme Fund (the “Fund”).
+- A use outside the term's section isn't governed by it, so it stays. Nor is it a missing phrase.
+- The new name is taken to be in the same number as the old one. It may be its other form too, if it
+  already reads as that number, as "Series" does for a plural.
+- A possessive ending stays exactly as it's written. So does the full stop of a name such as "U.S."
+  that ends a sentence.
+- A capital "A" before a name that was put in capitals becomes "AN", and otherwise "An".
+- If words already spell the new name, and a shorter term is among them, that term would lose its
+  use, so the rename is refused. If another term runs into them from outside, they don't count.
+- The preview warns of whatever would become a use, even of another term.
+- A rename is refused if a section, an item, a meaning or a limit would begin or end elsewhere, as
+  one may when two lines are joined.
+- After a refusal she's asked the same question again, or for the name if the whole rename is at fault.
+- A missing phrase is corrected where the problems count it, and where it's missing in capitals, so
+  not in a heading. A shorter term inside it goes with it. Each place takes the definition that the
+  answer has there.
+- If a missing phrase is only written in one number, that's guessed from its ending. She's asked for
+  the term's other form if the two seem to differ, and may then give the term as it is.
 
 ### Files
 - A draft is UTF-8 text, and keeps its line endings. A name that's typed in the editor has to be
