@@ -1,25 +1,37 @@
 // The text that's being edited, with its caret and its undo history. The text is kept byte for
 // byte as it was opened, including its line endings.
 import unicode
+import ./rewrite { Rewrite }
 import ./span { Span }
 
 // `removed` was replaced by `inserted` at the offset `at`, while the caret was at `caret`.
 type Change { at: Size, removed: Text, inserted: Text, caret: Size }
 
+// What one undo takes back. The history is copied for each key, so a rename's texts are shared.
+type Step = change(Change) | rename(Frozen<Rewrite>, caret: Size)
+
 pub type Draft {
   pub readonly text: Text,
   pub readonly caret: Size = 0,
-  past: List<Change> = [],
-  undone: List<Change> = [],
+  past: List<Step> = [],
+  undone: List<Step> = [],
 }
 
 pub type Edit = insert(Text) | new_line | delete_before | delete_after | undo | redo
 
-// What an edit did: at the offset `at`, it replaced `removed` bytes with `inserted` bytes.
-pub data Splice { at: Size = 0, removed: Size = 0, inserted: Size = 0 }
+// What an edit did: at the offset `at`, it replaced `removed` bytes with `inserted` bytes. A
+// rename, or its undo, replaces the whole text, and `rename` says which words differ.
+pub data Splice {
+  at: Size = 0,
+  removed: Size = 0,
+  inserted: Size = 0,
+  rename: Frozen<Rewrite>? = none,
+}
 
 // Where a span of the old text is now. It takes in whatever was written within it or at its edges.
 pub fn Splice.moved(self, span: Span) -> Span {
+  if @rename is some(rewrite) { return rewrite.moved(span) }
+
   shift = @inserted - @removed
   Span {
     start: if span.start <= @at {
@@ -70,6 +82,21 @@ pub fn Draft.insert_at(edit self, offset: Size, addition: Str) -> Splice {
   splice
 }
 
+// Leaves the caret with the words that it was at.
+pub fn Draft.rename(edit self, rewrite: Frozen<Rewrite>) -> Splice {
+  require rewrite.before == @text
+
+  @past.push(:rename(rewrite, @caret))
+  @undone.clear()
+  @rewrite(rewrite, rewrite.offset(@caret))
+}
+
+fn Draft.rewrite(edit self, rewrite: Frozen<Rewrite>, caret: Size) -> Splice {
+  @text = rewrite.after
+  @move_to(caret)
+  Splice { removed: rewrite.before.size, inserted: rewrite.after.size, rename: rewrite }
+}
+
 // Terminals paste a line break as CR, and a draft from Windows has CR LF.
 fn Draft.with_own_line_endings(self, typed: Str) -> Text {
   plain = typed.replace("\r\n", "\n").replace("\r", "\n")
@@ -83,10 +110,10 @@ fn Draft.replace(edit self, start: Size, end: Size, inserted: Str) -> Splice {
   @text.replace_range(start, end, inserted)
   @caret = start + inserted.size
   @undone.clear()
-  if edit @past.last() is some(last) and continues_word(last, change) {
+  if edit @past.last() is some(:change(last)) and continues_word(last, change) {
     last.inserted.add(inserted)
   } else {
-    @past.push(change)
+    @past.push(:change(change))
   }
 
   Splice { at: start, removed: end - start, inserted: inserted.size }
@@ -102,19 +129,27 @@ fn continues_word(last: Change, next: Change) -> Bool {
 }
 
 fn Draft.undo(edit self) -> Splice {
-  change = @past.pop() else return Splice {}
-  splice = Splice { at: change.at, removed: change.inserted.size, inserted: change.removed.size }
-  @text.replace_range(change.at, change.at + change.inserted.size, change.removed)
-  @caret = change.caret
-  @undone.push(change)
-  splice
+  step = @past.pop() else return Splice {}
+  @undone.push(step)
+  match step {
+    :rename(rewrite, caret) => @rewrite(Frozen.of(rewrite.reversed()), caret)
+    :change(change) => {
+      @text.replace_range(change.at, change.at + change.inserted.size, change.removed)
+      @caret = change.caret
+      Splice { at: change.at, removed: change.inserted.size, inserted: change.removed.size }
+    }
+  }
 }
 
 fn Draft.redo(edit self) -> Splice {
-  change = @undone.pop() else return Splice {}
-  splice = Splice { at: change.at, removed: change.removed.size, inserted: change.inserted.size }
-  @text.replace_range(change.at, change.at + change.removed.size, change.inserted)
-  @caret = change.at + change.inserted.size
-  @past.push(change)
-  splice
+  step = @undone.pop() else return Splice {}
+  @past.push(step)
+  match step {
+    :rename(rewrite, caret) => @rewrite(rewrite, rewrite.offset(caret))
+    :change(change) => {
+      @text.replace_range(change.at, change.at + change.removed.size, change.inserted)
+      @caret = change.at + change.inserted.size
+      Splice { at: change.at, removed: change.removed.size, inserted: change.inserted.size }
+    }
+  }
 }

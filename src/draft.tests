@@ -1,3 +1,5 @@
+import ./rewrite { Replacement }
+
 fn typed(keys: Str) -> Draft {
   var draft = Draft("")
   for key in keys.chars { _ = draft.apply(:insert("{key}")) }
@@ -51,5 +53,23 @@ test "an edit says which part of the text it replaced" (original: Text, steps: L
     splice = draft.apply(action)
     expect draft.text[..splice.at] == before[..splice.at]
     expect draft.text[splice.at + splice.inserted..] == before[splice.at + splice.removed..]
+  }
+}
+
+test "a rename is one step, apart from what's typed before and after it" {
+  var draft = typed("Fee, Fee")
+  fees = [0, 5].map(start => Replacement { span: Span { start, end: start + 3 }, text: "Charge" })
+  _ = draft.rename(Frozen.of(Rewrite(draft.text, fees)))
+  _ = draft.apply(:insert("s"))
+  for (action, text) in [
+    (Edit.undo, "Charge, Charge"),
+    (:undo, "Fee, Fee"),
+    (:undo, "Fee, "),
+    (:redo, "Fee, Fee"),
+    (:redo, "Charge, Charge"),
+    (:redo, "Charge, Charges"),
+  ] {
+    _ = draft.apply(action)
+    expect draft.text == text and draft.caret == text.size
   }
 }
