@@ -17,7 +17,9 @@ import ./tokens { Token }
 pub data Use { span: Span, clause: Size, definition: Size, is_in_heading: Bool }
 
 // Clauses and definitions are known by their positions in these lists, which are all in the
-// draft's order. A stray is a use outside the section that the term is defined for.
+// draft's order. A stray is a use outside the section that the term is defined for. A
+// repeat is an index entry, or a plural beside a definition's name. A self-name is a term that only
+// names itself in its meaning. Neither is a use.
 pub type Analysis {
   pub readonly text: Text,
   pub readonly clauses: List<Clause>,
@@ -25,6 +27,8 @@ pub type Analysis {
   pub readonly definitions: List<Definition>,
   pub readonly uses: List<Use>,
   pub readonly strays: List<Use>,
+  pub readonly repeats: List<Use>,
+  pub readonly self_names: List<Use>,
   pub readonly missing: List<Missing>,
   pub readonly links: Links,
   pub readonly circles: List<List<Size>>,
@@ -94,13 +98,19 @@ pub fn Analysis.new(text: Str) -> Analysis {
   sections = Outline(words, parts, text.size)
   written = definitions.find(words, parts, sections)
   is_name = mark_names(words, written)
-  var defined = without_repeats(written, words, is_name)
-  signposts.follow(edit defined)
+  var (defined, repeats) = split_off_repeats(written, words, is_name)
+  signposts.follow(edit defined, edit repeats)
   definitions.link_names(edit defined)
   listed = names_note.listed(words, parts)
 
   var found = read_clauses(words, parts, Lexicon(defined), listed, is_name)
-  found.uses.retain(use => not only_names(text, use.span, defined[use.definition]))
+  var self_names = List<Use>()
+  found.uses.retain(use => {
+    is_self_name = only_names(text, use.span, defined[use.definition])
+    if is_self_name { self_names.push(use) }
+    not is_self_name
+  })
+
   links = Links(mentions(defined, found.uses))
   Analysis {
     text,
@@ -109,6 +119,13 @@ pub fn Analysis.new(text: Str) -> Analysis {
     definitions: defined,
     uses: take found.uses,
     strays: take found.strays,
+    repeats: repeats.map(repeat => Use {
+      span: repeat.name_span,
+      clause: repeat.clause,
+      definition: repeat.lender else panic("what's repeated is defined"),
+      is_in_heading: false,
+    }),
+    self_names,
     missing: missing.gather(found.sightings, listed),
     circles: links.circles(),
     links,
@@ -241,10 +258,14 @@ fn mark_names(words: [Token], written: [Definition]) -> List<Bool> {
   is_name
 }
 
-// Leaves out a general signpost that adds nothing to a definition that's there, and the plural in
-// “Unit” or “Units” means.
-fn without_repeats(written: [Definition], words: [Token], is_name: [Bool]) -> List<Definition> {
-  var given = Set<Text>(), kept = List<Definition>()
+// Sets apart a general signpost that adds nothing to a definition that's there, and the plural in
+// “Unit” or “Units” means, which has the singular as its lender.
+fn split_off_repeats(
+  written: [Definition],
+  words: [Token],
+  is_name: [Bool],
+) -> (List<Definition>, List<Definition>) {
+  var given = Set<Text>(), kept = List<Definition>(), repeats = List<Definition>()
   for definition in written {
     if definition.signpost is none { given.extend(forms.inflections(definition.key)) }
   }
@@ -257,10 +278,16 @@ fn without_repeats(written: [Definition], words: [Token], is_name: [Bool]) -> Li
       and last.meaning.start == definition.meaning.start
       and forms.inflections(key).has(last.key)
       and not adds_a_term(definition, last, words, is_name)
-    if not (only_points or is_twin) { kept.push(definition) }
+    if is_twin {
+      repeats.push(Definition { ..definition, lender: kept.size - 1 })
+    } else if only_points {
+      repeats.push(definition)
+    } else {
+      kept.push(definition)
+    }
   }
 
-  kept
+  (kept, repeats)
 }
 
 // In (each a “Party” and, with the Manager, the “Parties”), the plural says more than the singular.

@@ -136,3 +136,15 @@ test "whatever name is listed, nothing in it is a use or is missing" (parts: Nam
   text = "“Bank” means a.\nIt pays {name}, and a Bank.\n\n[Names: {name}]"
   expect readings(text) == "Bank=a." and Analysis(text).missing.is_empty()
 }
+
+test "an index entry, a plural and a self-name each know their definition" {
+  terms = Analysis("""
+    1. “Rate” has the meaning given in Section 3. “Rates” has the meaning given in Section 2.
+    2. “Rate” or “Rates” means one percent.
+    3. For purposes of this Section, “Rate” means two percent.
+    4. “Agreement” means this Agreement.
+    """)
+  expect (terms.repeats + terms.self_names).map(
+    each => "{each.span.of(terms.text)}: {terms.title(each.definition)}"
+  ) == ["Rate: Rate (Section 3)", "Rates: Rate", "Rates: Rate", "Agreement: Agreement"]
+}

@@ -89,8 +89,9 @@ fn has_other_owner(reference: [Token]) -> Bool {
   false
 }
 
-// Gives each signpost its lender, if the term has a real definition anywhere.
-pub fn follow(edit defined: List<Definition>) {
+// Gives each signpost its lender, if the term has a real definition anywhere. That includes the
+// index entries among the `repeats`.
+pub fn follow(edit defined: List<Definition>, edit repeats: List<Definition>) {
   var numbers = Map<Text, List<Size>>()
   for number, definition in defined {
     for key in forms.inflections(definition.key) { numbers.get_or_insert(key, []).push(number) }
@@ -102,6 +103,13 @@ pub fn follow(edit defined: List<Definition>) {
     others = numbers[key].filter(other => other != number)
     if others.any(other => defined[other].signpost is none) {
       defined[number].lender = others.min_by(other => signpost.distance(defined[other], key))
+    }
+  }
+
+  for edit entry in repeats {
+    if entry.lender is none and entry.signpost is some(signpost) {
+      entry.lender =
+        numbers[entry.key].min_by(other => signpost.distance(defined[other], entry.key))
     }
   }
 }
