@@ -45,12 +45,12 @@ pub fn inflections(key: Str) -> List<Text> {
   words: List<Text> = key.split(' ').map(word => copy word)
 
   // In "Event of Default", it's the word before the preposition that changes.
-  preposition = words.find_where(word => word is "of" | "in" | "at" | "for" | "to" | "on") else 0
+  preposition = words.find_where(word => is_preposition(word)) else 0
   head = if words.get(preposition - 1) == "-" { preposition - 2 } else { preposition - 1 }
   var keys: List<Text> = [key]
   for at in [words.size - 1, head] {
     word = words.get(at) else continue
-    for other in other_numbers(word) {
+    for other in plurals(word) + singulars(word) {
       var changed = copy words
       changed[at] = other
       keys.push_unique(changed.join(" "))
@@ -67,19 +67,37 @@ pub fn all(key: Str) -> List<Text> {
   keys
 }
 
-fn other_numbers(word: Str) -> List<Text> {
+pub fn is_preposition(word: Str) -> Bool { word is "of" | "in" | "at" | "for" | "to" | "on" }
+
+// Given two forms of one term, says whether the first is the plural.
+pub fn is_plural_of(key: Str, other: Str) -> Bool {
+  (words, others) = (key.split(' ').list(), other.split(' ').list())
+  any at in 0..words.size { plurals(others[at]).has(words[at]) }
+}
+
+fn plurals(word: Str) -> List<Text> {
   if word.size < 2 { return [] }
 
-  var others = List<Text>()
-  if not word.ends_with("s") { others.push("{word}s") }
+  var found = List<Text>()
+  if not word.ends_with("s") { found.push("{word}s") }
+  for (singular, plural) in endings {
+    if word.strip_suffix(singular) is some(stem) { found.push("{stem}{plural}") }
+  }
+
+  found
+}
+
+fn singulars(word: Str) -> List<Text> {
+  if word.size < 2 { return [] }
+
+  var found = List<Text>()
   if not word.ends_with("ss") and word.size > 2 and word.strip_suffix("s") is some(stem) {
-    others.push(stem)
+    found.push(stem)
   }
 
   for (singular, plural) in endings {
-    if word.strip_suffix(singular) is some(stem) { others.push("{stem}{plural}") }
-    if word.strip_suffix(plural) is some(stem) { others.push("{stem}{singular}") }
+    if word.strip_suffix(plural) is some(stem) { found.push("{stem}{singular}") }
   }
 
-  others
+  found
 }
