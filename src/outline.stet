@@ -57,6 +57,12 @@ fn levels(number: Number) -> List<Number> {
   found + [number]
 }
 
+// Each section and then each item, with its label.
+pub fn Outline.extents(self) -> List<(Text, Span)> {
+  @sections.map(section => (section.label, section.span))
+    + @items.map(item => (@label(item.span.start), item.span))
+}
+
 // The sections that an offset is in, from the outermost. The end of the text is in the last one.
 pub fn Outline.around(self, offset: Size) -> List<Section> {
   before = @sections[..@sections.partition_point(section => section.span.start <= offset)]
