@@ -11,3 +11,5 @@ pub fn Span.touches(self, offset: Int) -> Bool { @start <= offset <= @end }
 pub fn Span.of(self, text: Str) -> Str { text[@start..@end] }
 
 pub fn Span.overlaps(self, other: Span) -> Bool { @start < other.end and other.start < @end }
+
+pub fn Span.covers(self, other: Span) -> Bool { @start <= other.start and other.end <= @end }
