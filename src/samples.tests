@@ -27,3 +27,25 @@ pub const two_controls = """
 
   3. It owns each Subsidiary.
   """
+
+pub const partners = """
+  1. "Limited Partner" means a holder of shares.
+  2. "Limited Partner Committee" means three Limited Partners.
+  3. Limited Partners. A Limited Partner may see a Limited Partner's account, but no other limited partner may.
+  4. It is agreed that NO LIMITED PARTNER IS LIABLE FOR ANY DEBT.
+  5. The Limited Partner Committee meets at Harbor Limited Partner Services LLC.
+  """
+
+pub const charges = """
+  1. "Fee" means ten dollars.
+  2. "Cost" means one dollar.
+  3. "Net Charge" means two dollars.
+  4. For purposes of this Section, "Levy" means a tax. It pays the Levy and the Fee.
+  5. It pays the Net Fee, the Net Charge and the Cost.
+  """
+
+pub const management_fee = """
+  1. "Fee" means ten dollars.
+  2. It pays the Fee.
+  3. It may waive the Management Fee.
+  """

@@ -1,0 +1,143 @@
+import ./plan { Passage }
+import ./samples
+import ./shown
+import ./target as targets
+
+// What came of some answers: what was offered, and then the preview or the objection.
+data Outcome {
+  offers: List<Text> = [],
+  text: Text = "",
+  changes: List<Text> = [],
+  warnings: List<Text> = [],
+  objection: Text = "",
+}
+
+fn places(passages: [Passage]) -> List<Text> { passages.map(passage => passage.place) }
+
+// Starts at the first place that has some words. Once the answers run out, offers are accepted.
+fn outcome(text: Str, from: Str, answers: [Str]) -> Outcome {
+  terms = Analysis(text)
+  number = terms.definition_at(text.cut_text(from).0.size) else panic("there's a term")
+  var renaming = Renaming(targets.of_definition(number, terms)), offers = List<Text>()
+  loop {
+    renaming.answer(answers.get(offers.size) else "", terms)
+    if renaming.objection is some(objection) {
+      return Outcome { offers, objection: objection.reason }
+    }
+
+    if renaming.stage is :preview(plan) {
+      return Outcome {
+        offers,
+        text: plan.rewrite.after,
+        changes: places(plan.changes),
+        warnings: places(plan.warnings),
+      }
+    }
+
+    offers.push(renaming.offer())
+  }
+}
+
+test "a term is renamed in each form, and other terms and names stay" {
+  expect outcome(samples.partners, "Limited", ["Investor"]) == Outcome {
+    offers: ["Investors", "an"],
+    changes: ["Section 1", "Section 2", "Section 3", "Section 4"],
+    text: """
+      1. "Investor" means a holder of shares.
+      2. "Limited Partner Committee" means three Investors.
+      3. Investors. An Investor may see an Investor's account, but no other limited partner may.
+      4. It is agreed that NO INVESTOR IS LIABLE FOR ANY DEBT.
+      5. The Limited Partner Committee meets at Harbor Limited Partner Services LLC.
+      """,
+  }
+}
+
+fn rates(general: Str, own: Str) -> Text {
+  """
+    1. "{general}" means one percent.
+    2. For purposes of this Section, "{own}" means two percent. It pays at the {own}.
+    3. It lends at the {general}.
+    4. For purposes of this Section, "{own}" has the meaning given in Section 2. It borrows at the {own}.
+    """
+}
+
+test "a definition is renamed with its borrowers, and without others of its name" {
+  text = rates("Rate", "Rate")
+  expect outcome(text, "Rate.\n4", ["Base Rate"])
+    == Outcome { text: rates("Base Rate", "Rate"), changes: ["Section 1", "Section 3"] }
+  expect outcome(text + "\n5.", each("Rate.\n3", "Rate.\n5"), ["Default Rate"])
+    == Outcome { text: rates("Rate", "Default Rate") + "\n5.", changes: ["Section 2", "Section 4"] }
+}
+
+fn defaults(article: Str, one: Str, many: Str) -> Text {
+  """
+    1. "{one}" has the meaning given in Section 2.
+    2. It reports each late payment (each {article} "{one}" and together the "{many}").
+    3. It may cure two {many}.
+    """
+}
+
+test "an index entry and a plural beside the name are renamed too" {
+  (text, from) = (defaults("a", "Default", "Defaults"), "Defaults.")
+  expect outcome(text, from, ["Event of Default"]).text
+    == defaults("an", "Event of Default", "Events of Default")
+  expect outcome(text, from, ["Unit Index", "Unit Indices", "a"]).text
+    == defaults("a", "Unit Index", "Unit Indices")
+  expect outcome(text, from, ["Series"]).text == defaults("a", "Series", "Series")
+
+  form = each("Unit Lists", "Unit Index", "unit indices")
+  expect outcome(text, from, ["Unit Index", form]).objection
+    == "“{form}” wouldn't be read as the plural of “Unit Index”."
+  expect outcome(text, from, ["Unit", "", "the"]).objection == "“the” isn't “a” or “an”."
+}
+
+test "a term that's defined in the plural is asked for its singular" {
+  found = outcome("“Liabilities” means debts. It has a Liability.", "Liabilities", ["Obligations"])
+  expect found.offers == ["Obligation", "an"]
+  expect found.text == "“Obligations” means debts. It has an Obligation."
+}
+
+test "a name that would clash or isn't a term is refused, with the reason" {
+  (from, name, reason) = each(
+    ("Fee", "Cost", "“Cost” is already defined in Section 2."),
+    ("Fee", "Levy", "In Section 4, “Levy (Section 4)” would take a use of “Fee”."),
+    ("Fee", "Charge", "In Section 5, “Net Charge” would take a use of “Fee”."),
+    ("Fee", "fee", "“fee” wouldn't be read as a term."),
+    ("Fee", "Fee.", "“Fee.” wouldn't be read as a term."),
+    ("Fee", "\"Toll\"", "“\"Toll\"” wouldn't be read as a term."),
+    ("Fee", " Fee ", "“Fee” is its name already."),
+    ("Fee", "", "The name can't be empty."),
+    ("Levy", "Fee", "In Section 4, “Fee (Section 4)” would take a use of “Fee”."),
+  )
+  expect outcome(samples.charges, from, [name]).objection.starts_with(reason)
+}
+
+test "a section's term may take a general one's name, if it takes none of its uses" {
+  after = Analysis(outcome(samples.charges, "Levy", ["Cost"]).text)
+  expect shown.headwords(after) == ["Cost: 1", "Cost (Section 4): 1", "Fee: 2", "Net Charge: 1"]
+}
+
+test "words that already spell the new name stay, with a warning" {
+  found = outcome(samples.management_fee, "Fee", ["Management Fee"])
+  expect found.changes == ["Section 1", "Section 2"] and found.warnings == ["Section 3"]
+  expect found.text
+    == "1. \"Management Fee\" means ten dollars.\n2. It pays the Management Fee.\n3. It may waive the Management Fee."
+
+  after = Analysis(found.text)
+  expect shown.headwords(after) == ["Management Fee: 2"] and shown.faults(after).is_empty()
+  expect outcome("{samples.management_fee}\n4. “Management” means staff.", "Fee", [
+    "Management Fee",
+  ]).objection == "In Section 3, “Management Fee” would take a use of “Management”."
+}
+
+expect outcome("1. \"NAV\" means ten dollars.\n2. It reports the NAV.", "NAV", [
+  "Net Asset Value",
+]).text == "1. \"Net Asset Value\" means ten dollars.\n2. It reports the Net Asset Value."
+
+expect outcome("“Agreement” means this Agreement.", "Agreement", ["Contract"]).text
+  == "“Contract” means this Contract."
+
+test "a shorter term that a self-name hid is warned of" {
+  text = "1. “Fund” means any fund.\n2. It runs Acme Growth Fund (the “Growth Fund”)."
+  expect outcome(text, "Growth Fund”", ["Vehicle"]).warnings == ["Section 2"]
+}
