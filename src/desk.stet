@@ -6,9 +6,11 @@ import ./listing { Topic }
 import ./names_note
 import ./page { Extent, Motion, Page }
 import ./pane { Pane }
+import ./plan { Plan }
 import ./problems
 import ./reading { Reading }
 import ./subject { Subject }
+import ./target { Target }
 import ./unfolding { Unfolding }
 
 // The desk is copied for each key, so what's large is shared.
@@ -114,11 +116,29 @@ fn Desk.mark_as_name(edit self) {
   @change((edit draft) => draft.insert_at(at, addition))
 }
 
+// What Ctrl-E would rename.
+pub fn Desk.target(self) -> Target {
+  terms = @terms.value
+  if @pane is some(pane) and pane.has_focus and pane.selected_definition() is some(number) {
+    return target.of_definition(number, terms)
+  }
+
+  number = terms.definition_at(@draft.caret)
+    else terms.repeats.first_where(repeat => repeat.span.touches(@draft.caret))?.definition
+  target.of_definition(number else fail Refusal.no_term, terms)
+}
+
+pub fn Desk.rename(edit self, plan: Plan) {
+  @change((edit draft) => draft.rename(plan.rewrite))
+  @page.follow(@draft)
+}
+
 fn Desk.change(edit self, action: fn(edit Draft) -> Splice) {
   splice = action(edit @draft)
   @terms = Frozen.of(Analysis(@draft.text))
   @problem_count = problems.find(@terms.value).size
   if edit @pane is some(pane) { pane.refresh(splice, @terms.value) }
+  if splice.rename is some(rewrite) { @page.top = rewrite.offset(@page.top) }
   @page.goal_column = none
   @reading = none
 }

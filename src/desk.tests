@@ -1,3 +1,4 @@
+import ./renaming { Renaming }
 import ./rows
 import ./samples
 
@@ -161,4 +162,69 @@ test "no edits around a definition give its reach to another" (steps: Steps) {
 
     expect listed_titles(desk) == second_reach
   }
+}
+
+// Renames the target, and accepts each offer.
+fn rename(edit desk: Desk, name: Str) {
+  var renaming = Renaming(desk.target())
+  for answer in [name, "", ""] { renaming.answer(answer, desk.terms.value) }
+  :preview(plan) = renaming.stage else panic("it's refused")
+  desk.rename(plan.value)
+}
+
+test "a reach stays with its definition through a rename of it or another, and an undo and a redo" {
+  var desk = with_second_reach()
+  (from, title) = each(("shares", "Sway"), ("votes", "Control"))
+  desk.apply(:find(from))
+  rename(edit desk, "Sway")
+  for (name, next) in [(title, Edit.undo), ("Control", Edit.redo), (title, Edit.undo)] {
+    expect desk.pane?.topic is some(:reach(subject)) and subject.name == name
+    expect listed_titles(desk) == second_reach
+    desk.apply(:change(next))
+  }
+}
+
+test "a deleted definition's reach comes back after a rename is undone too" {
+  var desk = with_second_reach()
+  for _ in 0..12 { desk.apply(:change(:delete_before)) }
+  desk.apply(:find("Affiliate"))
+  rename(edit desk, "Member of the Same Group")
+  expect desk.pane?.listing.value is some(:lost)
+
+  for _ in 0..13 { desk.apply(:change(:undo)) }
+  expect listed_titles(desk) == second_reach
+}
+
+test "the glossary's choice is renamed, and stays chosen" {
+  var desk = Desk(samples.charges)
+  for command in [Command.find("Fee"), :show_glossary] { desk.apply(command) }
+  rename(edit desk, "Toll")
+  expect listed_titles(desk) == ["Fee", "Levy (Section 4)", "Net Charge", "Toll"]
+  expect desk.target().title == "Toll"
+
+  desk.apply(:switch_focus)
+  expect desk.target().title == "Fee"
+}
+
+test "a rename leaves the caret in its clause, and on the page" {
+  var desk = small_desk(samples.partners)
+  desk.apply(:find(each("holder", "Partners. A", "A Limited", "ner's", "NER IS")))
+  place = desk.terms.outline.label(desk.draft.caret)
+  desk.apply(:show_glossary)
+  rename(edit desk, each("Owner", "Extraordinarily Patient Investor of Record"))
+
+  expect desk.terms.outline.label(desk.draft.caret) == place
+  expect desk.page.visible_rows(desk.draft.text)
+    .has(rows.below(desk.draft.text, desk.draft.caret, 0, 10))
+}
+
+test "an index entry or a plural leads to its definition, and other words to none" {
+  var desk = Desk(
+    "1. “Fee” has the meaning given in Section 2.\n2. It pays sums (each a “Fee” and together the “Fees”).\n3. It waits."
+  )
+  desk.apply(:find(each("Fee”", "Fees”")))
+  expect desk.target().places.size == 3
+
+  desk.apply(:find("waits"))
+  expect desk.target() fails :no_term
 }

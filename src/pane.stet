@@ -34,8 +34,22 @@ pub fn Pane.refresh(edit self, splice: Splice, terms: Analysis) {
   claim @listing.is_of(@topic, terms)
 
   if @topic is :reach(subject) { @topic = :reach(subject.after(splice, terms)) }
+  chosen = @selected_definition()
   @listing = Frozen.of(Listing(@topic, terms))
+
+  // A rename leaves each definition its number, but may move it in the glossary.
+  if splice.rename is not none
+      and @listing.value is :glossary(headwords)
+      and headwords.find_where(headword => headword.definition == chosen) is some(position) {
+    @selected = position
+  }
+
   @select(@selected, terms)
+}
+
+// The one that's chosen, if this is the glossary.
+pub fn Pane.selected_definition(self) -> Size? {
+  if @listing.value is :glossary(headwords) { headwords.get(@selected)?.definition } else { none }
 }
 
 pub fn Pane.resize(edit self, columns: Extent, height: Extent, terms: Analysis) {

@@ -21,9 +21,12 @@ pub fn Subject.new(number: Size, terms: Analysis) -> Subject {
 // `terms` are those of the edited draft. It doesn't guess between two definitions.
 pub fn Subject.after(self, splice: Splice, terms: Analysis) -> Subject {
   place = splice.moved(@place)
+  may_be_renamed = splice.rename is not none and @definition is not none
   var candidates = List<Size>()
   for number, definition in terms.definitions {
-    if definition.name_span.overlaps(place) and definition.name == @name { candidates.push(number) }
+    if definition.name_span.overlaps(place) and (definition.name == @name or may_be_renamed) {
+      candidates.push(number)
+    }
   }
 
   if candidates is [only] {
