@@ -1,12 +1,20 @@
 // The desk together with its file, and the questions that opening, saving and quitting ask.
 import io
 import ./desk { Command, Desk }
+import ./renaming { Renaming }
 import ./storage { DraftFile }
 
 // The ways of leaving a draft.
 pub type Departure = quit | open_another
 
-pub type Dialog = unsaved(Departure) | open | save_as | find | help | overwrite(DraftFile)
+pub type Dialog =
+  | unsaved(Departure)
+  | open
+  | save_as
+  | find
+  | help
+  | overwrite(DraftFile)
+  | rename(Renaming)
 
 pub data App {
   desk: Desk,
@@ -51,6 +59,24 @@ pub fn App.find(edit self, query: Str) {
   if not query.is_empty() { @last_query = query }
   @dialog = none
   @apply(:find(@last_query))
+}
+
+pub fn App.begin_rename(edit self) {
+  target = @desk.target() catch refusal { return @say(refusal.message) }
+  @ask(:rename(Renaming(target)))
+}
+
+pub fn App.answer_rename(edit self) {
+  if edit @dialog is some(:rename(renaming)) { renaming.answer(@answer, @desk.terms.value) }
+  @answer.clear()
+}
+
+pub fn App.apply_rename(edit self) {
+  some(:rename(renaming)) = @dialog else return
+  :preview(plan) = renaming.stage else return
+  @desk.rename(plan.value)
+  @say("Changed {plan.changes.size.with_noun("clause", "clauses")}. Ctrl-Z undoes it.")
+  @dialog = none
 }
 
 pub fn App.leave(edit self, departure: Departure) {

@@ -3,6 +3,7 @@ import extra/term_ui as ui
 import extra/tui
 import ./app { App, Departure, Dialog }
 import ./marks { Kind }
+import ./rename_view
 import ./storage { DraftFile }
 import ./styles
 
@@ -11,6 +12,7 @@ const key_list = """
   Ctrl-B  Fold back one level (Esc folds them all)
   Ctrl-D  Go to the term's definition
   Ctrl-R  List the clauses that the definition reaches
+  Ctrl-E  Rename the term throughout the draft
   Ctrl-G  Glossary            Ctrl-P  Problems
   Ctrl-T  Switch between the draft and the list (Esc closes it)
   Ctrl-N  Mark a missing term as a name, which needs no definition
@@ -40,6 +42,7 @@ pub fn show(edit app: App, dialog: Dialog) {
     :save_as => if ask_for_text(edit app, "Save as") is some(name) { app.save_as(name) }
     :find => if ask_for_text(edit app, "Find", app.last_query) is some(query) { app.find(query) }
     :help => help(edit app)
+    :rename(renaming) => rename_view.show(edit app, renaming)
   }
 }
 
@@ -90,7 +93,7 @@ fn ask_for_text(edit app: App, title: Str, placeholder: Str = "") -> Text? {
   answer
 }
 
-fn finish(edit app: App) {
+pub fn finish(edit app: App) {
   if ui.is_pressed(:escape, help: "cancel") { app.dialog = none }
 
   // Left to the library, Ctrl-C would quit unasked, and Ctrl-Z would suspend the program.

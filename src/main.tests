@@ -5,6 +5,7 @@ import server/scenarios {
   HostProcess, becomes_true, read_file, read_file_bytes, run_command, start_command, write_file,
 }
 import ./desk { Desk }
+import ./samples
 
 const ctrl_c = "\x03"
 const open_key = "\x0f"
@@ -107,6 +108,60 @@ test "whichever way a draft is written, the file has exactly its bytes" (
   for name in ["recovered-draft-1.txt", "saved.txt", "changed.txt"] {
     expect io.read("./{name}") == copy text.bytes
   }
+}
+
+const rename = "\x05"
+
+fn shares(term: Str, issued: Str) -> Text {
+  "\u{feff}1. “{term}” means one part of the capital.\r\n2. It issues an {issued} to each holder.\r\n3. It redeems the Class A {term}s."
+}
+
+test "a rename keeps a file's other bytes and its open reach, and is one step to undo"
+    with scenarios {
+  scenarios.run(main, autostart: false, () => {
+    (before, after) =
+      (shares("Ordinary Share", "Ordinary\r\nShare"), shares("Equity Interest", "Equity Interest"))
+    write_file("lpa.txt", before)
+    editor = start("lpa.txt")
+    press(editor, "\x06ordinary\r\x12", "Ordinary Share reaches 2 clauses")
+    press(editor, "{rename}Equity Interest\r\r\r", "3 clauses will change")
+    press(editor, "\r", "Equity Interest reaches 2 clauses")
+    expect ["(unsaved)", "Section 2", "Section 3"].all(words => screen(editor).contains(words))
+    expect read_file("lpa.txt") == before
+
+    for (keys, title, text) in [
+      ("", "Equity Interest", after),
+      ("\x1a", "Ordinary Share", before),
+      ("\x19", "Equity Interest", after),
+    ] {
+      press(editor, keys, "(unsaved)")
+      press(editor, save, "Saved")
+      expect screen(editor).contains("{title} reaches 2 clauses")
+      expect read_file_bytes("lpa.txt") == copy text.bytes
+    }
+  })
+}
+
+test "a draft still counts as saved after a rename is refused" with scenarios {
+  scenarios.run(main, autostart: false, () => {
+    write_file("lpa.txt", samples.charges)
+    editor = start("lpa.txt")
+    press(editor, "\x06fee\r{rename}", "new name")
+    for (name, reason) in [
+      ("Cost", "already defined"),
+      ("Levy", "In Section 4"),
+      ("Charge", "In Section 5"),
+      ("fee", "read as a term"),
+      ("Fee", "its name already"),
+      ("", "empty"),
+    ] {
+      press(editor, "{name}\r", reason)
+      expect not screen(editor).contains("(unsaved)")
+    }
+
+    editor.type_text(ctrl_c + quit)
+    expect editor.wait_for_exit(5s) == 0 and read_file("lpa.txt") == samples.charges
+  })
 }
 
 test "unfolding leaves nothing to save" with scenarios {

@@ -7,6 +7,7 @@ pub const bar = Style { reverse: true }
 pub const notice = Style { color: :yellow, bold: true }
 pub const muted = Style { dim: true }
 pub const hint = Style { color: :cyan }
+pub const changed = Style { color: :green, bold: true, underline: true }
 
 pub table of_mark(kind: Kind) -> Style {
   :name         => Style { bold: true }

@@ -75,7 +75,7 @@ fn status_line(app: App) {
 fn key_hints(desk: Desk) -> Str {
   if desk.pane is some(pane) and pane.has_focus {
     match pane.topic {
-      :glossary => "↑↓ choose  A-Z jump  Enter go there  ^T draft  Esc close"
+      :glossary => "↑↓ choose  A-Z jump  Enter go there  ^E rename  ^T draft  Esc close"
       :problems => "↑↓ choose  Enter go there  ^N it's a name  ^T draft  Esc close"
       :reach(_) => "↑↓ choose  Enter go there  ^T draft  Esc close"
     }
@@ -93,6 +93,7 @@ fn handle_keys(edit app: App) {
     match event {
       :key(:function(1), _) => app.ask(:help)
       :key(:char('f'), :ctrl) => app.ask(:find)
+      :key(:char('e'), :ctrl) => app.begin_rename()
       :key(:char('s'), :ctrl) => app.save()
       :key(:char('w'), :ctrl) => app.ask(:save_as)
       :key(:char('o'), :ctrl) => app.leave(:open_another)

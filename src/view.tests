@@ -98,6 +98,7 @@ test "a search goes to each match in turn, and starts again" {
 test "the help fits a standard terminal" {
   screen = frame_after("", "\x1bOP", (80, 24)).text()
   expect screen.contains("Ctrl-U") and screen.contains("Missing") and screen.contains("cancel")
+  expect screen.contains("Ctrl-E")
 }
 
 const reading_keys: List<Text> = [
@@ -118,7 +119,9 @@ const reading_keys: List<Text> = [
   "\x1b[1;5D",
 ]
 
-const editing_keys: List<Text> = ["\r", "\x7f", "\x1b[3~", "\x0e", "\x1a", "\x19", "F", "“", "\t"]
+const editing_keys: List<Text> = [
+  "\r", "\x7f", "\x1b[3~", "\x05", "\x0e", "\x1a", "\x19", "F", "“", "\t",
+]
 
 // Draws the screen after each key, at a size that keeps changing.
 fn draft_after(text: Str, choices: [(u8, u8)], among: [Text]) -> Text {
