@@ -380,6 +380,11 @@ pub fn Analysis.chain_text(self, chain: [Size]) -> Text {
   chain.map(number => @title(number)).join(" → ")
 }
 
+// The clause that has the words at an offset.
+pub fn Analysis.clause_at(self, offset: Size) -> Size {
+  clauses.position_at(@clauses, offset) else panic("words are in a clause")
+}
+
 pub fn Analysis.place(self, clause: Size) -> Text { @outline.label(@clauses[clause].span.start) }
 
 pub fn Analysis.place_of(self, definition: Size) -> Text { @place(@definitions[definition].clause) }

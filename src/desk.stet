@@ -3,6 +3,7 @@ import text_search
 import ./analysis { Analysis }
 import ./draft { Draft, Edit, Splice }
 import ./listing { Topic }
+import ./missing { Missing }
 import ./names_note
 import ./page { Extent, Motion, Page }
 import ./pane { Pane }
@@ -109,19 +110,24 @@ fn Desk.mark_as_name(edit self) {
     @draft.caret
   }
 
-  missing = @terms.missing.first_where(
-    each => place is some(offset) and each.spans.any(span => span.touches(offset))
-  ) else fail Refusal.no_missing_term
+  missing = @missing_at(place else fail Refusal.no_missing_term) else fail Refusal.no_missing_term
   (at, addition) = names_note.addition(@draft.text, @terms.clauses, missing.phrase.name)
   @change((edit draft) => draft.insert_at(at, addition))
+}
+
+fn Desk.missing_at(self, offset: Size) -> Missing? {
+  try @terms.missing.first_where(each => each.spans.any(span => span.touches(offset)))
 }
 
 // What Ctrl-E would rename.
 pub fn Desk.target(self) -> Target {
   terms = @terms.value
-  if @pane is some(pane) and pane.has_focus and pane.selected_definition() is some(number) {
-    return target.of_definition(number, terms)
+  if @pane is some(pane) and pane.has_focus {
+    if pane.selected_definition() is some(number) { return target.of_definition(number, terms) }
+    if pane.selected_missing() is some(found) { return target.of_missing(found, terms) }
   }
+
+  if @missing_at(@draft.caret) is some(found) { return target.of_missing(found, terms) }
 
   number = terms.definition_at(@draft.caret)
     else terms.repeats.first_where(repeat => repeat.span.touches(@draft.caret))?.definition

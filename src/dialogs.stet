@@ -12,7 +12,7 @@ const key_list = """
   Ctrl-B  Fold back one level (Esc folds them all)
   Ctrl-D  Go to the term's definition
   Ctrl-R  List the clauses that the definition reaches
-  Ctrl-E  Rename the term throughout the draft
+  Ctrl-E  Rename the term throughout, or correct a missing one
   Ctrl-G  Glossary            Ctrl-P  Problems
   Ctrl-T  Switch between the draft and the list (Esc closes it)
   Ctrl-N  Mark a missing term as a name, which needs no definition

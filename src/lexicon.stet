@@ -73,6 +73,11 @@ pub fn Lexicon.has(self, key: Str) -> Bool {
   @meanings.get(key) is some(meanings) and not meanings.is_empty()
 }
 
+// The definition that a key would have at an offset.
+pub fn Lexicon.governing(self, key: Str, offset: Size) -> Size? {
+  precedence.governing(try @meanings.get(key), offset)?.definition
+}
+
 // `is_name` marks the words that name a term in its definition, and so aren't a use of any. Nor is
 // a part of one of the `proper_names`, which are in order.
 pub fn Lexicon.matches(self, words: [Token], is_name: [Bool], proper_names: [Span]) -> Matches {

@@ -5,6 +5,7 @@ import ./analysis { Analysis }
 import ./draft { Splice }
 import ./entry { Entry }
 import ./listing { Listing, Topic }
+import ./missing { Missing }
 import ./page { Extent, Motion }
 
 pub const indent = 2
@@ -50,6 +51,11 @@ pub fn Pane.refresh(edit self, splice: Splice, terms: Analysis) {
 // The one that's chosen, if this is the glossary.
 pub fn Pane.selected_definition(self) -> Size? {
   if @listing.value is :glossary(headwords) { headwords.get(@selected)?.definition } else { none }
+}
+
+pub fn Pane.selected_missing(self) -> Missing? {
+  :problems(found) = @listing.value else return none
+  if found.get(@selected) is some(:missing(phrase)) { phrase } else { none }
 }
 
 pub fn Pane.resize(edit self, columns: Extent, height: Extent, terms: Analysis) {

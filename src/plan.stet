@@ -1,7 +1,8 @@
 // A rename that's been checked and is ready to apply, with what its preview shows.
-import ./analysis { Analysis }
-import ./clauses
-import ./comparison
+import ./analysis { Analysis, Use }
+import ./comparison { Objection }
+import ./forms
+import ./lexicon { Lexicon }
 import ./respelling { Answers }
 import ./rewrite { Rewrite }
 import ./span { Span }
@@ -20,7 +21,13 @@ pub type Plan {
 pub fn Plan.new(target: Target, answers: Answers, terms: Analysis) -> Plan {
   rewrite = Rewrite(terms.text, respelling.replacements(target, answers, terms))
   after = Analysis(rewrite.after)
-  added = comparison.new_uses(terms.uses, terms, rewrite, after)
+  kept = if target.is_missing() {
+    uses_once_corrected(target, answers.name, terms, rewrite, after)
+  } else {
+    terms.uses
+  }
+
+  added = comparison.new_uses(kept, terms, rewrite, after)
   Plan {
     changes: passages(rewrite.moves.map(move => move.to), after),
     warnings: passages(added.map(use => use.span), after),
@@ -28,11 +35,47 @@ pub fn Plan.new(target: Target, answers: Answers, terms: Analysis) -> Plan {
   }
 }
 
+// The uses that a missing phrase's places are meant to be. Fails unless the term holds at each.
+pub fn meant_uses(target: Target, term: Str, terms: Analysis) -> List<Use> {
+  (lexicon, key) = (Lexicon(terms.definitions), forms.name_key(term))
+  if not lexicon.has(key) { fail Objection { reason: "“{term}” isn't a defined term." } }
+
+  target.places.map(place => {
+    clause = terms.clause_at(place.span.start)
+    definition = lexicon.governing(key, place.span.start)
+      else fail Objection { reason: "“{term}” isn't defined for {terms.place(clause)}." }
+    Use { span: place.span, clause, definition, is_in_heading: false }
+  })
+}
+
+// A shorter term inside the phrase goes with it. A place in the term's own meaning may come to be a
+// self-name, and not a use.
+fn uses_once_corrected(
+  target: Target,
+  term: Str,
+  terms: Analysis,
+  rewrite: Rewrite,
+  after: Analysis,
+) -> List<Use> {
+  inside = Set.of(
+    target.places.flat_map(
+      place => terms.uses_in(place.span).filter(use => place.span.covers(use.span))
+    )
+  )
+  corrected = meant_uses(target, term, terms).filter(
+    use => not after.self_names.any(
+      each => each.span.start == rewrite.offset(use.span.start)
+        and each.definition == use.definition
+    )
+  )
+  (terms.uses.filter(use => not inside.has(use)) + corrected).sorted_by(use => use.span.start)
+}
+
 // Groups some marks, which are in order, by their clauses.
 fn passages(marks: [Span], terms: Analysis) -> List<Passage> {
   var found = List<Passage>()
   for mark in marks {
-    number = clauses.position_at(terms.clauses, mark.start) else panic("words are in a clause")
+    number = terms.clause_at(mark.start)
     clause = terms.clauses[number].span
     if edit found.last() is some(last) and last.clause == clause {
       last.marks.push(mark)

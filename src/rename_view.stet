@@ -11,6 +11,8 @@ import ./tokens
 pub fn show(edit app: App, shown: Renaming) {
   (title, name) = (shown.target.title, shown.answers.name)
   match shown.stage {
+    :name if shown.target.is_missing() =>
+      question(edit app, shown, "Which defined term was meant by “{title}”?")
     :name => question(edit app, shown, "What's the new name for “{title}”?")
     :other_number => question(
       edit app,
@@ -24,7 +26,8 @@ pub fn show(edit app: App, shown: Renaming) {
 
 fn question(edit app: App, shown: Renaming, prompt: Str) {
   offer = shown.offer()
-  ui.dialog("rename", "Rename {shown.target.title}", width: :fixed(72), () => {
+  verb = if shown.target.is_missing() { "Correct" } else { "Rename" }
+  ui.dialog("rename", "{verb} {shown.target.title}", width: :fixed(72), () => {
     if shown.objection is some(objection) { ui.text(objection.reason, style: styles.notice) }
     ui.text(if offer.is_empty() { prompt } else { "{prompt} Enter accepts “{offer}”." })
     if ui.text_input("answer", edit app.answer, offer) { app.answer_rename() }

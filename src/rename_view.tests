@@ -98,3 +98,14 @@ test "every word of a preview can be scrolled to, even in a clause that's taller
 expect Editor(samples.charges, "It pays the Net")
   .press(rename)
   .contains("Put the caret on a defined term")
+
+test "a missing phrase is corrected, from the draft or from the problems" {
+  (caret, keys) = each(("Remaining", ""), ("Commitment.", ""), ("Balance", "\x10"))
+  var editor = Editor(samples.commitments, caret)
+  expect editor.press(keys + rename)
+    .contains("Which defined term was meant by “Remaining Commitment”?")
+  expect editor.press("Unfunded Commitment\r\r\r").contains("2 clauses will change")
+  expect editor.press("\r").contains("0 problems")
+  expect editor.text()
+    == samples.commitments.replace("a Remaining", "an Unfunded").replace("Remaining", "Unfunded")
+}

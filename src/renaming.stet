@@ -51,15 +51,16 @@ pub fn Renaming.answer(edit self, typed: Str, terms: Analysis) {
 
 fn Renaming.take_name(edit self, name: Str, terms: Analysis) {
   if name.is_empty() { fail Objection { reason: "The name can't be empty." } }
-  if name == @target.name { fail Objection { reason: "“{name}” is its name already." } }
-  if not reads_as_term(name) {
-    fail Objection {
-      reason: "“{name}” wouldn't be read as a term. Begin it with a capital, and leave out any quotes.",
-    }
+
+  if @target.is_missing() {
+    _ = plan.meant_uses(@target.value, name, terms)
+    @answers = Answers { name, is_plural: plurals.looks_plural(name) }
+  } else {
+    check_is_new_term(name, @target.value)
+    check_is_free(name, @target.is_plural, @target.value, terms)
+    @answers = Answers { name, is_plural: @target.is_plural }
   }
 
-  check_is_free(name, @target.is_plural, @target.value, terms)
-  @answers = Answers { name, is_plural: @target.is_plural }
   if @target.places.any(place => place.is_plural != @answers.is_plural) {
     @stage = :other_number
   } else {
@@ -70,8 +71,11 @@ fn Renaming.take_name(edit self, name: Str, terms: Analysis) {
 fn Renaming.take_other_number(edit self, form: Str, terms: Analysis) {
   (name, is_plural) = (@answers.name, not @answers.is_plural)
   (key, own) = (forms.name_key(form), forms.name_key(name))
+
+  // With only one number to go by, that of a missing phrase such as "Net Proceeds" is a guess.
   is_form = if key == own {
     plurals.looks_plural(name) == is_plural
+      or @target.places.all(place => place.is_plural == is_plural)
   } else {
     forms.inflections(own).has(key)
   }
@@ -113,9 +117,15 @@ fn Renaming.preview(edit self, terms: Analysis) {
   @stage = :preview(Frozen.of(Plan(@target.value, @answers, terms)))
 }
 
-fn reads_as_term(name: Str) -> Bool {
+fn check_is_new_term(name: Str, target: Target) {
+  if name == target.name { fail Objection { reason: "“{name}” is its name already." } }
+
   trial = Analysis("“{name}” means one.\n\nIt pays the {name} now.")
-  trial.definitions is [only] and only.name == name and trial.uses.size == 1
+  if not (trial.definitions is [only] and only.name == name and trial.uses.size == 1) {
+    fail Objection {
+      reason: "“{name}” wouldn't be read as a term. Begin it with a capital, and leave out any quotes.",
+    }
+  }
 }
 
 // Fails if a definition that's to be given this form has the scope of one that has it already.

@@ -1,7 +1,7 @@
+import ./desk { Desk }
 import ./plan { Passage }
 import ./samples
 import ./shown
-import ./target as targets
 
 // What came of some answers: what was offered, and then the preview or the objection.
 data Outcome {
@@ -14,11 +14,12 @@ data Outcome {
 
 fn places(passages: [Passage]) -> List<Text> { passages.map(passage => passage.place) }
 
-// Starts at the first place that has some words. Once the answers run out, offers are accepted.
+// Starts where a search for some words goes. Once the answers run out, offers are accepted.
 fn outcome(text: Str, from: Str, answers: [Str]) -> Outcome {
-  terms = Analysis(text)
-  number = terms.definition_at(text.cut_text(from).0.size) else panic("there's a term")
-  var renaming = Renaming(targets.of_definition(number, terms)), offers = List<Text>()
+  var desk = Desk(text)
+  desk.apply(:find(from))
+  terms = desk.terms.value
+  var renaming = Renaming(desk.target()), offers = List<Text>()
   loop {
     renaming.answer(answers.get(offers.size) else "", terms)
     if renaming.objection is some(objection) {
@@ -140,4 +141,45 @@ expect outcome("“Agreement” means this Agreement.", "Agreement", ["Contract"
 test "a shorter term that a self-name hid is warned of" {
   text = "1. “Fund” means any fund.\n2. It runs Acme Growth Fund (the “Growth Fund”)."
   expect outcome(text, "Growth Fund”", ["Vehicle"]).warnings == ["Section 2"]
+}
+
+test "a missing phrase is refused a term that doesn't hold wherever it's written" {
+  (name, reason) = each(
+    ("Balance", "“Balance” isn't defined for Section 2."),
+    ("Reserve", "“Reserve” isn't a defined term."),
+    ("Remaining Commitment", "“Remaining Commitment” isn't a defined term."),
+    ("", "The name can't be empty."),
+  )
+  expect outcome(samples.commitments, "Remaining", [name]).objection == reason
+
+  text = "1. In this Section, “Fee” means one. It pays the Toll.\n2. It pays the Toll."
+  expect outcome(text, "Toll", ["Fee"]).objection == "“Fee” isn't defined for Section 2."
+}
+
+test "a corrected phrase keeps its number and capitals, whichever is written or answered first" {
+  (written, answers, corrected) = each(
+    ("all Levies and the Levy", "Fee", "all Fees and the Fee"),
+    ("all Levies and the Levy", "Fees", "all Fees and the Fee"),
+    ("the Levy and all Levies", "Fees", "the Fee and all Fees"),
+    ("all Levies", "Fee", "all Fees"),
+    ("all Levies", "Fee Fee", "all Fee"),
+    ("the Levy and no LEVIES", "Fee", "the Fee and no FEES"),
+  )
+  expect outcome("“Fee” means one. It pays {written}.", "Lev", answers.words().list()).text
+    == "“Fee” means one. It pays {corrected}."
+}
+
+test "a missing phrase comes before a term inside it, and a definition around it" {
+  text = "1. “Fee” means one.\n2. “Toll” means the Big Fee, or the Fee."
+  expect outcome(text, each("Big", "Fee,"), ["Fee"]).text == text.replace("Big ", "")
+  expect outcome("“Deed” means this Contract. The Contract binds.", "Contract", ["Deed"]).text
+    == "“Deed” means this Deed. The Deed binds."
+}
+
+test "a correction mustn't take another term's words, or be taken by another" {
+  text = "1. “Fee” means one. “Paid in Kind” means two. “Fee in Cash” means three.\n2. It is "
+  expect outcome(text + "Paid in Kind Toll.", "Toll", ["Fee"]).objection
+    == "In Section 2, a use of “Paid in Kind” would be left with no definition."
+  expect outcome(text + "a Toll in Cash.", "Toll", ["Fee"]).objection
+    == "In Section 2, “Fee in Cash” would take a use of “Fee”."
 }

@@ -49,3 +49,10 @@ pub const management_fee = """
   2. It pays the Fee.
   3. It may waive the Management Fee.
   """
+
+pub const commitments = """
+  1. "Unfunded Commitment" means the sum not yet paid.
+  2. It may call a Remaining Commitment.
+  3. It reports all Remaining Commitments.
+  4. For purposes of this Section, "Balance" means the rest. It keeps the Balance.
+  """

@@ -5,6 +5,7 @@ import ./clauses { Clause }
 import ./forms
 import ./headings { follows_pause }
 import ./markers
+import ./missing { Missing }
 import ./phrases
 import ./plurals
 import ./span { Span }
@@ -20,13 +21,24 @@ pub data Place {
   ends_sentence: Bool,
 }
 
-// The `definitions` are renamed together. The places are in the draft's order.
+// The `definitions` are renamed together, and a missing phrase has none. The places are in the
+// draft's order.
 pub data Target {
   title: Text,
   name: Text,
   is_plural: Bool,
   definitions: List<Size>,
   places: List<Place>,
+}
+
+pub fn Target.is_missing(self) -> Bool { @definitions.is_empty() }
+
+// The problems list a phrase in capitals apart, but it's the same phrase.
+pub fn of_missing(found: Missing, terms: Analysis) -> Target {
+  (name, keys) = (found.phrase.name, forms.all(found.phrase.key))
+  spans = terms.missing.filter(each => keys.has(each.phrase.key)).flat_map(each => copy each.spans)
+  (is_plural, places) = places_at(spans, name, tokens.split(terms.text), terms)
+  Target { title: name, name, is_plural, definitions: [], places }
 }
 
 pub fn of_definition(number: Size, terms: Analysis) -> Target {
@@ -78,10 +90,6 @@ pub fn tokens_of(span: Span, words: [Token]) -> Span {
   }
 }
 
-pub fn clause_of(span: Span, terms: Analysis) -> read Clause {
-  terms.clauses[clauses.position_at(terms.clauses, span.start) else panic("words are in a clause")]
-}
-
 // Also returns whether `name` is a plural, which is surest if the draft has both numbers.
 fn places_at(spans: [Span], name: Str, words: [Token], terms: Analysis) -> (Bool, List<Place>) {
   own = forms.name_key(name)
@@ -96,7 +104,7 @@ fn places_at(spans: [Span], name: Str, words: [Token], terms: Analysis) -> (Bool
 
   var places = List<Place>()
   for span in spans.sorted_by(each => each.start) {
-    (at, clause) = (tokens_of(span, words), clause_of(span, terms))
+    (at, clause) = (tokens_of(span, words), terms.clauses[terms.clause_at(span.start)])
     key = forms.key(words[at.start..at.end])
     article = article_before(at.start, words, clause)
     is_taken = article is some(word) and places.last()?.span.overlaps(word) == true
