@@ -128,21 +128,24 @@ fn check_is_new_term(name: Str, target: Target) {
   }
 }
 
-// Fails if a definition that's to be given this form has the scope of one that has it already.
+// Fails if a definition that's to be given this form has the scope of one that has it already,
+// even as the plural beside its name.
 fn check_is_free(form: Str, is_plural: Bool, target: Target, terms: Analysis) {
-  key = forms.name_key(form)
-  renamed = target.definitions
-    .map(number => terms.definitions[number])
+  names = List.filled_by(
+    terms.definitions.size,
+    number => (terms.definitions[number].name_span, number),
+  ) + terms.repeats.map(repeat => (repeat.span, repeat.definition))
+  renamed =
+    Set.of(target.places.filter(place => place.is_plural == is_plural).map(place => place.span))
+  limits = names
     .filter(
-      each => each.scope is not :unknown(_)
-        and target.places.any(
-          place => place.span == each.name_span and place.is_plural == is_plural
-        )
+      ((span, number)) => renamed.has(span) and terms.definitions[number].scope is not :unknown(_)
     )
-  for number, other in terms.definitions {
-    if other.key == key
-        and not target.definitions.has(number)
-        and renamed.any(each => each.scope.limit() == other.scope.limit()) {
+    .map(((_, number)) => terms.definitions[number].scope.limit())
+  for (span, number) in names {
+    if not target.definitions.has(number)
+        and limits.has(terms.definitions[number].scope.limit())
+        and forms.name_key(span.of(terms.text)) == forms.name_key(form) {
       fail Objection {
         reason: "“{terms.title(number)}” is already defined in {terms.place_of(number)}.",
       }

@@ -113,6 +113,12 @@ test "a name that would clash or isn't a term is refused, with the reason" {
   expect outcome(samples.charges, from, [name]).objection.starts_with(reason)
 }
 
+test "a plural beside a name isn't defined twice either" {
+  text = "1. “Fee” or “Fees” means one.\n2. “Costs” means two."
+  expect outcome(text, "Fee", ["Cost"]).objection == "“Costs” is already defined in Section 2."
+  expect outcome(text, "Costs", ["Fees"]).objection == "“Fee” is already defined in Section 1."
+}
+
 test "a section's term may take a general one's name, if it takes none of its uses" {
   after = Analysis(outcome(samples.charges, "Levy", ["Cost"]).text)
   expect shown.headwords(after) == ["Cost: 1", "Cost (Section 4): 1", "Fee: 2", "Net Charge: 1"]
