@@ -5,6 +5,8 @@ import ./analysis { Analysis }
 import ./desk { Command, Desk }
 import ./problems
 import ./reach
+import ./renaming { Renaming }
+import ./target
 
 table Word | text: Str {
   net      | "Net"
@@ -23,7 +25,10 @@ type Plan = List<Paragraph> where it.size <= 12
 
 fn spelled(words: [Word]) -> Text { words.map(word => word.text).join(" ") }
 
-fn written(plan: [Paragraph]) -> Text {
+fn written(plan: [Paragraph]) -> Text { written_with(plan, (_, run) => copy run) }
+
+// `reworded` may give a paragraph's run other words.
+fn written_with(plan: [Paragraph], reworded: fn(Paragraph, [Word]) -> List<Word>) -> Text {
   var text = ""
   for at, paragraph in plan {
     text.add("{paragraph.section}.{at + 1} ")
@@ -36,7 +41,9 @@ fn written(plan: [Paragraph]) -> Text {
     }
 
     for run in paragraph.wording {
-      text.add(" or the {spelled(run)}{if paragraph.is_plural { "s" } else { "" }}")
+      text.add(
+        " or the {spelled(reworded(paragraph, run))}{if paragraph.is_plural { "s" } else { "" }}"
+      )
     }
 
     text.add(".\n")
@@ -69,18 +76,26 @@ fn governor(plan: [Paragraph], words: [Word], section: Int) -> Int? {
     else plan.find_where(each => each.defines is some(term) and term == words and not each.is_local)
 }
 
+// The words of a run from `start` to `end` are the term of the paragraph `home`.
+data Mention { start: Int, end: Int, home: Int }
+
 // Takes the longest term in a run, and then reads what's on each side of it.
-fn read_run(plan: [Paragraph], run: [Word], section: Int) -> List<Int> {
+fn mentions(plan: [Paragraph], run: [Word], section: Int, offset: Int = 0) -> List<Mention> {
   for size in reverse 1..run.size + 1 {
     for start in 0..=run.size - size {
-      found = governor(plan, run[start..start + size], section) else continue
-      return read_run(plan, run[..start], section)
-        + [found]
-        + read_run(plan, run[start + size..], section)
+      end = start + size
+      home = governor(plan, run[start..end], section) else continue
+      return mentions(plan, run[..start], section, offset)
+        + [Mention { start: offset + start, end: offset + end, home }]
+        + mentions(plan, run[end..], section, offset + end)
     }
   }
 
   []
+}
+
+fn read_run(plan: [Paragraph], run: [Word], section: Int) -> List<Int> {
+  mentions(plan, run, section).map(mention => mention.home)
 }
 
 fn leans_on(plan: [Paragraph], at: Int) -> List<Int> {
@@ -197,4 +212,106 @@ test "Ctrl-R in a definition shows the clauses that the model says it reaches" (
   expect places_shown(edit desk) == everywhere
     .filter(at => leans_at_all(plan, at, home))
     .map(at => "Section {plan[at].section}.{at + 1}")
+}
+
+// Whether a mention is inside words that already spell a name, and that no term runs out of.
+fn is_in_name(mention: Mention, all: [Mention], run: [Word], name: [Word]) -> Bool {
+  any start in 0..=run.size - name.size {
+    start <= mention.start
+      and mention.end <= start + name.size
+      and run[start..start + name.size] == name
+      and [start, start + name.size].all(edge => not all.any(each => each.start < edge < each.end))
+  }
+}
+
+// A run once a paragraph's term is renamed, and where each of its mentions then starts.
+fn renamed_run(
+  plan: [Paragraph],
+  run: [Word],
+  section: Int,
+  home: Int,
+  name: [Word],
+) -> (List<Word>, List<Int>) {
+  all = mentions(plan, run, section)
+  var words = List<Word>(), starts = List<Int>(), done = 0
+  for mention in all {
+    words.extend(run[done..mention.start])
+    starts.push(words.size)
+    changes = mention.home == home and not is_in_name(mention, all, run, name)
+    words.extend(if changes { name } else { run[mention.start..mention.end] })
+    done = mention.end
+  }
+
+  words.extend(run[done..])
+  (words, starts)
+}
+
+// The draft after a rename, and the paragraphs to be warned of. It's none if it's to be refused.
+fn renamed(plan: [Paragraph], home: Int, name: Term) -> (Text, List<Int>)? {
+  own = plan[home]
+  if plan.any(
+    each => each.defines == name
+      and each.is_local == own.is_local
+      and (not own.is_local or each.section == own.section)
+  ) {
+    return none
+  }
+
+  var new_plan = copy plan, warned = List<Int>()
+  new_plan[home].defines = name
+  for at, paragraph in plan {
+    for run in paragraph.wording {
+      (words, starts) = renamed_run(plan, run, paragraph.section, home, name)
+      var added = mentions(new_plan, words, paragraph.section)
+      for number, was in mentions(plan, run, paragraph.section) {
+        now = try mentions(new_plan, words, paragraph.section)
+          .first_where(each => each.start <= starts[number] < each.end and each.home == was.home)
+        is_absorbed =
+          was.home == home and is_in_name(was, mentions(plan, run, paragraph.section), run, name)
+        if now.start == starts[number] and not is_absorbed { added.retain(each => each != now) }
+      }
+
+      if not added.is_empty() { warned.push_unique(at) }
+    }
+  }
+
+  text = written_with(
+    new_plan,
+    (paragraph, run) => renamed_run(plan, run, paragraph.section, home, name).0,
+  )
+  (with_headings(text), warned)
+}
+
+fn expect_model_rename(plan: [Paragraph], terms: Analysis, number: Size, name: Term) {
+  var renaming = Renaming(target.of_definition(number, terms))
+  renaming.answer(spelled(name), terms)
+  if renaming.stage is :other_number { renaming.answer("", terms) }
+
+  (text, warned) = renamed(plan, paragraph_of(terms, terms.definitions[number].clause), name) else {
+    expect renaming.objection is not none
+    return
+  }
+
+  :preview(found) = renaming.stage else panic("it's refused")
+  expect found.rewrite.after == text
+  expect found.warnings.map(each => each.place)
+    == warned.map(at => "Section {plan[at].section}.{at + 1}")
+}
+
+// A term of one word is added, and the draft's own runs are tried as names, since those are the
+// ones that clash or are there already.
+test "a rename is refused, or writes and warns of what the model says" (
+  unsorted: Plan,
+  word: Word,
+  name: Term,
+  pick: u8,
+) {
+  short = Paragraph { section: 1, defines: [word], is_local: false, wording: [], is_plural: false }
+  plan = ([short] + unsorted).sorted_by(paragraph => paragraph.section)
+  terms = Analysis(with_headings(written(plan)))
+  for each_name in [name] + plan.flat_map(paragraph => copy paragraph.wording).first_items(4) {
+    for number in [0, pick % terms.definitions.size] {
+      expect_model_rename(plan, terms, number, each_name)
+    }
+  }
 }

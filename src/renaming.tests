@@ -1,7 +1,9 @@
 import ./desk { Desk }
-import ./plan { Passage }
+import ./plan { Passage, Plan }
 import ./samples
 import ./shown
+import ./span { Span }
+import ./target as targets
 
 // What came of some answers: what was offered, and then the preview or the objection.
 data Outcome {
@@ -188,4 +190,80 @@ test "a correction mustn't take another term's words, or be taken by another" {
     == "In Section 2, a use of “Paid in Kind” would be left with no definition."
   expect outcome(text + "a Toll in Cash.", "Toll", ["Fee"]).objection
     == "In Section 2, “Fee in Cash” would take a use of “Fee”."
+}
+
+const names: List<Text> = [
+  "Fee",
+  "Fund",
+  "Fund Fee",
+  "Funds",
+  "Item",
+  "Act",
+  "L.P.",
+  "Section 1",
+  "Article One",
+  "Fee of Fund",
+  "Société",
+  "RESOLVED",
+  "Définitions and Fees",
+]
+
+// The definition of each use, in order. Those that a plan warns of are left out.
+fn meanings(terms: Analysis, warned: [Span]) -> List<Size> {
+  terms.uses.filter(use => not warned.has(use.span)).map(use => use.definition)
+}
+
+// Each stretch of a text between some marks.
+fn between(text: Str, marks: [Span]) -> List<Text> {
+  List.filled_by(
+    marks.size + 1,
+    at => copy text[marks.get(at - 1)?.end else 0..marks.get(at)?.start else text.size],
+  )
+}
+
+fn expect_harmless(before: Analysis, target: Target, plan: Plan) {
+  after = Analysis(plan.rewrite.after)
+  shown_marks = plan.changes.flat_map(passage => copy passage.marks)
+  expect between(after.text, shown_marks)
+    == between(before.text, plan.rewrite.moves.map(move => move.from))
+  expect plan.changes.all(passage => passage.marks.all(mark => passage.clause.covers(mark)))
+  expect after.definitions.size == before.definitions.size
+  expect twice_defined(after) <= twice_defined(before)
+  if target.is_missing() { return }
+
+  // A warning may take in an old use, so those are counted on neither side.
+  warned = plan.warnings.flat_map(passage => copy passage.marks)
+  taken_in = before.uses
+    .map(use => use.span)
+    .filter(span => warned.any(mark => mark.has(plan.rewrite.offset(span.start))))
+  expect meanings(after, warned) == meanings(before, taken_in)
+  expect after.outline.extents().map(each => each.0) == before.outline.extents().map(each => each.0)
+}
+
+fn twice_defined(terms: Analysis) -> Size {
+  shown.faults(terms).count(fault => fault.starts_with("Defined twice"))
+}
+
+type Pieces = List<u8> where it.size <= 60
+
+test "no rename in any draft does harm, and one undo takes it back" (pieces: Pieces, pick: u8) {
+  text = "“Fund” means a Fee. " + samples.draft_of(pieces)
+  terms = Analysis(text)
+  all = List.filled_by(terms.definitions.size, number => targets.of_definition(number, terms))
+    + terms.missing.map(found => targets.of_missing(found, terms))
+  for at, target in all {
+    var renaming = Renaming(target)
+    renaming.answer(names[(pick + at) % names.size], terms)
+    for _ in 0..2 {
+      if renaming.objection is none { renaming.answer("", terms) }
+    }
+
+    :preview(plan) = renaming.stage else continue
+    expect_harmless(terms, target, plan.value)
+
+    var desk = Desk(text)
+    desk.rename(plan.value)
+    desk.apply(:change(:undo))
+    expect desk.draft.text == text
+  }
 }
