@@ -1,5 +1,6 @@
 // Edits a draft of about 300 pages in the built program, PROGRAM, on a terminal of its own. Its
-// 1,000 definitions are all circular, so a change to any of them reaches every clause.
+// 1,000 definitions are all circular, so a change to any of them reaches every clause. It then
+// renames a term with 4,000 uses in another.
 import exec
 import io
 import net
@@ -48,8 +49,8 @@ fn press(terminal: net.Conn, edit screen: tui.Pane, keys: Str, text: Str) {
   Console.print("{text}: {(Clock.monotonic() - start).ms()} ms")
 }
 
-fn main() {
-  draft = large_draft()
+// Opens a draft, and once `work` is done saves it and quits. Returns what was saved.
+fn edited<E>(draft: Str, work: fn(net.Conn, edit tui.Pane) fails E) -> Text {
   io.save("large.txt", draft)
 
   program = settings.program("PROGRAM") else panic("PROGRAM isn't set")
@@ -64,16 +65,53 @@ fn main() {
   :started(child) = exec.start("{program} large.txt", options) else panic("it didn't start")
   terminal = Exec.stream(child, :input) else panic("it has no terminal")
   var screen = tui.Pane.new(160, 40, 0)
-  press(terminal, edit screen, "", "1,000 definitions")
-  press(terminal, edit screen, "\x06net net net\r\x12", "reaches 3,000 clauses")
-  press(terminal, edit screen, "\x15".repeat(40), "nothing more to unfold")
-  press(terminal, edit screen, "\x07", "Glossary (1000)")
-  press(terminal, edit screen, "\t\x1b[1;5F That is the whole.", "That is the whole.")
+  work(terminal, edit screen)
   press(terminal, edit screen, "\x13", "Saved")
   terminal.add("\x11".bytes)
 
   // Read to the end, since it can't end while the terminal's buffer is full.
   while tasks.limit_waits(30s, () => terminal.next()) is not none {}
   if not exec.wait_for_end(child) is :exited(0) { panic("it didn't end cleanly") }
-  if io.read_text("large.txt") != "{draft} That is the whole." { panic("it saved something else") }
+  io.read_text("large.txt")
+}
+
+fn partners_draft(article: Str, name: Str, date: Str) -> Text {
+  var text = "1. “{name}” means a holder.\n\n“Closing” means the first day."
+  for number in 0..2000 {
+    text.add("\n\n{number / 20 + 2}.{number % 20 + 1} It shall pay {article} {name} by the {date},")
+    text.add(" and shall do so promptly and without any deduction or withholding,".repeat(4))
+    text.add(" unless all of the other {name}s have agreed in writing that it need not.")
+  }
+
+  text
+}
+
+fn main() {
+  draft = large_draft()
+  saved = edited(draft, (terminal, edit screen) => {
+    press(terminal, edit screen, "", "1,000 definitions")
+    press(terminal, edit screen, "\x06net net net\r\x12", "reaches 3,000 clauses")
+    press(terminal, edit screen, "\x15".repeat(40), "nothing more to unfold")
+    press(terminal, edit screen, "\x07", "Glossary (1000)")
+    press(terminal, edit screen, "\t\x1b[1;5F That is the whole.", "That is the whole.")
+  })
+
+  if saved != "{draft} That is the whole." { panic("it saved something else") }
+
+  renamed = edited(partners_draft("a", "Limited Partner", "Due Date"), (terminal, edit screen) => {
+    press(terminal, edit screen, "", "2 definitions")
+    press(terminal, edit screen, "\x06limited\r\x12", "Limited Partner reaches 2,000 clauses")
+    press(terminal, edit screen, "\x05Investor\r\r\r", "2,001 clauses will change")
+    press(terminal, edit screen, "\x1b[F", "Section 101.20")
+    press(terminal, edit screen, "\r", "Investor reaches 2,000 clauses")
+    press(terminal, edit screen, "\x1a", "Limited Partner reaches")
+    press(terminal, edit screen, "\x19", "Investor reaches")
+    press(terminal, edit screen, "\x10\x05Closing\r", "2,000 clauses will change")
+    press(terminal, edit screen, "\r", "0 problems")
+    press(terminal, edit screen, "\t\x1b[1;5F That is the whole.", "That is the whole.")
+  })
+
+  if renamed != "{partners_draft("an", "Investor", "Closing")} That is the whole." {
+    panic("it renamed something else")
+  }
 }
