@@ -62,16 +62,29 @@ pub fn App.find(edit self, query: Str) {
 }
 
 pub fn App.begin_rename(edit self) {
+  claim identical(@desk, old @desk) and identical(@file, old @file)
+
   target = @desk.target() catch refusal { return @say(refusal.message) }
   @ask(:rename(Renaming(target)))
 }
 
 pub fn App.answer_rename(edit self) {
+  claim identical(@desk, old @desk) and identical(@file, old @file)
+
   if edit @dialog is some(:rename(renaming)) { renaming.answer(@answer, @desk.terms.value) }
   @answer.clear()
 }
 
 pub fn App.apply_rename(edit self) {
+  // The draft becomes the text that was previewed, and nothing is saved.
+  claim if (old @dialog) is some(:rename(shown)) and shown.stage is :preview(previewed) {
+    @desk.draft.text == previewed.rewrite.after
+  } else {
+    identical(@desk, old @desk)
+  }
+
+  claim never uses files
+
   some(:rename(renaming)) = @dialog else return
   :preview(plan) = renaming.stage else return
   @desk.rename(plan.value)

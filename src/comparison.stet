@@ -8,9 +8,31 @@ import ./span { Span }
 // Why a rename is refused, in words for counsel.
 pub data Objection { reason: Text }
 
+// Whether each of some old uses begins within a use of the same definition in the new draft.
+pub spec fn are_kept(kept: [Use], rewrite: Rewrite, after: Analysis) -> Bool {
+  every use in kept {
+    any found in after.uses {
+      found.definition == use.definition and found.span.has(rewrite.offset(use.span.start))
+    }
+  }
+}
+
+// Whether a use in the new draft has no words but those of an old one.
+pub spec fn is_old(use: Use, kept: [Use], rewrite: Rewrite) -> Bool {
+  any earlier in kept {
+    use.span.start == rewrite.offset(earlier.span.start)
+      and use.span.end <= rewrite.offset(earlier.span.end)
+  }
+}
+
 // Fails unless the draft keeps its sections and definitions, and each of the `kept` uses is still
 // one of the same definition. Returns the uses in the new draft that go beyond those.
 pub fn new_uses(kept: [Use], before: Analysis, rewrite: Rewrite, after: Analysis) -> List<Use> {
+  claim if succeeds { are_kept(kept, rewrite, after) }
+  claim if succeeds {
+    every use in after.uses { result.has(use) or is_old(use, kept, rewrite) }
+  }
+
   check_sections(before, rewrite, after)
   check_definitions(before, rewrite, after)
 

@@ -135,6 +135,9 @@ pub fn Desk.target(self) -> Target {
 }
 
 pub fn Desk.rename(edit self, plan: Plan) {
+  claim @draft.text == plan.rewrite.after
+  claim @draft.last_rename() is some(last) and last.before == old @draft.text
+
   @change((edit draft) => draft.rename(plan.rewrite))
   @page.follow(@draft)
 }

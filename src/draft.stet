@@ -45,6 +45,11 @@ pub fn Splice.moved(self, span: Span) -> Span {
   }
 }
 
+// The rename that an undo would take back, if that's the latest step.
+pub spec fn Draft.last_rename(self) -> Rewrite? {
+  if @past.last() is some(:rename(rewrite, _)) { rewrite.value } else { none }
+}
+
 pub fn Draft.new(take text: Text) -> Draft { Draft { text } }
 
 // The caret never splits what a reader sees as one character.
@@ -63,6 +68,9 @@ pub fn Draft.previous_offset(self) -> Size {
 pub fn Draft.next_offset(self) -> Size { @caret + unicode.first_graphemes(@text[@caret..], 1).size }
 
 pub fn Draft.apply(edit self, action: Edit) -> Splice {
+  // An undo straight after a rename gives back exactly the text before it.
+  claim if action is :undo and (old self).last_rename() is some(rewrite) { @text == rewrite.before }
+
   match action {
     :insert(typed) => @replace(@caret, @caret, @with_own_line_endings(typed))
     :new_line => @replace(@caret, @caret, @with_own_line_endings("\n"))
@@ -85,6 +93,7 @@ pub fn Draft.insert_at(edit self, offset: Size, addition: Str) -> Splice {
 // Leaves the caret with the words that it was at.
 pub fn Draft.rename(edit self, rewrite: Frozen<Rewrite>) -> Splice {
   require rewrite.before == @text
+  claim @text == rewrite.after and @last_rename() is some(last) and last.before == old @text
 
   @past.push(:rename(rewrite, @caret))
   @undone.clear()

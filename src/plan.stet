@@ -17,8 +17,26 @@ pub type Plan {
   pub readonly changes: List<Passage>,
   pub readonly warnings: List<Passage>,
 }
+  // No words change that the preview doesn't point out.
+  claim every move in @rewrite.moves { is_marked(move.to, @changes) }
+
+spec fn is_marked(words: Span, passages: [Passage]) -> Bool {
+  any passage in passages { passage.marks.has(words) }
+}
+
+// Every use keeps its definition, and nothing else becomes a use without a warning.
+spec fn Plan.keeps_meaning(self, before: Analysis, after: Analysis) -> Bool {
+  comparison.are_kept(before.uses, @rewrite.value, after) and every use in after.uses {
+    comparison.is_old(use, before.uses, @rewrite.value) or is_marked(use.span, @warnings)
+  }
+}
 
 pub fn Plan.new(target: Target, answers: Answers, terms: Analysis) -> Plan {
+  claim if succeeds { result.rewrite.before == terms.text }
+  claim if succeeds and not target.is_missing() {
+    result.keeps_meaning(terms, Analysis(result.rewrite.after))
+  }
+
   rewrite = Rewrite(terms.text, respelling.replacements(target, answers, terms))
   after = Analysis(rewrite.after)
   kept = if target.is_missing() {
@@ -73,6 +91,8 @@ fn uses_once_corrected(
 
 // Groups some marks, which are in order, by their clauses.
 fn passages(marks: [Span], terms: Analysis) -> List<Passage> {
+  claim every mark in marks { is_marked(mark, result) }
+
   var found = List<Passage>()
   for mark in marks {
     number = terms.clause_at(mark.start)

@@ -6,6 +6,7 @@ import ./forms
 import ./plan { Plan }
 import ./plurals
 import ./respelling { Answers }
+import ./span { Span }
 import ./target { Target }
 import ./tokens
 
@@ -131,7 +132,7 @@ fn check_is_new_term(name: Str, target: Target) {
 // Fails if a definition that's to be given this form has the scope of one that has it already,
 // even as the plural beside its name.
 fn check_is_free(form: Str, is_plural: Bool, target: Target, terms: Analysis) {
-  names = List.filled_by(
+  names: List<(Span, Size)> = List.filled_by(
     terms.definitions.size,
     number => (terms.definitions[number].name_span, number),
   ) + terms.repeats.map(repeat => (repeat.span, repeat.definition))
