@@ -132,6 +132,7 @@ There are none.
 - A use outside the term's section isn't governed by it, so it stays. Nor is it a missing phrase.
 - The new name is taken to be in the same number as the old one. It may be its other form too, if it
   already reads as that number, as "Series" does for a plural.
+- A name isn't free if another definition for the same scope has it, even as the plural beside its own.
 - A possessive ending stays exactly as it's written. So does the full stop of a name such as "U.S."
   that ends a sentence.
 - A capital "A" before a name that was put in capitals becomes "AN", and otherwise "An".

@@ -3,7 +3,7 @@
 A terminal editor for legal drafts in plain text. As you type, it recognizes capitalized terms, their
 plurals and their definitions, including those limited to one section or item. It unfolds any term in place,
 lists every clause that a change to a definition would reach, and keeps a glossary and a list of
-missing, unused and circular terms.
+missing, unused and circular terms. It renames a term throughout the draft, without spoiling others.
 
     3.1 The Fund shall pay the Management Fee ⟦1.5% a year of the Net Asset Value ⟦the Asset Value
     less the Liabilities, on the latest Valuation Date⟧⟧ to the General Partner
@@ -20,6 +20,7 @@ missing, unused and circular terms.
 | Ctrl-U, Ctrl-B | Unfolds the term at the caret one more level, or folds one back. Esc folds them all |
 | Ctrl-D | Goes to the term's definition |
 | Ctrl-R | Lists the clauses reached by the term at the caret, or by the definition that it's in |
+| Ctrl-E | Renames that definition, or the one chosen in the glossary. On a missing term, corrects it to a defined one |
 | Ctrl-G, Ctrl-P | Shows the glossary, or the problems. Enter goes to an entry, and Esc closes the list |
 | Ctrl-T | Switches between the draft and the list, which keeps up as you edit |
 | Ctrl-N | Marks a missing term as a name, by listing it in a `[Names: …]` note in the draft |
@@ -51,6 +52,25 @@ parent's marker or the caption of either. Any other marker is just text.
 
 Each key reads the whole draft again, which takes about 50 ms at 300 pages.
 
+## Renaming
+Ctrl-E asks for the new name. If the draft needs them, it also asks for the plural or singular, and
+for "a" or "an", and Enter accepts what it offers. A preview then shows each clause that will change.
+Enter applies it all, as one step to undo, and Esc or Ctrl-C cancels at any point. Nothing is saved.
+
+It changes the name in the definition, a plural beside it, its mention of itself, its index entries
+and every use that it governs, in headings too. Definitions that borrow its meaning change with it.
+Each place keeps its number, its possessive ending and any capitals that it was put in, and one
+that's split over two lines is joined. Longer terms, other definitions of the name, words in lower
+case and proper names all stay. So do words that already spell the new name, which become uses, and
+which the preview warns of first.
+
+It refuses a name that's empty, unchanged or wouldn't be read as a term, and a form that wouldn't be
+read as its other number. It also refuses a rename that would define a term twice, give any use
+another definition or none, or change the draft's sections or what it defines.
+
+On a missing phrase, in the draft or in the problems, Ctrl-E asks which defined term was meant, and
+writes that wherever the phrase is missing. The term has to hold at each of those places.
+
 ## Limits
 It goes by the conventions of English drafting, which NOTES.md lists, so an unusual wording may not
 be recognized. Where a draft can't settle the answer there's one simple rule, which can be wrong
@@ -80,6 +100,9 @@ with no warning:
   Section 3 limits its meaning, a use elsewhere is a problem, and isn't in its reach.
 - **A short numbered line in capitals,** such as "2.2 The Fee." or "2. IT SHALL PAY NO FEE.", is taken
   for a caption, so a term that's only there is called unused.
+- **A capital "A"** before a renamed term is taken for an article only at the start of a sentence,
+  which includes a caption, an item and the words after a colon. So "Class A" is safe, but "IF A
+  PARTNER" keeps its "A" whatever the new name, and the label in "A Shares vote." can become "An".
 - **Quit doesn't look at the file again.** If the file was deleted or replaced while the draft was
   unchanged, the editor's copy is let go unasked.
 
@@ -109,8 +132,14 @@ cover calls that finish, and don't rule out a crash.
   outside its term's section, apart from in a heading. Spotting those is only tested.
 - **Nothing stale.** An open reach, the list of problems and their count are those of the present
   text.
-- **Reading.** Of the desk's commands, only an edit or marking a name changes the text. Unfolding and
-  folding don't move the caret or add to the undo history either.
+- **Reading.** Of the desk's commands, only an edit, marking a name or applying a rename changes the
+  text. Unfolding and folding don't move the caret or add to the undo history either.
+- **Renaming.** A definition's rename is only previewed if each use then begins within a use of the
+  definition with the same position in the draft's list, and any other use is among the warnings.
+  That's checked on every rename, by reading the new text. Outside the words that the preview is
+  given to point out, every byte stays, and applying it gives exactly the previewed text. Asking and
+  answering, and so a refusal, leave the desk as it was. The draft's next undo gives back exactly
+  the text before. Working out where a use has moved to is only tested.
 - **Saving.** Save and Save as pass the draft's exact text to a library, to be written only if the
   file holds what it last did, or is still absent. It counts as saved only if that succeeds. Quit
   and Open go ahead unasked only when the draft is as it was last read or saved. Answering
@@ -125,6 +154,10 @@ in brackets, with a list or with later paragraphs ends, and for which meaning a 
 numbered list is compared with the same list in bullets. A table of contents, and where a
 paragraph's lines end, are tested not to change the sections.
 
+Which words a rename changes, what it writes there, and that it isn't refused without cause are only
+tested, on examples and against a plain model. So are its checks of the sections and definitions, its
+care for other uses when it corrects a missing phrase, and cancelling it.
+
 That an open reach stays with the same definition through edits is only tested. So are the glossary,
 the wording of the lists and of an unfolding, undo, the keys, the dialogs and the screen, and so
 that no other key ends the program. So is the library's writing of the file, byte for byte, and with
@@ -138,6 +171,7 @@ a full disk, a power cut, a signal and two editors at once.
 | forms, phrases, names_note, lexicon, precedence, missing | Find its uses and its missing terms |
 | links, analysis | Put those together, with the chains between definitions |
 | glossary, problems, reach, entry, report, unfolding, marks | Say what counsel is shown |
+| target, plurals, respelling, rewrite, comparison, plan, renaming | Work out a rename, and check it |
 | draft, rows, page, reading, subject, listing, pane, desk | Hold the editor's state |
-| keys, view, page_view, pane_view, dialogs, styles | Read the keys and draw the screen |
+| keys, view, page_view, pane_view, dialogs, rename_view, styles | Read the keys and draw the screen |
 | storage, app, main | Open and save |
