@@ -1,7 +1,13 @@
 # Notes
 
 ## Open questions
-There are none.
+- **May a circle be accepted?** The ticket for Ctrl-K leaves out any problem whose heading is in the
+  note, but doesn't name rule 3, so that stands: a circle stays on the list. Its heading has only its
+  first term, so one entry would also hide any later circle from that term. The glossary shows each
+  chain too. If that's enough for rule 3, circles could be accepted like the rest.
+- **Which line ending does a file with none have?** That ticket's case 6 has CRLF endings, but one
+  paragraph and no last ending. It's taken to have a CRLF somewhere, as a wrapped paragraph does. A
+  file with no line ending at all gets LF, as it does from Enter and Ctrl-N.
 
 ## Rules that must always hold
 1. The longest matching term wins.
@@ -19,6 +25,8 @@ There are none.
    nothing else becomes a use unless the preview warned me.
 10. In a rename, only the words that the preview showed change. Every other byte stays.
 11. A refusal or a cancel changes nothing, and one undo gives back exactly the draft that I had.
+12. A problem that I haven't accepted is always listed, and the number accepted is the number left out.
+13. Accepting changes nothing in my draft but the note, and no meaning, use or reach.
 
 ## Other rules
 ### Clauses and sections
@@ -147,6 +155,19 @@ There are none.
   answer has there.
 - If a missing phrase is only written in one number, that's guessed from its ending. She's asked for
   the term's other form if the two seem to differ, and may then give the term as it is.
+
+### Accepting
+- An `[Accepted: …]` note begins a clause, and ends at its closing bracket, wherever its lines break,
+  or at a blank line. Brackets may be paired inside it, as in “Tranche [A] Loan”. It defines nothing,
+  and no meaning or item runs on to take it in.
+- A heading's capitals, apostrophes and hyphens have to be the same in the note. Spacing doesn't
+  matter, unless it joins or divides a word.
+- Ctrl-K extends the last note that's closed. If that would change a meaning, as when the note is in
+  the middle of one, it begins another at the end of the draft.
+- Ctrl-K refuses a circle, and an entry for one does nothing. It also refuses a heading that wouldn't
+  be read back as one entry, such as one with a semicolon, and a note that would change how the
+  draft reads.
+- A rename leaves the note alone, so an accepted problem comes back under its new heading.
 
 ### Files
 - A draft is UTF-8 text, and keeps its line endings. A name that's typed in the editor has to be
