@@ -1,4 +1,5 @@
 // What a draft says about its terms. It's worked out afresh from the text after each edit.
+import ./accepted_note
 import ./clauses { Clause }
 import ./definitions { Definition }
 import ./forms
@@ -94,7 +95,10 @@ pub fn Analysis.new(text: Str) -> Analysis {
   claim result.text == text
 
   words = tokens.split(text)
+
+  // A note of accepted problems is set aside, so that no meaning or item runs on into it.
   parts = clauses.split(words)
+    .filter(clause => not accepted_note.is_note(words[clause.tokens.start..clause.tokens.end]))
   sections = Outline(words, parts, text.size)
   written = definitions.find(words, parts, sections)
   is_name = mark_names(words, written)

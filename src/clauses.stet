@@ -1,4 +1,5 @@
 // Divides a draft into clauses. A paragraph may be on one long line, or wrapped over several.
+import ./accepted_note
 import ./contents
 import ./headings { Number, follows_pause }
 import ./markers { Ordinal }
@@ -82,8 +83,8 @@ fn clause_from(
   }
 
   after_caption = caption_end(words, opening, after_opening)
-  is_note = names_note.is_note(words[start..])
-  var end = start + 1, is_wrapped = false
+  is_note = names_note.is_note(words[start..]) or accepted_note.is_note(words[start..])
+  var end = start + (accepted_note.closed_size(words[start..]) else 1), is_wrapped = false
   while end < words.size {
     // A note isn't read for terms, so it mustn't take in what's written after it.
     if is_note and words[end - 1].text == "]" { break }

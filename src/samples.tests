@@ -9,6 +9,7 @@ const pieces: List<Text> = [
   "RESOLVED ", "\n“Fund” means ", "\n“Fee” means ", "“Fund Fee” means ", " means ", "(the “Fee”)",
   " has the meaning ", "In this Section, ", "for purposes of ", "\n\n[Names: ", "\n1.1A ",
   "\nArticle One", "\nExhibit A-1", ":\n1. cash;", "\n1. Definitions\n", "\n“control” means ",
+  "\n\n[Accepted: ", "\n[Accepted: ", "Unused: Fee", "Missing: Fund]",
 ]
 
 pub fn draft_of(choices: [u8]) -> Text {

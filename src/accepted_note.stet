@@ -1,0 +1,24 @@
+// A drafting note lists the headings of the problems that counsel has accepted:
+//
+//     [Accepted: Unused: Reserve; Missing: Prime Rate]
+//
+// It's kept in the draft, as the note of names is.
+import ./tokens { Token, after_phrase }
+
+pub fn is_note(words: [Token]) -> Bool { after_phrase(words, 0, ["[ accepted :"]) is not none }
+
+// How many of these words are a note, if they begin with one that's closed in its paragraph. A
+// heading may have brackets of its own, or be wrapped before what looks like a section's number.
+pub fn closed_size(words: [Token]) -> Size? {
+  if not is_note(words) { return none }
+
+  var depth = 0
+  for at, word in words {
+    if at > 0 and word.gap is :blank_line { break }
+    if word.text == "[" { depth += 1 }
+    if word.text == "]" { depth -= 1 }
+    if depth == 0 { return at + 1 }
+  }
+
+  none
+}
