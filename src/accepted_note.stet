@@ -3,6 +3,7 @@
 //     [Accepted: Unused: Reserve; Missing: Prime Rate]
 //
 // It's kept in the draft, as the note of names is.
+import ./clauses { Clause }
 import ./tokens { Token, after_phrase }
 
 pub fn is_note(words: [Token]) -> Bool { after_phrase(words, 0, ["[ accepted :"]) is not none }
@@ -22,3 +23,20 @@ pub fn closed_size(words: [Token]) -> Size? {
 
   none
 }
+
+// The keys of the entries in a draft's notes.
+pub fn listed(words: [Token], notes: [Clause]) -> Set<Text> {
+  var keys = Set<Text>()
+  for clause in notes {
+    note = words[clause.tokens.start..clause.tokens.end]
+    end = if closed_size(note) is none { note.size } else { note.size - 1 }
+    for entry in note[3..end].split_where(word => word.text == ";") { keys.add(key(entry)) }
+  }
+
+  keys
+}
+
+// Unlike a term's key, this keeps every difference but those of spacing.
+fn key(entry: [Token]) -> Text { entry.map(word => word.text).join(" ") }
+
+pub fn heading_key(heading: Str) -> Text { key(tokens.split(heading)) }

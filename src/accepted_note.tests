@@ -1,4 +1,6 @@
 import ./analysis { Analysis }
+import ./problems { Agenda }
+import ./report
 import ./shown
 
 fn meanings(text: Str) -> List<Text> {
@@ -42,3 +44,67 @@ test "no meaning runs on into a note" {
 
 // It isn't a note in the middle of a clause.
 expect Analysis("“Fee” means one.\n\nIt is [Accepted: Unused: Fee]").uses.size == 1
+expect Analysis("[{each("\n\nAccepted", "Accepted\n\n")}: Unused: Fee]").accepted.is_empty()
+
+// The count in the list's title, and then each heading.
+fn agenda(text: Str) -> List<Text> {
+  terms = Analysis(text)
+  found = Agenda(terms)
+  [found.tally()] + found.listed.map(problem => problem.entry(terms).title)
+}
+
+test "the report leaves out an accepted problem, but not another of the same term" {
+  text = """
+    1. "Fee" means ten dollars.
+    2. "Reserve" means one dollar.
+    3. It pays the Fee.
+    4. "Reserve" means two dollars.
+    [Accepted: Unused: Reserve]
+    """
+  expect report.of(text).cut_text("PROBLEMS").1 == """
+     (1, and 1 accepted)
+
+    Defined twice: Reserve
+        Defined in Section 4, and first in Section 2, which governs.
+
+    """
+}
+
+test "a heading may be spaced and wrapped in any way, and be in any of the notes" {
+  note = each(
+    "[Accepted:Missing:Manager's Fee-Cap Sum]",
+    "[ Accepted :\r\n  Missing : Manager's\tFee-\r\nCap\u{a0}Sum\r\n]",
+    "[Accepted: ; Unused: Bonus;\nMissing: Manager's Fee-Cap Sum;]",
+    "[Accepted: Missing: Manager's Fee-Cap Sum",
+    "[Accepted: Missing: Manager's Fee-Cap Sum] [Accepted:]",
+  )
+  expect agenda("1. “Manager's Fee-Cap Sum” has the meaning given in Section 2.\n\n{note}")
+    == ["0, and 1 accepted"]
+}
+
+test "an entry that differs in any other way does nothing" {
+  entry = each(
+    "Missing: Manager’s Fee-Cap",
+    "Missing: Manager's Fee\u{2011}Cap",
+    "Missing: Manager's Fee-Caps",
+    "Missing: Manager's Fee-Ca p",
+    "Missing: Manager's Fee-Cap.",
+    "Missing: Manager's Fee",
+    "missing: Manager's Fee-Cap",
+    "Unused: Manager's Fee-Cap",
+    "Manager's Fee-Cap",
+    "",
+  )
+  expect agenda("1. “Manager's Fee-Cap” has the meaning given in Section 2.\n\n[Accepted: {entry}]")
+    == ["1", "Missing: Manager's Fee-Cap"]
+}
+
+test "problems with the same heading are each counted" {
+  expect agenda(
+    "{"“Fee” means one.\n".repeat(3)}[Accepted: Defined twice: Fee; Defined twice: Fee]"
+  ) == ["1, and 2 accepted", "Unused: Fee"]
+}
+
+test "a circle stays on the list, and isn't counted as accepted" {
+  expect agenda("“Fee” means a Fee.\n[Accepted: Circular: Fee]") == ["1", "Circular: Fee"]
+}

@@ -33,6 +33,8 @@ pub type Analysis {
   pub readonly missing: List<Missing>,
   pub readonly links: Links,
   pub readonly circles: List<List<Size>>,
+  // The keys of the headings in the notes of accepted problems.
+  pub readonly accepted: Set<Text>,
   // The undefined phrases that were sighted, and the keys of the names in the note.
   sightings: ProofOnly<List<Sighting>>,
   listed: ProofOnly<Set<Text>>,
@@ -97,8 +99,10 @@ pub fn Analysis.new(text: Str) -> Analysis {
   words = tokens.split(text)
 
   // A note of accepted problems is set aside, so that no meaning or item runs on into it.
-  parts = clauses.split(words)
-    .filter(clause => not accepted_note.is_note(words[clause.tokens.start..clause.tokens.end]))
+  var parts = clauses.split(words)
+  notes = parts.filter(clause => is_accepted_note(clause, words))
+  parts.retain(clause => not is_accepted_note(clause, words))
+
   sections = Outline(words, parts, text.size)
   written = definitions.find(words, parts, sections)
   is_name = mark_names(words, written)
@@ -133,9 +137,14 @@ pub fn Analysis.new(text: Str) -> Analysis {
     missing: missing.gather(found.sightings, listed),
     circles: links.circles(),
     links,
+    accepted: accepted_note.listed(words, notes),
     sightings: proof_only(found.sightings),
     listed: proof_only(listed),
   }
+}
+
+fn is_accepted_note(clause: Clause, words: [Token]) -> Bool {
+  accepted_note.is_note(words[clause.tokens.start..clause.tokens.end])
 }
 
 // `is_known` starts with the words that name a term in its definition.

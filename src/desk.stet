@@ -8,7 +8,7 @@ import ./names_note
 import ./page { Extent, Motion, Page }
 import ./pane { Pane }
 import ./plan { Plan }
-import ./problems
+import ./problems { Agenda }
 import ./reading { Reading }
 import ./subject { Subject }
 import ./target { Target }
@@ -26,7 +26,7 @@ pub type Desk {
   // What's shown about the terms is never left over from an earlier text.
   claim @terms.text == @draft.text
   claim if @pane is some(pane) { pane.listing.is_of(pane.topic, @terms.value) }
-  claim @problem_count == problems.find(@terms.value).size
+  claim @problem_count == Agenda(@terms.value).listed.size
 
 pub type Command =
   | change(Edit)
@@ -54,7 +54,7 @@ pub table Refusal | message: Str {
 
 pub fn Desk.new(take text: Text) -> Desk {
   terms = Analysis(text)
-  Desk { draft: Draft(text), problem_count: problems.find(terms).size, terms: Frozen.of(terms) }
+  Desk { draft: Draft(text), problem_count: Agenda(terms).listed.size, terms: Frozen.of(terms) }
 }
 
 pub fn Desk.apply(edit self, command: Command) {
@@ -145,7 +145,7 @@ pub fn Desk.rename(edit self, plan: Plan) {
 fn Desk.change(edit self, action: fn(edit Draft) -> Splice) {
   splice = action(edit @draft)
   @terms = Frozen.of(Analysis(@draft.text))
-  @problem_count = problems.find(@terms.value).size
+  @problem_count = Agenda(@terms.value).listed.size
   if edit @pane is some(pane) { pane.refresh(splice, @terms.value) }
   if splice.rename is some(rewrite) { @page.top = rewrite.offset(@page.top) }
   @page.goal_column = none

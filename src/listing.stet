@@ -4,20 +4,20 @@ import text_search
 import ./analysis { Analysis }
 import ./entry { Entry }
 import ./glossary { Headword }
-import ./problems { Problem }
+import ./problems { Agenda }
 import ./reach { Reach }
 import ./subject { Subject }
 
 pub type Topic = glossary | problems | reach(Subject)
 
 // `lost` is the reach of a definition that has since been removed.
-pub type Listing = glossary(List<Headword>) | problems(List<Problem>) | reach(Reach) | lost
+pub type Listing = glossary(List<Headword>) | problems(Agenda) | reach(Reach) | lost
 
 // Whether this is the list that a topic asks for, in this draft.
 pub spec fn Listing.is_of(self, topic: Topic, terms: Analysis) -> Bool {
   match topic {
     :glossary => self is :glossary(_)
-    :problems => self is :problems(found) and problems.are_all(found, terms)
+    :problems => self is :problems(agenda) and agenda.is_of(terms)
     :reach(subject) => if subject.definition is some(number) {
       self is :reach(found) and found.is_of(number, terms)
     } else {
@@ -31,7 +31,7 @@ pub fn Listing.new(topic: Topic, terms: Analysis) -> Listing {
 
   match topic {
     :glossary => :glossary(glossary.headwords(terms))
-    :problems => :problems(problems.find(terms))
+    :problems => :problems(Agenda(terms))
     :reach(subject) => :reach(reach.find(terms, subject.definition else return :lost))
   }
 }
@@ -39,7 +39,7 @@ pub fn Listing.new(topic: Topic, terms: Analysis) -> Listing {
 pub fn Listing.size(self) -> Size {
   match self {
     :glossary(headwords) => headwords.size
-    :problems(found) => found.size
+    :problems(agenda) => agenda.listed.size
     :reach(found) => found.contacts.size
     :lost => 0
   }
@@ -48,7 +48,7 @@ pub fn Listing.size(self) -> Size {
 pub fn Listing.entry(self, at: Size, terms: Analysis) -> Entry {
   match self {
     :glossary(headwords) => headwords[at].entry(terms)
-    :problems(found) => found[at].entry(terms)
+    :problems(agenda) => agenda.listed[at].entry(terms)
     :reach(found) => found.entry(at, terms)
     :lost => panic("an empty list has no entries")
   }

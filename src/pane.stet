@@ -54,8 +54,8 @@ pub fn Pane.selected_definition(self) -> Size? {
 }
 
 pub fn Pane.selected_missing(self) -> Missing? {
-  :problems(found) = @listing.value else return none
-  if found.get(@selected) is some(:missing(phrase)) { phrase } else { none }
+  :problems(agenda) = @listing.value else return none
+  if agenda.listed.get(@selected) is some(:missing(phrase)) { phrase } else { none }
 }
 
 pub fn Pane.resize(edit self, columns: Extent, height: Extent, terms: Analysis) {

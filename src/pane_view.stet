@@ -23,9 +23,10 @@ pub fn show(edit desk: Desk, width: ui.Length, height: ui.Length) {
 
 fn heading(shown: Pane) -> Text {
   count = shown.listing.size()
+  tally = if shown.listing.value is :problems(agenda) { agenda.tally() } else { "{count}" }
   match shown.topic {
-    :glossary => "Glossary ({count})"
-    :problems => "Problems ({count})"
+    :glossary => "Glossary ({tally})"
+    :problems => "Problems ({tally})"
     :reach(subject) => "{subject.title} reaches {count.with_noun("clause", "clauses")}"
   }
 }

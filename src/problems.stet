@@ -1,4 +1,5 @@
 // The list of things that counsel has to settle.
+import ./accepted_note
 import ./analysis { Analysis, Use }
 import ./definitions { Definition }
 import ./entry { Entry }
@@ -115,6 +116,73 @@ fn faulty(terms: Analysis) -> List<Problem> {
 
   problems
 }
+
+// The problems that are still to be settled, and those that are left out of the list.
+pub data Agenda { listed: List<Problem>, accepted: List<Problem> }
+
+// Every problem is in one of the two lists. It's only left out if its heading is in a note, and a
+// circle never is.
+pub spec fn Agenda.is_of(self, terms: Analysis) -> Bool {
+  are_all(@listed + @accepted, terms)
+    and (every circle in terms.circles { @listed.has(:circular(circle)) })
+    and (every problem in @accepted { terms.accepted.has(problem.key(terms)) })
+    and every problem in @listed {
+      problem is :circular(_) or not terms.accepted.has(problem.key(terms))
+    }
+}
+
+pub fn Agenda.new(terms: Analysis) -> Agenda {
+  claim result.is_of(terms)
+
+  // The number accepted is the number left out.
+  claim result.accepted.size == find(terms).size - result.listed.size
+
+  all = find(terms)
+  var agenda = Agenda { listed: [], accepted: [] }
+  for done, problem in all {
+    invariant every earlier in all[..done] {
+      agenda.listed.has(earlier) or agenda.accepted.has(earlier)
+    }
+
+    invariant every each in agenda.listed + agenda.accepted { all.has(each) }
+
+    if problem.is_accepted(terms) {
+      agenda.accepted.push(problem)
+    } else {
+      agenda.listed.push(problem)
+    }
+  }
+
+  proof order_is_ignored(all, agenda.listed + agenda.accepted, terms)
+  agenda
+}
+
+proof fn order_is_ignored(all: [Problem], reordered: [Problem], terms: Analysis) {
+  require are_all(all, terms)
+  require every problem in all { reordered.has(problem) }
+  require every problem in reordered { all.has(problem) }
+  claim are_all(reordered, terms)
+}
+
+// The count in the list's title.
+pub fn Agenda.tally(self) -> Text {
+  if @accepted.is_empty() {
+    "{@listed.size}"
+  } else {
+    "{@listed.size}, and {@accepted.size} accepted"
+  }
+}
+
+// Every circular definition has to be shown with its chain.
+pub fn Problem.can_be_accepted(self) -> Bool { self is not :circular(_) }
+
+// Most drafts have no note, and then no heading needs to be written out.
+fn Problem.is_accepted(self, terms: Analysis) -> Bool {
+  @can_be_accepted() and not terms.accepted.is_empty() and terms.accepted.has(@key(terms))
+}
+
+// Its heading, as a note is searched for it.
+pub fn Problem.key(self, terms: Analysis) -> Text { accepted_note.heading_key(@entry(terms).title) }
 
 pub fn Problem.entry(self, terms: Analysis) -> Entry {
   match self {

@@ -147,3 +147,12 @@ test "any draft can be edited at any size" (pieces: List<u8>, choices: List<(u8,
 test "the title bar is one unbroken bar" {
   expect frame_after(fees, "").runs()[0].all(run => run.style == styles.bar)
 }
+
+test "an entry that's typed in the note leaves its problem out, until it's deleted" {
+  text = "{fees} at Cost.\n\n[Accepted: Missing: Cos"
+  accepted = wide_after(text, "{problems}\t{draft_end}t]")
+  expect accepted.contains("Problems (0, and 1 accepted)") and accepted.contains("0 problems")
+
+  restored = wide_after(text, "{problems}\t{draft_end}t]\x7f\x7f")
+  expect restored.contains("Problems (1)") and restored.contains("1 problem")
+}
