@@ -4,6 +4,7 @@
 //
 // It's kept in the draft, as the note of names is.
 import ./clauses { Clause }
+import ./span { Span }
 import ./tokens { Token, after_phrase }
 
 pub fn is_note(words: [Token]) -> Bool { after_phrase(words, 0, ["[ accepted :"]) is not none }
@@ -34,6 +35,10 @@ pub fn listed(words: [Token], notes: [Clause]) -> Set<Text> {
   }
 
   keys
+}
+
+pub fn last_closed(words: [Token], notes: [Clause]) -> Span? {
+  notes.last_where(note => closed_size(words[note.tokens.start..note.tokens.end]) is not none)?.span
 }
 
 // Unlike a term's key, this keeps every difference but those of spacing.

@@ -33,8 +33,9 @@ pub type Analysis {
   pub readonly missing: List<Missing>,
   pub readonly links: Links,
   pub readonly circles: List<List<Size>>,
-  // The keys of the headings in the notes of accepted problems.
+  // The keys of the headings in the notes of accepted problems, and the note to add the next to.
   pub readonly accepted: Set<Text>,
+  pub readonly accepted_note: Span?,
   // The undefined phrases that were sighted, and the keys of the names in the note.
   sightings: ProofOnly<List<Sighting>>,
   listed: ProofOnly<Set<Text>>,
@@ -138,6 +139,7 @@ pub fn Analysis.new(text: Str) -> Analysis {
     circles: links.circles(),
     links,
     accepted: accepted_note.listed(words, notes),
+    accepted_note: accepted_note.last_closed(words, notes),
     sightings: proof_only(found.sightings),
     listed: proof_only(listed),
   }

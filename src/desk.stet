@@ -5,6 +5,7 @@ import ./draft { Draft, Edit, Splice }
 import ./listing { Topic }
 import ./missing { Missing }
 import ./names_note
+import ./notes
 import ./page { Extent, Motion, Page }
 import ./pane { Pane }
 import ./plan { Plan }
@@ -31,6 +32,7 @@ pub type Desk {
 pub type Command =
   | change(Edit)
   | mark_as_name
+  | accept
   | move(Motion)
   | find(Text)
   | unfold
@@ -48,6 +50,8 @@ pub type Command =
 pub table Refusal | message: Str {
   no_term         | "Put the caret on a defined term first."
   no_missing_term | "Choose a missing term first, in the draft or in the list of problems."
+  no_problem      | "Choose a problem first, in the list of problems."
+  circular        | "A circle is always shown, so it can't be accepted."
   not_found       | "That isn't in the draft."
   fully_unfolded  | "There's nothing more to unfold."
 }
@@ -59,7 +63,7 @@ pub fn Desk.new(take text: Text) -> Desk {
 
 pub fn Desk.apply(edit self, command: Command) {
   // Only an edit changes the draft.
-  claim command is :change(_) | :mark_as_name or @draft.text == old @draft.text
+  claim command is :change(_) | :mark_as_name | :accept or @draft.text == old @draft.text
 
   // Unfolding doesn't even move the caret, or leave anything to undo.
   claim if command is :unfold | :fold | :close { identical(@draft, old @draft) }
@@ -84,6 +88,7 @@ pub fn Desk.apply(edit self, command: Command) {
   match command {
     :change(action) => @change((edit draft) => draft.apply(action))
     :mark_as_name => @mark_as_name()
+    :accept => @accept()
     :move(motion) => @move(motion)
     :find(query) => @find(query)
     :unfold => @unfold()
@@ -113,6 +118,20 @@ fn Desk.mark_as_name(edit self) {
   missing = @missing_at(place else fail Refusal.no_missing_term) else fail Refusal.no_missing_term
   (at, addition) = names_note.addition(@draft.text, @terms.clauses, missing.phrase.name)
   @change((edit draft) => draft.insert_at(at, addition))
+}
+
+fn Desk.accept(edit self) {
+  pane = @pane else fail Refusal.no_problem
+  if not pane.has_focus { fail Refusal.no_problem }
+
+  problem = pane.selected_problem() else fail Refusal.no_problem
+  if not problem.can_be_accepted() { fail Refusal.circular }
+
+  heading = problem.entry(@terms.value).title
+  (at, addition) = notes.addition(@draft.text, @terms.accepted_note, "Accepted", heading)
+  next = pane.position_after_accepting(@terms.value)
+  @change((edit draft) => draft.insert_at(at, addition))
+  if edit @pane is some(refreshed) { refreshed.select(next, @terms.value) }
 }
 
 fn Desk.missing_at(self, offset: Size) -> Missing? {

@@ -16,6 +16,7 @@ const key_list = """
   Ctrl-G  Glossary            Ctrl-P  Problems
   Ctrl-T  Switch between the draft and the list (Esc closes it)
   Ctrl-N  Mark a missing term as a name, which needs no definition
+  Ctrl-K  Accept the problem that's chosen in the list
   Ctrl-F  Find                Ctrl-Z  Undo       Ctrl-Y  Redo
   Ctrl-S  Save                Ctrl-W  Save as    Ctrl-O  Open
   Ctrl-Q  Quit

@@ -49,6 +49,7 @@ table bound_command(key: Key, mods: Mods) -> Command? {
   :char('u') | :ctrl         => :unfold
   :char('b') | :ctrl         => :fold
   :char('n') | :ctrl         => :mark_as_name
+  :char('k') | :ctrl         => :accept
   :char('d') | :ctrl         => :go_to_definition
   :char('g') | :ctrl         => :show_glossary
   :char('p') | :ctrl         => :show_problems

@@ -164,6 +164,46 @@ test "a draft still counts as saved after a rename is refused" with scenarios {
   })
 }
 
+const accept = "\x0b"
+const problems = "\x10"
+
+test "accepted problems are saved in the draft, and left out of its report" with scenarios {
+  scenarios.run(main, autostart: false, () => {
+    write_file("lpa.txt", samples.reserve)
+    editor = start("lpa.txt")
+    press(editor, problems + accept + accept, "Problems (0, and 2 accepted)")
+    expect screen(editor).contains("(unsaved)") and read_file("lpa.txt") == samples.reserve
+
+    press(editor, save, "Saved")
+    expect run_command("--report lpa.txt").stdout.ends_with("\nPROBLEMS (0, and 2 accepted)\n")
+  })
+}
+
+test "a note has the file's line endings, and Ctrl-K needs a chosen problem" with scenarios {
+  scenarios.run(main, autostart: false, () => {
+    before = each("1. It pays at the\r\nPrime Rate.", "\r\n1. It pays at the Prime Rate.")
+    write_file("lpa.txt", before)
+    editor = start("lpa.txt")
+    for (keys, title) in [
+      ("", "1 problem"),
+      ("\x07", "Glossary (0)"),
+      ("{problems}\t", "Problems (1)"),
+    ] {
+      press(editor, keys, title)
+      press(editor, accept, "Choose a problem")
+      expect not screen(editor).contains("(unsaved)")
+    }
+
+    press(editor, problems + accept + save, "Saved")
+    after = "{before}\r\n\r\n[Accepted: Missing: Prime Rate]\r\n"
+    expect read_file("lpa.txt") == after
+
+    press(editor, accept, "Choose a problem")
+    editor.type_text(quit)
+    expect editor.wait_for_exit(5s) == 0 and read_file("lpa.txt") == after
+  })
+}
+
 test "unfolding leaves nothing to save" with scenarios {
   scenarios.run(main, autostart: false, () => {
     write_file("lpa.txt", "“Fee” means 2%.\nIt pays a Fee")

@@ -5,6 +5,7 @@
 // It's kept in the draft, so that it's saved, shared and undone along with everything else.
 import ./clauses { Clause }
 import ./forms
+import ./notes
 import ./span { Span }
 import ./tokens { Token, after_phrase }
 
@@ -48,7 +49,5 @@ pub fn addition(text: Str, clauses: [Clause], name: Str) -> (Size, Text) {
   note = clauses.last_where(
     clause => clause.span.of(text).ends_with("]") and is_note(tokens.split(clause.span.of(text)))
   )
-  if note is some(found) { return (found.span.end - 1, "; {name}") }
-
-  (text.size, "{if text.ends_with("\n") { "\n" } else { "\n\n" }}[Names: {name}]\n")
+  notes.addition(text, note?.span, "Names", name)
 }

@@ -7,6 +7,7 @@ import ./entry { Entry }
 import ./listing { Listing, Topic }
 import ./missing { Missing }
 import ./page { Extent, Motion }
+import ./problems { Problem }
 
 pub const indent = 2
 
@@ -53,9 +54,20 @@ pub fn Pane.selected_definition(self) -> Size? {
   if @listing.value is :glossary(headwords) { headwords.get(@selected)?.definition } else { none }
 }
 
-pub fn Pane.selected_missing(self) -> Missing? {
+pub fn Pane.selected_problem(self) -> Problem? {
   :problems(agenda) = @listing.value else return none
-  if agenda.listed.get(@selected) is some(:missing(phrase)) { phrase } else { none }
+  try agenda.listed.get(@selected)
+}
+
+pub fn Pane.selected_missing(self) -> Missing? {
+  if @selected_problem() is some(:missing(phrase)) { phrase } else { none }
+}
+
+// Where the next problem will be, once those with the chosen one's heading have left the list.
+pub fn Pane.position_after_accepting(self, terms: Analysis) -> Size {
+  :problems(agenda) = @listing.value else panic("a problem is chosen")
+  key = agenda.listed[@selected].key(terms)
+  agenda.listed[..@selected].count(problem => problem.key(terms) != key)
 }
 
 pub fn Pane.resize(edit self, columns: Extent, height: Extent, terms: Analysis) {

@@ -51,6 +51,12 @@ pub const management_fee = """
   3. It may waive the Management Fee.
   """
 
+pub const reserve = """
+  1. "Fee" means ten dollars.
+  2. "Reserve" means one dollar.
+  3. It pays the Fee at the Prime Rate.
+  """
+
 pub const commitments = """
   1. "Unfunded Commitment" means the sum not yet paid.
   2. It may call a Remaining Commitment.

@@ -76,7 +76,7 @@ fn key_hints(desk: Desk) -> Str {
   if desk.pane is some(pane) and pane.has_focus {
     match pane.topic {
       :glossary => "↑↓ choose  A-Z jump  Enter go there  ^E rename  ^T draft  Esc close"
-      :problems => "↑↓ choose  Enter go there  ^N it's a name  ^E correct  ^T draft  Esc close"
+      :problems => "↑↓ choose  Enter go  ^K accept  ^N it's a name  ^E correct  ^T draft  Esc close"
       :reach(_) => "↑↓ choose  Enter go there  ^T draft  Esc close"
     }
   } else if desk.reading is not none {

@@ -98,7 +98,12 @@ test "a search goes to each match in turn, and starts again" {
 test "the help fits a standard terminal" {
   screen = frame_after("", "\x1bOP", (80, 24)).text()
   expect screen.contains("Ctrl-U") and screen.contains("Missing") and screen.contains("cancel")
-  expect screen.contains("Ctrl-E")
+  expect screen.contains("Ctrl-E") and screen.contains("Ctrl-K")
+}
+
+test "the keys for the problems fit a standard terminal" {
+  last = frame_after(fees, problems, (80, 24)).text().lines()[23]
+  expect last.contains("^K accept") and last.trim_end().ends_with("Esc close")
 }
 
 const reading_keys: List<Text> = [
@@ -120,7 +125,7 @@ const reading_keys: List<Text> = [
 ]
 
 const editing_keys: List<Text> = [
-  "\r", "\x7f", "\x1b[3~", "\x05", "\x0e", "\x1a", "\x19", "F", "“", "\t",
+  "\r", "\x7f", "\x1b[3~", "\x05", "\x0b", "\x0e", "\x1a", "\x19", "F", "“", "\t",
 ]
 
 // Draws the screen after each key, at a size that keeps changing.
