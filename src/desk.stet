@@ -1,11 +1,11 @@
 // The draft and the way that it's being looked at. There are no ports here.
 import text_search
+import ./acceptance
 import ./analysis { Analysis }
 import ./draft { Draft, Edit, Splice }
 import ./listing { Topic }
 import ./missing { Missing }
 import ./names_note
-import ./notes
 import ./page { Extent, Motion, Page }
 import ./pane { Pane }
 import ./plan { Plan }
@@ -52,6 +52,7 @@ pub table Refusal | message: Str {
   no_missing_term | "Choose a missing term first, in the draft or in the list of problems."
   no_problem      | "Choose a problem first, in the list of problems."
   circular        | "A circle is always shown, so it can't be accepted."
+  harmful_note    | "That can't be accepted, since its note would be misread or change a meaning."
   not_found       | "That isn't in the draft."
   fully_unfolded  | "There's nothing more to unfold."
 }
@@ -128,9 +129,13 @@ fn Desk.accept(edit self) {
   if not problem.can_be_accepted() { fail Refusal.circular }
 
   heading = problem.entry(@terms.value).title
-  (at, addition) = notes.addition(@draft.text, @terms.accepted_note, "Accepted", heading)
+  accepted = acceptance.of(heading, @draft, @terms.value) else fail Refusal.harmful_note
   next = pane.position_after_accepting(@terms.value)
-  @change((edit draft) => draft.insert_at(at, addition))
+  @change((edit draft) => {
+    draft = accepted.draft
+    accepted.splice
+  })
+
   if edit @pane is some(refreshed) { refreshed.select(next, @terms.value) }
 }
 

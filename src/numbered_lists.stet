@@ -1,4 +1,5 @@
 // Tells the "1." and "2." of a list from those of sections, by the punctuation around them.
+import ./accepted_note
 import ./headings
 import ./tokens { Token, is_at }
 
@@ -7,6 +8,9 @@ import ./tokens { Token, is_at }
 pub fn number_at(words: [Token], at: Size, latest: Int?) -> Int? {
   [digits, stop, next, ..] = words[at..] else return none
   if stop.text != "." or not digits.begins_line() or next.gap is :joined { return none }
+
+  // A number that ends the draft isn't an entry, and doesn't become one when a note is added below.
+  if accepted_note.is_note(words[at + 2..]) { return none }
 
   number = try digits.text.parse_digits(10)
   if number == 1 and is_at(words, at - 1, [":"]) { return 1 }
