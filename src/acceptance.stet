@@ -10,8 +10,49 @@ import ./span { Span }
 // The draft with the heading in a note, and the edit that put it there.
 pub data Acceptance { draft: Draft, splice: Splice }
 
+// Every clause and every meaning has the same words, every use has the same clause and definition,
+// and the same definitions lean on each other.
+pub spec fn reads_the_same(before: Analysis, after: Analysis) -> Bool {
+  after.clauses.size == before.clauses.size
+    and after.definitions.size == before.definitions.size
+    and after.uses.size == before.uses.size
+    and after.links.targets == before.links.targets
+    and (every at, clause in before.clauses {
+      is_same(clause.span, before.text.bytes, after.clauses[at].span, after.text.bytes)
+    })
+    and (every at, definition in before.definitions {
+      is_same(
+        definition.meaning,
+        before.text.bytes,
+        after.definitions[at].meaning,
+        after.text.bytes,
+      )
+    })
+    and every at, use in before.uses {
+      after.uses[at].clause == use.clause and after.uses[at].definition == use.definition
+    }
+}
+
+spec fn is_same(from: Span, before: [u8], to: Span, after: [u8]) -> Bool {
+  from.end <= before.size
+    and to.end <= after.size
+    and before[from.start..from.end] == after[to.start..to.end]
+}
+
+// The notes have gained this entry and no other, and have lost none.
+pub spec fn gains_only(key: Text, before: Analysis, after: Analysis) -> Bool {
+  every entry: Text {
+    after.accepted.has(entry) == (entry == key or before.accepted.has(entry))
+  }
+}
+
 // It extends the last note if that's harmless, or else begins another. It's none if neither is.
 pub fn of(heading: Str, before: Draft, terms: Analysis) -> Acceptance? {
+  claim if result is some(accepted) {
+    reads_the_same(terms, Analysis(accepted.draft.text))
+      and gains_only(accepted_note.heading_key(heading), terms, Analysis(accepted.draft.text))
+  }
+
   for note in [terms.accepted_note, none] {
     (at, addition) = notes.addition(before.text, note, "Accepted", heading)
     var draft = copy before

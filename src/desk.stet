@@ -122,6 +122,16 @@ fn Desk.mark_as_name(edit self) {
 }
 
 fn Desk.accept(edit self) {
+  // The notes gain the chosen problem's heading, and no meaning, use or reach changes.
+  claim if succeeds {
+    acceptance.reads_the_same((old @terms).value, @terms.value)
+      and (old @pane) is some(shown)
+      and shown.selected_problem() is some(chosen)
+      and acceptance.gains_only(chosen.key((old @terms).value), (old @terms).value, @terms.value)
+  } else {
+    identical(self, old self)
+  }
+
   pane = @pane else fail Refusal.no_problem
   if not pane.has_focus { fail Refusal.no_problem }
 
