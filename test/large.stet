@@ -1,6 +1,6 @@
 // Edits a draft of about 300 pages in the built program, PROGRAM, on a terminal of its own. Its
 // 1,000 definitions are all circular, so a change to any of them reaches every clause. It then
-// renames a term with 4,000 uses in another.
+// renames a term with 4,000 uses in another, and accepts some of 2,000 problems in a third.
 import exec
 import io
 import net
@@ -86,6 +86,18 @@ fn partners_draft(article: Str, name: Str, date: Str) -> Text {
   text
 }
 
+// Each clause has a missing term of its own. The note has the first half, and is yet to be closed.
+fn missing_terms_draft() -> Text {
+  var text = "1. “Closing” means the first day."
+  for number in 0..2000 {
+    text.add("\n\n{number / 20 + 2}.{number % 20 + 1} It shall pay the Sum{number} by the Closing,")
+    text.add(" and shall do so promptly and without any deduction or withholding,".repeat(5))
+    text.add(" unless it need not.")
+  }
+
+  "{text}\n\n[Accepted: {List.filled_by(1000, number => "Missing: Sum{number}").join("; ")}"
+}
+
 fn main() {
   draft = large_draft()
   saved = edited(draft, (terminal, edit screen) => {
@@ -113,5 +125,17 @@ fn main() {
 
   if renamed != "{partners_draft("an", "Investor", "Closing")} That is the whole." {
     panic("it renamed something else")
+  }
+
+  unsettled = missing_terms_draft()
+  accepted = edited("{unsettled}]", (terminal, edit screen) => {
+    press(terminal, edit screen, "\x10", "Problems (1000, and 1000 accepted)")
+    press(terminal, edit screen, "\x0b", "Problems (999, and 1001 accepted)")
+    press(terminal, edit screen, "\x1b[F\x0b\x0b", "Problems (997, and 1003 accepted)")
+    press(terminal, edit screen, "\x1a", "Problems (998, and 1002 accepted)")
+  })
+
+  if accepted != "{unsettled}; Missing: Sum1000; Missing: Sum1999]" {
+    panic("it accepted something else")
   }
 }
