@@ -24,6 +24,7 @@ missing, unused and circular terms. It renames a term throughout the draft, with
 | Ctrl-G, Ctrl-P | Shows the glossary, or the problems. Enter goes to an entry, and Esc closes the list |
 | Ctrl-T | Switches between the draft and the list, which keeps up as you edit |
 | Ctrl-N | Marks a missing term as a name, by listing it in a `[Names: …]` note in the draft |
+| Ctrl-K | Accepts the problem that's chosen in the list, by adding its heading to an `[Accepted: …]` note in the draft |
 | Ctrl-F, Ctrl-Z, Ctrl-Y | Find, undo and redo |
 | Ctrl-S, Ctrl-W, Ctrl-O, Ctrl-Q | Save, save as, open and quit |
 | F1 | Help |
@@ -71,6 +72,20 @@ another definition or none, or change the draft's sections or what it defines.
 On a missing phrase, in the draft or in the problems, Ctrl-E asks which defined term was meant, and
 writes that wherever the phrase is missing. The term has to hold at each of those places.
 
+## Accepting a problem
+Some problems are meant to be there, such as a term that's kept for a side letter. Choose one in the
+list and press Ctrl-K. That adds its heading to a note, as one step to undo, and saves nothing:
+
+    [Accepted: Unused: Reserve; Missing: Prime Rate]
+
+You may also type or edit the note. Every problem whose heading is in it exactly, apart from spacing
+and line breaks, is left out of the list, the count and the report. Their titles then say how many,
+as in "Problems (3, and 2 accepted)". Deleting an entry brings its problem back. The glossary, reach,
+unfolding and colours stay as they are, and Ctrl-E and Ctrl-N still work on the phrase in the draft.
+
+A circle is always listed, so it can't be accepted. Nor can a heading with a semicolon or a lone
+square bracket in it, which would be misread in the note.
+
 ## Limits
 It goes by the conventions of English drafting, which NOTES.md lists, so an unusual wording may not
 be recognized. Where a draft can't settle the answer there's one simple rule, which can be wrong
@@ -108,7 +123,8 @@ with no warning:
 
 ## What's proved
 The proofs start from what was found in the draft, and stop at the list that the pane holds. They
-cover calls that finish, and don't rule out a crash.
+cover calls that finish, and don't rule out a crash. Apart from a circle, what's said to be on the
+list of problems may instead have been accepted.
 
 - **Longest match.** Among the terms that were matched in a clause, no two winners overlap, and a
   match only loses to an overlapping one that's at least as long. No two uses in a draft overlap.
@@ -130,10 +146,18 @@ cover calls that finish, and don't rule out a crash.
 - **Missing terms.** An undefined phrase that was spotted is on the list, unless it's named in the
   note, or a capital at the start of a sentence leaves it in doubt. So is each use that was found
   outside its term's section, apart from in a heading. Spotting those is only tested.
+- **Accepted problems.** A problem is left out exactly when it isn't a circle and its heading is among
+  the entries that were found in the notes. The number accepted is the number left out. Finding the
+  entries, and putting them and the headings in one spacing, is only tested.
+- **Accepting.** Ctrl-K either changes nothing, or adds the chosen heading and no other to those
+  entries. Every clause outside the Accepted notes and every meaning then has the same words, every
+  use has the same clause and definition, and the links are the same. That's checked on every
+  Ctrl-K, by reading the new text.
 - **Nothing stale.** An open reach, the list of problems and their count are those of the present
   text.
-- **Reading.** Of the desk's commands, only an edit, marking a name or applying a rename changes the
-  text. Unfolding and folding don't move the caret or add to the undo history either.
+- **Reading.** Of the desk's commands, only an edit, marking a name, accepting a problem or applying
+  a rename changes the text. Unfolding and folding don't move the caret or add to the undo history
+  either.
 - **Renaming.** A definition's rename is only previewed if each use then begins within a use of the
   definition with the same position in the draft's list, and any other use is among the warnings.
   That's checked on every rename, by reading the new text. Outside the words that the preview is
@@ -158,6 +182,9 @@ Which words a rename changes, what it writes there, and that it isn't refused wi
 tested, on examples and against a plain model. So are its checks of the sections and definitions, its
 care for other uses when it corrects a missing phrase, and cancelling it.
 
+That Ctrl-K only inserts the note's bytes, that it isn't refused without cause, which problem is
+chosen next, and that the titles and the report show the right counts are only tested.
+
 That an open reach stays with the same definition through edits is only tested. So are the glossary,
 the wording of the lists and of an unfolding, undo, the keys, the dialogs and the screen, and so
 that no other key ends the program. So is the library's writing of the file, byte for byte, and with
@@ -170,6 +197,7 @@ a full disk, a power cut, a signal and two editors at once.
 | wording, scopes, signposts, definitions, later_paragraphs | Find its definitions |
 | forms, phrases, names_note, lexicon, precedence, missing | Find its uses and its missing terms |
 | links, analysis | Put those together, with the chains between definitions |
+| notes, accepted_note, acceptance | Place a note, read the accepted problems, and check a new one |
 | glossary, problems, reach, entry, report, unfolding, marks | Say what counsel is shown |
 | target, plurals, respelling, rewrite, comparison, plan, renaming | Work out a rename, and check it |
 | draft, rows, page, reading, subject, listing, pane, desk | Hold the editor's state |
