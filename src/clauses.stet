@@ -35,6 +35,7 @@ pub fn split(words: [Token]) -> List<Clause> {
   // The number of the latest entry, while a numbered list is open.
   var listed: Int? = none
   while start < words.size {
+    // Each clause so far ends before the next begins.
     invariant are_in_order(clauses) and every earlier in clauses { earlier.tokens.end <= start }
 
     number = numbered_lists.number_at(words, start, listed)

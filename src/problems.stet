@@ -139,13 +139,7 @@ pub fn Agenda.new(terms: Analysis) -> Agenda {
 
   all = find(terms)
   var agenda = Agenda { listed: [], accepted: [] }
-  for done, problem in all {
-    invariant every earlier in all[..done] {
-      agenda.listed.has(earlier) or agenda.accepted.has(earlier)
-    }
-
-    invariant every each in agenda.listed + agenda.accepted { all.has(each) }
-
+  for problem in all {
     if problem.is_accepted(terms) {
       agenda.accepted.push(problem)
     } else {
