@@ -122,56 +122,57 @@ with no warning:
   unchanged, the editor's copy is let go unasked.
 
 ## What's proved
-The proofs start from what was found in the draft, and stop at the list that the pane holds. They
-cover calls that finish, and don't rule out a crash. Apart from a circle, what's said to be on the
-list of problems may instead have been accepted.
+These rules are proved of what the program finds in a draft: its sections, definitions, limits,
+meanings, uses, undefined phrases and notes. **Finding those is only tested,** so a misread draft can
+still get a wrong answer with no warning. The keys and the screen are only tested too, and a crash
+isn't ruled out. Where a rule says that a problem is listed, you may instead have accepted it, unless
+it's a circle.
 
-- **Longest match.** Among the terms that were matched in a clause, no two winners overlap, and a
-  match only loses to an overlapping one that's at least as long. No two uses in a draft overlap.
-- **Limits.** No use has a definition that's limited to a section or an item, unless it begins within
-  the extent that was found for that. Among the definitions that were looked up for some words, one
-  that holds there outranks the general one and that of anything larger.
-- **Mentions.** One definition leans on another exactly when a use of the other was found in its
-  meaning, wholly or partly, or it was found to borrow the other's meaning, or to be named after
-  the other within the same brackets. Circles and reach are made of those links, and no others.
+- **Longest match.** No two uses overlap. Where terms compete for the same words, one only loses to
+  another that's at least as long. That each winner then counts as a use is only tested.
+- **Limits.** A definition that's limited to a section or an item governs no use that begins outside
+  it. Inside, it outranks the general definition and that of anything larger. That ranking is proved,
+  but that every use goes by it is only tested.
+- **Links.** One definition leans on another exactly when its meaning uses the other, it borrows the
+  other's meaning, or its name follows the other's in the same brackets. Circles and reach are made
+  of those links, and no others.
 - **Circles.** Every circular definition is in a chain on the list of problems, and each chain is a
   real and unbroken circle. That relies on a library's grouping of the definitions, which is checked
   on every call.
-- **Reach.** A clause is listed exactly when a use that was found in it leads to the definition,
-  directly or by any chain. It's listed once, in the draft's order, and with a real chain. Ctrl-R
-  lists the reach of the definition whose use or name is at the caret, or else of one that the caret
-  is in, even if another has the same title.
-- **Unused terms.** A definition for which no use outside headings and no borrower was found is on
-  the list of problems, as unused or for another fault of its own. No other is called unused.
-- **Missing terms.** An undefined phrase that was spotted is on the list, unless it's named in the
-  note, or a capital at the start of a sentence leaves it in doubt. So is each use that was found
-  outside its term's section, apart from in a heading. Spotting those is only tested.
-- **Accepted problems.** A problem is left out exactly when it isn't a circle and its heading is among
-  the entries that were found in the notes. The number accepted is the number left out. Finding the
-  entries, and putting them and the headings in one spacing, is only tested.
-- **Accepting.** Ctrl-K either changes nothing, or adds the chosen heading and no other to those
-  entries. Every clause outside the Accepted notes and every meaning then has the same words, every
-  use has the same clause and definition, and the links are the same. That's checked on every
-  Ctrl-K, by reading the new text.
+- **Reach.** A clause is listed exactly when a use in it leads to the definition, directly or by any
+  chain. It's listed once, in the draft's order, and with a real chain. Ctrl-R takes the definition
+  whose use or name is at the caret, or else one that the caret is in, even if another has the same
+  title.
+- **Unused terms.** A definition is listed, as unused or for another fault of its own, if nothing uses
+  it outside a heading and nothing borrows its meaning. No other is called unused.
+- **Missing terms.** Each undefined phrase that's found is listed, unless it's in the Names note, or
+  its capital may only be there to start a sentence. So is each use outside its term's section, apart
+  from in a heading.
+- **Accepted problems.** A problem is left out exactly when it isn't a circle and its heading is in
+  an Accepted note. The number accepted is the number left out. That headings are compared exactly,
+  apart from spacing, is only tested.
+- **Accepting.** Ctrl-K either changes nothing, or adds the chosen heading and no other to the
+  Accepted notes. Every other clause and every meaning keeps its words, every use keeps its clause and
+  definition, and the links stay the same. That's checked on every Ctrl-K, by reading the new text.
 - **Nothing stale.** An open reach, the list of problems and their count are those of the present
   text.
-- **Reading.** Of the desk's commands, only an edit, marking a name, accepting a problem or applying
-  a rename changes the text. Unfolding and folding don't move the caret or add to the undo history
-  either.
-- **Renaming.** A definition's rename is only previewed if each use then begins within a use of the
-  definition with the same position in the draft's list, and any other use is among the warnings.
-  That's checked on every rename, by reading the new text. Outside the words that the preview is
-  given to point out, every byte stays, and applying it gives exactly the previewed text. Asking and
-  answering, and so a refusal, leave the desk as it was. The draft's next undo gives back exactly
-  the text before. Working out where a use has moved to is only tested.
-- **Saving.** Save and Save as pass the draft's exact text to a library, to be written only if the
-  file holds what it last did, or is still absent. It counts as saved only if that succeeds. Quit
-  and Open go ahead unasked only when the draft is as it was last read or saved. Answering
-  "Overwrite?" passes the exact text too, and so does a recovery, which never replaces a file.
+- **Reading.** Moving, finding, unfolding, folding and looking through a list never change the text.
+  Unfolding and folding don't move the caret or add to the undo history either.
+- **Renaming keeps the meaning.** A definition's rename is only previewed if every use keeps its
+  definition, and any new use is among the warnings. That's checked on every rename, by reading the
+  new text. Working out where each use has moved to is only tested.
+- **Renaming changes nothing else.** Only the words that the preview marks change, and you get
+  exactly the previewed text. Its questions and refusals change nothing. An undo straight afterwards
+  gives back exactly the text before.
+- **Saving.** Whatever is sent to a file is the draft's exact text. Save and Save as send it to be
+  written only if the file is as it was last seen, or is still absent, and it counts as saved only if
+  that succeeds. A recovery never replaces a file. Quit and Open go ahead unasked only when the draft
+  is as it was last read or saved. That the right file is written, and that a recovery is made at
+  all, are only tested.
 
 ## What's only tested
 Reading the draft is only tested: finding its sections, items, definitions, scopes, meanings,
-plurals, uses and undefined phrases, which the proofs above take as given. Generated drafts are
+plurals, uses, undefined phrases and notes, which the proofs take as given. Generated drafts are
 compared with plain models for uses, circles, missing and unused terms and reach, for the rows that
 Ctrl-R shows, for how nested items are cited and which definition governs each, for where a meaning
 in brackets, with a list or with later paragraphs ends, and for which meaning a section borrows. A
@@ -186,9 +187,9 @@ That Ctrl-K only inserts the note's bytes, that it isn't refused without cause, 
 chosen next, and that the titles and the report show the right counts are only tested.
 
 That an open reach stays with the same definition through edits is only tested. So are the glossary,
-the wording of the lists and of an unfolding, undo, the keys, the dialogs and the screen, and so
-that no other key ends the program. So is the library's writing of the file, byte for byte, and with
-a full disk, a power cut, a signal and two editors at once.
+the wording of the lists and of an unfolding, undoing anything but a rename, the keys, the dialogs
+and the screen, and that no key but Quit ends the program. So is the library's writing of the file,
+byte for byte, and with a full disk, a power cut, a signal and two editors at once.
 
 ## The code
 | Files in src/ | What they do |
