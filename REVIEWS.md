@@ -98,3 +98,140 @@ I tried these, and each could hurt a user. README.md or NOTES.md names them, or 
   makes "Fee" mean "[Names: Delaware]".
 - **Lone CR line endings are slow** as well as unread: one such draft of 700 KB took 5 s to report on.
 - **Quit lets go of the only copy** unasked, if the file was deleted while the draft was unchanged.
+
+## 2027-01-09, a second review, at 0b54e8b
+The code is the same as above, so those findings stand, and aren't repeated. I ran about 70 more
+drafts through `--report`, with one definition inside another, limits to two places, and text that
+looks like a heading. In a terminal I tried Find, undo, marking names, Save as, Open, keys typed ahead
+and recovery after a hang-up. I also ran 250 sessions of 400 random edits, pastes, renames and
+resizes. None panicked, and undoing everything always gave back the file's bytes. Large drafts of
+twelve more shapes, up to 550 KB, each took under a second. No work was lost.
+
+### Bugs, worst first
+Each can be seen with `--report`, apart from where keys are given.
+
+**1. A definition inside another's sentence cuts the outer one short, so a circle is lost or made up.**
+
+    1. "Fee" means 2% of the Cost, where "Cost" means the price paid. It is reduced by the Rebate.
+    2. "Rebate" means half of the Fee.
+    3. It pays the Fee.
+
+- Right: the circle "Fee → Rebate → Fee" (rule 3), and "Rebate" reaches all three sections (rule 5).
+  NOTES.md says that a definition that opens a paragraph has the whole paragraph. The circle is shown
+  if "Cost" is defined in a sentence of its own there, as `For this purpose "Cost" means…`.
+- Seen: `PROBLEMS (0)`. The second sentence is in neither meaning, and Ctrl-R on "Rebate" lists only
+  Section 1.
+
+The inner meaning also runs past its closing bracket:
+
+    1. "Fee" means 2% of the Cost (where "Cost" means the price paid) less the Rebate.
+    2. "Rebate" means half of the Cost.
+
+- Right: no circle, since "Cost" is just the price paid.
+- Seen: "Fee" means `2% of the Cost (`, "Cost" means `the price paid) less the Rebate.`, and the
+  circle "Cost → Rebate → Cost" is listed, which can't be accepted.
+
+**2. A date, an address or a reference at the start of a line begins a section,** and the section
+that it's in loses its own definitions from there on.
+
+    1. "Rate" means 1%.
+
+    2. For purposes of this Section, "Rate" means 2%. It pays the Rate on:
+
+    30 June 2027
+    31 December 2027
+
+    After that it pays half the Rate.
+
+- Right: the last "Rate" is in Section 2, and is 2% (rules 2, 7 and 8).
+- Seen: `PROBLEMS (0)`. It unfolds as `Rate ⟦1%⟧`, and the top line says "Section 31".
+
+Each of these does the same:
+- The address "65 Broadway" or "10 Hudson Yards" in place of the dates. NOTES.md says that a street
+  address begins no section, and "65 Water Street" doesn't.
+- A wrapped line that ends `may elect under Code`, with `Section 754. It then pays…` below it. NOTES.md
+  says that only the next number begins a section in mid-sentence. Wrapped a word sooner, it's right.
+- The paragraph `Schedule 1 (Payments) lists the days for paying the Rate.` Later sections are then
+  cited as "Schedule 1, Section 3". Likewise "Exhibit B, Section 2" follows a list of exhibits in
+  Section 1 that ends with the line `Exhibit B - Fees`.
+
+**3. A limit to "this Section and Section 3" is taken for the first alone, with no warning.**
+
+    1. "Rate" means 1%.
+    2. For purposes of this Section and Section 3, "Rate" means 2%. It pays the Rate.
+    3. It pays the Rate.
+
+- Right: NOTES.md says that a limit to several sections is a problem. "This Section 2 and Section 3"
+  does give "Unknown section: Rate".
+- Seen: `PROBLEMS (0)`, the glossary says "for Section 2 only", and Section 3 unfolds as `Rate ⟦1%⟧`.
+  "Section 3 and this Section" holds only in Section 3, also with no problem. `In this Agreement and
+  in Schedule 1, "Rate" means…` holds only in the Schedule.
+
+**4. A wrapped line of capitalized words is taken for a caption, and splits a term.**
+
+    1. "Limited Partner" means an investor.
+
+    2. "Partner" means a member.
+
+    3. The Manager, the Administrator, the Custodian and the Limited
+    Partners shall meet once a year.
+
+    4. Each Limited Partner is a Partner.
+
+- Right: Section 3 uses "Limited Partner" (rule 1), and "Manager", "Administrator" and "Custodian" are
+  missing. That's the answer when Section 3 is on one line.
+- Seen: `PROBLEMS (0)`, and Section 3 uses "Partner". Renaming "Limited Partner" to "Investor" changes
+  Sections 1 and 4, and leaves "Limited Partners" in Section 3, still with no problem listed.
+
+**5. A limit that leads into its list with a comma or a short dash doesn't limit the list.**
+
+    1. For purposes of this Section,
+    (a) "Cap" means 3%; and
+    (b) "Rate" means 2%.
+    2. It pays the Rate up to the Cap.
+
+- Right: both hold only in Section 1, and are out of their section in Section 2 (rule 8). NOTES.md
+  says that a limit that introduces a list limits the list.
+- Seen: both are general, with `PROBLEMS (0)`. Below `In this Section –` or `In this Section -`, only
+  the first of two unmarked entries is limited, though both are after "—". On one line, `For purposes
+  of this Section: "Rate" means 2%. "Cap" means 5%.` limits only "Rate", and `For purposes of this
+  Section, the following definitions apply. "Rate" means 2%.` limits nothing.
+
+**6. An undefined term that's a whole item isn't listed as missing.**
+
+    1. "Expenses" means:
+    (a) Organizational Costs;
+    (b) Placement Fees;
+    (c) Broken Deal Costs.
+    2. It pays the Expenses.
+
+- Right: all three are missing. They're part of a meaning, and not headings or passages in capitals.
+- Seen: `PROBLEMS (0)`. With "; and" after (b), "Placement Fees" alone is listed.
+
+**7. A name in brackets after "etc.", "et seq." or "Jr." has a blank meaning.** This is like bug 5 of
+the first review, but needs no initial, and loses all of the meaning.
+
+    1. "Fee" means 2% of the Costs.
+    2. It pays the Fee, taxes, rent, etc. (the "Costs").
+
+- Right: "Costs" has the words before its brackets, and "Fee → Costs → Fee" is shown, as it is without
+  the "etc."
+- Seen: a blank meaning in the glossary, and `PROBLEMS (0)`. The meaning is blank too in `6 Del. C.
+  § 17-101 et seq. (the "Act")` and `John Smith, Jr. (the "Key Person")`.
+
+### Gaps for the owner to decide
+I tried these, and each could hurt a user. None plainly breaks a rule.
+
+- **Wordings that aren't read, with no warning.** `"Rate" shall, for purposes of this Section, mean
+  2%` defines nothing, so a general "Rate" governs there. `"Rate" means 2% for purposes of Section 2
+  only` and `(the "Rate", for purposes of this Section only)` are general.
+- **More circles that aren't shown.** With `"Expenses" means costs. The term "Expenses" includes the
+  Fee.` and a "Fee" that uses "Expenses", there's only "Defined twice", which can be accepted. An index
+  entry that goes on "as adjusted by the Rebate" doesn't lean on "Rebate".
+- **Parties that are numbered "1." and "2."** above Section 1 count as sections. "For purposes of
+  Section 2", written in Section 1, then means the second party, and not the real Section 2.
+- **Find misses a phrase that's wrapped** over two lines, and says "That isn't in the draft."
+- **Save as doesn't keep a draft private.** The copy of a file with mode 600 had mode 644. Save keeps
+  the mode, but leaves a hard link to the file with the old text.
+- **Typing at the very start of a file with a byte-order mark** goes before the mark, which is then
+  saved in the middle of the text.
