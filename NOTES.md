@@ -1,13 +1,7 @@
 # Notes
 
 ## Open questions
-- **May a circle be accepted?** The ticket for Ctrl-K leaves out any problem whose heading is in the
-  note, but doesn't name rule 3, so that stands: a circle stays on the list. Its heading has only its
-  first term, so one entry would also hide any later circle from that term. The glossary shows each
-  chain too. If that's enough for rule 3, circles could be accepted like the rest.
-- **Which line ending does a file with none have?** That ticket's case 6 has CRLF endings, but one
-  paragraph and no last ending. It's taken to have a CRLF somewhere, as a wrapped paragraph does. A
-  file with no line ending at all gets LF, as it does from Enter and Ctrl-N.
+None.
 
 ## Rules that must always hold
 1. The longest matching term wins.
@@ -170,6 +164,7 @@
 - A rename leaves the note alone, so an accepted problem comes back under its new heading.
 
 ### Files
+- A file with no line ending gets LF, from Enter, Ctrl-N and Ctrl-K.
 - A draft is UTF-8 text, and keeps its line endings. A name that's typed in the editor has to be
   within the working folder. One on the command line may be anywhere. A link that leads out of the
   working folder can't be opened, and a draft that's opened in the editor by a link needs Save as.
