@@ -109,3 +109,11 @@ test "a missing phrase is corrected, from the draft or from the problems" {
   expect editor.text()
     == samples.commitments.replace("a Remaining", "an Unfunded").replace("Remaining", "Unfunded")
 }
+
+test "the question about the article shows the singular of a plural's new name" {
+  var editor =
+    Editor("1. \"Partners\" means the members.\n\n2. The Partners pay a Partner.", "Part")
+  expect editor.press("{rename}Investors\r\r").contains("Is it “a Investor” or “an Investor”?")
+  _ = editor.press("\r\r")
+  expect editor.text().ends_with("2. The Investors pay an Investor.")
+}
