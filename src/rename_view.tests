@@ -117,3 +117,19 @@ test "the question about the article shows the singular of a plural's new name" 
   _ = editor.press("\r\r")
   expect editor.text().ends_with("2. The Investors pay an Investor.")
 }
+
+test "the question about the article offers the very words that are then written" {
+  (defined, written, name) = each(
+    ("Partner", "Partner", "Investor"),
+    ("Partners", "Partner", "Investors"),
+    ("Investor", "Member", "Investor"),
+    ("Investor", "Member", "Investors"),
+  )
+  var editor = Editor("1. “{defined}” means one.\n2. It pays a {written} now.", written)
+  var screen = editor.press("{rename}{name}\r")
+  if not screen.contains("Is it") { screen = editor.press("\r") }
+
+  offered = screen.cut_text("” or “").1?.cut_text("”").0 else panic("it asks")
+  _ = editor.press("\r\r")
+  expect editor.text().ends_with("It pays {offered} now.")
+}
