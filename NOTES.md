@@ -137,6 +137,7 @@ None.
 - A name isn't free if another definition for the same scope has it, even as the plural beside its own.
 - A possessive ending stays exactly as it's written. So does the full stop of a name such as "U.S."
   that ends a sentence.
+- The question about "a" or "an" shows the singular, unless the draft only has the plural.
 - A capital "A" before a name that was put in capitals becomes "AN", and otherwise "An".
 - If words already spell the new name, and a shorter term is among them, that term would lose its
   use, so the rename is refused. If another term runs into them from outside, they don't count.

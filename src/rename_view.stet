@@ -19,7 +19,10 @@ pub fn show(edit app: App, shown: Renaming) {
       shown,
       "What's the {number_word(not shown.answers.is_plural)} of “{name}”?",
     )
-    :article => question(edit app, shown, "Is it “a {name}” or “an {name}”?")
+    :article => {
+      one = shown.answers.singular()
+      question(edit app, shown, "Is it “a {one}” or “an {one}”?")
+    }
     :preview(plan) => preview(edit app, shown, plan.value)
   }
 }

@@ -11,6 +11,11 @@ import ./tokens { Token }
 // Whatever isn't needed is empty.
 pub data Answers { name: Text = "", is_plural: Bool = false, other: Text = "", article: Text = "" }
 
+// If the draft has no singular, a plural stands in for it, as in "a Partners meeting".
+pub fn Answers.singular(self) -> Str {
+  if @is_plural and not @other.is_empty() { @other } else { @name }
+}
+
 pub fn needs_article(target: Target, answers: Answers, terms: Analysis) -> Bool {
   changing(target, answers, terms).any(place => place.article is not none)
 }
