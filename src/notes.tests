@@ -2,6 +2,9 @@
 import ./analysis { Analysis }
 import ./desk { Command, Desk }
 import ./problems { Agenda }
+import ./report
+import ./samples
+import ./unfolding { Unfolding }
 
 // The count in the list's title, and then each heading.
 fn agenda(text: Str) -> List<Text> {
@@ -36,4 +39,39 @@ test "a note of names doesn't become a meaning" {
   for command in [Command.find("Delaware"), :mark_as_name] { desk.apply(command) }
   expect desk.draft.text.ends_with("[Names: Delaware]\n")
   expect desk.terms.definitions[0].meaning.size() == 0
+}
+
+// The entries match nothing, but would be uses and missing terms if they were read as text.
+fn idle_note() -> Str {
+  each("[Accepted: Unused: the Fund in Ohio]", "[Names: the Fund in Ohio]")
+}
+
+type Pieces = List<u8> where it.size <= 40
+
+test "below any draft, a note has its entries read, and changes nothing else" (pieces: Pieces) {
+  text = "“Fund” means one. " + samples.draft_of(pieces)
+  gap = each("\n", "\r\n  ", "\n\n")
+  expect report.of("{text}{gap}{idle_note()}") == report.of(text)
+  expect Analysis("{text}{gap}[Accepted: Unused: Toll]").accepted.has("Unused : Toll")
+  expect Analysis("It pays in Utah.\n{text}{gap}[Names: Utah]").missing
+    .all(found => found.phrase.name != "Utah")
+}
+
+fn unfolded(text: Str) -> Text {
+  terms = Analysis(text)
+  Unfolding(0, terms.definitions[0].name_span).pieces(terms).map(piece => piece.text[..]).join("")
+}
+
+test "a meaning goes on past a note in the middle of it, and is shown without it" {
+  (above, below) = each(
+    ("2% of the", "Bonus."),
+    ("2% of the Bonus", "less costs."),
+    ("these:", "The Bonus."),
+    ("these:\nThe cash; and", "The Bonus."),
+    ("these:\n(a) cash; and", "(b) the Bonus."),
+  )
+  (before, after) = ("“Fee” means {above}\n", "{below}\n“Bonus” means a Fee.")
+  noted = "{before}{idle_note()}\n{after}"
+  expect report.of(noted) == report.of(before + after)
+  expect unfolded(noted) == unfolded(before + after)
 }
