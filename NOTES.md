@@ -110,7 +110,6 @@ None.
 - A term in a heading is reached by its definition, but doesn't save it from being unused.
 - A term inside the name of a company or a statute, or inside a name in the note, isn't a use. Nor
   is one that only names itself: “Agreement” means this Agreement, or Acme Fund (the “Fund”).
-- A `[Names: …]` note begins a clause, and ends at its closing bracket.
 - A capitalized phrase is missing unless it's such a name, a month, a weekday, a cross-reference, a
   heading or a passage in capitals. One word at the start of a sentence counts only if it's also
   capitalized in the middle of one.
@@ -152,9 +151,11 @@ None.
   the term's other form if the two seem to differ, and may then give the term as it is.
 
 ### Accepting
-- An `[Accepted: …]` note begins a clause, and ends at its closing bracket, wherever its lines break,
-  or at a blank line. Brackets may be paired inside it, as in “Tranche [A] Loan”. It defines nothing,
-  and no meaning or item runs on to take it in.
+- An `[Accepted: …]` or `[Names: …]` note begins a line, whatever is above it, or follows another
+  note. It ends at its closing bracket. It defines nothing, and no meaning or item runs on to take it
+  in. A meaning that goes on below one is shown without it.
+- An Accepted note's lines may break anywhere, but a blank line ends it. Brackets may be paired inside
+  it, as in “Tranche [A] Loan”.
 - A heading's capitals, apostrophes and hyphens have to be the same in the note. Spacing doesn't
   matter, unless it joins or divides a word.
 - Ctrl-K extends the last note that's closed. If that would change a meaning, as when the note is in

@@ -115,6 +115,8 @@ with no warning:
   Section 3 limits its meaning, a use elsewhere is a problem, and isn't in its reach.
 - **A short numbered line in capitals,** such as "2.2 The Fee." or "2. IT SHALL PAY NO FEE.", is taken
   for a caption, so a term that's only there is called unused.
+- **A note ends the clause above it.** If you put one in the middle of a sentence, a meaning goes on
+  below it, but a term or a limit that it divides isn't read as one.
 - **A capital "A"** before a renamed term is taken for an article only at the start of a sentence,
   which includes a caption, an item and the words after a colon. So "Class A" is safe, but "IF A
   PARTNER" keeps its "A" whatever the new name, and the label in "A Shares vote." can become "An".

@@ -30,6 +30,8 @@ pub fn listed(words: [Token], notes: [Clause]) -> Set<Text> {
   var keys = Set<Text>()
   for clause in notes {
     note = words[clause.tokens.start..clause.tokens.end]
+    if not is_note(note) { continue }
+
     end = if closed_size(note) is none { note.size } else { note.size - 1 }
     for entry in note[3..end].split_where(word => word.text == ";") { keys.add(key(entry)) }
   }

@@ -7,6 +7,7 @@ import ./lexicon { Lexicon }
 import ./links { Links }
 import ./missing { Missing, Sighting }
 import ./names_note
+import ./notes
 import ./outline { Outline }
 import ./phrases
 import ./precedence { Match }
@@ -33,9 +34,12 @@ pub type Analysis {
   pub readonly missing: List<Missing>,
   pub readonly links: Links,
   pub readonly circles: List<List<Size>>,
-  // The keys of the headings in the notes of accepted problems, and the note to add the next to.
+  // The keys of the headings in the notes of accepted problems.
   pub readonly accepted: Set<Text>,
+  // Every note, and the one of each kind to add the next entry to.
+  notes: List<Span>,
   pub readonly accepted_note: Span?,
+  pub readonly names_note: Span?,
   // The undefined phrases that were sighted, and the keys of the names in the note.
   sightings: ProofOnly<List<Sighting>>,
   listed: ProofOnly<Set<Text>>,
@@ -99,10 +103,10 @@ pub fn Analysis.new(text: Str) -> Analysis {
 
   words = tokens.split(text)
 
-  // A note of accepted problems is set aside, so that no meaning or item runs on into it.
+  // The notes are set aside, so that no meaning or item runs on into one.
   var parts = clauses.split(words)
-  notes = parts.filter(clause => is_accepted_note(clause, words))
-  parts.retain(clause => not is_accepted_note(clause, words))
+  set_aside = parts.filter(clause => is_note(clause, words))
+  parts.retain(clause => not is_note(clause, words))
 
   sections = Outline(words, parts, text.size)
   written = definitions.find(words, parts, sections)
@@ -110,7 +114,7 @@ pub fn Analysis.new(text: Str) -> Analysis {
   var (defined, repeats) = split_off_repeats(written, words, is_name)
   signposts.follow(edit defined, edit repeats)
   definitions.link_names(edit defined)
-  listed = names_note.listed(words, parts)
+  listed = names_note.listed(words, set_aside)
 
   var found = read_clauses(words, parts, Lexicon(defined), listed, is_name)
   var self_names = List<Use>()
@@ -138,15 +142,17 @@ pub fn Analysis.new(text: Str) -> Analysis {
     missing: missing.gather(found.sightings, listed),
     circles: links.circles(),
     links,
-    accepted: accepted_note.listed(words, notes),
-    accepted_note: accepted_note.last_closed(words, notes),
+    accepted: accepted_note.listed(words, set_aside),
+    notes: set_aside.map(note => note.span),
+    accepted_note: accepted_note.last_closed(words, set_aside),
+    names_note: names_note.last_closed(words, set_aside),
     sightings: proof_only(found.sightings),
     listed: proof_only(listed),
   }
 }
 
-fn is_accepted_note(clause: Clause, words: [Token]) -> Bool {
-  accepted_note.is_note(words[clause.tokens.start..clause.tokens.end])
+fn is_note(clause: Clause, words: [Token]) -> Bool {
+  notes.is_note(words[clause.tokens.start..clause.tokens.end])
 }
 
 // `is_known` starts with the words that name a term in its definition.
@@ -172,8 +178,6 @@ fn read_clauses(
     }
 
     (start, end) = (clause.tokens.start, clause.tokens.end)
-    if names_note.is_note(words[start..end]) { continue }
-
     names = proper_names(words[start..end], terms, listed)
     matches = terms.matches(words[start..end], is_known[start..end], names)
     findings.uses.append(uses_of(matches.uses, words, number, clause))
@@ -385,6 +389,19 @@ pub fn Analysis.title(self, number: Size) -> Text {
   } else {
     definition.name
   }
+}
+
+// The words of a meaning, or of part of one, without any note that's written among them.
+pub fn Analysis.wording(self, span: Span) -> Text {
+  var text = "", done = span.start
+  for note in @notes {
+    if not span.covers(note) { continue }
+
+    text.add(@text[done..note.start])
+    done = note.end
+  }
+
+  text + @text[done..span.end]
 }
 
 pub fn Analysis.circle_of(self, definition: Size) -> read List<Size>? {

@@ -3,7 +3,7 @@ import ./accepted_note
 import ./contents
 import ./headings { Number, follows_pause }
 import ./markers { Ordinal }
-import ./names_note
+import ./notes
 import ./numbered_lists
 import ./phrases
 import ./span { Span }
@@ -84,7 +84,7 @@ fn clause_from(
   }
 
   after_caption = caption_end(words, opening, after_opening)
-  is_note = names_note.is_note(words[start..]) or accepted_note.is_note(words[start..])
+  is_note = notes.is_note(words[start..])
   var end = start + (accepted_note.closed_size(words[start..]) else 1), is_wrapped = false
   while end < words.size {
     // A note isn't read for terms, so it mustn't take in what's written after it.
@@ -103,6 +103,7 @@ fn clause_from(
     if words[end].begins_line() {
       ends_heading = end == after_caption and after_caption > after_opening
       if ends_heading
+          or notes.is_note(words[end..])
           or is_first_entry(words, opening, start, end)
           or numbered_lists.number_at(words, end, listed) is not none
           or (begins_clause(words, end, is_wrapped or fills_first_line(words, start, end))

@@ -166,19 +166,30 @@ fn Reader.points_below(self, at: Size) -> Bool { @clauses[at].points_below(@word
 
 fn Reader.completes(self, leader: Size, at: Size) -> Bool {
   clause = @clauses[at]
-  start = clause.tokens.start
+
+  // A note may come between this clause and the word above.
+  (start, above) = (clause.tokens.start, @clauses[at - 1].tokens.end - 1)
 
   // An entry in lower case has no meaning of its own to keep its words in.
   is_untracked = @namings[at].is_empty()
   match clause.opening {
     :numbered(_) | :item(_) => @is_nested(@clauses[leader], clause)
       and (@points_below(leader) or not clause.is_entry or is_untracked)
-    :plain if clause.is_entry => is_untracked and is_at(@words, start - 1, [":"])
+    :plain if clause.is_entry => is_untracked and is_at(@words, above, [":"])
     :plain => @words[start].is_lowercase()
-      or is_at(@words, start - 1, [":", "means"])
+      or is_at(@words, above, [":", "means"])
+      or @is_cut_by_note(at)
       or (@points_below(leader) and @continues_unmarked_list(at))
       or @is_in_item_below(leader, at)
   }
+}
+
+// Whether a clause only begins because a note is in the middle of a sentence.
+fn Reader.is_cut_by_note(self, at: Size) -> Bool {
+  between = @words[@clauses[at - 1].tokens.end - 1..=@clauses[at].tokens.start]
+  between.size > 2
+    and (between[0].is_lowercase() or between[0].text == ",")
+    and between[1..].all(word => word.gap is not :blank_line)
 }
 
 fn Reader.is_in_item_below(self, leader: Size, at: Size) -> Bool {
@@ -188,10 +199,10 @@ fn Reader.is_in_item_below(self, leader: Size, at: Size) -> Bool {
 
 // A paragraph that opens with a quote is an entry, even if its term isn't tracked.
 fn Reader.continues_unmarked_list(self, at: Size) -> Bool {
-  start = @clauses[at].tokens.start
-  @clauses[at - 1].opening is :plain
-    and is_at(@words, start - 1, [";", "and", "or"])
-    and not @words[start].is_quote()
+  above = @clauses[at - 1]
+  above.opening is :plain
+    and is_at(@words, above.tokens.end - 1, [";", "and", "or"])
+    and not @words[@clauses[at].tokens.start].is_quote()
 }
 
 // Whether a numbered clause or an item is below `leader`, and isn't the next one at its level.

@@ -5,7 +5,7 @@ import ./analysis { Analysis }
 import ./draft { Draft, Edit, Splice }
 import ./listing { Topic }
 import ./missing { Missing }
-import ./names_note
+import ./notes
 import ./page { Extent, Motion, Page }
 import ./pane { Pane }
 import ./plan { Plan }
@@ -117,7 +117,7 @@ fn Desk.mark_as_name(edit self) {
   }
 
   missing = @missing_at(place else fail Refusal.no_missing_term) else fail Refusal.no_missing_term
-  (at, addition) = names_note.addition(@draft.text, @terms.clauses, missing.phrase.name)
+  (at, addition) = notes.addition(@draft.text, @terms.names_note, "Names", missing.phrase.name)
   @change((edit draft) => draft.insert_at(at, addition))
 }
 

@@ -23,7 +23,7 @@ pub fn Headword.entry(self, terms: Analysis) -> Entry {
   }
 
   var lines: List<Text> = [
-    flatten(definition.meaning.of(terms.text)),
+    flatten(terms.wording(definition.meaning)),
     "Defined in {terms.place_of(@definition)}{reach}. {@use_count.with_noun("use", "uses")}.",
   ]
   if terms.circle_of(@definition) is some(circle) {

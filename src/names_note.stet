@@ -5,7 +5,6 @@
 // It's kept in the draft, so that it's saved, shared and undone along with everything else.
 import ./clauses { Clause }
 import ./forms
-import ./notes
 import ./span { Span }
 import ./tokens { Token, after_phrase }
 
@@ -44,10 +43,8 @@ pub fn name_from(words: [Token], runs: [Span], keys: Set<Text>) -> Span? {
   found
 }
 
-// Returns what to insert in a draft to list one more name, and where.
-pub fn addition(text: Str, clauses: [Clause], name: Str) -> (Size, Text) {
-  note = clauses.last_where(
-    clause => clause.span.of(text).ends_with("]") and is_note(tokens.split(clause.span.of(text)))
-  )
-  notes.addition(text, note?.span, "Names", name)
+pub fn last_closed(words: [Token], clauses: [Clause]) -> Span? {
+  clauses.last_where(
+    clause => is_note(words[clause.tokens.start..]) and words[clause.tokens.end - 1].text == "]"
+  )?.span
 }

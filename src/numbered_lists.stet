@@ -1,6 +1,6 @@
 // Tells the "1." and "2." of a list from those of sections, by the punctuation around them.
-import ./accepted_note
 import ./headings
+import ./notes
 import ./tokens { Token, is_at }
 
 // The number that begins a line, if it could begin a list or go on with one. `latest` is that of
@@ -10,7 +10,7 @@ pub fn number_at(words: [Token], at: Size, latest: Int?) -> Int? {
   if stop.text != "." or not digits.begins_line() or next.gap is :joined { return none }
 
   // A number that ends the draft isn't an entry, and doesn't become one when a note is added below.
-  if accepted_note.is_note(words[at + 2..]) { return none }
+  if notes.is_note(words[at + 2..]) { return none }
 
   number = try digits.text.parse_digits(10)
   if number == 1 and is_at(words, at - 1, [":"]) { return 1 }

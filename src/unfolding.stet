@@ -74,19 +74,20 @@ fn Unfolding.add_meaning(self, edit pieces: List<Piece>, terms: Analysis, number
     // A term may reach across the edge of a meaning that's cut from the middle of a sentence.
     if use.span.start < meaning.start or use.span.end > meaning.end { continue }
 
-    pieces.push(Piece {
-      text: on_one_line(terms.text[done..use.span.start]),
-      level,
-      role: :wording,
-    })
-
+    between = terms.wording(Span { start: done, end: use.span.start })
+    pieces.push(Piece { text: on_one_line(between), level, role: :wording })
     pieces.push(Piece { text: on_one_line(use.span.of(terms.text)), level, role: :term })
     done = use.span.end
     @add_nested(edit pieces, terms, use.definition, number, use.span.start)
   }
 
-  rest = terms.text[done..meaning.end].trim_end_chars(ascii_set(".;,"))
-  pieces.push(Piece { text: on_one_line(rest), level, role: :wording })
+  rest = terms.wording(Span { start: done, end: meaning.end })
+  pieces.push(Piece {
+    text: on_one_line(rest.trim_end_chars(ascii_set(".;,"))),
+    level,
+    role: :wording,
+  })
+
   if terms.definitions[number].lender is some(lender) {
     @add_nested(edit pieces, terms, lender, number, meaning.end)
   }

@@ -68,7 +68,7 @@ fn status_line(app: App) {
   }
 
   (number, _) = terms.term_at(app.desk.draft.caret) else return ui.label("")
-  meaning = entry.flatten(terms.definitions[number].meaning.of(terms.text))
+  meaning = entry.flatten(terms.wording(terms.definitions[number].meaning))
   ui.label("{terms.title(number)}: {meaning}", style: styles.hint)
 }
 
