@@ -1,5 +1,6 @@
 // Ordinary text that begins a line with a number, as a section does.
 import ./analysis { Analysis }
+import ./shown { faults, headwords, paragraphs, reached }
 
 // Returns the sections of a draft whose second one has this text.
 fn sections_with(text: Str) -> Text {
@@ -71,4 +72,43 @@ test "a real section still begins after a line with no punctuation" {
   )
   expect sections_with("It pays in cash\n{line}") == "Section 1, Section 2, {added}, Section 3"
   expect sections_with("It pays in cash\nSchedule 1\nRates").contains("Schedule 1")
+}
+
+test "a date, an address or a reference leaves its section whole" {
+  line = each(
+    "30 June 2027",
+    "3 June 2027",
+    "65 Broadway",
+    "10 Hudson Yards",
+    "3M Company",
+    "Schedule 1 (Payments) lists the days.",
+    "Section 9 (Payments) lists the days.",
+    "It may elect under Code\nSection 754. It then waits.",
+  )
+  text = [
+    `1. "Rate" means 1%.`,
+    `2. For purposes of this Section, "Rate" means 2%. It pays as set out below.`,
+    line,
+    "After that it pays half the Rate.",
+    "3. It lends at the Rate.",
+  ].join(each("\n\n", "\n"))
+  terms = Analysis(text)
+  expect reached(terms, 0) == ["Section 3"] and reached(terms, 1) == ["Section 2"]
+  expect not faults(terms).any(fault => fault.starts_with("Unused") or fault.contains("After"))
+  expect terms.outline.label(text.cut_text("half").0.size) == "Section 2"
+}
+
+test "sections need no full stops, and may skip some numbers" {
+  terms = paragraphs("""
+    1 Definitions
+    "Rate" means 1%.
+    2 Payment
+    For purposes of this Section, "Rate" means 2%. It pays the Rate.
+    7 Loans
+    It lends at the Rate.
+    8 Notices
+    It gives notice of the Rate.
+    """)
+  expect headwords(terms) == ["Rate: 2", "Rate (Section 2): 1"] and faults(terms) == []
+  expect reached(terms, 0) == ["Section 7", "Section 8"]
 }
