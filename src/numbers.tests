@@ -37,6 +37,12 @@ table Ending | text: Str {
   lettered   | "unless that would breach Section 409A"
   hyphenated | "on a form that follows Exhibit B-2"
   in_words   | "unless that would breach Article Four"
+  day_first  | "on 3 June 2027 or on 30 June 2028"
+  statute    | "under Internal Revenue Code Section 754"
+  regulation | "under Treas. Reg. Section 1.704"
+  bracketed  | "under the Code (as amended) Section 754"
+  titled     | "as Schedule 1 (Due Dates) says"
+  mid_line   | "if Code Section 754 so provides"
 }
 
 type Endings = List<Ending> where 1 <= it.size <= 5
@@ -111,4 +117,67 @@ test "sections need no full stops, and may skip some numbers" {
     """)
   expect headwords(terms) == ["Rate: 2", "Rate (Section 2): 1"] and faults(terms) == []
   expect reached(terms, 0) == ["Section 7", "Section 8"]
+}
+
+table Stray | text: Str {
+  date      | "# June 2027"
+  in_caps   | "# JUNE, 2027"
+  address   | "65 Broadway"
+  with_dash | "77 - Hudson Yards"
+  company   | "#M Company"
+  schedule  | "Schedule # (Payments) lists the days."
+  section   | "Section # (Payment (Late) Days), as amended, lists them."
+  item      | "Section #.1 (b) (Payments)\nlists the days."
+  list      | "It pays in:\n1. cash; and\n2. notes."
+}
+
+// A section that `skips` some numbers has the next one below it. Each stray line has its section's
+// number, or one of the next two.
+data Part { skips: Bool, has_stop: Bool, strays: List<(Stray, u8)> } where strays.size <= 3
+
+type Parts = List<Part> where 1 <= it.size <= 5
+
+test "a draft has the sections that were written, whatever lines are in them" (parts: Parts) {
+  var text = each("", "Schedule A\n\n"), number = 0
+  var expected: List<Text> = if text.is_empty() { [] } else { ["Schedule A"] }
+  for part in parts {
+    number += if part.skips { 4 } else { 0 }
+    for _ in 0..if part.skips { 2 } else { 1 } {
+      number += 1
+      expected.push("Section {number}")
+      text.add("{number}{if part.has_stop { "." } else { "" }} Terms\n\nIt pays.\n\n")
+      for (stray, step) in part.strays {
+        text.add("{stray.text.replace("#", "{number + step % 3}")}\n\n")
+      }
+    }
+  }
+
+  expect Analysis(text).outline.sections.map(section => section.number.title) == expected
+}
+
+test "a heading that's only like a date, an address or a reference still begins its section" {
+  (lines, added) = each(
+    ("65. Broadway", "Section 65"),
+    ("Section 65 Broadway", "Section 65"),
+    ("2A Loans\n\n2B Notes", "Section 2A, Section 2B"),
+    ("7 Loans\n\n7.1 It lends.", "Section 7, Section 7.1"),
+    ("Article II\n\n3 Loans", "Article II, Section 3"),
+    ("2.1 June 2027 Closing", "Section 2.1"),
+    ("3. June 2027 Closing", "Section 3"),
+    ("Section 2.1 (a) it pays.", "Section 2.1"),
+    ("Section 9 (Payments) It pays.", "Section 9"),
+    ("Part 2 (Payments)\n\nin cash", "Part 2"),
+    ("Part 2 (Payments) of the Agreement", "Part 2"),
+    ("It pays the Fee\n2.1 It waits.", "Section 2.1"),
+    ("It pays the Fee\nArticle IV. Loans", "Article IV"),
+    ("It writes to:\nAcme LLC\nNew York\n7. It waits.", "Section 7"),
+  )
+  expect sections_with(lines) == "Section 1, Section 2, {added}, Section 3"
+}
+
+test "a meaning goes on through a date or an address" {
+  meaning =
+    each("the sum due on\n3 June 2027\nless costs.", "this:\n65 Broadway\nNew York, or here.")
+  text = "1. Terms\n\n2. “Fee” means {meaning}\n\n3. Fees"
+  expect Analysis(text).definitions[0].meaning.of(text) == meaning
 }
