@@ -30,7 +30,11 @@ None.
   may have hyphens (A-1), and an Article's may be a word from One to Twenty. 2.01A is beside 2.01,
   and A-1 is beside A. "Article Two", "Article II" and "Article 2" all name the same Article.
 - If the line before stops in the middle of a sentence, a section begins only with the next number in
-  the draft, or with a heading that has its line to itself. A street address begins none.
+  the draft, or with a heading that has its line to itself. That holds after a capitalized word too,
+  unless the lines since the last stop or colon are all like titles. A street address begins none.
+- "3. June 2027", with its full stop, begins a section only if its number is in sequence. A letter has
+  to be in sequence too, so "3M Company" neither follows on from 3 nor leads on to 4.
+- "Exhibit A (Form of Notice) to the Agreement" is a heading, since its line is all title.
 - No line of a table of contents begins a section. The table runs from the title "Contents" or "Table
   of Contents" to the first sentence, or to the first section that it lists. Elsewhere, a contents
   line is known by a tab or a row of dots before its page number.

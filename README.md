@@ -94,6 +94,12 @@ with no warning:
 - **Numberings.** 2.01A, 2A, Exhibit A-1 and Article One to Article Twenty begin sections. A bare
   "II.", "Article Twenty-One" and "2A.1" don't, so the section above runs on through them, with its
   own definitions. A line that ends with a lone CR doesn't count as a line.
+- **Dates, addresses and references.** A day that's followed by a month's name and a year begins no
+  section. Nor does a whole number with no full stop and no word such as "Section", unless it's the
+  first in the draft or an attachment, follows on from the section above, or leads on to the next.
+  So "3 Hudson Yards" in Section 2 begins one, and a lone "7 Loans" between 2 and 9 doesn't. A
+  reference begins none if its sentence goes on in small letters after a title in brackets, or if
+  it's wrapped in mid-sentence and hasn't the next section's number.
 - **Captioned items.** The paragraphs below a list's last item are in it, up to the next item or
   section, if the last two items each have only a caption on their line and a paragraph below. Any
   sentence of at most six words that begins with a capital passes for such a caption, and a closing
@@ -196,7 +202,7 @@ byte for byte, and with a full disk, a power cut, a signal and two editors at on
 ## The code
 | Files in src/ | What they do |
 |-|-|
-| tokens, headings, contents, markers, numbered_lists, clauses, items, outline | Find a draft's words, clauses, items and sections |
+| tokens, headings, contents, markers, bare_numbers, numbered_lists, clauses, items, outline | Find a draft's words, clauses, items and sections |
 | wording, scopes, signposts, definitions, later_paragraphs | Find its definitions |
 | forms, phrases, names_note, lexicon, precedence, missing | Find its uses and its missing terms |
 | links, analysis | Put those together, with the chains between definitions |

@@ -1,5 +1,6 @@
 // Divides a draft into clauses. A paragraph may be on one long line, or wrapped over several.
 import ./accepted_note
+import ./bare_numbers
 import ./contents
 import ./headings { Number, follows_pause }
 import ./markers { Ordinal }
@@ -19,6 +20,8 @@ pub type Opening = numbered(Number) | item(Text) | plain
 // definitions, even if that's in lower case.
 pub data Clause { opening: Opening, span: Span, tokens: Span, body: Span, is_entry: Bool }
 
+const abbreviated_statutes: [Str; 4] = ["reg .", "regs .", "u . s . c .", "c . f . r ."]
+
 // No token is in two clauses.
 pub spec fn are_in_order(clauses: [Clause]) -> Bool {
   every i in 0..clauses.size {
@@ -26,7 +29,18 @@ pub spec fn are_in_order(clauses: [Clause]) -> Bool {
   }
 }
 
+// It takes the sections on each side to tell whether "65 Broadway" begins one. So the draft is
+// divided again if any such line turns out not to.
 pub fn split(words: [Token]) -> List<Clause> {
+  claim are_in_order(result)
+
+  clauses = divide(words, Set())
+  figures = bare_numbers.out_of_sequence(words, clauses)
+  if figures.is_empty() { clauses } else { divide(words, figures) }
+}
+
+// `figures` has the positions of the numbers that are known to begin no section.
+fn divide(words: [Token], figures: Set<Size>) -> List<Clause> {
   claim are_in_order(result)
 
   table_of_contents = contents.find(words)
@@ -39,10 +53,10 @@ pub fn split(words: [Token]) -> List<Clause> {
     invariant are_in_order(clauses) and every earlier in clauses { earlier.tokens.end <= start }
 
     number = numbered_lists.number_at(words, start, listed)
-    is_listed = number is some(count) and (count > 1 or begins_list(words, start, clauses))
+    is_listed = number is some(count) and (count > 1 or begins_list(words, figures, start, clauses))
     if is_listed { listed = number }
 
-    var clause = clause_from(words, start, clauses, listed, is_listed)
+    var clause = clause_from(words, figures, start, clauses, listed, is_listed)
     if table_of_contents is some(lines) and lines.has(start) { clause.opening = :plain }
     start = clause.tokens.end
     if clause.opening is :numbered(_) or numbered_lists.is_after_full_stop(words, start) {
@@ -56,12 +70,12 @@ pub fn split(words: [Token]) -> List<Clause> {
 }
 
 // Whether the "1." at a position is in a section, and its paragraph leads on to a "2."
-fn begins_list(words: [Token], start: Size, earlier: [Clause]) -> Bool {
+fn begins_list(words: [Token], figures: Set<Size>, start: Size, earlier: [Clause]) -> Bool {
   if latest_number(earlier) is none { return false }
 
-  var end = clause_from(words, start, earlier, 1, true).tokens.end
+  var end = clause_from(words, figures, start, earlier, 1, true).tokens.end
   while end < words.size and not words[end].begins_line() {
-    end = clause_from(words, end, earlier, 1, false).tokens.end
+    end = clause_from(words, figures, end, earlier, 1, false).tokens.end
   }
 
   numbered_lists.leads_on(words[start..end])
@@ -70,6 +84,7 @@ fn begins_list(words: [Token], start: Size, earlier: [Clause]) -> Bool {
 // `is_listed` is for the clause that begins with the number `listed`.
 fn clause_from(
   words: [Token],
+  figures: Set<Size>,
   start: Size,
   earlier: [Clause],
   listed: Int?,
@@ -79,6 +94,8 @@ fn clause_from(
 
   (opening, after_opening) = if is_listed {
     (Opening.item(""), start + 2)
+  } else if figures.has(start) {
+    (Opening.plain, start)
   } else {
     opening_at(words, after_repeated_number(words, start, earlier))
   }
@@ -93,8 +110,10 @@ fn clause_from(
     // An item may directly follow its section's number or its parent's marker, or the caption of
     // either.
     may_share_line = words[end].text == "(" and match opening {
-      :numbered(_) => end == after_caption or follows_plain_caption(words, after_opening, end)
-      :item(own) => end == after_opening or follows_item_caption(words, own, after_opening, end)
+      :numbered(_) =>
+        end == after_caption or follows_plain_caption(words, figures, after_opening, end)
+      :item(own) =>
+        end == after_opening or follows_item_caption(words, figures, own, after_opening, end)
       :plain => false
     }
 
@@ -106,9 +125,10 @@ fn clause_from(
           or notes.is_note(words[end..])
           or is_first_entry(words, opening, start, end)
           or numbered_lists.number_at(words, end, listed) is not none
-          or (begins_clause(words, end, is_wrapped or fills_first_line(words, start, end))
-            and not is_wrapped_number(words, end, opening, earlier))
-          or is_in_sequence(words, end, opening, earlier) {
+          or is_below_figure(words, end)
+          or (begins_clause(words, figures, end, is_wrapped or fills_first_line(words, start, end))
+            and not is_wrapped_number(words, after_opening, end, opening, earlier))
+          or is_in_sequence(words, figures, end, opening, earlier) {
         break
       }
 
@@ -170,11 +190,12 @@ fn fills_first_line(words: [Token], start: Size, end: Size) -> Bool {
 }
 
 // In a paragraph that's wrapped, a line may end with a sentence, or begin with a number, by chance.
-fn begins_clause(words: [Token], at: Size, is_wrapped: Bool) -> Bool {
+fn begins_clause(words: [Token], figures: Set<Size>, at: Size, is_wrapped: Bool) -> Bool {
   if words[at].gap is :blank_line { return true }
 
   match opening_at(words, at).0 {
-    :numbered(_) => follows_pause(words, at) or not leads_to_number(words[at - 1])
+    :numbered(_) if figures.has(at) => follows_period(words, at) and not is_wrapped
+    :numbered(_) => not is_led_to(words, at)
     :item(_) => follows_pause(words, at) or follows_period(words, at) or is_at(words, at - 1, [","])
     :plain if words[at].is_quote() => follows_pause(words, at)
     :plain => follows_period(words, at) and not is_wrapped
@@ -186,23 +207,67 @@ fn is_first_entry(words: [Token], opening: Opening, clause: Size, at: Size) -> B
   follows_title = opening is :plain and headings.caption_end(words, clause) == at
   if not (follows_title or is_at(words, at - 1, [":"])) { return false }
 
+  line_opens_with_term(words, at)
+}
+
+fn line_opens_with_term(words: [Token], at: Size) -> Bool {
   (start, end) = (opening_at(words, at).1, headings.line_end(words, at))
   start < end and opens_with_term(words, at, Span { start, end })
 }
 
+// Whether a sentence or an entry begins below a line such as "30 June 2027" or "65 Broadway".
+fn is_below_figure(words: [Token], at: Size) -> Bool {
+  line = words[..at].find_last_where(word => word.begins_line()) else 0
+  words[line].text[0].is_digit()
+    and line + 1 < at
+    and headings.caption_end(words, line + 1) == at
+    and ((words[at].is_capitalized() and phrases.opens_sentence(words, at))
+      or line_opens_with_term(words, at))
+}
+
 // In the middle of a sentence, a line's number may be a year, a sum or a reference. So it takes the
-// next number in the draft, or a heading on a line of its own, to begin a section there.
-fn is_wrapped_number(words: [Token], at: Size, current: Opening, earlier: [Clause]) -> Bool {
+// next number in the draft, or a heading on a line of its own, to begin a section there. `start` is
+// where the words of the current clause begin.
+fn is_wrapped_number(
+  words: [Token],
+  start: Size,
+  at: Size,
+  current: Opening,
+  earlier: [Clause],
+) -> Bool {
   (number, end) = headings.heading_at(words, at) else return false
-  last = words[at - 1]
-  is_unfinished = last.is_lowercase()
-    or last.text == ","
-    or phrases.is_month(last)
-    or (headings.rank_named(last) is not none and words.get(at - 2)?.is_lowercase() == true)
-  is_unfinished
-    and not follows_pause(words, at)
+  is_in_mid_sentence(words, start, at)
     and not headings.has_line_to_itself(words, end)
     and not number.could_follow(current.number() else latest_number(earlier))
+}
+
+// Whether the line above a number stops in the middle of a sentence.
+fn is_in_mid_sentence(words: [Token], start: Size, at: Size) -> Bool {
+  if words[at].gap is :blank_line { return false }
+  if any from in max(at - 6, 0)..at { after_phrase(words, from, abbreviated_statutes) == at } {
+    return true
+  }
+
+  if follows_pause(words, at) { return false }
+
+  last = words[at - 1]
+  if last.is_lowercase() or last.text == "," or phrases.is_month(last) { return true }
+
+  // A bare number is only a reference after a word such as "Rule".
+  may_be_reference =
+    last.is_capitalized() or not (headings.is_numeric(words, at) or last.is_one_of(["]", "–", "-"]))
+  (headings.rank_named(last) is not none and words.get(at - 2)?.is_lowercase() == true)
+    or (may_be_reference and not follows_period(words, at) and not follows_titles(words, start, at))
+}
+
+// Whether the lines since the last pause are like a caption or an address.
+fn follows_titles(words: [Token], start: Size, at: Size) -> Bool {
+  for before in reverse start..at {
+    if not headings.suits_title(words[before]) { return false }
+    if words[before].begins_line() and follows_pause(words, before) { break }
+  }
+
+  true
 }
 
 fn Opening.number(self) -> Number? {
@@ -215,13 +280,19 @@ fn latest_number(earlier: [Clause]) -> Number? {
 
 // The caption of "5.4 Notice periods. (a) It" reads like a sentence, so it takes a (b) below to
 // show that the marker begins an item.
-fn follows_plain_caption(words: [Token], caption: Size, at: Size) -> Bool {
-  follows_first_sentence(words, caption, at) and next_below(words, at) is not none
+fn follows_plain_caption(words: [Token], figures: Set<Size>, caption: Size, at: Size) -> Bool {
+  follows_first_sentence(words, caption, at) and next_below(words, figures, at) is not none
 }
 
 // The same goes for an item's caption, but only if the marker is the first of a new list. So "(a)
 // Fees. (b) It waits" is one item, and it takes a (ii) below to nest an (i) in "(h) Fees."
-fn follows_item_caption(words: [Token], parent: Str, caption: Size, at: Size) -> Bool {
+fn follows_item_caption(
+  words: [Token],
+  figures: Set<Size>,
+  parent: Str,
+  caption: Size,
+  at: Size,
+) -> Bool {
   marker = markers.at(words, at) else return false
   if parent.is_empty()
       or not markers.can_be_at(marker, 1)
@@ -231,7 +302,7 @@ fn follows_item_caption(words: [Token], parent: Str, caption: Size, at: Size) ->
   }
 
   (headings.caption_end(words, caption) == at and not markers.is_next(parent, marker))
-    or (next_below(words, at) is some(second) and markers.can_be_at(second, 2))
+    or (next_below(words, figures, at) is some(second) and markers.can_be_at(second, 2))
 }
 
 fn follows_first_sentence(words: [Token], start: Size, at: Size) -> Bool {
@@ -240,12 +311,18 @@ fn follows_first_sentence(words: [Token], start: Size, at: Size) -> Bool {
 
 // A list needs no punctuation. So a marker at the start of a line also begins an item if it comes
 // next after an item above it, or is the first of a list that goes on below.
-fn is_in_sequence(words: [Token], at: Size, current: Opening, earlier: [Clause]) -> Bool {
+fn is_in_sequence(
+  words: [Token],
+  figures: Set<Size>,
+  at: Size,
+  current: Opening,
+  earlier: [Clause],
+) -> Bool {
   marker = markers.at(words, at) else return false
   not is_reference(words, at)
     and markers.readings(marker).any(
       reading => (current is :item(_) and follows_an_item(reading, current, earlier))
-        or (reading.position == 1 and next_below(words, at) is not none)
+        or (reading.position == 1 and next_below(words, figures, at) is not none)
     )
 }
 
@@ -266,15 +343,18 @@ fn follows_an_item(reading: Ordinal, current: Opening, earlier: [Clause]) -> Boo
 
 // The marker that goes on from the one at a position, if it begins a line of the same section
 // before another list has begun in the same way.
-fn next_below(words: [Token], at: Size) -> Text? {
+fn next_below(words: [Token], figures: Set<Size>, at: Size) -> Text? {
   marker = try markers.at(words, at)
   var listed: Int? = none
   for later in at + 1..words.size {
     if numbered_lists.number_at(words, later, listed) is some(number) {
       listed = number
-    } else if words[later].begins_line() {
+    } else if words[later].begins_line() and not figures.has(later) {
       (opening, _) = opening_at(words, later)
-      if opening is :numbered(_) or opening == :item(marker) { break }
+      if (opening is :numbered(_) and not is_led_to(words, later)) or opening == :item(marker) {
+        break
+      }
+
       :item(below) = opening else continue
       if markers.is_next(marker, below) { return below }
       if markers.path_at(words, later).0.ends_with(marker) { break }
@@ -296,12 +376,15 @@ fn is_reference(words: [Token], at: Size) -> Bool {
       and markers.at(words, at - 1 - markers.size) is not none)
 }
 
-fn leads_to_number(word: Token) -> Bool {
-  word.is_one_of([
-    "and", "at", "by", "in", "of", "or", "see", "than", "this", "to", "under", "with",
-  ])
-    or word.is_one_of(["sections", "clauses"])
-    or headings.rank_named(word) is some(:section)
+// Whether the line above a number ends with a word such as "under".
+fn is_led_to(words: [Token], at: Size) -> Bool {
+  word = words[at - 1]
+  not follows_pause(words, at)
+    and (word.is_one_of([
+      "and", "at", "by", "in", "of", "or", "see", "than", "this", "to", "under", "with",
+    ])
+      or word.is_one_of(["sections", "clauses"])
+      or headings.rank_named(word) is some(:section))
 }
 
 fn is_title(words: [Token]) -> Bool {

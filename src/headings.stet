@@ -1,5 +1,6 @@
 // Reads the numbers and captions that begin a draft's sections, and references to those sections.
 import ./markers
+import ./phrases
 import ./tokens { Token, follows_period, is_at }
 
 // From the outermost to the innermost.
@@ -149,15 +150,17 @@ pub fn heading_at(tokens: [Token], at: Size) -> (Number, Size)? {
   has_stop = is_at(tokens, end, [".", ":", "-", "–", "—"]) and not tokens[end].begins_line()
   if has_stop { end += 1 }
   if is_contents_entry(tokens, at) { return none }
+  if not is_bare and not has_stop and goes_on_after_title(tokens, end) { return none }
 
   // A whole number with no stop needs a caption, or "30 Business Days must pass" would be one.
-  // "55 Water Street" has none either.
+  // A date has none either, and nor has "55 Water Street".
   if is_bare and not has_stop and not number.key.has('.') {
     caption = caption_end(tokens, end)
     is_heading = without_letter(number.key).size <= 2
       and caption > end
       and not tokens[end].begins_line()
       and not is_at(tokens, caption - 1, ["."])
+      and not is_month_and_year(tokens, end)
       and not tokens[end + 1..caption].any(word => word.is_one_of(street_words))
     return if is_heading { (number, end) } else { none }
   }
@@ -172,6 +175,41 @@ pub fn heading_at(tokens: [Token], at: Size) -> (Number, Size)? {
   } else {
     none
   }
+}
+
+pub fn is_month_and_year(tokens: [Token], at: Size) -> Bool {
+  year = tokens.get(if is_at(tokens, at + 1, [","]) { at + 2 } else { at + 1 }) else return false
+  year.is_number() and year.text.size == 4 and tokens[at].is_one_of(phrases.months)
+}
+
+// Whether the words after a number are like those in "Schedule 1 (Payments) lists the days". The
+// title may be wrapped.
+fn goes_on_after_title(tokens: [Token], at: Size) -> Bool {
+  open = markers.path_at(tokens, at).1
+  if not is_at(tokens, open, ["("]) or tokens[open].gap is :blank_line { return false }
+
+  second_line = line_end(tokens, open)
+  var depth = 0
+  for close in open..if second_line < tokens.size {
+    line_end(tokens, second_line)
+  } else {
+    second_line
+  } {
+    if tokens[close].text == "(" { depth += 1 }
+    if tokens[close].text == ")" { depth -= 1 }
+    if depth > 0 { continue }
+
+    next = if is_at(tokens, close + 1, [","]) { close + 2 } else { close + 1 }
+    return carries_on(tokens, next)
+      and (tokens[next].begins_line() or not has_line_to_itself(tokens, next))
+  }
+
+  false
+}
+
+// Whether a sentence goes on in small letters at this position.
+fn carries_on(tokens: [Token], at: Size) -> Bool {
+  tokens.get(at) is some(word) and word.is_lowercase() and word.gap is not :blank_line
 }
 
 // Whether a section could be the next, as 4.2.1, 4.2A, 4.3, 5 and 5.1 could after 4.2. Numbering
@@ -202,9 +240,14 @@ fn counts(key: Str) -> List<Int> {
 }
 
 // Whether a number that ends at `end` has only a caption after it on its line, as "4.2 Fees" has.
-// "Schedule 1." with its period is the end of a sentence.
+// A period is the end of a sentence, unless what follows it is plainly a caption.
 pub fn has_line_to_itself(tokens: [Token], end: Size) -> Bool {
-  tokens[end - 1..line_end(tokens, end - 1)].all(word => suits_title(word) and word.text != ".")
+  next_line = line_end(tokens, end - 1)
+  is_captioned =
+    end < next_line and caption_end(tokens, end) == next_line and not phrases.is_opener(tokens[end])
+  (tokens[end - 1].text != "." or is_captioned)
+    and tokens[end..next_line].all(word => suits_title(word) and word.text != ".")
+    and not carries_on(tokens, next_line)
 }
 
 // Whether the words after a number are like those in "5.4(a) It pays", and not "5.4(a) applies".

@@ -74,9 +74,11 @@ test "a real section still begins after a line with no punctuation" {
     ("2.1 It waits.", "Section 2.1"),
     ("Section 2.01 Delay. It waits.", "Section 2.01"),
     ("2.4 Delay", "Section 2.4"),
-    ("7 Place of Payment", "Section 7"),
+    ("Section 7 Place of Payment", "Section 7"),
+    ("7 Place of Payment\n\n8 Time", "Section 7, Section 8"),
   )
   expect sections_with("It pays in cash\n{line}") == "Section 1, Section 2, {added}, Section 3"
+  expect sections_with("It pays in cash\n7 Place of Payment") == all_three
   expect sections_with("It pays in cash\nSchedule 1\nRates").contains("Schedule 1")
 }
 
@@ -180,4 +182,11 @@ test "a meaning goes on through a date or an address" {
     each("the sum due on\n3 June 2027\nless costs.", "this:\n65 Broadway\nNew York, or here.")
   text = "1. Terms\n\n2. “Fee” means {meaning}\n\n3. Fees"
   expect Analysis(text).definitions[0].meaning.of(text) == meaning
+}
+
+test "a list with no punctuation goes on below an address" {
+  terms = Analysis(
+    "1. It writes to\n(a) the fund{each("", " at")}\n65 Broadway\n(b) the manager\n2. Fees"
+  )
+  expect terms.outline.items.map(item => item.path) == ["(a)", "(b)"]
 }

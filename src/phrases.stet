@@ -14,7 +14,7 @@ const openers = Set.of<Text>(words_of("""
   when whenever where whereas whether which while with within without you your
   """))
 
-const months =
+pub const months =
   words_of("January February March April May June July August September October November December")
 
 // These are always capitalized, and need no definition.
