@@ -1,4 +1,7 @@
 import ./analysis { Analysis }
+import ./desk { Command, Desk }
+import ./renaming { Renaming }
+import ./shown
 
 fn missing_in(text: Str) -> Text {
   Analysis("“Fee” means a.\n\n{text}").missing
@@ -25,4 +28,34 @@ test "headings, references, dates and names aren't missing" {
   expect missing_in("THIS LIMITED PARTNERSHIP AGREEMENT is made today.") == ""
   expect missing_in("IT IS NOT REGISTERED. It pays Acme LLC and Bolt, L.P. today.") == ""
   expect missing_in("It is in the State of Delaware.\n\n[Names: State of Delaware; Ohio]") == ""
+}
+
+const funds = """
+  1. "Fund" means the partnership.
+  2. "Fee" means ten dollars.
+  3. The Fund may buy from any Prior Fund, Other Fund or Annex Fund, and make an In-Kind Distribution to the Subject Company under the Fee Schedule.
+  4. Subject to Schedule 1, it pays the Fee. Other Fees are waived.
+  """
+
+const undefined_phrases: [Str; 6] = [
+  "Prior Fund",
+  "Other Fund",
+  "Annex Fund",
+  "In-Kind Distribution",
+  "Subject Company",
+  "Fee Schedule",
+]
+
+test "a phrase is listed whole, even with a word such as Prior or Schedule" {
+  expect shown.faults(shown.paragraphs(funds))
+    == undefined_phrases.map(name => "Missing: {name} | Not defined, but used in Section 3.")
+}
+
+test "a correction takes the whole phrase" {
+  var desk = Desk(funds)
+  desk.apply(:find("Company"))
+  var renaming = Renaming(desk.target())
+  renaming.answer("Fund", desk.terms.value)
+  :preview(plan) = renaming.stage else panic("nothing more is asked")
+  expect plan.rewrite.after == funds.replace("Subject Company", "Fund")
 }
