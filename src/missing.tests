@@ -59,3 +59,92 @@ test "a correction takes the whole phrase" {
   :preview(plan) = renaming.stage else panic("nothing more is asked")
   expect plan.rewrite.after == funds.replace("Subject Company", "Fund")
 }
+
+table First | text: Str {
+  prior     | "Prior "
+  other     | "Other "
+  subject   | "Subject "
+  pending   | "Pending "
+  following | "Following "
+  all_risks | "All Risks "
+  in_kind   | "In-Kind "
+  no_fault  | "No-Fault "
+  annex     | "Annex "
+  of        | "Schedule of Net "
+  plain     | "Exit "
+}
+
+table Last | text: Str {
+  term     | "Fee"
+  other    | "Company"
+  schedule | "Fee Schedule"
+  clause   | "Default Clause"
+  inside   | "Exhibit Fee"
+}
+
+test "in the middle of a sentence, any phrase is one problem, which can be accepted or named" {
+  phrase = each(First.all).text + each(Last.all).text
+  before =
+    each("It pays the ", "It pays any\n", "It pays Ohio, ", "The ", "It may pay (a) cash or (b) ")
+  text = "“Fee” means a.\n\n{before}{phrase} today, with the Fee.\n\n[Names: Ohio]"
+  expect Analysis(text).missing.map(found => copy found.phrase.span.of(text)) == [phrase]
+
+  var desk = Desk(text)
+  command = each(Command.accept, :mark_as_name)
+  for step in [Command.show_problems, command] { desk.apply(step) }
+  expect desk.problem_count == 0 and desk.draft.text.count(phrase) == 2
+  expect command is :accept or desk.terms.uses.size == 1
+}
+
+test "a word such as Schedule is no part of a phrase if it's alone, or has a number or a letter" {
+  reference = each(
+    "Schedule",
+    "Schedule of Fees",
+    "Fee Schedule 1",
+    "Fee Schedule\nB",
+    "Fee Schedules A and B",
+    "Fee Annex IV",
+    "Fee Exhibit A-1",
+    "Fee Section 13d",
+    "Fee Clause (b)",
+    "Fee Article Four",
+  )
+  expect missing_in("It follows the {reference} today.") == ""
+}
+
+test "a sentence's first word is no part of a phrase, wherever the sentence begins" {
+  before = each(
+    "",
+    "It waits. ",
+    "It says: ",
+    "It says: “",
+    "It waits. (",
+    "4.1 ",
+    "(a) It waits. (b) ",
+    "4. Notice periods\n",
+    "(a) Default interest\n",
+  )
+  sentence =
+    each("Other Fees are due", "Subject to that it pays", "No Fee is due", "Prior Fees are")
+  expect missing_in("{before}{sentence}.") == ""
+}
+
+test "nor is a word such as The or Each, where a sentence may be beginning" {
+  before =
+    each("It pays 2%\n", "It waits; ", "It waits; and (b) ", "WHEREAS, ", "It is PROVIDED THAT ")
+  expect missing_in("{before}{each("The Fee", "Each Fee", "NO FEE", "It")} is due.") == ""
+}
+
+expect missing_in("It pays The Fee to The Carlyle Group, or the Subject.")
+  == "The Carlyle Group 1|Subject 1"
+
+test "a word such as Prior makes no statute of a term, and doesn't undo a name" {
+  terms = Analysis("""
+    1. “Bad Act” means fraud. “Bank” means a lender.
+    2. It reports any Prior Bad Act to The Bank of Ohio, or to Other Bank LLC.
+    2.1 If Bank of Ohio asks, it waits.
+    [Names: Bank of Ohio]
+    """)
+  expect shown.headwords(terms) == ["Bad Act: 1", "Bank: 0"]
+  expect terms.missing.map(found => found.phrase.name) == ["Prior Bad Act"]
+}
