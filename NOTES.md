@@ -117,6 +117,10 @@ None.
 - A capitalized phrase is missing unless it's such a name, a month, a weekday, a cross-reference, a
   heading or a passage in capitals. One word at the start of a sentence counts only if it's also
   capitalized in the middle of one.
+- A word such as "Each", "Prior" or "In-" is part of a phrase in the middle of a sentence, as README.md
+  says. A sentence also starts after a colon, and below a caption of at most six words. Where one may
+  be starting, as after a semicolon, a quote or a line with no punctuation, only "Following", "Other",
+  "Pending", "Prior", "Subject" and a hyphenated word are. "The" before a term or a name isn't.
 - NOW, THEREFORE (with or without its comma), IN WITNESS WHEREOF, FOR VALUE RECEIVED and RESOLVED
   (with or without FURTHER) are neither missing nor uses of a term, if they're in capitals.
 - Each circular definition is in at least one chain that's shown. Where circles are tangled, mending

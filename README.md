@@ -121,6 +121,10 @@ with no warning:
   Section 3 limits its meaning, a use elsewhere is a problem, and isn't in its reach.
 - **A short numbered line in capitals,** such as "2.2 The Fee." or "2. IT SHALL PAY NO FEE.", is taken
   for a caption, so a term that's only there is called unused.
+- **The start of a sentence.** Elsewhere a missing phrase is listed whole, as "Prior Fund", "In-Kind
+  Distribution" and "Fee Schedule" are, though "Schedule" and the like are left out before a number
+  or a letter. A phrase that starts a sentence loses such words, so "Other Fees are waived" lists
+  nothing, and "Subject Company pays" lists "Company".
 - **A note ends the clause above it.** If you put one in the middle of a sentence, a meaning goes on
   below it, but a term or a limit that it divides isn't read as one.
 - **A capital "A"** before a renamed term is taken for an article only at the start of a sentence,

@@ -72,8 +72,13 @@ fn undefined(sentence: [Token], is_known: [Bool], run: Span, clause: Size) -> Ph
   words = sentence[run.start..run.end]
   is_label = words is [only]
     and (only.text.size == 1 or only.text.bytes.all(byte => byte is 'I' | 'V' | 'X'))
-  is_covered = every at in run.start..run.end { is_known[at] or not sentence[at].is_word }
-  if is_label or is_title(words) or is_covered { return none }
+
+  // "The" adds nothing to a term or a name.
+  is_covered = every at in run.start..run.end {
+    is_known[at] or not sentence[at].is_word or (at == run.start and sentence[at].text == "The")
+  }
+
+  if is_label or phrases.is_reference(words) or is_title(words) or is_covered { return none }
 
   Phrase { name: tokens.spelling(words), key: forms.key(words), span: tokens.extent(words), clause }
 }

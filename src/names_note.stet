@@ -5,6 +5,7 @@
 // It's kept in the draft, so that it's saved, shared and undone along with everything else.
 import ./clauses { Clause }
 import ./forms
+import ./phrases
 import ./span { Span }
 import ./tokens { Token, after_phrase }
 
@@ -28,7 +29,7 @@ pub fn listed(words: [Token], clauses: [Clause]) -> Set<Text> {
 }
 
 // The longest listed name that begins with the first of some runs of capitalized words. It may go
-// on through others, as "Bank of the West" does.
+// on through others, as "Bank of the West" does, and may come after a word such as "The".
 pub fn name_from(words: [Token], runs: [Span], keys: Set<Text>) -> Span? {
   var found: Span? = none
   for at, run in runs {
@@ -36,8 +37,9 @@ pub fn name_from(words: [Token], runs: [Span], keys: Set<Text>) -> Span? {
       break
     }
 
-    name = Span { start: runs[0].start, end: run.end }
-    if keys.has(forms.key(words[name.start..name.end])) { found = name }
+    for start in reverse runs[0].start..=phrases.after_openers(words, runs[0]) {
+      if keys.has(forms.key(words[start..run.end])) { found = Span { start, end: run.end } }
+    }
   }
 
   found

@@ -2,10 +2,11 @@
 // are positions among the tokens that are given.
 import ./forms
 import ./headings
+import ./markers
 import ./span { Span }
 import ./tokens { Token, after_phrase, is_at }
 
-// These are only capitalized because they begin a sentence.
+// At the start of a sentence, these are only capitalized because they begin it.
 const openers = Set.of<Text>(words_of("""
   a after all although among an and another any as at because before between both but by despite
   during each either every except following for from however if in it its neither no none nor
@@ -14,17 +15,22 @@ const openers = Set.of<Text>(words_of("""
   when whenever where whereas whether which while with within without you your
   """))
 
+// The openers that often begin a term too.
+const adjectives: [Str; 5] = ["following", "other", "pending", "prior", "subject"]
+
 pub const months =
   words_of("January February March April May June July August September October November December")
 
 // These are always capitalized, and need no definition.
 const common_names = Set.of<Text>(
-  months + words_of("""
-    Monday Tuesday Wednesday Thursday Friday Saturday Sunday Saturdays Sundays
-    Section Sections Subsection Clause Clauses Article Paragraph Schedule Schedules Exhibit Exhibits
-    Annex Appendix Preamble Recitals
-    """)
+  months + words_of("Monday Tuesday Wednesday Thursday Friday Saturday Sunday Saturdays Sundays")
 )
+
+// Nor do these, but they may be part of a phrase that does, such as "Fee Schedule".
+const references = Set.of<Text>(words_of("""
+  Section Sections Subsection Clause Clauses Article Paragraph Schedule Schedules Exhibit Exhibits
+  Annex Appendix Preamble Recitals
+  """))
 
 const company_endings: [Str; 14] = [
   "L . P", "L . L . C", "LP", "LLC", "LLP", "Ltd", "Inc", "Corp", "plc", "GmbH", "SCSp", "S . A",
@@ -38,14 +44,17 @@ const formal_phrases: [Str; 6] = [
 
 fn words_of(text: Str) -> List<Text> { text.words().map(word => copy word) }
 
-// Returns each run of capitalized words, without a word such as "Each" that opens it.
+// Where a word is in its sentence. After a semicolon, a quote or an unpunctuated line, another
+// sentence may or may not be beginning.
+type Position = first | unsure | middle
+
+// Returns each run of capitalized words, without a word such as "Each" that opens its sentence.
 pub fn capitalized(words: [Token]) -> List<Span> {
   var runs = List<Span>(), at = 0
   while at < words.size {
     if headings.named_number(words, at) is some((_, end)) {
       at = end
-    } else if can_be_in_run(words, at) and not is_opener(words[at]) {
-      run = Span { start: at, end: run_end(words, at) }
+    } else if run_at(words, at) is some(run) {
       runs.push(run)
       at = run.end
     } else {
@@ -54,6 +63,79 @@ pub fn capitalized(words: [Token]) -> List<Span> {
   }
 
   runs
+}
+
+fn run_at(words: [Token], start: Size) -> Span? {
+  if not can_be_in_run(words, start, has_references: true) { return none }
+
+  whole = Span { start, end: run_end(words, start, has_references: true) }
+  run = words[start..whole.end]
+  if is_opener(run[0]) {
+    return if keeps_opener(run, position_of(words, start)) { whole } else { none }
+  }
+
+  if not run.any(word => references.has(word.text)) or position_of(words, start) is not :first {
+    return whole
+  }
+
+  if references.has(run[0].text) { return none }
+  Span { start, end: run_end(words, start, has_references: false) }
+}
+
+// Neither "SUBJECT TO" nor the "NO FEE" of a passage in capitals is a phrase, but "IT Services" is.
+fn keeps_opener(run: [Token], position: Position) -> Bool {
+  if position is :first { return false }
+  if run.all(word => is_opener(word) or not word.is_word) {
+    last = run[run.size - 1]
+    return position is :middle and last.is_one_of(adjectives) and not is_in_capitals(last)
+  }
+
+  is_emphasis = is_in_capitals(run[0]) and (is_in_capitals(run[1]) or is_opener(run[1]))
+  run[0].is_one_of(adjectives) or run[1].is_hyphen() or (position is :middle and not is_emphasis)
+}
+
+fn position_of(words: [Token], at: Size) -> Position {
+  var start = at
+  while words[start].gap is :joined and is_at(words, start - 1, ["(", "[", "\"", "“", "'", "‘"]) {
+    start -= 1
+  }
+
+  is_enclosed = start < at
+  while markers.at(words, start - markers.size) is not none { start -= markers.size }
+
+  before = words[..start]
+  if not before.any(word => word.is_word)
+      or is_at(words, start - 1, [":"])
+      or tokens.follows_period(words, start) {
+    return :first
+  }
+
+  last = words[start - 1]
+  runs_on =
+    last.text == "," or (last.is_lowercase() and (is_opener(last) or headings.suits_title(last)))
+  if not runs_on and words[start].gap is :tab | :line_break {
+    is_below_caption = not is_opener(words[0]) and headings.is_short_caption(before)
+    return if is_below_caption { :first } else { :unsure }
+  }
+
+  // Only formal words may have come so far, as in "WHEREAS, The" and "PROVIDED THAT The".
+  is_sure = if last.is_word {
+    not (is_opener(last) and last.text != "A" and is_in_capitals(last))
+  } else {
+    runs_on and before.any(word => word.is_lowercase())
+  }
+
+  follows_semicolon = last.is_one_of(["and", "or"]) and is_at(words, start - 2, [";"])
+  if is_sure and not is_enclosed and not follows_semicolon { :middle } else { :unsure }
+}
+
+// Whether a run is only a word such as "Schedule".
+pub fn is_reference(run: [Token]) -> Bool { run is [only] and references.has(only.text) }
+
+// The position after any words such as "Prior" or "The" that a run begins with.
+pub fn after_openers(words: [Token], run: Span) -> Size {
+  own = words[run.start..run.end]
+  run.start + (own.find_where(word => word.is_word and not is_opener(word)) else own.size - 1)
 }
 
 // Returns each phrase such as "IN WITNESS WHEREOF". It has to be in capitals, since a "Resolved
@@ -85,24 +167,36 @@ pub fn opens_sentence(words: [Token], at: Size) -> Bool {
 
 pub fn is_opener(word: Token) -> Bool { openers.has(word.text.lower_ascii()) }
 
-fn can_be_in_run(words: [Token], at: Size) -> Bool {
-  words.get(at) is some(word) and word.is_capitalized() and not common_names.has(word.text)
+fn can_be_in_run(words: [Token], at: Size, has_references: Bool) -> Bool {
+  word = words.get(at) else return false
+  word.is_capitalized()
+    and not common_names.has(word.text)
+    and (not references.has(word.text) or (has_references and not is_designated(words, at)))
 }
 
-fn run_end(words: [Token], start: Size) -> Size {
+// Whether a word such as "Schedule" has a number or a letter after it.
+fn is_designated(words: [Token], at: Size) -> Bool {
+  next = words.get(at + 1) else return false
+  next.text[0].is_digit()
+    or headings.designator_at(words, at + 1, :article) is not none
+    or (markers.after_unit(words, at) is not none or markers.is_plural_unit(words[at]))
+      and markers.at(words, at + 1) is not none
+}
+
+fn run_end(words: [Token], start: Size, has_references: Bool) -> Size {
   var end = start + 1
   loop {
     // The periods of "U.S. Person" are part of it.
     is_initial = words[end - 1].text.size == 1 and is_at(words, end, ["."])
-    if can_be_in_run(words, end) and not tokens.follows_period(words, end) {
+    if can_be_in_run(words, end, has_references) and not tokens.follows_period(words, end) {
       end += 1
     } else if (words.get(end)?.is_hyphen() == true or is_at(words, end, ["&"]))
-        and can_be_in_run(words, end + 1)
+        and can_be_in_run(words, end + 1, has_references)
         and (words[end].gap is :joined or words[end].text == "&") {
       end += 2
     } else if is_initial
         and (is_at(words, end - 2, ["."]) and end - 2 > start
-          or (can_be_in_run(words, end + 1) and words[end + 1].gap is :joined)) {
+          or (can_be_in_run(words, end + 1, has_references) and words[end + 1].gap is :joined)) {
       end += 1
     } else {
       return end
@@ -123,8 +217,9 @@ pub fn proper_name(words: [Token], run: Span, is_term: fn(Str) -> Bool) -> Span?
     }
   }
 
-  last = words[run.end - 1].text
-  if last == "Limited" and run.size() > 1 { return run }
+  // A "Prior Bad Act" is no more a statute than a "Bad Act" is.
+  (last, size) = (words[run.end - 1].text, run.end - after_openers(words, run))
+  if last == "Limited" and size > 1 { return run }
   if last is not "Act" | "Code" { return none }
 
   year = if is_at(words, run.end, ["of"]) { run.end + 1 } else { run.end }
@@ -132,5 +227,5 @@ pub fn proper_name(words: [Token], run: Span, is_term: fn(Str) -> Bool) -> Span?
     return Span { start: run.start, end: year + 1 }
   }
 
-  if run.size() >= 3 { run } else { none }
+  if size >= 3 { run } else { none }
 }
