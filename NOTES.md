@@ -67,6 +67,8 @@ None.
 - A definition that opens a paragraph has the whole paragraph as its meaning, and any other has its
   sentence. Both take in a list that completes them. One in brackets has the words before it,
   back to any earlier name in its sentence, and may run on as README.md says.
+- A limit in an inner definition's words isn't the outer one's. The first unmarked entry below a meaning
+  that ends "where:" or "for purposes of this definition:" is inside it, and keeps its own paragraph.
 - An entry's later paragraphs, which README.md describes, don't end its list. A dash introduces such
   a list as a colon does, and a caption may have "definitions" in small letters. An entry for a term
   in lower case counts as an entry, as any paragraph does that opens with such a word in quotes.

@@ -45,6 +45,12 @@ completes it:
 
     4. The fund shall pay an annual fee (the "Management Fee") equal to 2% of Commitments.
 
+One definition is inside another if it's in brackets, or follows "where" or "for purposes of this
+definition". The outer one keeps all that it would have had, and the inner one's words too. The inner
+one ends at its closing bracket, or else with its sentence:
+
+    5. "Fee" means 2% of the Cost (where "Cost" means the price paid) less the Rebate.
+
 An item is cited with the items around it, as in Section 5.4(b)(i)(A). Only the markers show how
 items nest, so an (i) straight after (h) is taken as the next letter unless (ii) follows it, and a
 lone (i) under (h) is cited as a letter. Likewise (v) after (u) is a letter unless (vi) follows, and
@@ -113,6 +119,9 @@ with no warning:
   a semicolon or a comma, or one word after either. Otherwise it begins a section. The list takes
   each next number through the first entry that ends with a full stop, so without one it can take
   in the next section.
+- **Inner definitions.** Any that's joined in another way, as by "and", is beside the one before, and
+  ends it. But in `where "Cost" means … and "Tax" means …`, "Tax" is inside the outer one too if that
+  has used the term by then, or if the two are for "this definition".
 - **"Means" without quotes** defines nothing before "is", "are", "was", "were", "shall", "will",
   "may", "must" or "include". Before another verb it still does, as in "Reasonable means exist."
 - **"For purposes of this definition:"** limits only the first of the unmarked entries below it.
@@ -207,7 +216,7 @@ byte for byte, and with a full disk, a power cut, a signal and two editors at on
 | Files in src/ | What they do |
 |-|-|
 | tokens, headings, contents, markers, bare_numbers, numbered_lists, clauses, items, outline | Find a draft's words, clauses, items and sections |
-| wording, scopes, signposts, definitions, later_paragraphs | Find its definitions |
+| wording, nesting, scopes, signposts, definitions, later_paragraphs | Find its definitions |
 | forms, phrases, names_note, lexicon, precedence, missing | Find its uses and its missing terms |
 | links, analysis | Put those together, with the chains between definitions |
 | notes, accepted_note, acceptance | Place a note, read the accepted problems, and check a new one |

@@ -51,9 +51,7 @@ type Reader {
 
 // Returns the definitions in the order that they're written.
 pub fn find(words: [Token], clauses: [Clause], outline: Outline) -> List<Definition> {
-  namings = clauses.map(
-    clause => clause.sentences(words).flat_map(sentence => wording.namings(words, sentence))
-  )
+  namings = clauses.map(clause => wording.namings_in(words, clause.sentences(words)))
   var reader = Reader { words, clauses, outline, namings }
   reader.find_later_paragraphs()
 
@@ -81,7 +79,8 @@ fn Reader.definition(self, at: Size, naming: Naming, inherited: Scope) -> Defini
   name = @words[naming.name.start..naming.name.end]
   spelling = tokens.spelling(name)
   name_span = tokens.extent(name)
-  meaning = @words[naming.meaning.start..@meaning_end(at, naming)]
+  whole = Span { start: naming.meaning.start, end: @meaning_end(at, naming) }
+  meaning = @words[whole.start..whole.end]
   label = @outline.label(@clauses[at].span.start)
   setting = @setting(at, @list_end(at), label)
   Definition {
@@ -94,8 +93,8 @@ fn Reader.definition(self, at: Size, naming: Naming, inherited: Scope) -> Defini
       tokens.extent(meaning)
     },
     clause: at,
-    scope: @own_scope(naming, setting) else inherited,
-    signpost: signposts.read(meaning, setting),
+    scope: @own_scope(at, naming, setting) else inherited,
+    signpost: signposts.read(naming.own_words(@words, whole, @namings[at]), setting),
     bracket: naming.bracket.map(position => @words[position].start),
   }
 }
@@ -113,16 +112,16 @@ fn Reader.setting(self, at: Size, end: Size, label: Str) -> Setting {
   }
 }
 
-fn Reader.own_scope(self, naming: Naming, setting: Setting) -> Scope? {
-  meaning = @words[naming.meaning.start..naming.meaning.end]
+fn Reader.own_scope(self, at: Size, naming: Naming, setting: Setting) -> Scope? {
   if naming.style is :stated {
+    meaning = naming.own_words(@words, naming.meaning, @namings[at])
     unbracketed = meaning[if is_at(meaning, 0, ["("]) { 1 } else { 0 }..]
     if (scopes.at_start(unbracketed, setting) else scopes.at_end(meaning, setting)) is some(scope) {
       return scope
     }
   }
 
-  scopes.among(@words[naming.lead.start..naming.lead.end], setting)
+  scopes.among(naming.own_words(@words, naming.lead, @namings[at]), setting)
 }
 
 // An entry in a list of definitions has its whole paragraph as its meaning, and any later ones. A
@@ -175,7 +174,8 @@ fn Reader.completes(self, leader: Size, at: Size) -> Bool {
   match clause.opening {
     :numbered(_) | :item(_) => @is_nested(@clauses[leader], clause)
       and (@points_below(leader) or not clause.is_entry or is_untracked)
-    :plain if clause.is_entry => is_untracked and is_at(@words, above, [":"])
+    :plain if clause.is_entry => is_at(@words, above, [":"])
+      and (is_untracked or wording.joiner_before(@words, @clauses[at - 1].body) is not none)
     :plain => @words[start].is_lowercase()
       or is_at(@words, above, [":", "means"])
       or @is_cut_by_note(at)

@@ -61,6 +61,7 @@ fn begins_statement(words: [Token], at: Size) -> Bool {
     and is_at(words, before - 1, ["provided", "further", "except", "save", ","])
   is_proviso
     or is_at(words, before, [";", ":", "and", "but"])
+    or (is_at(words, before, ["where"]) and is_at(words, at, ["for"]))
     or (words[at].begins_line() and words[at].text is "As" | "For" | "In" | "Only" | "Solely")
 }
 

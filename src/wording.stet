@@ -1,6 +1,10 @@
 // Recognizes the ways that a sentence gives a term its meaning. Spans here are positions among the
 // draft's tokens.
+part nesting
+
+import ./forms
 import ./headings
+import ./markers
 import ./phrases
 import ./span { Span }
 import ./tokens { Token, after_phrase, is_at }
@@ -11,9 +15,17 @@ import ./tokens { Token, after_phrase, is_at }
 pub type Style = stated | inline | embedded
 
 // `lead` is what comes before the term in its sentence. A stated term's meaning is taken here to
-// end with the sentence, or at the next term that's stated in it. `bracket` opens the brackets that
-// an inline term is in.
-pub data Naming { style: Style, name: Span, lead: Span, meaning: Span, bracket: Size? = none }
+// end with the sentence or its brackets, or at the next term that's stated beside it. If it's in
+// brackets or inside another, its `aside` has all that it adds to the sentence. `bracket` opens the
+// brackets that an inline term is in.
+pub data Naming {
+  style: Style,
+  name: Span,
+  lead: Span,
+  meaning: Span,
+  aside: Span? = none,
+  bracket: Size? = none,
+}
 
 const plain_verbs: [Str; 4] = ["means", "mean", "shall mean", "is defined as"]
 
@@ -49,12 +61,20 @@ pub fn namings(draft: [Token], sentence: Span) -> List<Naming> {
 
   // The positions in `found` of the terms whose brackets are still open.
   var unclosed = List<Size>()
+
+  // Each open bracket, whether round or square, with the floor before it.
+  var enclosures = List<(Size, Size)>(), nest = Nest {}
   while at < sentence.end {
     lead = Span { start: sentence.start, end: at }
     if statement_at(words, lead) is some((names, meaning_start)) {
-      end_last_statement(edit found, words, at)
+      aside = nest.make_way(edit found, words, at, names[0], enclosures.last()?.0)
+        .map(start => Span { start, end: sentence.end })
       meaning = Span { start: meaning_start, end: sentence.end }
-      for name in names { found.push(Naming { style: :stated, name, lead, meaning }) }
+      for name in names {
+        nest.open.push(found.size)
+        found.push(Naming { style: :stated, name, lead, meaning, aside })
+      }
+
       (at, floor) = (meaning_start, meaning_start)
     } else if quoted_at(words, at) is some((name, end)) and is_inline(words, at, end, brackets) {
       // In (each a “Limited Partner” and, with the Manager, the “Parties”), the second term takes
@@ -66,9 +86,18 @@ pub fn namings(draft: [Token], sentence: Span) -> List<Naming> {
       found.push(Naming { style: :inline, name, lead, meaning, bracket: brackets.last() })
       at = end
     } else {
+      if words[at].text is "(" | "[" { enclosures.push((at, floor)) }
+      if words[at].text is ")" | "]"
+          and enclosures.pop() is some((start, outer_floor))
+          and nest.close(edit found, Span { start, end: at + 1 }) {
+        floor = outer_floor
+      }
+
       if words[at].text == "(" { brackets.push(at) }
       if words[at].text == ")" and brackets.pop() is some(bracket) {
-        if found.last() is some(last) and last.style is not :stated and last.name.start > bracket {
+        if found.last_where(naming => naming.style is not :stated or naming.name.start < bracket)
+              is some(last)
+            and last.name.start > bracket {
           floor = skip(words, at + 1, [",", ";", "and"])
         }
 
@@ -135,16 +164,6 @@ fn skip(words: [Token], from: Size, unwanted: [Str]) -> Size {
   var at = from
   while is_at(words, at, unwanted) { at += 1 }
   at
-}
-
-fn end_last_statement(edit found: List<Naming>, words: [Token], next: Size) {
-  var end = next
-  while is_at(words, end - 1, [",", ";", "and", "where", "the", "term"]) { end -= 1 }
-  for edit naming in found {
-    if naming.style is :stated and naming.meaning.end > next {
-      naming.meaning = Span { start: naming.meaning.start, end: max(end, naming.meaning.start) }
-    }
-  }
 }
 
 // Returns a capitalized name in quotes, and the position after its closing quote.
