@@ -1,5 +1,6 @@
 // A limit that comes before several definitions.
 import ./analysis { Analysis }
+import ./report
 import ./shown { faults, headwords }
 
 // Section 2 has these paragraphs.
@@ -53,4 +54,101 @@ test "a limit holds for unmarked entries, wherever their lines begin" {
 test "a limit in one sentence doesn't reach the next paragraph" {
   expect headwords(draft([`In this Section, "Cap" means 3%.`, `"Rate" means 2%.`]))
     == ["Cap (Section 2): 1", "Rate: 2", "Rate: 0"]
+}
+
+table Wording | text: Str                               | is_sentence: Bool {
+  early       | "In #"                                  | false
+  purposes    | "For purposes of #"                     | false
+  then_terms  | "In #, the following definitions apply" | true
+  late        | "The following terms have these meanings solely for purposes of #" | true
+  used        | "The following capitalized terms when used in # have these meanings" | true
+  apply       | "It waits. The following definitions shall apply in #" | true
+  only        | "In this Agreement, the following terms apply only in #" | true
+  agreed      | "It is agreed that for purposes of # the following terms apply" | true
+}
+
+// A "|" is where a paragraph or a line may end.
+table Listing | text: Str {
+  unmarked    | "|“Cap” means a Rate.|“control” means votes.|“Rate” means 2%."
+  semicolons  | "|“Cap” means a Rate;|“Toll” means 1%; and|“Rate” means 2%."
+  lettered    | "|(i) “Cap” means a Rate; and|(ii) “Rate” means 2%."
+  later       | "|“Cap” means a Rate.|It is paid in cash.|“Rate” means 2%."
+}
+
+test "a limit holds for its whole list and no further, however that's led into and laid out" (
+  wording: Wording,
+  listing: Listing,
+  breaks: u8,
+) {
+  ending = each(":", ":-", " –", " -", "—", ".", ",")
+  if (ending == "." and not wording.is_sentence) or (ending == "," and listing is not :lettered) {
+    return
+  }
+
+  (before, place, label) = each(
+    ("2. ", "this Section", "Section 2"),
+    ("2. Definitions\n\n“Fee” means one.\n\n", "Section 2", "Section 2"),
+    ("2. Terms\n\n(a) It pays.\n\n(b) ", "this clause (b)", "Section 2(b)"),
+  )
+  var text = "1. “Rate” means 1%.\n\n{before}{wording.text.replace("#", place)}{ending}"
+  for at, part in listing.text[1..].split('|').list() {
+    text.add("{[" ", "\n", "\n\n", "\n\n"][(breaks >> (2 * at)) & 3]}{part}")
+  }
+
+  terms = Analysis("{text}\n\n3. “Sum” means the Rate.")
+  titles = List.filled_by(terms.definitions.size, number => terms.title(number))
+  expect titles.filter(title => not title.ends_with("({label})") and title != "Fee")
+    == ["Rate", "Sum"]
+  expect terms.uses.map(use => terms.title(use.definition)) == ["Rate ({label})", "Rate"]
+}
+
+test "a sentence that defines two terms reads the same wherever it's wrapped" {
+  before = each(
+    "For purposes of this Section,",
+    "“Fee” means one. For purposes of this definition,",
+    "“Fee” means a Cap or a Rate, where",
+  )
+  words = "{before} “Cap” means 3%{each(", and", "; and", ", or")} “Rate” means 2%. It pays the Rate.".words()
+    .list()
+
+  // A first line with only "2. For" on it is a caption.
+  at = each(2..words.size)
+  (above, below) = ("1. It waits.\n\n2. {words[..at].join(" ")}", words[at..].join(" "))
+  if above.ends_with(".") { return }
+
+  expect report.of("{above}\n{below}") == report.of("{above} {below}")
+}
+
+test "words that only look like a limit leave a list general" {
+  lead_in = each(
+    "The following terms have the meanings given in Section 3:",
+    "The following terms have these meanings in this Section:",
+    "The following definitions do not apply in Section 3:",
+    "The following definitions apply except for purposes of Section 3:",
+    "The following definitions apply other than as used in Section 3.",
+    "The following definitions apply for purposes of Section 704 of the Code:",
+    "The following definitions apply in this Section and throughout this Agreement:",
+    "The following sums are counted for purposes of Section 3:",
+    "It is valued for purposes of Section 3 on the following terms:",
+  )
+  expect headwords(draft([lead_in, items[0], items[1]])) == ["Cap: 2", "Rate: 2", "Rate: 0"]
+}
+
+test "a limit doesn't run on to a definition that it doesn't lead into" {
+  section = each(
+    "In this Section, “Cap” means{each(",", " –")}\n(a) one; or\n(b) two.\n“Toll” means 2%.",
+    "In this Section,\n“Cap” means 3%.\n“Toll” means 2%.",
+    "In this Section, Co-Investor means one.\n“Toll” means 2%.",
+    "In this Section: “Cap” means 3%. It pays a sum (the “Toll”).",
+    "In this Section: “Cap” means 3%.\n2.1 It pays a sum (the “Toll”).",
+    "In this Section: “Cap” means 3%. In this Agreement: “Fee” means 1%. “Toll” means 2%.",
+    "“Fee” means one.\nFor purposes of this definition: “Cap” means 3%.\n“Toll” means 2%.",
+    "“Fee” means one. For purposes of this definition, “Cap” means 3%;\n“Toll” means 2%;",
+    "“Fee” means one;\nfor purposes of this Section, “Cap” means 3%;\n“Toll” means 2%;",
+  )
+  expect headwords(Analysis("1. Terms\n\n2. {section}")).has("Toll: 0")
+}
+
+test "an entry on its lead-in's line has only its sentence" {
+  expect faults(Analysis("1. In this Section: “Cap” means 3%. It pays the Cap.")) == []
 }
