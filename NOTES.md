@@ -87,6 +87,13 @@ None.
 - A limit is "for purposes of", "as used in" or "in", and then this or a numbered Section, Article or
   Schedule, or this subsection, paragraph or definition. One that introduces a list limits the list,
   even if it's written like a caption.
+- A late limit, which README.md describes, is none after "except" or "not", after "on the following
+  terms", or if it adds a place, as in "and throughout this Agreement". "Apply only in" is one.
+- An entry on its lead-in's line has only its sentence. That lead-in doesn't limit a name in brackets in
+  another kind of sentence, or a numbered subsection that isn't an entry.
+- A line that opens with a quote goes on with a limited sentence that stops at ", and" or a semicolon.
+  But in a list of entries, a bare semicolon ends the entry, and so does "; and" unless there's a blank
+  line above that entry.
 - After "and", ";" or "provided that", a limit belongs to the definition that follows. In the middle
   of a sentence, a bare "in Section 5" is a limit only if it leads straight to the term.
 - A bare "this Section" is all of 4 in a draft numbered 4, 4.1 and 4.2. Under an Article, whose

@@ -36,6 +36,11 @@ Definitions can be worded in the usual ways, with straight, curly or single quot
     3. For purposes of this Section, "Business Day" means any day.
     (b) For purposes of this clause (b), "Business Day" means a Monday.
 
+A limit holds for a whole list of definitions if its lead-in ends with a colon or a dash, with a comma
+before items that have markers, or with a full stop after words such as "the following terms". The
+entries may begin below it or on the same line. A limit in any other sentence holds for each term that
+the sentence goes on to define, and for no more.
+
 A term in brackets means the words before them, and a second name in the same brackets takes its
 meaning through the closing bracket. Wording can't always show where such a meaning ends, so there's
 one simple rule. If the closing bracket is followed, after an optional comma, by "equal to", "in an
@@ -112,13 +117,17 @@ with no warning:
   paragraph is then taken in too. Under a longer caption, or in a list of one, the paragraphs are
   outside the item.
 - **Later paragraphs.** Unmarked paragraphs between two entries are part of the first one's meaning,
-  in a list that a colon at the end of a line introduces, or a section whose caption has
+  in a list that a limit or a colon at the end of a line introduces, or a section whose caption has
   "Definitions" or "Defined Terms". One that leads into the second entry stays out. So do the last
-  entry's, and any outside such a list, so a circle through those isn't shown.
+  entry's, those of one on its lead-in's line, and any outside such a list, so a circle through those
+  isn't shown.
 - **Numbered lists.** Inside a section, a "1." after a colon begins a list if its paragraph ends with
   a semicolon or a comma, or one word after either. Otherwise it begins a section. The list takes
   each next number through the first entry that ends with a full stop, so without one it can take
   in the next section.
+- **A limit late in its lead-in** counts only if that speaks of "the following" terms or definitions,
+  and a bare "in" counts there only straight after "apply". So "The following terms have these
+  meanings in this Section:" limits nothing.
 - **Inner definitions.** Any that's joined in another way, as by "and", is beside the one before, and
   ends it. But in `where "Cost" means … and "Tax" means …`, "Tax" is inside the outer one too if that
   has used the term by then, or if the two are for "this definition".
@@ -216,7 +225,7 @@ byte for byte, and with a full disk, a power cut, a signal and two editors at on
 | Files in src/ | What they do |
 |-|-|
 | tokens, headings, contents, markers, bare_numbers, numbered_lists, clauses, items, outline | Find a draft's words, clauses, items and sections |
-| wording, nesting, scopes, signposts, definitions, later_paragraphs | Find its definitions |
+| wording, nesting, scopes, lead_ins, signposts, definitions, later_paragraphs | Find its definitions |
 | forms, phrases, names_note, lexicon, precedence, missing | Find its uses and its missing terms |
 | links, analysis | Put those together, with the chains between definitions |
 | notes, accepted_note, acceptance | Place a note, read the accepted problems, and check a new one |

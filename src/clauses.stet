@@ -3,6 +3,7 @@ import ./accepted_note
 import ./bare_numbers
 import ./contents
 import ./headings { Number, follows_pause }
+import ./lead_ins
 import ./markers { Ordinal }
 import ./notes
 import ./numbered_lists
@@ -127,7 +128,12 @@ fn clause_from(
           or numbered_lists.number_at(words, end, listed) is not none
           or is_below_figure(words, end)
           or (begins_clause(words, figures, end, is_wrapped or fills_first_line(words, start, end))
-            and not is_wrapped_number(words, after_opening, end, opening, earlier))
+            and not is_wrapped_number(words, after_opening, end, opening, earlier)
+            and not lead_ins.is_wrapped_term(
+              words,
+              Span { start, end: min(after_caption, end) },
+              end,
+            ))
           or is_in_sequence(words, figures, end, opening, earlier) {
         break
       }
@@ -158,6 +164,11 @@ fn opening_at(words: [Token], at: Size) -> (Opening, Size) {
   if markers.at(words, at) is some(marker) { return (:item(marker), at + markers.size) }
 
   (:plain, at)
+}
+
+// Whether a number, a marker or a bullet is at this position.
+pub fn begins_with_marker(words: [Token], at: Size) -> Bool {
+  at < words.size and opening_at(words, at).0 is not :plain
 }
 
 fn is_joined(words: [Token], at: Size) -> Bool {
@@ -205,9 +216,9 @@ fn begins_clause(words: [Token], figures: Set<Size>, at: Size, is_wrapped: Bool)
 // Whether a line is an entry below a colon, or below a title that begins at `clause`.
 fn is_first_entry(words: [Token], opening: Opening, clause: Size, at: Size) -> Bool {
   follows_title = opening is :plain and headings.caption_end(words, clause) == at
-  if not (follows_title or is_at(words, at - 1, [":"])) { return false }
-
-  line_opens_with_term(words, at)
+  follows_colon =
+    is_at(words, at - 1, [":"]) or lead_ins.ends_at_dash(words, opening_at(words, clause).1, at)
+  (follows_title or follows_colon) and line_opens_with_term(words, at)
 }
 
 fn line_opens_with_term(words: [Token], at: Size) -> Bool {
@@ -416,7 +427,7 @@ pub fn Clause.sentences(self, words: [Token]) -> List<Span> {
   found
 }
 
-fn opens_with_term(words: [Token], start: Size, body: Span) -> Bool {
+pub fn opens_with_term(words: [Token], start: Size, body: Span) -> Bool {
   var end = min(body.start + 1, body.end)
   while end < body.end and not follows_period(words, end) { end += 1 }
   wording.opens_with_term(words, Span { start: body.start, end })
@@ -437,9 +448,16 @@ pub fn Clause.last_sentence(self, words: [Token]) -> [Token] {
   words[start..@body.end]
 }
 
-// A dash does the same job.
+// A long dash does the same job, and so does a short one after a limit.
 pub fn Clause.ends_with_colon(self, words: [Token]) -> Bool {
   is_at(words, @tokens.end - 1, [":", "—"])
+    or (is_at(words, @tokens.end - 1, ["–", "-"])
+      and lead_ins.ends_at_dash(words, @after_opening(words), @tokens.end))
+}
+
+// Whether paragraphs may come between the entries below it, without ending their list.
+pub fn Clause.heads_entries(self, words: [Token]) -> Bool {
+  @ends_with_colon(words) or (not @is_entry and lead_ins.limiting(words, self) is not none)
 }
 
 // Whether it ends with a colon, or with words such as "as follows."
@@ -449,7 +467,7 @@ pub fn Clause.points_below(self, words: [Token]) -> Bool {
 
 pub fn Clause.introduces_list(self, words: [Token]) -> Bool {
   last = @last_sentence(words)
-  @ends_with_colon(words)
+  @heads_entries(words)
     or last.any(word => word.is_one_of(["meanings", "definitions"]))
     or any at in 0..last.size {
       is_at(last, at, ["following"]) and is_at(last, at + 1, ["terms"])
@@ -465,16 +483,21 @@ pub fn Clause.leads_on(self, words: [Token]) -> Bool {
       and @last_sentence(words).any(word => word.is_one_of(["below", "following", "these"])))
 }
 
-// Whether a paragraph begins another list of definitions, with the entry that's next. One for "this
-// definition" only goes on with the definition above.
+// Whether a paragraph begins another list of definitions, with an entry of its own or the one
+// that's next. One for "this definition" only goes on with the definition above.
 pub fn begins_entries(clauses: [Clause], words: [Token], at: Size) -> Bool {
   clause = clauses[at]
-  sentence = clause.last_sentence(words)
-  clause.opening is :plain
-    and not clause.is_entry
-    and clauses.get(at + 1)?.is_entry == true
+  if clause.opening is not :plain or clause.is_entry { return false }
+
+  is_above_entry = clauses.get(at + 1)?.is_entry == true
+  if lead_ins.limiting(words, clause) is some(lead) {
+    return (lead.end < clause.tokens.end or is_above_entry)
+      and not lead_ins.is_for_one_definition(words[lead.start..lead.end])
+  }
+
+  is_above_entry
     and clause.leads_on(words)
-    and every word in 0..sentence.size { after_phrase(sentence, word, ["this definition"]) is none }
+    and not lead_ins.is_for_one_definition(clause.last_sentence(words))
 }
 
 // The clause that an offset is in, or else the last one before it.

@@ -4,6 +4,7 @@ part later_paragraphs
 import ./clauses { Clause }
 import ./forms
 import ./headings
+import ./lead_ins
 import ./outline { Outline, Section }
 import ./scopes { Scope, Setting }
 import ./signposts { Signpost }
@@ -38,13 +39,15 @@ pub spec fn Definition.holds_at(self, offset: Int) -> Bool {
   }
 }
 
-// A draft, and the terms that each of its clauses names. For an entry with later paragraphs, `ends`
-// has the position after the last, and `entries` leads from each clause below it back to it.
+// A draft, with the terms that each of its clauses names and the lead-ins that each has. For an
+// entry with later paragraphs, `ends` has the position after the last, and `entries` leads from
+// each clause below it back to it.
 type Reader {
   words: [Token],
   clauses: [Clause],
   outline: read Outline,
   namings: List<List<Naming>>,
+  leads: List<List<Span>>,
   ends: Map<Size, Size> = Map(),
   entries: Map<Size, Size> = Map(),
 }
@@ -52,15 +55,16 @@ type Reader {
 // Returns the definitions in the order that they're written.
 pub fn find(words: [Token], clauses: [Clause], outline: Outline) -> List<Definition> {
   namings = clauses.map(clause => wording.namings_in(words, clause.sentences(words)))
-  var reader = Reader { words, clauses, outline, namings }
+  leads = clauses.map(clause => lead_ins.find(words, clause))
+  var reader = Reader { words, clauses, outline, namings, leads }
   reader.find_later_paragraphs()
 
-  var found = List<Definition>(), lead_ins = List<(Size, Scope)>()
+  var found = List<Definition>(), limits = List<(Size, Scope)>()
   for at in 0..clauses.size {
-    lead_ins.retain(lead_in => reader.is_listed_under(lead_in.0, at))
-    inherited = lead_ins.last()?.1 else :general
+    limits.retain(limit => reader.is_listed_under(limit.0, at))
+    inherited = limits.last()?.1 else :general
     for naming in namings[at] { found.push(reader.definition(at, naming, inherited)) }
-    if reader.lead_in_scope(at) is some(scope) { lead_ins.push((at, scope)) }
+    if reader.lead_in_scope(at) is some(scope) { limits.push((at, scope)) }
   }
 
   found
@@ -121,7 +125,16 @@ fn Reader.own_scope(self, at: Size, naming: Naming, setting: Setting) -> Scope? 
     }
   }
 
-  scopes.among(naming.own_words(@words, naming.lead, @namings[at]), setting)
+  // After a lead-in in the same clause, only a limit of its own comes before that one's.
+  lead_in = @leads[at].last_where(lead => lead.end <= naming.lead.end)
+  before = Span { start: max(naming.lead.start, lead_in?.end else 0), end: naming.lead.end }
+  if scopes.among(naming.own_words(@words, before, @namings[at]), setting) is some(scope) {
+    return scope
+  }
+
+  lead = try lead_in
+  is_listed = naming.style is :stated or lead_ins.is_entry(@words, before)
+  if is_listed { @scope_of(at, @words[lead.start..lead.end]) } else { none }
 }
 
 // An entry in a list of definitions has its whole paragraph as its meaning, and any later ones. A
@@ -227,30 +240,48 @@ fn Reader.has_other_bullets(self, leader: Clause, clause: Clause) -> Bool {
 fn Reader.lead_in_scope(self, at: Size) -> Scope? {
   clause = @clauses[at]
   sentence = clause.last_sentence(@words)
-  if not clause.introduces_list(@words)
-      or (clause.is_entry and sentence.size == clause.body.size()) {
-    return none
+  if clause.introduces_list(@words)
+      and not (clause.is_entry and sentence.size == clause.body.size())
+      and @scope_of(at, sentence) is some(scope) {
+    return scope
   }
 
+  lead = try @leads[at].last()
+  @scope_of(at, @words[lead.start..lead.end])
+}
+
+fn Reader.scope_of(self, at: Size, lead_in: [Token]) -> Scope? {
   var last = at
   while last + 1 < @clauses.size and @is_listed_under(at, last + 1) { last += 1 }
 
   end = max(@list_end(at), @clauses[last].tokens.end)
-  label = @outline.label(clause.span.start)
-  scopes.among(sentence, @setting(at, end, label))
+  scopes.of_lead_in(lead_in, @setting(at, end, @outline.label(@clauses[at].span.start)))
+}
+
+// A clause's last lead-in, if its entries begin in the same clause.
+fn Reader.run_in_lead(self, at: Size) -> [Token]? {
+  lead = try @leads[at].last()
+  if lead.end < @clauses[at].tokens.end { @words[lead.start..lead.end] } else { none }
 }
 
 // Below an entry or its later paragraph, the others with no marker are its fellows, apart from one
 // straight after its colon.
 fn Reader.is_listed_under(self, leader: Size, at: Size) -> Bool {
   clause = @clauses[at]
+  run_in = @run_in_lead(leader)
+  if clause.opening is :numbered(_) and run_in is not none and not clause.is_entry { return false }
   if clause.opening is not :plain { return @is_nested(@clauses[leader], clause) }
 
-  if @entries.get(at) is some(entry) and entry > leader { return true }
+  if @entries.get(at) is some(entry)
+      and (entry > leader or (entry == leader and not @clauses[leader].is_entry)) {
+    return true
+  }
 
   first = @words[clause.tokens.start]
   if not (clause.is_entry or first.is_quote()) { return first.is_lowercase() }
 
-  not (@clauses[leader].is_entry or @entries.has(leader))
-    or (at == leader + 1 and @points_below(leader))
+  is_in_entry = @clauses[leader].is_entry
+    or @entries.has(leader)
+    or (run_in is some(lead) and lead_ins.is_for_one_definition(lead))
+  not is_in_entry or (at == leader + 1 and @points_below(leader))
 }

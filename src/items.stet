@@ -174,7 +174,7 @@ fn Reader.is_listed_in(self, item: Extent, at: Size) -> Bool {
 fn Reader.resumes_entries(self, item: Extent, at: Size) -> Bool {
   @clauses[at].is_entry
     and item.last + 1 < at
-    and @clauses[item.first].ends_with_colon(@words)
+    and @clauses[item.first].heads_entries(@words)
     and @clauses[item.first + 1].is_entry
     and @clauses[item.first + 1].opening == @clauses[at].opening
     and every between in item.last + 1..at { not clauses.begins_entries(@clauses, @words, between) }

@@ -20,8 +20,23 @@ fn Reader.find_later_paragraphs(edit self) {
       meanings.push(last)
     }
 
-    if clause.ends_with_colon(@words) { colons.push(at) }
+    if clause.heads_entries(@words) { colons.push(at) }
+    if not clause.is_entry and @run_in_lead(at) is some(lead) and scopes.is_narrow(lead) {
+      @pass_paragraphs_below(at)
+    }
   }
+}
+
+// A list that begins on its lead-in's line may also have paragraphs before its next entry.
+fn Reader.pass_paragraphs_below(edit self, leader: Size) {
+  last = @last_of_list(leader)
+  interval = @interval_after(leader, last) else return
+  if @entries.has(leader)
+      or @clauses[last + 1..interval.next].any(each => each.opening is :numbered(_)) {
+    return
+  }
+
+  for later in last + 1..interval.next { @entries[later] = leader }
 }
 
 // `last` is the last clause that's in an entry's meaning, and `next` is the next entry or its
@@ -71,7 +86,9 @@ fn Reader.leads_into_entry(self, at: Size) -> Bool {
 // An unmarked entry isn't in a colon's list if that was a list of something else.
 fn Reader.are_in_one_list(self, first: Size, second: Size, colons: [Size]) -> Bool {
   colons.any(
-    colon => (@clauses[colon + 1].is_entry or @clauses[first].opening is not :plain)
+    colon => (@clauses[colon + 1].is_entry
+        or @run_in_lead(colon) is not none
+        or @clauses[first].opening is not :plain)
       and @is_listed_under(colon, second)
   ) or @is_in_definitions_section(first, second)
 }

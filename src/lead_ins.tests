@@ -72,7 +72,7 @@ table Listing | text: Str {
   unmarked    | "|“Cap” means a Rate.|“control” means votes.|“Rate” means 2%."
   semicolons  | "|“Cap” means a Rate;|“Toll” means 1%; and|“Rate” means 2%."
   lettered    | "|(i) “Cap” means a Rate; and|(ii) “Rate” means 2%."
-  later       | "|“Cap” means a Rate.|It is paid in cash.|“Rate” means 2%."
+  later       | "|“Cap” means a Rate.|It is paid in cash.\n“Rate” means 2%."
 }
 
 test "a limit holds for its whole list and no further, however that's led into and laid out" (

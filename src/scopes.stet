@@ -31,6 +31,10 @@ const places: [Str; 6] = [
   "as used in", "when used in", "where used in", "wherever used in", "in", "within",
 ]
 
+const term_words: [Str; 7] = [
+  "definition", "definitions", "expressions", "meanings", "term", "terms", "words",
+]
+
 // The part of the draft where it holds, or none if that's all of it.
 pub fn Scope.limit(self) -> Span? {
   match self {
@@ -52,6 +56,59 @@ pub fn among(words: [Token], setting: Setting) -> Scope? {
   }
 
   none
+}
+
+// The limit that a lead-in gives to its list. In one that speaks of "the following terms", it
+// needn't stand by itself.
+pub fn of_lead_in(words: [Token], setting: Setting) -> Scope? {
+  early = among(words, setting)
+  if early?.limit() is not none or not names_following_terms(words) { return early }
+
+  for at in 1..words.size {
+    if begins_late_limit(words, at) and at_start(words[at..], setting) is some(scope) {
+      return if scope is :limited(_, _) and adds_a_place(words[at..]) { early } else { scope }
+    }
+  }
+
+  early
+}
+
+// Whether a lead-in has a limit, whatever the draft's sections are.
+pub fn is_lead_in(words: [Token]) -> Bool { without_outline(words) is not none }
+
+// Whether that limit is to less than the whole draft.
+pub fn is_narrow(words: [Token]) -> Bool { without_outline(words)?.limit() is not none }
+
+fn without_outline(words: [Token]) -> Scope? {
+  (outline, nowhere) = (Outline([], [], 0), Span { start: 0, end: 0 })
+  of_lead_in(words, Setting { outline, paragraph: nowhere, definition: nowhere, label: "" })
+}
+
+// "On the following terms" is about a bargain.
+pub fn names_following_terms(words: [Token]) -> Bool {
+  any at in 0..words.size {
+    after_phrase(words, at, ["the following"]) is some(next)
+      and not is_at(words, at - 1, ["on", "upon"])
+      and words[next..].first_items(3).any(word => word.is_one_of(term_words))
+  }
+}
+
+// A bare "in" has to come straight after "apply".
+fn begins_late_limit(words: [Token], at: Size) -> Bool {
+  before = if is_at(words, at - 1, ["only", "solely"]) { at - 2 } else { at - 1 }
+  applies = is_at(words, before, ["apply", "applies"])
+  is_exception =
+    is_at(words, if applies { before - 1 } else { before }, ["except", "not", "save", "than"])
+  not is_exception
+    and not words[at].is_one_of(["only", "solely"])
+    and (applies or not words[at].is_one_of(["in", "within"]))
+}
+
+// Whether a limit goes on like "and throughout this Agreement".
+fn adds_a_place(words: [Token]) -> Bool {
+  at = words.find_where(word => word.is_one_of(["and", "or"])) else return false
+  is_at(words, at + 1, ["elsewhere", "for", "in", "this", "throughout"])
+    or citation_at(words, at + 1) is not none
 }
 
 // Whether something new is said from here, as after "; provided that" or a caption's line.
@@ -87,7 +144,9 @@ fn leads_to_term(words: [Token]) -> Bool {
       or words[at].is_capitalized()
       or headings.is_numeric(words, at)
       or words[at].is_one_of(joiners)
-      or words[at].is_one_of([":", "—", "§", "-", "of", "only", "term", "terms", "the", "this"])
+      or words[at].is_one_of([
+        ":", "—", "–", "§", "-", "of", "only", "term", "terms", "the", "this",
+      ])
       or words[at].is_one_of(["agreement", "deed", "definition", "sentence"])
       or headings.rank_named(words[at]) is not none
       or markers.after_unit(words, at) is not none
