@@ -11,13 +11,19 @@ data Heading { number: Number, start: Size, is_in_doubt: Bool }
 pub fn out_of_sequence(words: [Token], parts: [Clause]) -> Set<Size> {
   all = parts.filter_map(clause => heading_of(clause, words))
 
+  // A long table is quick to pass, if nothing in the draft could follow most of its numbers.
+  var counts = Map<Int, Int>()
+  for heading in all { counts.increment(heading.number.first_count()) }
+
   // The latest section, and then any Article or Part that has begun since.
   var above = List<Number>(), found = Set<Size>()
   for at, heading in all {
+    own = heading.number.first_count()
+    has_next = (own < Int.max_value() and counts.has(own + 1)) or counts[own] > 1
     if heading.is_in_doubt
         and not above.is_empty()
         and not heading.follows_any(above)
-        and not leads_on(heading.number, above, all[at + 1..]) {
+        and not (has_next and leads_on(heading.number, above, all[at + 1..])) {
       found.add(heading.start)
       continue
     }

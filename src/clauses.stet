@@ -216,9 +216,11 @@ fn begins_clause(words: [Token], figures: Set<Size>, at: Size, is_wrapped: Bool)
 // Whether a line is an entry below a colon, or below a title that begins at `clause`.
 fn is_first_entry(words: [Token], opening: Opening, clause: Size, at: Size) -> Bool {
   follows_title = opening is :plain and headings.caption_end(words, clause) == at
-  follows_colon =
-    is_at(words, at - 1, [":"]) or lead_ins.ends_at_dash(words, opening_at(words, clause).1, at)
-  (follows_title or follows_colon) and line_opens_with_term(words, at)
+  if follows_title or is_at(words, at - 1, [":"]) { return line_opens_with_term(words, at) }
+
+  is_at(words, at - 1, ["–", "-"])
+    and line_opens_with_term(words, at)
+    and lead_ins.ends_at_dash(words, opening_at(words, clause).1, at)
 }
 
 fn line_opens_with_term(words: [Token], at: Size) -> Bool {

@@ -234,6 +234,9 @@ pub fn Number.could_follow(self, previous: Number?) -> Bool {
   }
 }
 
+// The 4 of 4.2 or of 4A.
+pub fn Number.first_count(self) -> Int { counts(@key).first() else 0 }
+
 // A part that's too large to be a number is left out.
 fn counts(key: Str) -> List<Int> {
   without_letter(key).split('.').filter_map(part => part.to_int())

@@ -68,15 +68,21 @@ fn leads_to_list(words: [Token], lead: Span, clause_end: Size) -> Bool {
 }
 
 fn announces_terms(sentence: [Token]) -> Bool {
-  scopes.names_following_terms(sentence)
-    or (sentence.any(word => word.is_one_of(["meanings", "definitions"]))
-      and sentence.any(word => word.is_one_of(["below", "following", "these"])))
+  sentence.any(word => word.is_one_of(["below", "following", "these"]))
+    and (scopes.names_following_terms(sentence)
+      or sentence.any(word => word.is_one_of(["meanings", "definitions"])))
 }
 
 // Whether some words open by stating a term, after any markers.
 pub fn is_entry(words: [Token], span: Span) -> Bool {
   start = markers.path_at(words, span.start).1
-  start < span.end and clauses.opens_with_term(words, start, Span { start, end: span.end })
+  if start >= span.end { return false }
+
+  // Finding the end of the sentence takes longer, and one may have a colon on every line.
+  may_be_entry = words[start].is_quote()
+    or after_phrase(words, start, ["the term", "the terms"]) is not none
+    or wording.opens_with_term(words, Span { start, end: span.end })
+  may_be_entry and clauses.opens_with_term(words, start, Span { start, end: span.end })
 }
 
 pub fn is_for_one_definition(lead: [Token]) -> Bool {

@@ -114,7 +114,9 @@ fn position_of(words: [Token], at: Size) -> Position {
   runs_on =
     last.text == "," or (last.is_lowercase() and (is_opener(last) or headings.suits_title(last)))
   if not runs_on and words[start].gap is :tab | :line_break {
-    is_below_caption = not is_opener(words[0]) and headings.is_short_caption(before)
+    is_below_caption = headings.line_end(words, 0) == start
+      and not is_opener(words[0])
+      and headings.is_short_caption(before)
     return if is_below_caption { :first } else { :unsure }
   }
 

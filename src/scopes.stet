@@ -87,9 +87,10 @@ fn without_outline(words: [Token]) -> Scope? {
 // "On the following terms" is about a bargain.
 pub fn names_following_terms(words: [Token]) -> Bool {
   any at in 0..words.size {
-    after_phrase(words, at, ["the following"]) is some(next)
-      and not is_at(words, at - 1, ["on", "upon"])
-      and words[next..].first_items(3).any(word => word.is_one_of(term_words))
+    words[at].is_one_of(["following"])
+      and is_at(words, at - 1, ["the"])
+      and not is_at(words, at - 2, ["on", "upon"])
+      and words[at + 1..].first_items(3).any(word => word.is_one_of(term_words))
   }
 }
 
