@@ -104,9 +104,10 @@ pub fn is_wrapped_term(words: [Token], clause: Span, at: Size) -> Bool {
   }
 
   sentence = sentence_before(words, clause.end, at)
-  last =
-    wording.namings(words, sentence).last_where(naming => naming.style is :stated) else return false
-  lead = words[last.lead.start..last.lead.end]
+  last = wording.namings(words, sentence).last() else return false
+
+  // A limit inside a name's brackets is only that name's.
+  lead = words[sentence.start..last.bracket else last.lead.end]
   if not (last.aside?.end == at or (last.aside is none and scopes.is_narrow(lead))) { return false }
   if not has_semicolon { return true }
 

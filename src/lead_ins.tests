@@ -119,6 +119,11 @@ test "a sentence that defines two terms reads the same wherever it's wrapped" {
   expect report.of("{above}\n{below}") == report.of("{above} {below}")
 }
 
+test "the first term of a wrapped sentence may be in brackets" {
+  text = "1. For purposes of this Section, it pays a sum (the “Cap”), and\n“Rate” means the Cap."
+  expect headwords(Analysis(text)) == ["Cap (Section 1): 1", "Rate (Section 1): 0"]
+}
+
 test "words that only look like a limit leave a list general" {
   lead_in = each(
     "The following terms have the meanings given in Section 3:",
@@ -139,6 +144,7 @@ test "a limit doesn't run on to a definition that it doesn't lead into" {
     "In this Section, “Cap” means{each(",", " –")}\n(a) one; or\n(b) two.\n“Toll” means 2%.",
     "In this Section,\n“Cap” means 3%.\n“Toll” means 2%.",
     "In this Section, Co-Investor means one.\n“Toll” means 2%.",
+    "It pays a sum (in this Section, the “Cap”), and\n“Toll” means 2%.",
     "In this Section: “Cap” means 3%. It pays a sum (the “Toll”).",
     "In this Section: “Cap” means 3%.\n2.1 It pays a sum (the “Toll”).",
     "In this Section: “Cap” means 3%. In this Agreement: “Fee” means 1%. “Toll” means 2%.",
