@@ -144,11 +144,12 @@ fn Reader.meaning_end(self, at: Size, naming: Naming) -> Size {
   if naming.style is :inline { return naming.meaning.end }
 
   var end = naming.meaning.end
-  if @clauses[at].is_entry and naming.opens_sentence(@words) {
+  if @clauses[at].is_entry and naming.opens_sentence(@words) and not @is_listed_inside(at, naming) {
     next = @namings[at].first_where(
       other => other.style is :stated
         and other.name.start >= end
         and (other.lead.start < end or other.opens_sentence(@words))
+        and not @is_listed_inside(at, other)
     )
     end = if next is some(other) {
       max(other.lead.start, end)
@@ -158,6 +159,12 @@ fn Reader.meaning_end(self, at: Size, naming: Naming) -> Size {
   }
 
   if end == @clauses[at].tokens.end { @list_end(at) } else { end }
+}
+
+// Whether a term comes after "For purposes of this definition:" in its own clause.
+fn Reader.is_listed_inside(self, at: Size, naming: Naming) -> Bool {
+  lead = @leads[at].last_where(each => each.end <= naming.name.start) else return false
+  lead_ins.is_for_one_definition(@words[lead.start..lead.end])
 }
 
 // The position after a clause and the clauses that complete its last sentence.

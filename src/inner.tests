@@ -105,3 +105,8 @@ test "an entry below “where:” is inside the one above, which keeps its later
   expect meanings(terms)[1] == "Cost=cash."
     and faults(terms) == ["Circular: Fee | Fee → Rebate → Fee"]
 }
+
+test "each entry on the line of “For purposes of this definition:” is inside the outer one" {
+  fee = "a Cost. For purposes of this definition: “Cost” means a Tax. “Tax” means duty. It is net."
+  expect meanings(Analysis("“Fee” means {fee}")) == ["Fee={fee}", "Cost=a Tax.", "Tax=duty."]
+}
