@@ -2,14 +2,81 @@
 
 // Random text seldom defines anything, so generated drafts are made of the pieces of real ones.
 const pieces: List<Text> = [
-  "\n", "\n\n", "\r\n", " ", ". ", ", ", ";", ":", "(", ")", "“", "”", "\"", "'", "-", "[", "]",
-  "Fund", "Funds ", "Fee ", "Fund Fee ", "Société ", "the ", "of ", "and ", "this ", "L.P.", "Act ",
-  "\n1. ", "\n1.1 ", "\n2. ", "\nArticle I\n", "\nSchedule A\n", "\n(a) ", "Section ", "1",
-  "\n(h) ", "\n(i) ", "(i)", "\n(ii) ", "\n(b)", "\n• ", "clause ", "1.1", " equal to ",
-  "RESOLVED ", "\n“Fund” means ", "\n“Fee” means ", "“Fund Fee” means ", " means ", "(the “Fee”)",
-  " has the meaning ", "In this Section, ", "for purposes of ", "\n\n[Names: ", "\n1.1A ",
-  "\nArticle One", "\nExhibit A-1", ":\n1. cash;", "\n1. Definitions\n", "\n“control” means ",
-  "\n\n[Accepted: ", "\n[Accepted: ", "Unused: Fee", "Missing: Fund]",
+  "\n",
+  "\n\n",
+  "\r\n",
+  " ",
+  ". ",
+  ", ",
+  ";",
+  ":",
+  "(",
+  ")",
+  "“",
+  "”",
+  "\"",
+  "'",
+  "-",
+  "[",
+  "]",
+  "Fund",
+  "Funds ",
+  "Fee ",
+  "Fund Fee ",
+  "Société ",
+  "the ",
+  "of ",
+  "and ",
+  "this ",
+  "L.P.",
+  "Act ",
+  "\n1. ",
+  "\n1.1 ",
+  "\n2. ",
+  "\nArticle I\n",
+  "\nSchedule A\n",
+  "\n(a) ",
+  "Section ",
+  "1",
+  "\n(h) ",
+  "\n(i) ",
+  "(i)",
+  "\n(ii) ",
+  "\n(b)",
+  "\n• ",
+  "clause ",
+  "1.1",
+  " equal to ",
+  "RESOLVED ",
+  "\n“Fund” means ",
+  "\n“Fee” means ",
+  "“Fund Fee” means ",
+  " means ",
+  "(the “Fee”)",
+  " has the meaning ",
+  "In this Section, ",
+  "for purposes of ",
+  "\n\n[Names: ",
+  "\n1.1A ",
+  "\nArticle One",
+  "\nExhibit A-1",
+  ":\n1. cash;",
+  "\n1. Definitions\n",
+  "\n“control” means ",
+  "\n\n[Accepted: ",
+  "\n[Accepted: ",
+  "Unused: Fee",
+  "Missing: Fund]",
+  ", where ",
+  "this definition",
+  "the following terms ",
+  "apply in ",
+  " – ",
+  "\n65 Broadway\n",
+  "\n2 June 2027",
+  "Prior ",
+  "Schedule ",
+  "; and\n",
 ]
 
 pub fn draft_of(choices: [u8]) -> Text {
