@@ -207,7 +207,9 @@ compared with plain models for uses, circles, missing and unused terms and reach
 Ctrl-R shows, for how nested items are cited and which definition governs each, for where a meaning
 in brackets, with a list or with later paragraphs ends, and for which meaning a section borrows. A
 numbered list is compared with the same list in bullets. A table of contents, and where a
-paragraph's lines end, are tested not to change the sections.
+paragraph's lines end, are tested not to change the sections, as are dates, addresses and
+references. Each kind of lead-in is tried with each layout of its list, and a definition is compared
+with itself without an inner one. A draft is compared with itself without a note below it.
 
 Which words a rename changes, what it writes there, and that it isn't refused without cause are only
 tested, on examples and against a plain model. So are its checks of the sections and definitions, its
@@ -228,7 +230,7 @@ byte for byte, and with a full disk, a power cut, a signal and two editors at on
 | wording, nesting, scopes, lead_ins, signposts, definitions, later_paragraphs | Find its definitions |
 | forms, phrases, names_note, lexicon, precedence, missing | Find its uses and its missing terms |
 | links, analysis | Put those together, with the chains between definitions |
-| notes, accepted_note, acceptance | Place a note, read the accepted problems, and check a new one |
+| notes, accepted_note, acceptance | Know a note and place it, read the accepted problems, and check a new one |
 | glossary, problems, reach, entry, report, unfolding, marks | Say what counsel is shown |
 | target, plurals, respelling, rewrite, comparison, plan, renaming | Work out a rename, and check it |
 | draft, rows, page, reading, subject, listing, pane, desk | Hold the editor's state |
