@@ -69,7 +69,7 @@ None.
   back to any earlier name in its sentence, and may run on as README.md says.
 - A limit in an inner definition's words isn't the outer one's. The first unmarked entry below a meaning
   that ends "where:" or "for purposes of this definition:" is inside it, and keeps its own paragraph.
-- An entry's later paragraphs, which README.md describes, don't end its list. A dash introduces such
+- An entry's later paragraphs, which README.md describes, don't end its list. A long dash introduces such
   a list as a colon does, and a caption may have "definitions" in small letters. An entry for a term
   in lower case counts as an entry, as any paragraph does that opens with such a word in quotes.
 - A paragraph leads into the next entry if it ends with a colon, a comma or "as follows", or says
