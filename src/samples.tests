@@ -77,6 +77,7 @@ const pieces: List<Text> = [
   "Prior ",
   "Schedule ",
   "; and\n",
+  "\n“Fee; Cost” means ",
 ]
 
 pub fn draft_of(choices: [u8]) -> Text {
