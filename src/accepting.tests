@@ -1,34 +1,15 @@
 // These press the keys on a screen of 80 columns by 24 rows.
-import extra/term_ui as ui
-import ./app { App }
-import ./desk { Desk }
+import ./editor { Editor }
+import ./key_codes { accept, ctrl_c, down, find, help, mark_as_name, rename, undo }
 import ./samples
 import ./shown
-import ./view
-
-const accept = "\x0b"
-const down = "\x1b[B"
-const find = "\x06"
-const mark_as_name = "\x0e"
-const rename = "\x05"
-const undo = "\x1a"
-
-type Editor { app: App, session: ui.Session }
 
 // The list of problems has the keys.
-fn Editor.new(text: Str) -> Editor {
-  var app = App { desk: Desk(text), file: none }
-  app.apply(:show_problems)
-  Editor { app, session: ui.Session.new((80, 24)) }
+fn with_problems(text: Str) -> Editor {
+  var editor = Editor(text)
+  editor.app.apply(:show_problems)
+  editor
 }
-
-fn Editor.press(edit self, keys: Str) -> Text {
-  @session.send_keys(keys)
-  edit app = @app
-  @session.render((edit provider) => with ui.View = edit provider { view.show(edit app) }).text()
-}
-
-fn Editor.text(self) -> Text { @app.desk.draft.text }
 
 // The chosen one has a star.
 fn Editor.headings(self) -> List<Text> {
@@ -40,7 +21,7 @@ fn Editor.headings(self) -> List<Text> {
 }
 
 test "Ctrl-K begins a note and extends it, and each is a step to undo" {
-  var editor = Editor(samples.reserve)
+  var editor = with_problems(samples.reserve)
   expect editor.headings() == ["*Missing: Prime Rate", "Unused: Reserve"]
 
   screen = editor.press(down + accept)
@@ -66,7 +47,7 @@ test "a section's own definition is accepted apart from the general one" {
     """
   (general, own) = ("Unused: Rate", "Unused: Rate (Section 2)")
   (keys, accepted, left) = each((down, own, general), ("", general, own))
-  var editor = Editor(text)
+  var editor = with_problems(text)
   _ = editor.press(keys + accept)
   expect editor.text() == "{text}\n\n[Accepted: {accepted}]\n" and editor.headings() == ["*{left}"]
 }
@@ -78,7 +59,7 @@ test "a note that was typed by hand is extended, beside a note of names" {
     [Accepted: Unused: Bonus; Missing: Prime
     Rate; missing: drawdown notice]
     """
-  var editor = Editor(text)
+  var editor = with_problems(text)
   expect editor.press("").contains("Problems (2, and 1 accepted)")
   expect editor.headings() == ["*Missing: Delaware", "Missing: Drawdown Notice"]
 
@@ -90,7 +71,7 @@ test "a note that was typed by hand is extended, beside a note of names" {
 }
 
 test "a rename leaves the note alone, and an accepted phrase can still be corrected or named" {
-  var editor = Editor(samples.reserve)
+  var editor = with_problems(samples.reserve)
   _ = editor.press(down + accept + accept)
   before = editor.text()
   preview = editor.press("{find}Reserve\r{rename}Buffer\r")
@@ -100,13 +81,14 @@ test "a rename leaves the note alone, and an accepted phrase can still be correc
   expect editor.headings() == ["*Unused: Buffer"]
 
   expect editor.press("{find}Prime\r{rename}").contains("Which defined term was meant")
-  expect editor.press("\x03{mark_as_name}").contains("Problems (1)")
+  expect editor.press("{ctrl_c}{mark_as_name}").contains("Problems (1)")
   expect editor.text().ends_with("Missing: Prime Rate]\n\n[Names: Prime Rate]\n")
 }
 
 test "the next problem is chosen, even if some above it are accepted too" {
   names = ["Fee", "Fee", "Cost", "Fee", "Rate", "Toll"]
-  var editor = Editor(names.map(name => "“{name}” means one.\n").join("") + "It pays the Fee.")
+  var editor =
+    with_problems(names.map(name => "“{name}” means one.\n").join("") + "It pays the Fee.")
   expect editor.press(down + down + accept).contains("Problems (3, and 2 accepted)")
   expect editor.headings() == ["Unused: Cost", "*Unused: Rate", "Unused: Toll"]
 
@@ -124,14 +106,14 @@ test "every kind of problem can be accepted, apart from a circle" {
     6. It pays the Rate in the U.S. on a Due Date.
     7. “Tranche [A] Loan” means a loan.
     """
-  var editor = Editor(text)
+  var editor = with_problems(text)
   expect editor.press(accept).contains("can't be accepted") and editor.text() == text
   screen = editor.press((down + accept).repeat(7))
   expect screen.contains("Problems (1, and 7 accepted)") and screen.contains("Fee → Fee")
 }
 
 test "Ctrl-K doesn't reach the list from a dialog" {
-  var editor = Editor(samples.reserve)
-  _ = editor.press(each("\x1bOP", find, rename) + accept)
+  var editor = with_problems(samples.reserve)
+  _ = editor.press(each(help, find, rename) + accept)
   expect editor.text() == samples.reserve
 }

@@ -5,13 +5,11 @@ import server/scenarios {
   HostProcess, becomes_true, read_file, read_file_bytes, run_command, start_command, write_file,
 }
 import ./desk { Desk }
+import ./key_codes {
+  accept, clear_answer, ctrl_c, draft_end, escape, find, glossary, help, open_another, problems,
+  quit, reach, redo, rename, save, save_as, undo, unfold,
+}
 import ./samples
-
-const ctrl_c = "\x03"
-const open_key = "\x0f"
-const quit = "\x11"
-const save = "\x13"
-const save_as = "\x17"
 
 fn screen(editor: HostProcess) -> Text {
   var pane = tui.Pane.new(80, 24, 0)
@@ -35,7 +33,7 @@ test "a draft is saved exactly as it was, apart from the edit" with scenarios {
   scenarios.run(main, autostart: false, () => {
     write_file("lpa.txt", "\u{feff}“Fund”\tmeans  \r\nit")
     editor = start("lpa.txt")
-    press(editor, "\x1b[1;5F.", "(unsaved)")
+    press(editor, "{draft_end}.", "(unsaved)")
     editor.type_text("{quit}s")
     expect editor.wait_for_exit(5s) == 0
     expect read_file("lpa.txt") == "\u{feff}“Fund”\tmeans  \r\nit."
@@ -49,7 +47,7 @@ const untidy = "\u{feff}1.\t“Fee” means ‘ten’.  \r\n\r\n2. It pays\r\nth
 fn start_untidy() -> HostProcess {
   write_file("lpa.txt", untidy)
   editor = start("lpa.txt")
-  press(editor, "\x1b[1;5Fs", "the Fees")
+  press(editor, "{draft_end}s", "the Fees")
   editor
 }
 
@@ -110,8 +108,6 @@ test "whichever way a draft is written, the file has exactly its bytes" (
   }
 }
 
-const rename = "\x05"
-
 fn shares(term: Str, issued: Str) -> Text {
   "\u{feff}1. “{term}” means one part of the capital.\r\n2. It issues an {issued} to each holder.\r\n3. It redeems the Class A {term}s."
 }
@@ -123,7 +119,7 @@ test "a rename keeps a file's other bytes and its open reach, and is one step to
       (shares("Ordinary Share", "Ordinary\r\nShare"), shares("Equity Interest", "Equity Interest"))
     write_file("lpa.txt", before)
     editor = start("lpa.txt")
-    press(editor, "\x06ordinary\r\x12", "Ordinary Share reaches 2 clauses")
+    press(editor, "{find}ordinary\r{reach}", "Ordinary Share reaches 2 clauses")
     press(editor, "{rename}Equity Interest\r\r\r", "3 clauses will change")
     press(editor, "\r", "Equity Interest reaches 2 clauses")
     expect ["(unsaved)", "Section 2", "Section 3"].all(words => screen(editor).contains(words))
@@ -131,8 +127,8 @@ test "a rename keeps a file's other bytes and its open reach, and is one step to
 
     for (keys, title, text) in [
       ("", "Equity Interest", after),
-      ("\x1a", "Ordinary Share", before),
-      ("\x19", "Equity Interest", after),
+      (undo, "Ordinary Share", before),
+      (redo, "Equity Interest", after),
     ] {
       press(editor, keys, "(unsaved)")
       press(editor, save, "Saved")
@@ -146,7 +142,7 @@ test "a draft still counts as saved after a rename is refused" with scenarios {
   scenarios.run(main, autostart: false, () => {
     write_file("lpa.txt", samples.charges)
     editor = start("lpa.txt")
-    press(editor, "\x06fee\r{rename}", "new name")
+    press(editor, "{find}fee\r{rename}", "new name")
     for (name, reason) in [
       ("Cost", "already defined"),
       ("Levy", "In Section 4"),
@@ -163,9 +159,6 @@ test "a draft still counts as saved after a rename is refused" with scenarios {
     expect editor.wait_for_exit(5s) == 0 and read_file("lpa.txt") == samples.charges
   })
 }
-
-const accept = "\x0b"
-const problems = "\x10"
 
 test "accepted problems are saved in the draft, and left out of its report" with scenarios {
   scenarios.run(main, autostart: false, () => {
@@ -186,7 +179,7 @@ test "a note has the file's line endings, and Ctrl-K needs a chosen problem" wit
     editor = start("lpa.txt")
     for (keys, title) in [
       ("", "1 problem"),
-      ("\x07", "Glossary (0)"),
+      (glossary, "Glossary (0)"),
       ("{problems}\t", "Problems (1)"),
     ] {
       press(editor, keys, title)
@@ -208,7 +201,7 @@ test "unfolding leaves nothing to save" with scenarios {
   scenarios.run(main, autostart: false, () => {
     write_file("lpa.txt", "“Fee” means 2%.\nIt pays a Fee")
     editor = start("lpa.txt")
-    press(editor, "\x1b[1;5F\x15", "Fee ⟦2%⟧")
+    press(editor, "{draft_end}{unfold}", "Fee ⟦2%⟧")
     press(editor, save, "Saved")
     expect read_file("lpa.txt") == "“Fee” means 2%.\nIt pays a Fee"
   })
@@ -219,10 +212,10 @@ test "a new draft is named when it's saved, and another can be opened" with scen
     write_file("other.txt", "the other draft")
     editor = start("")
     press(editor, "mine{save}../out.txt\r", "within the working folder")
-    press(editor, "\x15other.txt\r", "other.txt already exists")
+    press(editor, "{clear_answer}other.txt\r", "other.txt already exists")
     press(editor, "amine.txt\r", "Saved mine.txt")
-    press(editor, "{open_key}absent.txt\r", "Can't open")
-    press(editor, "\x15other.txt\r", "the other draft")
+    press(editor, "{open_another}absent.txt\r", "Can't open")
+    press(editor, "{clear_answer}other.txt\r", "the other draft")
     press(editor, "{save_as}third.txt\r", "Saved third.txt")
     expect read_file("mine.txt") == "mine" and read_file("third.txt") == "the other draft"
   })
@@ -264,12 +257,12 @@ test "no control key in any dialog leaves unsaved work" with scenarios {
   scenarios.run(main, autostart: false, () => {
     write_file("other.txt", "the other draft")
     (keys, title) = each(
-      ("\x06", "Find"),
-      ("\x1bOP", "Defined Terms Desk"),
+      (find, "Find"),
+      (help, "Defined Terms Desk"),
       (quit, "Unsaved changes"),
-      ("\x0fd", "Open"),
+      ("{open_another}d", "Open"),
       (save_as, "Save as"),
-      ("\x17other.txt\r", "Overwrite?"),
+      ("{save_as}other.txt\r", "Overwrite?"),
     )
     editor = start("lpa.txt")
     for code in u8(1)..=26 {
@@ -279,7 +272,7 @@ test "no control key in any dialog leaves unsaved work" with scenarios {
 
       // Esc closes whatever is still open. With no pause after it, it would be Alt for the next
       // key.
-      editor.type_text("\x1b")
+      editor.type_text(escape)
       expect editor.wait_for_exit(1s) is none and not screen(editor).contains("╭")
     }
 

@@ -1,36 +1,10 @@
 // These press the keys on a screen of 80 columns by 24 rows.
-import ./desk { Desk }
+import ./editor { Editor }
+import ./key_codes { ctrl_c, end_key, escape, home, page_down, problems, rename, undo }
 import ./samples
-import ./view
-
-const rename = "\x05"
-const undo = "\x1a"
-const escape = "\x1b"
-const ctrl_c = "\x03"
-const page_down = "\x1b[6~"
-const end_key = "\x1b[F"
-
-type Editor { app: App, session: ui.Session }
-
-// Puts the caret at the first place after the start that has some words.
-fn Editor.new(text: Str, caret: Str) -> Editor {
-  var app = App { desk: Desk(text), file: none }
-  app.apply(:find(caret))
-  Editor { app, session: ui.Session.new((80, 24)) }
-}
-
-fn Editor.frame(edit self, keys: Str) -> tui.Frame {
-  @session.send_keys(keys)
-  edit app = @app
-  @session.render((edit provider) => with ui.View = edit provider { view.show(edit app) })
-}
-
-fn Editor.press(edit self, keys: Str) -> Text { @frame(keys).text() }
-
-fn Editor.text(self) -> Text { @app.desk.draft.text }
 
 test "a rename asks, previews and then applies" {
-  var editor = Editor(samples.partners, "Limited")
+  var editor = Editor.at(samples.partners, "Limited")
   expect editor.press(rename).contains("new name for “Limited Partner”?")
   expect editor.press("Investor\r").contains("plural of “Investor”? Enter accepts “Investors”.")
   expect editor.press("\r").contains("Enter accepts “an”.")
@@ -47,15 +21,15 @@ test "a rename asks, previews and then applies" {
 }
 
 test "a cancel at any step changes nothing" {
-  var editor = Editor(samples.partners, "Limited")
+  var editor = Editor.at(samples.partners, "Limited")
   _ = editor.press(rename + "Investor" + "\r".repeat(each(0..4)))
   expect not editor.press(each(escape, ctrl_c)).contains("╭")
-  expect editor.app.desk.draft == Editor(samples.partners, "Limited").app.desk.draft
+  expect editor.app.desk.draft == Editor.at(samples.partners, "Limited").app.desk.draft
   expect not editor.app.has_quit
 }
 
 test "no control key but Enter applies a rename, or reaches the draft or quits" {
-  var editor = Editor(samples.partners, "Limited")
+  var editor = Editor.at(samples.partners, "Limited")
   _ = editor.press(rename + "Investor" + "\r".repeat(each(0..4)))
   code = u8(each(1..27))
   _ = editor.press("{Char(code)}")
@@ -64,14 +38,14 @@ test "no control key but Enter applies a rename, or reaches the draft or quits" 
 }
 
 test "a refusal gives its reason, and she can try again" {
-  var editor = Editor(samples.charges, "Fee")
+  var editor = Editor.at(samples.charges, "Fee")
   screen = editor.press("{rename}Charge\r")
   expect screen.contains("In Section 5, “Net Charge” would take a use of “Fee”.")
   expect editor.press("Toll\r").contains("3 clauses will change")
 }
 
 test "a place that already has the name is listed apart, and pointed out" {
-  var editor = Editor(samples.management_fee, "Fee")
+  var editor = Editor.at(samples.management_fee, "Fee")
   frame = editor.frame("{rename}Management Fee\r")
   (warned, some(changed)) = frame.text().cut_text("These will change") else panic("it has both")
   expect warned.contains("2 clauses will change") and warned.contains("Warning: in 1 clause")
@@ -85,23 +59,23 @@ test "every word of a preview can be scrolled to, even in a clause that's taller
   for number in 0..400 { text.add(" or w{number}x") }
   for number in 3..40 { text.add(".\n{number}. It pays the Fee") }
 
-  var editor = Editor(text, "Fee")
+  var editor = Editor.at(text, "Fee")
   var seen = editor.press("{rename}Toll\r")
   for _ in 0..8 { seen.add(editor.press(page_down)) }
   for number in 0..400 { expect seen.contains("w{number}x") }
   for number in 3..40 { expect seen.contains("{number}. It pays the Toll") }
 
-  expect editor.press("\x1b[H").contains("1. “Toll” means")
+  expect editor.press(home).contains("1. “Toll” means")
   expect editor.press(end_key).contains("39. It pays the Toll")
 }
 
-expect Editor(samples.charges, "It pays the Net")
+expect Editor.at(samples.charges, "It pays the Net")
   .press(rename)
   .contains("Put the caret on a defined term")
 
 test "a missing phrase is corrected, from the draft or from the problems" {
-  (caret, keys) = each(("Remaining", ""), ("Commitment.", ""), ("Balance", "\x10"))
-  var editor = Editor(samples.commitments, caret)
+  (caret, keys) = each(("Remaining", ""), ("Commitment.", ""), ("Balance", problems))
+  var editor = Editor.at(samples.commitments, caret)
   expect editor.press(keys + rename)
     .contains("Which defined term was meant by “Remaining Commitment”?")
   expect editor.press("Unfunded Commitment\r\r\r").contains("2 clauses will change")
@@ -112,7 +86,7 @@ test "a missing phrase is corrected, from the draft or from the problems" {
 
 test "the question about the article shows the singular of a plural's new name" {
   var editor =
-    Editor("1. \"Partners\" means the members.\n\n2. The Partners pay a Partner.", "Part")
+    Editor.at("1. \"Partners\" means the members.\n\n2. The Partners pay a Partner.", "Part")
   expect editor.press("{rename}Investors\r\r").contains("Is it “a Investor” or “an Investor”?")
   _ = editor.press("\r\r")
   expect editor.text().ends_with("2. The Investors pay an Investor.")
@@ -125,7 +99,7 @@ test "the question about the article offers the very words that are then written
     ("Investor", "Member", "Investor"),
     ("Investor", "Member", "Investors"),
   )
-  var editor = Editor("1. “{defined}” means one.\n2. It pays a {written} now.", written)
+  var editor = Editor.at("1. “{defined}” means one.\n2. It pays a {written} now.", written)
   var screen = editor.press("{rename}{name}\r")
   if not screen.contains("Is it") { screen = editor.press("\r") }
 

@@ -1,16 +1,20 @@
-// A Session runs the view with no terminal.
 import extra/tui { Frame }
+import ./editor { Editor }
+import ./key_codes {
+  accept, backspace, delete, down, draft_end, find, fold, glossary, go_to_definition, help,
+  mark_as_name, page_down, page_up, problems, reach, redo, rename, switch_focus, undo, unfold, up,
+  word_left, word_right,
+}
 import ./samples
 
 fn frame_after(text: Str, typed: Str, size: (Int, Int) = (70, 12)) -> Frame {
-  var app = App { desk: Desk(text), file: none }, session = ui.Session.new(size)
-  session.send_keys(typed)
-  session.render((edit provider) => with ui.View = edit provider { show(edit app) })
+  var editor = Editor(text, size)
+  editor.frame(typed)
 }
 
 fn screen_after(text: Str, typed: Str) -> Text { frame_after(text, typed).text() }
 
-expect screen_after("", "Business Dax\x7fy").contains("Business Day")
+expect screen_after("", "Business Dax{backspace}y").contains("Business Day")
 
 test "a long paragraph wraps, and scrolls to follow the caret" {
   screen = screen_after("", "First " + "the fund shall pay ".repeat(60) + "last")
@@ -24,11 +28,6 @@ test "a term is recognized as it's typed" {
   expect frame.text().contains("Section 2   1 definition   0 problems")
   expect frame.text().contains("Fee: 2%.")
 }
-
-const draft_end = "\x1b[1;5F"
-const page_down = "\x1b[6~"
-const unfold = "\x15"
-const fold = "\x02"
 
 const fees = "1. “Fee” means 2% of Value.\n2. “Value” means cash.\n3. It pays a Fee"
 
@@ -52,12 +51,6 @@ test "an unfolding that's taller than the screen scrolls" {
   expect screen_after(text, draft_end + unfold + page_down).contains("more⟧")
 }
 
-const down = "\x1b[B"
-const go_to_definition = "\x04"
-const glossary = "\x07"
-const problems = "\x10"
-const reach = "\x12"
-
 // The draft with a list beside it.
 fn wide_after(text: Str, typed: Str) -> Text { frame_after(text, typed, (120, 20)).text() }
 
@@ -80,7 +73,7 @@ test "a definition's reach stays open while its clauses are visited" {
 }
 
 test "two definitions with the same title each have their own reach" {
-  (first, second) = ("\x06votes\r{reach}", "\x06shares\r{reach}")
+  (first, second) = ("{find}votes\r{reach}", "{find}shares\r{reach}")
   screen = wide_after(samples.two_controls, each(second, first + second))
   expect screen.contains("Through Subsidiary") and not screen.contains("Through Affiliate")
 
@@ -89,14 +82,13 @@ test "two definitions with the same title each have their own reach" {
 }
 
 test "a search goes to each match in turn, and starts again" {
-  find = "\x06"
   expect screen_after(fees, "{find}value\r{find}\r*").contains("“*Value” means")
   expect screen_after(fees, "{draft_end}{find}value\r*").contains("2% of *Value")
   expect screen_after(fees, "{find}cost\r").contains("That isn't in the draft.")
 }
 
 test "the help fits a standard terminal" {
-  screen = frame_after("", "\x1bOP", (80, 24)).text()
+  screen = frame_after("", help, (80, 24)).text()
   expect screen.contains("Ctrl-U") and screen.contains("Missing") and screen.contains("cancel")
   expect screen.contains("Ctrl-E") and screen.contains("Ctrl-K")
 }
@@ -114,30 +106,39 @@ const reading_keys: List<Text> = [
   glossary,
   problems,
   reach,
-  "\x14",
+  switch_focus,
   down,
   page_down,
   draft_end,
-  "\x1b[A",
-  "\x1b[5~",
-  "\x1b[1;5C",
-  "\x1b[1;5D",
+  up,
+  page_up,
+  word_right,
+  word_left,
 ]
 
 const editing_keys: List<Text> = [
-  "\r", "\x7f", "\x1b[3~", "\x05", "\x0b", "\x0e", "\x1a", "\x19", "F", "“", "\t",
+  "\r",
+  backspace,
+  delete,
+  rename,
+  accept,
+  mark_as_name,
+  undo,
+  redo,
+  "F",
+  "“",
+  "\t",
 ]
 
 // Draws the screen after each key, at a size that keeps changing.
 fn draft_after(text: Str, choices: [(u8, u8)], among: [Text]) -> Text {
-  var app = App { desk: Desk(text), file: none }, session = ui.Session.new((80, 24))
+  var editor = Editor(text)
   for (key, size) in choices.first_items(30) {
-    session.resize((size % 128, size % 20))
-    session.send_keys(among[key % among.size])
-    _ = session.render((edit provider) => with ui.View = edit provider { show(edit app) })
+    editor.session.resize((size % 128, size % 20))
+    _ = editor.frame(among[key % among.size])
   }
 
-  app.desk.draft.text
+  editor.text()
 }
 
 test "no keys for reading change the draft" (pieces: List<u8>, choices: List<(u8, u8)>) {
@@ -158,6 +159,6 @@ test "an entry that's typed in the note leaves its problem out, until it's delet
   accepted = wide_after(text, "{problems}\t{draft_end}t]")
   expect accepted.contains("Problems (0, and 1 accepted)") and accepted.contains("0 problems")
 
-  restored = wide_after(text, "{problems}\t{draft_end}t]\x7f\x7f")
+  restored = wide_after(text, "{problems}\t{draft_end}t]{backspace}{backspace}")
   expect restored.contains("Problems (1)") and restored.contains("1 problem")
 }
