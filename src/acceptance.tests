@@ -3,6 +3,7 @@ import ./glossary
 import ./problems { Agenda }
 import ./reach
 import ./samples
+import ./shown
 import ./tokens
 
 // The list of problems has the keys, and one of them is chosen.
@@ -62,8 +63,8 @@ fn glossary_and_reach(terms: Analysis) -> List<Text> {
 
 fn words_of(heading: Str) -> List<Text> { tokens.split(heading).map(word => copy word.text) }
 
-fn headings(terms: Analysis) -> List<List<Text>> {
-  Agenda(terms).listed.map(problem => words_of(problem.entry(terms).title))
+fn heading_words(terms: Analysis) -> List<List<Text>> {
+  shown.headings(terms).map(heading => words_of(heading))
 }
 
 // Whether some words were put in at one place, and nothing else changed.
@@ -93,7 +94,7 @@ test "accepting in any draft takes just that heading off the list, and only adds
 
     after = desk.terms.value
     expect glossary_and_reach(after) == glossary_and_reach(before)
-    expect headings(after) == headings(before).filter(each => each != words_of(heading))
+    expect heading_words(after) == heading_words(before).filter(each => each != words_of(heading))
     expect Agenda(after).accepted.size == problems.find(before).size - desk.problem_count
     expect is_insertion(text, "; {heading}", after.text)
       or after.text.strip_prefix(text)?.trim() == "[Accepted: {heading}]"

@@ -1,11 +1,6 @@
 import ./analysis { Analysis }
-import ./problems { Agenda }
 import ./report
-import ./shown
-
-fn meanings(text: Str) -> List<Text> {
-  Analysis(text).definitions.map(each => "{each.name}={each.meaning.of(text)}")
-}
+import ./shown { agenda, meanings }
 
 test "a note's words are neither uses nor missing, and define nothing" {
   entry =
@@ -39,19 +34,13 @@ test "no meaning runs on into a note" {
     ("“Fee” means:\n(a) Cash.\nIt is paid.\n(b) Notes.\nThey are paid.", ""),
     ("1. Definitions\n“Fee” means one.", "\n\n“Cost” means two."),
   )
-  expect meanings("{before}\n\n[Accepted: Defined twice: Fee]{after}") == meanings(before + after)
+  expect meanings(Analysis("{before}\n\n[Accepted: Defined twice: Fee]{after}"))
+    == meanings(Analysis(before + after))
 }
 
 // It isn't a note in the middle of a clause.
 expect Analysis("“Fee” means one.\n\nIt is [Accepted: Unused: Fee]").uses.size == 1
 expect Analysis("[{each("\n\nAccepted", "Accepted\n\n")}: Unused: Fee]").accepted.is_empty()
-
-// The count in the list's title, and then each heading.
-fn agenda(text: Str) -> List<Text> {
-  terms = Analysis(text)
-  found = Agenda(terms)
-  [found.tally()] + found.listed.map(problem => problem.entry(terms).title)
-}
 
 test "the report leaves out an accepted problem, but not another of the same term" {
   text = """

@@ -2,7 +2,7 @@
 import ./analysis { Analysis }
 import ./problems
 import ./reach
-import ./shown { paragraphs, reached }
+import ./shown { meanings, paragraphs, reached, unfolded }
 import ./unfolding { Unfolding }
 
 fn fees(commitment: Str) -> Analysis {
@@ -11,10 +11,6 @@ fn fees(commitment: Str) -> Analysis {
     2. The fund shall pay an annual fee (the "Management Fee") equal to 2% of Commitments.
     3. The Management Fee is paid quarterly.
     """)
-}
-
-fn meanings(terms: Analysis) -> List<Text> {
-  terms.definitions.map(each => "{each.name}={each.meaning.of(terms.text)}")
 }
 
 test "a meaning runs on past its brackets to its rate" {
@@ -27,10 +23,9 @@ test "a meaning runs on past its brackets to its rate" {
 
   var unfolding = Unfolding(1, terms.uses[1].span)
   fee = " ⟦The fund shall pay an annual fee (the \"Management Fee\") equal to 2% of Commitments"
-  expect unfolding.pieces(terms).map(piece => piece.text[..]).join("") == "{fee}⟧"
+  expect unfolded(unfolding, terms) == "{fee}⟧"
   expect unfolding.deepen(terms)
-  expect unfolding.pieces(terms).map(piece => piece.text[..]).join("")
-    == "{fee} ⟦the amount subscribed⟧⟧"
+  expect unfolded(unfolding, terms) == "{fee} ⟦the amount subscribed⟧⟧"
 }
 
 test "a circle may pass through a meaning that runs on" {

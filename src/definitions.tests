@@ -1,12 +1,12 @@
+import ./shown
+
 fn definitions_in(text: Str) -> List<Definition> {
   words = tokens.split(text)
   parts = clauses.split(words)
   find(words, parts, Outline(words, parts, text.size))
 }
 
-fn meanings(text: Str) -> Text {
-  definitions_in(text).map(found => "{found.name}={found.meaning.of(text)}").join("|")
-}
+fn read(text: Str) -> Text { shown.meanings_of(definitions_in(text), text).join("|") }
 
 fn limits(text: Str) -> Text {
   definitions_in(text)
@@ -19,19 +19,19 @@ fn limits(text: Str) -> Text {
 }
 
 test "an entry has its whole paragraph, and any other definition has its sentence" {
-  expect meanings("“Fee” means 2%. It is net.\nIt is paid.") == "Fee=2%. It is net."
-  expect meanings("“Fee” means 2%. “Cost” means price.") == "Fee=2%.|Cost=price."
-  expect meanings("“Fee” means 2%\n“Cost” means price") == "Fee=2%|Cost=price"
-  expect meanings("4.1 It pays. “Fee” means 2%. The Fee is due.") == "Fee=2%."
-  expect meanings("“Fee” means") == "Fee="
+  expect read("“Fee” means 2%. It is net.\nIt is paid.") == "Fee=2%. It is net."
+  expect read("“Fee” means 2%. “Cost” means price.") == "Fee=2%.|Cost=price."
+  expect read("“Fee” means 2%\n“Cost” means price") == "Fee=2%|Cost=price"
+  expect read("4.1 It pays. “Fee” means 2%. The Fee is due.") == "Fee=2%."
+  expect read("“Fee” means") == "Fee="
 }
 
 test "a meaning takes in the list that completes it, and no more" {
-  expect meanings("“Cause” means:\n(a) fraud; or\n(b) theft,\n\nif proved.\n\nIt ends.")
+  expect read("“Cause” means:\n(a) fraud; or\n(b) theft,\n\nif proved.\n\nIt ends.")
     == "Cause=(a) fraud; or\n(b) theft,\n\nif proved."
-  expect meanings("(a) “Cause” means:\n(i) fraud;\n(b) It ends.") == "Cause=(i) fraud;"
-  expect meanings("1.1 “Cause” means:\n1.1.1 fraud.\n1.2 It ends.") == "Cause=1.1.1 fraud."
-  expect meanings("Section 1.1\n“Cause” means:\n1.1.1 fraud.\n1.2 It ends.") == "Cause=1.1.1 fraud."
+  expect read("(a) “Cause” means:\n(i) fraud;\n(b) It ends.") == "Cause=(i) fraud;"
+  expect read("1.1 “Cause” means:\n1.1.1 fraud.\n1.2 It ends.") == "Cause=1.1.1 fraud."
+  expect read("Section 1.1\n“Cause” means:\n1.1.1 fraud.\n1.2 It ends.") == "Cause=1.1.1 fraud."
 }
 
 test "a limit may come before the term, after it, or after its meaning" {
@@ -72,10 +72,10 @@ test "a signpost points into this draft" {
 }
 
 test "a meaning or a lead-in takes in the items below its own, and no others" {
-  expect meanings("(a) It has:\n(i) costs; and\n(ii) “Fee” means 2%;\n(b) It ends.") == "Fee=2%;"
-  expect meanings("(h) “Cause” means:\n(i) fraud; or\n(ii) theft.")
+  expect read("(a) It has:\n(i) costs; and\n(ii) “Fee” means 2%;\n(b) It ends.") == "Fee=2%;"
+  expect read("(h) “Cause” means:\n(i) fraud; or\n(ii) theft.")
     == "Cause=(i) fraud; or\n(ii) theft."
-  expect meanings("(a) It ends.\n“Cause” means:\n(i) fraud.\n(b) It pays.") == "Cause=(i) fraud."
+  expect read("(a) It ends.\n“Cause” means:\n(i) fraud.\n(b) It pays.") == "Cause=(i) fraud."
 
   expect limits(
     "4. Fees\n(a) One:\n(i) In this clause (i):\n(A) “Fee” means 2%.\n(b) “Cost” means price."
@@ -90,9 +90,9 @@ test "a lead-in still holds after one that's nested in its list" {
 }
 
 test "a meaning in brackets takes in a list only if it runs on into it" {
-  expect meanings("Buyers (the “Investors” and the “Parties”)\n\n(a) pay.")
+  expect read("Buyers (the “Investors” and the “Parties”)\n\n(a) pay.")
     == "Investors=Buyers|Parties=Buyers (the “Investors” and the “Parties”)"
-  expect meanings("A sum (the “Fee”) equal to 2% (net.)\n(a) It is due.")
+  expect read("A sum (the “Fee”) equal to 2% (net.)\n(a) It is due.")
     == "Fee=A sum (the “Fee”) equal to 2% (net.)"
 }
 

@@ -1,10 +1,6 @@
 // One definition inside another.
 import ./analysis { Analysis }
-import ./shown { faults, paragraphs, reached }
-
-fn meanings(terms: Analysis) -> List<Text> {
-  terms.definitions.map(each => "{each.name}={each.meaning.of(terms.text)}")
-}
+import ./shown { faults, meanings, paragraphs, reached }
 
 test "an inner definition doesn't hide a circle through the outer one" {
   joiner = each("where", "provided that for purposes of this definition")

@@ -1,7 +1,7 @@
 // Definitions that are limited to an item, as counsel sees them.
 import ./analysis { Analysis }
 import ./glossary
-import ./shown { faults, headwords, reached }
+import ./shown { faults, headwords, reached, unfolded }
 import ./unfolding { Unfolding }
 
 fn notices(limit: Str) -> Analysis {
@@ -32,7 +32,7 @@ test "a definition that's limited to an item holds there and below, and nowhere 
   expect reached(terms, 1) == ["Section 5.4(b)", "Section 5.4(b)(i)"]
 
   (root, term) = terms.term_at(terms.text.size - 1) else panic("(c) ends with a term")
-  expect Unfolding(root, term).pieces(terms).map(piece => piece.text[..]).join("") == " ⟦a weekday⟧"
+  expect unfolded(Unfolding(root, term), terms) == " ⟦a weekday⟧"
 }
 
 test "a limit may name a nested item" {

@@ -1,17 +1,10 @@
 // The notes of names and of accepted problems are no part of the draft, wherever they are.
 import ./analysis { Analysis }
 import ./desk { Command, Desk }
-import ./problems { Agenda }
 import ./report
 import ./samples
+import ./shown { agenda }
 import ./unfolding { Unfolding }
-
-// The count in the list's title, and then each heading.
-fn agenda(text: Str) -> List<Text> {
-  terms = Analysis(text)
-  found = Agenda(terms)
-  [found.tally()] + found.listed.map(problem => problem.entry(terms).title)
-}
 
 test "a note straight below a long line is read as a note" {
   text = """
@@ -57,9 +50,9 @@ test "below any draft, a note has its entries read, and changes nothing else" (p
     .all(found => found.phrase.name != "Utah")
 }
 
-fn unfolded(text: Str) -> Text {
+fn first_unfolded(text: Str) -> Text {
   terms = Analysis(text)
-  Unfolding(0, terms.definitions[0].name_span).pieces(terms).map(piece => piece.text[..]).join("")
+  shown.unfolded(Unfolding(0, terms.definitions[0].name_span), terms)
 }
 
 test "a meaning goes on past a note in the middle of it, and is shown without it" {
@@ -73,5 +66,5 @@ test "a meaning goes on past a note in the middle of it, and is shown without it
   (before, after) = ("“Fee” means {above}\n", "{below}\n“Bonus” means a Fee.")
   noted = "{before}{idle_note()}\n{after}"
   expect report.of(noted) == report.of(before + after)
-  expect unfolded(noted) == unfolded(before + after)
+  expect first_unfolded(noted) == first_unfolded(before + after)
 }

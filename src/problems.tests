@@ -1,39 +1,33 @@
-fn listed(text: Str) -> List<Text> {
-  terms = Analysis(text)
-  find(terms).map(problem => {
-    entry = problem.entry(terms)
-    "{entry.title} | {entry.lines.join(" ")}"
-  })
-}
+import ./shown { faults_in }
 
-expect listed("") == []
-expect listed("1. “Fee” means 2%.\n2. It pays the Fees.") == []
+expect faults_in("") == []
+expect faults_in("1. “Fee” means 2%.\n2. It pays the Fees.") == []
 
 test "a circle is shown with its whole chain, through plurals and lists" {
   text = "“Fee” means 2% of Value.\n“Value” means:\n(a) cash; less\n(b) Costs.\n“Cost” means a Fee."
-  expect listed(text) == ["Circular: Fee | Fee → Value → Cost → Fee"]
+  expect faults_in(text) == ["Circular: Fee | Fee → Value → Cost → Fee"]
 }
 
 test "a section's own meaning can make a circle, or break one" {
-  expect listed("1. In this Section, “Day” means a Day. It pays each Day.")
+  expect faults_in("1. In this Section, “Day” means a Day. It pays each Day.")
     == ["Circular: Day (Section 1) | Day (Section 1) → Day (Section 1)"]
-  expect listed("1. “Fee” means Cost.\n2. “Cost” means a Fee. In this Section, “Fee” means 2%.")
+  expect faults_in("1. “Fee” means Cost.\n2. “Cost” means a Fee. In this Section, “Fee” means 2%.")
     == ["Unused: Fee | Defined in Section 1, but never used."]
 }
 
 test "a term isn't circular for naming the thing that it stands for" {
-  expect listed("“Agreement” means this Agreement.\nIt signs the Agreement.") == []
-  expect listed("“Agreement” means this Amended and Restated Agreement.").last()
+  expect faults_in("“Agreement” means this Agreement.\nIt signs the Agreement.") == []
+  expect faults_in("“Agreement” means this Amended and Restated Agreement.").last()
     == "Unused: Agreement | Defined in Preamble, but never used."
-  expect listed("Acme Fund (the “Fund”) is formed. The Fund pays.") == []
+  expect faults_in("Acme Fund (the “Fund”) is formed. The Fund pays.") == []
 }
 
 test "a term is circular even if it comes back inside an undefined phrase" {
-  expect listed("“Value” means the Value Asset.")[0] == "Circular: Value | Value → Value"
+  expect faults_in("“Value” means the Value Asset.")[0] == "Circular: Value | Value → Value"
 }
 
 test "a heading doesn't use a term" {
-  expect listed("1. “Fee” means 2%.\n2. Fees")
+  expect faults_in("1. “Fee” means 2%.\n2. Fees")
     == ["Unused: Fee | Defined in Section 1, but never used."]
 }
 
@@ -46,7 +40,7 @@ test "each other kind of problem says where it is" {
     5. “Gain” has the meaning given in Section 3.
     6. It pays the Fee at the Rate on a Due Date, and on all later Due Dates.
     """
-  expect listed(text) == [
+  expect faults_in(text) == [
     "Missing: Due Date | Not defined, but used 2 times, first in Section 6.",
     "Out of its section: Rate (Section 3) | Not defined elsewhere, but used in Section 6.",
     "Defined twice: Fee | Defined in Section 2, and first in Section 1, which governs.",
@@ -62,9 +56,9 @@ test "an (i) after (h) is the next letter unless (ii) follows it, and likewise (
   items = earlier.char_list().map(each => "({each}) It waits.\n").join("")
   text = "2. Terms\n{items}({marker}) It pays the Exit Fee.\n"
   missing = "Missing: Exit Fee | Not defined, but used in Section 2"
-  expect listed(text) == ["{missing}({marker})."]
-  expect listed("{text}({letter}) It ends.") == ["{missing}({marker})."]
-  expect listed("{text}({numeral}) It ends.") == ["{missing}({before})({marker})."]
+  expect faults_in(text) == ["{missing}({marker})."]
+  expect faults_in("{text}({letter}) It ends.") == ["{missing}({marker})."]
+  expect faults_in("{text}({numeral}) It ends.") == ["{missing}({before})({marker})."]
 }
 
 test "formal words aren't missing terms" {
@@ -73,7 +67,7 @@ test "formal words aren't missing terms" {
     1. It pays the NAV.
     IN WITNESS WHEREOF, the parties have signed.
     """
-  expect listed(text) == ["Missing: NAV | Not defined, but used in Section 1."]
+  expect faults_in(text) == ["Missing: NAV | Not defined, but used in Section 1."]
 }
 
 test "a formal phrase adds no problem to a sentence, and hides none" {
@@ -83,27 +77,30 @@ test "a formal phrase adds no problem to a sentence, and hides none" {
   before = each("", "(a) ", "It is ")
   terms =
     "1. In this Section, “Value” means a Fund. It has Value.\n2. “Fund” means one.\n3. Terms\n"
-  expect listed("{terms}{before}{phrase}{each(", ", ": ")}{rest}.")
-    == listed("{terms}{before}so, {rest}.")
+  expect faults_in("{terms}{before}{phrase}{each(", ", ": ")}{rest}.")
+    == faults_in("{terms}{before}so, {rest}.")
 }
 
 test "a formal phrase needs no comma after it" {
-  expect listed(
+  expect faults_in(
     "RESOLVED THAT it pays. {each("FURTHER RESOLVED", "RESOLVED FURTHER")}, that it waits."
   ) == []
-  expect listed("NOW, THEREFORE, BE IT RESOLVED that it pays.") == []
-  expect listed("FOR VALUE RECEIVED Acme Trust pays.")
+  expect faults_in("NOW, THEREFORE, BE IT RESOLVED that it pays.") == []
+  expect faults_in("FOR VALUE RECEIVED Acme Trust pays.")
     == ["Missing: Acme Trust | Not defined, but used in Preamble."]
 }
 
 test "the words of a formal phrase may still be missing elsewhere" {
   word = each("NOW", "WITNESS", "Value Received", "Resolved Claim")
-  expect listed("It pays the {word}.") == ["Missing: {word} | Not defined, but used in Preamble."]
+  expect faults_in("It pays the {word}.")
+    == ["Missing: {word} | Not defined, but used in Preamble."]
 }
 
 test "what's written straight after a note of names is still read" {
   gap = each(" ", "\n", "\r\n", "\n\n")
-  expect listed("“Fee” means 2%.\n\n[Names: Ohio]{gap}It pays the Fee in Ohio; Utah waits a Day.")
+  expect faults_in(
+    "“Fee” means 2%.\n\n[Names: Ohio]{gap}It pays the Fee in Ohio; Utah waits a Day."
+  )
     == [
       "Missing: Utah | Not defined, but used in Preamble.",
       "Missing: Day | Not defined, but used in Preamble.",
@@ -112,16 +109,16 @@ test "what's written straight after a note of names is still read" {
 
 test "a signpost that's limited to a section still needs a definition to point to" {
   signpost = "2. In this Section, “Fee” has the meaning given in Section 1. It pays the Fee."
-  expect listed("1. It waits.\n{signpost}") == [
+  expect faults_in("1. It waits.\n{signpost}") == [
     "Missing: Fee (Section 2) | Defined in Section 2 only by pointing to a definition that isn't there.",
   ]
-  expect listed("1. “Fee” means 2%.\n{signpost}") == []
-  expect listed("1. In this Section, “Fee” means 2%. It has a Fee.\n{signpost}") == []
+  expect faults_in("1. “Fee” means 2%.\n{signpost}") == []
+  expect faults_in("1. In this Section, “Fee” means 2%. It has a Fee.\n{signpost}") == []
 }
 
 test "a sentence may end with a company's name" {
   text = "1. It pays Acme, L.P. For purposes of this Section, “Day” means one. It waits a Day.\n2. It ends a Day later."
-  expect listed(text)
+  expect faults_in(text)
     == ["Out of its section: Day (Section 1) | Not defined elsewhere, but used in Section 2."]
 }
 
@@ -135,6 +132,6 @@ test "a sentence is read the same whether or not the company before it ends in a
     "It pays cash (the “Cost”). The Cost is a Fee.",
   )
   (before, after) = ("1. It waits. “Fee” means a sum paid to ", "\n2. It has a Rate and a Fee.")
-  expect listed("{before}{name}{each(" ", "\n")}{next}{after}")
-    == listed("{before}Acme LLC. {next}{after}")
+  expect faults_in("{before}{name}{each(" ", "\n")}{next}{after}")
+    == faults_in("{before}Acme LLC. {next}{after}")
 }

@@ -209,7 +209,7 @@ const names: List<Text> = [
 ]
 
 // The definition of each use, in order. Those that a plan warns of are left out.
-fn meanings(terms: Analysis, warned: [Span]) -> List<Size> {
+fn definitions_used(terms: Analysis, warned: [Span]) -> List<Size> {
   terms.uses.filter(use => not warned.has(use.span)).map(use => use.definition)
 }
 
@@ -236,7 +236,7 @@ fn expect_harmless(before: Analysis, target: Target, plan: Plan) {
   taken_in = before.uses
     .map(use => use.span)
     .filter(span => warned.any(mark => mark.has(plan.rewrite.offset(span.start))))
-  expect meanings(after, warned) == meanings(before, taken_in)
+  expect definitions_used(after, warned) == definitions_used(before, taken_in)
   expect after.outline.extents().map(each => each.0) == before.outline.extents().map(each => each.0)
 }
 

@@ -1,13 +1,23 @@
 // What counsel is shown of a draft, for tests.
 import ./analysis { Analysis }
+import ./definitions { Definition }
 import ./glossary
-import ./problems
+import ./problems { Agenda }
 import ./reach
+import ./unfolding { Unfolding }
 
 pub fn headwords(terms: Analysis) -> List<Text> {
   glossary.headwords(terms).map(each => "{each.entry(terms).title}: {each.use_count}")
 }
 
+// Each term with its meaning, as in "Fee=2%."
+pub fn meanings(terms: Analysis) -> List<Text> { meanings_of(terms.definitions, terms.text) }
+
+pub fn meanings_of(defined: [Definition], text: Str) -> List<Text> {
+  defined.map(each => "{each.name}={each.meaning.of(text)}")
+}
+
+// Every problem in full, even if it's accepted.
 pub fn faults(terms: Analysis) -> List<Text> {
   problems.find(terms).map(problem => {
     entry = problem.entry(terms)
@@ -15,9 +25,27 @@ pub fn faults(terms: Analysis) -> List<Text> {
   })
 }
 
+pub fn faults_in(text: Str) -> List<Text> { faults(Analysis(text)) }
+
+// The heading of each problem that's on the list.
+pub fn headings(terms: Analysis) -> List<Text> {
+  Agenda(terms).listed.map(problem => problem.entry(terms).title)
+}
+
+// The count in the list's title, and then each heading.
+pub fn agenda(text: Str) -> List<Text> {
+  terms = Analysis(text)
+  [Agenda(terms).tally()] + headings(terms)
+}
+
 pub fn reached(terms: Analysis, changed: Size) -> List<Text> {
   found = reach.find(terms, changed)
   List.filled_by(found.contacts.size, at => found.entry(at, terms).title)
+}
+
+// What follows a term on the page.
+pub fn unfolded(unfolding: Unfolding, terms: Analysis) -> Text {
+  unfolding.pieces(terms).map(piece => piece.text[..]).join("")
 }
 
 // Reads a draft that has a paragraph on each line, with each way of setting them apart.

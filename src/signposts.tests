@@ -1,16 +1,7 @@
 // Definitions that point to another: “Rate” has the meaning given in Section 3.
 import ./analysis { Analysis }
-import ./problems
-import ./reach
+import ./shown { reached, unfolded }
 import ./unfolding { Unfolding }
-
-fn faults(terms: Analysis) -> List<Text> {
-  problems.find(terms).map(problem => problem.entry(terms).title)
-}
-
-fn reached(terms: Analysis, changed: Size) -> List<Text> {
-  reach.find(terms, changed).contacts.map(contact => terms.place(contact.use.clause))
-}
 
 test "a section that borrows another's own meaning depends on it" {
   terms = Analysis("""
@@ -18,12 +9,12 @@ test "a section that borrows another's own meaning depends on it" {
     5. In this Section, “Rate” has the meaning given in Section 3. “Fee” means twice the Rate.
     6. It pays the Fee.
     """)
-  expect reached(terms, 0) == ["Section 3", "Section 5", "Section 6"]
-  expect faults(terms) == ["Circular: Rate (Section 3)"]
+  expect reached(terms, 0) == ["Section 3, in “Rate”", "Section 5, in “Fee”", "Section 6"]
+  expect shown.headings(terms) == ["Circular: Rate (Section 3)"]
 
   var unfolding = Unfolding(1, terms.uses[1].span)
   while unfolding.deepen(terms) {}
-  expect unfolding.pieces(terms).map(piece => piece.text[..]).join("")
+  expect unfolded(unfolding, terms)
     == " ⟦has the meaning given in Section 3 ⟦half the Fee ⟦twice the Rate ↻⟧⟧⟧"
 }
 
@@ -84,7 +75,7 @@ test "a meaning reaches exactly the sections that have it, however they borrow i
 test "a term from the tax regulations isn't missing" {
   text =
     "“Minimum Gain” has the meaning given in Regulations Section 1.704-2(d).\nIt has Minimum Gain."
-  expect not faults(Analysis(text)).has("Missing: Minimum Gain")
+  expect not shown.headings(Analysis(text)).has("Missing: Minimum Gain")
 }
 
 test "a signpost to another definition doesn't displace the meaning that's there" {
@@ -94,7 +85,7 @@ test "a signpost to another definition doesn't displace the meaning that's there
     3. “Value” means cash.
     4. It reports the Base.
     """)
-  expect faults(terms) == [] and reached(terms, terms.definitions.size - 1).has("Section 4")
+  expect shown.headings(terms) == [] and reached(terms, terms.definitions.size - 1).has("Section 4")
 }
 
 test "what a signpost adds to a meaning isn't dropped" {
@@ -103,7 +94,7 @@ test "what a signpost adds to a meaning isn't dropped" {
     2. It pays a sum (the “Fee”).
     3. “Bonus” means half of the Fee.
     """)
-  expect faults(terms).has("Circular: Fee")
+  expect shown.headings(terms).has("Circular: Fee")
 }
 
 const tails: [Str; 4] = [
@@ -131,7 +122,7 @@ test "a signpost into this draft gives way to the real meaning, and is missing w
     "the definition of Cost of Funds in Section 3",
   )
   text = with_signpost(place + each(tails))
-  expect faults(Analysis(text)).has("Missing: Rate")
+  expect shown.headings(Analysis(text)).has("Missing: Rate")
 
   terms = Analysis("{text}3. It has a sum (the “Rate”).")
   expect terms.definitions.map(definition => definition.meaning.of(terms.text)) == ["It has a sum"]
@@ -151,7 +142,7 @@ test "a meaning from another document is a definition" {
     "Schedule 1 to the Deed of Trust",
     "the definition of “Fee” in the Credit Agreement",
   )
-  expect not faults(Analysis(with_signpost(place + each(tails)))).has("Missing: Rate")
+  expect not shown.headings(Analysis(with_signpost(place + each(tails)))).has("Missing: Rate")
 }
 
 test "a term that a signpost adds or takes away is followed, or else the two are reported" {
@@ -161,5 +152,5 @@ test "a term that a signpost adds or takes away is followed, or else the two are
   ending = "4. “Bonus” means one.\n5. It pays the Rate."
   first = Analysis("1. {signpost}{real}{ending}")
   expect reached(first, first.definitions.size - 1).has("Section 5")
-  expect faults(Analysis("{real}3.1 {signpost}{ending}")).has("Defined twice: Rate")
+  expect shown.headings(Analysis("{real}3.1 {signpost}{ending}")).has("Defined twice: Rate")
 }
