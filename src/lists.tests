@@ -1,5 +1,6 @@
 // Lists that complete a meaning, or that a limit leads into.
 import ./analysis { Analysis }
+import ./shown { faults, paragraphs }
 
 fn circles(text: Str) -> List<Text> {
   terms = Analysis(text)
@@ -22,6 +23,18 @@ test "a circle may pass through the last item of a meaning" {
   )
   expect circles("“Fee” means the sum of{list}\n\n“Bonus” means half the Fee.")
     == ["Fee → Bonus → Fee"]
+}
+
+test "a circle may pass through a list with stars or hyphens for bullets" {
+  bullet = each("*", "-")
+  terms = paragraphs("""
+    1. "Fee" means the sum of:
+    {bullet} the Base; and
+    {bullet} the Bonus.
+    2. "Base" means ten dollars.
+    3. "Bonus" means half of the Fee.
+    """)
+  expect faults(terms) == ["Circular: Fee | Fee → Bonus → Fee"]
 }
 
 test "a meaning doesn't run on through a closing paragraph to another list" {

@@ -7,7 +7,7 @@ import server/scenarios {
 import ./desk { Desk }
 import ./key_codes {
   accept, clear_answer, ctrl_c, draft_end, escape, find, glossary, help, open_another, problems,
-  quit, reach, redo, rename, save, save_as, undo, unfold,
+  quit, reach, redo, rename, save, save_as, switch_focus, undo, unfold,
 }
 import ./samples
 
@@ -194,6 +194,21 @@ test "a note has the file's line endings, and Ctrl-K needs a chosen problem" wit
     press(editor, accept, "Choose a problem")
     editor.type_text(quit)
     expect editor.wait_for_exit(5s) == 0 and read_file("lpa.txt") == after
+  })
+}
+
+test "an undo brings back an empty reach, and leaves nothing to save" with scenarios {
+  scenarios.run(main, autostart: false, () => {
+    write_file("lpa.txt", "1. \"Fee\" means ten dollars.\n\n")
+    editor = start("lpa.txt")
+    press(editor, "{find}Fee\r{reach}", "No clause relies on this definition.")
+    expect screen(editor).contains("Fee reaches 0 clauses")
+
+    press(editor, "{switch_focus}X", "This definition is no longer where it was.")
+    expect screen(editor).contains("(unsaved)")
+
+    press(editor, undo, "No clause relies on this definition.")
+    expect not screen(editor).contains("(unsaved)")
   })
 }
 

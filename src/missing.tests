@@ -51,6 +51,11 @@ test "a phrase is listed whole, even with a word such as Prior or Schedule" {
     == undefined_phrases.map(name => "Missing: {name} | Not defined, but used in Section 3.")
 }
 
+test "a word such as Subject is left out of a phrase only if it starts the sentence" {
+  expect shown.agenda("1. The Subject Company pays.") == ["1", "Missing: Subject Company"]
+  expect shown.agenda("1. Subject Company pays.") == ["1", "Missing: Company"]
+}
+
 test "a correction takes the whole phrase" {
   var desk = Desk(funds)
   desk.apply(:find("Company"))

@@ -68,3 +68,10 @@ test "a meaning goes on past a note in the middle of it, and is shown without it
   expect report.of(noted) == report.of(before + after)
   expect first_unfolded(noted) == first_unfolded(before + after)
 }
+
+test "a name covers its plural, but an accepted heading has to be exact" {
+  (names, accepted) = ("[Names: Harbor Trust]", "[Accepted: Missing: Prime Rate]")
+  both = each("{names} {accepted}", "{accepted} {names}")
+  text = "1. It pays two Harbor Trusts at both Prime Rates.\n\n{both}\n\n"
+  expect report.of(text).contains("\nPROBLEMS (1)\n\nMissing: Prime Rates\n")
+}

@@ -138,3 +138,16 @@ test "a number that only begins like a section's isn't taken for that one" {
   expect sections(text) == [heading]
   expect Analysis(text).definitions[0].scope is not :limited(_, _)
 }
+
+test "a limit may name a Part" {
+  terms = paragraphs("""
+    Part 1
+    1. "Rate" means 1%.
+    Part 2
+    2. Wherever used in Part 2, "Rate" means 2%.
+    3. It lends at the Rate.
+    Part 3
+    4. It borrows at the Rate.
+    """)
+  expect headwords(terms) == ["Rate: 1", "Rate (Part 2): 1"] and faults(terms) == []
+}

@@ -51,6 +51,37 @@ test "an unfolding that's taller than the screen scrolls" {
   expect screen_after(text, draft_end + unfold + page_down).contains("more⟧")
 }
 
+fn status_line_of(screen: Str) -> Str { screen.lines()[22].trim() }
+
+test "a meaning is shown without the note that's in it, on the status line and unfolded" {
+  text = "1. \"Fee\" means 2% of the\n[Names: Delaware]\nprice paid.\n\n2. It pays the Fee.\n\n"
+  var editor = Editor.at(text, "Fee.")
+  expect status_line_of(editor.press("")) == "Fee: 2% of the price paid."
+
+  screen = editor.press(unfold)
+  expect screen.contains("Fee ⟦2% of the price paid⟧.")
+  expect status_line_of(screen) == "Fee is unfolded 1 level, for reading only."
+}
+
+test "Ctrl-D goes to the definition that governs at the caret" {
+  text = """
+    1. "Rate" means 1%.
+
+    2. It pays the Rate. For purposes of this Section, "Rate" means 2%.
+
+    3. It lends at the Rate.
+
+    """
+  (from, to, status) = each(
+    ("Rate. For", `Rate" means 2%`, "Rate (Section 2): 2%."),
+    ("Rate.\n", `Rate" means 1%`, "Rate: 1%."),
+    ("lends", "lends", "Put the caret on a defined term first."),
+  )
+  var editor = Editor.at(text, from)
+  expect status_line_of(editor.press(go_to_definition)) == status
+  expect text[editor.app.desk.draft.caret..].starts_with(to)
+}
+
 // The draft with a list beside it.
 fn wide_after(text: Str, typed: Str) -> Text { frame_after(text, typed, (120, 20)).text() }
 

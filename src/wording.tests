@@ -1,3 +1,5 @@
+import ./shown
+
 // Returns each term in a sentence, with its meaning.
 fn read(sentence: Str) -> Text {
   words = tokens.split(sentence)
@@ -62,4 +64,15 @@ test "“means” before a verb is a noun, unless the term has quotes" {
 test "a meaning may begin with a word that only looks like such a verb" {
   meaning = each("May 1.", "Will Smith.", "issued shares.", "included costs.")
   expect read("Start means {meaning}") == "Start={meaning}"
+}
+
+test "a term may follow “known as” or “hereinafter”" {
+  terms = shown.paragraphs("""
+    1. The sum held back is known as the "Reserve".
+    2. It pays a charge (hereinafter "Levy") from the Reserve.
+    3. It keeps the Levy.
+    """)
+  expect [terms.place_of(0), terms.place_of(1)] == ["Section 1", "Section 2"]
+  expect shown.headwords(terms) == ["Levy: 1", "Reserve: 1"] and shown.faults(terms) == []
+  expect shown.meanings(terms)[1] == "Levy=It pays a charge"
 }
