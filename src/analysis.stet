@@ -2,6 +2,7 @@
 import ./accepted_note
 import ./clauses { Clause }
 import ./definitions { Definition }
+import ./division
 import ./forms
 import ./lexicon { Lexicon }
 import ./links { Links }
@@ -104,7 +105,7 @@ pub fn Analysis.new(text: Str) -> Analysis {
   words = tokens.split(text)
 
   // The notes are set aside, so that no meaning or item runs on into one.
-  var parts = clauses.split(words)
+  var parts = division.split(words)
   set_aside = parts.filter(clause => is_note(clause, words))
   parts.retain(clause => not is_note(clause, words))
 

@@ -1,8 +1,9 @@
+import ./division
 import ./shown
 
 fn definitions_in(text: Str) -> List<Definition> {
   words = tokens.split(text)
-  parts = clauses.split(words)
+  parts = division.split(words)
   find(words, parts, Outline(words, parts, text.size))
 }
 

@@ -1,8 +1,9 @@
+import ./division
 import ./tokens
 
 fn outline_of(text: Str) -> Outline {
   words = tokens.split(text)
-  Outline(words, clauses.split(words), text.size)
+  Outline(words, division.split(words), text.size)
 }
 
 // The sections around the first "here".

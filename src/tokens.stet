@@ -105,6 +105,11 @@ pub fn is_at(tokens: [Token], at: Int, choices: [Str]) -> Bool {
   tokens.get(at) is some(token) and token.is_one_of(choices)
 }
 
+// Whether there's a token at this position, with no space before it.
+pub fn is_joined(tokens: [Token], at: Size) -> Bool {
+  tokens.get(at) is some(token) and token.gap is :joined
+}
+
 // If the tokens from `at` spell one of the phrases, returns the position after the first that fits.
 pub fn after_phrase(tokens: [Token], at: Size, phrases: [Str]) -> Size? {
   initial = (try tokens.get(at)).text[0].lower_ascii()
