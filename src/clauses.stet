@@ -39,10 +39,6 @@ pub fn begins_with_marker(words: [Token], at: Size) -> Bool {
   at < words.size and opening_at(words, at).0 is not :plain
 }
 
-pub fn Opening.number(self) -> Number? {
-  if self is :numbered(number) { number } else { none }
-}
-
 pub fn Clause.is_in_numbered_list(self, words: [Token]) -> Bool {
   @opening == :item("") and words[@tokens.start].is_number()
 }

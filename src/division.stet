@@ -16,6 +16,25 @@ import ./tokens { Token, follows_period, is_at }
 import ./wording
 import ./wrapped_numbers
 
+// `figures` has the positions of the numbers that are known to begin no section. `section` is the
+// number of the latest one among the clauses that have been `found`.
+type Divider {
+  words: [Token],
+  figures: Set<Size>,
+  found: List<Clause> = [],
+  section: Number? = none,
+}
+
+// A clause whose end is yet to be found. `list_number` is that of the latest entry, while a
+// numbered list is open.
+type OpenClause {
+  opening: Opening,
+  start: Size,
+  after_opening: Size,
+  after_caption: Size,
+  list_number: Int?,
+}
+
 // It takes the sections on each side to tell whether "65 Broadway" begins one. So the draft is
 // divided again if any such line turns out not to.
 pub fn split(words: [Token]) -> List<Clause> {
@@ -26,131 +45,64 @@ pub fn split(words: [Token]) -> List<Clause> {
   if figures.is_empty() { found } else { divide(words, figures) }
 }
 
-// `figures` has the positions of the numbers that are known to begin no section.
-fn divide(words: [Token], figures: Set<Size>) -> List<Clause> {
+fn divide(words: [Token], take figures: Set<Size>) -> List<Clause> {
   claim are_in_order(result)
 
   table_of_contents = contents.find(words)
-  var found = List<Clause>(), start = 0
-
-  // The number of the latest entry, while a numbered list is open.
-  var listed: Int? = none
+  var divider = Divider { words, figures }, start = 0, list_number: Int? = none
   while start < words.size {
     // Each clause so far ends before the next begins.
-    invariant are_in_order(found) and every earlier in found { earlier.tokens.end <= start }
+    invariant are_in_order(divider.found)
+      and every earlier in divider.found { earlier.tokens.end <= start }
 
-    number = numbered_lists.number_at(words, start, listed)
-    is_listed = number is some(count) and (count > 1 or begins_list(words, figures, start, found))
-    if is_listed { listed = number }
+    open = divider.list_entry_at(start, list_number) else divider.clause_at(start, list_number)
+    list_number = open.list_number
 
-    var clause = clause_from(words, figures, start, found, listed, is_listed)
+    var clause = divider.finish(open)
     if table_of_contents is some(lines) and lines.has(start) { clause.opening = :plain }
     start = clause.tokens.end
-    if clause.opening is :numbered(_) or numbered_lists.is_after_full_stop(words, start) {
-      listed = none
-    }
+    if clause.opening is :numbered(number) { (divider.section, list_number) = (number, none) }
+    if numbered_lists.is_after_full_stop(words, start) { list_number = none }
 
-    found.push(clause)
+    divider.found.push(clause)
   }
 
-  found
+  take divider.found
 }
 
-// Whether the "1." at a position is in a section, and its paragraph leads on to a "2."
-fn begins_list(words: [Token], figures: Set<Size>, start: Size, earlier: [Clause]) -> Bool {
-  if latest_number(earlier) is none { return false }
+// The entry of a numbered list that begins at a position, if one does. A list's "1." has to be in a
+// section, and its paragraph has to lead on to a "2."
+fn Divider.list_entry_at(self, start: Size, list_number: Int?) -> OpenClause? {
+  number = try numbered_lists.number_at(@words, start, list_number)
+  entry = @open(start, (:item(""), start + 2), number)
+  if number > 1 { return entry }
+  if @section is none { return none }
 
-  var end = clause_from(words, figures, start, earlier, 1, true).tokens.end
-  while end < words.size and not words[end].begins_line() {
-    end = clause_from(words, figures, end, earlier, 1, false).tokens.end
+  var end = @end_of(entry)
+  while end < @words.size and not @words[end].begins_line() {
+    end = @end_of(@clause_at(end, number))
   }
 
-  numbered_lists.leads_on(words[start..end])
+  if numbered_lists.leads_on(@words[start..end]) { entry } else { none }
 }
 
-// `is_listed` is for the clause that begins with the number `listed`.
-fn clause_from(
-  words: [Token],
-  figures: Set<Size>,
-  start: Size,
-  earlier: [Clause],
-  listed: Int?,
-  is_listed: Bool,
-) -> Clause {
-  claim result.tokens.start == start
+fn Divider.clause_at(self, start: Size, list_number: Int?) -> OpenClause {
+  if @figures.has(start) { return @open(start, (:plain, start), list_number) }
 
-  (opening, after_opening) = if is_listed {
-    (Opening.item(""), start + 2)
-  } else if figures.has(start) {
-    (Opening.plain, start)
-  } else {
-    opening_at(words, after_repeated_number(words, start, earlier))
-  }
-
-  after_caption = caption_end(words, opening, after_opening)
-  is_note = notes.is_note(words[start..])
-  var end = start + (accepted_note.closed_size(words[start..]) else 1), is_wrapped = false
-  while end < words.size {
-    // A note isn't read for terms, so it mustn't take in what's written after it.
-    if is_note and words[end - 1].text == "]" { break }
-
-    // An item may directly follow its section's number or its parent's marker, or the caption of
-    // either.
-    may_share_line = words[end].text == "(" and match opening {
-      :numbered(_) =>
-        end == after_caption or follows_plain_caption(words, figures, after_opening, end)
-      :item(own) =>
-        end == after_opening or follows_item_caption(words, figures, own, after_opening, end)
-      :plain => false
-    }
-
-    if may_share_line and markers.at(words, end) is not none { break }
-
-    if words[end].begins_line() {
-      ends_heading = end == after_caption and after_caption > after_opening
-      if ends_heading
-          or notes.is_note(words[end..])
-          or is_first_entry(words, opening, start, end)
-          or numbered_lists.number_at(words, end, listed) is not none
-          or is_below_figure(words, end)
-          or (begins_clause(words, figures, end, is_wrapped or fills_first_line(words, start, end))
-            and not wrapped_numbers.is_wrapped(
-              words,
-              after_opening,
-              end,
-              opening.number() else latest_number(earlier),
-            )
-            and not lead_ins.is_wrapped_term(
-              words,
-              Span { start, end: min(after_caption, end) },
-              end,
-            ))
-          or is_in_sequence(words, figures, end, opening, earlier) {
-        break
-      }
-
-      if end > after_caption and not follows_pause(words, end) { is_wrapped = true }
-    }
-
-    end += 1
-  }
-
-  is_title = opening is :plain and is_title(words[start..end])
-  body = Span { start: if is_title { end } else { min(after_caption, end) }, end }
-  Clause {
-    opening,
-    span: tokens.extent(words[start..end]),
-    tokens: Span { start, end },
-    body,
-    is_entry: clauses.opens_with_term(words, start, body),
-  }
+  @open(start, opening_at(@words, @after_repeated_number(start)), list_number)
 }
 
 // Some drafts give every item its section's number, as in "5.4(b)", which opens no new section.
-fn after_repeated_number(words: [Token], at: Size, earlier: [Clause]) -> Size {
-  (number, end) = headings.heading_at(words, at) else return at
-  is_repeated = tokens.is_joined(words, end) and latest_number(earlier) == number
-  if is_repeated { end } else { at }
+fn Divider.after_repeated_number(self, at: Size) -> Size {
+  (number, end) = headings.heading_at(@words, at) else return at
+  if tokens.is_joined(@words, end) and @section == number { end } else { at }
+}
+
+// `written` is the clause's opening, and the position after that.
+fn Divider.open(self, start: Size, take written: (Opening, Size), list_number: Int?) -> OpenClause {
+  (opening, after_opening) = take written
+  after_caption = caption_end(@words, opening, after_opening)
+  OpenClause { opening, start, after_opening, after_caption, list_number }
 }
 
 // An item only has a caption if more follows it, since "(a) Management Fees." is an item's text.
@@ -163,35 +115,75 @@ fn caption_end(words: [Token], opening: Opening, at: Size) -> Size {
   }
 }
 
-// A draft that's wrapped by hand has blank lines between its paragraphs, and lines about as wide
-// as a page. That's all there is to go by if a paragraph's first line ends with a sentence.
-fn fills_first_line(words: [Token], start: Size, end: Size) -> Bool {
-  start > 0
-    and words[start].gap is :blank_line
-    and 60 <= tokens.extent(words[start..end]).size() <= 100
-}
+fn Divider.finish(self, clause: OpenClause) -> Clause {
+  claim result.tokens.start == clause.start
 
-// In a paragraph that's wrapped, a line may end with a sentence, or begin with a number, by chance.
-fn begins_clause(words: [Token], figures: Set<Size>, at: Size, is_wrapped: Bool) -> Bool {
-  if words[at].gap is :blank_line { return true }
-
-  match opening_at(words, at).0 {
-    :numbered(_) if figures.has(at) => follows_period(words, at) and not is_wrapped
-    :numbered(_) => not wrapped_numbers.is_led_to(words, at)
-    :item(_) => follows_pause(words, at) or follows_period(words, at) or is_at(words, at - 1, [","])
-    :plain if words[at].is_quote() => follows_pause(words, at)
-    :plain => follows_period(words, at) and not is_wrapped
+  (start, end) = (clause.start, @end_of(clause))
+  is_title = clause.opening is :plain and is_title(@words[start..end])
+  body = Span { start: if is_title { end } else { min(clause.after_caption, end) }, end }
+  Clause {
+    opening: clause.opening,
+    span: tokens.extent(@words[start..end]),
+    tokens: Span { start, end },
+    body,
+    is_entry: clauses.opens_with_term(@words, start, body),
   }
 }
 
-// Whether a line is an entry below a colon, or below a title that begins at `clause`.
-fn is_first_entry(words: [Token], opening: Opening, clause: Size, at: Size) -> Bool {
-  follows_title = opening is :plain and headings.caption_end(words, clause) == at
-  if follows_title or is_at(words, at - 1, [":"]) { return line_opens_with_term(words, at) }
+fn is_title(words: [Token]) -> Bool {
+  words.all(word => headings.suits_title(word) and not word.is_one_of(["\"", "“", "‘"]))
+    and not is_at(words, words.size - 1, [".", ",", ";"])
+}
 
-  is_at(words, at - 1, ["–", "-"])
-    and line_opens_with_term(words, at)
-    and lead_ins.ends_at_dash(words, opening_at(words, clause).1, at)
+fn Divider.end_of(self, clause: OpenClause) -> Size {
+  is_note = notes.is_note(@words[clause.start..])
+  var end = clause.start + (accepted_note.closed_size(@words[clause.start..]) else 1)
+  var is_wrapped = false
+  while end < @words.size {
+    // A note isn't read for terms, so it mustn't take in what's written after it.
+    if is_note and @words[end - 1].text == "]" { break }
+    if @item_shares_line(clause, end) { break }
+
+    if @words[end].begins_line() {
+      if @line_begins_clause(clause, end, is_wrapped) { break }
+      if end > clause.after_caption and not follows_pause(@words, end) { is_wrapped = true }
+    }
+
+    end += 1
+  }
+
+  end
+}
+
+// Whether the line at a position ends the open clause. That's wrapped if one of its earlier lines
+// stopped in mid-sentence.
+fn Divider.line_begins_clause(self, clause: OpenClause, at: Size, is_wrapped: Bool) -> Bool {
+  @is_set_apart(clause, at)
+    or @is_below_finished_line(clause, at)
+    or @opens_afresh(clause, at, is_wrapped)
+}
+
+// A paragraph, a note and an entry of a numbered list each begin a clause, whatever is above.
+fn Divider.is_set_apart(self, clause: OpenClause, at: Size) -> Bool {
+  @words[at].gap is :blank_line
+    or notes.is_note(@words[at..])
+    or numbered_lists.number_at(@words, at, clause.list_number) is not none
+}
+
+// A caption, the lead-in to an entry, a date and an address need no full stop.
+fn Divider.is_below_finished_line(self, clause: OpenClause, at: Size) -> Bool {
+  is_below_caption = at == clause.after_caption and clause.after_caption > clause.after_opening
+  is_below_caption or @is_first_entry(clause, at) or is_below_date_or_address(@words, at)
+}
+
+// Whether a line is an entry below a colon, or below a title that's all of the open clause.
+fn Divider.is_first_entry(self, clause: OpenClause, at: Size) -> Bool {
+  follows_title = clause.opening is :plain and headings.caption_end(@words, clause.start) == at
+  if follows_title or is_at(@words, at - 1, [":"]) { return line_opens_with_term(@words, at) }
+
+  is_at(@words, at - 1, ["–", "-"])
+    and line_opens_with_term(@words, at)
+    and lead_ins.ends_at_dash(@words, opening_at(@words, clause.start).1, at)
 }
 
 fn line_opens_with_term(words: [Token], at: Size) -> Bool {
@@ -199,8 +191,9 @@ fn line_opens_with_term(words: [Token], at: Size) -> Bool {
   start < end and clauses.opens_with_term(words, at, Span { start, end })
 }
 
-// Whether a sentence or an entry begins below a line such as "30 June 2027" or "65 Broadway".
-fn is_below_figure(words: [Token], at: Size) -> Bool {
+// Whether a sentence or an entry begins below a line such as "30 June 2027" or "65 Broadway". It
+// goes by that line's shape alone, since most such lines are never taken for sections.
+fn is_below_date_or_address(words: [Token], at: Size) -> Bool {
   line = words[..at].find_last_where(word => word.begins_line()) else 0
   words[line].text[0].is_digit()
     and line + 1 < at
@@ -209,11 +202,42 @@ fn is_below_figure(words: [Token], at: Size) -> Bool {
       or line_opens_with_term(words, at))
 }
 
-fn latest_number(earlier: [Clause]) -> Number? {
-  (try earlier.last_where(clause => clause.opening is :numbered(_))).opening.number()
+// Any other line is judged by how it opens. In a paragraph that's wrapped, one may begin with a
+// number or a marker, or follow the end of a sentence, by chance.
+fn Divider.opens_afresh(self, clause: OpenClause, at: Size, is_wrapped: Bool) -> Bool {
+  match opening_at(@words, at).0 {
+    :numbered(_) if @figures.has(at) =>
+      @follows_paragraph(clause, at, is_wrapped) and not @is_wrapped_number(clause, at)
+    :numbered(_) => not wrapped_numbers.is_led_to(@words, at) and not @is_wrapped_number(clause, at)
+    :item(_) => @item_begins_line(clause, at)
+    :plain if @words[at].is_quote() =>
+      follows_pause(@words, at) and not @is_wrapped_term(clause, at)
+    :plain => @follows_paragraph(clause, at, is_wrapped)
+  }
 }
 
-fn is_title(words: [Token]) -> Bool {
-  words.all(word => headings.suits_title(word) and not word.is_one_of(["\"", "“", "‘"]))
-    and not is_at(words, words.size - 1, [".", ",", ";"])
+// Whether the line above ends with a sentence, in a paragraph that isn't wrapped.
+fn Divider.follows_paragraph(self, clause: OpenClause, at: Size, is_wrapped: Bool) -> Bool {
+  not is_wrapped and follows_period(@words, at) and not fills_first_line(@words, clause.start, at)
+}
+
+// A draft that's wrapped by hand has blank lines between its paragraphs, and lines about as wide
+// as a page. That's all there is to go by if a paragraph's first line ends with a sentence.
+fn fills_first_line(words: [Token], start: Size, end: Size) -> Bool {
+  start > 0
+    and words[start].gap is :blank_line
+    and 60 <= tokens.extent(words[start..end]).size() <= 100
+}
+
+fn Divider.is_wrapped_number(self, clause: OpenClause, at: Size) -> Bool {
+  previous: Number? = if clause.opening is :numbered(own) { own } else { @section }
+  wrapped_numbers.is_wrapped(@words, clause.after_opening, at, previous)
+}
+
+fn Divider.is_wrapped_term(self, clause: OpenClause, at: Size) -> Bool {
+  lead_ins.is_wrapped_term(
+    @words,
+    Span { start: clause.start, end: min(clause.after_caption, at) },
+    at,
+  )
 }
