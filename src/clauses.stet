@@ -4,7 +4,6 @@ import ./lead_ins
 import ./markers
 import ./span { Span }
 import ./tokens { Token, follows_period, is_at, is_joined }
-import ./wording
 
 // How a clause begins. An item has a marker such as "(a)". That's empty for a bullet, and for an
 // entry in a numbered list.
@@ -61,16 +60,6 @@ pub fn Clause.sentences(self, words: [Token]) -> List<Span> {
   }
 
   found
-}
-
-pub fn opens_with_term(words: [Token], start: Size, body: Span) -> Bool {
-  var end = min(body.start + 1, body.end)
-  while end < body.end and not follows_period(words, end) { end += 1 }
-  wording.opens_with_term(words, Span { start: body.start, end })
-    or wording.opens_with_other_term(
-      words[body.start..end],
-      may_lack_quotes: is_at(words, start - 1, [".", ":"]),
-    )
 }
 
 // It's empty in a heading, unless that's a lead-in such as "In Article II:".

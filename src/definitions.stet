@@ -9,6 +9,7 @@ import ./outline { Outline, Section }
 import ./scopes { Scope, Setting }
 import ./signposts { Signpost }
 import ./span { Span }
+import ./term_entries
 import ./tokens { Token, after_phrase, follows_period, is_at }
 import ./wording { Naming }
 
@@ -133,7 +134,7 @@ fn Reader.own_scope(self, at: Size, naming: Naming, setting: Setting) -> Scope? 
   }
 
   lead = try lead_in
-  is_listed = naming.style is :stated or lead_ins.is_entry(@words, before)
+  is_listed = naming.style is :stated or term_entries.opens_passage(@words, before)
   if is_listed { @scope_of(at, @words[lead.start..lead.end]) } else { none }
 }
 

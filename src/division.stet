@@ -12,6 +12,7 @@ import ./notes
 import ./numbered_lists
 import ./phrases
 import ./span { Span }
+import ./term_entries
 import ./tokens { Token, follows_period, is_at }
 import ./wording
 import ./wrapped_numbers
@@ -126,7 +127,7 @@ fn Divider.finish(self, clause: OpenClause) -> Clause {
     span: tokens.extent(@words[start..end]),
     tokens: Span { start, end },
     body,
-    is_entry: clauses.opens_with_term(@words, start, body),
+    is_entry: term_entries.opens_clause(@words, start, body),
   }
 }
 
@@ -179,16 +180,11 @@ fn Divider.is_below_finished_line(self, clause: OpenClause, at: Size) -> Bool {
 // Whether a line is an entry below a colon, or below a title that's all of the open clause.
 fn Divider.is_first_entry(self, clause: OpenClause, at: Size) -> Bool {
   follows_title = clause.opening is :plain and headings.caption_end(@words, clause.start) == at
-  if follows_title or is_at(@words, at - 1, [":"]) { return line_opens_with_term(@words, at) }
+  if follows_title or is_at(@words, at - 1, [":"]) { return term_entries.opens_line(@words, at) }
 
   is_at(@words, at - 1, ["–", "-"])
-    and line_opens_with_term(@words, at)
+    and term_entries.opens_line(@words, at)
     and lead_ins.ends_at_dash(@words, opening_at(@words, clause.start).1, at)
-}
-
-fn line_opens_with_term(words: [Token], at: Size) -> Bool {
-  (start, end) = (opening_at(words, at).1, headings.line_end(words, at))
-  start < end and clauses.opens_with_term(words, at, Span { start, end })
 }
 
 // Whether a sentence or an entry begins below a line such as "30 June 2027" or "65 Broadway". It
@@ -199,7 +195,7 @@ fn is_below_date_or_address(words: [Token], at: Size) -> Bool {
     and line + 1 < at
     and headings.caption_end(words, line + 1) == at
     and ((words[at].is_capitalized() and phrases.opens_sentence(words, at))
-      or line_opens_with_term(words, at))
+      or term_entries.opens_line(words, at))
 }
 
 // Any other line is judged by how it opens. In a paragraph that's wrapped, one may begin with a

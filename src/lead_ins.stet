@@ -5,6 +5,7 @@ import ./clauses { Clause }
 import ./markers
 import ./scopes
 import ./span { Span }
+import ./term_entries
 import ./tokens { Token, after_phrase, follows_period, is_at }
 import ./wording
 
@@ -64,25 +65,15 @@ fn leads_to_list(words: [Token], lead: Span, clause_end: Size) -> Bool {
     else => false
   }
 
-  has_ending and (next == clause_end or is_entry(words, Span { start: next, end: clause_end }))
+  has_ending
+    and (next == clause_end
+      or term_entries.opens_passage(words, Span { start: next, end: clause_end }))
 }
 
 fn announces_terms(sentence: [Token]) -> Bool {
   sentence.any(word => word.is_one_of(["below", "following", "these"]))
     and (scopes.names_following_terms(sentence)
       or sentence.any(word => word.is_one_of(["meanings", "definitions"])))
-}
-
-// Whether some words open by stating a term, after any markers.
-pub fn is_entry(words: [Token], span: Span) -> Bool {
-  start = markers.path_at(words, span.start).1
-  if start >= span.end { return false }
-
-  // Finding the end of the sentence takes longer, and one may have a colon on every line.
-  may_be_entry = words[start].is_quote()
-    or after_phrase(words, start, ["the term", "the terms"]) is not none
-    or wording.opens_with_term(words, Span { start, end: span.end })
-  may_be_entry and clauses.opens_with_term(words, start, Span { start, end: span.end })
 }
 
 pub fn is_for_one_definition(lead: [Token]) -> Bool {
@@ -111,7 +102,8 @@ pub fn is_wrapped_term(words: [Token], clause: Span, at: Size) -> Bool {
   if not (last.aside?.end == at or (last.aside is none and scopes.is_narrow(lead))) { return false }
   if not has_semicolon { return true }
 
-  is_in_entry = is_entry(words, Span { start: clause.end, end: at }) or is_for_one_definition(lead)
+  is_in_entry = term_entries.opens_passage(words, Span { start: clause.end, end: at })
+    or is_for_one_definition(lead)
   is_listed = lead.any(word => word.text == ":")
     or (clause.size() == 0 and is_at(words, clause.start - 1, [";"]))
   not is_listed

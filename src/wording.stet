@@ -130,8 +130,8 @@ pub fn Naming.opens_sentence(self, words: [Token]) -> Bool {
   @style is :stated and words[@lead.start..@lead.end].all(word => word.is_one_of(term_leads))
 }
 
-// Whether a sentence's first naming would open it.
-pub fn opens_with_term(draft: [Token], sentence: Span) -> Bool {
+// Whether a sentence's first naming would open it. To recognize an entry, use term_entries.
+pub fn opens_with_tracked_term(draft: [Token], sentence: Span) -> Bool {
   words = draft[..sentence.end]
   last = min(skip(words, sentence.start, term_leads), sentence.end - 1)
   any at in sentence.start..=last {
@@ -141,7 +141,7 @@ pub fn opens_with_term(draft: [Token], sentence: Span) -> Bool {
 
 // Whether a sentence opens as an entry does, with a term that isn't tracked: “control” means votes,
 // or “Dollars” and “$” mean money.
-pub fn opens_with_other_term(sentence: [Token], may_lack_quotes: Bool) -> Bool {
+pub fn opens_with_untracked_term(sentence: [Token], may_lack_quotes: Bool) -> Bool {
   start = after_phrase(sentence, 0, ["the term", "the terms"]) else 0
   [first, second, ..] = sentence[start..] else return false
   if first.is_quote() {
