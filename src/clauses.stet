@@ -1,4 +1,5 @@
 // A clause is a paragraph, a heading or an item of a draft.
+import ./announcements
 import ./headings { Number }
 import ./lead_ins
 import ./markers
@@ -91,12 +92,7 @@ pub fn Clause.points_below(self, words: [Token]) -> Bool {
 }
 
 pub fn Clause.introduces_list(self, words: [Token]) -> Bool {
-  last = @last_sentence(words)
-  @heads_entries(words)
-    or last.any(word => word.is_one_of(["meanings", "definitions"]))
-    or any at in 0..last.size {
-      is_at(last, at, ["following"]) and is_at(last, at + 1, ["terms"])
-    }
+  @heads_entries(words) or announcements.hints_at_list(@last_sentence(words))
 }
 
 // Whether it leads into what's next. "The following terms apply." does, but not every sentence
@@ -104,8 +100,7 @@ pub fn Clause.introduces_list(self, words: [Token]) -> Bool {
 pub fn Clause.leads_on(self, words: [Token]) -> Bool {
   @points_below(words)
     or is_at(words, @tokens.end - 1, [","])
-    or (@introduces_list(words)
-      and @last_sentence(words).any(word => word.is_one_of(["below", "following", "these"])))
+    or (@introduces_list(words) and announcements.points_ahead(@last_sentence(words)))
 }
 
 // Whether a paragraph begins another list of definitions, with an entry of its own or the one

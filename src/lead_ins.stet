@@ -1,6 +1,7 @@
 // Finds the words that give one limit to a list of definitions, such as "In this Section:". The
 // list may be below them, or begin on their line. Spans here are positions among the draft's
 // tokens.
+import ./announcements
 import ./clauses { Clause }
 import ./markers
 import ./scopes
@@ -61,19 +62,13 @@ fn leads_to_list(words: [Token], lead: Span, clause_end: Size) -> Bool {
     "," if next == clause_end => clauses.begins_with_marker(words, next)
     "," => markers.at(words, next) is not none
     "." => (next == clause_end or follows_period(words, next))
-      and announces_terms(words[lead.start..next])
+      and announcements.announces_terms(words[lead.start..next])
     else => false
   }
 
   has_ending
     and (next == clause_end
       or term_entries.opens_passage(words, Span { start: next, end: clause_end }))
-}
-
-fn announces_terms(sentence: [Token]) -> Bool {
-  sentence.any(word => word.is_one_of(["below", "following", "these"]))
-    and (scopes.names_following_terms(sentence)
-      or sentence.any(word => word.is_one_of(["meanings", "definitions"])))
 }
 
 pub fn is_for_one_definition(lead: [Token]) -> Bool {

@@ -1,4 +1,5 @@
 // Reads the phrases that limit a definition, such as "for purposes of this Section".
+import ./announcements
 import ./headings { Number }
 import ./items { Item }
 import ./markers
@@ -31,10 +32,6 @@ const places: [Str; 6] = [
   "as used in", "when used in", "where used in", "wherever used in", "in", "within",
 ]
 
-const term_words: [Str; 7] = [
-  "definition", "definitions", "expressions", "meanings", "term", "terms", "words",
-]
-
 // The part of the draft where it holds, or none if that's all of it.
 pub fn Scope.limit(self) -> Span? {
   match self {
@@ -62,7 +59,7 @@ pub fn among(words: [Token], setting: Setting) -> Scope? {
 // needn't stand by itself.
 pub fn of_lead_in(words: [Token], setting: Setting) -> Scope? {
   early = among(words, setting)
-  if early?.limit() is not none or not names_following_terms(words) { return early }
+  if early?.limit() is not none or not announcements.names_following_terms(words) { return early }
 
   for at in 1..words.size {
     if begins_late_limit(words, at) and at_start(words[at..], setting) is some(scope) {
@@ -82,16 +79,6 @@ pub fn is_narrow(words: [Token]) -> Bool { without_outline(words)?.limit() is no
 fn without_outline(words: [Token]) -> Scope? {
   (outline, nowhere) = (Outline([], [], 0), Span { start: 0, end: 0 })
   of_lead_in(words, Setting { outline, paragraph: nowhere, definition: nowhere, label: "" })
-}
-
-// "On the following terms" is about a bargain.
-pub fn names_following_terms(words: [Token]) -> Bool {
-  any at in 0..words.size {
-    words[at].is_one_of(["following"])
-      and is_at(words, at - 1, ["the"])
-      and not is_at(words, at - 2, ["on", "upon"])
-      and words[at + 1..].first_items(3).any(word => word.is_one_of(term_words))
-  }
 }
 
 // A bare "in" has to come straight after "apply".
