@@ -1,6 +1,6 @@
 // Tells a heading such as "7 Loans" from an address such as "65 Broadway", by the numbers around
 // it.
-import ./clauses { Clause }
+import ./clauses { Bounds }
 import ./headings { Number }
 import ./tokens { Token, is_at }
 
@@ -8,7 +8,7 @@ import ./tokens { Token, is_at }
 data Heading { number: Number, start: Size, is_in_doubt: Bool }
 
 // Where those clauses begin that were taken for sections, but are out of sequence.
-pub fn out_of_sequence(words: [Token], parts: [Clause]) -> Set<Size> {
+pub fn out_of_sequence(words: [Token], parts: [Bounds]) -> Set<Size> {
   all = parts.filter_map(clause => heading_of(clause, words))
 
   // A long table is quick to pass, if nothing in the draft could follow most of its numbers.
@@ -36,7 +36,7 @@ pub fn out_of_sequence(words: [Token], parts: [Clause]) -> Set<Size> {
 }
 
 // With its full stop, "3. June 2027" may be a date or a caption.
-fn heading_of(clause: Clause, words: [Token]) -> Heading? {
+fn heading_of(clause: Bounds, words: [Token]) -> Heading? {
   :numbered(number) = clause.opening else return none
   start = clause.tokens.start
   is_in_doubt = headings.is_numeric(words, start)

@@ -40,7 +40,7 @@ pub spec fn Definition.holds_at(self, offset: Int) -> Bool {
   }
 }
 
-// A draft, with the terms that each of its clauses names and the lead-ins that each has. For an
+// A draft, with the terms that each of its clauses names. For an
 // entry with later paragraphs, `ends` has the position after the last, and `entries` leads from
 // each clause below it back to it.
 type Reader {
@@ -48,7 +48,6 @@ type Reader {
   clauses: [Clause],
   outline: read Outline,
   namings: List<List<Naming>>,
-  leads: List<List<Span>>,
   ends: Map<Size, Size> = Map(),
   entries: Map<Size, Size> = Map(),
 }
@@ -56,8 +55,7 @@ type Reader {
 // Returns the definitions in the order that they're written.
 pub fn find(words: [Token], clauses: [Clause], outline: Outline) -> List<Definition> {
   namings = clauses.map(clause => wording.namings_in(words, clause.sentences(words)))
-  leads = clauses.map(clause => lead_ins.find(words, clause))
-  var reader = Reader { words, clauses, outline, namings, leads }
+  var reader = Reader { words, clauses, outline, namings }
   reader.find_later_paragraphs()
 
   var found = List<Definition>(), limits = List<(Size, Scope)>()
@@ -127,15 +125,15 @@ fn Reader.own_scope(self, at: Size, naming: Naming, setting: Setting) -> Scope? 
   }
 
   // After a lead-in in the same clause, only a limit of its own comes before that one's.
-  lead_in = @leads[at].last_where(lead => lead.end <= naming.lead.end)
-  before = Span { start: max(naming.lead.start, lead_in?.end else 0), end: naming.lead.end }
+  limit = @clauses[at].lead_in.limit_before(naming.lead.end)
+  before = Span { start: max(naming.lead.start, limit?.words.end else 0), end: naming.lead.end }
   if scopes.among(naming.own_words(@words, before, @namings[at]), setting) is some(scope) {
     return scope
   }
 
-  lead = try lead_in
+  lead = try limit?.words
   is_listed = naming.style is :stated or term_entries.opens_passage(@words, before)
-  if is_listed { @scope_of(at, @words[lead.start..lead.end]) } else { none }
+  if is_listed { @scope_of(at, lead) } else { none }
 }
 
 // An entry in a list of definitions has its whole paragraph as its meaning, and any later ones. A
@@ -164,8 +162,7 @@ fn Reader.meaning_end(self, at: Size, naming: Naming) -> Size {
 
 // Whether a term comes after "For purposes of this definition:" in its own clause.
 fn Reader.is_listed_inside(self, at: Size, naming: Naming) -> Bool {
-  lead = @leads[at].last_where(each => each.end <= naming.name.start) else return false
-  lead_ins.is_for_one_definition(@words[lead.start..lead.end])
+  @clauses[at].lead_in.limit_before(naming.name.start)?.is_for_one_definition == true
 }
 
 // The position after a clause and the clauses that complete its last sentence.
@@ -175,14 +172,12 @@ fn Reader.last_of_list(self, at: Size) -> Size {
   var last = at
   end = @clauses[at].tokens.end
   is_finished = is_at(@words, end - 1, ["."]) or follows_period(@words, end)
-  if not is_finished or @points_below(at) {
+  if not is_finished or @clauses[at].lead_in.is_completed_below {
     while last + 1 < @clauses.size and @completes(at, last + 1) { last += 1 }
   }
 
   last
 }
-
-fn Reader.points_below(self, at: Size) -> Bool { @clauses[at].points_below(@words) }
 
 fn Reader.completes(self, leader: Size, at: Size) -> Bool {
   clause = @clauses[at]
@@ -192,15 +187,16 @@ fn Reader.completes(self, leader: Size, at: Size) -> Bool {
 
   // An entry in lower case has no meaning of its own to keep its words in.
   is_untracked = @namings[at].is_empty()
+  is_announced = @clauses[leader].lead_in.is_completed_below
   match clause.opening {
-    :numbered(_) | :item(_) => @is_nested(@clauses[leader], clause)
-      and (@points_below(leader) or not clause.is_entry or is_untracked)
+    :numbered(_) | :item(_) =>
+      @is_nested(@clauses[leader], clause) and (is_announced or not clause.is_entry or is_untracked)
     :plain if clause.is_entry => is_at(@words, above, [":"])
       and (is_untracked or wording.joiner_before(@words, @clauses[at - 1].body) is not none)
     :plain => @words[start].is_lowercase()
       or is_at(@words, above, [":", "means"])
       or @is_cut_by_note(at)
-      or (@points_below(leader) and @continues_unmarked_list(at))
+      or (is_announced and @continues_unmarked_list(at))
       or @is_in_item_below(leader, at)
   }
 }
@@ -239,7 +235,7 @@ fn Reader.is_nested(self, leader: Clause, clause: Clause) -> Bool {
 
 // A bullet may introduce a numbered list, or the other way round.
 fn Reader.has_other_bullets(self, leader: Clause, clause: Clause) -> Bool {
-  leader.points_below(@words)
+  leader.lead_in.is_completed_below
     and leader.is_in_numbered_list(@words) != clause.is_in_numbered_list(@words)
 }
 
@@ -247,36 +243,32 @@ fn Reader.has_other_bullets(self, leader: Clause, clause: Clause) -> Bool {
 // do that in a later sentence.
 fn Reader.lead_in_scope(self, at: Size) -> Scope? {
   clause = @clauses[at]
-  sentence = clause.last_sentence(@words)
-  if clause.introduces_list(@words)
-      and not (clause.is_entry and sentence.size == clause.body.size())
+  sentence = clause.lead_in.last_sentence
+  if clause.lead_in.may_head_list
+      and not (clause.is_entry and sentence.size() == clause.body.size())
       and @scope_of(at, sentence) is some(scope) {
     return scope
   }
 
-  lead = try @leads[at].last()
-  @scope_of(at, @words[lead.start..lead.end])
+  @scope_of(at, try clause.lead_in.limits.last()?.words)
 }
 
-fn Reader.scope_of(self, at: Size, lead_in: [Token]) -> Scope? {
+fn Reader.scope_of(self, at: Size, lead: Span) -> Scope? {
   var last = at
   while last + 1 < @clauses.size and @is_listed_under(at, last + 1) { last += 1 }
 
   end = max(@list_end(at), @clauses[last].tokens.end)
-  scopes.of_lead_in(lead_in, @setting(at, end, @outline.label(@clauses[at].span.start)))
-}
-
-// A clause's last lead-in, if its entries begin in the same clause.
-fn Reader.run_in_lead(self, at: Size) -> [Token]? {
-  lead = try @leads[at].last()
-  if lead.end < @clauses[at].tokens.end { @words[lead.start..lead.end] } else { none }
+  scopes.of_lead_in(
+    @words[lead.start..lead.end],
+    @setting(at, end, @outline.label(@clauses[at].span.start)),
+  )
 }
 
 // Below an entry or its later paragraph, the others with no marker are its fellows, apart from one
 // straight after its colon.
 fn Reader.is_listed_under(self, leader: Size, at: Size) -> Bool {
   clause = @clauses[at]
-  run_in = @run_in_lead(leader)
+  run_in = @clauses[leader].lead_in.run_in_limit()
   if clause.opening is :numbered(_) and run_in is not none and not clause.is_entry { return false }
   if clause.opening is not :plain { return @is_nested(@clauses[leader], clause) }
 
@@ -288,8 +280,7 @@ fn Reader.is_listed_under(self, leader: Size, at: Size) -> Bool {
   first = @words[clause.tokens.start]
   if not (clause.is_entry or first.is_quote()) { return first.is_lowercase() }
 
-  is_in_entry = @clauses[leader].is_entry
-    or @entries.has(leader)
-    or (run_in is some(lead) and lead_ins.is_for_one_definition(lead))
-  not is_in_entry or (at == leader + 1 and @points_below(leader))
+  is_in_entry =
+    @clauses[leader].is_entry or @entries.has(leader) or run_in?.is_for_one_definition == true
+  not is_in_entry or (at == leader + 1 and @clauses[leader].lead_in.is_completed_below)
 }

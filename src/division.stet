@@ -3,7 +3,7 @@ part item_starts
 
 import ./accepted_note
 import ./bare_numbers
-import ./clauses { Clause, Opening, are_in_order, opening_at }
+import ./clauses { Bounds, Clause, Opening, opening_at }
 import ./contents
 import ./headings { Number, follows_pause }
 import ./lead_ins
@@ -22,7 +22,7 @@ import ./wrapped_numbers
 type Divider {
   words: [Token],
   figures: Set<Size>,
-  found: List<Clause> = [],
+  found: List<Bounds> = [],
   section: Number? = none,
 }
 
@@ -39,14 +39,21 @@ type OpenClause {
 // It takes the sections on each side to tell whether "65 Broadway" begins one. So the draft is
 // divided again if any such line turns out not to.
 pub fn split(words: [Token]) -> List<Clause> {
-  claim are_in_order(result)
+  claim clauses.are_in_order(result)
 
-  found = divide(words, Set())
+  var found = divide(words, Set())
   figures = bare_numbers.out_of_sequence(words, found)
-  if figures.is_empty() { found } else { divide(words, figures) }
+  if not figures.is_empty() { found = divide(words, figures) }
+  found.map(bounds => Clause(words, bounds))
 }
 
-fn divide(words: [Token], take figures: Set<Size>) -> List<Clause> {
+spec fn are_in_order(found: [Bounds]) -> Bool {
+  every i in 0..found.size {
+    every j in 0..i { found[j].tokens.end <= found[i].tokens.start }
+  }
+}
+
+fn divide(words: [Token], take figures: Set<Size>) -> List<Bounds> {
   claim are_in_order(result)
 
   table_of_contents = contents.find(words)
@@ -116,19 +123,13 @@ fn caption_end(words: [Token], opening: Opening, at: Size) -> Size {
   }
 }
 
-fn Divider.finish(self, clause: OpenClause) -> Clause {
+fn Divider.finish(self, clause: OpenClause) -> Bounds {
   claim result.tokens.start == clause.start
 
   (start, end) = (clause.start, @end_of(clause))
   is_title = clause.opening is :plain and is_title(@words[start..end])
   body = Span { start: if is_title { end } else { min(clause.after_caption, end) }, end }
-  Clause {
-    opening: clause.opening,
-    span: tokens.extent(@words[start..end]),
-    tokens: Span { start, end },
-    body,
-    is_entry: term_entries.opens_clause(@words, start, body),
-  }
+  Bounds { opening: clause.opening, tokens: Span { start, end }, body }
 }
 
 fn is_title(words: [Token]) -> Bool {

@@ -3,6 +3,7 @@
 // count as paragraphs here.
 import ./clauses { Clause }
 import ./headings
+import ./lead_ins
 import ./markers { Ordinal }
 import ./span { Span }
 import ./tokens { Token, follows_period, is_at }
@@ -96,7 +97,7 @@ fn Reader.add_item(edit self, at: Size, marker: Str) {
     is_in_entry = @clauses.get(at - 1) is some(leader)
       and leader.is_entry
       and leader.opening is not :item(_)
-      and (is_led or leader.points_below(@words))
+      and (is_led or leader.lead_in.is_completed_below)
     if @open.last() is some(latest) {
       @extend(@open.size, if is_led { at - 1 } else { @found[latest.item].first }, at)
     }
@@ -141,7 +142,7 @@ fn Reader.extend(edit self, count: Size, from: Size, to: Size) {
 // is in the same clause as that paragraph.
 fn Reader.is_captioned(self, at: Size) -> Bool {
   clause = @clauses[at]
-  start = clause.after_opening(@words)
+  start = clause.after_opening
   end = headings.line_end(@words, start - 1)
   has_paragraph = if end < clause.tokens.end {
     not @words[end].is_lowercase() or @words[end - 1].is_one_of([".", ":"])
@@ -163,7 +164,7 @@ fn Reader.is_below_caption(self, level: Level, at: Size) -> Bool {
 fn Reader.is_listed_in(self, item: Extent, at: Size) -> Bool {
   if item.last + 1 != at { return false }
   if @clauses[at].opening is :item(_) { return true }
-  if not @clauses[item.first].introduces_list(@words) { return false }
+  if not @clauses[item.first].lead_in.may_head_list { return false }
   if @clauses[at].is_entry { return @clauses[item.first + 1].is_entry }
 
   start = @clauses[at].tokens.start
@@ -174,10 +175,12 @@ fn Reader.is_listed_in(self, item: Extent, at: Size) -> Bool {
 fn Reader.resumes_entries(self, item: Extent, at: Size) -> Bool {
   @clauses[at].is_entry
     and item.last + 1 < at
-    and @clauses[item.first].heads_entries(@words)
+    and @clauses[item.first].lead_in.heads_list
     and @clauses[item.first + 1].is_entry
     and @clauses[item.first + 1].opening == @clauses[at].opening
-    and every between in item.last + 1..at { not clauses.begins_entries(@clauses, @words, between) }
+    and every between in item.last + 1..at {
+      not lead_ins.begins_another_list(@words, @clauses, between)
+    }
 }
 
 fn Reader.shares_line(self, at: Size) -> Bool {

@@ -2,16 +2,17 @@
 part of definitions
 
 fn Reader.find_later_paragraphs(edit self) {
-  // The open lists' lead-ins, and the last clauses of the meanings that are still going on.
-  var colons = List<Size>(), meanings = List<Size>()
+  // The clauses that head the open lists, and the last clauses of the meanings that are still going
+  // on.
+  var heads = List<Size>(), meanings = List<Size>()
   for at, clause in @clauses {
-    colons.retain(colon => @is_listed_under(colon, at))
+    heads.retain(head => @is_listed_under(head, at))
     meanings.retain(last => last >= at)
     if clause.is_entry {
       var last = @last_of_list(at)
       if @interval_after(at, last) is some(interval)
           and meanings.all(outer => interval.next <= outer)
-          and @are_in_one_list(at, interval.next, colons) {
+          and @are_in_one_list(at, interval.next, heads) {
         for later in last + 1..interval.next { @entries[later] = at }
         last = interval.last
         @ends[at] = @clauses[last].tokens.end
@@ -20,8 +21,8 @@ fn Reader.find_later_paragraphs(edit self) {
       meanings.push(last)
     }
 
-    if clause.heads_entries(@words) { colons.push(at) }
-    if not clause.is_entry and @run_in_lead(at) is some(lead) and scopes.is_narrow(lead) {
+    if clause.lead_in.heads_list { heads.push(at) }
+    if not clause.is_entry and clause.lead_in.run_in_limit()?.is_narrow == true {
       @pass_paragraphs_below(at)
     }
   }
@@ -48,7 +49,7 @@ fn Reader.interval_after(self, entry: Size, own_last: Size) -> Interval? {
   var last = own_last, at = own_last + 1
   loop {
     clause = try @clauses.get(at)
-    if clause.is_entry or clauses.begins_entries(@clauses, @words, at) {
+    if clause.is_entry or lead_ins.begins_another_list(@words, @clauses, at) {
       return if at > own_last + 1 { Interval { last, next: at } } else { none }
     }
 
@@ -76,20 +77,20 @@ fn Reader.last_within(self, entry: Size, paragraph: Size) -> Size {
 fn Reader.leads_into_entry(self, at: Size) -> Bool {
   next = @clauses.get(at + 1) else return false
   clause = @clauses[at]
-  if clause.leads_on(@words) {
+  if clause.lead_in.belongs_with_next {
     next.is_entry and next.opening is :plain
   } else {
     clause.body.size() == 0
   }
 }
 
-// An unmarked entry isn't in a colon's list if that was a list of something else.
-fn Reader.are_in_one_list(self, first: Size, second: Size, colons: [Size]) -> Bool {
-  colons.any(
-    colon => (@clauses[colon + 1].is_entry
-        or @run_in_lead(colon) is not none
+// An unmarked entry isn't in an open list if that began as a list of something else.
+fn Reader.are_in_one_list(self, first: Size, second: Size, heads: [Size]) -> Bool {
+  heads.any(
+    head => (@clauses[head + 1].is_entry
+        or @clauses[head].lead_in.run_in_limit() is not none
         or @clauses[first].opening is not :plain)
-      and @is_listed_under(colon, second)
+      and @is_listed_under(head, second)
   ) or @is_in_definitions_section(first, second)
 }
 
@@ -103,7 +104,7 @@ fn Reader.is_in_definitions_section(self, first: Size, second: Size) -> Bool {
 
 fn Reader.has_definitions_caption(self, section: Section) -> Bool {
   heading = clauses.position_at(@clauses, section.span.start) else panic("a clause begins it")
-  caption = headings.caption_at(@words, @clauses[heading].after_opening(@words))
+  caption = headings.caption_at(@words, @clauses[heading].after_opening)
   any at in 0..caption.size {
     after_phrase(caption, at, ["definitions", "defined terms"]) is not none
   }

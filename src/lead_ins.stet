@@ -1,6 +1,5 @@
-// Finds the words that give one limit to a list of definitions, such as "In this Section:". The
-// list may be below them, or begin on their line. Spans here are positions among the draft's
-// tokens.
+// What a clause says about the clauses below it. That's worked out once, as `Clause.lead_in`. Spans
+// here are positions among the draft's tokens.
 import ./announcements
 import ./clauses { Clause }
 import ./markers
@@ -10,17 +9,70 @@ import ./term_entries
 import ./tokens { Token, after_phrase, follows_period, is_at }
 import ./wording
 
-// Each runs from the start of its sentence through its colon, dash, comma or full stop. It has a
-// limit, even if that's only "in this Agreement", and states no term itself.
-pub fn find(words: [Token], clause: Clause) -> List<Span> {
-  var found = List<Span>(), start = clause.after_opening(words), is_settled = false
-  for end in start + 1..=clause.tokens.end {
+// Each Bool answers its own question. A closing colon or dash says yes to all four, and most
+// clauses say no to all four. lead_ins.tests has a table of those in between.
+pub data LeadIn {
+  // Does its last sentence go on below? One that ends "as follows." does.
+  is_completed_below: Bool,
+  // Does it go with the entry below, and not the one above? It does if it's completed below, ends
+  // with a comma or is like "The following terms apply."
+  belongs_with_next: Bool,
+  // Is a list straight below it its own? It is if it heads a list, or just speaks of definitions.
+  may_head_list: Bool,
+  // Does its list go on past paragraphs between the entries? It does below a narrow limit.
+  heads_list: Bool,
+  // This is empty in a heading, unless that's like "In Article II:".
+  last_sentence: Span,
+  limits: List<Limit>,
+}
+
+// Words that give one limit to a list of definitions, such as "In this Section:". They run from the
+// start of their sentence through its colon, dash, comma or full stop, and state no term
+// themselves. A limit is narrow unless it's like "In this Agreement:", and is run in if its list
+// begins in the same clause.
+pub data Limit { words: Span, is_narrow: Bool, is_run_in: Bool, is_for_one_definition: Bool }
+
+// `start` is the position after the clause's number or marker.
+pub fn LeadIn.new(words: [Token], start: Size, body: Span, is_entry: Bool) -> LeadIn {
+  end = body.end
+  has_colon_or_dash = is_at(words, end - 1, [":", "—"]) or ends_at_dash(words, start, end)
+  last_sentence = if body.size() > 0 {
+    sentence_before(words, body.start, end)
+  } else {
+    Span { start: if has_colon_or_dash { start } else { end }, end }
+  }
+
+  sentence = words[last_sentence.start..end]
+  limits = find_limits(words, start, end)
+  heads_list = has_colon_or_dash or (not is_entry and limits.last()?.is_narrow == true)
+  may_head_list = heads_list or announcements.hints_at_list(sentence)
+  is_completed_below = has_colon_or_dash or is_at(words, end - 2, ["following", "follows"])
+  belongs_with_next = is_completed_below
+    or is_at(words, end - 1, [","])
+    or (may_head_list and announcements.points_ahead(sentence))
+  LeadIn { is_completed_below, belongs_with_next, may_head_list, heads_list, last_sentence, limits }
+}
+
+// Its last limit, if that one's list begins in the same clause.
+pub fn LeadIn.run_in_limit(self) -> Limit? {
+  last = try @limits.last()
+  if last.is_run_in { last } else { none }
+}
+
+// The limit whose list a position in the clause is in.
+pub fn LeadIn.limit_before(self, at: Size) -> Limit? {
+  try @limits.last_where(limit => limit.words.end <= at)
+}
+
+fn find_limits(words: [Token], from: Size, clause_end: Size) -> List<Limit> {
+  var found = List<Limit>(), start = from, is_settled = false
+  for end in from + 1..=clause_end {
     if words[end - 1].is_word { continue }
 
     lead = Span { start, end }
-    if not is_settled and leads_to_list(words, lead, clause.tokens.end) {
+    if not is_settled and leads_to_list(words, lead, clause_end) {
       is_settled = true
-      if scopes.is_lead_in(words[start..end]) and not states_term(words, lead) { found.push(lead) }
+      if limit_in(words, lead, clause_end) is some(limit) { found.push(limit) }
     }
 
     if follows_period(words, end) { (start, is_settled) = (end, false) }
@@ -29,28 +81,17 @@ pub fn find(words: [Token], clause: Clause) -> List<Span> {
   found
 }
 
-// The last one, if it limits its list to part of the draft.
-pub fn limiting(words: [Token], clause: Clause) -> Span? {
-  last = try find(words, clause).last()
-  if scopes.is_narrow(words[last.start..last.end]) { last } else { none }
-}
+fn limit_in(words: [Token], lead: Span, clause_end: Size) -> Limit? {
+  own = words[lead.start..lead.end]
+  scope = try scopes.without_outline(own)
+  if states_term(words, lead) { return none }
 
-// Whether a line that ends with a short dash is a lead-in. `start` is in or before its sentence.
-pub fn ends_at_dash(words: [Token], start: Size, end: Size) -> Bool {
-  if not is_at(words, end - 1, ["–", "-"]) { return false }
-
-  lead = sentence_before(words, start, end)
-  scopes.is_narrow(words[lead.start..end]) and not states_term(words, lead)
-}
-
-fn sentence_before(words: [Token], floor: Size, end: Size) -> Span {
-  var start = end - 1
-  while start > floor and not follows_period(words, start) { start -= 1 }
-  Span { start, end }
-}
-
-fn states_term(words: [Token], lead: Span) -> Bool {
-  wording.namings(words, lead).any(naming => naming.style is :stated)
+  Limit {
+    words: lead,
+    is_narrow: scope is not :general,
+    is_run_in: lead.end < clause_end,
+    is_for_one_definition: is_for_one_definition(own),
+  }
 }
 
 // `clause_end` is the position after the clause that the words are in.
@@ -71,10 +112,45 @@ fn leads_to_list(words: [Token], lead: Span, clause_end: Size) -> Bool {
       or term_entries.opens_passage(words, Span { start: next, end: clause_end }))
 }
 
-pub fn is_for_one_definition(lead: [Token]) -> Bool {
+// A short dash only does a colon's job after a narrow limit. `start` is in or before its sentence.
+pub fn ends_at_dash(words: [Token], start: Size, end: Size) -> Bool {
+  if not is_at(words, end - 1, ["–", "-"]) { return false }
+
+  lead = sentence_before(words, start, end)
+  scopes.is_narrow(words[lead.start..end]) and not states_term(words, lead)
+}
+
+fn sentence_before(words: [Token], floor: Size, end: Size) -> Span {
+  var start = end - 1
+  while start > floor and not follows_period(words, start) { start -= 1 }
+  Span { start, end }
+}
+
+fn states_term(words: [Token], lead: Span) -> Bool {
+  wording.namings(words, lead).any(naming => naming.style is :stated)
+}
+
+fn is_for_one_definition(lead: [Token]) -> Bool {
   any at in 0..lead.size {
     after_phrase(lead, at, ["this definition", "this sentence"]) is not none
   }
+}
+
+// Whether a paragraph begins another list of definitions, with an entry of its own or the one
+// that's next. One for "this definition" only goes on with the definition above.
+pub fn begins_another_list(words: [Token], parts: [Clause], at: Size) -> Bool {
+  clause = parts[at]
+  if clause.opening is not :plain or clause.is_entry { return false }
+
+  is_above_entry = parts.get(at + 1)?.is_entry == true
+  if clause.lead_in.limits.last() is some(limit) and limit.is_narrow {
+    return (limit.is_run_in or is_above_entry) and not limit.is_for_one_definition
+  }
+
+  sentence = clause.lead_in.last_sentence
+  is_above_entry
+    and clause.lead_in.belongs_with_next
+    and not is_for_one_definition(words[sentence.start..sentence.end])
 }
 
 // Whether a line that opens with a quote goes on with a sentence above, in which a limit or a

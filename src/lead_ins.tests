@@ -1,7 +1,28 @@
-// A limit that comes before several definitions.
 import ./analysis { Analysis }
 import ./report
 import ./shown { faults, headwords }
+
+table Sample | text: Str                          | is_completed: Bool | belongs: Bool | may_head: Bool | heads: Bool {
+  plain      | "It pays."                         | false              | false         | false          | false
+  short_dash | "It pays –"                        | false              | false         | false          | false
+  comma      | "If it pays,"                      | false              | true          | false          | false
+  as_follows | "It pays as follows."              | true               | true          | false          | false
+  mention    | "It obeys the definitions."        | false              | false         | true           | false
+  announced  | "These definitions apply."         | false              | true          | true           | false
+  run_in     | "In this Section: “Fee” means 2%." | false              | false         | true           | true
+  limited    | "In Part 1, these meanings apply." | false              | true          | true           | true
+  colon      | "It pays:"                         | true               | true          | true           | true
+  long_dash  | "It pays—"                         | true               | true          | true           | true
+  limit_dash | "In this Section –"                | true               | true          | true           | true
+}
+
+test "a clause answers each question about those below it" {
+  sample = each(Sample.all)
+  found = Analysis(sample.text).clauses[0].lead_in
+  expect found.is_completed_below == sample.is_completed
+    and found.belongs_with_next == sample.belongs
+  expect found.may_head_list == sample.may_head and found.heads_list == sample.heads
+}
 
 // Section 2 has these paragraphs.
 fn draft(paragraphs: [Str]) -> Analysis {

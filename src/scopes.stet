@@ -70,13 +70,12 @@ pub fn of_lead_in(words: [Token], setting: Setting) -> Scope? {
   early
 }
 
-// Whether a lead-in has a limit, whatever the draft's sections are.
-pub fn is_lead_in(words: [Token]) -> Bool { without_outline(words) is not none }
-
-// Whether that limit is to less than the whole draft.
+// Whether a lead-in has a limit to less than the whole draft.
 pub fn is_narrow(words: [Token]) -> Bool { without_outline(words)?.limit() is not none }
 
-fn without_outline(words: [Token]) -> Scope? {
+// A lead-in's limit, before the draft's sections are known. It only shows whether there is one, and
+// whether that's general.
+pub fn without_outline(words: [Token]) -> Scope? {
   (outline, nowhere) = (Outline([], [], 0), Span { start: 0, end: 0 })
   of_lead_in(words, Setting { outline, paragraph: nowhere, definition: nowhere, label: "" })
 }

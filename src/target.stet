@@ -145,7 +145,7 @@ fn begins_sentence(at: Size, words: [Token], clause: Clause) -> Bool {
   }
 
   marker = start - markers.size
-  start == clause.after_opening(words)
+  start == clause.after_opening
     or start == clause.body.start
     or follows_period(words, start)
     or is_at(words, start - 1, [":"])
