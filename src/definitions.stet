@@ -40,16 +40,15 @@ pub spec fn Definition.holds_at(self, offset: Int) -> Bool {
   }
 }
 
-// A draft, with the terms that each of its clauses names. For an
-// entry with later paragraphs, `ends` has the position after the last, and `entries` leads from
-// each clause below it back to it.
+// A draft, with the terms that each of its clauses names. For an entry with later paragraphs,
+// `ends` has the position after the last. `entry_above` has each clause that's between two entries.
 type Reader {
   words: [Token],
   clauses: [Clause],
   outline: read Outline,
   namings: List<List<Naming>>,
   ends: Map<Size, Size> = Map(),
-  entries: Map<Size, Size> = Map(),
+  entry_above: Map<Size, EntryPlace> = Map(),
 }
 
 // Returns the definitions in the order that they're written.
@@ -104,7 +103,7 @@ fn Reader.definition(self, at: Size, naming: Naming, inherited: Scope) -> Defini
 
 // `end` is the position after the clause and its list.
 fn Reader.setting(self, at: Size, end: Size, label: Str) -> Setting {
-  entry = if @clauses[at].is_entry { at } else { @entries.get(at) else at }
+  entry = if @clauses[at].is_entry { at } else { @entry_above.get(at)?.clause else at }
   Setting {
     outline: @outline,
     paragraph: tokens.extent(@words[@clauses[at].tokens.start..end]),
@@ -272,8 +271,8 @@ fn Reader.is_listed_under(self, leader: Size, at: Size) -> Bool {
   if clause.opening is :numbered(_) and run_in is not none and not clause.is_entry { return false }
   if clause.opening is not :plain { return @is_nested(@clauses[leader], clause) }
 
-  if @entries.get(at) is some(entry)
-      and (entry > leader or (entry == leader and not @clauses[leader].is_entry)) {
+  // A paragraph is in the same list as the entry above it.
+  if @entry_above.get(at) is some(entry) and entry.start > @clauses[leader].tokens.start {
     return true
   }
 
@@ -281,6 +280,6 @@ fn Reader.is_listed_under(self, leader: Size, at: Size) -> Bool {
   if not (clause.is_entry or first.is_quote()) { return first.is_lowercase() }
 
   is_in_entry =
-    @clauses[leader].is_entry or @entries.has(leader) or run_in?.is_for_one_definition == true
+    @clauses[leader].is_entry or @entry_above.has(leader) or run_in?.is_for_one_definition == true
   not is_in_entry or (at == leader + 1 and @clauses[leader].lead_in.is_completed_below)
 }

@@ -1,6 +1,10 @@
 // In a list of definitions, the paragraphs between two entries are part of the first.
 part of definitions
 
+// An entry begins at `start`, among the draft's tokens. That's the start of its clause, unless it's
+// on its lead-in's line.
+data EntryPlace { clause: Size, start: Size }
+
 fn Reader.find_later_paragraphs(edit self) {
   // The clauses that head the open lists, and the last clauses of the meanings that are still going
   // on.
@@ -13,7 +17,8 @@ fn Reader.find_later_paragraphs(edit self) {
       if @interval_after(at, last) is some(interval)
           and meanings.all(outer => interval.next <= outer)
           and @are_in_one_list(at, interval.next, heads) {
-        for later in last + 1..interval.next { @entries[later] = at }
+        entry = EntryPlace { clause: at, start: clause.tokens.start }
+        for later in last + 1..interval.next { @entry_above[later] = entry }
         last = interval.last
         @ends[at] = @clauses[last].tokens.end
       }
@@ -22,22 +27,23 @@ fn Reader.find_later_paragraphs(edit self) {
     }
 
     if clause.lead_in.heads_list { heads.push(at) }
-    if not clause.is_entry and clause.lead_in.run_in_limit()?.is_narrow == true {
-      @pass_paragraphs_below(at)
+    if not clause.is_entry and clause.lead_in.run_in_limit() is some(limit) and limit.is_narrow {
+      @pass_paragraphs_below(EntryPlace { clause: at, start: limit.words.end })
     }
   }
 }
 
-// A list that begins on its lead-in's line may also have paragraphs before its next entry.
-fn Reader.pass_paragraphs_below(edit self, leader: Size) {
-  last = @last_of_list(leader)
-  interval = @interval_after(leader, last) else return
-  if @entries.has(leader)
+// A list that begins on its lead-in's line may also have paragraphs before its next entry. They
+// don't end the list, but they're no part of a meaning.
+fn Reader.pass_paragraphs_below(edit self, entry: EntryPlace) {
+  last = @last_of_list(entry.clause)
+  interval = @interval_after(entry.clause, last) else return
+  if @entry_above.has(entry.clause)
       or @clauses[last + 1..interval.next].any(each => each.opening is :numbered(_)) {
     return
   }
 
-  for later in last + 1..interval.next { @entries[later] = leader }
+  for later in last + 1..interval.next { @entry_above[later] = entry }
 }
 
 // `last` is the last clause that's in an entry's meaning, and `next` is the next entry or its
