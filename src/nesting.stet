@@ -54,75 +54,93 @@ fn brackets_across(words: [Token], sentence: Span) -> Span? {
   none
 }
 
-// The stated terms of a sentence whose meanings haven't ended yet, from the outermost. Each is a
-// position among the sentence's namings.
-type Nest { open: List<Size> = [] }
+// Terms that are stated together, and so end together. These are positions among the namings.
+data Statement { first: Size, last: Size }
 
-// Ends the meanings that are beside the term that's stated at `at`. If it's inside another, or in
-// the brackets that open at `bracket`, returns where its aside starts.
-fn Nest.make_way(
-  edit self,
-  edit found: List<Naming>,
-  words: [Token],
-  at: Size,
-  name: Span,
-  bracket: Size?,
-) -> Size? {
-  latest = @latest(found, bracket) else return bracket
-  (meaning, lead) = (found[latest].meaning, found[latest].lead)
-  if joiner_before(words, Span { start: meaning.start, end: at }) is some(joiner) {
-    start = max(skip_back(words, joiner, connectives), meaning.start)
+// A new statement is inside the outermost `depth` open ones, and ends the others at `end`. If it's
+// inside any, or in brackets, its `aside` starts there.
+data Placement { depth: Size, end: Size, aside: Size? }
 
-    // After "and where", it's beside the last inner definition.
-    if words[start..joiner].any(word => word.is_one_of(["and", ";"]))
-        and joiner_before(words, lead) is not none {
-      @end_latest(edit found, start)
-    }
+// If terms are stated at a position, adds them and returns where their meaning starts.
+fn Reader.read_statement(edit self, at: Size) -> Size? {
+  lead = Span { start: @start, end: at }
+  (names, meaning_start) = try statement_at(@words, lead)
+  placement = @placement(at, names[0])
+  @end_statements(placement.depth, placement.end)
 
-    return start
+  meaning = Span { start: meaning_start, end: @words.size }
+  aside = placement.aside.map(start => Span { start, end: @words.size })
+  @statements.push(Statement { first: @found.size, last: @found.size + names.size - 1 })
+  for name in names {
+    @found.push(Naming { style: :stated, name, lead, meaning, aside })
   }
+
+  @floor = meaning_start
+  meaning_start
+}
+
+fn Reader.placement(self, at: Size, name: Span) -> Placement {
+  bracket = @statement_bracket()
+  outside = bracket.map(start => @depth_at(start)) else 0
+  if outside < @statements.size and @placement_after_joiner(at) is some(joined) { return joined }
 
   // In `where “Cost” means this and “Tax” means that`, the wording doesn't show whose "Tax" is.
-  end = skip_back(words, at, [",", ";", "and", "where", "the", "term"])
-  loop {
-    inner = copy found[@latest(found, bracket) else return bracket]
-    @end_latest(edit found, end)
-    outer = found[@latest(found, bracket) else return bracket].meaning
-    start = try inner.aside?.start
-    if mentions(words[outer.start..at], words[name.start..name.end])
-        or words[start..inner.name.start].any(word => word.is_one_of(["definition"])) {
-      return start
+  end = skip_back(@words, at, [",", ";", "and", "where", "the", "term"])
+  for depth in reverse outside + 1..@statements.size {
+    (outer, inner) = (@stated_at(depth - 1), @stated_at(depth))
+    aside = inner.aside else panic("an inner definition has an aside")
+    if mentions(@words[outer.meaning.start..at], @words[name.start..name.end])
+        or @words[aside.start..inner.name.start].any(word => word.is_one_of(["definition"])) {
+      return Placement { depth, end, aside: aside.start }
     }
   }
+
+  Placement { depth: outside, end, aside: bracket }
 }
 
-// The innermost open term, unless that's outside the brackets.
-fn Nest.latest(self, found: [Naming], bracket: Size?) -> Size? {
-  last = try @open.last()
-  if bracket is some(start) and found[last].name.start < start { none } else { last }
+// After "where", a statement is inside the latest one. But after "and where", it's beside that one
+// if that came after a "where" too.
+fn Reader.placement_after_joiner(self, at: Size) -> Placement? {
+  latest = @stated_at(@statements.size - 1)
+  joiner = try joiner_before(@words, Span { start: latest.meaning.start, end: at })
+  start = max(skip_back(@words, joiner, connectives), latest.meaning.start)
+  is_beside = @words[start..joiner].any(word => word.is_one_of(["and", ";"]))
+    and joiner_before(@words, latest.lead) is not none
+  Placement { depth: @statements.size - if is_beside { 1 } else { 0 }, end: start, aside: start }
 }
 
-// Terms that are stated together end together.
-fn Nest.end_latest(edit self, edit found: List<Naming>, end: Size) {
-  start = found[@open[@open.size - 1]].meaning.start
-  while @open.last() is some(last) and found[last].meaning.start == start {
-    found[last].meaning = Span { start, end: max(end, start) }
-    _ = @open.pop()
+// The last term of an open statement.
+fn Reader.stated_at(self, depth: Size) -> read Naming { @found[@statements[depth].last] }
+
+// How many of the open statements began before a position.
+fn Reader.depth_at(self, at: Size) -> Size {
+  @statements.partition_point(statement => @found[statement.last].name.start < at)
+}
+
+// Ends the meanings of all but the outermost `depth` statements.
+fn Reader.end_statements(edit self, depth: Size, end: Size) {
+  for statement in @statements[depth..] {
+    for edit naming in @found[statement.first..=statement.last] {
+      naming.meaning = Span { start: naming.meaning.start, end: max(end, naming.meaning.start) }
+    }
   }
+
+  @statements.truncate(depth)
 }
 
-// Ends what's stated in some brackets, and returns whether anything was.
-fn Nest.close(edit self, edit found: List<Naming>, brackets: Span) -> Bool {
-  has_statement = @latest(found, brackets.start) is not none
-  while @latest(found, brackets.start) is not none { @end_latest(edit found, brackets.end - 1) }
-  for _, edit naming in reverse found {
+// Ends what's stated in some brackets. A later name's meaning may then go back past them, to the
+// `outer_floor`.
+fn Reader.close_statements(edit self, brackets: Span, outer_floor: Size) {
+  depth = @depth_at(brackets.start)
+  if depth < @statements.size { @floor = outer_floor }
+
+  @end_statements(depth, brackets.end - 1)
+  for _, edit naming in reverse @found {
     if naming.name.start < brackets.start { break }
     if edit naming.aside is some(aside) {
       aside = Span { start: aside.start, end: min(aside.end, brackets.end) }
     }
   }
-
-  has_statement
 }
 
 // Where the "where" or the "for purposes of this definition" begins, if one leads from the end of

@@ -1,6 +1,6 @@
 // Recognizes the ways that a sentence gives a term its meaning. Spans here are positions among the
 // draft's tokens.
-part nesting
+part brackets, inline_names, nesting
 
 import ./forms
 import ./headings
@@ -46,83 +46,26 @@ const verbs_after_noun: [Str; 9] = [
   "is", "are", "was", "were", "shall", "will", "may", "must", "include",
 ]
 
-// After a name's brackets, these carry its meaning on to the end of the sentence.
-const sequels: [Str; 10] = [
-  "equal to", "in an amount", "at a rate", "at the rate", "calculated", "computed", "determined",
-  "consisting of", "commencing", "beginning",
-]
-
-pub fn namings(draft: [Token], sentence: Span) -> List<Naming> {
-  words = draft[..sentence.end]
-  var found = List<Naming>(), brackets = List<Size>(), at = sentence.start
-
-  // An inline term's meaning goes back no further than the term before it.
-  var floor = sentence.start
-
-  // The positions in `found` of the terms whose brackets are still open.
-  var unclosed = List<Size>()
-
-  // Each open bracket, whether round or square, with the floor before it.
-  var enclosures = List<(Size, Size)>(), nest = Nest {}
-  while at < sentence.end {
-    lead = Span { start: sentence.start, end: at }
-    if statement_at(words, lead) is some((names, meaning_start)) {
-      aside = nest.make_way(edit found, words, at, names[0], enclosures.last()?.0)
-        .map(start => Span { start, end: sentence.end })
-      meaning = Span { start: meaning_start, end: sentence.end }
-      for name in names {
-        nest.open.push(found.size)
-        found.push(Naming { style: :stated, name, lead, meaning, aside })
-      }
-
-      (at, floor) = (meaning_start, meaning_start)
-    } else if quoted_at(words, at) is some((name, end)) and is_inline(words, at, end, brackets) {
-      // In (each a “Limited Partner” and, with the Manager, the “Parties”), the second term takes
-      // in what's said of the first.
-      bracket = brackets.last() else at
-      is_first = not (found.last() is some(last) and last.name.start > bracket)
-      meaning = Span { start: min(floor, bracket), end: if is_first { bracket } else { at } }
-      if not brackets.is_empty() { unclosed.push(found.size) }
-      found.push(Naming { style: :inline, name, lead, meaning, bracket: brackets.last() })
-      at = end
-    } else {
-      if words[at].text is "(" | "[" { enclosures.push((at, floor)) }
-      if words[at].text is ")" | "]"
-          and enclosures.pop() is some((start, outer_floor))
-          and nest.close(edit found, Span { start, end: at + 1 }) {
-        floor = outer_floor
-      }
-
-      if words[at].text == "(" { brackets.push(at) }
-      if words[at].text == ")" and brackets.pop() is some(bracket) {
-        if found.last_where(naming => naming.style is not :stated or naming.name.start < bracket)
-              is some(last)
-            and last.name.start > bracket {
-          floor = skip(words, at + 1, [",", ";", "and"])
-        }
-
-        while unclosed.last() is some(number) and found[number].name.start > bracket {
-          found[number].close_brackets(words, Span { start: bracket, end: at + 1 })
-          _ = unclosed.pop()
-        }
-      }
-
-      at += 1
-    }
-  }
-
-  found
+// Reads one sentence, which begins at `start` and ends with the `words`. An inline term's meaning
+// goes back no further than the `floor`, which is after the term before it. The `statements` are
+// those whose meanings haven't ended yet. They and the open `brackets` run from the outermost.
+type Reader {
+  words: [Token],
+  start: Size,
+  floor: Size,
+  found: List<Naming> = [],
+  statements: List<Statement> = [],
+  brackets: List<Bracket> = [],
 }
 
-// Settles where an inline term's meaning ends. `words` end with its sentence.
-fn Naming.close_brackets(edit self, words: [Token], brackets: Span) {
-  next = if is_at(words, brackets.end, [","]) { brackets.end + 1 } else { brackets.end }
-  if after_phrase(words, next, sequels) is not none {
-    @style = :embedded
-    @meaning = Span { start: @meaning.start, end: words.size }
-  } else if @meaning.end > brackets.start {
-    @meaning = Span { start: @meaning.start, end: brackets.end }
+pub fn namings(draft: [Token], sentence: Span) -> List<Naming> {
+  var reader = Reader { words: draft[..sentence.end], start: sentence.start, floor: sentence.start }
+  var at = sentence.start
+  while at < sentence.end {
+    at = reader.read_statement(at) else reader.read_inline_name(at) else reader.read_token(at)
   }
+
+  take reader.found
 }
 
 // Whether a term is stated at the start of its sentence, as in a list of definitions.
@@ -297,19 +240,4 @@ fn unquoted_statement(words: [Token], at: Size) -> (List<Span>, Size)? {
     [Span { start: at, end }],
     skip(words, after_phrase(words, end, plain_verbs) else end, [",", ":"]),
   )
-}
-
-// Whether the quotes from `at` to `end` name what came before them.
-fn is_inline(words: [Token], at: Size, end: Size, brackets: [Size]) -> Bool {
-  before = if is_at(words, at - 1, ["a", "an", "the", "this"]) { at - 2 } else { at - 1 }
-  if is_at(words, before, ["as"])
-      and is_at(words, before - 1, ["to", "herein", "known", "collectively"]) {
-    return true
-  }
-
-  is_introduced = before < at - 1 or is_at(words, before, [
-    "(", ",", "and", "or", "called", "collectively", "each", "hereinafter", "together",
-  ])
-  is_closed = is_at(words, end, [")", ",", ";", "and", "or"]) or is_at(words, end - 2, [","])
-  not brackets.is_empty() and is_introduced and is_closed
 }

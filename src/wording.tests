@@ -54,6 +54,15 @@ test "only a name's own brackets decide whether its meaning runs on" {
     == "Fee=A sum (the “Fee”) equal to cash (the “Base”) is due.|Base=equal to cash"
 }
 
+test "where brackets don't pair up, a statement ends at either shape, and a name at a round one" {
+  expect read("It pays (“Cost” means cash] now).") == "Cost=cash"
+  expect read("It pays (the “Fee” or “Toll”, net] now).")
+    == "Fee=It pays|Toll=It pays (the “Fee” or “Toll”, net] now)"
+  expect read("It pays (the “Fee”, net [of tax) equal to 2%.")
+    == "Fee=It pays (the “Fee”, net [of tax) equal to 2%."
+  expect read("It pays [the “Fee”, net].") == ""
+}
+
 test "“means” before a verb is a noun, unless the term has quotes" {
   verb = each("is", "are", "was", "were", "shall", "will", "may", "must", "include")
   subject = each("Reasonable", "Commercially Reasonable", "If so, Lawful")
