@@ -1,6 +1,5 @@
 // Adds a problem's heading to a note. A heading may have any marks in it, and a note may be
 // anywhere, so as in a rename, the new text is read again to see that no harm is done.
-import ./accepted_note
 import ./analysis { Analysis, Use }
 import ./draft { Draft, Splice }
 import ./notes
@@ -42,7 +41,7 @@ spec fn is_same(from: Span, before: [u8], to: Span, after: [u8]) -> Bool {
 // The notes have gained this entry and no other, and have lost none.
 pub spec fn gains_only(key: Text, before: Analysis, after: Analysis) -> Bool {
   every entry: Text {
-    after.accepted.has(entry) == (entry == key or before.accepted.has(entry))
+    after.notes.accepted.has(entry) == (entry == key or before.notes.accepted.has(entry))
   }
 }
 
@@ -50,11 +49,11 @@ pub spec fn gains_only(key: Text, before: Analysis, after: Analysis) -> Bool {
 pub fn of(heading: Str, before: Draft, terms: Analysis) -> Acceptance? {
   claim if result is some(accepted) {
     reads_the_same(terms, Analysis(accepted.draft.text))
-      and gains_only(accepted_note.heading_key(heading), terms, Analysis(accepted.draft.text))
+      and gains_only(notes.heading_key(heading), terms, Analysis(accepted.draft.text))
   }
 
-  for note in [terms.accepted_note, none] {
-    (at, addition) = notes.addition(before.text, note, "Accepted", heading)
+  for note in [terms.notes.last_closed(:accepted), none] {
+    (at, addition) = notes.Kind.accepted.addition(before.text, note, heading)
     var draft = copy before
     splice = draft.insert_at(at, addition)
     after = Analysis(draft.text)
@@ -67,9 +66,9 @@ pub fn of(heading: Str, before: Draft, terms: Analysis) -> Acceptance? {
 }
 
 fn accepts_only(heading: Str, before: Analysis, after: Analysis) -> Bool {
-  var expected = copy before.accepted
-  expected.add(accepted_note.heading_key(heading))
-  after.accepted == expected
+  var expected = copy before.notes.accepted
+  expected.add(notes.heading_key(heading))
+  after.notes.accepted == expected
 }
 
 // How a draft reads apart from its Accepted notes, in a form that's the same wherever they are.

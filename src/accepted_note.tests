@@ -40,7 +40,7 @@ test "no meaning runs on into a note" {
 
 // It isn't a note in the middle of a clause.
 expect Analysis("“Fee” means one.\n\nIt is [Accepted: Unused: Fee]").uses.size == 1
-expect Analysis("[{each("\n\nAccepted", "Accepted\n\n")}: Unused: Fee]").accepted.is_empty()
+expect Analysis("[{each("\n\nAccepted", "Accepted\n\n")}: Unused: Fee]").notes.accepted.is_empty()
 
 test "the report leaves out an accepted problem, but not another of the same term" {
   text = """

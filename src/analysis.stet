@@ -1,5 +1,4 @@
 // What a draft says about its terms. It's worked out afresh from the text after each edit.
-import ./accepted_note
 import ./clauses { Clause }
 import ./definitions { Definition }
 import ./division
@@ -7,8 +6,7 @@ import ./forms
 import ./lexicon { Lexicon }
 import ./links { Links }
 import ./missing { Missing, Sighting }
-import ./names_note
-import ./notes
+import ./notes { Notes }
 import ./outline { Outline }
 import ./phrases
 import ./precedence { Match }
@@ -35,15 +33,9 @@ pub type Analysis {
   pub readonly missing: List<Missing>,
   pub readonly links: Links,
   pub readonly circles: List<List<Size>>,
-  // The keys of the headings in the notes of accepted problems.
-  pub readonly accepted: Set<Text>,
-  // Every note, and the one of each kind to add the next entry to.
-  notes: List<Span>,
-  pub readonly accepted_note: Span?,
-  pub readonly names_note: Span?,
-  // The undefined phrases that were sighted, and the keys of the names in the note.
+  pub readonly notes: Notes,
+  // The undefined phrases that were sighted.
   sightings: ProofOnly<List<Sighting>>,
-  listed: ProofOnly<Set<Text>>,
 }
   claim are_in_order(@uses)
   claim are_in_scope(@uses, @definitions)
@@ -56,7 +48,7 @@ pub type Analysis {
   claim @links.are_all_circles(@circles)
 
   // No phrase that was sighted is lost on its way to the missing terms.
-  claim missing.are_all_listed(@sightings, @listed, @missing)
+  claim missing.are_all_listed(@sightings, @notes.names, @missing)
 
 // Whether any of a use is written in a span.
 spec fn is_within(use: Use, span: Span) -> Bool {
@@ -103,21 +95,15 @@ pub fn Analysis.new(text: Str) -> Analysis {
   claim result.text == text
 
   words = tokens.split(text)
-
-  // The notes are set aside, so that no meaning or item runs on into one.
-  var parts = division.split(words)
-  set_aside = parts.filter(clause => is_note(clause, words))
-  parts.retain(clause => not is_note(clause, words))
-
+  (parts, notes) = division.split(words)
   sections = Outline(words, parts, text.size)
   written = definitions.find(words, parts, sections)
   is_name = mark_names(words, written)
   var (defined, repeats) = split_off_repeats(written, words, is_name)
   signposts.follow(edit defined, edit repeats)
   definitions.link_names(edit defined)
-  listed = names_note.listed(words, set_aside)
 
-  var found = read_clauses(words, parts, Lexicon(defined), listed, is_name)
+  var found = read_clauses(words, parts, Lexicon(defined), notes.names, is_name)
   var self_names = List<Use>()
   found.uses.retain(use => {
     is_self_name = only_names(text, use.span, defined[use.definition])
@@ -140,20 +126,12 @@ pub fn Analysis.new(text: Str) -> Analysis {
       is_in_heading: false,
     }),
     self_names,
-    missing: missing.gather(found.sightings, listed),
+    missing: missing.gather(found.sightings, notes.names),
     circles: links.circles(),
     links,
-    accepted: accepted_note.listed(words, set_aside),
-    notes: set_aside.map(note => note.span),
-    accepted_note: accepted_note.last_closed(words, set_aside),
-    names_note: names_note.last_closed(words, set_aside),
+    notes,
     sightings: proof_only(found.sightings),
-    listed: proof_only(listed),
   }
-}
-
-fn is_note(clause: Clause, words: [Token]) -> Bool {
-  notes.is_note(words[clause.tokens.start..clause.tokens.end])
 }
 
 // `is_known` starts with the words that name a term in its definition.
@@ -161,7 +139,7 @@ fn read_clauses(
   words: [Token],
   parts: [Clause],
   terms: Lexicon,
-  listed: Set<Text>,
+  noted_names: Set<Text>,
   take is_known: List<Bool>,
 ) -> Findings {
   proved require tokens.are_in_order(words) and clauses.are_in_order(parts)
@@ -179,7 +157,7 @@ fn read_clauses(
     }
 
     (start, end) = (clause.tokens.start, clause.tokens.end)
-    names = proper_names(words[start..end], terms, listed)
+    names = proper_names(words[start..end], terms, noted_names)
     matches = terms.matches(words[start..end], is_known[start..end], names)
     findings.uses.append(uses_of(matches.uses, words, number, clause))
     findings.strays.append(uses_of(matches.strays, words, number, clause))
@@ -253,13 +231,13 @@ fn only_names(text: Str, term: Span, definition: Definition) -> Bool {
 }
 
 // A formal phrase counts as a name, since "FOR VALUE RECEIVED" is no use of the term "Value".
-fn proper_names(words: [Token], terms: Lexicon, listed: Set<Text>) -> List<Span> {
+fn proper_names(words: [Token], terms: Lexicon, noted_names: Set<Text>) -> List<Span> {
   runs = phrases.capitalized(words)
   var names = List<Span>()
   for at, run in runs {
     if names.last() is some(last) and run.end <= last.end { continue }
 
-    name = names_note.name_from(words, runs[at..], listed)
+    name = phrases.noted_name(words, runs[at..], noted_names)
       else phrases.proper_name(words, run, key => terms.has(key))
     if name is some(found) { names.push(found) }
   }
@@ -395,9 +373,7 @@ pub fn Analysis.title(self, number: Size) -> Text {
 // The words of a meaning, or of part of one, without any note that's written among them.
 pub fn Analysis.wording(self, span: Span) -> Text {
   var text = "", done = span.start
-  for note in @notes {
-    if not span.covers(note) { continue }
-
+  for note in @notes.within(span) {
     text.add(@text[done..note.start])
     done = note.end
   }

@@ -8,15 +8,15 @@ import ./tokens { Token, after_phrase }
 // sooner. If the draft has no such section, the title was something else's.
 pub fn find(words: [Token]) -> Span? {
   start = try after_title(words)
-  var listed: Number? = none, sentence: Size? = none, at = start
+  var first_section: Number? = none, sentence: Size? = none, at = start
   while at < words.size {
     end = line_end(words, at)
-    if listed is some(first) {
+    if first_section is some(first) {
       if headings.heading_at(words, at) is some((number, _)) and number.is_same_as(first) {
         return Span { start, end: sentence else at }
       }
     } else if sentence is none {
-      listed = headings.number_at(words, at)?.0
+      first_section = headings.number_at(words, at)?.0
     }
 
     if sentence is none and ends_sentence(words[at..end]) { sentence = at }

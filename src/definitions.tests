@@ -3,7 +3,7 @@ import ./shown
 
 fn definitions_in(text: Str) -> List<Definition> {
   words = tokens.split(text)
-  parts = division.split(words)
+  parts = division.split(words).0
   find(words, parts, Outline(words, parts, text.size))
 }
 

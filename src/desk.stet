@@ -117,7 +117,8 @@ fn Desk.mark_as_name(edit self) {
   }
 
   missing = @missing_at(place else fail Refusal.no_missing_term) else fail Refusal.no_missing_term
-  (at, addition) = notes.addition(@draft.text, @terms.names_note, "Names", missing.phrase.name)
+  note = @terms.notes.last_closed(:names)
+  (at, addition) = notes.Kind.names.addition(@draft.text, note, missing.phrase.name)
   @change((edit draft) => draft.insert_at(at, addition))
 }
 

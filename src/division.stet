@@ -1,14 +1,13 @@
 // Divides a draft into clauses. A paragraph may be on one long line, or wrapped over several.
 part item_starts
 
-import ./accepted_note
 import ./bare_numbers
 import ./clauses { Bounds, Clause, Opening, opening_at }
 import ./contents
 import ./headings { Number, follows_pause }
 import ./lead_ins
 import ./markers { Ordinal }
-import ./notes
+import ./notes { Notes }
 import ./numbered_lists
 import ./phrases
 import ./span { Span }
@@ -27,24 +26,37 @@ type Divider {
 }
 
 // A clause whose end is yet to be found. `list_number` is that of the latest entry, while a
-// numbered list is open.
+// numbered list is open. It's wrapped once one of its lines has stopped in mid-sentence.
 type OpenClause {
   opening: Opening,
   start: Size,
   after_opening: Size,
   after_caption: Size,
   list_number: Int?,
+  is_wrapped: Bool = false,
 }
 
-// It takes the sections on each side to tell whether "65 Broadway" begins one. So the draft is
-// divided again if any such line turns out not to.
-pub fn split(words: [Token]) -> List<Clause> {
-  claim clauses.are_in_order(result)
+// The notes are set aside from the clauses, so that no meaning or item runs on into one.
+pub fn split(words: [Token]) -> (List<Clause>, Notes) {
+  claim clauses.are_in_order(result.0)
 
+  // It takes the sections on each side to tell whether "65 Broadway" begins one. So the draft is
+  // divided again if any such line turns out not to.
   var found = divide(words, Set())
   figures = bare_numbers.out_of_sequence(words, found)
   if not figures.is_empty() { found = divide(words, figures) }
-  found.map(bounds => Clause(words, bounds))
+
+  var parts = List<Clause>(), set_aside = Notes()
+  for bounds in found {
+    own = words[bounds.tokens.start..bounds.tokens.end]
+    if notes.kind_of(own) is some(kind) {
+      set_aside.add(kind, own)
+    } else {
+      parts.push(Clause(words, bounds))
+    }
+  }
+
+  (parts, set_aside)
 }
 
 spec fn are_in_order(found: [Bounds]) -> Bool {
@@ -137,38 +149,32 @@ fn is_title(words: [Token]) -> Bool {
     and not is_at(words, words.size - 1, [".", ",", ";"])
 }
 
-fn Divider.end_of(self, clause: OpenClause) -> Size {
-  is_note = notes.is_note(@words[clause.start..])
-  var end = clause.start + (accepted_note.closed_size(@words[clause.start..]) else 1)
-  var is_wrapped = false
-  while end < @words.size {
-    // A note isn't read for terms, so it mustn't take in what's written after it.
-    if is_note and @words[end - 1].text == "]" { break }
-    if @item_shares_line(clause, end) { break }
-
-    if @words[end].begins_line() {
-      if @line_begins_clause(clause, end, is_wrapped) { break }
-      if end > clause.after_caption and not follows_pause(@words, end) { is_wrapped = true }
-    }
-
-    end += 1
+fn Divider.end_of(self, take clause: OpenClause) -> Size {
+  if notes.kind_of(@words[clause.start..]) is some(kind) {
+    return kind.end(@words, clause.start, at => @ends_before(edit clause, at))
   }
 
+  var end = clause.start + 1
+  while end < @words.size and not @ends_before(edit clause, end) { end += 1 }
   end
 }
 
-// Whether the line at a position ends the open clause. That's wrapped if one of its earlier lines
-// stopped in mid-sentence.
-fn Divider.line_begins_clause(self, clause: OpenClause, at: Size, is_wrapped: Bool) -> Bool {
-  @is_set_apart(clause, at)
-    or @is_below_finished_line(clause, at)
-    or @opens_afresh(clause, at, is_wrapped)
+// This is asked of each of a clause's positions in turn, and keeps track of whether it's wrapped.
+fn Divider.ends_before(self, edit clause: OpenClause, at: Size) -> Bool {
+  if @item_shares_line(clause, at) { return true }
+  if not @words[at].begins_line() { return false }
+  if @is_set_apart(clause, at) or @is_below_finished_line(clause, at) or @opens_afresh(clause, at) {
+    return true
+  }
+
+  if at > clause.after_caption and not follows_pause(@words, at) { clause.is_wrapped = true }
+  false
 }
 
 // A paragraph, a note and an entry of a numbered list each begin a clause, whatever is above.
 fn Divider.is_set_apart(self, clause: OpenClause, at: Size) -> Bool {
   @words[at].gap is :blank_line
-    or notes.is_note(@words[at..])
+    or notes.kind_of(@words[at..]) is not none
     or numbered_lists.number_at(@words, at, clause.list_number) is not none
 }
 
@@ -201,21 +207,23 @@ fn is_below_date_or_address(words: [Token], at: Size) -> Bool {
 
 // Any other line is judged by how it opens. In a paragraph that's wrapped, one may begin with a
 // number or a marker, or follow the end of a sentence, by chance.
-fn Divider.opens_afresh(self, clause: OpenClause, at: Size, is_wrapped: Bool) -> Bool {
+fn Divider.opens_afresh(self, clause: OpenClause, at: Size) -> Bool {
   match opening_at(@words, at).0 {
     :numbered(_) if @figures.has(at) =>
-      @follows_paragraph(clause, at, is_wrapped) and not @is_wrapped_number(clause, at)
+      @follows_paragraph(clause, at) and not @is_wrapped_number(clause, at)
     :numbered(_) => not wrapped_numbers.is_led_to(@words, at) and not @is_wrapped_number(clause, at)
     :item(_) => @item_begins_line(clause, at)
     :plain if @words[at].is_quote() =>
       follows_pause(@words, at) and not @is_wrapped_term(clause, at)
-    :plain => @follows_paragraph(clause, at, is_wrapped)
+    :plain => @follows_paragraph(clause, at)
   }
 }
 
 // Whether the line above ends with a sentence, in a paragraph that isn't wrapped.
-fn Divider.follows_paragraph(self, clause: OpenClause, at: Size, is_wrapped: Bool) -> Bool {
-  not is_wrapped and follows_period(@words, at) and not fills_first_line(@words, clause.start, at)
+fn Divider.follows_paragraph(self, clause: OpenClause, at: Size) -> Bool {
+  not clause.is_wrapped
+    and follows_period(@words, at)
+    and not fills_first_line(@words, clause.start, at)
 }
 
 // A draft that's wrapped by hand has blank lines between its paragraphs, and lines about as wide

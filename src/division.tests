@@ -1,7 +1,7 @@
 // Returns each clause's body.
 fn bodies(text: Str) -> Text {
   words = tokens.split(text)
-  split(words).map(clause => tokens.spelling(words[clause.body.start..clause.body.end])).join("|")
+  split(words).0.map(clause => tokens.spelling(words[clause.body.start..clause.body.end])).join("|")
 }
 
 expect bodies("FUND AGREEMENT\n\n4. Fees\nIt pays.\n4.1 Timing. It pays daily.")

@@ -3,7 +3,7 @@ import ./division
 // Returns the path of the item that each clause is in, or a dash if it's in none.
 fn paths(lines: Str) -> Text {
   words = tokens.split(lines.replace("|", "\n"))
-  parts = division.split(words)
+  parts = division.split(words).0
   found = find(words, parts)
   parts.map(part => innermost(found, part.span.start).map(at => found[at].path) else "-").join(" ")
 }

@@ -45,7 +45,7 @@ test "below any draft, a note has its entries read, and changes nothing else" (p
   text = "“Fund” means one. " + samples.draft_of(pieces)
   gap = each("\n", "\r\n  ", "\n\n")
   expect report.of("{text}{gap}{idle_note()}") == report.of(text)
-  expect Analysis("{text}{gap}[Accepted: Unused: Toll]").accepted.has("Unused : Toll")
+  expect Analysis("{text}{gap}[Accepted: Unused: Toll]").notes.accepted.has("Unused : Toll")
   expect Analysis("It pays in Utah.\n{text}{gap}[Names: Utah]").missing
     .all(found => found.phrase.name != "Utah")
 }
@@ -67,6 +67,12 @@ test "a meaning goes on past a note in the middle of it, and is shown without it
   noted = "{before}{idle_note()}\n{after}"
   expect report.of(noted) == report.of(before + after)
   expect first_unfolded(noted) == first_unfolded(before + after)
+}
+
+test "only a note of accepted problems goes on past an inner bracket or a section's number" {
+  entry = each("Tranche [A] Fund", "Tier;\n2. Fund")
+  (label, uses) = each(("Names", 1), ("Accepted", 0))
+  expect Analysis("1. “Fund” means one.\n\n[{label}: {entry}]").uses.size == uses
 }
 
 test "a name covers its plural, but an accepted heading has to be exact" {

@@ -10,7 +10,7 @@ pub fn number_at(words: [Token], at: Size, latest: Int?) -> Int? {
   if stop.text != "." or not digits.begins_line() or next.gap is :joined { return none }
 
   // A number that ends the draft isn't an entry, and doesn't become one when a note is added below.
-  if notes.is_note(words[at + 2..]) { return none }
+  if notes.kind_of(words[at + 2..]) is not none { return none }
 
   number = try digits.text.parse_digits(10)
   if number == 1 and is_at(words, at - 1, [":"]) { return 1 }

@@ -3,7 +3,7 @@ import ./tokens
 
 fn outline_of(text: Str) -> Outline {
   words = tokens.split(text)
-  Outline(words, division.split(words), text.size)
+  Outline(words, division.split(words).0, text.size)
 }
 
 // The sections around the first "here".

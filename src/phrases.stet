@@ -37,6 +37,8 @@ const company_endings: [Str; 14] = [
   "N . A", "N . V",
 ]
 
+const name_joiners: [Str; 4] = ["and", "for", "of", "the"]
+
 const formal_phrases: [Str; 6] = [
   "NOW , THEREFORE", "NOW THEREFORE", "IN WITNESS WHEREOF", "FOR VALUE RECEIVED",
   "RESOLVED FURTHER", "RESOLVED",
@@ -204,6 +206,24 @@ fn run_end(words: [Token], start: Size, has_references: Bool) -> Size {
       return end
     }
   }
+}
+
+// The longest name among a note's `keys` that begins with the first of some runs of capitalized
+// words. It may go on through others, as "Bank of the West" does, and may come after a word such as
+// "The".
+pub fn noted_name(words: [Token], runs: [Span], keys: Set<Text>) -> Span? {
+  var found: Span? = none
+  for at, run in runs {
+    if at > 0 and not words[runs[at - 1].end..run.start].all(word => word.is_one_of(name_joiners)) {
+      break
+    }
+
+    for start in reverse runs[0].start..=after_openers(words, runs[0]) {
+      if keys.has(forms.key(words[start..run.end])) { found = Span { start, end: run.end } }
+    }
+  }
+
+  found
 }
 
 // If a run is the name of a company or a statute, returns all of that name. The "Fund" in "Acme

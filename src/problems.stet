@@ -1,9 +1,9 @@
 // The list of things that counsel has to settle.
-import ./accepted_note
 import ./analysis { Analysis, Use }
 import ./definitions { Definition }
 import ./entry { Entry }
 import ./missing { Missing }
+import ./notes
 import ./span { Span }
 
 // A Size here is a definition's number.
@@ -125,9 +125,9 @@ pub data Agenda { listed: List<Problem>, accepted: List<Problem> }
 pub spec fn Agenda.is_of(self, terms: Analysis) -> Bool {
   are_all(@listed + @accepted, terms)
     and (every circle in terms.circles { @listed.has(:circular(circle)) })
-    and (every problem in @accepted { terms.accepted.has(problem.key(terms)) })
+    and (every problem in @accepted { terms.notes.accepted.has(problem.key(terms)) })
     and every problem in @listed {
-      problem is :circular(_) or not terms.accepted.has(problem.key(terms))
+      problem is :circular(_) or not terms.notes.accepted.has(problem.key(terms))
     }
 }
 
@@ -172,11 +172,13 @@ pub fn Problem.can_be_accepted(self) -> Bool { self is not :circular(_) }
 
 // Most drafts have no note, and then no heading needs to be written out.
 fn Problem.is_accepted(self, terms: Analysis) -> Bool {
-  @can_be_accepted() and not terms.accepted.is_empty() and terms.accepted.has(@key(terms))
+  @can_be_accepted()
+    and not terms.notes.accepted.is_empty()
+    and terms.notes.accepted.has(@key(terms))
 }
 
 // Its heading, as a note is searched for it.
-pub fn Problem.key(self, terms: Analysis) -> Text { accepted_note.heading_key(@entry(terms).title) }
+pub fn Problem.key(self, terms: Analysis) -> Text { notes.heading_key(@entry(terms).title) }
 
 pub fn Problem.entry(self, terms: Analysis) -> Entry {
   match self {

@@ -5,7 +5,7 @@ const draft = "ARTICLE I\n1.1 Terms.\n1.1.1 It is here.\n2. Costs\nSchedule A\n2
 // Reads a phrase as if it were written in Section 1.1.1.
 fn scope_of(phrase: Str) -> Text {
   words = tokens.split(draft)
-  sections = Outline(words, division.split(words), draft.size)
+  sections = Outline(words, division.split(words).0, draft.size)
   here = draft.cut_text("here").0.size
   setting = Setting {
     outline: sections,
