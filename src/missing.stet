@@ -2,8 +2,9 @@
 import unicode
 import ./forms
 import ./phrases
+import ./sentence_starts
 import ./span { Span }
-import ./tokens { Token, is_at }
+import ./tokens { Token }
 
 pub data Phrase { name: Text, key: Text, span: Span, clause: Size }
 
@@ -23,8 +24,7 @@ pub fn sightings(sentence: [Token], is_known: [Bool], clause: Size) -> List<Sigh
   joined_by_of(sentence, is_known).filter_map(whole => {
     run = try after_formal_words(sentence, whole, formal)
     phrase = try undefined(sentence, is_known, run, clause)
-    is_first =
-      is_at(sentence, run.start - 1, [":"]) or not sentence[..run.start].any(word => word.is_word)
+    is_first = sentence_starts.is_plainly_first(sentence, run.start)
     is_in_doubt = is_first and not is_known[run.start] and has_small_letters(sentence[run.start])
     has_rest = is_in_doubt and run.size() > 1 and sentence[run.start + 1].is_capitalized()
     rest = if has_rest {

@@ -3,6 +3,7 @@
 import ./forms
 import ./headings
 import ./markers
+import ./sentence_starts { Position }
 import ./span { Span }
 import ./tokens { Token, after_phrase, is_at }
 
@@ -46,10 +47,6 @@ const formal_phrases: [Str; 6] = [
 
 fn words_of(text: Str) -> List<Text> { text.words().map(word => copy word) }
 
-// Where a word is in its sentence. After a semicolon, a quote or an unpunctuated line, another
-// sentence may or may not be beginning.
-type Position = first | unsure | middle
-
 // Returns each run of capitalized words, without a word such as "Each" that opens its sentence.
 pub fn capitalized(words: [Token]) -> List<Span> {
   var runs = List<Span>(), at = 0
@@ -73,10 +70,11 @@ fn run_at(words: [Token], start: Size) -> Span? {
   whole = Span { start, end: run_end(words, start, has_references: true) }
   run = words[start..whole.end]
   if is_opener(run[0]) {
-    return if keeps_opener(run, position_of(words, start)) { whole } else { none }
+    return if keeps_opener(run, sentence_starts.position_of(words, start)) { whole } else { none }
   }
 
-  if not run.any(word => references.has(word.text)) or position_of(words, start) is not :first {
+  if not run.any(word => references.has(word.text))
+      or sentence_starts.position_of(words, start) is not :first {
     return whole
   }
 
@@ -94,43 +92,6 @@ fn keeps_opener(run: [Token], position: Position) -> Bool {
 
   is_emphasis = is_in_capitals(run[0]) and (is_in_capitals(run[1]) or is_opener(run[1]))
   run[0].is_one_of(adjectives) or run[1].is_hyphen() or (position is :middle and not is_emphasis)
-}
-
-fn position_of(words: [Token], at: Size) -> Position {
-  var start = at
-  while words[start].gap is :joined and is_at(words, start - 1, ["(", "[", "\"", "“", "'", "‘"]) {
-    start -= 1
-  }
-
-  is_enclosed = start < at
-  while markers.at(words, start - markers.size) is not none { start -= markers.size }
-
-  before = words[..start]
-  if not before.any(word => word.is_word)
-      or is_at(words, start - 1, [":"])
-      or tokens.follows_period(words, start) {
-    return :first
-  }
-
-  last = words[start - 1]
-  runs_on =
-    last.text == "," or (last.is_lowercase() and (is_opener(last) or headings.suits_title(last)))
-  if not runs_on and words[start].gap is :tab | :line_break {
-    is_below_caption = headings.line_end(words, 0) == start
-      and not is_opener(words[0])
-      and headings.is_short_caption(before)
-    return if is_below_caption { :first } else { :unsure }
-  }
-
-  // Only formal words may have come so far, as in "WHEREAS, The" and "PROVIDED THAT The".
-  is_sure = if last.is_word {
-    not (is_opener(last) and last.text != "A" and is_in_capitals(last))
-  } else {
-    runs_on and before.any(word => word.is_lowercase())
-  }
-
-  follows_semicolon = last.is_one_of(["and", "or"]) and is_at(words, start - 2, [";"])
-  if is_sure and not is_enclosed and not follows_semicolon { :middle } else { :unsure }
 }
 
 // Whether a run is only a word such as "Schedule".
@@ -156,7 +117,7 @@ pub fn formal(words: [Token]) -> List<Span> {
   found
 }
 
-fn is_in_capitals(word: Token) -> Bool { not word.text.bytes.any(byte => byte is 'a'..='z') }
+pub fn is_in_capitals(word: Token) -> Bool { not word.text.bytes.any(byte => byte is 'a'..='z') }
 
 pub fn is_month(word: Token) -> Bool { months.any(month => month == word.text) }
 

@@ -3,11 +3,10 @@ import unicode
 import ./analysis { Analysis, Use }
 import ./clauses { Clause }
 import ./forms
-import ./headings { follows_pause }
-import ./markers
 import ./missing { Missing }
 import ./phrases
 import ./plurals
+import ./sentence_starts
 import ./span { Span }
 import ./tokens { Token, follows_period, is_at }
 
@@ -134,20 +133,7 @@ fn article_before(name: Size, words: [Token], clause: Clause) -> Span? {
 
   word = words[at]
   is_suffix = word.gap is :joined and (words[at - 1].is_hyphen() or words[at - 1].text == ".")
-  is_label = is_suffix or (word.text == "A" and not begins_sentence(at, words, clause))
+  is_label =
+    is_suffix or (word.text == "A" and not sentence_starts.may_be_article(words, at, clause))
   if is_label { none } else { Span { start: word.start, end: word.end() } }
-}
-
-fn begins_sentence(at: Size, words: [Token], clause: Clause) -> Bool {
-  var start = at
-  while words[start].gap is :joined and is_at(words, start - 1, ["(", "[", "\"", "“", "'", "‘"]) {
-    start -= 1
-  }
-
-  marker = start - markers.size
-  start == clause.after_opening
-    or start == clause.body.start
-    or follows_period(words, start)
-    or is_at(words, start - 1, [":"])
-    or (markers.at(words, marker) is not none and follows_pause(words, marker))
 }
