@@ -248,9 +248,8 @@ fn proper_names(words: [Token], terms: Lexicon, noted_names: Set<Text>) -> List<
 fn mark_names(words: [Token], written: [Definition]) -> List<Bool> {
   var is_name = List.filled(words.size, false)
   for definition in written {
-    start = words.partition_point(word => word.start < definition.name_span.start)
-    end = words.partition_point(word => word.start < definition.name_span.end)
-    is_name[start..end].fill(true)
+    name = tokens.positions_in(words, definition.name_span)
+    is_name[name.start..name.end].fill(true)
   }
 
   is_name
@@ -290,9 +289,10 @@ fn split_off_repeats(
 
 // In (each a “Party” and, with the Manager, the “Parties”), the plural says more than the singular.
 fn adds_a_term(second: Definition, first: Definition, words: [Token], is_name: [Bool]) -> Bool {
-  start = words.partition_point(word => word.start < first.meaning.end)
-  end = words.partition_point(word => word.start < second.meaning.end)
-  any at in start..end { words[at].is_capitalized() and not is_name[at] }
+  if second.meaning.end <= first.meaning.end { return false }
+
+  added = tokens.positions_in(words, Span { start: first.meaning.end, end: second.meaning.end })
+  any at in added.start..added.end { words[at].is_capitalized() and not is_name[at] }
 }
 
 fn overlapping(uses: [Use], span: Span) -> [Use] {

@@ -4,7 +4,7 @@ import ./analysis { Analysis }
 import ./forms
 import ./rewrite { Replacement }
 import ./span { Span }
-import ./target { Place, Target, tokens_of }
+import ./target { Place, Target }
 import ./tokens { Token }
 
 // What counsel has given. `is_plural` is the number of `name`, and `other` is in the other number.
@@ -48,7 +48,7 @@ fn changing(target: Target, answers: Answers, terms: Analysis) -> List<Place> {
 // Whether a place is like the "Fee" of "Management Fee", when that's the new name. The name has
 // `size` tokens, and its forms are the `keys`.
 fn is_inside_name(place: Place, keys: [Text], size: Size, words: [Token], terms: Analysis) -> Bool {
-  own = tokens_of(place.span, words)
+  own = tokens.positions_in(words, place.span)
   clause = terms.clauses[terms.clause_at(place.span.start)].tokens
   if size <= own.size() { return false }
 

@@ -71,7 +71,7 @@ fn sharing_meaning(number: Size, terms: Analysis) -> List<Size> {
 // Whether a self-name is like "this Agreement". It may instead be part of what the thing is really
 // called, as in "this Agreement of Merger" or Acme Fund (the “Fund”).
 fn is_whole_name(mention: Use, words: [Token], terms: Analysis) -> Bool {
-  own = tokens_of(mention.span, words)
+  own = tokens.positions_in(words, mention.span)
   rest = words[own.end..terms.clauses[mention.clause].tokens.end]
   goes_on = phrases.capitalized(rest).first() is some(run)
     and (run.start == 0
@@ -79,14 +79,6 @@ fn is_whole_name(mention: Use, words: [Token], terms: Analysis) -> Bool {
         and rest[0].is_one_of(["of", "and"])
         and terms.term_at(rest[1].start) is none))
   is_at(words, own.start - 1, ["this"]) and not goes_on
-}
-
-// The positions among the draft's tokens of those in a span.
-pub fn tokens_of(span: Span, words: [Token]) -> Span {
-  Span {
-    start: words.partition_point(word => word.start < span.start),
-    end: words.partition_point(word => word.start < span.end),
-  }
 }
 
 // Also returns whether `name` is a plural, which is surest if the draft has both numbers.
@@ -103,7 +95,7 @@ fn places_at(spans: [Span], name: Str, words: [Token], terms: Analysis) -> (Bool
 
   var places = List<Place>()
   for span in spans.sorted_by(each => each.start) {
-    (at, clause) = (tokens_of(span, words), terms.clauses[terms.clause_at(span.start)])
+    (at, clause) = (tokens.positions_in(words, span), terms.clauses[terms.clause_at(span.start)])
     key = forms.key(words[at.start..at.end])
     article = article_before(at.start, words, clause)
     is_taken = article is some(word) and places.last()?.span.overlaps(word) == true

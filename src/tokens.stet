@@ -151,6 +151,14 @@ pub fn extent(tokens: [Token]) -> Span {
   Span { start: tokens[0].start, end: tokens[tokens.size - 1].end() }
 }
 
+// The positions of the tokens that begin in part of the draft.
+pub fn positions_in(tokens: [Token], span: Span) -> Span {
+  Span {
+    start: tokens.partition_point(token => token.start < span.start),
+    end: tokens.partition_point(token => token.start < span.end),
+  }
+}
+
 // The tokens as they were written, on one line.
 pub fn spelling(tokens: [Token]) -> Text {
   var text = ""
