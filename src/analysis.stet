@@ -11,7 +11,7 @@ import ./outline { Outline }
 import ./phrases
 import ./precedence { Match }
 import ./signposts
-import ./span { Span }
+import ./span { Span, TokenSpan }
 import ./tokens { Token }
 
 // A place where a term is written. A heading only names a term, and doesn't rely on it.
@@ -231,9 +231,9 @@ fn only_names(text: Str, term: Span, definition: Definition) -> Bool {
 }
 
 // A formal phrase counts as a name, since "FOR VALUE RECEIVED" is no use of the term "Value".
-fn proper_names(words: [Token], terms: Lexicon, noted_names: Set<Text>) -> List<Span> {
+fn proper_names(words: [Token], terms: Lexicon, noted_names: Set<Text>) -> List<TokenSpan> {
   runs = phrases.capitalized(words)
-  var names = List<Span>()
+  var names = List<TokenSpan>()
   for at, run in runs {
     if names.last() is some(last) and run.end <= last.end { continue }
 

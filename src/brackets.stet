@@ -27,12 +27,15 @@ fn Reader.read_token(edit self, at: Size) -> Size {
 fn Reader.close_bracket(edit self, at: Size) {
   if @brackets.find_last_where(each => each.holds_statements) is some(depth) {
     @brackets[depth].holds_statements = false
-    @close_statements(Span { start: @brackets[depth].start, end: at + 1 }, @brackets[depth].floor)
+    @close_statements(
+      TokenSpan { start: @brackets[depth].start, end: at + 1 },
+      @brackets[depth].floor,
+    )
   }
 
   if @words[at].text == ")" and @brackets.find_last_where(each => each.holds_names) is some(depth) {
     @brackets[depth].holds_names = false
-    @close_inline_names(Span { start: @brackets[depth].start, end: at + 1 })
+    @close_inline_names(TokenSpan { start: @brackets[depth].start, end: at + 1 })
   }
 
   while @brackets.last() is some(last) and not (last.holds_statements or last.holds_names) {

@@ -2,7 +2,7 @@
 import ./headings { Number }
 import ./lead_ins { LeadIn }
 import ./markers
-import ./span { Span }
+import ./span { Span, TokenSpan }
 import ./term_entries
 import ./tokens { Token, follows_period, is_joined }
 
@@ -12,16 +12,16 @@ pub type Opening = numbered(Number) | item(Text) | plain
 
 // Where a clause is among the draft's tokens. The body is what follows the number and the caption,
 // so it's empty in a heading.
-pub data Bounds { opening: Opening, tokens: Span, body: Span }
+pub data Bounds { opening: Opening, tokens: TokenSpan, body: TokenSpan }
 
 // A clause has its bounds, and what's read within them. `after_opening` is the position after its
 // number or marker, or after both if it has them. An entry opens by stating a term.
 pub data Clause {
   opening: Opening,
   span: Span,
-  tokens: Span,
+  tokens: TokenSpan,
   after_opening: Size,
-  body: Span,
+  body: TokenSpan,
   is_entry: Bool,
   lead_in: LeadIn,
 }
@@ -40,7 +40,7 @@ pub fn Clause.new(words: [Token], bounds: Bounds) -> Clause {
   is_entry = term_entries.opens_clause(words, bounds.tokens.start, bounds.body)
   Clause {
     opening: bounds.opening,
-    span: tokens.extent(words[bounds.tokens.start..bounds.tokens.end]),
+    span: tokens.extent(bounds.tokens.of(words)),
     tokens: bounds.tokens,
     after_opening,
     body: bounds.body,
@@ -81,11 +81,11 @@ fn is_numbered_entry(opening: Opening, first: Token) -> Bool {
   opening == :item("") and first.is_number()
 }
 
-pub fn Clause.sentences(self, words: [Token]) -> List<Span> {
-  var found = List<Span>(), start = @body.start
+pub fn Clause.sentences(self, words: [Token]) -> List<TokenSpan> {
+  var found = List<TokenSpan>(), start = @body.start
   for end in @body.start + 1..=@body.end {
     if end == @body.end or follows_period(words, end) {
-      found.push(Span { start, end })
+      found.push(TokenSpan { start, end })
       start = end
     }
   }

@@ -1,19 +1,18 @@
-// Finds a draft's table of contents, whose lines look like headings but begin no sections. Spans
-// here are positions among the draft's tokens.
+// Finds a draft's table of contents, whose lines look like headings but begin no sections.
 import ./headings { Number, line_end }
-import ./span { Span }
+import ./span { TokenSpan }
 import ./tokens { Token, after_phrase }
 
 // It runs from its title to the first sentence, or to the first section that it lists if that comes
 // sooner. If the draft has no such section, the title was something else's.
-pub fn find(words: [Token]) -> Span? {
+pub fn find(words: [Token]) -> TokenSpan? {
   start = try after_title(words)
   var first_section: Number? = none, sentence: Size? = none, at = start
   while at < words.size {
     end = line_end(words, at)
     if first_section is some(first) {
       if headings.heading_at(words, at) is some((number, _)) and number.is_same_as(first) {
-        return Span { start, end: sentence else at }
+        return TokenSpan { start, end: sentence else at }
       }
     } else if sentence is none {
       first_section = headings.number_at(words, at)?.0

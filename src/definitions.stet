@@ -8,14 +8,14 @@ import ./lead_ins
 import ./outline { Outline, Section }
 import ./scopes { Scope, Setting }
 import ./signposts { Signpost }
-import ./span { Span }
+import ./span { Span, TokenSpan }
 import ./term_entries
 import ./tokens { Token, after_phrase, follows_period, is_at }
 import ./wording { Naming }
 
-// `key` is the name as the lexicon has it. `name_span` and `meaning` are spans of the draft. A
-// signpost's `lender` is the number of the definition whose meaning it takes. A name in brackets
-// has the offset of its `bracket`, and leans on the `earlier_names` that are written after that.
+// `key` is the name as the lexicon has it. A signpost's `lender` is the number of the definition
+// whose meaning it takes. A name in brackets has the offset of its `bracket`, and leans on the
+// `earlier_names` that are written after that.
 pub data Definition {
   name: Text,
   key: Text,
@@ -78,11 +78,11 @@ pub fn link_names(edit defined: List<Definition>) {
 }
 
 fn Reader.definition(self, at: Size, naming: Naming, inherited: Scope) -> Definition {
-  name = @words[naming.name.start..naming.name.end]
+  name = naming.name.of(@words)
   spelling = tokens.spelling(name)
   name_span = tokens.extent(name)
-  whole = Span { start: naming.meaning.start, end: @meaning_end(at, naming) }
-  meaning = @words[whole.start..whole.end]
+  whole = TokenSpan { start: naming.meaning.start, end: @meaning_end(at, naming) }
+  meaning = whole.of(@words)
   label = @outline.label(@clauses[at].span.start)
   setting = @setting(at, @list_end(at), label)
   Definition {
@@ -125,7 +125,11 @@ fn Reader.own_scope(self, at: Size, naming: Naming, setting: Setting) -> Scope? 
 
   // After a lead-in in the same clause, only a limit of its own comes before that one's.
   limit = @clauses[at].lead_in.limit_before(naming.lead.end)
-  before = Span { start: max(naming.lead.start, limit?.words.end else 0), end: naming.lead.end }
+  before = TokenSpan {
+    start: max(naming.lead.start, limit?.words.end else 0),
+    end: naming.lead.end,
+  }
+
   if scopes.among(naming.own_words(@words, before, @namings[at]), setting) is some(scope) {
     return scope
   }
@@ -252,15 +256,12 @@ fn Reader.lead_in_scope(self, at: Size) -> Scope? {
   @scope_of(at, try clause.lead_in.limits.last()?.words)
 }
 
-fn Reader.scope_of(self, at: Size, lead: Span) -> Scope? {
+fn Reader.scope_of(self, at: Size, lead: TokenSpan) -> Scope? {
   var last = at
   while last + 1 < @clauses.size and @is_listed_under(at, last + 1) { last += 1 }
 
   end = max(@list_end(at), @clauses[last].tokens.end)
-  scopes.of_lead_in(
-    @words[lead.start..lead.end],
-    @setting(at, end, @outline.label(@clauses[at].span.start)),
-  )
+  scopes.of_lead_in(lead.of(@words), @setting(at, end, @outline.label(@clauses[at].span.start)))
 }
 
 // Below an entry or its later paragraph, the others with no marker are its fellows, apart from one

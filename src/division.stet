@@ -10,7 +10,7 @@ import ./markers { Ordinal }
 import ./notes { Notes }
 import ./numbered_lists
 import ./phrases
-import ./span { Span }
+import ./span { TokenSpan }
 import ./term_entries
 import ./tokens { Token, follows_period, is_at }
 import ./wording
@@ -48,7 +48,7 @@ pub fn split(words: [Token]) -> (List<Clause>, Notes) {
 
   var parts = List<Clause>(), set_aside = Notes()
   for bounds in found {
-    own = words[bounds.tokens.start..bounds.tokens.end]
+    own = bounds.tokens.of(words)
     if notes.kind_of(own) is some(kind) {
       set_aside.add(kind, own)
     } else {
@@ -140,8 +140,8 @@ fn Divider.finish(self, clause: OpenClause) -> Bounds {
 
   (start, end) = (clause.start, @end_of(clause))
   is_title = clause.opening is :plain and is_title(@words[start..end])
-  body = Span { start: if is_title { end } else { min(clause.after_caption, end) }, end }
-  Bounds { opening: clause.opening, tokens: Span { start, end }, body }
+  body = TokenSpan { start: if is_title { end } else { min(clause.after_caption, end) }, end }
+  Bounds { opening: clause.opening, tokens: TokenSpan { start, end }, body }
 }
 
 fn is_title(words: [Token]) -> Bool {
@@ -242,7 +242,7 @@ fn Divider.is_wrapped_number(self, clause: OpenClause, at: Size) -> Bool {
 fn Divider.is_wrapped_term(self, clause: OpenClause, at: Size) -> Bool {
   lead_ins.is_wrapped_term(
     @words,
-    Span { start: clause.start, end: min(clause.after_caption, at) },
+    TokenSpan { start: clause.start, end: min(clause.after_caption, at) },
     at,
   )
 }

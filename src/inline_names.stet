@@ -17,11 +17,11 @@ fn Reader.read_inline_name(edit self, at: Size) -> Size? {
   // what's said of the first.
   open = bracket else at
   is_first = not (@found.last() is some(last) and last.name.start > open)
-  meaning = Span { start: min(@floor, open), end: if is_first { open } else { at } }
+  meaning = TokenSpan { start: min(@floor, open), end: if is_first { open } else { at } }
   @found.push(Naming {
     style: :inline,
     name,
-    lead: Span { start: @start, end: at },
+    lead: TokenSpan { start: @start, end: at },
     meaning,
     bracket,
   })
@@ -45,7 +45,7 @@ fn is_inline(words: [Token], at: Size, end: Size, is_in_brackets: Bool) -> Bool 
 }
 
 // Settles the meanings of the names in some brackets. The next name's meaning begins after them.
-fn Reader.close_inline_names(edit self, brackets: Span) {
+fn Reader.close_inline_names(edit self, brackets: TokenSpan) {
   for _, edit naming in reverse @found {
     if naming.name.start < brackets.start { break }
     if naming.style is :stated { continue }
@@ -56,12 +56,12 @@ fn Reader.close_inline_names(edit self, brackets: Span) {
 }
 
 // Settles where an inline term's meaning ends. `words` end with its sentence.
-fn Naming.close_brackets(edit self, words: [Token], brackets: Span) {
+fn Naming.close_brackets(edit self, words: [Token], brackets: TokenSpan) {
   next = if is_at(words, brackets.end, [","]) { brackets.end + 1 } else { brackets.end }
   if after_phrase(words, next, sequels) is not none {
     @style = :embedded
-    @meaning = Span { start: @meaning.start, end: words.size }
+    @meaning = TokenSpan { start: @meaning.start, end: words.size }
   } else if @meaning.end > brackets.start {
-    @meaning = Span { start: @meaning.start, end: brackets.end }
+    @meaning = TokenSpan { start: @meaning.start, end: brackets.end }
   }
 }

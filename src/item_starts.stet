@@ -26,7 +26,7 @@ fn Divider.follows_item_caption(self, parent: Str, caption: Size, at: Size) -> B
   if parent.is_empty()
       or not markers.can_be_at(marker, 1)
       or not follows_first_sentence(@words, caption, at)
-      or wording.opens_with_tracked_term(@words, Span { start: caption, end: at }) {
+      or wording.opens_with_tracked_term(@words, TokenSpan { start: caption, end: at }) {
     return false
   }
 

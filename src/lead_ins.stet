@@ -1,10 +1,9 @@
-// What a clause says about the clauses below it. That's worked out once, as `Clause.lead_in`. Spans
-// here are positions among the draft's tokens.
+// What a clause says about the clauses below it. That's worked out once, as `Clause.lead_in`.
 import ./announcements
 import ./clauses { Clause }
 import ./markers
 import ./scopes
-import ./span { Span }
+import ./span { TokenSpan }
 import ./term_entries
 import ./tokens { Token, after_phrase, follows_period, is_at }
 import ./wording
@@ -22,7 +21,7 @@ pub data LeadIn {
   // Does its list go on past paragraphs between the entries? It does below a narrow limit.
   heads_list: Bool,
   // This is empty in a heading, unless that's like "In Article II:".
-  last_sentence: Span,
+  last_sentence: TokenSpan,
   limits: List<Limit>,
 }
 
@@ -30,16 +29,16 @@ pub data LeadIn {
 // start of their sentence through its colon, dash, comma or full stop, and state no term
 // themselves. A limit is narrow unless it's like "In this Agreement:", and is run in if its list
 // begins in the same clause.
-pub data Limit { words: Span, is_narrow: Bool, is_run_in: Bool, is_for_one_definition: Bool }
+pub data Limit { words: TokenSpan, is_narrow: Bool, is_run_in: Bool, is_for_one_definition: Bool }
 
 // `start` is the position after the clause's number or marker.
-pub fn LeadIn.new(words: [Token], start: Size, body: Span, is_entry: Bool) -> LeadIn {
+pub fn LeadIn.new(words: [Token], start: Size, body: TokenSpan, is_entry: Bool) -> LeadIn {
   end = body.end
   has_colon_or_dash = is_at(words, end - 1, [":", "—"]) or ends_at_dash(words, start, end)
   last_sentence = if body.size() > 0 {
     sentence_before(words, body.start, end)
   } else {
-    Span { start: if has_colon_or_dash { start } else { end }, end }
+    TokenSpan { start: if has_colon_or_dash { start } else { end }, end }
   }
 
   sentence = words[last_sentence.start..end]
@@ -69,7 +68,7 @@ fn find_limits(words: [Token], from: Size, clause_end: Size) -> List<Limit> {
   for end in from + 1..=clause_end {
     if words[end - 1].is_word { continue }
 
-    lead = Span { start, end }
+    lead = TokenSpan { start, end }
     if not is_settled and leads_to_list(words, lead, clause_end) {
       is_settled = true
       if limit_in(words, lead, clause_end) is some(limit) { found.push(limit) }
@@ -81,8 +80,8 @@ fn find_limits(words: [Token], from: Size, clause_end: Size) -> List<Limit> {
   found
 }
 
-fn limit_in(words: [Token], lead: Span, clause_end: Size) -> Limit? {
-  own = words[lead.start..lead.end]
+fn limit_in(words: [Token], lead: TokenSpan, clause_end: Size) -> Limit? {
+  own = lead.of(words)
   scope = try scopes.without_outline(own)
   if states_term(words, lead) { return none }
 
@@ -95,7 +94,7 @@ fn limit_in(words: [Token], lead: Span, clause_end: Size) -> Limit? {
 }
 
 // `clause_end` is the position after the clause that the words are in.
-fn leads_to_list(words: [Token], lead: Span, clause_end: Size) -> Bool {
+fn leads_to_list(words: [Token], lead: TokenSpan, clause_end: Size) -> Bool {
   (mark, next) = (words[lead.end - 1].text, lead.end)
   has_ending = match mark {
     ":" | "–" | "—" => true
@@ -109,7 +108,7 @@ fn leads_to_list(words: [Token], lead: Span, clause_end: Size) -> Bool {
 
   has_ending
     and (next == clause_end
-      or term_entries.opens_passage(words, Span { start: next, end: clause_end }))
+      or term_entries.opens_passage(words, TokenSpan { start: next, end: clause_end }))
 }
 
 // A short dash only does a colon's job after a narrow limit. `start` is in or before its sentence.
@@ -120,13 +119,13 @@ pub fn ends_at_dash(words: [Token], start: Size, end: Size) -> Bool {
   scopes.is_narrow(words[lead.start..end]) and not states_term(words, lead)
 }
 
-fn sentence_before(words: [Token], floor: Size, end: Size) -> Span {
+fn sentence_before(words: [Token], floor: Size, end: Size) -> TokenSpan {
   var start = end - 1
   while start > floor and not follows_period(words, start) { start -= 1 }
-  Span { start, end }
+  TokenSpan { start, end }
 }
 
-fn states_term(words: [Token], lead: Span) -> Bool {
+fn states_term(words: [Token], lead: TokenSpan) -> Bool {
   wording.namings(words, lead).any(naming => naming.style is :stated)
 }
 
@@ -147,16 +146,15 @@ pub fn begins_another_list(words: [Token], parts: [Clause], at: Size) -> Bool {
     return (limit.is_run_in or is_above_entry) and not limit.is_for_one_definition
   }
 
-  sentence = clause.lead_in.last_sentence
   is_above_entry
     and clause.lead_in.belongs_with_next
-    and not is_for_one_definition(words[sentence.start..sentence.end])
+    and not is_for_one_definition(clause.lead_in.last_sentence.of(words))
 }
 
 // Whether a line that opens with a quote goes on with a sentence above, in which a limit or a
 // "where" leads into several definitions. It may instead be the next entry of a list that has
 // semicolons. `clause` runs from the start of the open clause to its body.
-pub fn is_wrapped_term(words: [Token], clause: Span, at: Size) -> Bool {
+pub fn is_wrapped_term(words: [Token], clause: TokenSpan, at: Size) -> Bool {
   has_conjunction = is_at(words, at - 1, ["and", "or"])
   has_semicolon = is_at(words, if has_conjunction { at - 2 } else { at - 1 }, [";"])
   if not (words[at].is_quote()
@@ -173,7 +171,7 @@ pub fn is_wrapped_term(words: [Token], clause: Span, at: Size) -> Bool {
   if not (last.aside?.end == at or (last.aside is none and scopes.is_narrow(lead))) { return false }
   if not has_semicolon { return true }
 
-  is_in_entry = term_entries.opens_passage(words, Span { start: clause.end, end: at })
+  is_in_entry = term_entries.opens_passage(words, TokenSpan { start: clause.end, end: at })
     or is_for_one_definition(lead)
   is_listed = lead.any(word => word.text == ":")
     or (clause.size() == 0 and is_at(words, clause.start - 1, [";"]))

@@ -4,7 +4,7 @@ import ./definitions { Definition }
 import ./forms
 import ./headings
 import ./precedence { Fit, Match, Meaning }
-import ./span { Span }
+import ./span { TokenSpan }
 import ./tokens { Token }
 
 // Each form of each term has its meanings. So that a search knows when to stop, the first words of
@@ -80,7 +80,12 @@ pub fn Lexicon.governing(self, key: Str, offset: Size) -> Size? {
 
 // `is_name` marks the words that name a term in its definition, and so aren't a use of any. Nor is
 // a part of one of the `proper_names`, which are in order.
-pub fn Lexicon.matches(self, words: [Token], is_name: [Bool], proper_names: [Span]) -> Matches {
+pub fn Lexicon.matches(
+  self,
+  words: [Token],
+  is_name: [Bool],
+  proper_names: [TokenSpan],
+) -> Matches {
   claim precedence.are_in_order(result.uses)
   claim every defined: [Definition] {
     if @is_of(defined) { are_in_scope(result.uses, words, defined) }
@@ -106,7 +111,7 @@ pub fn Lexicon.matches(self, words: [Token], is_name: [Bool], proper_names: [Spa
         continue
       }
 
-      span = Span { start, end: last + 1 }
+      span = TokenSpan { start, end: last + 1 }
       if is_part_of_one(span, proper_names) { continue }
 
       match precedence.governing(meanings, first.start) {
@@ -126,7 +131,7 @@ pub fn Lexicon.matches(self, words: [Token], is_name: [Bool], proper_names: [Spa
   Matches { uses, strays }
 }
 
-fn is_part_of_one(part: Span, names: [Span]) -> Bool {
+fn is_part_of_one(part: TokenSpan, names: [TokenSpan]) -> Bool {
   name = names.get(names.partition_point(each => each.start <= part.start) - 1) else return false
   part.end <= name.end and part != name
 }

@@ -3,7 +3,7 @@ import unicode
 import ./forms
 import ./phrases
 import ./sentence_starts
-import ./span { Span }
+import ./span { Span, TokenSpan }
 import ./tokens { Token }
 
 pub data Phrase { name: Text, key: Text, span: Span, clause: Size }
@@ -28,7 +28,7 @@ pub fn sightings(sentence: [Token], is_known: [Bool], clause: Size) -> List<Sigh
     is_in_doubt = is_first and not is_known[run.start] and has_small_letters(sentence[run.start])
     has_rest = is_in_doubt and run.size() > 1 and sentence[run.start + 1].is_capitalized()
     rest = if has_rest {
-      undefined(sentence, is_known, Span { start: run.start + 1, end: run.end }, clause)
+      undefined(sentence, is_known, TokenSpan { start: run.start + 1, end: run.end }, clause)
     } else {
       none
     }
@@ -38,15 +38,15 @@ pub fn sightings(sentence: [Token], is_known: [Bool], clause: Size) -> List<Sigh
 }
 
 // "Event of Default" is one phrase, but "Notice of Fees" is two if "Fee" is a term.
-fn joined_by_of(sentence: [Token], is_known: [Bool]) -> List<Span> {
-  var runs = List<Span>()
+fn joined_by_of(sentence: [Token], is_known: [Bool]) -> List<TokenSpan> {
+  var runs = List<TokenSpan>()
   for run in phrases.capitalized(sentence) {
     of = run.start - 1
     if edit runs.last() is some(last)
         and last.end == of
         and sentence[of].text == "of"
         and (is_known[of] or not (is_known[of - 1] or is_known[of + 1])) {
-      last = Span { start: last.start, end: run.end }
+      last = TokenSpan { start: last.start, end: run.end }
     } else {
       runs.push(run)
     }
@@ -56,20 +56,20 @@ fn joined_by_of(sentence: [Token], is_known: [Bool]) -> List<Span> {
 }
 
 // Formal words may run into a term, as in "FOR VALUE RECEIVED Borrower promises".
-fn after_formal_words(sentence: [Token], run: Span, formal: [Span]) -> Span? {
+fn after_formal_words(sentence: [Token], run: TokenSpan, formal: [TokenSpan]) -> TokenSpan? {
   phrase = formal.last_where(each => each.overlaps(run)) else return run
-  if phrase.end >= run.end or is_title(sentence[run.start..run.end]) { return none }
+  if phrase.end >= run.end or is_title(run.of(sentence)) { return none }
 
   rest = try phrases.capitalized(sentence[phrase.end..run.end]).first()
-  Span { start: phrase.end + rest.start, end: run.end }
+  TokenSpan { start: phrase.end + rest.start, end: run.end }
 }
 
 fn is_title(words: [Token]) -> Bool {
   words.count(word => word.text.size > 1) > 2 and not words.any(has_small_letters)
 }
 
-fn undefined(sentence: [Token], is_known: [Bool], run: Span, clause: Size) -> Phrase? {
-  words = sentence[run.start..run.end]
+fn undefined(sentence: [Token], is_known: [Bool], run: TokenSpan, clause: Size) -> Phrase? {
+  words = run.of(sentence)
   is_label = words is [only]
     and (only.text.size == 1 or only.text.bytes.all(byte => byte is 'I' | 'V' | 'X'))
 

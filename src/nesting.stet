@@ -14,14 +14,14 @@ const connectives: [Str; 9] = [
 ]
 
 // The terms of a clause. A sentence doesn't end inside the brackets of an inner definition.
-pub fn namings_in(draft: [Token], sentences: [Span]) -> List<Naming> {
+pub fn namings_in(draft: [Token], sentences: [TokenSpan]) -> List<Naming> {
   var found = List<Naming>(), at = 0
   while at < sentences.size {
     var sentence = sentences[at]
     words = draft[..sentences[sentences.size - 1].end]
     while brackets_across(words, sentence) is some(brackets) {
       last = sentences.partition_point(each => each.end < brackets.end)
-      longer = Span { start: sentence.start, end: sentences[last].end }
+      longer = TokenSpan { start: sentence.start, end: sentences[last].end }
       all = namings(draft, longer)
       has_inner = all.any(naming => naming.style is :stated and brackets.has(naming.name.start))
       has_outer = not found.is_empty() or all.any(naming => not brackets.has(naming.name.start))
@@ -38,7 +38,7 @@ pub fn namings_in(draft: [Token], sentences: [Span]) -> List<Naming> {
 }
 
 // The outermost brackets that open in a sentence, and close after it.
-fn brackets_across(words: [Token], sentence: Span) -> Span? {
+fn brackets_across(words: [Token], sentence: TokenSpan) -> TokenSpan? {
   var open = List<Size>()
   for at in sentence.start..words.size {
     if at >= sentence.end and open.is_empty() { break }
@@ -47,7 +47,7 @@ fn brackets_across(words: [Token], sentence: Span) -> Span? {
         and open.pop() is some(start)
         and open.is_empty()
         and at >= sentence.end {
-      return Span { start, end: at + 1 }
+      return TokenSpan { start, end: at + 1 }
     }
   }
 
@@ -63,13 +63,13 @@ data Placement { depth: Size, end: Size, aside: Size? }
 
 // If terms are stated at a position, adds them and returns where their meaning starts.
 fn Reader.read_statement(edit self, at: Size) -> Size? {
-  lead = Span { start: @start, end: at }
+  lead = TokenSpan { start: @start, end: at }
   (names, meaning_start) = try statement_at(@words, lead)
   placement = @placement(at, names[0])
   @end_statements(placement.depth, placement.end)
 
-  meaning = Span { start: meaning_start, end: @words.size }
-  aside = placement.aside.map(start => Span { start, end: @words.size })
+  meaning = TokenSpan { start: meaning_start, end: @words.size }
+  aside = placement.aside.map(start => TokenSpan { start, end: @words.size })
   @statements.push(Statement { first: @found.size, last: @found.size + names.size - 1 })
   for name in names {
     @found.push(Naming { style: :stated, name, lead, meaning, aside })
@@ -79,7 +79,7 @@ fn Reader.read_statement(edit self, at: Size) -> Size? {
   meaning_start
 }
 
-fn Reader.placement(self, at: Size, name: Span) -> Placement {
+fn Reader.placement(self, at: Size, name: TokenSpan) -> Placement {
   bracket = @statement_bracket()
   outside = bracket.map(start => @depth_at(start)) else 0
   if outside < @statements.size and @placement_after_joiner(at) is some(joined) { return joined }
@@ -89,7 +89,7 @@ fn Reader.placement(self, at: Size, name: Span) -> Placement {
   for depth in reverse outside + 1..@statements.size {
     (outer, inner) = (@stated_at(depth - 1), @stated_at(depth))
     aside = inner.aside else panic("an inner definition has an aside")
-    if mentions(@words[outer.meaning.start..at], @words[name.start..name.end])
+    if mentions(@words[outer.meaning.start..at], name.of(@words))
         or @words[aside.start..inner.name.start].any(word => word.is_one_of(["definition"])) {
       return Placement { depth, end, aside: aside.start }
     }
@@ -102,7 +102,7 @@ fn Reader.placement(self, at: Size, name: Span) -> Placement {
 // if that came after a "where" too.
 fn Reader.placement_after_joiner(self, at: Size) -> Placement? {
   latest = @stated_at(@statements.size - 1)
-  joiner = try joiner_before(@words, Span { start: latest.meaning.start, end: at })
+  joiner = try joiner_before(@words, TokenSpan { start: latest.meaning.start, end: at })
   start = max(skip_back(@words, joiner, connectives), latest.meaning.start)
   is_beside = @words[start..joiner].any(word => word.is_one_of(["and", ";"]))
     and joiner_before(@words, latest.lead) is not none
@@ -121,7 +121,10 @@ fn Reader.depth_at(self, at: Size) -> Size {
 fn Reader.end_statements(edit self, depth: Size, end: Size) {
   for statement in @statements[depth..] {
     for edit naming in @found[statement.first..=statement.last] {
-      naming.meaning = Span { start: naming.meaning.start, end: max(end, naming.meaning.start) }
+      naming.meaning = TokenSpan {
+        start: naming.meaning.start,
+        end: max(end, naming.meaning.start),
+      }
     }
   }
 
@@ -130,7 +133,7 @@ fn Reader.end_statements(edit self, depth: Size, end: Size) {
 
 // Ends what's stated in some brackets. A later name's meaning may then go back past them, to the
 // `outer_floor`.
-fn Reader.close_statements(edit self, brackets: Span, outer_floor: Size) {
+fn Reader.close_statements(edit self, brackets: TokenSpan, outer_floor: Size) {
   depth = @depth_at(brackets.start)
   if depth < @statements.size { @floor = outer_floor }
 
@@ -138,14 +141,14 @@ fn Reader.close_statements(edit self, brackets: Span, outer_floor: Size) {
   for _, edit naming in reverse @found {
     if naming.name.start < brackets.start { break }
     if edit naming.aside is some(aside) {
-      aside = Span { start: aside.start, end: min(aside.end, brackets.end) }
+      aside = TokenSpan { start: aside.start, end: min(aside.end, brackets.end) }
     }
   }
 }
 
 // Where the "where" or the "for purposes of this definition" begins, if one leads from the end of
 // some words to a term.
-pub fn joiner_before(words: [Token], span: Span) -> Size? {
+pub fn joiner_before(words: [Token], span: TokenSpan) -> Size? {
   var term = span.end
   loop {
     term = skip_back(words, term, fillers)
@@ -184,7 +187,7 @@ fn mentions(words: [Token], name: [Token]) -> Bool {
 
 // The words of a span that speak of one term. Those of an inner definition don't, unless the term
 // is among them.
-pub fn Naming.own_words(self, words: [Token], span: Span, others: [Naming]) -> List<Token> {
+pub fn Naming.own_words(self, words: [Token], span: TokenSpan, others: [Naming]) -> List<Token> {
   var own = List<Token>(), done = span.start
   for other in others {
     if other.aside is some(aside) and span.has(other.name.start) and not aside.has(@name.start) {

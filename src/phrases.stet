@@ -4,7 +4,7 @@ import ./forms
 import ./headings
 import ./markers
 import ./sentence_starts { Position }
-import ./span { Span }
+import ./span { TokenSpan }
 import ./tokens { Token, after_phrase, is_at }
 
 // At the start of a sentence, these are only capitalized because they begin it.
@@ -48,8 +48,8 @@ const formal_phrases: [Str; 6] = [
 fn words_of(text: Str) -> List<Text> { text.words().map(word => copy word) }
 
 // Returns each run of capitalized words, without a word such as "Each" that opens its sentence.
-pub fn capitalized(words: [Token]) -> List<Span> {
-  var runs = List<Span>(), at = 0
+pub fn capitalized(words: [Token]) -> List<TokenSpan> {
+  var runs = List<TokenSpan>(), at = 0
   while at < words.size {
     if headings.named_number(words, at) is some((_, end)) {
       at = end
@@ -64,10 +64,10 @@ pub fn capitalized(words: [Token]) -> List<Span> {
   runs
 }
 
-fn run_at(words: [Token], start: Size) -> Span? {
+fn run_at(words: [Token], start: Size) -> TokenSpan? {
   if not can_be_in_run(words, start, has_references: true) { return none }
 
-  whole = Span { start, end: run_end(words, start, has_references: true) }
+  whole = TokenSpan { start, end: run_end(words, start, has_references: true) }
   run = words[start..whole.end]
   if is_opener(run[0]) {
     return if keeps_opener(run, sentence_starts.position_of(words, start)) { whole } else { none }
@@ -79,7 +79,7 @@ fn run_at(words: [Token], start: Size) -> Span? {
   }
 
   if references.has(run[0].text) { return none }
-  Span { start, end: run_end(words, start, has_references: false) }
+  TokenSpan { start, end: run_end(words, start, has_references: false) }
 }
 
 // Neither "SUBJECT TO" nor the "NO FEE" of a passage in capitals is a phrase, but "IT Services" is.
@@ -98,20 +98,20 @@ fn keeps_opener(run: [Token], position: Position) -> Bool {
 pub fn is_reference(run: [Token]) -> Bool { run is [only] and references.has(only.text) }
 
 // The position after any words such as "Prior" or "The" that a run begins with.
-pub fn after_openers(words: [Token], run: Span) -> Size {
-  own = words[run.start..run.end]
+pub fn after_openers(words: [Token], run: TokenSpan) -> Size {
+  own = run.of(words)
   run.start + (own.find_where(word => word.is_word and not is_opener(word)) else own.size - 1)
 }
 
 // Returns each phrase such as "IN WITNESS WHEREOF". It has to be in capitals, since a "Resolved
 // Claim" may well be a term.
-pub fn formal(words: [Token]) -> List<Span> {
-  var found = List<Span>()
+pub fn formal(words: [Token]) -> List<TokenSpan> {
+  var found = List<TokenSpan>()
   for start, word in words {
     if not (word.text.bytes is ['A'..='Z', 'A'..='Z', ..]) { continue }
 
     end = after_phrase(words, start, formal_phrases) else continue
-    if words[start..end].all(is_in_capitals) { found.push(Span { start, end }) }
+    if words[start..end].all(is_in_capitals) { found.push(TokenSpan { start, end }) }
   }
 
   found
@@ -172,15 +172,15 @@ fn run_end(words: [Token], start: Size, has_references: Bool) -> Size {
 // The longest name among a note's `keys` that begins with the first of some runs of capitalized
 // words. It may go on through others, as "Bank of the West" does, and may come after a word such as
 // "The".
-pub fn noted_name(words: [Token], runs: [Span], keys: Set<Text>) -> Span? {
-  var found: Span? = none
+pub fn noted_name(words: [Token], runs: [TokenSpan], keys: Set<Text>) -> TokenSpan? {
+  var found: TokenSpan? = none
   for at, run in runs {
     if at > 0 and not words[runs[at - 1].end..run.start].all(word => word.is_one_of(name_joiners)) {
       break
     }
 
     for start in reverse runs[0].start..=after_openers(words, runs[0]) {
-      if keys.has(forms.key(words[start..run.end])) { found = Span { start, end: run.end } }
+      if keys.has(forms.key(words[start..run.end])) { found = TokenSpan { start, end: run.end } }
     }
   }
 
@@ -190,13 +190,13 @@ pub fn noted_name(words: [Token], runs: [Span], keys: Set<Text>) -> Span? {
 // If a run is the name of a company or a statute, returns all of that name. The "Fund" in "Acme
 // Fund, L.P." isn't a use of that term. `is_term` says whether a key is a defined term's, as "LP"
 // may be.
-pub fn proper_name(words: [Token], run: Span, is_term: fn(Str) -> Bool) -> Span? {
+pub fn proper_name(words: [Token], run: TokenSpan, is_term: fn(Str) -> Bool) -> TokenSpan? {
   after_comma = if is_at(words, run.end, [","]) { run.end + 1 } else { run.end }
   for start in run.start + 1..=after_comma {
     end = after_phrase(words, start, company_endings) else continue
     is_last = end >= run.end or (end + 1 == run.end and words[end].text == ".")
     if is_last and not is_term(forms.key(words[start..end])) {
-      return Span { start: run.start, end: max(end, run.end) }
+      return TokenSpan { start: run.start, end: max(end, run.end) }
     }
   }
 
@@ -207,7 +207,7 @@ pub fn proper_name(words: [Token], run: Span, is_term: fn(Str) -> Bool) -> Span?
 
   year = if is_at(words, run.end, ["of"]) { run.end + 1 } else { run.end }
   if words.get(year) is some(number) and number.is_number() and number.text.size == 4 {
-    return Span { start: run.start, end: year + 1 }
+    return TokenSpan { start: run.start, end: year + 1 }
   }
 
   if size >= 3 { run } else { none }

@@ -1,4 +1,4 @@
-fn spelled(words: [Token], spans: [Span]) -> Text {
+fn spelled(words: [Token], spans: [TokenSpan]) -> Text {
   spans.map(span => tokens.spelling(words[span.start..span.end])).join("|")
 }
 

@@ -1,6 +1,6 @@
 // The two rules that decide what some words mean: which definition governs them, and which of
 // several overlapping terms they are.
-import ./span { Span }
+import ./span { Span, TokenSpan }
 
 // How closely some words spell a definition's name, from the closest.
 pub type Fit = exact | in_capitals | inflected
@@ -52,7 +52,7 @@ fn outranks(one: Meaning, other: Meaning) -> Bool {
 }
 
 // Some words of a clause, by their positions in it, that spell a definition's term.
-pub data Match { words: Span, definition: Size } where words.start < words.end
+pub data Match { words: TokenSpan, definition: Size } where words.start < words.end
 
 pub spec fn are_in_order(matches: [Match]) -> Bool {
   every i in 0..matches.size {

@@ -17,7 +17,7 @@ test "among equals, an exact name governs, and then the first definition" {
 
 fn winners(spans: [(Size, Size)]) -> List<Size> {
   matches = List.filled_by(spans.size, at => Match {
-    words: Span { start: spans[at].0, end: spans[at].1 },
+    words: TokenSpan { start: spans[at].0, end: spans[at].1 },
     definition: at,
   })
 

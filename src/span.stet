@@ -1,4 +1,6 @@
-// A stretch of a text or a list, from `start` up to but not including `end`.
+import ./tokens { Token }
+
+// A stretch of a text, in bytes, from `start` up to but not including `end`.
 pub data Span { start: Size, end: Size } where start <= end
 
 pub fn Span.size(self) -> Size { @end - @start }
@@ -13,3 +15,17 @@ pub fn Span.of(self, text: Str) -> Str { text[@start..@end] }
 pub fn Span.overlaps(self, other: Span) -> Bool { @start < other.end and other.start < @end }
 
 pub fn Span.covers(self, other: Span) -> Bool { @start <= other.start and other.end <= @end }
+
+// The same, but counted in tokens. `tokens.extent` and `tokens.positions_in` lead from one kind to
+// the other.
+pub data TokenSpan { start: Size, end: Size } where start <= end
+
+pub fn TokenSpan.size(self) -> Size { @end - @start }
+
+pub fn TokenSpan.has(self, position: Int) -> Bool { @start <= position < @end }
+
+pub fn TokenSpan.of(self, words: [Token]) -> [Token] { words[@start..@end] }
+
+pub fn TokenSpan.overlaps(self, other: TokenSpan) -> Bool {
+  @start < other.end and other.start < @end
+}

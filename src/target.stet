@@ -96,7 +96,7 @@ fn places_at(spans: [Span], name: Str, words: [Token], terms: Analysis) -> (Bool
   var places = List<Place>()
   for span in spans.sorted_by(each => each.start) {
     (at, clause) = (tokens.positions_in(words, span), terms.clauses[terms.clause_at(span.start)])
-    key = forms.key(words[at.start..at.end])
+    key = forms.key(at.of(words))
     article = article_before(at.start, words, clause)
     is_taken = article is some(word) and places.last()?.span.overlaps(word) == true
     places.push(Place {

@@ -2,7 +2,7 @@
 // is recognized however it's spaced, and even if a line ends in the middle of it.
 import unicode
 import ./phrases
-import ./span { Span }
+import ./span { Span, TokenSpan }
 
 // What separates a token from the one before it.
 pub type Gap = joined | space | tab | line_break | blank_line
@@ -152,8 +152,8 @@ pub fn extent(tokens: [Token]) -> Span {
 }
 
 // The positions of the tokens that begin in part of the draft.
-pub fn positions_in(tokens: [Token], span: Span) -> Span {
-  Span {
+pub fn positions_in(tokens: [Token], span: Span) -> TokenSpan {
+  TokenSpan {
     start: tokens.partition_point(token => token.start < span.start),
     end: tokens.partition_point(token => token.start < span.end),
   }

@@ -1,12 +1,11 @@
-// Recognizes the ways that a sentence gives a term its meaning. Spans here are positions among the
-// draft's tokens.
+// Recognizes the ways that a sentence gives a term its meaning.
 part brackets, inline_names, nesting
 
 import ./forms
 import ./headings
 import ./markers
 import ./phrases
-import ./span { Span }
+import ./span { TokenSpan }
 import ./tokens { Token, after_phrase, is_at }
 
 // A term that's stated comes before its meaning: “Fund” means Acme LP. One that's inline comes
@@ -20,10 +19,10 @@ pub type Style = stated | inline | embedded
 // brackets that an inline term is in.
 pub data Naming {
   style: Style,
-  name: Span,
-  lead: Span,
-  meaning: Span,
-  aside: Span? = none,
+  name: TokenSpan,
+  lead: TokenSpan,
+  meaning: TokenSpan,
+  aside: TokenSpan? = none,
   bracket: Size? = none,
 }
 
@@ -58,7 +57,7 @@ type Reader {
   brackets: List<Bracket> = [],
 }
 
-pub fn namings(draft: [Token], sentence: Span) -> List<Naming> {
+pub fn namings(draft: [Token], sentence: TokenSpan) -> List<Naming> {
   var reader = Reader { words: draft[..sentence.end], start: sentence.start, floor: sentence.start }
   var at = sentence.start
   while at < sentence.end {
@@ -70,15 +69,15 @@ pub fn namings(draft: [Token], sentence: Span) -> List<Naming> {
 
 // Whether a term is stated at the start of its sentence, as in a list of definitions.
 pub fn Naming.opens_sentence(self, words: [Token]) -> Bool {
-  @style is :stated and words[@lead.start..@lead.end].all(word => word.is_one_of(term_leads))
+  @style is :stated and @lead.of(words).all(word => word.is_one_of(term_leads))
 }
 
 // Whether a sentence's first naming would open it. To recognize an entry, use term_entries.
-pub fn opens_with_tracked_term(draft: [Token], sentence: Span) -> Bool {
+pub fn opens_with_tracked_term(draft: [Token], sentence: TokenSpan) -> Bool {
   words = draft[..sentence.end]
   last = min(skip(words, sentence.start, term_leads), sentence.end - 1)
   any at in sentence.start..=last {
-    statement_at(words, Span { start: sentence.start, end: at }) is not none
+    statement_at(words, TokenSpan { start: sentence.start, end: at }) is not none
   }
 }
 
@@ -110,7 +109,7 @@ fn skip(words: [Token], from: Size, unwanted: [Str]) -> Size {
 }
 
 // Returns a capitalized name in quotes, and the position after its closing quote.
-fn quoted_at(words: [Token], at: Size) -> (Span, Size)? {
+fn quoted_at(words: [Token], at: Size) -> (TokenSpan, Size)? {
   closer = match (try words.get(at)).text {
     "“" | "\"" => ["”", "\""]
     "‘" | "'" => ["’", "'"]
@@ -135,7 +134,7 @@ fn quoted_at(words: [Token], at: Size) -> (Span, Size)? {
 
   if end - at > 4 and after_phrase(words, end - 3, ["( s )"]) is not none { end -= 3 }
   if words[at + 1..end].any(word => word.is_capitalized()) {
-    (Span { start: at + 1, end }, close + 1)
+    (TokenSpan { start: at + 1, end }, close + 1)
   } else {
     none
   }
@@ -152,13 +151,13 @@ fn is_apostrophe(words: [Token], at: Size) -> Bool {
 }
 
 // If terms are stated after `lead`, returns their names and where their meaning starts.
-fn statement_at(words: [Token], lead: Span) -> (List<Span>, Size)? {
+fn statement_at(words: [Token], lead: TokenSpan) -> (List<TokenSpan>, Size)? {
   is_first =
     lead.size() == 0 or words[lead.end].begins_line() or is_at(words, lead.end - 1, [",", ";", ":"])
   (name, after_name) = quoted_at(words, lead.end)
     else return if is_first { unquoted_statement(words, lead.end) } else { none }
 
-  var names: List<Span> = [name], end = after_name
+  var names: List<TokenSpan> = [name], end = after_name
   while quoted_at(words, skip(words, end, [",", "and", "or", "the", "/"])) is some((other, after)) {
     names.push(other)
     end = after
@@ -221,7 +220,7 @@ fn defines_unquoted(words: [Token], at: Size) -> Bool {
 }
 
 // A term that was in bold has no quotes once the draft is plain text: Business Day means a weekday.
-fn unquoted_statement(words: [Token], at: Size) -> (List<Span>, Size)? {
+fn unquoted_statement(words: [Token], at: Size) -> (List<TokenSpan>, Size)? {
   if not words[at].is_capitalized()
       or words[at].is_one_of(["a", "it", "such", "that", "the", "this", "which"]) {
     return none
@@ -237,7 +236,7 @@ fn unquoted_statement(words: [Token], at: Size) -> (List<Span>, Size)? {
   if words[end - 1].is_lowercase() or not defines_unquoted(words, end) { return none }
 
   (
-    [Span { start: at, end }],
+    [TokenSpan { start: at, end }],
     skip(words, after_phrase(words, end, plain_verbs) else end, [",", ":"]),
   )
 }

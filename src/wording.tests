@@ -3,7 +3,7 @@ import ./shown
 // Returns each term in a sentence, with its meaning.
 fn read(sentence: Str) -> Text {
   words = tokens.split(sentence)
-  namings(words, Span { start: 0, end: words.size })
+  namings(words, TokenSpan { start: 0, end: words.size })
     .map(naming => {
       name = tokens.spelling(words[naming.name.start..naming.name.end])
       "{name}={tokens.spelling(words[naming.meaning.start..naming.meaning.end])}"
