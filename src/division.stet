@@ -47,7 +47,12 @@ pub fn split(words: [Token]) -> (List<Clause>, Notes) {
   if not figures.is_empty() { found = divide(words, figures) }
 
   var parts = List<Clause>(), set_aside = Notes()
-  for bounds in found {
+  for at, bounds in found {
+    // The clauses so far end before any that's still to come.
+    invariant clauses.are_in_order(parts) and every earlier in parts {
+      every later in at..found.size { earlier.tokens.end <= found[later].tokens.start }
+    }
+
     own = bounds.tokens.of(words)
     if notes.kind_of(own) is some(kind) {
       set_aside.add(kind, own)
