@@ -110,14 +110,17 @@ fn skip(words: [Token], from: Size, unwanted: [Str]) -> Size {
 
 // Returns a capitalized name in quotes, and the position after its closing quote.
 fn quoted_at(words: [Token], at: Size) -> (TokenSpan, Size)? {
-  closer = match (try words.get(at)).text {
+  open = try words.get(at)
+  if open.is_word { return none }
+
+  closer = match open.text {
     "“" | "\"" => ["”", "\""]
     "‘" | "'" => ["’", "'"]
     else => return none
   }
 
   first = try words.get(at + 1)
-  is_opening = words[at].gap is not :joined or is_at(words, at - 1, ["(", "["])
+  is_opening = open.gap is not :joined or is_at(words, at - 1, ["(", "["])
   if not is_opening or not first.is_word or first.is_lowercase() { return none }
 
   var close = at + 2
