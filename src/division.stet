@@ -215,17 +215,17 @@ fn is_below_date_or_address(words: [Token], at: Size) -> Bool {
 fn Divider.opens_afresh(self, clause: OpenClause, at: Size) -> Bool {
   match opening_at(@words, at).0 {
     :numbered(_) if @figures.has(at) =>
-      @follows_paragraph(clause, at) and not @is_wrapped_number(clause, at)
+      @follows_paragraph_end(clause, at) and not @is_wrapped_number(clause, at)
     :numbered(_) => not wrapped_numbers.is_led_to(@words, at) and not @is_wrapped_number(clause, at)
     :item(_) => @item_begins_line(clause, at)
     :plain if @words[at].is_quote() =>
       follows_pause(@words, at) and not @is_wrapped_term(clause, at)
-    :plain => @follows_paragraph(clause, at)
+    :plain => @follows_paragraph_end(clause, at)
   }
 }
 
 // Whether the line above ends with a sentence, in a paragraph that isn't wrapped.
-fn Divider.follows_paragraph(self, clause: OpenClause, at: Size) -> Bool {
+fn Divider.follows_paragraph_end(self, clause: OpenClause, at: Size) -> Bool {
   not clause.is_wrapped
     and follows_period(@words, at)
     and not fills_first_line(@words, clause.start, at)
