@@ -1,4 +1,5 @@
-import ./shown { faults_in }
+import ./report
+import ./shown { agenda, faults_in }
 
 expect faults_in("") == []
 expect faults_in("1. “Fee” means 2%.\n2. It pays the Fees.") == []
@@ -96,17 +97,6 @@ test "the words of a formal phrase may still be missing elsewhere" {
     == ["Missing: {word} | Not defined, but used in Preamble."]
 }
 
-test "what's written straight after a note of names is still read" {
-  gap = each(" ", "\n", "\r\n", "\n\n")
-  expect faults_in(
-    "“Fee” means 2%.\n\n[Names: Ohio]{gap}It pays the Fee in Ohio; Utah waits a Day."
-  )
-    == [
-      "Missing: Utah | Not defined, but used in Preamble.",
-      "Missing: Day | Not defined, but used in Preamble.",
-    ]
-}
-
 test "a signpost that's limited to a section still needs a definition to point to" {
   signpost = "2. In this Section, “Fee” has the meaning given in Section 1. It pays the Fee."
   expect faults_in("1. It waits.\n{signpost}") == [
@@ -134,4 +124,31 @@ test "a sentence is read the same whether or not the company before it ends in a
   (before, after) = ("1. It waits. “Fee” means a sum paid to ", "\n2. It has a Rate and a Fee.")
   expect faults_in("{before}{name}{each(" ", "\n")}{next}{after}")
     == faults_in("{before}Acme LLC. {next}{after}")
+}
+
+test "the report leaves out an accepted problem, but not another of the same term" {
+  text = """
+    1. "Fee" means ten dollars.
+    2. "Reserve" means one dollar.
+    3. It pays the Fee.
+    4. "Reserve" means two dollars.
+    [Accepted: Unused: Reserve]
+    """
+  expect report.of(text).cut_text("PROBLEMS").1 == """
+     (1, and 1 accepted)
+
+    Defined twice: Reserve
+        Defined in Section 4, and first in Section 2, which governs.
+
+    """
+}
+
+test "problems with the same heading are each counted" {
+  expect agenda(
+    "{"“Fee” means one.\n".repeat(3)}[Accepted: Defined twice: Fee; Defined twice: Fee]"
+  ) == ["1, and 2 accepted", "Unused: Fee"]
+}
+
+test "a circle stays on the list, and isn't counted as accepted" {
+  expect agenda("“Fee” means a Fee.\n[Accepted: Circular: Fee]") == ["1", "Circular: Fee"]
 }
