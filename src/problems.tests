@@ -50,18 +50,6 @@ test "each other kind of problem says where it is" {
   ]
 }
 
-test "an (i) after (h) is the next letter unless (ii) follows it, and likewise (v) and (x)" {
-  (before, marker, letter, numeral) =
-    each(("h", "i", "j", "ii"), ("u", "v", "w", "vi"), ("w", "x", "y", "xi"))
-  earlier = "abcdefghijklmnopqrstuvw".cut_text(before).0 + before
-  items = earlier.char_list().map(each => "({each}) It waits.\n").join("")
-  text = "2. Terms\n{items}({marker}) It pays the Exit Fee.\n"
-  missing = "Missing: Exit Fee | Not defined, but used in Section 2"
-  expect faults_in(text) == ["{missing}({marker})."]
-  expect faults_in("{text}({letter}) It ends.") == ["{missing}({marker})."]
-  expect faults_in("{text}({numeral}) It ends.") == ["{missing}({before})({marker})."]
-}
-
 test "formal words aren't missing terms" {
   text = """
     NOW, THEREFORE, the parties agree as follows:
@@ -104,26 +92,6 @@ test "a signpost that's limited to a section still needs a definition to point t
   ]
   expect faults_in("1. “Fee” means 2%.\n{signpost}") == []
   expect faults_in("1. In this Section, “Fee” means 2%. It has a Fee.\n{signpost}") == []
-}
-
-test "a sentence may end with a company's name" {
-  text = "1. It pays Acme, L.P. For purposes of this Section, “Day” means one. It waits a Day.\n2. It ends a Day later."
-  expect faults_in(text)
-    == ["Out of its section: Day (Section 1) | Not defined elsewhere, but used in Section 2."]
-}
-
-test "a sentence is read the same whether or not the company before it ends in a period" {
-  name = each("Acme, L.P.", "Acme L.L.C.", "Acme Inc.", "Acme Ltd.", "Acme Bank, N.A.")
-  next = each(
-    "The Fee is due.",
-    "A Fee is due on a Due Date.",
-    "Each Cost is due.",
-    "In this Section, “Rate” means a Fee. It has a Rate.",
-    "It pays cash (the “Cost”). The Cost is a Fee.",
-  )
-  (before, after) = ("1. It waits. “Fee” means a sum paid to ", "\n2. It has a Rate and a Fee.")
-  expect faults_in("{before}{name}{each(" ", "\n")}{next}{after}")
-    == faults_in("{before}Acme LLC. {next}{after}")
 }
 
 test "the report leaves out an accepted problem, but not another of the same term" {

@@ -52,3 +52,13 @@ pub fn unfolded(unfolding: Unfolding, terms: Analysis) -> Text {
 pub fn paragraphs(lines: Str) -> Analysis {
   Analysis(lines.replace("\n", each("\n", "\n\n", "\r\n")))
 }
+
+// Returns the sections of a draft whose second one has this text.
+pub fn sections_with(text: Str) -> Text {
+  Analysis("1. Terms\n\n2. Notices\n\n{text}\n\n3. Fees").outline.sections
+    .map(section => section.label)
+    .join(", ")
+}
+
+// What that returns if the text begins no section.
+pub const all_three = "Section 1, Section 2, Section 3"

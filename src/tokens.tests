@@ -1,3 +1,5 @@
+import ./shown { faults_in }
+
 fn texts(text: Str) -> Text { split(text).map(token => token.text).join("|") }
 
 // The words that begin a sentence, after the first.
@@ -26,4 +28,24 @@ test "the tokens are all of the text, apart from its spaces" (text: Text) {
   expect tokens.all(token => text[token.start..token.end()] == token.text)
   expect tokens.map(token => token.text).join("")
     == Text.from_chars(text.char_list().filter(char => not is_blank(char)))
+}
+
+test "a sentence may end with a company's name" {
+  text = "1. It pays Acme, L.P. For purposes of this Section, “Day” means one. It waits a Day.\n2. It ends a Day later."
+  expect faults_in(text)
+    == ["Out of its section: Day (Section 1) | Not defined elsewhere, but used in Section 2."]
+}
+
+test "a sentence is read the same whether or not the company before it ends in a period" {
+  name = each("Acme, L.P.", "Acme L.L.C.", "Acme Inc.", "Acme Ltd.", "Acme Bank, N.A.")
+  next = each(
+    "The Fee is due.",
+    "A Fee is due on a Due Date.",
+    "Each Cost is due.",
+    "In this Section, “Rate” means a Fee. It has a Rate.",
+    "It pays cash (the “Cost”). The Cost is a Fee.",
+  )
+  (before, after) = ("1. It waits. “Fee” means a sum paid to ", "\n2. It has a Rate and a Fee.")
+  expect faults_in("{before}{name}{each(" ", "\n")}{next}{after}")
+    == faults_in("{before}Acme LLC. {next}{after}")
 }
