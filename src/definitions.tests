@@ -1,5 +1,6 @@
+import ./analysis { Analysis }
 import ./division
-import ./shown
+import ./shown { faults, paragraphs }
 
 fn definitions_in(text: Str) -> List<Definition> {
   words = tokens.split(text)
@@ -153,4 +154,68 @@ test "no list of places in a meaning limits any definition" {
   expect limits("1. Terms\n4. The sums set {places} {naming}.\nSchedule 1") == "Fees"
   expect limits("1. Terms\n4. “Cost” means sums {places}{each(", and", ";")} “Fees” means two.")
     == "Cost|Fees"
+}
+
+fn circles(text: Str) -> List<Text> {
+  terms = Analysis(text)
+  terms.circles.map(circle => terms.chain_text(circle))
+}
+
+test "a circle may pass through the last item of a meaning" {
+  list = each(
+    ":\n(a) the Base, where:\n(i) “Base” means cash; and\n(b) the Bonus.",
+    ":\n\nThe cash; and\n\nThe Bonus.",
+    " the following.\n(a) the cash; and\n(b) the Bonus.",
+    "\n(a) “carried interest” paid; and\n(b) the Bonus.",
+    " a and b, where:\n“a” means the Bonus.",
+  )
+  expect circles("“Fee” means the sum of{list}\n\n“Bonus” means half the Fee.")
+    == ["Fee → Bonus → Fee"]
+}
+
+test "a circle may pass through a list with stars or hyphens for bullets" {
+  bullet = each("*", "-")
+  terms = paragraphs("""
+    1. "Fee" means the sum of:
+    {bullet} the Base; and
+    {bullet} the Bonus.
+    2. "Base" means ten dollars.
+    3. "Bonus" means half of the Fee.
+    """)
+  expect faults(terms) == ["Circular: Fee | Fee → Bonus → Fee"]
+}
+
+test "a meaning doesn't run on through a closing paragraph to another list" {
+  closing = each("It pays the Fee as follows.", "It pays the Fee.", "It pays the Fee in:")
+  expect circles("“Fee” means:\n(i) one; or\n(ii) two.\n{closing}\n(a) Cash.\n(b) Notes.") == []
+}
+
+table Content   | text: Str {
+  small_letters | "the cash"
+  capital       | "The cash"
+  entry         | "“Base” means cash"
+  aside         | "the cash, where “Base” means cash"
+}
+
+type Contents = List<Content> where 1 <= it.size <= 5
+
+test "a meaning has all of its list, and nothing after it" (contents: Contents, is_marked: Bool) {
+  // With no marker, an entry can't be told from the next definition.
+  is_lettered = is_marked or contents.has(:entry)
+  var list = if is_lettered { each("these:", "these—", "the following.") } else { "these:" }
+  for at, content in contents {
+    marker = if is_lettered { "({"abcde"[at..at + 1]}) " } else { "" }
+    ending = if at + 1 == contents.size {
+      "."
+    } else if at + 2 == contents.size {
+      "; and"
+    } else {
+      ";"
+    }
+
+    list.add("\n\n{marker}{content.text}{ending}")
+  }
+
+  text = "1. Terms\n“Fee” means {list}\n\n{each("“Cost” means price.", "It pays.", "2. Fees")}"
+  expect Analysis(text).definitions[0].meaning.of(text) == list
 }

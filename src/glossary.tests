@@ -1,5 +1,3 @@
-import ./shown
-
 fn entries(text: Str) -> List<Entry> {
   terms = Analysis(text)
   headwords(terms).map(headword => headword.entry(terms))
@@ -17,11 +15,4 @@ test "an entry has the meaning, where it holds, and any circle" {
     "Defined in Section 1, for Section 1 only. 1 use.",
     "Circular: Fee (Section 1) → Fee (Section 1)",
   ]
-}
-
-test "a sentence about reasonable means defines nothing" {
-  terms = shown.paragraphs(
-    "1. Reasonable means are used.\n2. Fee means ten dollars.\n3. It pays the Fee."
-  )
-  expect shown.headwords(terms) == ["Fee: 1"] and shown.faults(terms) == []
 }

@@ -179,3 +179,55 @@ test "a limit doesn't run on to a definition that it doesn't lead into" {
 test "an entry on its lead-in's line has only its sentence" {
   expect faults(Analysis("1. In this Section: “Cap” means 3%. It pays the Cap.")) == []
 }
+
+// The sections in which a term is written outside its limit.
+fn strays(text: Str) -> List<Text> {
+  terms = Analysis(text)
+  terms.strays.map(stray => "{stray.span.of(text)} in {terms.place(stray.clause)}")
+}
+
+test "a list of terms for one definition stays within it" {
+  text = """
+    1. Terms
+    “Affiliate” means one under Control. For purposes of this definition:
+    (a) “Control” means Votes; and
+    (b) “Votes” means shares.
+    2. It has Control of an Affiliate.
+    """
+  expect strays(text) == ["Control in Section 2"]
+}
+
+test "a lead-in's terms hold throughout its list, and not in the next section" {
+  lead_in = each(
+    "In this Section:",
+    "For purposes of this paragraph:",
+    "For purposes of this Section, the following terms apply.",
+    "“Fee” means one. For purposes of this definition:",
+    "“Fee” means one. In this Section:",
+  )
+  list = each(
+    "(a) “Rate” means a Base; and\n(b) “Base” means cash.",
+    "(a) “Rate” means a Base.\n(b) “control” means votes.\n(c) “Base” means cash.",
+    "“Base” means cash.",
+    "“Rate” means a Base.\n“control” means votes.\n“Base” means cash.",
+  )
+
+  // After a definition's own first term, an entry with no marker is the next general one.
+  if lead_in.starts_with("“") and list.starts_with("“Rate") { return }
+
+  expect strays("1. Terms\n{lead_in}\n{list}\n2. It has a Base.") == ["Base in Section 2"]
+}
+
+test "a lead-in that looks like a title still limits its list" {
+  expect strays("1. Terms\n\nIn Section 1:\n\n“Base” means cash.\n\n2. It has a Base.")
+    == ["Base in Section 2"]
+}
+
+test "a lead-in limits its list whatever its capitals, and wherever its line is" {
+  before =
+    each("1. ", "1.\n", "1. Terms\n", "1. Terms\n\n", "1. Terms. ", "1. It pays.\n", "1. (a) ")
+  lead_in =
+    each("In Section 1:", "IN THIS SECTION:", "For Purposes of Section 1—", "In this Section:")
+  list = each("“Base” means cash.", "(i) “Base” means cash.")
+  expect strays("{before}{lead_in}\n{list}\n2. It has a Base.") == ["Base in Section 2"]
+}

@@ -1,7 +1,7 @@
 import ./analysis { Analysis }
 import ./desk { Command, Desk }
 import ./renaming { Renaming }
-import ./shown
+import ./shown { faults_in }
 
 fn missing_in(text: Str) -> Text {
   Analysis("“Fee” means a.\n\n{text}").missing
@@ -152,4 +152,39 @@ test "a word such as Prior makes no statute of a term, and doesn't undo a name" 
     """)
   expect shown.headwords(terms) == ["Bad Act: 1", "Bank: 0"]
   expect terms.missing.map(found => found.phrase.name) == ["Prior Bad Act"]
+}
+
+test "formal words aren't missing terms" {
+  text = """
+    NOW, THEREFORE, the parties agree as follows:
+    1. It pays the NAV.
+    IN WITNESS WHEREOF, the parties have signed.
+    """
+  expect faults_in(text) == ["Missing: NAV | Not defined, but used in Section 1."]
+}
+
+test "a formal phrase adds no problem to a sentence, and hides none" {
+  phrase =
+    each("NOW, THEREFORE", "NOW THEREFORE", "IN WITNESS WHEREOF", "FOR VALUE RECEIVED", "RESOLVED")
+  rest = each("the Fund pays", "Fund pays", "NAV is due", "it pays the NAV at Cost", "THAT it pays")
+  before = each("", "(a) ", "It is ")
+  terms =
+    "1. In this Section, “Value” means a Fund. It has Value.\n2. “Fund” means one.\n3. Terms\n"
+  expect faults_in("{terms}{before}{phrase}{each(", ", ": ")}{rest}.")
+    == faults_in("{terms}{before}so, {rest}.")
+}
+
+test "a formal phrase needs no comma after it" {
+  expect faults_in(
+    "RESOLVED THAT it pays. {each("FURTHER RESOLVED", "RESOLVED FURTHER")}, that it waits."
+  ) == []
+  expect faults_in("NOW, THEREFORE, BE IT RESOLVED that it pays.") == []
+  expect faults_in("FOR VALUE RECEIVED Acme Trust pays.")
+    == ["Missing: Acme Trust | Not defined, but used in Preamble."]
+}
+
+test "the words of a formal phrase may still be missing elsewhere" {
+  word = each("NOW", "WITNESS", "Value Received", "Resolved Claim")
+  expect faults_in("It pays the {word}.")
+    == ["Missing: {word} | Not defined, but used in Preamble."]
 }

@@ -50,50 +50,6 @@ test "each other kind of problem says where it is" {
   ]
 }
 
-test "formal words aren't missing terms" {
-  text = """
-    NOW, THEREFORE, the parties agree as follows:
-    1. It pays the NAV.
-    IN WITNESS WHEREOF, the parties have signed.
-    """
-  expect faults_in(text) == ["Missing: NAV | Not defined, but used in Section 1."]
-}
-
-test "a formal phrase adds no problem to a sentence, and hides none" {
-  phrase =
-    each("NOW, THEREFORE", "NOW THEREFORE", "IN WITNESS WHEREOF", "FOR VALUE RECEIVED", "RESOLVED")
-  rest = each("the Fund pays", "Fund pays", "NAV is due", "it pays the NAV at Cost", "THAT it pays")
-  before = each("", "(a) ", "It is ")
-  terms =
-    "1. In this Section, “Value” means a Fund. It has Value.\n2. “Fund” means one.\n3. Terms\n"
-  expect faults_in("{terms}{before}{phrase}{each(", ", ": ")}{rest}.")
-    == faults_in("{terms}{before}so, {rest}.")
-}
-
-test "a formal phrase needs no comma after it" {
-  expect faults_in(
-    "RESOLVED THAT it pays. {each("FURTHER RESOLVED", "RESOLVED FURTHER")}, that it waits."
-  ) == []
-  expect faults_in("NOW, THEREFORE, BE IT RESOLVED that it pays.") == []
-  expect faults_in("FOR VALUE RECEIVED Acme Trust pays.")
-    == ["Missing: Acme Trust | Not defined, but used in Preamble."]
-}
-
-test "the words of a formal phrase may still be missing elsewhere" {
-  word = each("NOW", "WITNESS", "Value Received", "Resolved Claim")
-  expect faults_in("It pays the {word}.")
-    == ["Missing: {word} | Not defined, but used in Preamble."]
-}
-
-test "a signpost that's limited to a section still needs a definition to point to" {
-  signpost = "2. In this Section, “Fee” has the meaning given in Section 1. It pays the Fee."
-  expect faults_in("1. It waits.\n{signpost}") == [
-    "Missing: Fee (Section 2) | Defined in Section 2 only by pointing to a definition that isn't there.",
-  ]
-  expect faults_in("1. “Fee” means 2%.\n{signpost}") == []
-  expect faults_in("1. In this Section, “Fee” means 2%. It has a Fee.\n{signpost}") == []
-}
-
 test "the report leaves out an accepted problem, but not another of the same term" {
   text = """
     1. "Fee" means ten dollars.

@@ -1,6 +1,6 @@
 // Definitions that point to another: “Rate” has the meaning given in Section 3.
 import ./analysis { Analysis }
-import ./shown { reached, unfolded }
+import ./shown { faults_in, reached, unfolded }
 import ./unfolding { Unfolding }
 
 test "a section that borrows another's own meaning depends on it" {
@@ -153,4 +153,13 @@ test "a term that a signpost adds or takes away is followed, or else the two are
   first = Analysis("1. {signpost}{real}{ending}")
   expect reached(first, first.definitions.size - 1).has("Section 5")
   expect shown.headings(Analysis("{real}3.1 {signpost}{ending}")).has("Defined twice: Rate")
+}
+
+test "a signpost that's limited to a section still needs a definition to point to" {
+  signpost = "2. In this Section, “Fee” has the meaning given in Section 1. It pays the Fee."
+  expect faults_in("1. It waits.\n{signpost}") == [
+    "Missing: Fee (Section 2) | Defined in Section 2 only by pointing to a definition that isn't there.",
+  ]
+  expect faults_in("1. “Fee” means 2%.\n{signpost}") == []
+  expect faults_in("1. In this Section, “Fee” means 2%. It has a Fee.\n{signpost}") == []
 }

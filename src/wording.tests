@@ -85,3 +85,10 @@ test "a term may follow “known as” or “hereinafter”" {
   expect shown.headwords(terms) == ["Levy: 1", "Reserve: 1"] and shown.faults(terms) == []
   expect shown.meanings(terms)[1] == "Levy=It pays a charge"
 }
+
+test "a sentence about reasonable means defines nothing" {
+  terms = shown.paragraphs(
+    "1. Reasonable means are used.\n2. Fee means ten dollars.\n3. It pays the Fee."
+  )
+  expect shown.headwords(terms) == ["Fee: 1"] and shown.faults(terms) == []
+}
