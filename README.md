@@ -1,20 +1,79 @@
 # Defined Terms Desk
 
-A terminal editor for legal drafts in plain text. As you type, it recognizes capitalized terms, their
-plurals and their definitions, including those limited to one section or item. It unfolds any term in place,
-lists every clause that a change to a definition would reach, and keeps a glossary and a list of
-missing, unused and circular terms. It renames a term throughout the draft, without spoiling others.
+Defined Terms Desk is a terminal editor for lawyers who draft fund documents and other contracts in
+plain text. Such a draft gives special meanings to phrases such as "Business Day", and those
+definitions lean on one another. The editor finds them as you type, along with their plurals and any
+that are limited to one section or item.
 
-    3.1 The Fund shall pay the Management Fee ⟦1.5% a year of the Net Asset Value ⟦the Asset Value
-    less the Liabilities, on the latest Valuation Date⟧⟧ to the General Partner
+You can unfold a term to read its whole meaning in place, list every clause that a change to its
+definition would reach, and rename it throughout the draft. The editor also keeps a glossary, and a
+list of problems such as missing, unused and circular terms.
 
-## Running it
+## Try it
+Build the program, and open the sample draft. The screens here are from a terminal of 80 columns by
+24 rows.
 
-    stet build                                   # writes tmp/main
-    tmp/main examples/harbor-fund.txt            # a sample with some problems to settle
-    tmp/main                                     # a new draft
-    tmp/main --report examples/harbor-fund.txt   # prints the glossary and the problems
+    stet build
+    tmp/main examples/harbor-fund.txt
 
+**Unfold a term.** Press Ctrl-F, type `Management Fee to` and press Enter. The caret is now on the
+term in Section 3.1. Press Ctrl-U to see its meaning, and again to see the meanings inside that:
+
+    3.1 The Fund shall pay the Management Fee ⟦1.5% a year of the Net Asset Value
+    ⟦the Asset Value less the Liabilities, on the latest Valuation Date⟧⟧ to the
+    General Partner on each Valuation Date.
+
+That's only for reading, and the draft hasn't changed. Press Esc to fold it again.
+
+**See its reach.** Press Ctrl-R. A list opens with each clause that a change to the definition would
+reach, and the arrow keys move through it:
+
+    ╭ Management Fee reaches 5 clauses ────────────────────────────────────────────╮
+    │Section 1.1, in “Liabilities”                                                 │
+    ││ …Fund, including any accrued Management Fee.                                │
+    │Section 1.1, in “Management Fee”                                              │
+    │  …means 1.5% a year of the Net Asset Value.                                  │
+    │  Through Net Asset Value → Liabilities → Management Fee                      │
+
+**Print the report.** Press Ctrl-Q to quit, and then run this:
+
+    tmp/main --report examples/harbor-fund.txt
+
+It prints the glossary, which begins like this:
+
+    GLOSSARY (14)
+
+    Asset Value
+        the fair value of all that the Fund owns.
+        Defined in Section 1.1. 1 use.
+
+It ends with the problems that the sample has left for you to settle:
+
+    PROBLEMS (6)
+
+    Circular: Liabilities
+        Liabilities → Management Fee → Net Asset Value → Liabilities
+
+    Missing: New York
+        Not defined, but used 2 times, first in Section 1.1.
+
+    Missing: Default Rate
+        Not defined, but used in Section 2.2.
+
+    Missing: London
+        Not defined, but used in Section 4.1.
+
+    Out of its section: Notice Period (Section 4)
+        Not defined elsewhere, but used in Section 3.2.
+
+    Unused: Side Letter
+        Defined in Section 1.1, but never used.
+
+To work on a draft of your own, give its name in place of the sample's, or run `tmp/main` alone to
+begin a new one. Before you rely on an answer, read [Limits](#limits), which lists the ways that a
+draft is known to be misread.
+
+## Keys
 | Key | What it does |
 |-|-|
 | Ctrl-U, Ctrl-B | Unfolds the term at the caret one more level, or folds one back. Esc folds them all |
@@ -29,40 +88,83 @@ missing, unused and circular terms. It renames a term throughout the draft, with
 | Ctrl-S, Ctrl-W, Ctrl-O, Ctrl-Q | Save, save as, open and quit |
 | F1 | Help |
 
-Definitions can be worded in the usual ways, with straight, curly or single quotes:
+Each edit reads the whole draft again, which takes about 50 ms at 300 pages.
 
-    1. "Business Day" means a weekday.
-    2. "Affiliate" of Harbor GP LLC (the "Manager") has the meaning given in the Advisers Act of 1940.
-    3. For purposes of this Section, "Business Day" means any day.
-    (b) For purposes of this clause (b), "Business Day" means a Monday.
+## What's proved
+Stet's compiler proves the rules below for every draft, where a test only tries some. They're proved
+of what the program finds in a draft: its sections, definitions, limits, meanings, uses, undefined
+phrases and notes. **Finding those is only tested,** so a misread draft can still get a wrong answer
+with no warning. The keys and the screen are only tested too, and a crash isn't ruled out. Where a
+rule says that a problem is listed, you may instead have accepted it, unless it's a circle.
 
-A limit holds for a whole list of definitions if its lead-in ends with a colon or a dash, with a comma
-before items that have markers, or with a full stop after words such as "the following terms". The
-entries may begin below it or on the same line. A limit in any other sentence holds for each term that
-the sentence goes on to define, and for no more.
+- **Longest match.** No two uses overlap. Where terms compete for the same words, one only loses to
+  another that's at least as long. That each winner then counts as a use is only tested.
+- **Limits.** A definition that's limited to a section or an item governs no use that begins outside
+  it. Inside, it outranks the general definition and that of anything larger. That ranking is proved,
+  but that every use goes by it is only tested.
+- **Links.** One definition leans on another exactly when its meaning uses the other, it borrows the
+  other's meaning, or its name follows the other's in the same brackets. Circles and reach are made
+  of those links, and no others.
+- **Circles.** Every circular definition is in a chain on the list of problems, and each chain is a
+  real and unbroken circle. That relies on a library's grouping of the definitions, which is checked
+  on every call.
+- **Reach.** A clause is listed exactly when a use in it leads to the definition, directly or by any
+  chain. It's listed once, in the draft's order, and with a real chain. Ctrl-R takes the definition
+  whose use or name is at the caret, or else one that the caret is in, even if another has the same
+  title.
+- **Unused terms.** A definition is listed, as unused or for another fault of its own, if nothing uses
+  it outside a heading and nothing borrows its meaning. No other is called unused.
+- **Missing terms.** Each undefined phrase that's found is listed, unless it's in the Names note, or
+  its capital may only be there to start a sentence. So is each use outside its term's section, apart
+  from in a heading.
+- **Accepted problems.** A problem is left out exactly when it isn't a circle and its heading is in
+  an Accepted note. The number accepted is the number left out. That headings are compared exactly,
+  apart from spacing, is only tested.
+- **Accepting.** Ctrl-K either changes nothing, or adds the chosen heading and no other to the
+  Accepted notes. Every other clause and every meaning keeps its words, every use keeps its clause and
+  definition, and the links stay the same. That's checked on every Ctrl-K, by reading the new text.
+- **Nothing stale.** An open reach, the list of problems and their count are those of the present
+  text.
+- **Reading.** Moving, finding, unfolding, folding and looking through a list never change the text.
+  Unfolding and folding don't move the caret or add to the undo history either.
+- **Renaming keeps the meaning.** A definition's rename is only previewed if every use keeps its
+  definition, and any new use is among the warnings. That's checked on every rename, by reading the
+  new text. Working out where each use has moved to is only tested.
+- **Renaming changes nothing else.** Only the words that the preview marks change, and you get
+  exactly the previewed text. Its questions and refusals change nothing. An undo straight afterwards
+  gives back exactly the text before.
+- **Saving.** Whatever is sent to a file is the draft's exact text. Save and Save as send it to be
+  written only if the file is as it was last seen, or is still absent, and it counts as saved only if
+  that succeeds. A recovery never replaces a file. Quit and Open go ahead unasked only when the draft
+  is as it was last read or saved. That the right file is written, and that a recovery is made at
+  all, are only tested.
 
-A term in brackets means the words before them, and a second name in the same brackets takes its
-meaning through the closing bracket. Wording can't always show where such a meaning ends, so there's
-one simple rule. If the closing bracket is followed, after an optional comma, by "equal to", "in an
-amount", "at a rate", "at the rate", "calculated", "computed", "determined", "consisting of",
-"commencing" or "beginning", the meaning runs on to the end of its sentence, with any list that
-completes it:
+## What's only tested
+**Reading the draft is only tested.** That covers finding its sections, items, definitions, limits,
+meanings, plurals, uses, undefined phrases and notes, which the proofs take as given. Besides
+examples, the tests check it in these ways:
 
-    4. The fund shall pay an annual fee (the "Management Fee") equal to 2% of Commitments.
+- Generated drafts are compared with plain models. The models cover uses, circles, missing and
+  unused terms, reach and the rows that Ctrl-R shows. They also cover how nested items are cited,
+  which definition governs each, which meaning a section borrows, and where a meaning ends if it's
+  in brackets or has a list or later paragraphs.
+- A draft has to keep its sections wherever its lines end, and when a table of contents, a date, an
+  address or a reference is added.
+- A numbered list is compared with the same list in bullets, a definition with itself without an
+  inner one, and a draft with itself without a note below it.
+- Each kind of lead-in is tried with each layout of its list.
 
-One definition is inside another if it's in brackets, or follows "where" or "for purposes of this
-definition". The outer one keeps all that it would have had, and the inner one's words too. The inner
-one ends at its closing bracket, or else with its sentence:
+Which words a rename changes, what it writes there, and that it isn't refused without cause are only
+tested, on examples and against a plain model. So are its checks of the sections and definitions, its
+care for other uses when it corrects a missing phrase, and cancelling it.
 
-    5. "Fee" means 2% of the Cost (where "Cost" means the price paid) less the Rebate.
+That Ctrl-K only inserts the note's bytes, that it isn't refused without cause, which problem is
+chosen next, and that the titles and the report show the right counts are only tested.
 
-An item is cited with the items around it, as in Section 5.4(b)(i)(A). Only the markers show how
-items nest, so an (i) straight after (h) is taken as the next letter unless (ii) follows it, and a
-lone (i) under (h) is cited as a letter. Likewise (v) after (u) is a letter unless (vi) follows, and
-(x) after (w) unless (xi) does. An item begins a line, or directly follows its section's number, its
-parent's marker or the caption of either. Any other marker is just text.
-
-Each key reads the whole draft again, which takes about 50 ms at 300 pages.
+That an open reach stays with the same definition through edits is only tested. So are the glossary,
+the wording of the lists and of an unfolding, undoing anything but a rename, the keys, the dialogs
+and the screen, and that no key but Quit ends the program. So is the library's writing of the file,
+byte for byte, and with a full disk, a power cut, a signal and two editors at once.
 
 ## Renaming
 Ctrl-E asks for the new name. If the draft needs them, it also asks for the plural or singular, and
@@ -96,6 +198,40 @@ unfolding and colours stay as they are, and Ctrl-E and Ctrl-N still work on the 
 
 A circle is always listed, so it can't be accepted. Nor can a heading with a semicolon or a lone
 square bracket in it, which would be misread in the note.
+
+## How a draft is read
+Definitions can be worded in the usual ways, with straight, curly or single quotes:
+
+    1. "Business Day" means a weekday.
+    2. "Affiliate" of Harbor GP LLC (the "Manager") has the meaning given in the Advisers Act of 1940.
+    3. For purposes of this Section, "Business Day" means any day.
+    (b) For purposes of this clause (b), "Business Day" means a Monday.
+
+A limit holds for a whole list of definitions if its lead-in ends with a colon or a dash, with a comma
+before items that have markers, or with a full stop after words such as "the following terms". The
+entries may begin below it or on the same line. A limit in any other sentence holds for each term that
+the sentence goes on to define, and for no more.
+
+A term in brackets means the words before them, and a second name in the same brackets takes its
+meaning through the closing bracket. Wording can't always show where such a meaning ends, so there's
+one simple rule. If the closing bracket is followed, after an optional comma, by "equal to", "in an
+amount", "at a rate", "at the rate", "calculated", "computed", "determined", "consisting of",
+"commencing" or "beginning", the meaning runs on to the end of its sentence, with any list that
+completes it:
+
+    4. The fund shall pay an annual fee (the "Management Fee") equal to 2% of Commitments.
+
+One definition is inside another if it's in brackets, or follows "where" or "for purposes of this
+definition". The outer one keeps all that it would have had, and the inner one's words too. The inner
+one ends at its closing bracket, or else with its sentence:
+
+    5. "Fee" means 2% of the Cost (where "Cost" means the price paid) less the Rebate.
+
+An item is cited with the items around it, as in Section 5.4(b)(i)(A). Only the markers show how
+items nest, so an (i) straight after (h) is taken as the next letter unless (ii) follows it, and a
+lone (i) under (h) is cited as a letter. Likewise (v) after (u) is a letter unless (vi) follows, and
+(x) after (w) unless (xi) does. An item begins a line, or directly follows its section's number, its
+parent's marker or the caption of either. Any other marker is just text.
 
 ## Limits
 It goes by the conventions of English drafting, which NOTES.md lists, so an unusual wording may not
@@ -151,88 +287,31 @@ with no warning:
 - **Quit doesn't look at the file again.** If the file was deleted or replaced while the draft was
   unchanged, the editor's copy is let go unasked.
 
-## What's proved
-These rules are proved of what the program finds in a draft: its sections, definitions, limits,
-meanings, uses, undefined phrases and notes. **Finding those is only tested,** so a misread draft can
-still get a wrong answer with no warning. The keys and the screen are only tested too, and a crash
-isn't ruled out. Where a rule says that a problem is listed, you may instead have accepted it, unless
-it's a circle.
-
-- **Longest match.** No two uses overlap. Where terms compete for the same words, one only loses to
-  another that's at least as long. That each winner then counts as a use is only tested.
-- **Limits.** A definition that's limited to a section or an item governs no use that begins outside
-  it. Inside, it outranks the general definition and that of anything larger. That ranking is proved,
-  but that every use goes by it is only tested.
-- **Links.** One definition leans on another exactly when its meaning uses the other, it borrows the
-  other's meaning, or its name follows the other's in the same brackets. Circles and reach are made
-  of those links, and no others.
-- **Circles.** Every circular definition is in a chain on the list of problems, and each chain is a
-  real and unbroken circle. That relies on a library's grouping of the definitions, which is checked
-  on every call.
-- **Reach.** A clause is listed exactly when a use in it leads to the definition, directly or by any
-  chain. It's listed once, in the draft's order, and with a real chain. Ctrl-R takes the definition
-  whose use or name is at the caret, or else one that the caret is in, even if another has the same
-  title.
-- **Unused terms.** A definition is listed, as unused or for another fault of its own, if nothing uses
-  it outside a heading and nothing borrows its meaning. No other is called unused.
-- **Missing terms.** Each undefined phrase that's found is listed, unless it's in the Names note, or
-  its capital may only be there to start a sentence. So is each use outside its term's section, apart
-  from in a heading.
-- **Accepted problems.** A problem is left out exactly when it isn't a circle and its heading is in
-  an Accepted note. The number accepted is the number left out. That headings are compared exactly,
-  apart from spacing, is only tested.
-- **Accepting.** Ctrl-K either changes nothing, or adds the chosen heading and no other to the
-  Accepted notes. Every other clause and every meaning keeps its words, every use keeps its clause and
-  definition, and the links stay the same. That's checked on every Ctrl-K, by reading the new text.
-- **Nothing stale.** An open reach, the list of problems and their count are those of the present
-  text.
-- **Reading.** Moving, finding, unfolding, folding and looking through a list never change the text.
-  Unfolding and folding don't move the caret or add to the undo history either.
-- **Renaming keeps the meaning.** A definition's rename is only previewed if every use keeps its
-  definition, and any new use is among the warnings. That's checked on every rename, by reading the
-  new text. Working out where each use has moved to is only tested.
-- **Renaming changes nothing else.** Only the words that the preview marks change, and you get
-  exactly the previewed text. Its questions and refusals change nothing. An undo straight afterwards
-  gives back exactly the text before.
-- **Saving.** Whatever is sent to a file is the draft's exact text. Save and Save as send it to be
-  written only if the file is as it was last seen, or is still absent, and it counts as saved only if
-  that succeeds. A recovery never replaces a file. Quit and Open go ahead unasked only when the draft
-  is as it was last read or saved. That the right file is written, and that a recovery is made at
-  all, are only tested.
-
-## What's only tested
-Reading the draft is only tested: finding its sections, items, definitions, scopes, meanings,
-plurals, uses, undefined phrases and notes, which the proofs take as given. Generated drafts are
-compared with plain models for uses, circles, missing and unused terms and reach, for the rows that
-Ctrl-R shows, for how nested items are cited and which definition governs each, for where a meaning
-in brackets, with a list or with later paragraphs ends, and for which meaning a section borrows. A
-numbered list is compared with the same list in bullets. A table of contents, and where a
-paragraph's lines end, are tested not to change the sections, as are dates, addresses and
-references. Each kind of lead-in is tried with each layout of its list, and a definition is compared
-with itself without an inner one. A draft is compared with itself without a note below it.
-
-Which words a rename changes, what it writes there, and that it isn't refused without cause are only
-tested, on examples and against a plain model. So are its checks of the sections and definitions, its
-care for other uses when it corrects a missing phrase, and cancelling it.
-
-That Ctrl-K only inserts the note's bytes, that it isn't refused without cause, which problem is
-chosen next, and that the titles and the report show the right counts are only tested.
-
-That an open reach stays with the same definition through edits is only tested. So are the glossary,
-the wording of the lists and of an unfolding, undoing anything but a rename, the keys, the dialogs
-and the screen, and that no key but Quit ends the program. So is the library's writing of the file,
-byte for byte, and with a full disk, a power cut, a signal and two editors at once.
-
 ## The code
 | Files in src/ | What they do |
 |-|-|
-| tokens, headings, contents, markers, bare_numbers, numbered_lists, clauses, items, outline | Find a draft's words, clauses, items and sections |
-| wording, nesting, scopes, lead_ins, signposts, definitions, later_paragraphs | Find its definitions |
-| forms, phrases, names_note, lexicon, precedence, missing | Find its uses and its missing terms |
+| span, tokens, sentence_starts | Split a draft into words and marks, and tell where its sentences start |
+| headings, contents, markers, bare_numbers, wrapped_numbers, numbered_lists | Read the numbers and markers that may begin a clause |
+| division, item_starts, clauses, items, outline | Divide the draft into clauses, and arrange those in items and sections |
+| term_entries, lead_ins, announcements | Tell whether a clause is an entry in a list of definitions, or leads into a list |
+| wording, brackets, inline_names, nesting | Find the terms that a sentence defines |
+| scopes, signposts, definitions, later_paragraphs | Find how far each meaning runs, and where it holds |
+| forms, phrases, lexicon, precedence, missing | Find the uses and the missing terms |
 | links, analysis | Put those together, with the chains between definitions |
-| notes, accepted_note, acceptance | Know a note and place it, read the accepted problems, and check a new one |
+| notes, acceptance | Read and extend both kinds of note, and check a newly accepted problem |
 | glossary, problems, reach, entry, report, unfolding, marks | Say what counsel is shown |
 | target, plurals, respelling, rewrite, comparison, plan, renaming | Work out a rename, and check it |
 | draft, rows, page, reading, subject, listing, pane, desk | Hold the editor's state |
 | keys, view, page_view, pane_view, dialogs, rename_view, styles | Read the keys and draw the screen |
 | storage, app, main | Open and save |
+
+The tests of src/x.stet are in src/x.tests. These are the other files for tests:
+
+| Files | What they do |
+|-|-|
+| model, items_model, inline_names_model | Compare generated drafts with plain models |
+| samples, shown, editor, key_codes | Give the tests their drafts, what counsel is shown, an editor with no terminal, and its keys |
+| readme | Runs the example under "Try it" |
+| test/large.stet | Edits drafts of about 300 pages in the built program |
+
+`stet test --scripts` runs all of the tests, and `stet prove` checks the proofs.
