@@ -235,12 +235,56 @@ parent's marker or the caption of either. Any other marker is just text.
 
 ## Limits
 It goes by the conventions of English drafting, which NOTES.md lists, so an unusual wording may not
-be recognized. Where a draft can't settle the answer there's one simple rule, which can be wrong
-with no warning:
+be recognized.
+
+### Known faults
+These give a wrong answer today, and often no problem is listed to warn you.
+
+- `"Commitment" of a Limited Partner means…`, if it's wrapped before "Partner", defines "Partner"
+  and cuts "Commitment" short.
+- In `"Control" (including the terms "Controlling" and "Controlled") means…`, "Controlled" gets a
+  blank meaning, so its uses aren't in any reach, and "Controlling" is listed as missing.
+- A middle initial ends a sentence, so in `John Q. Smith (the "Key Person")` the meaning is only
+  "Smith", and a circle through the words before it isn't shown.
+- A name in brackets straight after "etc.", "et seq." or "Jr." has a blank meaning, which can hide a
+  circle too.
+- A page number that's left between blank lines ends the meaning that it's in, if the next word has
+  a capital.
+- `"Rate" shall, for purposes of this Section, mean 2%` defines nothing, so any general "Rate"
+  governs there.
+- `"Rate" means 2% for purposes of Section 2 only` and `(the "Rate", for purposes of this Section
+  only)` are both taken to be general.
+- A limit to "this Section and Section 3", or to "Section 3 and this Section", holds only in the
+  first that it names, and "In this Agreement and in Schedule 1" holds only in the Schedule.
+- "In this Part" limits a definition, but "Part" is then listed as missing.
+- A later sentence such as `The term "Expenses" includes the Fee` is listed as a second definition,
+  and a circle through it isn't shown.
+- A line such as "Exhibit B - Fees" in a list of exhibits begins that Exhibit, so later sections are
+  cited as "Exhibit B, Section 2".
+- Parties that are numbered "1." and "2." above Section 1 count as sections, so a limit to "Section
+  2" may be taken to mean the second party.
+- If a section's first line has only capitalized and minor words, as in "3. The Manager and the
+  Limited", it's taken for a caption even though it's wrapped. Its undefined terms aren't listed,
+  and a term that runs on to the next line is split, so a rename misses it.
+- An undefined term that's a whole item, such as "(b) Placement Fees;", isn't listed as missing.
+- Terms are lost in what looks like a statute's name, so "a Manager Bad Act" is no use of "Manager"
+  or of "Bad Act", and isn't missing either.
+- A rename also changes a longer phrase that isn't defined, so renaming "Partner" to "Investor"
+  gives "Limited Investor", and "Party(ies)" keeps its "(ies)" whatever the new name. The preview
+  shows these, but doesn't warn of them.
+- Find misses a phrase that's wrapped over two lines.
+- What you type at the very start of a file with a byte-order mark goes before the mark, which is
+  then saved in the middle of the text.
+- Save as doesn't keep a private file's permissions, so others may be able to read the copy. Save
+  keeps them, but any hard link to the file is left with the old text.
+
+### Simple rules
+Where a draft can't settle the answer there's one simple rule, which can be wrong with no warning:
 
 - **Numberings.** 2.01A, 2A, Exhibit A-1 and Article One to Article Twenty begin sections. A bare
   "II.", "Article Twenty-One" and "2A.1" don't, so the section above runs on through them, with its
-  own definitions. A line that ends with a lone CR doesn't count as a line.
+  own definitions. A line that ends with a lone CR doesn't count as a line, and a long draft of
+  those can take seconds to read.
 - **Dates, addresses and references.** A day that's followed by a month's name and a year begins no
   section. Nor does a whole number with no full stop and no word such as "Section", unless it's the
   first in the draft or an attachment, follows on from the section above, or leads on to the next.
@@ -271,8 +315,15 @@ with no warning:
   "may", "must" or "include". Before another verb it still does, as in "Reasonable means exist."
 - **"For purposes of this definition:"** limits only the first of the unmarked entries below it.
   Letter them to limit them all.
-- **A general signpost** such as "Rate" has the meaning given in Section 3 is only an index entry. If
-  Section 3 limits its meaning, a use elsewhere is a problem, and isn't in its reach.
+- **A meaning that goes on after its brackets** in other words than those listed above stops at
+  them. So a circle through the Value in `a fee (the "Fee") of 2% of the Value` isn't shown.
+- **A later sentence that mentions its own term** makes a definition circular, as "No company that
+  it owns is an Affiliate" does. A circle can't be accepted, so it stays on the list until you
+  reword it.
+- **A general signpost** such as "Rate" has the meaning given in Section 3 is only an index entry.
+  If Section 3 limits its meaning, a use elsewhere is a problem, and isn't in its reach. One that
+  goes on "as adjusted by the Rebate" doesn't lean on "Rebate", so a circle through those words
+  isn't shown.
 - **A short numbered line in capitals,** such as "2.2 The Fee." or "2. IT SHALL PAY NO FEE.", is taken
   for a caption, so a term that's only there is called unused.
 - **The start of a sentence.** Elsewhere a missing phrase is listed whole, as "Prior Fund", "In-Kind
