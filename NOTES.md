@@ -5,36 +5,25 @@ None.
 
 ## Rules that must always hold
 1. The longest matching term wins.
-2. A section's own definition outranks the general one within that section, and nowhere else.
+2. A definition that's limited to a section or an item governs all of it, and nothing outside it.
+   There it outranks the general one, and gives way only to a narrower one.
 3. Every circular definition is shown with its full chain, and no chain is made up.
 4. Unfolding a term, or any other kind of reading, never changes my draft.
-5. When I ask what a definition reaches, no clause is left out, however indirectly it's reached,
-   and through meanings in brackets too.
+5. When I ask what a definition reaches, no clause is left out, however indirectly it's reached, and
+   through meanings in brackets too.
 6. My work isn't lost: whichever way my draft is written to a file, the file holds exactly what I
    wrote, and nothing is discarded or overwritten without my say.
 7. Every place that I'm shown is one that I could cite, and the words are there.
-8. A definition limited to a section or an item governs all of it, unless a narrower one does, and
-   nothing outside it.
-9. Renaming a definition never changes what my draft means: every use keeps its definition, and
+8. Renaming a definition never changes what my draft means: every use keeps its definition, and
    nothing else becomes a use unless the preview warned me.
-10. In a rename, only the words that the preview showed change. Every other byte stays.
-11. A refusal or a cancel changes nothing, and one undo gives back exactly the draft that I had.
-12. A problem that I haven't accepted is always listed, and the number accepted is the number left out.
-13. Accepting changes nothing in my draft but the note, and no meaning, use or reach.
+9. In a rename, only the words that the preview showed change. Every other byte stays.
+10. A refusal or a cancel changes nothing, and one undo gives back exactly the draft that I had.
+11. A problem that I haven't accepted is always listed, and the number accepted is the number left
+    out.
+12. Accepting changes nothing in my draft but the note, and no meaning, use or reach.
 
 ## Other rules
 ### Clauses and sections
-- A section begins at a line such as `4.`, `4.2`, `Section 4.2`, `Article IV`, `Part 2` or
-  `Schedule 1`, and includes its subsections.
-- A number may end in one capital letter (2.01A, 2A), that of a Schedule, Exhibit, Annex or Appendix
-  may have hyphens (A-1), and an Article's may be a word from One to Twenty. 2.01A is beside 2.01,
-  and A-1 is beside A. "Article Two", "Article II" and "Article 2" all name the same Article.
-- If the line before stops in the middle of a sentence, a section begins only with the next number in
-  the draft, or with a heading that has its line to itself. That holds after a capitalized word too,
-  unless the lines since the last stop or colon are all like titles. A street address begins none.
-- "3. June 2027", with its full stop, begins a section only if its number is in sequence. A letter has
-  to be in sequence too, so "3M Company" neither follows on from 3 nor leads on to 4.
-- "Exhibit A (Form of Notice) to the Agreement" is a heading, since its line is all title.
 - No line of a table of contents begins a section. The table runs from the title "Contents" or "Table
   of Contents" to the first sentence, or to the first section that it lists. Elsewhere, a contents
   line is known by a tab or a row of dots before its page number.
@@ -43,19 +32,16 @@ None.
   with an entry below it.
 - An abbreviation such as "L.P." ends a sentence only before a word such as "The", "Each" or "For".
 - An item begins a line, or directly follows its section's number, its parent's marker, or the
-  caption of either. If the line before has no closing punctuation, the marker has to be in sequence
-  with another item's, and not part of a reference such as "clause (b)". Otherwise it's a wrapped
-  line. A first sentence counts as a caption here, if the list goes on below.
+  caption of either. Any other marker is just text. If the line before has no closing punctuation,
+  the marker has to be in sequence with another item's, and not part of a reference such as "clause
+  (b)". Otherwise it's a wrapped line. A first sentence counts as a caption here, if the list goes
+  on below.
 - After an item's caption, only the first marker of a new list begins an item. So "(a) It pays. (b)
   It waits" on one line is one item. A sentence that defines a term isn't an item's caption.
 - An item runs to the next of its list. The last ends where its own items, or a list that it
   introduces, end. A paragraph is cited by the item that it's in, and so is a bullet.
-- A captioned last item has the paragraphs below it, as README.md says. Its own items don't end it,
-  but the next definition does if the list is part of a meaning.
 - A list that a separate paragraph introduces is wherever that paragraph is. Each definition in a
   list of them letters its own items afresh, and they're cited by the section, as in 1.1(a).
-- A numbered list, which README.md describes, completes a meaning as any list does, and its entries
-  are cited like bullets. A full stop ends it even in an item or a paragraph below an entry.
 - Markers may be skipped. One that goes back in the middle of a sentence starts a nested list, as
   (x) does.
 
@@ -63,34 +49,17 @@ None.
 - A term is defined by "means", "has the meaning", "includes", "refers to" or a colon after it, or by
   quotes in brackets or "referred to as" after its meaning. "Means" needs no quotes. Terms in lower
   case aren't tracked.
-- Only a verb in lower case makes "means" a noun, so Start Date means May 1 is a definition.
-- A definition that opens a paragraph has the whole paragraph as its meaning, and any other has its
-  sentence. Both take in a list that completes them. One in brackets has the words before it,
-  back to any earlier name in its sentence, and may run on as README.md says.
-- A limit in an inner definition's words isn't the outer one's. The first unmarked entry below a meaning
-  that ends "where:" or "for purposes of this definition:" is inside it, and keeps its own paragraph.
-- An entry's later paragraphs, which README.md describes, don't end its list. A long dash introduces such
-  a list as a colon does, and a caption may have "definitions" in small letters. An entry for a term
-  in lower case counts as an entry, as any paragraph does that opens with such a word in quotes.
-- A paragraph leads into the next entry if it ends with a colon, a comma or "as follows", or says
-  that the following terms apply. It then begins a new list. A title between two entries stays out
-  of the meaning too, but doesn't end the list.
+- If a term comes before its meaning, a definition that opens a paragraph has the whole paragraph,
+  and any other has its sentence. Both take in a list that completes them.
 - "This definition" is all of an entry's paragraphs. A later one that says "For purposes of this
   definition:" doesn't end the list, and is in the meaning if its own entries have markers.
 - A list completes a meaning that's unfinished, or that ends with "the following" or "as follows". If
   the list has no markers, it ends with its sentence, or at the next definition. If it has, the
   paragraphs between its items, or under its last item's caption, are part of the meaning too.
-- A later name in brackets depends on each earlier one in them. Reach and circles follow that, but
-  it isn't a use, and an unfolding doesn't open it.
 - A plural beside its singular isn't a second definition, unless it adds a capitalized word:
   (each a “Party” and, with the Manager, the “Parties”).
-- A limit is "for purposes of", "as used in" or "in", and then this or a numbered Section, Article or
-  Schedule, or this subsection, paragraph or definition. One that introduces a list limits the list,
-  even if it's written like a caption.
-- A late limit, which README.md describes, is none after "except" or "not", after "on the following
-  terms", or if it adds a place, as in "and throughout this Agreement". "Apply only in" is one.
-- An entry on its lead-in's line has only its sentence. That lead-in doesn't limit a name in brackets in
-  another kind of sentence, or a numbered subsection that isn't an entry.
+- A limit is "for purposes of", "as used in" or "in", and then this or a numbered Section, Article
+  or Schedule, or this subsection, paragraph or definition.
 - A line that opens with a quote goes on with a limited sentence that stops at ", and" or a semicolon.
   But in a list of entries, a bare semicolon ends the entry, and so does "; and" unless there's a blank
   line above that entry.
@@ -103,12 +72,10 @@ None.
   bare "this subsection" inside an item is the outermost item around it.
 - A limit to several sections or items, or to one that isn't there, is a problem, and holds nowhere.
   If two lists in a section have the same markers, only a limit written in one can name its items.
-- "Has the meaning given in Section 2" isn't a second definition. It's a problem if the term is
-  defined nowhere else, but not if it only names the wrong section. One that's limited to a section
-  takes the meaning that's written in the place that it names, or else the one that governs there,
-  the general one or the first. That counts as a use, and reach, circles and unfolding follow it.
-- If it goes on to add or leave out a capitalized term ("and includes the Bonus"), it is a second
-  definition. So is one that points to a statute or another document, even to "the Agreement".
+- A signpost that's limited to a section, such as In this Section, "Rate" has the meaning given in
+  Section 2, borrows the meaning that's written in the place that it names, or else the one that
+  governs there, the general one or the first. That counts as a use, and reach, circles and
+  unfolding follow it. It's a problem if the term is defined nowhere else.
 - If a term is defined twice for the same scope, the first governs and the second is a problem.
 
 ### Uses
@@ -117,23 +84,16 @@ None.
 - A term's length is counted in words and marks. Of two that are equally long, the earlier wins.
 - Words are read where they're written, so a general "Valuation Date" keeps the general "Business
   Day" even when it's used in a section that has its own.
-- A definition that mentions its own term is circular, even in a later sentence, and even where a
-  section's meaning was meant to build on the general one.
 - Outside its section, a term is a problem, and doesn't displace a shorter one that's defined there.
-- A term in a heading is reached by its definition, but doesn't save it from being unused.
+- A term in a heading is reached by its definition.
 - A term inside the name of a company or a statute, or inside a name in the note, isn't a use. Nor
   is one that only names itself: “Agreement” means this Agreement, or Acme Fund (the “Fund”).
 - A capitalized phrase is missing unless it's such a name, a month, a weekday, a cross-reference, a
   heading or a passage in capitals. One word at the start of a sentence counts only if it's also
   capitalized in the middle of one.
-- A word such as "Each", "Prior" or "In-" is part of a phrase in the middle of a sentence, as README.md
-  says. A sentence also starts after a colon, and below a caption of at most six words. Where one may
-  be starting, as after a semicolon, a quote or a line with no punctuation, only "Following", "Other",
-  "Pending", "Prior", "Subject" and a hyphenated word are. "The" before a term or a name isn't.
 - NOW, THEREFORE (with or without its comma), IN WITNESS WHEREOF, FOR VALUE RECEIVED and RESOLVED
   (with or without FURTHER) are neither missing nor uses of a term, if they're in capitals.
-- Each circular definition is in at least one chain that's shown. Where circles are tangled, mending
-  one may bring another to light.
+- Where circles are tangled, mending one may bring another to light.
 - An open reach stays with its definition as the draft is edited, even if another has the same title.
   It follows a rename, and its undo. If the name is retyped or deleted, the list says that it's gone
   until the name is back in its place.
@@ -150,16 +110,11 @@ None.
 - A use outside the term's section isn't governed by it, so it stays. Nor is it a missing phrase.
 - The new name is taken to be in the same number as the old one. It may be its other form too, if it
   already reads as that number, as "Series" does for a plural.
-- A name isn't free if another definition for the same scope has it, even as the plural beside its own.
-- A possessive ending stays exactly as it's written. So does the full stop of a name such as "U.S."
-  that ends a sentence.
+- The full stop of a name such as "U.S." stays if it ends a sentence.
 - The question about "a" or "an" shows the singular, unless the draft only has the plural.
 - A capital "A" before a name that was put in capitals becomes "AN", and otherwise "An".
 - If words already spell the new name, and a shorter term is among them, that term would lose its
   use, so the rename is refused. If another term runs into them from outside, they don't count.
-- The preview warns of whatever would become a use, even of another term.
-- A rename is refused if a section, an item, a meaning or a limit would begin or end elsewhere, as
-  one may when two lines are joined.
 - After a refusal she's asked the same question again, or for the name if the whole rename is at fault.
 - A missing phrase is corrected where the problems count it, and where it's missing in capitals, so
   not in a heading. A shorter term inside it goes with it. Each place takes the definition that the
@@ -169,17 +124,12 @@ None.
 
 ### Accepting
 - An `[Accepted: …]` or `[Names: …]` note begins a line, whatever is above it, or follows another
-  note. It ends at its closing bracket. It defines nothing, and no meaning or item runs on to take it
-  in. A meaning that goes on below one is shown without it.
+  note. It ends at its closing bracket. It defines nothing, and no meaning or item runs on to take
+  it in.
 - An Accepted note's lines may break anywhere, but a blank line ends it. Brackets may be paired inside
   it, as in “Tranche [A] Loan”.
-- A heading's capitals, apostrophes and hyphens have to be the same in the note. Spacing doesn't
-  matter, unless it joins or divides a word.
 - Ctrl-K extends the last note that's closed. If that would change a meaning, as when the note is in
   the middle of one, it begins another at the end of the draft.
-- Ctrl-K refuses a circle, and an entry for one does nothing. It also refuses a heading that wouldn't
-  be read back as one entry, such as one with a semicolon, and a note that would change how the
-  draft reads.
 - A rename leaves the note alone, so an accepted problem comes back under its new heading.
 
 ### Files

@@ -173,14 +173,16 @@ Enter applies it all, as one step to undo, and Esc or Ctrl-C cancels at any poin
 
 It changes the name in the definition, a plural beside it, its mention of itself, its index entries
 and every use that it governs, in headings too. Definitions that borrow its meaning change with it.
-Each place keeps its number, its possessive ending and any capitals that it was put in, and one
-that's split over two lines is joined. Longer terms, other definitions of the name, words in lower
-case and proper names all stay. So do words that already spell the new name, which become uses, and
-which the preview warns of first.
+Each place keeps its number, any capitals that it was put in and its possessive ending exactly as
+it's written, and one that's split over two lines is joined. Longer terms, other definitions of the
+name, words in lower case and proper names all stay. So do words that already spell the new name,
+which become uses. The preview first warns of whatever would become a use, even of another term.
 
 It refuses a name that's empty, unchanged or wouldn't be read as a term, and a form that wouldn't be
-read as its other number. It also refuses a rename that would define a term twice, give any use
-another definition or none, or change the draft's sections or what it defines.
+read as its other number. It refuses a name that another definition for the same scope has, even as
+the plural beside its own. It also refuses a rename that would give any use another definition or
+none, or change what the draft defines. That includes making a section, an item, a meaning or a
+limit begin or end elsewhere, as one may when two lines are joined.
 
 On a missing phrase, in the draft or in the problems, Ctrl-E asks which defined term was meant, and
 writes that wherever the phrase is missing. The term has to hold at each of those places.
@@ -191,13 +193,16 @@ list and press Ctrl-K. That adds its heading to a note, as one step to undo, and
 
     [Accepted: Unused: Reserve; Missing: Prime Rate]
 
-You may also type or edit the note. Every problem whose heading is in it exactly, apart from spacing
-and line breaks, is left out of the list, the count and the report. Their titles then say how many,
-as in "Problems (3, and 2 accepted)". Deleting an entry brings its problem back. The glossary, reach,
-unfolding and colours stay as they are, and Ctrl-E and Ctrl-N still work on the phrase in the draft.
+You may also type or edit the note. Every problem whose heading is in it is left out of the list,
+the count and the report. Their titles then say how many, as in "Problems (3, and 2 accepted)". A
+heading's words, capitals, apostrophes and hyphens have to be exactly the same in the note. Spacing
+and line breaks don't matter, unless they join or divide a word. Deleting an entry brings its
+problem back. The glossary, reach, unfolding and colours stay as they are, and Ctrl-E and Ctrl-N
+still work on the phrase in the draft.
 
-A circle is always listed, so it can't be accepted. Nor can a heading with a semicolon or a lone
-square bracket in it, which would be misread in the note.
+A circle is always listed, so Ctrl-K refuses it, and an entry for one does nothing. Ctrl-K also
+refuses a heading that wouldn't be read back as one entry, such as one with a semicolon or a lone
+square bracket, and a note that would change how the draft reads.
 
 ## How a draft is read
 Definitions can be worded in the usual ways, with straight, curly or single quotes:
@@ -207,35 +212,44 @@ Definitions can be worded in the usual ways, with straight, curly or single quot
     3. For purposes of this Section, "Business Day" means any day.
     (b) For purposes of this clause (b), "Business Day" means a Monday.
 
-A limit holds for a whole list of definitions if its lead-in ends with a colon or a dash, with a comma
-before items that have markers, or with a full stop after words such as "the following terms". The
-entries may begin below it or on the same line. A limit in any other sentence holds for each term that
-the sentence goes on to define, and for no more.
+A limit holds for a whole list of definitions if its lead-in ends with a colon or a dash, with a
+comma before items that have markers, or with a full stop after words such as "the following terms".
+That's so even if it's written like a caption. The entries may begin below it or on the same line,
+but one on that line has only its sentence as its meaning. Such a lead-in doesn't limit a name in
+brackets in another kind of sentence, or a numbered subsection that isn't an entry. A limit in any
+other sentence holds for each term that the sentence goes on to define, and for no more.
 
-A term in brackets means the words before them, and a second name in the same brackets takes its
-meaning through the closing bracket. Wording can't always show where such a meaning ends, so there's
-one simple rule. If the closing bracket is followed, after an optional comma, by "equal to", "in an
-amount", "at a rate", "at the rate", "calculated", "computed", "determined", "consisting of",
-"commencing" or "beginning", the meaning runs on to the end of its sentence, with any list that
-completes it:
+A term in brackets means the words before them, back to any earlier name in its sentence. A later
+name in the same brackets takes its meaning through the closing bracket, and depends on each earlier
+one in them. Reach and circles follow that, but it isn't a use, and an unfolding doesn't open it.
+
+Wording can't always show where a meaning in brackets ends, so there's one simple rule. If the
+closing bracket is followed, after an optional comma, by "equal to", "in an amount", "at a rate",
+"at the rate", "calculated", "computed", "determined", "consisting of", "commencing" or "beginning",
+the meaning runs on to the end of its sentence, with any list that completes it:
 
     4. The fund shall pay an annual fee (the "Management Fee") equal to 2% of Commitments.
 
 One definition is inside another if it's in brackets, or follows "where" or "for purposes of this
-definition". The outer one keeps all that it would have had, and the inner one's words too. The inner
-one ends at its closing bracket, or else with its sentence:
+definition". The outer one keeps all that it would have had, and the inner one's words too, but a
+limit in those words isn't the outer one's. The inner one ends at its closing bracket, or else with
+its sentence:
 
     5. "Fee" means 2% of the Cost (where "Cost" means the price paid) less the Rebate.
+
+A definition that's joined in any other way, as by "and", is beside the one before, and ends it. But
+in `where "Cost" means … and "Tax" means …`, "Tax" is inside the outer one too if that has used the
+term by then, or if the two are for "this definition". The first unmarked entry below a meaning that
+ends "where:" or "for purposes of this definition:" is inside it, and keeps its own paragraph.
 
 An item is cited with the items around it, as in Section 5.4(b)(i)(A). Only the markers show how
 items nest, so an (i) straight after (h) is taken as the next letter unless (ii) follows it, and a
 lone (i) under (h) is cited as a letter. Likewise (v) after (u) is a letter unless (vi) follows, and
-(x) after (w) unless (xi) does. An item begins a line, or directly follows its section's number, its
-parent's marker or the caption of either. Any other marker is just text.
+(x) after (w) unless (xi) does.
 
 ## Limits
-It goes by the conventions of English drafting, which NOTES.md lists, so an unusual wording may not
-be recognized.
+The editor goes by the conventions of English drafting, so an unusual wording may not be recognized.
+NOTES.md has the conventions that aren't given here.
 
 ### Known faults
 These give a wrong answer today, and often no problem is listed to warn you.
@@ -281,57 +295,80 @@ These give a wrong answer today, and often no problem is listed to warn you.
 ### Simple rules
 Where a draft can't settle the answer there's one simple rule, which can be wrong with no warning:
 
-- **Numberings.** 2.01A, 2A, Exhibit A-1 and Article One to Article Twenty begin sections. A bare
-  "II.", "Article Twenty-One" and "2A.1" don't, so the section above runs on through them, with its
-  own definitions. A line that ends with a lone CR doesn't count as a line, and a long draft of
-  those can take seconds to read.
-- **Dates, addresses and references.** A day that's followed by a month's name and a year begins no
-  section. Nor does a whole number with no full stop and no word such as "Section", unless it's the
-  first in the draft or an attachment, follows on from the section above, or leads on to the next.
-  So "3 Hudson Yards" in Section 2 begins one, and a lone "7 Loans" between 2 and 9 doesn't. A
-  reference begins none if its sentence goes on in small letters after a title in brackets, or if
-  it's wrapped in mid-sentence and hasn't the next section's number.
+- **Numberings.** A section begins at a line such as `4.`, `4.2`, `Section 4.2`, `Article IV`, `Part
+  2` or `Schedule 1`, and includes its subsections. A number may end in one capital letter (2.01A,
+  2A), that of a Schedule, Exhibit, Annex or Appendix may have hyphens (A-1), and an Article's may
+  be a word from One to Twenty. 2.01A is beside 2.01, and A-1 is beside A. "Article Two", "Article
+  II" and "Article 2" all name the same Article. A bare "II.", "Article Twenty-One" and "2A.1" begin
+  no section, so the section above runs on through them, with its own definitions. A line that ends
+  with a lone CR doesn't count as a line, and a long draft of those can take seconds to read.
+- **Dates and addresses.** A street address begins no section. Nor does a day that's followed by a
+  month's name and a year, unless it has a full stop and is in sequence, as "3. June 2027" may be.
+  Nor does a whole number with no full stop and no word such as "Section", unless it's the first in
+  the draft or an attachment, follows on from the section above, or leads on to the next. So "3
+  Hudson Yards" in Section 2 begins one, and a lone "7 Loans" between 2 and 9 doesn't. A letter has
+  to be in sequence too, so "3M Company" neither follows on from 3 nor leads on to 4.
+- **References.** A reference begins no section if its sentence goes on in small letters after a
+  title in brackets. But "Exhibit A (Form of Notice) to the Agreement" is a heading, since its line
+  is all title.
+- **Wrapped numbers.** If the line before stops in the middle of a sentence, a section begins only
+  with the next number in the draft, or with a heading that has its line to itself. That holds after
+  a capitalized word too, unless the lines since the last stop or colon are all like titles.
 - **Captioned items.** The paragraphs below a list's last item are in it, up to the next item or
   section, if the last two items each have only a caption on their line and a paragraph below. Any
   sentence of at most six words that begins with a capital passes for such a caption, and a closing
-  paragraph is then taken in too. Under a longer caption, or in a list of one, the paragraphs are
-  outside the item.
+  paragraph is then taken in too. The last item's own items don't end it, but the next definition
+  does if the list is part of a meaning. Under a longer caption, or in a list of one, the paragraphs
+  are outside the item.
 - **Later paragraphs.** Unmarked paragraphs between two entries are part of the first one's meaning,
-  in a list that a limit or a colon at the end of a line introduces, or a section whose caption has
-  "Definitions" or "Defined Terms". One that leads into the second entry stays out. So do the last
-  entry's, those of one on its lead-in's line, and any outside such a list, so a circle through those
-  isn't shown.
-- **Numbered lists.** Inside a section, a "1." after a colon begins a list if its paragraph ends with
-  a semicolon or a comma, or one word after either. Otherwise it begins a section. The list takes
-  each next number through the first entry that ends with a full stop, so without one it can take
-  in the next section.
-- **A limit late in its lead-in** counts only if that speaks of "the following" terms or definitions,
-  and a bare "in" counts there only straight after "apply". So "The following terms have these
-  meanings in this Section:" limits nothing.
-- **Inner definitions.** Any that's joined in another way, as by "and", is beside the one before, and
-  ends it. But in `where "Cost" means … and "Tax" means …`, "Tax" is inside the outer one too if that
-  has used the term by then, or if the two are for "this definition".
+  and don't end the list. That holds in a list that's introduced by a limit, or by a colon or a long
+  dash at the end of a line, and in a section whose caption has "Definitions" or "Defined Terms",
+  even in small letters. An entry for a term in lower case counts as an entry, as any paragraph does
+  that opens with such a word in quotes. A title between two entries stays out of the meaning, but
+  doesn't end the list. A paragraph that leads into the second entry stays out too, and begins a new
+  list. That's one that ends with a colon, a comma or "as follows", or says that the following terms
+  apply. The last entry's paragraphs stay out, as do those of an entry on its lead-in's line and any
+  outside such a list, so a circle through those isn't shown.
+- **Numbered lists.** Inside a section, a "1." after a colon begins a list if its paragraph ends
+  with a semicolon or a comma, or one word after either. Otherwise it begins a section. The list
+  takes each next number through the first entry that ends with a full stop, so without one it can
+  take in the next section. A full stop ends it even in an item or a paragraph below an entry. It
+  completes a meaning as any list does, and its entries are cited like bullets.
+- **A limit late in its lead-in** counts only if that speaks of "the following" terms or
+  definitions, and a bare "in" counts there only straight after "apply". So "The following terms
+  have these meanings in this Section:" limits nothing, though "apply only in this Section" is a
+  limit. It doesn't count after "except", "not" or "on the following terms", or if it adds a place,
+  as in "and throughout this Agreement".
 - **"Means" without quotes** defines nothing before "is", "are", "was", "were", "shall", "will",
-  "may", "must" or "include". Before another verb it still does, as in "Reasonable means exist."
+  "may", "must" or "include". Before another verb it still does, as in "Reasonable means exist." The
+  verb has to be in lower case, so Start Date means May 1 is a definition.
 - **"For purposes of this definition:"** limits only the first of the unmarked entries below it.
   Letter them to limit them all.
-- **A meaning that goes on after its brackets** in other words than those listed above stops at
-  them. So a circle through the Value in `a fee (the "Fee") of 2% of the Value` isn't shown.
-- **A later sentence that mentions its own term** makes a definition circular, as "No company that
-  it owns is an Affiliate" does. A circle can't be accepted, so it stays on the list until you
-  reword it.
-- **A general signpost** such as "Rate" has the meaning given in Section 3 is only an index entry.
-  If Section 3 limits its meaning, a use elsewhere is a problem, and isn't in its reach. One that
-  goes on "as adjusted by the Rebate" doesn't lean on "Rebate", so a circle through those words
-  isn't shown.
-- **A short numbered line in capitals,** such as "2.2 The Fee." or "2. IT SHALL PAY NO FEE.", is taken
-  for a caption, so a term that's only there is called unused.
-- **The start of a sentence.** Elsewhere a missing phrase is listed whole, as "Prior Fund", "In-Kind
-  Distribution" and "Fee Schedule" are, though "Schedule" and the like are left out before a number
-  or a letter. A phrase that starts a sentence loses such words, so "Other Fees are waived" lists
-  nothing, and "Subject Company pays" lists "Company".
+- **A meaning that goes on after its brackets** in other words than those under "How a draft is
+  read" stops at them. So a circle through the Value in `a fee (the "Fee") of 2% of the Value` isn't
+  shown.
+- **A definition that mentions its own term** is circular, even where a section's meaning was meant
+  to build on the general one, and even in a later sentence such as "No company that it owns is an
+  Affiliate". It stays on the list until you reword it.
+- **A general signpost** such as "Rate" has the meaning given in Section 3 is only an index entry,
+  and not a second definition. It's a problem if the term is defined nowhere else, but not if it
+  only names the wrong section. If Section 3 limits its meaning, a use elsewhere is a problem, and
+  isn't in its reach. A signpost is a definition if it points to a statute or another document, even
+  to "the Agreement", or goes on to add or leave out a capitalized term, as in "and includes the
+  Bonus". But one that goes on "as adjusted by the Rebate" doesn't lean on "Rebate", so a circle
+  through those words isn't shown.
+- **A short numbered line in capitals,** such as "2.2 The Fee." or "2. IT SHALL PAY NO FEE.", is
+  taken for a caption, so a term that's only there is called unused.
+- **The start of a sentence.** In the middle of a sentence, a missing phrase is listed whole, as
+  "Prior Fund", "In-Kind Distribution" and "Fee Schedule" are. But "Schedule" and the like are left
+  out before a number or a letter, and "The" before a term or a name. A phrase that starts a
+  sentence loses words such as "Each", "Prior" and "Schedule", so "Other Fees are waived" lists
+  nothing, and "Subject Company pays" lists "Company". A sentence also starts after a colon, and
+  below a caption of at most six words. Where one may be starting, as after a semicolon, a quote or
+  a line with no punctuation, a phrase loses such a first word unless it's "Following", "Other",
+  "Pending", "Prior", "Subject" or hyphenated.
 - **A note ends the clause above it.** If you put one in the middle of a sentence, a meaning goes on
-  below it, but a term or a limit that it divides isn't read as one.
+  below it and is shown without it, but a term or a limit that it divides isn't read as one.
 - **A capital "A"** before a renamed term is taken for an article only at the start of a sentence,
   which includes a caption, an item and the words after a colon. So "Class A" is safe, but "IF A
   PARTNER" keeps its "A" whatever the new name, and the label in "A Shares vote." can become "An".
