@@ -1,6 +1,6 @@
 // Whether a word has its capital only because it starts a sentence. Plain text often can't show
 // that, and three jobs ask it. Each has its own function, since a wrong guess harms each
-// differently. They agree on a word that's straight after a colon, or that has no word before it.
+// differently. They agree on a word that begins a paragraph, or is straight after a colon.
 import ./clauses { Clause }
 import ./headings { follows_pause }
 import ./markers
