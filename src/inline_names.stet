@@ -10,7 +10,7 @@ const sequels: [Str; 10] = [
 // If an inline term begins at a position, adds it and returns the position after it.
 fn Reader.read_inline_name(edit self, at: Size) -> Size? {
   (name, end) = try quoted_at(@words, at)
-  bracket = @name_bracket()
+  bracket = @bracket(@innermost.for_names)?.start
   if not is_inline(@words, at, end, is_in_brackets: bracket is not none) { return none }
 
   // In (each a “Limited Partner” and, with the Manager, the “Parties”), the second term takes in

@@ -80,7 +80,7 @@ fn Reader.read_statement(edit self, at: Size) -> Size? {
 }
 
 fn Reader.placement(self, at: Size, name: TokenSpan) -> Placement {
-  bracket = @statement_bracket()
+  bracket = @bracket(@innermost.for_statements)?.start
   outside = bracket.map(start => @depth_at(start)) else 0
   if outside < @statements.size and @placement_after_joiner(at) is some(joined) { return joined }
 

@@ -47,7 +47,7 @@ const verbs_after_noun: [Str; 9] = [
 
 // Reads one sentence, which begins at `start` and ends with the `words`. An inline term's meaning
 // goes back no further than the `floor`, which is after the term before it. The `statements` are
-// those whose meanings haven't ended yet. They and the open `brackets` run from the outermost.
+// those whose meanings haven't ended yet, from the outermost. `brackets` has all that have opened.
 type Reader {
   words: [Token],
   start: Size,
@@ -55,6 +55,7 @@ type Reader {
   found: List<Naming> = [],
   statements: List<Statement> = [],
   brackets: List<Bracket> = [],
+  innermost: Innermost = Innermost {},
 }
 
 pub fn namings(draft: [Token], sentence: TokenSpan) -> List<Naming> {
